@@ -1,0 +1,100 @@
+// The sizes of trays, the names of wells, and the patterns in which trays interleave.
+
+pub const source_rows = 8
+pub const source_columns = 12
+pub const source_wells = source_rows * source_columns
+
+// How many times as many rows, and columns, a tray has as a 96-well one.
+pub type Scale = Int where it == 1 or it == 2 or it == 4
+
+pub table Format | scale: Scale {
+  wells96        | 1
+  wells384       | 2
+  wells1536      | 4
+}
+
+pub fn Format.rows(self) -> Size { source_rows * @scale }
+
+pub fn Format.columns(self) -> Size { source_columns * @scale }
+
+pub fn Format.wells(self) -> Size { source_wells * @slots() }
+
+// How many 96-well trays fit in a tray of this format. Each one's place is called a slot.
+pub fn Format.slots(self) -> Size { @scale * @scale }
+
+// Both numbers count from 0, so A1 is row 0 and column 0.
+pub data Well { row: Row, column: Column }
+pub type Row = Int where 0 <= it < 32
+pub type Column = Int where 0 <= it < 48
+
+pub fn Format.has(self, well: Well) -> Bool { well.row < @rows() and well.column < @columns() }
+
+// A tray's wells are stored row by row. Returns this well's position in that order.
+pub fn Format.index(self, well: Well) -> Size { well.row * @columns() + well.column }
+
+pub fn Format.well_at(self, index: Size) -> Well {
+  require index < @wells()
+
+  Well { row: index / @columns(), column: index % @columns() }
+}
+
+// Rows are named A to Z, and then AA to AF.
+pub fn row_name(row: Row) -> Text {
+  letter = Char(u8('A' + row % 26))
+  if row < 26 { "{letter}" } else { "A{letter}" }
+}
+
+pub fn Well.name(self) -> Text { "{row_name(@row)}{@column + 1}" }
+
+// Reads a name such as B7 or B07. Returns none unless this format has that well.
+pub fn Format.parse_well(self, name: Str) -> Well? {
+  digits_at = try name.bytes.find_where(byte => byte.is_digit())
+  number = try name.bytes[digits_at..].parse_digits(10)
+  if not 1 <= number <= @columns() { return none }
+  for row in 0..@rows() {
+    if name.bytes[..digits_at] == row_name(row).bytes {
+      return Well { row, column: Int(number) - 1 }
+    }
+  }
+
+  none
+}
+
+// A transfer fills every second row and column of the larger tray. It's named for the well that
+// receives the smaller tray's A1.
+pub table Quadrant | label: Str | row: Size | column: Size {
+  a1               | "A1"       | 0         | 0
+  a2               | "A2"       | 0         | 1
+  b1               | "B1"       | 1         | 0
+  b2               | "B2"       | 1         | 1
+}
+
+// Where a 96-well tray lies after any number of transfers: its A1 is at `row` and `column`, and
+// its wells are `stride` apart.
+pub data Pattern { stride: Scale, row: Size, column: Size } where row < stride, column < stride
+
+pub fn Format.pattern(self, slot: Size) -> Pattern {
+  require slot < @slots()
+
+  Pattern { stride: @scale, row: slot / @scale, column: slot % @scale }
+}
+
+pub fn Pattern.slot(self) -> Size { @row * @stride + @column }
+
+// Returns the well that receives this well of the 96-well tray.
+pub fn Pattern.place(self, well: Well) -> Well {
+  require Format.wells96.has(well)
+
+  Well { row: well.row * @stride + @row, column: well.column * @stride + @column }
+}
+
+// Composes this pattern with one more transfer.
+pub fn Pattern.then(self, quadrant: Quadrant) -> Pattern {
+  require @stride < 4
+
+  Pattern {
+    stride: @stride * 2,
+    row: @row * 2 + quadrant.row,
+    column: @column * 2 + quadrant.column,
+  }
+}
