@@ -15,7 +15,7 @@ pub type Tray {
   parts: [Text?; 4],
 } where slots.size == format.slots()
 
-pub type TrayError = not_a_source | wrong_formats | quadrant_taken(by: Text)
+pub type TransferError = wrong_formats | quadrant_taken(by: Text)
 
 pub fn Tray.new(name: Str, format: Format) -> Tray {
   var slots: List<Source?> = List.filled(format.slots(), none)
@@ -24,21 +24,23 @@ pub fn Tray.new(name: Str, format: Format) -> Tray {
 }
 
 pub fn Tray.add_sample(edit self, well: WellIndex, number: SampleNumber) {
-  if @format is not :wells96 { fail TrayError.not_a_source }
+  require @format is :wells96
+
   edit own = @slots[0] else panic("a 96-well tray's slot holds itself")
   own.add_sample(well, number)
 }
 
 pub fn Tray.add_control(edit self, control: Control) {
-  if @format is not :wells96 { fail TrayError.not_a_source }
+  require @format is :wells96
+
   edit own = @slots[0] else panic("a 96-well tray's slot holds itself")
   own.add_control(control)
 }
 
 // Transfers every well of a tray that's a quarter of this one's size into a quadrant.
 pub fn Tray.receive(edit self, from: Tray, quadrant: Quadrant) {
-  if @format.scale != from.format.scale * 2 { fail TrayError.wrong_formats }
-  if @parts[Int(quadrant)] is some(earlier) { fail TrayError.quadrant_taken(earlier) }
+  if @format.scale != from.format.scale * 2 { fail TransferError.wrong_formats }
+  if @parts[Int(quadrant)] is some(earlier) { fail TransferError.quadrant_taken(earlier) }
 
   @parts[Int(quadrant)] = from.name
   for slot, held in from.slots {

@@ -38,7 +38,7 @@ test "a quadrant is filled only once" {
   tray.receive(numbered(100), first)
   before = tray
   if first == second {
-    expect tray.receive(numbered(200), second) fails TrayError.quadrant_taken("P100")
+    expect tray.receive(numbered(200), second) fails TransferError.quadrant_taken("P100")
     expect tray == before
   } else {
     tray.receive(numbered(200), second)
@@ -52,11 +52,6 @@ test "a tray only goes into one that's four times as large" {
   if into.format.wells() == from.format.wells() * 4 {
     into.receive(from, :a1)
   } else {
-    expect into.receive(from, :a1) fails TrayError.wrong_formats
+    expect into.receive(from, :a1) fails TransferError.wrong_formats
   }
-}
-
-test "samples start in 96-well trays" {
-  var tray = Tray.new("M", each(Format.wells384, Format.wells1536))
-  expect tray.add_sample(0, 1) fails TrayError.not_a_source
 }
