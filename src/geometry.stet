@@ -98,3 +98,25 @@ pub fn Pattern.then(self, quadrant: Quadrant) -> Pattern {
     column: @column * 2 + quadrant.column,
   }
 }
+
+// A 96-well tray passes through up to three trays on its way to the instrument, counting itself.
+// Each is known by its spacing, which is how far apart its wells end up: 1 for the tray that's
+// read, and the pattern's stride for the 96-well tray.
+pub const spacings: [Scale; 3] = [1, 2, 4]
+
+// Whether both patterns passed through the same tray of this spacing.
+pub fn Pattern.shares_tray(self, other: Pattern, spacing: Scale) -> Bool {
+  @row % spacing == other.row % spacing and @column % spacing == other.column % spacing
+}
+
+// Returns where the 96-well tray would lie if its tray of this spacing had been loaded backward,
+// which is half a turn. Its wells would then be in reverse order too.
+pub fn Pattern.turned(self, spacing: Scale) -> Pattern {
+  require spacing <= @stride
+
+  Pattern {
+    stride: @stride,
+    row: @stride - spacing - @row + @row % spacing * 2,
+    column: @stride - spacing - @column + @column % spacing * 2,
+  }
+}

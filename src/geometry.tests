@@ -24,3 +24,12 @@ test "two transfers compose into one pattern" {
   expect twice.place(b3).name() == "F11"
   expect Format.wells1536.pattern(twice.slot()) == twice
 }
+
+test "turning a tray moves the trays in it to the opposite quadrants" {
+  own = Format.wells96.pattern(0)
+  pattern = own.then(:a2).then(:b2)
+  expect pattern.turned(4) == pattern
+  expect pattern.turned(2) == own.then(:b1).then(:b2)
+  expect pattern.turned(1) == own.then(:b1).then(:a1)
+  expect pattern.shares_tray(pattern.turned(2), 2) and not pattern.shares_tray(pattern.turned(1), 2)
+}

@@ -13,3 +13,50 @@ pub fn grid_text(name: Str, columns: Size, cells: [Text]) -> Text {
 
   text
 }
+
+// A model of the bench, which shares no code with the program. A tray is a list of its wells, row
+// by row, so reversing the list turns it backward.
+
+// Pipettes four trays into the quadrants A1, A2, B1 and B2. An empty list leaves one unused.
+pub fn combined(columns: Size, parts: [List<Text>]) -> List<Text> {
+  var wells: List<Text> = List.filled(columns * columns * 8 / 3, "")
+  for quadrant, part in parts {
+    for index, cell in part {
+      row = index / columns * 2 + quadrant / 2
+      column = index % columns * 2 + quadrant % 2
+      wells[row * columns * 2 + column] = cell
+    }
+  }
+
+  wells
+}
+
+// Describes tray Pn, with a positive control in A1, a negative one in H12, and samples between.
+pub fn source_plan(n: Int) -> Text {
+  """
+    tray P{n} 96
+    control P{n} A1 1.5 2.5
+    samples P{n} A2:A12 {n}01:{n}11
+    samples P{n} B1:G12 {n}12:{n}83
+    samples P{n} H1:H11 {n}84:{n}94
+    control P{n} H12 0 0.2
+
+    """
+}
+
+// What tray Pn reads. A sample reads as its own number and a half, so a mix-up shows.
+pub fn source_cells(n: Int) -> List<Text> {
+  List.filled_by(96, i => if i == 0 { "2.0" } else if i == 95 { "0.1" } else { "{n * 100 + i}.5" })
+}
+
+// Describes a tray that receives these trays in order. An empty name leaves a quadrant unused.
+pub fn combined_plan(name: Str, wells: Int, parts: [Text]) -> Text {
+  var text = "tray {name} {wells}\n"
+  for quadrant, part in parts {
+    if part != "" {
+      text.add("transfer {part} into {name} at {["A1", "A2", "B1", "B2"][quadrant]}\n")
+    }
+  }
+
+  text
+}

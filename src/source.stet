@@ -22,6 +22,11 @@ pub fn content_of(lane: Int) -> Content {
 // A well with known contents, and the readings that it may give, including both limits.
 pub data Control { well: WellIndex, low: Reading, high: Reading }
 
+// A control with no reading fails.
+pub fn Control.accepts(self, lane: Int) -> Bool {
+  reading.from_lane(lane) is some(got) and @low.value() <= got.value() <= @high.value()
+}
+
 pub type Source {
   pub readonly name: Text,
   pub readonly contents: Grid,

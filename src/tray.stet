@@ -2,7 +2,7 @@
 //
 // A transfer doesn't move single wells. It composes each 96-well tray's pattern with the quadrant,
 // and records that tray in the slot that results, so wells only move when a tray is woven or read.
-import ./geometry { Format, Quadrant, source_wells }
+import ./geometry { Format, Quadrant, Scale, source_wells }
 import ./shuffle
 import ./source { Control, SampleNumber, Source, WellIndex, empty_lane }
 
@@ -52,4 +52,12 @@ pub fn Tray.receive(edit self, from: Tray, quadrant: Quadrant) {
 pub fn Tray.layout(self) -> List<Int> {
   grids = @slots.map(held => held?.contents else [empty_lane; source_wells])
   shuffle.weave(@format, grids)
+}
+
+// Names the tray of this spacing that a filled slot's samples passed through.
+pub fn Tray.name_at(self, slot: Size, spacing: Scale) -> Str {
+  if spacing == 1 { return @name }
+  if spacing == @format.scale { return @slots[slot]?.name else panic("the slot is filled") }
+  pattern = @format.pattern(slot)
+  @parts[pattern.row % 2 * 2 + pattern.column % 2] else panic("a transfer filled the slot")
 }
