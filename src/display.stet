@@ -1,11 +1,50 @@
 // Draws trays as text, for people to read.
-import ./geometry { Format, row_name }
+import ./geometry { Format, Well, row_name }
+import ./reading
+import ./review { FailedControl, Outcome, Reason }
 import ./source { content_of }
 import ./tray { Tray }
 
 // Shows what each of a tray's wells holds.
 pub fn layout(shown: Tray) -> Text {
   "{shown.name}, {shown.format.wells()} wells\n" + grid(shown.format, [shown.layout().map(label)])
+}
+
+// Shows a 96-well tray with each reading below its sample, or why its readings are withheld.
+pub fn results(scanned: Tray, origin: Str, outcome: Outcome) -> Text {
+  corner = outcome.pattern.place(Well { row: 0, column: 0 })
+  place = if scanned.format is :wells96 { "" } else { " at {corner.name()} of {scanned.name}" }
+  heading = "{outcome.source.name}{place} ({origin})"
+  match outcome.verdict {
+    :withheld(reason) => "{heading}: WITHHELD: {explain(reason)}\n"
+    :released(readings) => {
+      contents = outcome.source.contents
+      values = List.filled_by(readings.size, well => result_label(contents[well], readings[well]))
+      "{heading}: released\n" + grid(:wells96, [contents.map(label), values])
+    }
+  }
+}
+
+pub fn explain(reason: Reason) -> Text {
+  match reason {
+    :backward(name) => "{name} seems to have been loaded backward: the controls fit better that way"
+    :either_way(name) => "{name} may have been loaded backward: the controls fit as well that way"
+    :no_controls => "it has no controls to show which way round it was loaded"
+    :failed(failures) => failures.map(explain_failure).join("; ")
+  }
+}
+
+fn explain_failure(failure: FailedControl) -> Text {
+  control = failure.control
+  name = Format.wells96.well_at(control.well).name()
+  got = failure.got else return "control {name} has no reading"
+  "control {name} read {got.text()} but should be {control.low.text()} to {control.high.text()}"
+}
+
+// What the instrument reads in an empty well is nobody's result.
+fn result_label(content_lane: Int, reading_lane: Int) -> Text {
+  if content_of(content_lane) is :empty { return "." }
+  reading.from_lane(reading_lane)?.text() else "none"
 }
 
 fn label(lane: Int) -> Text {

@@ -1,16 +1,23 @@
 // The command line. Only this module reads files or prints.
 import cli
 import io
+import printf
 import system
+import ./batch { Scan }
 import ./display
 import ./lines { InvalidLine }
 import ./plan { Plan }
+import ./review
 
-// Follows samples as 96-well trays are interleaved into 384-well and 1536-well ones.
+// Follows samples as 96-well trays are interleaved into 384-well and 1536-well ones, and
+// returns the instrument's readings to their original positions.
 data Options { command: Command }
 
 type Command =
-  | layout(plan: cli.File, Layout)  // show the sample in each well of the plan's trays
+  | layout(plan: cli.File, Layout)             // show the sample in each well of the plan's trays
+  | report(plan: cli.File, readings: Batches)  // check the controls, and show the results
+
+type Batches = List<cli.File> where it.size > 0
 
 data Layout {
   tray: Text?,  // show only this tray
@@ -19,6 +26,7 @@ data Layout {
 Options is cli.Cli { command as "COMMAND" }
 Layout is cli.Cli { tray as "--tray NAME" }
 
+const exit_withheld = 1
 const exit_bad_input = 2
 const exit_output_lost = 3
 
@@ -49,9 +57,39 @@ fn show_layouts(described: Plan, only: Text?) -> u8 {
   0
 }
 
+fn read_batch(described: Plan, file: cli.File) -> List<Scan> {
+  text = read_text(file)
+  batch.parse(described, text) catch e { fail bad_line(file, e) }
+}
+
+fn show_results(described: Plan, files: [cli.File]) -> u8 {
+  // Every batch is read first, so that a mistake in one doesn't leave half a report.
+  var batches = List<List<Scan>>()
+  for file in files { batches.push(read_batch(described, file)) }
+
+  var total = 0, withheld = 0
+  for index, scans in batches {
+    file_name = printf.replace_control_chars(files[index].text())
+    for scan in scans {
+      var text = ""
+      for outcome in review.outcomes(scan) {
+        total += 1
+        withheld += Int(outcome.verdict is :withheld(_))
+        text.add("{display.results(scan.tray, "{file_name}:{scan.line_number}", outcome)}\n")
+      }
+
+      io.write_stdout(text)
+    }
+  }
+
+  if withheld == 0 { return 0 }
+  io.report(exit_withheld, "plates: results were withheld for {withheld} of {total} trays")
+}
+
 fn run(command: Command) -> u8 {
   match command {
     :layout(file, options) => show_layouts(read_plan(file), options.tray)
+    :report(file, batches) => show_results(read_plan(file), batches)
   }
 }
 
