@@ -5,6 +5,7 @@ import printf
 import system
 import ./batch { Scan }
 import ./display
+import ./export
 import ./lines { InvalidLine }
 import ./plan { Plan }
 import ./review
@@ -14,8 +15,8 @@ import ./review
 data Options { command: Command }
 
 type Command =
-  | layout(plan: cli.File, Layout)             // show the sample in each well of the plan's trays
-  | report(plan: cli.File, readings: Batches)  // check the controls, and show the results
+  | layout(plan: cli.File, Layout)  // show the sample in each well of the plan's trays
+  | report(plan: cli.File, readings: Batches, Report)  // check the controls, and show the results
 
 type Batches = List<cli.File> where it.size > 0
 
@@ -23,8 +24,13 @@ data Layout {
   tray: Text?,  // show only this tray
 }
 
+data Report {
+  csv: Bool,  // list the wells as CSV, in place of grids
+}
+
 Options is cli.Cli { command as "COMMAND" }
 Layout is cli.Cli { tray as "--tray NAME" }
+Report is cli.Cli
 
 const exit_withheld = 1
 const exit_bad_input = 2
@@ -62,20 +68,26 @@ fn read_batch(described: Plan, file: cli.File) -> List<Scan> {
   batch.parse(described, text) catch e { fail bad_line(file, e) }
 }
 
-fn show_results(described: Plan, files: [cli.File]) -> u8 {
+fn show_results(described: Plan, files: [cli.File], as_csv: Bool) -> u8 {
   // Every batch is read first, so that a mistake in one doesn't leave half a report.
   var batches = List<List<Scan>>()
   for file in files { batches.push(read_batch(described, file)) }
 
+  if as_csv { io.write_stdout(export.heading) }
   var total = 0, withheld = 0
   for index, scans in batches {
     file_name = printf.replace_control_chars(files[index].text())
     for scan in scans {
+      origin = "{file_name}:{scan.line_number}"
       var text = ""
       for outcome in review.outcomes(scan) {
         total += 1
         withheld += Int(outcome.verdict is :withheld(_))
-        text.add("{display.results(scan.tray, "{file_name}:{scan.line_number}", outcome)}\n")
+        if as_csv {
+          text.add(export.rows(scan.tray, origin, outcome))
+        } else {
+          text.add("{display.results(scan.tray, origin, outcome)}\n")
+        }
       }
 
       io.write_stdout(text)
@@ -89,7 +101,7 @@ fn show_results(described: Plan, files: [cli.File]) -> u8 {
 fn run(command: Command) -> u8 {
   match command {
     :layout(file, options) => show_layouts(read_plan(file), options.tray)
-    :report(file, batches) => show_results(read_plan(file), batches)
+    :report(file, batches, options) => show_results(read_plan(file), batches, options.csv)
   }
 }
 

@@ -1,6 +1,6 @@
 // These tests run the real main on a simulated machine.
 import server/scenarios { CommandResult, run_command, start_command, write_file }
-import ./helpers { combined, grid_text }
+import ./helpers { combined, combined_plan, grid_text, source_cells, source_plan }
 
 const small_plan = """
   tray P 96
@@ -124,4 +124,64 @@ test "a mistake in any batch leaves no results" with scenarios {
     expect run_command("report plan good binary") == refused("binary: it isn't UTF-8 text")
     expect run_command("report plan").exit_code == 2
   })
+}
+
+test "--csv lists each filled well, with no reading if it's withheld" with scenarios {
+  reason = "control A1 read 3 but should be 1.5 to 2.5"
+  expected = """
+    origin,read_tray,read_well,tray,well,sample,reading,status,reason
+    good:1,Q,B1,P,A1,control,2.0,released,
+    good:1,Q,B3,P,A2,1001,-0.50,released,
+    good:1,Q,B5,P,A3,1002,,no reading,
+    good:1,Q,P23,P,H12,control,0.1,released,
+    "a,b:1",Q,B1,P,A1,control,,withheld,{reason}
+    "a,b:1",Q,B3,P,A2,1001,,withheld,{reason}
+    "a,b:1",Q,B5,P,A3,1002,,withheld,{reason}
+    "a,b:1",Q,P23,P,H12,control,,withheld,{reason}
+    """
+  with_tool(() => {
+    write_file("good", small_batch(["2.0", "-0.50", "", "7"], "0.1"))
+    write_file("a,b", small_batch(["3", "1", "1"], "0.1"))
+    ran = run_command("report plan good a,b --csv")
+    expect ran.exit_code == 1 and ran.stdout == "{expected}\n"
+  })
+}
+
+test "every sample of a 1536-well tray gets the reading from its own well" with scenarios {
+  var plan_text = "", middles = List<List<Text>>()
+  for q in 0..4 {
+    numbers = List.filled_by(4, i => 10 + q * 4 + i)
+    for n in numbers { plan_text.add(source_plan(n)) }
+    plan_text.add(combined_plan("Q{q}", 384, numbers.map(n => "P{n}")))
+    middles.push(combined(12, numbers.map(n => source_cells(n))))
+  }
+
+  cells = combined(24, middles)
+  with_tool(() => {
+    write_file("full", plan_text + combined_plan("R", 1536, ["Q0", "Q1", "Q2", "Q3"]))
+    write_file("batch", grid_text("R", 48, cells))
+    ran = run_command("report full batch --csv")
+    expect ran.exit_code == 0
+    var seen = Set<Text>()
+    for row in ran.stdout.lines()[1..] {
+      [_, "R", read_well, name, well, sample, value, "released", ""] =
+        row.split(',').list() else panic("not a released well: {row}")
+      expect value == cells[position(read_well, 48)]
+      expect value == source_cells(name[1..].to_int() else panic("it's Pn"))[position(well, 12)]
+      expect sample == "control" or value == "{sample}.5"
+      seen.add(read_well)
+    }
+
+    expect seen.size == 1536 and ran.stdout.lines().size == 1537
+  })
+}
+
+fn position(well: Str, columns: Int) -> Int {
+  (row, digits) = if well[1].is_letter() {
+    (26 + Int(well[1] - 'A'), well[2..])
+  } else {
+    (Int(well[0] - 'A'), well[1..])
+  }
+
+  row * columns + (digits.to_int() else panic("a well ends in a number")) - 1
 }
