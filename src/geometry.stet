@@ -88,6 +88,16 @@ pub fn Pattern.place(self, well: Well) -> Well {
   Well { row: well.row * @stride + @row, column: well.column * @stride + @column }
 }
 
+// The opposite of `place`, for claims: the slot that a well of a large tray belongs to, and its
+// index in that slot's 96-well tray.
+pub spec fn slot_of(scale: Scale, row: Int, column: Int) -> Int {
+  row % scale * scale + column % scale
+}
+
+pub spec fn source_index(scale: Scale, row: Int, column: Int) -> Int {
+  row / scale * source_columns + column / scale
+}
+
 // Composes this pattern with one more transfer.
 pub fn Pattern.then(self, quadrant: Quadrant) -> Pattern {
   require @stride < 4

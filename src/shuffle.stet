@@ -3,7 +3,9 @@
 // A well's sample number or reading is one 64-bit lane, so four neighboring wells are a vector.
 // However a tray was filled, its slots lie in the same patterns, so the shuffles for each scale
 // are fixed when the program is built.
-import ./geometry { Format, source_columns, source_rows, source_wells }
+import ./geometry {
+  Format, Scale, slot_of, source_columns, source_index, source_rows, source_wells,
+}
 
 // One value for each well of a 96-well tray, row by row.
 pub type Grid = [Int; source_wells]
@@ -11,9 +13,22 @@ pub type Grid = [Int; source_wells]
 const lanes = 4
 const vectors_per_row = source_columns / lanes
 
+// Each well of the large tray has the same value as its own well in its slot's grid.
+pub spec fn is_woven(scale: Scale, grids: [Grid], woven: [Int]) -> Bool {
+  grids.size == scale * scale
+    and woven.size == source_wells * scale * scale
+    and every i in 0..woven.size { agrees(scale, grids, woven, i) }
+}
+
+pub spec fn agrees(scale: Scale, grids: [Grid], woven: [Int], i: Int) -> Bool {
+  (row, column) = (i / (source_columns * scale), i % (source_columns * scale))
+  woven[i] == grids[slot_of(scale, row, column)][source_index(scale, row, column)]
+}
+
 // Takes a grid for each slot, and returns a value for each well of the tray.
 pub fn weave(format: Format, grids: [Grid]) -> List<Int> {
   require grids.size == format.slots()
+  claim is_woven(format.scale, grids, result)
 
   var woven = List.filled(format.wells(), 0)
   match format {
@@ -28,6 +43,7 @@ pub fn weave(format: Format, grids: [Grid]) -> List<Int> {
 // Takes a value for each well of the tray, and returns a grid for each slot.
 pub fn separate(format: Format, woven: [Int]) -> List<Grid> {
   require woven.size == format.wells()
+  claim is_woven(format.scale, result, woven)
 
   var grids = List.filled(format.slots(), [0; source_wells])
   match format {
@@ -43,9 +59,17 @@ pub fn separate(format: Format, woven: [Int]) -> List<Grid> {
 // and interleaves their lanes.
 simd fn weave_at_scale<scale>(grids: [Grid], edit woven: [Int]) {
   require grids.size == scale * scale, woven.size == source_wells * scale * scale
+  require scale == 2 or scale == 4
+  claim is_woven(scale, grids, woven)
 
   for row in 0..source_rows * scale {
+    invariant every i in 0..row * source_columns * scale { agrees(scale, grids, woven, i) }
+
     for block in 0..vectors_per_row {
+      invariant every i in 0..(row * source_columns + block * lanes) * scale {
+        agrees(scale, grids, woven, i)
+      }
+
       in_grid = row / scale * source_columns + block * lanes
       in_tray = (row * source_columns + block * lanes) * scale
 
@@ -70,9 +94,17 @@ simd fn weave_at_scale<scale>(grids: [Grid], edit woven: [Int]) {
 // slots that share that row.
 simd fn separate_at_scale<scale>(woven: [Int], edit grids: [Grid]) {
   require grids.size == scale * scale, woven.size == source_wells * scale * scale
+  require scale == 2 or scale == 4
+  claim is_woven(scale, grids, woven)
 
   for row in 0..source_rows * scale {
+    invariant every i in 0..row * source_columns * scale { agrees(scale, grids, woven, i) }
+
     for block in 0..vectors_per_row {
+      invariant every i in 0..(row * source_columns + block * lanes) * scale {
+        agrees(scale, grids, woven, i)
+      }
+
       in_grid = row / scale * source_columns + block * lanes
       in_tray = (row * source_columns + block * lanes) * scale
 
