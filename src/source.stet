@@ -40,11 +40,26 @@ pub fn Source.new(name: Str) -> Source {
 }
 
 pub fn Source.add_sample(edit self, well: WellIndex, number: SampleNumber) {
+  claim fails == ((old @contents)[well] != empty_lane)
+  claim every at in 0..source_wells {
+    @contents[at] == if succeeds and at == well { number } else { (old @contents)[at] }
+  }
+
+  claim @controls == old @controls
+
   if @contents[well] != empty_lane { fail WellTaken { well } }
   @contents[well] = number
 }
 
 pub fn Source.add_control(edit self, control: Control) {
+  claim fails == ((old @contents)[control.well] != empty_lane)
+  claim every at in 0..source_wells {
+    @contents[at]
+      == if succeeds and at == control.well { control_lane } else { (old @contents)[at] }
+  }
+
+  claim @controls == if succeeds { old @controls + [control] } else { old @controls }
+
   if @contents[control.well] != empty_lane { fail WellTaken { well: control.well } }
   @contents[control.well] = control_lane
   @controls.push(control)
