@@ -1,14 +1,16 @@
 // A number as the instrument wrote it, packed into one lane so that it can be shuffled.
 //
-// Bits 0 to 4 hold the number of decimal places, bit 5 the sign, and the rest the digits. Nothing
-// is rounded, so 0.100 is reported as 0.100, and a control that's exactly on its limit passes.
+// It keeps the digits, the sign and the number of decimal places. Nothing is rounded, so 0.100 is
+// reported as 0.100, and a control that's exactly on its limit passes.
 
 const max_digits = 17
 const digits_limit = 100_000_000_000_000_000
+const place_choices = max_digits + 1
 
 pub const description = "a decimal number of at most 17 digits, such as 0.125"
 
-pub type Reading { packed: Int } where 0 <= packed < digits_limit * 64, packed % 32 <= max_digits
+// With this packing, every lane that isn't negative is a reading.
+pub type Reading { packed: Int } where packed >= 0
 
 // The lane of a well that has no reading.
 pub const missing_lane = -1
@@ -16,7 +18,7 @@ pub const missing_lane = -1
 pub fn Reading.lane(self) -> Int { @packed }
 
 pub fn from_lane(lane: Int) -> Reading? {
-  if lane == missing_lane { none } else { Reading { packed: lane } }
+  if lane < 0 { none } else { Reading { packed: lane } }
 }
 
 // Accepts digits with an optional minus sign, and an optional point that has a digit on each side.
@@ -39,17 +41,19 @@ pub fn parse(text: [u8]) -> Reading? {
   if point == 0 or point == unsigned.size - 1 { return none }
   places = max(unsigned.size - point - 1, 0)
   if places > max_digits { return none }
-  Reading { packed: digits * 64 + Int(is_negative) * 32 + places }
+  Reading { packed: (digits * 2 + Int(is_negative)) * place_choices + places }
 }
 
-fn Reading.digits(self) -> Int { @packed / 64 }
+fn Reading.digits(self) -> Int { @packed / place_choices / 2 }
 
-fn Reading.is_negative(self) -> Bool { @packed % 64 >= 32 }
+fn Reading.is_negative(self) -> Bool { @packed / place_choices % 2 == 1 }
 
-fn Reading.places(self) -> Int { @packed % 32 }
+fn Reading.places(self) -> Int { @packed % place_choices }
 
 // The exact value, in units of the 17th decimal place.
 pub fn Reading.value(self) -> i128 {
+  claim never panics
+
   size = i128(@digits()) * Int(10).pow(max_digits - @places())
   if @is_negative() { -size } else { size }
 }

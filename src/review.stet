@@ -1,10 +1,9 @@
 // Returns a scan's readings to their 96-well trays, and decides which of those may be released.
 import ./batch { Scan }
-import ./geometry { Pattern, Scale, source_wells, spacings }
+import ./geometry { Pattern, Scale, slot_of, source_index, source_wells, spacings }
 import ./reading { Reading }
-import ./shuffle { Grid }
+import ./shuffle { Grid, is_woven }
 import ./source { Control, Source }
-import ./tray { Tray }
 
 // What became of one 96-well tray in a scan.
 pub data Outcome { source: read Source, pattern: Pattern, verdict: Verdict }
@@ -20,18 +19,190 @@ pub type Reason =
 
 pub data FailedControl { control: Control, got: Reading? }
 
+// The claims are about the tray as the instrument saw it, and not about the separated grids. These
+// give the row and column there of a 96-well tray's well.
+spec fn row_of(pattern: Pattern, well: Int) -> Int { well / 12 * pattern.stride + pattern.row }
+
+spec fn column_of(pattern: Pattern, well: Int) -> Int {
+  well % 12 * pattern.stride + pattern.column
+}
+
+spec fn read_at(scan: Scan, row: Int, column: Int) -> Int {
+  scan.readings.get(row * scan.tray.format.columns() + column) else reading.missing_lane
+}
+
+// Where one of `count` rows or columns would be, had its tray of this spacing been backward.
+spec fn opposite(at: Int, count: Int, spacing: Scale) -> Int {
+  (count / spacing - 1 - at / spacing) * spacing + at % spacing
+}
+
+spec fn fits_as_planned(scan: Scan, original: Source, pattern: Pattern) -> Bool {
+  every control in original.controls {
+    control.accepts(read_at(scan, row_of(pattern, control.well), column_of(pattern, control.well)))
+  }
+}
+
+spec fn fits_backward(scan: Scan, original: Source, pattern: Pattern, spacing: Scale) -> Bool {
+  every control in original.controls {
+    control.accepts(
+      read_at(
+        scan,
+        opposite(row_of(pattern, control.well), scan.tray.format.rows(), spacing),
+        opposite(column_of(pattern, control.well), scan.tray.format.columns(), spacing),
+      )
+    )
+  }
+}
+
+// All of the controls in the pattern's tray of this spacing read as they would if it was backward.
+spec fn could_be_backward(scan: Scan, pattern: Pattern, spacing: Scale) -> Bool {
+  every slot, held in scan.tray.slots {
+    other = scan.tray.format.pattern(slot)
+    is_inside =
+      (other.row - pattern.row) % spacing == 0 and (other.column - pattern.column) % spacing == 0
+    if held is some(original) and is_inside { fits_backward(scan, original, other, spacing) }
+  }
+}
+
+// Every control in the scan passes, and these wouldn't if any tray that they were in was backward.
+spec fn is_beyond_doubt(scan: Scan, original: Source, pattern: Pattern) -> Bool {
+  (every slot, held in scan.tray.slots {
+    if held is some(other) { fits_as_planned(scan, other, scan.tray.format.pattern(slot)) }
+  })
+    and every spacing in spacings {
+      if spacing <= pattern.stride { not fits_backward(scan, original, pattern, spacing) }
+    }
+}
+
+// Each sample, and the reading that's released with it, are from the same well of the scan.
+spec fn is_attributed(scan: Scan, outcome: Outcome) -> Bool {
+  every well in 0..source_wells {
+    (row, column) = (row_of(outcome.pattern, well), column_of(outcome.pattern, well))
+    outcome.source.contents[well] == scan.tray.holds(row, column)
+      and if outcome.verdict is :released(readings) { readings[well] == read_at(scan, row, column) }
+  }
+}
+
+spec fn is_safe_to_release(scan: Scan, original: Source, pattern: Pattern) -> Bool {
+  original.controls.size > 0
+    and fits_as_planned(scan, original, pattern)
+    and every spacing in spacings {
+      if spacing <= pattern.stride { not could_be_backward(scan, pattern, spacing) }
+    }
+}
+
+spec fn is_justified(scan: Scan, outcome: Outcome) -> Bool {
+  match outcome.verdict {
+    :released(_) => is_safe_to_release(scan, outcome.source, outcome.pattern)
+    :withheld(_) => not is_beyond_doubt(scan, outcome.source, outcome.pattern)
+  }
+}
+
+proof fn slot_is_attributed(scan: Scan, grids: [Grid], outcome: Outcome) {
+  require is_woven(scan.tray.format.scale, grids, scan.readings)
+  require outcome.pattern.stride == scan.tray.format.scale
+  require scan.tray.slots[outcome.pattern.slot()] == outcome.source
+  require if outcome.verdict is :released(readings) { readings == grids[outcome.pattern.slot()] }
+  claim is_attributed(scan, outcome)
+
+  prove every well in 0..source_wells {
+    (row, column) = (row_of(outcome.pattern, well), column_of(outcome.pattern, well))
+    outcome.source.contents[well] == scan.tray.holds(row, column)
+      and grids[outcome.pattern.slot()][well] == read_at(scan, row, column)
+  } by {
+    well_is_separated(scan, grids, outcome.pattern, well)
+  }
+}
+
+proof fn well_is_separated(scan: Scan, grids: [Grid], pattern: Pattern, well: Int) {
+  require is_woven(scan.tray.format.scale, grids, scan.readings)
+  require pattern.stride == scan.tray.format.scale, 0 <= well < source_wells
+
+  spec (row, column) = (row_of(pattern, well), column_of(pattern, well))
+  claim grids[pattern.slot()][well] == read_at(scan, row, column)
+  claim if scan.tray.slots[pattern.slot()] is some(original) {
+    original.contents[well] == scan.tray.holds(row, column)
+  }
+
+  prove slot_of(pattern.stride, row, column) == pattern.slot() by { cases pattern.stride }
+  prove source_index(pattern.stride, row, column) == well by { cases pattern.stride }
+  prove shuffle.agrees(
+    pattern.stride,
+    grids,
+    scan.readings,
+    row * scan.tray.format.columns() + column,
+  )
+}
+
+proof fn turning_reverses_wells(pattern: Pattern, spacing: Scale, well: Int) {
+  require spacing <= pattern.stride, 0 <= well < source_wells
+  claim row_of(pattern.turned(spacing), 95 - well)
+    == opposite(row_of(pattern, well), 8 * pattern.stride, spacing)
+  claim column_of(pattern.turned(spacing), 95 - well)
+    == opposite(column_of(pattern, well), 12 * pattern.stride, spacing)
+}
+
+proof fn passing_is_fitting(
+  scan: Scan,
+  grids: [Grid],
+  original: Source,
+  pattern: Pattern,
+  spacing: Scale,
+) {
+  require is_woven(scan.tray.format.scale, grids, scan.readings)
+  require spacing <= pattern.stride, pattern.stride == scan.tray.format.scale
+  claim passes(original, grids[pattern.slot()]) == fits_as_planned(scan, original, pattern)
+  claim passes_reversed(original, grids[pattern.turned(spacing).slot()])
+    == fits_backward(scan, original, pattern, spacing)
+
+  prove every well in 0..source_wells {
+    grids[pattern.slot()][well] == read_at(scan, row_of(pattern, well), column_of(pattern, well))
+  } by {
+    well_is_separated(scan, grids, pattern, well)
+  }
+
+  prove every well in 0..source_wells {
+    grids[pattern.turned(spacing).slot()][95 - well] == read_at(
+      scan,
+      opposite(row_of(pattern, well), scan.tray.format.rows(), spacing),
+      opposite(column_of(pattern, well), scan.tray.format.columns(), spacing),
+    )
+  } by {
+    well_is_separated(scan, grids, pattern.turned(spacing), 95 - well)
+    turning_reverses_wells(pattern, spacing, well)
+  }
+}
+
 // Returns an outcome for each filled slot of the tray that was read.
 pub fn outcomes(scan: Scan) -> List<Outcome> {
+  claim result.size == scan.tray.slots.count(held => held is not none)
+  claim every slot, held in scan.tray.slots {
+    if held is some(original) {
+      any outcome in result {
+        outcome.pattern == scan.tray.format.pattern(slot) and outcome.source == original
+      }
+    }
+  }
+
+  claim every outcome in result { is_attributed(scan, outcome) }
+  claim every outcome in result { is_justified(scan, outcome) }
+
   grids = shuffle.separate(scan.tray.format, scan.readings)
   var found = List<Outcome>()
   for slot, held in scan.tray.slots {
+    invariant every outcome in found {
+      is_attributed(scan, outcome) and is_justified(scan, outcome)
+    }
+
     if held is some(original) {
-      verdict: Verdict = match reason_to_withhold(scan.tray, grids, slot, original) {
+      verdict: Verdict = match reason_to_withhold(scan, grids, slot, original) {
         some(reason) => :withheld(reason)
         none => :released(grids[slot])
       }
 
-      found.push(Outcome { source: original, pattern: scan.tray.format.pattern(slot), verdict })
+      outcome = Outcome { source: original, pattern: scan.tray.format.pattern(slot), verdict }
+      proof slot_is_attributed(scan, grids, outcome)
+      found.push(outcome)
     }
   }
 
@@ -40,11 +211,28 @@ pub fn outcomes(scan: Scan) -> List<Outcome> {
 
 // A backward tray makes controls fail too, so it's looked for first, from the outside in. A tie is
 // looked for from the inside out, since one 96-well layout can cause it in every larger tray.
-fn reason_to_withhold(scanned: Tray, grids: [Grid], slot: Size, original: Source) -> Reason? {
+fn reason_to_withhold(scan: Scan, grids: [Grid], slot: Size, original: Source) -> Reason? {
+  proved require is_woven(scan.tray.format.scale, grids, scan.readings)
+  proved require slot < grids.size and scan.tray.slots[slot] == original
+  spec pattern = scan.tray.format.pattern(slot)
+  claim if result is none {
+    is_safe_to_release(scan, original, pattern)
+  } else {
+    not is_beyond_doubt(scan, original, pattern)
+  }
+
+  scanned = scan.tray
   var tied: Scale? = none
-  for spacing in spacings {
+  proof passing_is_fitting(scan, grids, original, pattern, 1)
+  for level, spacing in spacings {
+    invariant if tied is none {
+      every outer in 0..level { not could_be_backward(scan, pattern, spacings[outer]) }
+    } else {
+      not is_beyond_doubt(scan, original, pattern)
+    }
+
     if spacing > scanned.format.scale { break }
-    lead = lead_over_turned(scanned, grids, slot, spacing)
+    lead = lead_over_turned(scan, grids, slot, spacing)
     if lead < 0 { return :backward(scanned.name_at(slot, spacing)) }
     if lead == 0 { tied = spacing }
   }
@@ -60,11 +248,26 @@ fn reason_to_withhold(scanned: Tray, grids: [Grid], slot: Size, original: Source
 //
 // All of them are counted because one can pass by chance in a backward tray, as it does if the
 // tray that took its place has the same controls and was itself backward.
-fn lead_over_turned(scanned: Tray, grids: [Grid], slot: Size, spacing: Scale) -> Int {
+fn lead_over_turned(scan: Scan, grids: [Grid], slot: Size, spacing: Scale) -> Int {
+  proved require is_woven(scan.tray.format.scale, grids, scan.readings)
+  proved require slot < grids.size and spacing <= scan.tray.format.scale
+  spec own = scan.tray.format.pattern(slot)
+  claim if could_be_backward(scan, own, spacing) { result <= 0 }
+  claim if scan.tray.slots[slot] is some(original) and is_beyond_doubt(scan, original, own) {
+    result > 0
+  }
+
+  scanned = scan.tray
   var lead = 0
   for other, held in scanned.slots {
+    invariant if could_be_backward(scan, own, spacing) { lead <= 0 }
+    invariant if scan.tray.slots[slot] is some(mine) and is_beyond_doubt(scan, mine, own) {
+      lead >= Int(other > slot)
+    }
+
     pattern = scanned.format.pattern(other)
     if held is some(original) and pattern.shares_tray(scanned.format.pattern(slot), spacing) {
+      proof passing_is_fitting(scan, grids, original, pattern, spacing)
       lead += Int(passes(original, grids[other]))
       lead -= Int(passes_reversed(original, grids[pattern.turned(spacing).slot()]))
     }
