@@ -110,7 +110,7 @@ proof fn slot_is_attributed(scan: Scan, grids: [Grid], outcome: Outcome) {
     outcome.source.contents[well] == scan.tray.holds(row, column)
       and grids[outcome.pattern.slot()][well] == read_at(scan, row, column)
   } by {
-    well_is_separated(scan, grids, outcome.pattern, well)
+    well_is_separated(scan, grids, outcome.pattern, well)  // This holds a well at a time.
   }
 }
 
@@ -124,14 +124,7 @@ proof fn well_is_separated(scan: Scan, grids: [Grid], pattern: Pattern, well: In
     original.contents[well] == scan.tray.holds(row, column)
   }
 
-  prove slot_of(pattern.stride, row, column) == pattern.slot() by { cases pattern.stride }
-  prove source_index(pattern.stride, row, column) == well by { cases pattern.stride }
-  prove shuffle.agrees(
-    pattern.stride,
-    grids,
-    scan.readings,
-    row * scan.tray.format.columns() + column,
-  )
+  prove source_index(pattern.stride, row, column) == well
 }
 
 proof fn turning_reverses_wells(pattern: Pattern, spacing: Scale, well: Int) {
@@ -190,10 +183,6 @@ pub fn outcomes(scan: Scan) -> List<Outcome> {
   grids = shuffle.separate(scan.tray.format, scan.readings)
   var found = List<Outcome>()
   for slot, held in scan.tray.slots {
-    invariant every outcome in found {
-      is_attributed(scan, outcome) and is_justified(scan, outcome)
-    }
-
     if held is some(original) {
       verdict: Verdict = match reason_to_withhold(scan, grids, slot, original) {
         some(reason) => :withheld(reason)

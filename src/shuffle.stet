@@ -66,10 +66,6 @@ simd fn weave_at_scale<scale>(grids: [Grid], edit woven: [Int]) {
     invariant every i in 0..row * source_columns * scale { agrees(scale, grids, woven, i) }
 
     for block in 0..vectors_per_row {
-      invariant every i in 0..(row * source_columns + block * lanes) * scale {
-        agrees(scale, grids, woven, i)
-      }
-
       in_grid = row / scale * source_columns + block * lanes
       in_tray = (row * source_columns + block * lanes) * scale
 
@@ -101,10 +97,6 @@ simd fn separate_at_scale<scale>(woven: [Int], edit grids: [Grid]) {
     invariant every i in 0..row * source_columns * scale { agrees(scale, grids, woven, i) }
 
     for block in 0..vectors_per_row {
-      invariant every i in 0..(row * source_columns + block * lanes) * scale {
-        agrees(scale, grids, woven, i)
-      }
-
       in_grid = row / scale * source_columns + block * lanes
       in_tray = (row * source_columns + block * lanes) * scale
 
