@@ -88,3 +88,18 @@ expect refusal("transfer P into Q at C1") == "a quadrant is A1, A2, B1 or B2, no
 
 expect refusal("transfer {each("P into R", "Q into Q", "Q into P")} at B1")
   == "a transfer goes from 96 wells into 384, or from 384 into 1536"
+
+test "a damaged plan never loses or doubles up a well" (changes: List<(u16, u8)>) {
+  var damaged = copy "{start}\nsamples P C2:D4 11:16\ntransfer P into Q at B2\n".bytes
+  alphabet = "0123456789ABHPQR:#.- \n"
+  for (position, byte) in changes.first_items(2) {
+    damaged[Int(position) % damaged.size] = alphabet[Int(byte) % alphabet.size]
+  }
+
+  plan = parse(damaged.utf8() else panic("it's still ASCII")) catch InvalidLine(_) { return }
+  for _, found in plan.trays {
+    started =
+      found.slots.sum(held => held?.contents.count(lane => lane != source.empty_lane) else 0)
+    expect found.layout().count(lane => lane != source.empty_lane) == started
+  }
+}
