@@ -4,11 +4,24 @@
 - **Which tray is withheld when a control fails?** A 384-well tray holds the controls of four 96-well trays. A failed control withholds the 96-well tray that it belongs to, and not its neighbors. Doubt about a combined tray's orientation withholds everything in it.
 - **What if the controls pass both ways round?** They then say nothing about orientation, so the results are withheld. So are those of a tray with no controls.
 - **Should trays that were swapped be detected?** The spec only asks about trays loaded backward. Two trays with the same controls that change places can't be told apart. Giving each tray its controls in different wells makes a swap fail them.
+- **What does the instrument write?** The spec gives no format, so README.md defines one. A cell such as `OVRFLW` or `1E+05` refuses the batch.
 
 ## Rules that must always hold
 1. Every reading is attributed to exactly the sample that the transfers put in that well.
 2. Two samples are never assigned to one well.
 3. A tray whose controls fail, or suggest the wrong orientation, has its results withheld and the reason shown.
-4. Loading a tray backward never releases a reading under another sample's number.
-5. A tray that was loaded properly, and whose controls pass only that way round, gets all of its results, with the digits that the instrument gave.
+4. If one tray was loaded backward and its controls are sound, none of its results are released.
+5. When every control passes, and only the planned way round, every result is released, with the digits that the instrument gave.
 6. A plan or a batch that's malformed is refused whole, with the line at fault, and no results are shown.
+
+## Other rules
+- A sample number is a whole number below 2^63, with no leading zeros. It may be in several wells, as a replicate.
+- A tray may be transferred more than once, and read more than once. Each copy and each grid is judged and reported by itself.
+- A tray that isn't in any grid is left out of the report, and doesn't affect the exit code.
+- A quadrant takes one transfer, even if the tray that went into it had empty wells.
+- A tray's name starts with a letter or a digit, and goes on with those, `-`, `_` or `.`. Names and wells are case-sensitive, and B07 is B7.
+- A control with no reading fails. A sample with none is shown as `none`, or as `no reading` in CSV, and withholds nothing.
+- A reading from a well that the plan leaves empty isn't reported.
+- Zeros in front of a reading are dropped, so 007.50 is shown as 7.50.
+- A withheld tray gets one reason, the first of these that applies: a backward tray (the outermost), no controls, failed controls, or controls that fit either way (the innermost such tray).
+- If most of the trays inside a larger one were backward, the larger one may be named, since the controls read the same.
