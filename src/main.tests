@@ -1,5 +1,8 @@
 // These tests run the real main on a simulated machine.
+import sim
 import server/scenarios { CommandResult, run_command, start_command, write_file }
+import ./generated { Run }
+import ./plain
 import ./helpers { combined, combined_plan, grid_text, source_cells, source_plan }
 
 const small_plan = """
@@ -184,4 +187,53 @@ fn position(well: Str, columns: Int) -> Int {
   }
 
   row * columns + (digits.to_int() else panic("a well ends in a number")) - 1
+}
+
+fn plain_report(given: Run, names: [Text], as_csv: Bool) -> CommandResult {
+  batches = List.filled_by(names.size, i => (names[i], given.batches[i]))
+  made = plain.report(given.plan, batches, as_csv) catch e { return plain_refusal(e) }
+  if made.withheld == 0 { return CommandResult { stdout: made.text } }
+  CommandResult {
+    exit_code: 1,
+    stdout: made.text,
+    stderr: "plates: results were withheld for {made.withheld} of {made.total} trays\n",
+  }
+}
+
+fn plain_refusal(reason: plain.Refused) -> CommandResult {
+  refused("{system.unquoted_line(reason.message)}")
+}
+
+fn expect_plain_answers(given: Run) {
+  names = List.filled_by(given.batches.size, i => "batch{",".repeat(i)}")
+  with_tool(() => {
+    write_file("plan", given.plan)
+    for i, name in names { write_file("./{name}", given.batches[i]) }
+    expect run_command("report plan {names.join(" ")}") == plain_report(given, names, false)
+    expect run_command("report plan {names.join(" ")} --csv") == plain_report(given, names, true)
+    layout = (CommandResult { stdout: plain.layout(given.plan) }) catch e { plain_refusal(e) }
+    expect run_command("layout plan") == layout
+  })
+}
+
+test "the example gets the plain version's answers" with scenarios {
+  expect_plain_answers(Run {
+    plan: example_plan.utf8_lossy(),
+    batches: [example_batch.utf8_lossy()],
+  })
+}
+
+const example_plan: [u8] = embed "../example/plan.txt"
+const example_batch: [u8] = embed "../example/readings.csv"
+
+test "a generated run gets the plain version's answers" (_seed: u64) with scenarios {
+  expect_plain_answers(generated.any_run())
+}
+
+test "a damaged run gets the plain version's answers" (_seed: u64) with scenarios {
+  var given = generated.any_run()
+  at = Sim.below(given.batches.size * 2)
+  edit text = if at < given.batches.size { given.batches[at] } else { given.plan }
+  text = generated.damaged(text)
+  expect_plain_answers(given)
 }

@@ -1,0 +1,159 @@
+// Generates plans and batches, in every style that the formats allow.
+import sim
+import ./helpers { combined, grid_text }
+
+pub data Run { plan: Text, batches: List<Text> }
+
+fn one_in(n: Int) -> Bool { Sim.below(n) == n - 1 }
+
+fn digits(count: Int) -> Text { List.filled_by(count, _ => "{Sim.below(10)}").join("") }
+
+fn well_name(index: Int) -> Text { "{Char(u8('A' + index / 12))}{index % 12 + 1}" }
+
+// The first of 96 sample numbers, which is often just below a change in their size.
+fn first_sample() -> Int {
+  match Sim.below(5) {
+    0 | 1 => 100_000_000 + Sim.below(800_000_000)
+    2 => max(Int(10).pow(Sim.below(19)) - Sim.below(96), 0)
+    3 => max((1 << Sim.below(63)) - Sim.below(96), 0)
+    else => sim.one_of([0, (1 << 32) - 50, 123_456_789_012_345, Int.max_value() - 95])
+  }
+}
+
+fn decimal(whole: Int, places: Int) -> Text {
+  if places == 0 { digits(whole) } else { "{digits(whole)}.{digits(places)}" }
+}
+
+pub fn any_reading() -> Text {
+  size = 1 + Sim.below(sim.one_of([4, 8, 17]))
+  places = Sim.below(size)
+  "{sim.one_of(["", "-", "", "0"])}{decimal(size - places, places)}"
+}
+
+// What a run has been given so far. Most of its readings have the same numbers of digits, and one
+// in `odd_every` doesn't.
+data Bench { whole: Int, places: Int, odd_every: Int, trays: Int = 0, lines: List<Text> = [] }
+
+fn Bench.reading(self) -> Text {
+  if not one_in(@odd_every) { return decimal(@whole, @places) }
+  if one_in(4) { "" } else { any_reading() }
+}
+
+// Fills a 96-well tray, and returns what it reads.
+fn Bench.fill(edit self, name: Str) -> List<Text> {
+  var cells = List.filled_by(96, _ => @reading()), added = List<Text>()
+  for (well, limits, whole) in [(0, "1.500 2.5", 2), (95, "-0.01 0.200", 0), (11, "3 3", 3)] {
+    if one_in(if well == 11 { 2 } else { 8 }) { continue }
+    added.push("control {name} {well_name(well)} {limits}")
+    fraction = if @places == 0 { "" } else { ".{"0".repeat(@places)}" }
+    if not one_in(12) { cells[well] = "{whole}{fraction}" }
+  }
+
+  first = first_sample()
+  is_listed = one_in(3)
+  for (low, high) in [(1, 10), (12, 84), (13, 94), (23, 83)] {
+    if one_in(8) { continue }
+    wells =
+      List.filled_by(96, i => i).filter(i => low <= i <= high and low % 12 <= i % 12 <= high % 12)
+    if is_listed or one_in(8) {
+      for well in wells {
+        added.push("sample {name} {well_name(well)} {first + Sim.below(96)}")
+      }
+    } else {
+      numbers = "{first + low}:{first + low + (wells.size - 1)}"
+      added.push("samples {name} {well_name(low)}:{well_name(high)} {numbers}")
+    }
+  }
+
+  if one_in(3) { shuffle(edit added) }
+  @lines.append(added)
+  cells
+}
+
+fn shuffle(edit lines: [Text]) {
+  for i in 1..lines.size { lines.swap(i, Sim.below(i + 1)) }
+}
+
+// Describes a tray and all that goes into it, and returns its name and what it reads.
+fn Bench.build(edit self, scale: Int) -> (Text, List<Text>) {
+  @trays += 1
+  name = "{"Lot-7_b.".repeat(12)[..sim.one_of([1, 0, 6, 7, 8, 15, 30, 90])]}x{@trays}"
+  @lines.push("tray {name} {96 * scale * scale}")
+  var cells = List<Text>()
+  if scale == 1 {
+    cells = @fill(name)
+  } else {
+    var parts = List.filled(4, List<Text>()), part = @build(scale / 2)
+    for quadrant, label in ["A1", "A2", "B1", "B2"] {
+      if one_in(8 / scale) { continue }
+      if quadrant > 0 and not one_in(3) { part = @build(scale / 2) }
+      @lines.push("transfer {part.0} into {name} at {label}")
+      parts[quadrant] = part.1
+    }
+
+    cells = combined(scale * 6, parts)
+  }
+
+  if one_in(8) { cells.reverse() }
+  (name, cells)
+}
+
+fn restyled(take text: Text) -> Text {
+  ended = if one_in(4) { text.replace("\n", "\r\n") } else { text }
+  if one_in(8) { "\u{feff}{ended}" } else { ended }
+}
+
+pub fn any_run() -> Run {
+  (whole, places) = sim.one_of([(1, 3), (1, 3), (1, 1), (1, 0), (2, 2), (1, 5), (5, 0), (1, 6)])
+  var bench = Bench { whole, places, odd_every: sim.one_of([100_000, 200, 2]) }
+  var batches: List<Text> = [""]
+  for scan in 0..1 + Sim.below(3) {
+    scale = sim.one_of([1, 2, 1, 2, 4])
+    (name, cells) = bench.build(scale)
+    if scan > 0 and one_in(2) { batches.push("") }
+    edit batch = batches[batches.size - 1]
+    is_all_read = one_in(2)
+    shown = cells.map(cell => if cell == "" and is_all_read { bench.reading() } else { cell })
+    batch.add(grid_text(name, 12 * scale, shown))
+    batch.add(sim.one_of(["", "", "\n", " \t\n", "", "\u{a0}\n"]))
+  }
+
+  // Some plans declare every tray first, and then fill them a line at a time in no order.
+  var lines = take bench.lines
+  if one_in(5) {
+    var fills = lines.filter(line => not line.starts_with("tra"))
+    shuffle(edit fills)
+    lines = lines.filter(line => line.starts_with("tray"))
+      + fills
+      + lines.filter(line => line.starts_with("transfer"))
+  }
+
+  if one_in(4) {
+    for edit line in lines {
+      spaced = line.replace(" ", sim.one_of([" ", "\t", "   "])).replace(" C", " C0")
+      line = "{sim.one_of(["", " "])}{spaced}{sim.one_of(["", " ", "#", " # é", "\n"])}"
+    }
+  }
+
+  Run {
+    plan: restyled(lines.join("\n") + sim.one_of(["\n", ""])),
+    batches: batches.map(text => restyled(if one_in(8) { text.replace(",", " , ") } else { text })),
+  }
+}
+
+// Changes a byte, or drops, repeats or moves a line. The result may still be valid.
+pub fn damaged(text: Str) -> Text {
+  var lines = text.bytes.split_inclusive('\n').map(line => line.list())
+  at = Sim.below(lines.size)
+  byte = sim.one_of("0123456789ABHIx:#.,-+/ \t\r\n\u{0}\u{b}\u{c}".bytes)
+  match Sim.below(8) {
+    0 => lines.remove(at)
+    1 => lines.insert(Sim.below(lines.size), lines[at])
+    2 => lines.swap(at, Sim.below(lines.size))
+    3 => lines[at].remove(Sim.below(lines[at].size))
+    4 => lines[at].insert(Sim.below(lines[at].size), byte)
+    else => lines[at][Sim.below(lines[at].size)] = byte
+  }
+
+  lines.flatten().utf8_lossy()
+}
