@@ -1,27 +1,51 @@
 // Draws trays as text, for people to read.
+import ./drawing { control_label, empty_label, min_width, row_name_width }
 import ./geometry { Format, Well, row_name }
-import ./reading
+import ./output { Output }
 import ./review { FailedControl, Outcome, Reason }
 import ./source { content_of }
+import ./spelling { Spelling }
 import ./tray { Tray }
 
 // Shows what each of a tray's wells holds.
 pub fn layout(shown: Tray) -> Text {
-  "{shown.name}, {shown.format.wells()} wells\n" + grid(shown.format, [shown.layout().map(label)])
+  (labels, columns) = (shown.layout().map(label), shown.format.columns())
+  var width = min_width
+  for cell in labels { width = max(width, cell.size) }
+
+  var text = "{shown.name}, {shown.format.wells()} wells\n"
+  add_line(edit text, "", List.filled_by(columns, column => "{column + 1}"), width)
+  for row in 0..shown.format.rows() {
+    add_line(edit text, row_name(row), labels.chunk(row, columns), width)
+  }
+
+  text
 }
 
-// Shows a 96-well tray with each reading below its sample, or why its readings are withheld.
-pub fn results(scanned: Tray, origin: Str, outcome: Outcome) -> Text {
-  corner = outcome.pattern.place(Well { row: 0, column: 0 })
-  place = if scanned.format is :wells96 { "" } else { " at {corner.name()} of {scanned.name}" }
-  heading = "{outcome.source.name}{place} ({origin})"
-  match outcome.verdict {
-    :withheld(reason) => "{heading}: WITHHELD: {explain(reason)}\n"
-    :released(readings) => {
-      contents = outcome.source.contents
-      values = List.filled_by(readings.size, well => result_label(contents[well], readings[well]))
-      "{heading}: released\n" + grid(:wells96, [contents.map(label), values])
+// Shows each 96-well tray with its readings below its samples, or why they're withheld.
+pub fn results(scanned: Tray, origin: Str, outcomes: [Outcome], edit out: Output) {
+  var spelled = Spelling.new()
+  for outcome in outcomes {
+    out.add(outcome.source.name)
+    if scanned.format is not :wells96 {
+      corner = outcome.pattern.place(Well { row: 0, column: 0 })
+      out.add([' ', 'a', 't', ' ', u8('A' + corner.row), u8('1' + corner.column)])
+      out.add(" of ")
+      out.add(scanned.name)
     }
+
+    out.add(" (")
+    out.add(origin)
+    match outcome.verdict {
+      :withheld(reason) => out.add("): WITHHELD: {explain(reason)}\n")
+      :released(readings) => {
+        out.add("): released\n")
+        spelled.spell(outcome.source.contents, readings)
+        drawing.add_grid(outcome.source.contents, readings, spelled, edit out)
+      }
+    }
+
+    out.add("\n")
   }
 }
 
@@ -41,41 +65,16 @@ fn explain_failure(failure: FailedControl) -> Text {
   "control {name} read {got.text()} but should be {control.low.text()} to {control.high.text()}"
 }
 
-// What the instrument reads in an empty well is nobody's result.
-fn result_label(content_lane: Int, reading_lane: Int) -> Text {
-  if content_of(content_lane) is :empty { return "." }
-  reading.from_lane(reading_lane)?.text() else "none"
-}
-
 fn label(lane: Int) -> Text {
   match content_of(lane) {
-    :empty => "."
-    :control => "ctrl"
+    :empty => empty_label
+    :control => control_label
     :sample(number) => "{number}"
   }
 }
 
-// Each layer has a cell for every well, and each row of wells gets a line from every layer.
-fn grid(format: Format, layers: [List<Text>]) -> Text {
-  var width = 2
-  for cells in layers {
-    for cell in cells { width = max(width, cell.size) }
-  }
-
-  var text = ""
-  add_line(edit text, "", List.filled_by(format.columns(), column => "{column + 1}"), width)
-  for row in 0..format.rows() {
-    for layer, cells in layers {
-      heading = if layer == 0 { row_name(row) } else { "" }
-      add_line(edit text, heading, cells[row * format.columns()..][..format.columns()], width)
-    }
-  }
-
-  text
-}
-
 fn add_line(edit text: Text, heading: Str, cells: [Text], width: Int) {
-  text.add(heading.pad_end(2))
+  text.add(heading.pad_end(row_name_width))
   for cell in cells {
     for _ in cell.size..=width { text.push(' ') }
     text.add(cell)

@@ -7,6 +7,7 @@ import ./batch { Scan }
 import ./display
 import ./export
 import ./lines { InvalidLine }
+import ./output { Output }
 import ./plan { Plan }
 import ./review
 
@@ -79,18 +80,17 @@ fn show_results(described: Plan, files: [cli.File], as_csv: Bool) -> u8 {
     file_name = printf.replace_control_chars(files[index].text())
     for scan in scans {
       origin = "{file_name}:{scan.line_number}"
-      var text = ""
-      for outcome in review.outcomes(scan) {
-        total += 1
-        withheld += Int(outcome.verdict is :withheld(_))
-        if as_csv {
-          text.add(export.rows(scan.tray, origin, outcome))
-        } else {
-          text.add("{display.results(scan.tray, origin, outcome)}\n")
-        }
+      var text = Output.new()
+      outcomes = review.outcomes(scan)
+      total += outcomes.size
+      withheld += outcomes.count(outcome => outcome.verdict is :withheld(_))
+      if as_csv {
+        for outcome in outcomes { text.add(export.rows(scan.tray, origin, outcome)) }
+      } else {
+        display.results(scan.tray, origin, outcomes, edit text)
       }
 
-      io.write_stdout(text)
+      io.write_stdout(text.written())
     }
   }
 

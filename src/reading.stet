@@ -5,12 +5,16 @@
 
 const max_digits = 17
 const digits_limit = 100_000_000_000_000_000
-const place_choices = max_digits + 1
+pub const powers_of_ten: List<Int> = List.filled_by(19, power => Int(10).pow(power))
+
+// From its lowest bit up, a lane has the number of places, the sign and the digits.
+pub const places_mask = 31
+pub const sign_bit = 32
+pub const digits_shift = 6
 
 pub const description = "a decimal number of at most 17 digits, such as 0.125"
 
-// With this packing, every lane that isn't negative is a reading.
-pub type Reading { packed: Int } where packed >= 0
+pub type Reading { packed: Int } where packed >= 0, packed & places_mask <= max_digits
 
 // The lane of a well that has no reading.
 pub const missing_lane = -1
@@ -18,7 +22,7 @@ pub const missing_lane = -1
 pub fn Reading.lane(self) -> Int { @packed }
 
 pub fn from_lane(lane: Int) -> Reading? {
-  if lane < 0 { none } else { Reading { packed: lane } }
+  if lane < 0 or lane & places_mask > max_digits { none } else { Reading { packed: lane } }
 }
 
 // Accepts digits with an optional minus sign, and an optional point that has a digit on each side.
@@ -41,26 +45,60 @@ pub fn parse(text: [u8]) -> Reading? {
   if point == 0 or point == unsigned.size - 1 { return none }
   places = max(unsigned.size - point - 1, 0)
   if places > max_digits { return none }
-  Reading { packed: (digits * 2 + Int(is_negative)) * place_choices + places }
+  Reading { packed: (digits << digits_shift) + Int(is_negative) * sign_bit + places }
 }
 
-fn Reading.digits(self) -> Int { @packed / place_choices / 2 }
+fn Reading.digits(self) -> Int { @packed >> digits_shift }
 
-fn Reading.is_negative(self) -> Bool { @packed / place_choices % 2 == 1 }
+fn Reading.is_negative(self) -> Bool { @packed & sign_bit != 0 }
 
-fn Reading.places(self) -> Int { @packed % place_choices }
+pub fn Reading.places(self) -> Int { @packed & places_mask }
 
 // The exact value, in units of the 17th decimal place.
 pub fn Reading.value(self) -> i128 {
   claim never panics
 
-  size = i128(@digits()) * Int(10).pow(max_digits - @places())
+  size = i128(@digits()) * powers_of_ten[max_digits - @places()]
   if @is_negative() { -size } else { size }
 }
 
+// There's always a digit before the point.
+pub fn Reading.shown_digits(self) -> Size { max(digit_count(@digits()), @places() + 1) }
+
+pub fn Reading.size(self) -> Size { Int(@is_negative()) + @shown_digits() + Int(@places() > 0) }
+
+// Fills `out`, which has this reading's size.
+pub fn Reading.write(self, edit out: [u8]) {
+  point = out.size - @places() - Int(@places() > 0)
+  whole = write_digits(@digits(), edit out[out.size - @places()..])
+  _ = write_digits(whole, edit out[..point])
+  if @places() > 0 { out[point] = '.' }
+  if @is_negative() { out[0] = '-' }
+}
+
 pub fn Reading.text(self) -> Text {
-  var text = @digits().zero_pad(@places() + 1)
-  if @places() > 0 { text.insert(text.size - @places(), ".") }
-  if @is_negative() { text.insert(0, "-") }
-  text
+  var bytes = List.filled(@size(), u8(0))
+  @write(edit bytes)
+  bytes.into_text() else panic("a number is ASCII")
+}
+
+pub fn digit_count(number: Int) -> Size {
+  require number >= 0
+
+  // 1233 / 4096 is just below the logarithm of 2, so this is the count or one less.
+  about = (u64(number | 1).bit_width() * 1233) >> 12
+  about + Int(number | 1 >= powers_of_ten[about])
+}
+
+// Fills `out` with a number's last digits, and returns the rest of the number.
+pub inline fn write_digits(number: Int, edit out: [u8]) -> Int {
+  require number >= 0
+
+  var rest = u64(number)
+  for at in reverse 0..out.size {
+    out[at] = u8('0' + rest % 10)
+    rest /= 10
+  }
+
+  Int(rest)
 }

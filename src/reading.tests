@@ -63,3 +63,9 @@ test "readings compare by value, whatever their places" {
 
 expect from_lane(missing_lane) is none
 expect number("007.50").text() == "7.50"
+
+test "digits are counted on both sides of every power of two and ten" {
+  for edge in powers_of_ten + List.filled_by(63, power => 1 << power) + [Int.max_value()] {
+    for n in [edge - 1, edge] { expect digit_count(n) == "{n}".size }
+  }
+}

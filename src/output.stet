@@ -1,0 +1,31 @@
+// A piece of the report, with room after its end for vectors to be stored whole.
+
+pub type Output { bytes: List<u8> = [], size: Size = 0 } where size <= bytes.size
+
+pub fn Output.new() -> Output { Output {} }
+
+pub fn Output.written(self) -> [u8] { @bytes[..@size] }
+
+// Gives `write` room for `most` bytes, and keeps as many of them as it returns.
+pub inline fn Output.add_with(edit self, most: Size, write: fn(edit [u8]) -> Size) {
+  if @bytes.size < @size + most { @bytes.grow_to(@size + most, 0) }
+  added = write(edit @bytes[@size..@size + most])
+  @size += added
+}
+
+pub inline fn Output.add(edit self, text: [u8]) {
+  @add_with(text.size, (edit room) => put(edit room, 0, text))
+}
+
+// Copies text to a position, and returns where it ends.
+pub inline fn put(edit room: [u8], at: Size, text: [u8]) -> Size {
+  room[at..at + text.size].copy_from(text)
+  at + text.size
+}
+
+test "only what a writer keeps is written" {
+  var out = Output.new()
+  out.add_with(8, (edit room) => put(edit room, 0, "abcdefgh") - 6)
+  out.add("x")
+  expect out.written() == "abx".bytes
+}
