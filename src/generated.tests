@@ -77,7 +77,7 @@ fn shuffle(edit lines: [Text]) {
 // Describes a tray and all that goes into it, and returns its name and what it reads.
 fn Bench.build(edit self, scale: Int) -> (Text, List<Text>) {
   @trays += 1
-  name = "{"Lot-7_b.".repeat(12)[..sim.one_of([1, 0, 6, 7, 8, 15, 30, 90])]}x{@trays}"
+  name = "{"Lot-7_b.".repeat(16)[..sim.one_of([1, 0, 6, 7, 8, 15, 30, 125])]}x{@trays}"
   @lines.push("tray {name} {96 * scale * scale}")
   var cells = List<Text>()
   if scale == 1 {

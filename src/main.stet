@@ -78,6 +78,7 @@ fn show_results(described: Plan, files: [cli.File], as_csv: Bool) -> u8 {
   var total = 0, withheld = 0
   for index, scans in batches {
     file_name = printf.replace_control_chars(files[index].text())
+    csv_origin = export.Origin.new(file_name)
     for scan in scans {
       origin = "{file_name}:{scan.line_number}"
       var text = Output.new()
@@ -85,7 +86,7 @@ fn show_results(described: Plan, files: [cli.File], as_csv: Bool) -> u8 {
       total += outcomes.size
       withheld += outcomes.count(outcome => outcome.verdict is :withheld(_))
       if as_csv {
-        for outcome in outcomes { text.add(export.rows(scan.tray, origin, outcome)) }
+        export.rows(scan.tray, csv_origin, scan.line_number, outcomes, edit text)
       } else {
         display.results(scan.tray, origin, outcomes, edit text)
       }

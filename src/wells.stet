@@ -10,6 +10,10 @@ pub inline fn WellSet.of(is_in: fn(WellIndex) -> Bool) -> WellSet {
 
 pub const all: WellSet = WellSet { low: u64.max_value(), high: u32.max_value() }
 
+pub fn WellSet.union(self, other: WellSet) -> WellSet {
+  WellSet { low: @low | other.low, high: @high | other.high }
+}
+
 // Visits the wells in order.
 pub inline fn WellSet.each(self, visit: fn(WellIndex)) {
   for half in 0..2 {
