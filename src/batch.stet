@@ -4,6 +4,7 @@
 // by one cell would be attributed to the wrong sample.
 import ./geometry { Format, Row, row_name }
 import ./lines { InvalidLine }
+import ./packing
 import ./plan { Plan }
 import ./reading { missing_lane }
 import ./tray { Tray }
@@ -17,35 +18,88 @@ pub data Scan {
   readings: List<Int>,
 } where readings.size == tray.format.wells()
 
-pub fn parse(described: Plan, text: Str) -> List<Scan> {
-  all_lines = lines.split(text)
+// A scan as it waits to be reported. Its readings are packed, from `start` in the batch's words.
+pub data Stored { tray: Text, line_number: Int, start: Size }
+
+pub type Batch { pub readonly scans: List<Stored> = [], words: List<u64> = [] }
+
+pub fn Batch.scan(self, stored: Stored, scanned: read Tray) -> Scan {
+  from scanned
+
+  var readings = List.filled(scanned.format.wells(), 0)
+  packing.unpack(@words[stored.start..], edit readings)
+  Scan { tray: scanned, line_number: stored.line_number, readings }
+}
+
+pub fn parse(described: Plan, text: Str) -> Batch {
   if not text.is_empty() and not text.ends_with("\n") {
-    fail invalid(all_lines.size, "the last line has no line ending, so it may have been cut short")
+    fail invalid(
+      lines.split(text).size,
+      "the last line has no line ending, so it may have been cut short",
+    )
   }
 
-  var scans = List<Scan>(), at: Size = 0
-  while at < all_lines.size {
-    if all_lines[at].is_blank() {
-      at += 1
-      continue
-    }
+  var reader = Reader.new()
+  reader.add(described, text)
+  reader.finish()
+}
 
-    scanned = parse_heading(described, all_lines[at], at + 1)
-    var readings = List<Int>()
-    for row in 0..scanned.format.rows() {
-      line = all_lines.get(at + 1 + row) else fail invalid(
-        all_lines.size,
-        "the file ends before row {row_name(row)} of {scanned.name}",
-      )
-      parse_row(scanned.format, row, line, at + 2 + row, edit readings)
-    }
+// Reads a batch a piece at a time.
+pub type Reader {
+  batch: Batch = Batch {},
+  lines_read: Size = 0,
+  // The latest grid, and how many of its rows are still to come.
+  format: Format = :wells96,
+  readings: List<Int> = List.filled(Format.wells1536.wells(), 0),
+  rows_left: Size = 0,
+}
 
-    scans.push(Scan { tray: scanned, line_number: at + 1, readings })
-    at += 1 + scanned.format.rows()
+pub fn Reader.new() -> Reader { Reader {} }
+
+// Takes the next lines, each with its line ending.
+pub fn Reader.add(edit self, described: Plan, piece: [u8]) {
+  var rest = if @lines_read == 0 { lines.without_marks(piece) } else { piece }
+  while not rest.is_empty() {
+    (line, after) = lines.cut_first(rest)
+    @lines_read += 1
+    @add_line(described, line.utf8() else fail invalid(@lines_read, "it isn't UTF-8 text"))
+    rest = after
+  }
+}
+
+fn Reader.add_line(edit self, described: Plan, line: Str) {
+  if @rows_left > 0 {
+    (row, format) = (@next_row(), @format)
+    parse_row(row, line, @lines_read, edit @readings.chunk(row, format.columns()))
+    @end_rows(1)
+  } else if not line.is_blank() {
+    scanned = parse_heading(described, line, @lines_read)
+    @batch.scans.push(Stored {
+      tray: scanned.name,
+      line_number: @lines_read,
+      start: @batch.words.size,
+    })
+
+    (@format, @rows_left) = (scanned.format, scanned.format.rows())
+  }
+}
+
+fn Reader.next_row(self) -> Row { @format.rows() - @rows_left }
+
+fn Reader.end_rows(edit self, count: Size) {
+  @rows_left -= count
+  if @rows_left == 0 {
+    packing.pack(@readings[..@format.wells()], edit @batch.words)
+  }
+}
+
+pub fn Reader.finish(take self) -> Batch {
+  last = @batch.scans.last() else fail invalid(1, "there are no readings")
+  if @rows_left > 0 {
+    fail invalid(@lines_read, "the file ends before row {row_name(@next_row())} of {last.tray}")
   }
 
-  if scans.is_empty() { fail invalid(1, "there are no readings") }
-  scans
+  take @batch
 }
 
 fn invalid(number: Int, take message: Text) -> InvalidLine { InvalidLine { number, message } }
@@ -65,7 +119,7 @@ fn parse_heading(described: Plan, line: Str, line_number: Int) -> read Tray {
   scanned
 }
 
-fn parse_row(format: Format, row: Row, line: Str, line_number: Int, edit readings: List<Int>) {
+fn parse_row(row: Row, line: Str, line_number: Int, edit readings: [Int]) {
   (label, rest) = line.cut(',')
   name = row_name(row)
   if label.trim() != name {
@@ -73,18 +127,18 @@ fn parse_row(format: Format, row: Row, line: Str, line_number: Int, edit reading
   }
 
   found = line.bytes.count(byte => byte == ',')
-  if found != format.columns() {
-    fail invalid(line_number, "expected {format.columns()} cells in row {name}, not {found}")
+  if found != readings.size {
+    fail invalid(line_number, "expected {readings.size} cells in row {name}, not {found}")
   }
 
-  for cell in (rest else "").split(',') {
+  for column, cell in (rest else "").split(',').list() {
     written = cell.trim()
     if written.is_empty() {
-      readings.push(missing_lane)
+      readings[column] = missing_lane
     } else {
       value = reading.parse(written)
         else fail invalid(line_number, "'{written}' isn't {reading.description}")
-      readings.push(value.lane())
+      readings[column] = value.lane()
     }
   }
 }

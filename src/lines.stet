@@ -4,3 +4,26 @@ pub data InvalidLine { number: Int, message: Text }
 
 // Splits a file at LF or CR LF, without the byte-order mark that a spreadsheet may put first.
 pub fn split(text: Str) -> List<Str> { text.trim_prefix("\u{feff}").lines() }
+
+// Drops what `split` drops from the start of a file, which is up to two marks.
+pub fn without_marks(text: [u8]) -> [u8] {
+  once = text.strip_prefix("\u{feff}") else return text
+  once.strip_prefix("\u{feff}") else once
+}
+
+// Returns the first line, without its ending, and the lines after it.
+pub fn cut_first(text: [u8]) -> ([u8], [u8]) {
+  (line, some(rest)) = text.cut('\n') else return (text, text[text.size..])
+  (line.strip_suffix("\r") else line, rest)
+}
+
+test "cutting one line at a time finds the lines that split does" (picks: List<u8>) {
+  text = picks.map(pick => ["\u{feff}", "\r", "\n", "a"][Int(pick) % 4]).join("")
+  var rest = without_marks(text)
+  for line in split(text) {
+    expect not rest.is_empty() and cut_first(rest).0 == line.bytes
+    rest = cut_first(rest).1
+  }
+
+  expect rest.is_empty()
+}

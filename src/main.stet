@@ -3,7 +3,7 @@ import cli
 import io
 import printf
 import system
-import ./batch { Scan }
+import ./batch { Batch }
 import ./display
 import ./export
 import ./lines { InvalidLine }
@@ -64,22 +64,24 @@ fn show_layouts(described: Plan, only: Text?) -> u8 {
   0
 }
 
-fn read_batch(described: Plan, file: cli.File) -> List<Scan> {
+fn read_batch(described: Plan, file: cli.File) -> Batch {
   text = read_text(file)
   batch.parse(described, text) catch e { fail bad_line(file, e) }
 }
 
 fn show_results(described: Plan, files: [cli.File], as_csv: Bool) -> u8 {
   // Every batch is read first, so that a mistake in one doesn't leave half a report.
-  var batches = List<List<Scan>>()
+  var batches = List<Batch>()
   for file in files { batches.push(read_batch(described, file)) }
 
   if as_csv { io.write_stdout(export.heading) }
   var total = 0, withheld = 0
-  for index, scans in batches {
+  for index, parsed in batches {
     file_name = printf.replace_control_chars(files[index].text())
     csv_origin = export.Origin.new(file_name)
-    for scan in scans {
+    for stored in parsed.scans {
+      scan =
+        parsed.scan(stored, described.trays.get(stored.tray) else panic("the heading was checked"))
       origin = "{file_name}:{scan.line_number}"
       var text = Output.new()
       outcomes = review.outcomes(scan)

@@ -5,8 +5,9 @@ import ./plan
 // Says what became of each 96-well tray, and checks that a released sample has its own reading.
 fn verdicts(plan_text: Str, name: Str, columns: Size, cells: [Text]) -> List<Text> {
   described = plan.parse(plan_text)
-  scans = batch.parse(described, grid_text(name, columns, cells))
-  outcomes(scans[0]).map(outcome => "{outcome.source.name} {summary(outcome)}").sorted()
+  parsed = batch.parse(described, grid_text(name, columns, cells))
+  scan = parsed.scan(parsed.scans[0], described.trays.get(name) else panic("it was read"))
+  outcomes(scan).map(outcome => "{outcome.source.name} {summary(outcome)}").sorted()
 }
 
 fn summary(outcome: Outcome) -> Text {
