@@ -2,6 +2,7 @@
 //
 // Every row and column has to be there, in order and with its label, since a reading that slipped
 // by one cell would be attributed to the wrong sample.
+import ./cells
 import ./geometry { Format, Row, row_name }
 import ./lines { InvalidLine }
 import ./packing
@@ -50,7 +51,7 @@ pub type Reader {
   lines_read: Size = 0,
   // The latest grid, and how many of its rows are still to come.
   format: Format = :wells96,
-  readings: List<Int> = List.filled(Format.wells1536.wells(), 0),
+  readings: List<Int> = List.filled(cells.max_lanes, 0),
   rows_left: Size = 0,
 }
 
@@ -60,33 +61,69 @@ pub fn Reader.new() -> Reader { Reader {} }
 pub fn Reader.add(edit self, described: Plan, piece: [u8]) {
   var rest = if @lines_read == 0 { lines.without_marks(piece) } else { piece }
   while not rest.is_empty() {
-    (line, after) = lines.cut_first(rest)
-    @lines_read += 1
-    @add_line(described, line.utf8() else fail invalid(@lines_read, "it isn't UTF-8 text"))
-    rest = after
+    size = if @rows_left > 0 {
+      @add_usual_rows(rest)
+    } else {
+      @add_usual_heading(described, rest) else 0
+    }
+
+    if size > 0 {
+      rest = rest[size..]
+    } else {
+      (line, after) = lines.cut_first(rest)
+      @add_line(described, line.utf8() else fail invalid(@lines_read + 1, "it isn't UTF-8 text"))
+      rest = after
+    }
   }
 }
+
+// These two read lines that are just as an instrument writes them, and return their size.
+fn Reader.add_usual_rows(edit self, text: [u8]) -> Size {
+  (count, size) = cells.read_rows(text, @format, @next_row(), edit @readings)
+  @end_rows(count)
+  size
+}
+
+fn Reader.add_usual_heading(edit self, described: Plan, text: [u8]) -> Size? {
+  name_end = try text.find_where(byte => byte <= ',')
+  scanned = try described.trays.get(try text[..name_end].utf8())
+  numbers = column_numbers[Int(scanned.format)]
+  if not text[name_end..].starts_with(numbers) { return none }
+  size = try lines.after_ending(text, name_end + numbers.size)
+  @start_grid(scanned)
+  size
+}
+
+const column_numbers: List<Text> =
+  Format.all.map(format => List.filled_by(format.columns(), column => ",{column + 1}").join(""))
 
 fn Reader.add_line(edit self, described: Plan, line: Str) {
   if @rows_left > 0 {
     (row, format) = (@next_row(), @format)
-    parse_row(row, line, @lines_read, edit @readings.chunk(row, format.columns()))
+    parse_row(row, line, @lines_read + 1, edit @readings.chunk(row, format.columns()))
     @end_rows(1)
-  } else if not line.is_blank() {
-    scanned = parse_heading(described, line, @lines_read)
-    @batch.scans.push(Stored {
-      tray: scanned.name,
-      line_number: @lines_read,
-      start: @batch.words.size,
-    })
-
-    (@format, @rows_left) = (scanned.format, scanned.format.rows())
+  } else if line.is_blank() {
+    @lines_read += 1
+  } else {
+    @start_grid(parse_heading(described, line, @lines_read + 1))
   }
+}
+
+fn Reader.start_grid(edit self, scanned: Tray) {
+  @lines_read += 1
+  @batch.scans.push(Stored {
+    tray: scanned.name,
+    line_number: @lines_read,
+    start: @batch.words.size,
+  })
+
+  (@format, @rows_left) = (scanned.format, scanned.format.rows())
 }
 
 fn Reader.next_row(self) -> Row { @format.rows() - @rows_left }
 
 fn Reader.end_rows(edit self, count: Size) {
+  @lines_read += count
   @rows_left -= count
   if @rows_left == 0 {
     packing.pack(@readings[..@format.wells()], edit @batch.words)

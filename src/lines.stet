@@ -17,6 +17,19 @@ pub fn cut_first(text: [u8]) -> ([u8], [u8]) {
   (line.strip_suffix("\r") else line, rest)
 }
 
+// If `expected` is at this position, returns the position after it.
+pub inline fn after(text: [u8], at: Size, expected: [u8]) -> Size? {
+  for i, byte in expected {
+    if text.get(at + i) != byte { return none }
+  }
+
+  at + expected.size
+}
+
+pub inline fn after_ending(text: [u8], at: Size) -> Size? {
+  after(text, at, "\n") else after(text, at, "\r\n")
+}
+
 test "cutting one line at a time finds the lines that split does" (picks: List<u8>) {
   text = picks.map(pick => ["\u{feff}", "\r", "\n", "a"][Int(pick) % 4]).join("")
   var rest = without_marks(text)
