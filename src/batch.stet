@@ -5,6 +5,7 @@
 import ./cells
 import ./geometry { Format, Row, row_name }
 import ./lines { InvalidLine }
+import ./names { Id }
 import ./packing
 import ./plan { Plan }
 import ./reading { missing_lane }
@@ -20,7 +21,7 @@ pub data Scan {
 } where readings.size == tray.format.wells()
 
 // A scan as it waits to be reported. Its readings are packed, from `start` in the batch's words.
-pub data Stored { tray: Text, line_number: Int, start: Size }
+pub data Stored { tray: Id, line_number: Int, start: Size }
 
 pub type Batch { pub readonly scans: List<Stored> = [], words: List<u64> = [] }
 
@@ -42,7 +43,7 @@ pub fn parse(described: Plan, text: Str) -> Batch {
 
   var reader = Reader.new()
   reader.add(described, text)
-  reader.finish()
+  reader.finish(described)
 }
 
 // Reads a batch a piece at a time.
@@ -85,12 +86,12 @@ fn Reader.add_usual_rows(edit self, text: [u8]) -> Size {
 }
 
 fn Reader.add_usual_heading(edit self, described: Plan, text: [u8]) -> Size? {
-  name_end = try text.find_where(byte => byte <= ',')
-  scanned = try described.trays.get(try text[..name_end].utf8())
-  numbers = column_numbers[Int(scanned.format)]
+  name_end = names.size_at_start(text)
+  scanned = try described.names.find_text(text[..name_end])
+  numbers = column_numbers[Int(described.format(scanned))]
   if not text[name_end..].starts_with(numbers) { return none }
   size = try lines.after_ending(text, name_end + numbers.size)
-  @start_grid(scanned)
+  @start_grid(described, scanned)
   size
 }
 
@@ -105,19 +106,16 @@ fn Reader.add_line(edit self, described: Plan, line: Str) {
   } else if line.is_blank() {
     @lines_read += 1
   } else {
-    @start_grid(parse_heading(described, line, @lines_read + 1))
+    @start_grid(described, parse_heading(described, line, @lines_read + 1))
   }
 }
 
-fn Reader.start_grid(edit self, scanned: Tray) {
+fn Reader.start_grid(edit self, described: Plan, scanned: Id) {
   @lines_read += 1
-  @batch.scans.push(Stored {
-    tray: scanned.name,
-    line_number: @lines_read,
-    start: @batch.words.size,
-  })
+  @batch.scans.push(Stored { tray: scanned, line_number: @lines_read, start: @batch.words.size })
 
-  (@format, @rows_left) = (scanned.format, scanned.format.rows())
+  @format = described.format(scanned)
+  @rows_left = @format.rows()
 }
 
 fn Reader.next_row(self) -> Row { @format.rows() - @rows_left }
@@ -130,10 +128,11 @@ fn Reader.end_rows(edit self, count: Size) {
   }
 }
 
-pub fn Reader.finish(take self) -> Batch {
+pub fn Reader.finish(take self, described: Plan) -> Batch {
   last = @batch.scans.last() else fail invalid(1, "there are no readings")
   if @rows_left > 0 {
-    fail invalid(@lines_read, "the file ends before row {row_name(@next_row())} of {last.tray}")
+    name = described.names.text(last.tray).utf8_lossy()
+    fail invalid(@lines_read, "the file ends before row {row_name(@next_row())} of {name}")
   }
 
   take @batch
@@ -142,12 +141,12 @@ pub fn Reader.finish(take self) -> Batch {
 fn invalid(number: Int, take message: Text) -> InvalidLine { InvalidLine { number, message } }
 
 // A grid starts with its tray's name, and then the numbers of its columns.
-fn parse_heading(described: Plan, line: Str, line_number: Int) -> read Tray {
+fn parse_heading(described: Plan, line: Str, line_number: Int) -> Id {
   (corner, rest) = line.cut(',')
   name = corner.trim()
-  scanned = described.trays.get(name)
+  scanned = described.names.find_text(name)
     else fail invalid(line_number, "expected the name of a tray in the plan, not '{name}'")
-  columns = scanned.format.columns()
+  columns = described.format(scanned).columns()
   numbers = (rest else "").split(',').map(cell => cell.trim().to_int())
   if numbers != List.filled_by(columns, column => some(column + 1)) {
     fail invalid(line_number, "expected the columns of {name}, from 1 to {columns}")

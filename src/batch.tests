@@ -8,9 +8,7 @@ fn counting(name: Str, format: Format) -> Text {
 
 fn scans_of(described: Plan, text: Str) -> List<Scan> {
   parsed = parse(described, text)
-  parsed.scans.map(
-    stored => parsed.scan(stored, described.trays.get(stored.tray) else panic("it's known"))
-  )
+  parsed.scans.map(stored => parsed.scan(stored, described.tray(stored.tray)))
 }
 
 fn refusal(text: Str) -> Text {

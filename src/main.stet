@@ -7,6 +7,7 @@ import ./batch { Batch }
 import ./display
 import ./export
 import ./lines { InvalidLine }
+import ./names { Id }
 import ./output { Output }
 import ./plan { Plan }
 import ./review
@@ -52,13 +53,17 @@ fn read_plan(file: cli.File) -> Plan {
   plan.parse(text) catch e { fail bad_line(file, e) }
 }
 
-fn show_layouts(described: Plan, only: Text?) -> u8 {
-  if only is some(name) and not described.trays.has(name) {
-    fail BadInput { message: "the plan has no tray '{name}'" }
-  }
+fn show_layout(described: Plan, id: Id) {
+  io.write_stdout("{display.layout(described.tray(id))}\n")
+}
 
-  for name, tray in described.trays {
-    if only is none or only == name { io.write_stdout("{display.layout(tray)}\n") }
+fn show_layouts(described: Plan, only: Text?) -> u8 {
+  if only is some(name) {
+    id = described.names.find_text(name)
+      else fail BadInput { message: "the plan has no tray '{name}'" }
+    show_layout(described, id)
+  } else {
+    for id in 0..described.names.size() { show_layout(described, u32(id)) }
   }
 
   0
@@ -80,8 +85,7 @@ fn show_results(described: Plan, files: [cli.File], as_csv: Bool) -> u8 {
     file_name = printf.replace_control_chars(files[index].text())
     csv_origin = export.Origin.new(file_name)
     for stored in parsed.scans {
-      scan =
-        parsed.scan(stored, described.trays.get(stored.tray) else panic("the heading was checked"))
+      scan = parsed.scan(stored, described.tray(stored.tray))
       origin = "{file_name}:{scan.line_number}"
       var text = Output.new()
       outcomes = review.outcomes(scan)

@@ -1,16 +1,21 @@
 // Reads the plan, in which staff describe their trays and transfers. README.md gives its format.
 import ./geometry { Format, Quadrant, Well }
 import ./lines { InvalidLine }
+import ./names { Id, Name, Names }
 import ./reading { Reading }
 import ./source { Control, SampleNumber, WellTaken }
 import ./tray { Tray }
 
 pub type Plan {
-  // In the order that they were declared.
-  pub readonly trays: Map<Text, Tray> = Map(),
+  pub readonly names: Names = Names.new(),
+  pub readonly trays: List<Tray> = [],
   // Trays that have been transferred. What's added to one later wouldn't be in the larger tray.
-  transferred: Set<Text> = Set(),
+  transferred: Set<Id> = Set(),
 }
+
+pub fn Plan.tray(self, id: Id) -> read Tray { @trays[Int(id)] }
+
+pub fn Plan.format(self, id: Id) -> Format { @trays[Int(id)].format }
 
 data Mistake { message: Text }
 
@@ -53,21 +58,17 @@ fn Plan.apply(edit self, words: [Str]) {
 }
 
 fn Plan.declare(edit self, name: Str, wells: Str) {
-  if not is_tray_name(name) {
+  if not names.is_name(name) {
     fail mistake("a tray's name is a letter or digit, and then letters, digits, '-', '_' or '.'")
   }
 
-  if @trays.has(name) { fail mistake("there is already a tray {name}") }
+  if @names.find_text(name) is not none { fail mistake("there is already a tray {name}") }
   format = Format.all.first_where(format => "{format.wells()}" == wells)
     else fail mistake("a tray has 96, 384 or 1536 wells, not '{wells}'")
-  @trays[name] = Tray.new(name, format)
-}
-
-// A name like this needs no quoting in a CSV file, and a spreadsheet won't run it as a formula.
-fn is_tray_name(name: Str) -> Bool {
-  name.get(0) is some(first)
-    and (first.is_letter() or first.is_digit())
-    and name.bytes.all(byte => byte.is_letter() or byte.is_digit() or byte is '-' | '_' | '.')
+  var long = List<u8>()
+  added = Name.new(name, edit long)
+  _ = @names.add(added, long)
+  @trays.push(Tray.new(name, format))
 }
 
 // Numbers a rectangle of wells along its rows.
@@ -106,7 +107,8 @@ fn Plan.add_control(edit self, name: Str, well_name: Str, low_text: Str, high_te
 }
 
 fn Plan.transfer(edit self, from_name: Str, into_name: Str, label: Str) {
-  from = @trays.get(from_name) else fail unknown_tray(from_name)
+  from_id = @names.find_text(from_name) else fail unknown_tray(from_name)
+  from = @trays[Int(from_id)]
   quadrant = Quadrant.all.first_where(quadrant => quadrant.label == label)
     else fail mistake("a quadrant is A1, A2, B1 or B2, not '{label}'")
   edit target = @open_tray(into_name)
@@ -117,16 +119,17 @@ fn Plan.transfer(edit self, from_name: Str, into_name: Str, label: Str) {
     })
   }
 
-  @transferred.add(from_name)
+  @transferred.add(from_id)
 }
 
 // Finds a tray that may still be added to.
 fn Plan.open_tray(self, name: Str) -> edit Tray fails Mistake {
-  if @transferred.has(name) {
+  id = @names.find_text(name) else fail unknown_tray(name)
+  if @transferred.has(id) {
     fail mistake("{name} has already been transferred, so nothing more can be added to it")
   }
 
-  @trays.get(name) else fail unknown_tray(name)
+  @trays[Int(id)]
 }
 
 fn range_ends(range: Str) -> (Str, Str) {

@@ -1,7 +1,7 @@
 import ./source { content_of, Content }
 
 fn holds(plan: Plan, name: Str, well_name: Str) -> Content {
-  found = plan.trays.get(name) else panic("the plan has that tray")
+  found = plan.tray(plan.names.find_text(name) else panic("the plan has that tray"))
   well = found.format.parse_well(well_name) else panic("the tray has that well")
   content_of(found.layout()[found.format.index(well)])
 }
@@ -26,8 +26,13 @@ test "samples and controls are followed through two transfers" {
   expect holds(plan, "R", "AD47") == :sample(Int.max_value())
 }
 
-expect parse("\u{feff}tray P 96\r\ntray Q 384\r\n").trays.keys() == ["P", "Q"]
-expect parse("").trays.is_empty()
+fn tray_names(text: Str) -> List<Text> {
+  known = parse(text).names
+  List.filled_by(known.size(), id => known.text(u32(id)).utf8_lossy())
+}
+
+expect tray_names("\u{feff}tray P 96\r\ntray Q 384\r\n") == ["P", "Q"]
+expect tray_names("").is_empty()
 
 const start = """
   tray P 96
@@ -97,7 +102,8 @@ test "a damaged plan never loses or doubles up a well" (changes: List<(u16, u8)>
   }
 
   plan = parse(damaged.utf8() else panic("it's still ASCII")) catch InvalidLine(_) { return }
-  for _, found in plan.trays {
+  for id in 0..plan.names.size() {
+    found = plan.tray(u32(id))
     started =
       found.slots.sum(held => held?.contents.count(lane => lane != source.empty_lane) else 0)
     expect found.layout().count(lane => lane != source.empty_lane) == started

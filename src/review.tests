@@ -6,7 +6,7 @@ import ./plan
 fn verdicts(plan_text: Str, name: Str, columns: Size, cells: [Text]) -> List<Text> {
   described = plan.parse(plan_text)
   parsed = batch.parse(described, grid_text(name, columns, cells))
-  scan = parsed.scan(parsed.scans[0], described.trays.get(name) else panic("it was read"))
+  scan = parsed.scan(parsed.scans[0], described.tray(parsed.scans[0].tray))
   outcomes(scan).map(outcome => "{outcome.source.name} {summary(outcome)}").sorted()
 }
 
