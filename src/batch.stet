@@ -13,7 +13,7 @@ import ./tray { Tray }
 
 // One pass of the instrument over one tray.
 pub data Scan {
-  tray: read Tray,
+  tray: Tray,
   // Where its grid starts, which tells two scans of a tray apart.
   line_number: Int,
   // A lane for each well, row by row, for `reading.from_lane`.
@@ -25,7 +25,7 @@ pub data Stored { tray: Id, line_number: Int, start: Size }
 
 pub type Batch { pub readonly scans: List<Stored> = [], words: List<u64> = [] }
 
-pub fn Batch.scan(self, stored: Stored, scanned: read Tray) -> Scan {
+pub fn Batch.scan(self, stored: Stored, take scanned: Tray) -> Scan {
   from scanned
 
   var readings = List.filled(scanned.format.wells(), 0)

@@ -1,4 +1,5 @@
 import ./helpers { grid_text, number }
+import ./statements
 
 const trays = "tray P 96\ntray Q 384\ntray R 1536"
 
@@ -12,16 +13,17 @@ fn scans_of(described: Plan, text: Str) -> List<Scan> {
 }
 
 fn refusal(text: Str) -> Text {
-  _ = parse(plan.parse(trays), text) catch InvalidLine(e) { return "{e.number}: {e.message}" }
+  _ = parse(statements.parse(trays), text) catch InvalidLine(e) { return "{e.number}: {e.message}" }
   "accepted"
 }
 
 test "a batch has any number of grids, of any format" {
-  described = plan.parse(trays)
+  described = statements.parse(trays)
   text = "{counting("Q", :wells384)}\n{counting("R", :wells1536)}{counting("Q", :wells384)}\n"
   scans =
     scans_of(described, each(text, "\u{feff}{text.replace("\n", "\r\n").replace(",", " , ")}"))
-  expect scans.map(scan => "{scan.tray.name} {scan.line_number}") == ["Q 1", "R 19", "Q 52"]
+  expect scans.map(scan => "{scan.tray.name.utf8_lossy()} {scan.line_number}")
+    == ["Q 1", "R 19", "Q 52"]
   for scan in scans {
     expect scan.readings
       == List.filled_by(scan.tray.format.wells(), index => number("{index}.5").lane())
@@ -29,7 +31,7 @@ test "a batch has any number of grids, of any format" {
 }
 
 test "an empty cell is a well with no reading" {
-  described = plan.parse(trays)
+  described = statements.parse(trays)
   scans = scans_of(described, counting("P", :wells96).replace(",13.5,", ",,").replace(",95.5", ","))
   expect scans[0].readings.count(lane => lane == missing_lane) == 2
   expect scans[0].readings[13] == missing_lane and scans[0].readings[95] == missing_lane
@@ -55,7 +57,7 @@ test "a grid that's cut short anywhere is refused" {
 }
 
 test "damage to one byte is refused, or changes at most one reading" (position: u16, byte: u8) {
-  described = plan.parse(trays)
+  described = statements.parse(trays)
   good = counting("P", :wells96)
   var damaged = copy good.bytes
   damaged[Int(position) % good.size] = byte & 0x7f

@@ -13,7 +13,7 @@ pub fn layout(shown: Tray) -> Text {
   var width = min_width
   for cell in labels { width = max(width, cell.size) }
 
-  var text = "{shown.name}, {shown.format.wells()} wells\n"
+  var text = "{shown.name.utf8_lossy()}, {shown.format.wells()} wells\n"
   add_line(edit text, "", List.filled_by(columns, column => "{column + 1}"), width)
   for row in 0..shown.format.rows() {
     add_line(edit text, row_name(row), labels.chunk(row, columns), width)

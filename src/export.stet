@@ -76,11 +76,11 @@ pub fn rows(
   outcomes: [Outcome],
   edit out: Output,
 ) {
-  lead = "{origin.before}{line_number}{origin.after},{scanned.name}"
+  lead = concat([origin.before, "{line_number}", origin.after, ",", scanned.name])
   var spelled = Spelling.new()
   for outcome in outcomes {
     read_wells = placed_wells[Int(scanned.format)][outcome.pattern.slot()]
-    head = Head { lead: lead.bytes, name: outcome.source.name.bytes, read_wells }
+    head = Head { lead, name: outcome.source.name, read_wells }
     if lead.size <= 32 and head.name.size <= 8 {
       add_tray<32, 8>(head, outcome, edit spelled, edit out)
     } else if lead.size <= 64 and head.name.size <= 16 {

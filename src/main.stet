@@ -11,6 +11,7 @@ import ./names { Id }
 import ./output { Output }
 import ./plan { Plan }
 import ./review
+import ./statements
 
 // Follows samples as 96-well trays are interleaved into 384-well and 1536-well ones, and
 // returns the instrument's readings to their original positions.
@@ -50,7 +51,7 @@ fn bad_line(file: cli.File, line: InvalidLine) -> BadInput {
 
 fn read_plan(file: cli.File) -> Plan {
   text = read_text(file)
-  plan.parse(text) catch e { fail bad_line(file, e) }
+  statements.parse(text) catch e { fail bad_line(file, e) }
 }
 
 fn show_layout(described: Plan, id: Id) {

@@ -1,162 +1,221 @@
-// Reads the plan, in which staff describe their trays and transfers. README.md gives its format.
-import ./geometry { Format, Quadrant, Well }
-import ./lines { InvalidLine }
+// A plan's trays, what was put in them, and the transfers between them.
+//
+// A transfer doesn't move wells. It only records which tray went into a quadrant, and that tray
+// can't change afterward. Wells are filled when a tray is asked for, and move when it's woven or
+// read.
+import ./geometry { Format, Quadrant, slot_of, source_wells }
 import ./names { Id, Name, Names }
-import ./reading { Reading }
-import ./source { Control, SampleNumber, WellTaken }
+import ./page { Page }
+import ./source { Source }
 import ./tray { Tray }
+import ./wells { WellSet }
+
+// A run of a page's entries that are all for one tray.
+pub data Span { page: u32 = 0, start: u32 = 0, end: u32 = 0 }
+
+// The last span that filled a 96-well tray. If there were others, the one before it is in the
+// plan's `earlier`, at `earlier_end - 1`.
+data Fill { span: Span = Span {}, earlier_end: u32 = 0 }
+
+// The tray in each quadrant, as its id plus one, or 0.
+type Parts = [u32; 4]
+
+type Stored = wells96(Fill) | wells384(Parts) | wells1536(Parts)
+
+fn Stored.format(self) -> Format {
+  match self {
+    :wells96(_) => :wells96
+    :wells384(_) => :wells384
+    :wells1536(_) => :wells1536
+  }
+}
+
+fn Stored.part(self, quadrant: Quadrant) -> Id? {
+  match self {
+    :wells96(_) => none
+    :wells384(parts) | :wells1536(parts) => parts[Int(quadrant)].checked_sub(1)
+  }
+}
 
 pub type Plan {
   pub readonly names: Names = Names.new(),
-  pub readonly trays: List<Tray> = [],
-  // Trays that have been transferred. What's added to one later wouldn't be in the larger tray.
-  transferred: Set<Id> = Set(),
+  trays: List<Stored> = [],
+  pages: List<Page> = [],
+  earlier: List<Fill> = [],
 }
 
-pub fn Plan.tray(self, id: Id) -> read Tray { @trays[Int(id)] }
+pub fn Plan.format(self, id: Id) -> Format { @trays[id].format() }
 
-pub fn Plan.format(self, id: Id) -> Format { @trays[Int(id)].format }
+// The tray that was transferred into a quadrant.
+pub fn Plan.part(self, id: Id, quadrant: Quadrant) -> Id? { @trays[id].part(quadrant) }
 
-data Mistake { message: Text }
-
-fn mistake(take message: Text) -> Mistake { Mistake { message } }
-
-table Statement | form: Str {
-  tray          | "tray NAME WELLS"
-  sample        | "sample TRAY WELL NUMBER"
-  samples       | "samples TRAY WELL:WELL NUMBER:NUMBER"
-  control       | "control TRAY WELL LOW HIGH"
-  transfer      | "transfer TRAY into TRAY at QUADRANT"
+spec fn quadrant_of(row: Int, column: Int) -> Quadrant {
+  if row % 2 == 0 {
+    if column % 2 == 0 { :a1 } else { :a2 }
+  } else if column % 2 == 0 {
+    :b1
+  } else {
+    :b2
+  }
 }
 
-pub fn parse(text: Str) -> Plan {
-  var plan = Plan {}
-  for index, line in lines.split(text) {
-    (statement, _) = line.cut('#')
-    plan.apply(statement.words().list()) catch e {
-      fail InvalidLine { number: index + 1, message: e.message }
+// Follows a well back through each transfer in turn, to the 96-well tray that it came from.
+spec fn Plan.source_of(self, id: Id, row: Int, column: Int) -> Id? {
+  if @format(id) is :wells96 { return id }
+  part = try @part(id, quadrant_of(row, column))
+  if @format(id) is :wells384 { part } else { @part(part, quadrant_of(row / 2, column / 2)) }
+}
+
+// Composes the transfers into patterns, and returns the 96-well tray in each slot.
+fn Plan.sources(self, id: Id) -> [Id?; 16] {
+  tested claim every row in 0..@format(id).rows(), column in 0..@format(id).columns() {
+    result[slot_of(@format(id).scale, row, column)] == @source_of(id, row, column)
+  }
+
+  var found: [Id?; 16] = [none; 16]
+  own = Format.wells96.pattern(0)
+  match @format(id) {
+    :wells96 => found[own.slot()] = id
+    :wells384 => for quadrant in Quadrant.all {
+      found[own.then(quadrant).slot()] = @part(id, quadrant)
+    }
+    :wells1536 => for outer in Quadrant.all {
+      middle = @part(id, outer) else continue
+      for inner in Quadrant.all {
+        found[own.then(inner).then(outer).slot()] = @part(middle, inner)
+      }
     }
   }
 
-  plan
+  found
 }
 
-fn Plan.apply(edit self, words: [Str]) {
-  match words {
-    [] => {}
-    ["tray", name, wells] => @declare(name, wells)
-    ["sample", name, well, number] => @add_samples(name, (well, well), (number, number))
-    ["samples", name, wells, numbers] => @add_samples(name, range_ends(wells), range_ends(numbers))
-    ["control", name, well, low, high] => @add_control(name, well, low, high)
-    ["transfer", from, "into", into, "at", quadrant] => @transfer(from, into, quadrant)
-    [first, ..] => {
-      statement = Statement.from_name(first)
-        else fail mistake("expected tray, sample, samples, control or transfer, not '{first}'")
-      fail mistake("expected '{statement.form}'")
+// Returns a tray with all of its wells filled in.
+pub fn Plan.tray(self, id: Id) -> Tray {
+  (format, sources) = (@format(id), @sources(id))
+  var slots: List<Source?> = List.filled(format.slots(), none)
+  for slot, edit held in slots {
+    source_id = sources[slot] else continue
+    held = Source.new(@names.text(source_id))
+    if edit held is some(original) and @trays[source_id] is :wells96(fill) {
+      @pour(fill, edit original)
     }
   }
+
+  Tray {
+    name: @names.text(id),
+    format,
+    slots,
+    parts: [@part_name(id, :a1), @part_name(id, :a2), @part_name(id, :b1), @part_name(id, :b2)],
+  }
 }
 
-fn Plan.declare(edit self, name: Str, wells: Str) {
-  if not names.is_name(name) {
-    fail mistake("a tray's name is a letter or digit, and then letters, digits, '-', '_' or '.'")
-  }
-
-  if @names.find_text(name) is not none { fail mistake("there is already a tray {name}") }
-  format = Format.all.first_where(format => "{format.wells()}" == wells)
-    else fail mistake("a tray has 96, 384 or 1536 wells, not '{wells}'")
-  var long = List<u8>()
-  added = Name.new(name, edit long)
-  _ = @names.add(added, long)
-  @trays.push(Tray.new(name, format))
+fn Plan.part_name(self, id: Id, quadrant: Quadrant) -> [u8]? {
+  @names.text(try @part(id, quadrant))
 }
 
-// Numbers a rectangle of wells along its rows.
-fn Plan.add_samples(edit self, name: Str, wells: (Str, Str), numbers: (Str, Str)) {
-  edit target = @open_tray(name)
-  (first, last) = (parse_well(target, wells.0), parse_well(target, wells.1))
-  if first.row > last.row or first.column > last.column {
-    fail mistake("give the top left well first, and then the bottom right")
+// Each span fills at least one well, so this goes at most 96 deep.
+fn Plan.pour(self, fill: Fill, edit into: Source) {
+  if fill.earlier_end > 0 { @pour(@earlier[fill.earlier_end - 1], edit into) }
+  if fill.span.end > 0 {
+    @pages[fill.span.page].pour(fill.span.start, fill.span.end, edit into)
   }
+}
 
-  (lowest, highest) = (parse_sample_number(numbers.0), parse_sample_number(numbers.1))
-  width = last.column - first.column + 1
-  count = (last.row - first.row + 1) * width
-  if highest - lowest != count - 1 {
-    fail mistake(
-      "{lowest}:{highest} doesn't give one number to each of {count.with_noun("well", "wells")}"
-    )
-  }
+// A plan that's being read, and what's only needed to check its lines.
+pub type Draft {
+  pub readonly plan: Plan = Plan {},
+  filled: List<WellSet> = [],
+  is_transferred: List<Bool> = [],
+}
 
-  for i in 0..count {
-    well = Well { row: first.row + i / width, column: first.column + i % width }
-    target.add_sample(Format.wells96.index(well), lowest + i) catch WellTaken(_) {
-      fail well_taken(name, well)
+pub type Refusal = name_taken | transferred | wrong_format | well_taken | quadrant_taken
+
+pub fn Draft.new() -> Draft { Draft {} }
+
+pub fn Draft.finish(take self) -> Plan { take @plan }
+
+pub fn Draft.filled_wells(self, id: Id) -> WellSet { @filled[id] }
+
+// What's added to a tray after it has been transferred wouldn't be in the larger one.
+pub fn Draft.is_open(self, id: Id) -> Bool { not @is_transferred[id] }
+
+// `long` is the list that the name was made with.
+pub inline fn Draft.declare(edit self, name: Name, long: [u8], format: Format) -> Id {
+  id = @plan.names.add(name, long) else fail Refusal.name_taken
+  @plan.trays.push(match format {
+    :wells96 => :wells96(Fill {})
+    :wells384 => :wells384([0; 4])
+    :wells1536 => :wells1536([0; 4])
+  })
+
+  @filled.push(WellSet {})
+  @is_transferred.push(false)
+  id
+}
+
+// The number that the next page will have. A span may name it before it has been added.
+pub fn Draft.next_page(self) -> u32 { u32(@plan.pages.size) }
+
+pub fn Draft.add_page(edit self, take added: Page) { @plan.pages.push(added) }
+
+// Puts samples or controls in a tray. `added` has the wells that the span fills.
+pub fn Draft.fill(edit self, id: Id, added: WellSet, span: Span) {
+  // Nothing goes into a well that's filled, and nothing else is refused.
+  tested claim succeeds
+    == ((old self).is_open(id)
+      and (old @plan).format(id) is :wells96
+      and every well in 0..source_wells { not (added.has(well) and (old @filled)[id].has(well)) })
+  tested claim if fails { self == old self }
+  tested claim if succeeds {
+    every well in 0..source_wells {
+      @filled[id].has(well) == (added.has(well) or (old @filled)[id].has(well))
     }
   }
-}
 
-fn Plan.add_control(edit self, name: Str, well_name: Str, low_text: Str, high_text: Str) {
-  edit target = @open_tray(name)
-  well = parse_well(target, well_name)
-  (low, high) = (parse_limit(low_text), parse_limit(high_text))
-  if low.value() > high.value() { fail mistake("the low limit is above the high one") }
-  target.add_control(Control { well: Format.wells96.index(well), low, high }) catch WellTaken(_) {
-    fail well_taken(name, well)
-  }
-}
+  if not @is_open(id) { fail Refusal.transferred }
+  :wells96(before) = @plan.trays[id] else fail Refusal.wrong_format
+  if @filled[id].overlaps(added) { fail Refusal.well_taken }
 
-fn Plan.transfer(edit self, from_name: Str, into_name: Str, label: Str) {
-  from_id = @names.find_text(from_name) else fail unknown_tray(from_name)
-  from = @trays[Int(from_id)]
-  quadrant = Quadrant.all.first_where(quadrant => quadrant.label == label)
-    else fail mistake("a quadrant is A1, A2, B1 or B2, not '{label}'")
-  edit target = @open_tray(into_name)
-  target.receive(from, quadrant) catch e {
-    fail mistake(match e {
-      :wrong_formats => "a transfer goes from 96 wells into 384, or from 384 into 1536"
-      :quadrant_taken(earlier) => "quadrant {label} of {into_name} already holds {earlier}"
-    })
+  @filled[id] = @filled[id].union(added)
+  var fill = Fill { span }
+  if before.span.end > 0 {
+    @plan.earlier.push(before)
+    fill.earlier_end = u32(@plan.earlier.size)
   }
 
-  @transferred.add(from_id)
+  @plan.trays[id] = :wells96(fill)
 }
 
-// Finds a tray that may still be added to.
-fn Plan.open_tray(self, name: Str) -> edit Tray fails Mistake {
-  id = @names.find_text(name) else fail unknown_tray(name)
-  if @transferred.has(id) {
-    fail mistake("{name} has already been transferred, so nothing more can be added to it")
+// Transfers every well of a tray into a quadrant of one that's four times its size.
+pub fn Draft.transfer(edit self, from: Id, into: Id, quadrant: Quadrant) {
+  tested claim succeeds
+    == ((old self).is_open(into)
+      and (old @plan).format(into).wells() == (old @plan).format(from).wells() * 4
+      and (old @plan).part(into, quadrant) is none)
+  tested claim if fails { self == old self }
+
+  // The quadrant gets the smaller tray, and the other quadrants and trays are left alone.
+  tested claim if succeeds {
+    every other: Quadrant {
+      @plan.part(into, other)
+        == if other == quadrant { some(from) } else { (old @plan).part(into, other) }
+    }
   }
 
-  @trays[Int(id)]
-}
-
-fn range_ends(range: Str) -> (Str, Str) {
-  (first, some(last)) = range.cut(':') else fail mistake("expected FIRST:LAST, not '{range}'")
-  (first, last)
-}
-
-fn parse_well(target: Tray, name: Str) -> Well {
-  if target.format is not :wells96 {
-    fail mistake("samples and controls start in 96-well trays, and {target.name} isn't one")
+  tested claim if succeeds {
+    @plan.format(into) == (old @plan).format(into) and not @is_open(from)
   }
 
-  target.format.parse_well(name) else fail mistake("{target.name} has no well '{name}'")
-}
+  tested claim every id, stored in (old @plan).trays { id == into or @plan.trays[id] == stored }
 
-// Leading zeros are refused, since the report would show a number that isn't the one on the label.
-fn parse_sample_number(text: Str) -> SampleNumber {
-  if text.to_int() is some(number) and number >= 0 and "{number}" == text { return number }
-  fail mistake("'{text}' isn't a sample number: a whole number below 2^63, with no leading zeros")
-}
+  if not @is_open(into) { fail Refusal.transferred }
+  if @plan.format(into).scale != @plan.format(from).scale * 2 { fail Refusal.wrong_format }
+  if @plan.part(into, quadrant) is not none { fail Refusal.quadrant_taken }
 
-fn parse_limit(text: Str) -> Reading {
-  reading.parse(text) else fail mistake("'{text}' isn't {reading.description}")
-}
+  if edit @plan.trays[into] is :wells384(parts) | :wells1536(parts) {
+    parts[Int(quadrant)] = from + 1
+  }
 
-fn unknown_tray(name: Str) -> Mistake { mistake("no tray '{name}' has been declared") }
-
-fn well_taken(name: Str, well: Well) -> Mistake {
-  mistake("well {well.name()} of {name} is already filled")
+  @is_transferred[from] = true
 }

@@ -1,111 +1,101 @@
-import ./source { content_of, Content }
+import ./helpers { number }
+import ./source { SampleNumber, empty_lane }
+import ./wells { Rectangle }
 
-fn holds(plan: Plan, name: Str, well_name: Str) -> Content {
-  found = plan.tray(plan.names.find_text(name) else panic("the plan has that tray"))
-  well = found.format.parse_well(well_name) else panic("the tray has that well")
-  content_of(found.layout()[found.format.index(well)])
+fn Draft.empty(edit self, format: Format) -> Id {
+  var long = List<u8>()
+  name = Name.new("T{@plan.names.size()}", edit long)
+  @declare(name, long, format)
 }
 
-test "samples and controls are followed through two transfers" {
-  plan = parse("""
-    # A comment, and a blank line
-
-    tray P 96
-    control P A1 1.5 2.5  # positive
-    samples P B2:C4 101:106
-    sample  P H12 9223372036854775807
-    tray Q 384
-    transfer P into Q at A2
-    tray R 1536
-    transfer Q into R at B1
-    """)
-  expect holds(plan, "P", "B4") == :sample(103) and holds(plan, "P", "C2") == :sample(104)
-  expect holds(plan, "Q", "A2") == :control and holds(plan, "Q", "A1") == :empty
-  expect holds(plan, "Q", "C8") == :sample(103)
-  expect holds(plan, "R", "B3") == :control and holds(plan, "R", "F15") == :sample(103)
-  expect holds(plan, "R", "AD47") == :sample(Int.max_value())
+fn Draft.fill_from(edit self, id: Id, area: Rectangle, take entries: Page) {
+  @fill(id, area.wells(), Span { page: @next_page(), end: entries.size() })
+  @add_page(entries)
 }
 
-fn tray_names(text: Str) -> List<Text> {
-  known = parse(text).names
-  List.filled_by(known.size(), id => known.text(u32(id)).utf8_lossy())
+fn Draft.add_range(edit self, id: Id, area: Rectangle, first: SampleNumber) {
+  var entries = Page.new()
+  entries.add_range(area, first)
+  @fill_from(id, area, entries)
 }
 
-expect tray_names("\u{feff}tray P 96\r\ntray Q 384\r\n") == ["P", "Q"]
-expect tray_names("").is_empty()
+fn Draft.add_control(edit self, id: Id, well: Int) {
+  var entries = Page.new()
+  limits_at = entries.add_limits(number("0"), number("0"))
+  entries.add_control(well, limits_at)
+  @fill_from(id, Rectangle { first: well, last: well }, entries)
+}
 
-const start = """
-  tray P 96
-  tray Sent 96
-  tray Q 384
-  tray R 1536
-  sample P A2 1
-  control P B1 0 1
-  transfer Sent into Q at A1
-  """
+// Adds a full 96-well tray, whose samples are numbered from `first`.
+fn Draft.numbered(edit self, first: SampleNumber) -> Id {
+  id = @empty(:wells96)
+  @add_range(id, Rectangle { first: 0, last: 95 }, first)
+  id
+}
 
-fn refusal(line: Str) -> Text {
-  _ = parse("{start}\n{line}") catch e {
-    expect e.number == start.lines().size + line.lines().size
-    return e.message
+// The plain version of a transfer, which pipettes one well at a time.
+fn pipette(from: [Int], columns: Int, quadrant: Quadrant, edit into: [Int]) {
+  for index, lane in from {
+    row = index / columns * 2 + quadrant.row
+    column = index % columns * 2 + quadrant.column
+    into[row * columns * 2 + column] = lane
+  }
+}
+
+test "transfers put every sample where pipetting would" (steps: List<(Quadrant, List<Quadrant>)>) {
+  var draft = Draft.new(), large_wells = List.filled(1536, empty_lane), first = 0
+  large = draft.empty(:wells1536)
+  for (outer, inners) in steps.first_items(6) {
+    middle = draft.empty(:wells384)
+    var middle_wells = List.filled(384, empty_lane)
+    for inner in inners.first_items(6) {
+      first += 100
+      small = draft.numbered(first)
+      draft.transfer(small, middle, inner) catch _ { continue }
+      pipette(List.filled_by(96, well => first + well), 12, inner, edit middle_wells)
+    }
+
+    expect draft.plan.tray(middle).layout() == middle_wells
+    draft.transfer(middle, large, outer) catch _ { continue }
+    pipette(middle_wells, 24, outer, edit large_wells)
   }
 
-  "accepted"
+  expect draft.plan.tray(large).layout() == large_wells
 }
 
-test "nothing goes into a well that's filled" {
-  expect refusal("sample P A2 2") == "well A2 of P is already filled"
-  expect refusal("samples P A1:A3 2:4") == "well A2 of P is already filled"
-  expect refusal("sample P B1 2") == "well B1 of P is already filled"
-  expect refusal("control P A2 0 1") == "well A2 of P is already filled"
-  expect refusal("transfer P into Q at A1") == "quadrant A1 of Q already holds Sent"
-}
-
-test "a tray is complete before it's transferred" {
-  expect refusal(each("sample Sent A1 1", "control Sent A1 0 1"))
-    == "Sent has already been transferred, so nothing more can be added to it"
-  expect refusal("transfer Q into R at A1\ntransfer P into Q at A2")
-    == "Q has already been transferred, so nothing more can be added to it"
-}
-
-expect refusal("transfer Sent into Q at B2") == "accepted"
-expect refusal("mix P") == "expected tray, sample, samples, control or transfer, not 'mix'"
-expect refusal("transfer P Q A1") == "expected 'transfer TRAY into TRAY at QUADRANT'"
-expect refusal("tray P 384") == "there is already a tray P"
-expect refusal("tray S 100") == "a tray has 96, 384 or 1536 wells, not '100'"
-expect refusal(each("tray =S 96", "tray -S 96", "tray S,T 96")).starts_with("a tray's name is")
-expect refusal("sample S A1 1") == "no tray 'S' has been declared"
-expect refusal("sample P I1 1") == "P has no well 'I1'"
-
-expect refusal(each("sample Q P24 1", "control Q A1 0 1"))
-  == "samples and controls start in 96-well trays, and Q isn't one"
-
-expect refusal("sample P A1 {each("007", "-1", "+1", "x", "9223372036854775808")}")
-  .contains("isn't a sample number")
-
-expect refusal("samples P C1 1:2") == "expected FIRST:LAST, not 'C1'"
-expect refusal("samples P C2:D1 1:4") == "give the top left well first, and then the bottom right"
-expect refusal("samples P C1:D2 1:5") == "1:5 doesn't give one number to each of 4 wells"
-expect refusal("samples P C1:D2 4:1") == "4:1 doesn't give one number to each of 4 wells"
-expect refusal("control P C1 2 1.5") == "the low limit is above the high one"
-expect refusal("control P C1 0 high") == "'high' isn't {reading.description}"
-expect refusal("transfer P into Q at C1") == "a quadrant is A1, A2, B1 or B2, not 'C1'"
-
-expect refusal("transfer {each("P into R", "Q into Q", "Q into P")} at B1")
-  == "a transfer goes from 96 wells into 384, or from 384 into 1536"
-
-test "a damaged plan never loses or doubles up a well" (changes: List<(u16, u8)>) {
-  var damaged = copy "{start}\nsamples P C2:D4 11:16\ntransfer P into Q at B2\n".bytes
-  alphabet = "0123456789ABHPQR:#.- \n"
-  for (position, byte) in changes.first_items(2) {
-    damaged[Int(position) % damaged.size] = alphabet[Int(byte) % alphabet.size]
+test "a quadrant is filled only once" {
+  (first, second) = (each(Quadrant.all), each(Quadrant.all))
+  var draft = Draft.new()
+  (middle, one, other) = (draft.empty(:wells384), draft.numbered(100), draft.numbered(200))
+  draft.transfer(one, middle, first)
+  before = draft
+  if first == second {
+    expect draft.transfer(other, middle, second) fails Refusal.quadrant_taken
+    expect draft == before and draft.plan.part(middle, second) == one
+  } else {
+    draft.transfer(other, middle, second)
+    expect draft.plan.tray(middle).layout().count(lane => lane != empty_lane) == 192
   }
+}
 
-  plan = parse(damaged.utf8() else panic("it's still ASCII")) catch InvalidLine(_) { return }
-  for id in 0..plan.names.size() {
-    found = plan.tray(u32(id))
-    started =
-      found.slots.sum(held => held?.contents.count(lane => lane != source.empty_lane) else 0)
-    expect found.layout().count(lane => lane != source.empty_lane) == started
+test "a tray only goes into one that's four times as large" {
+  var draft = Draft.new()
+  (from, into) = (draft.empty(each(Format.all)), draft.empty(each(Format.all)))
+  if draft.plan.format(into).wells() == draft.plan.format(from).wells() * 4 {
+    draft.transfer(from, into, :a1)
+  } else {
+    expect draft.transfer(from, into, :a1) fails Refusal.wrong_format
   }
+}
+
+test "a well is filled only once" {
+  well = each(5, 70)
+  area = Rectangle { first: well, last: well }
+  var draft = Draft.new()
+  id = draft.empty(:wells96)
+  if each(true, false) { draft.add_range(id, area, 0) } else { draft.add_control(id, well) }
+  before = draft
+  expect draft.add_range(id, area, 8) fails Refusal.well_taken
+  expect draft.add_control(id, well) fails Refusal.well_taken
+  expect draft == before and draft.plan.tray(id).layout()[well] != empty_lane
 }

@@ -77,13 +77,19 @@ fn reason_to_withhold(scan: Scan, grids: [Grid], slot: Size, original: Source) -
 
     if spacing > scanned.format.scale { break }
     lead = lead_over_turned(scan, grids, slot, spacing)
-    if lead < 0 { return :backward(scanned.name_at(slot, spacing)) }
+    if lead < 0 {
+      return :backward(scanned.name_at(slot, spacing).utf8_lossy())
+    }
+
     if lead == 0 { tied = spacing }
   }
 
   if original.controls.is_empty() { return :no_controls }
   if not passes(original, grids[slot]) { return :failed(failed_controls(original, grids[slot])) }
-  if tied is some(spacing) { return :either_way(scanned.name_at(slot, spacing)) }
+  if tied is some(spacing) {
+    return :either_way(scanned.name_at(slot, spacing).utf8_lossy())
+  }
+
   none
 }
 

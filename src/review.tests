@@ -1,13 +1,13 @@
 import ./helpers { combined, combined_plan, grid_text, source_cells, source_plan }
 import ./source { content_of }
-import ./plan
+import ./statements
 
 // Says what became of each 96-well tray, and checks that a released sample has its own reading.
 fn verdicts(plan_text: Str, name: Str, columns: Size, cells: [Text]) -> List<Text> {
-  described = plan.parse(plan_text)
+  described = statements.parse(plan_text)
   parsed = batch.parse(described, grid_text(name, columns, cells))
   scan = parsed.scan(parsed.scans[0], described.tray(parsed.scans[0].tray))
-  outcomes(scan).map(outcome => "{outcome.source.name} {summary(outcome)}").sorted()
+  outcomes(scan).map(outcome => "{outcome.source.name.utf8_lossy()} {summary(outcome)}").sorted()
 }
 
 fn summary(outcome: Outcome) -> Text {

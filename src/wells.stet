@@ -1,5 +1,6 @@
-// A set of a 96-well tray's wells, with a bit for each.
+// Sets and rectangles of a 96-well tray's wells.
 import masks
+import ./geometry { source_columns, source_wells }
 import ./source { WellIndex }
 
 pub data WellSet { low: u64 = 0, high: u32 = 0 }
@@ -9,6 +10,14 @@ pub inline fn WellSet.of(is_in: fn(WellIndex) -> Bool) -> WellSet {
 }
 
 pub const all: WellSet = WellSet { low: u64.max_value(), high: u32.max_value() }
+
+pub fn WellSet.has(self, well: WellIndex) -> Bool {
+  if well < 64 { (@low >> well) & 1 == 1 } else { (@high >> (well - 64)) & 1 == 1 }
+}
+
+pub fn WellSet.overlaps(self, other: WellSet) -> Bool {
+  @low & other.low != 0 or @high & other.high != 0
+}
 
 pub fn WellSet.union(self, other: WellSet) -> WellSet {
   WellSet { low: @low | other.low, high: @high | other.high }
@@ -24,6 +33,36 @@ pub inline fn WellSet.each(self, visit: fn(WellIndex)) {
     }
   }
 }
+
+// Its top left and bottom right wells.
+pub data Rectangle { first: WellIndex, last: WellIndex }
+  where first <= last, first % source_columns <= last % source_columns
+
+pub fn Rectangle.between(first: WellIndex, last: WellIndex) -> Rectangle? {
+  if first > last or first % source_columns > last % source_columns { return none }
+  Rectangle { first, last }
+}
+
+pub fn Rectangle.width(self) -> Size { @last % source_columns - @first % source_columns + 1 }
+
+pub fn Rectangle.height(self) -> Size { @last / source_columns - @first / source_columns + 1 }
+
+pub fn Rectangle.size(self) -> Size { @width() * @height() }
+
+pub fn Rectangle.wells(self) -> WellSet {
+  (from, up_to) = (from_corner[@first], up_to_corner[@last])
+  WellSet { low: from.low & up_to.low, high: from.high & up_to.high }
+}
+
+const from_corner: List<WellSet> = List.filled_by(
+  source_wells,
+  first => WellSet.of(well => Rectangle.between(first, well) is not none),
+)
+
+const up_to_corner: List<WellSet> = List.filled_by(
+  source_wells,
+  last => WellSet.of(well => Rectangle.between(well, last) is not none),
+)
 
 test "a set gives back its wells in order" (chosen: List<WellIndex>) {
   var visited = List<WellIndex>()
