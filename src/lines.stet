@@ -17,6 +17,11 @@ pub fn cut_first(text: [u8]) -> ([u8], [u8]) {
   (line.strip_suffix("\r") else line, rest)
 }
 
+// Returns the position after the first line ending at or after this one.
+pub fn next_start(text: [u8], from: Size) -> Size? {
+  from + (try (try text.slice(from, text.size)).find('\n')) + 1
+}
+
 // If `expected` is at this position, returns the position after it.
 pub inline fn after(text: [u8], at: Size, expected: [u8]) -> Size? {
   for i, byte in expected {

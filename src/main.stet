@@ -1,4 +1,4 @@
-// The command line. Only this module reads files or prints.
+// The command line. Only this module prints.
 import cli
 import io
 import printf
@@ -6,12 +6,11 @@ import system
 import ./batch { Batch }
 import ./display
 import ./export
-import ./lines { InvalidLine }
+import ./files { BadInput, read_batch, read_plan }
 import ./names { Id }
 import ./output { Output }
 import ./plan { Plan }
 import ./review
-import ./statements
 
 // Follows samples as 96-well trays are interleaved into 384-well and 1536-well ones, and
 // returns the instrument's readings to their original positions.
@@ -39,21 +38,6 @@ const exit_withheld = 1
 const exit_bad_input = 2
 const exit_output_lost = 3
 
-data BadInput { message: Text }
-
-fn read_text(file: cli.File) -> Text {
-  io.read_text(file.path()) catch e { fail BadInput { message: "{e.unquoted()}" } }
-}
-
-fn bad_line(file: cli.File, line: InvalidLine) -> BadInput {
-  BadInput { message: "{file.text()}:{line.number}: {line.message}" }
-}
-
-fn read_plan(file: cli.File) -> Plan {
-  text = read_text(file)
-  statements.parse(text) catch e { fail bad_line(file, e) }
-}
-
 fn show_layout(described: Plan, id: Id) {
   io.write_stdout("{display.layout(described.tray(id))}\n")
 }
@@ -70,20 +54,15 @@ fn show_layouts(described: Plan, only: Text?) -> u8 {
   0
 }
 
-fn read_batch(described: Plan, file: cli.File) -> Batch {
-  text = read_text(file)
-  batch.parse(described, text) catch e { fail bad_line(file, e) }
-}
-
-fn show_results(described: Plan, files: [cli.File], as_csv: Bool) -> u8 {
+fn show_results(described: Plan, paths: [cli.File], as_csv: Bool) -> u8 {
   // Every batch is read first, so that a mistake in one doesn't leave half a report.
   var batches = List<Batch>()
-  for file in files { batches.push(read_batch(described, file)) }
+  for file in paths { batches.push(read_batch(described, file)) }
 
   if as_csv { io.write_stdout(export.heading) }
   var total = 0, withheld = 0
   for index, parsed in batches {
-    file_name = printf.replace_control_chars(files[index].text())
+    file_name = printf.replace_control_chars(paths[index].text())
     csv_origin = export.Origin.new(file_name)
     for stored in parsed.scans {
       scan = parsed.scan(stored, described.tray(stored.tray))

@@ -15,6 +15,8 @@ pub fn WellSet.has(self, well: WellIndex) -> Bool {
   if well < 64 { (@low >> well) & 1 == 1 } else { (@high >> (well - 64)) & 1 == 1 }
 }
 
+pub fn WellSet.size(self) -> Size { @low.count_ones() + @high.count_ones() }
+
 pub fn WellSet.overlaps(self, other: WellSet) -> Bool {
   @low & other.low != 0 or @high & other.high != 0
 }

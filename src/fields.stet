@@ -1,0 +1,104 @@
+// Reads the words of a plan's statements in place. Each function takes a position in the text, and
+// returns the position after what it read, or none if that isn't there.
+import hint
+import ./geometry { Format, source_columns, source_rows }
+import ./reading { Reading }
+import ./source { SampleNumber, WellIndex }
+
+// The end of the text is the end of a line.
+pub inline fn byte_at(text: [u8], at: Size) -> u8 { text.get(at) else '\n' }
+
+pub inline fn eight_at(text: [u8], at: Size) -> u64 {
+  text.le64(at) else text[min(at, text.size)..].load_le64_padded()
+}
+
+pub inline fn keyword(text: [u8], at: Size, word: [u8]) -> Size? {
+  require 1 <= word.size <= 8
+
+  if (eight_at(text, at) ^ word.load_le64_padded()) <<% (64 - 8 * word.size) != 0 { return none }
+  at + word.size
+}
+
+pub inline fn blanks(text: [u8], start: Size) -> Size {
+  var at = start
+  while at < text.size and text[at] <= ' ' and text[at] is ' ' | '\t' | '\r' | '\u{c}' { at += 1 }
+  at
+}
+
+// The space between two words.
+pub inline fn gap(text: [u8], at: Size) -> Size? {
+  if at + 1 < text.size and text[at] == ' ' and text[at + 1] > ' ' { return at + 1 }
+  end = blanks(text, at)
+  if end > at { end } else { none }
+}
+
+// Any space and comment after a statement, and its line's ending.
+pub inline fn line_end(text: [u8], at: Size) -> Size? {
+  if byte_at(text, at) == '\n' { at + 1 } else { comment(text, at) }
+}
+
+fn comment(text: [u8], start: Size) -> Size? {
+  at = blanks(text, start)
+  if byte_at(text, at) == '\n' { return at + 1 }
+  if text[at] != '#' { return none }
+  at + (try text[at..].cut('\n').0.utf8()).size + 1
+}
+
+pub inline fn well(text: [u8], at: Size) -> (WellIndex, Size)? {
+  if short_well(text, at) is some(found) and not byte_at(text, found.1).is_digit() { return found }
+  any_well(text, at)
+}
+
+fn any_well(text: [u8], start: Size) -> (WellIndex, Size)? {
+  hint.no_inline()
+  var end = start + 1
+  while end < text.size and text[end].is_digit() { end += 1 }
+  name = try (try text.slice(start, end)).utf8()
+  (Format.wells96.index(try Format.wells96.parse_well(name)), end)
+}
+
+// A well whose column has one or two digits. Which it has is hard to predict, so there's no branch.
+pub inline fn short_well(text: [u8], at: Size) -> (WellIndex, Size)? {
+  bytes = eight_at(text, at)
+  row = u8.wrap(bytes) -% 'A'
+  (first, second) = (u8.wrap(bytes >> 8) -% '0', u8.wrap(bytes >> 16) -% '0')
+  has_two = Int(second <= 9)
+  column = Int(first) + has_two * (Int(first) * 9 + Int(second))
+  if row >= source_rows or first > 9 or not 1 <= column <= source_columns { return none }
+  (Int(row) * source_columns + column - 1, at + 2 + has_two)
+}
+
+const each_byte: u64 = 0x0101_0101_0101_0101
+
+pub inline fn sample_number(text: [u8], start: Size) -> (SampleNumber, Size)? {
+  digits = eight_at(text, start) ^ (each_byte * '0')
+  if (digits | (digits +% each_byte * 6)) & (each_byte * 0xf0) != 0 or digits & 0xff == 0 {
+    return any_sample_number(text, start)
+  }
+
+  // Each step joins neighbors into numbers of twice as many digits.
+  twos = ((digits *% (10 * 256 + 1)) >> 8) & 0x00ff_00ff_00ff_00ff
+  fours = ((twos *% (100 * 65_536 + 1)) >> 16) & 0x0000_ffff_0000_ffff
+  var number: SampleNumber = Int((fours *% ((10_000 << 32) + 1)) >> 32)
+  for size in 8..=18 {
+    digit = byte_at(text, start + size) -% '0'
+    if digit > 9 { return (number, start + size) }
+    if size < 18 { number = number * 10 + Int(digit) }
+  }
+
+  any_sample_number(text, start)
+}
+
+fn any_sample_number(text: [u8], start: Size) -> (SampleNumber, Size)? {
+  hint.no_inline()
+  var end = start
+  while end < text.size and text[end].is_digit() { end += 1 }
+  if end == start or (text[start] == '0' and end > start + 1) { return none }
+  (try text[start..end].parse_digits(10), end)
+}
+
+pub fn limit(text: [u8], start: Size) -> (Reading, Size)? {
+  var end = start
+  while end < text.size and text[end] >= '-' { end += 1 }
+  (try reading.parse(text[start..end]), end)
+}

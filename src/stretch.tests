@@ -1,0 +1,58 @@
+import sim
+import ./generated
+import ./plan { Plan }
+import ./statements
+
+// Reads a plan in stretches of this many lines.
+fn quickly(text: Str, count: Int) -> Plan? {
+  var draft = Draft.new()
+  for some_lines in lines.without_marks(text).split_inclusive('\n').chunks(count) {
+    if not (try parse(some_lines.flat_map(line => line.list()))).add_to(edit draft) { return none }
+  }
+
+  draft.finish()
+}
+
+// Checks that both readers refuse the plan, or give the same trays, and returns whether it's valid.
+fn readers_agree(text: Str, count: Int) -> Bool {
+  careful = statements.parse(text) catch _ {
+    expect quickly(text, count) is none
+    return false
+  }
+
+  quick = quickly(text, count) else panic("a valid plan was refused")
+  expect quick.names.size() == careful.names.size()
+  for id in 0..quick.names.size() { expect quick.tray(u32(id)) == careful.tray(u32(id)) }
+  true
+}
+
+test "a generated plan is read the same, wherever it's cut" (_seed: u64) {
+  text = generated.any_run().plan
+  count = sim.one_of([10_000, 1, 7, 60])
+  expect readers_agree(text, count)
+  _ = readers_agree(generated.damaged(text), count)
+}
+
+const every_statement = """
+  tray P 96
+  control P A1 1 2.5
+  control P H12 1 2.5
+  samples P B1:C2 123456788:123456791
+  sample P A2 7
+  sample P A3 123456789
+  sample P A12 9223372036854775807
+  tray Q 384
+  transfer P into Q at B2
+  """
+
+test "a plan is read the same, whichever byte is changed, added or dropped" {
+  text = "{every_statement}{"\n".repeat(each(0, window))}"
+  other =
+    each("", "0", "1", "2", "8", "A", "I", ":", "/", "#", " ", "\n", "\r", "\u{0}", "\u{b}", "é")
+  for at in 0..every_statement.size {
+    _ = readers_agree("{text[..at]}{other}{text[at + 1..]}", 1000)
+    _ = readers_agree("{text[..at]}{other}{text[at..]}", 1000)
+  }
+}
+
+expect parse(concat(["tray P 96 # ", [0xff]])) is none
