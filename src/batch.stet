@@ -9,16 +9,20 @@ import ./names { Id }
 import ./packing
 import ./plan { Plan }
 import ./reading { missing_lane }
+import ./shuffle { Grid, is_woven }
 import ./tray { Tray }
 
 // One pass of the instrument over one tray.
-pub data Scan {
-  tray: Tray,
+pub type Scan {
+  pub readonly tray: Tray,
   // Where its grid starts, which tells two scans of a tray apart.
-  line_number: Int,
+  pub readonly line_number: Int,
   // A lane for each well, row by row, for `reading.from_lane`.
-  readings: List<Int>,
+  pub readonly readings: List<Int>,
+  // The same lanes, separated into the tray's slots.
+  pub readonly grids: List<Grid>,
 } where readings.size == tray.format.wells()
+  claim is_woven(@tray.format.scale, @grids, @readings)
 
 // A scan as it waits to be reported. Its readings are packed, from `start` in the batch's words.
 pub data Stored { tray: Id, line_number: Int, start: Size }
@@ -30,7 +34,8 @@ pub fn Batch.scan(self, stored: Stored, take scanned: Tray) -> Scan {
 
   var readings = List.filled(scanned.format.wells(), 0)
   packing.unpack(@words[stored.start..], edit readings)
-  Scan { tray: scanned, line_number: stored.line_number, readings }
+  grids = shuffle.separate(scanned.format, readings)
+  Scan { tray: scanned, line_number: stored.line_number, readings, grids }
 }
 
 pub fn parse(described: Plan, text: Str) -> Batch {

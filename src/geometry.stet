@@ -114,9 +114,9 @@ pub fn Pattern.then(self, quadrant: Quadrant) -> Pattern {
 // read, and the pattern's stride for the 96-well tray.
 pub const spacings: [Scale; 3] = [1, 2, 4]
 
-// Whether both patterns passed through the same tray of this spacing.
-pub fn Pattern.shares_tray(self, other: Pattern, spacing: Scale) -> Bool {
-  @row % spacing == other.row % spacing and @column % spacing == other.column % spacing
+// Numbers the trays of this spacing, and returns the one that the pattern passed through.
+pub fn Pattern.tray_number(self, spacing: Scale) -> Size {
+  (@row & (spacing - 1)) * spacing + (@column & (spacing - 1))
 }
 
 // Returns where the 96-well tray would lie if its tray of this spacing had been loaded backward,
@@ -126,7 +126,7 @@ pub fn Pattern.turned(self, spacing: Scale) -> Pattern {
 
   Pattern {
     stride: @stride,
-    row: @stride - spacing - @row + @row % spacing * 2,
-    column: @stride - spacing - @column + @column % spacing * 2,
+    row: @stride - spacing - @row + (@row & (spacing - 1)) * 2,
+    column: @stride - spacing - @column + (@column & (spacing - 1)) * 2,
   }
 }

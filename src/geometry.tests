@@ -31,5 +31,6 @@ test "turning a tray moves the trays in it to the opposite quadrants" {
   expect pattern.turned(4) == pattern
   expect pattern.turned(2) == own.then(:b1).then(:b2)
   expect pattern.turned(1) == own.then(:b1).then(:a1)
-  expect pattern.shares_tray(pattern.turned(2), 2) and not pattern.shares_tray(pattern.turned(1), 2)
+  expect pattern.turned(2).tray_number(2) == pattern.tray_number(2)
+  expect pattern.turned(1).tray_number(2) != pattern.tray_number(2)
 }

@@ -11,7 +11,7 @@ import ./source { Control, Source }
 pub data Outcome { source: read Source, pattern: Pattern, verdict: Verdict }
 
 // A withheld tray has no readings, so nothing that prints an Outcome can show them.
-pub type Verdict = released(readings: Grid) | withheld(Reason)
+pub type Verdict = released(readings: read Grid) | withheld(Reason)
 
 pub type Reason =
   | backward(tray: Text)  // The controls fit better with this tray turned.
@@ -23,8 +23,8 @@ pub data FailedControl { control: Control, got: Reading? }
 
 // Returns an outcome for each filled slot of the tray that was read.
 pub fn outcomes(scan: Scan) -> List<Outcome> {
-  claim result.size == scan.tray.slots.count(held => held is not none)
-  claim every slot, held in scan.tray.slots {
+  tested claim result.size == scan.tray.slots.count(held => held is not none)
+  tested claim every slot, held in scan.tray.slots {
     if held is some(original) {
       any outcome in result {
         outcome.pattern == scan.tray.format.pattern(slot) and outcome.source == original
@@ -32,20 +32,33 @@ pub fn outcomes(scan: Scan) -> List<Outcome> {
     }
   }
 
-  claim every outcome in result { is_attributed(scan, outcome) }
-  claim every outcome in result { is_justified(scan, outcome) }
+  tested claim every outcome in result { is_attributed(scan, outcome) }
+  tested claim every outcome in result { is_justified(scan, outcome) }
 
-  grids = shuffle.separate(scan.tray.format, scan.readings)
+  match scan.tray.format {
+    :wells96 => outcomes_at_scale<1>(scan)
+    :wells384 => outcomes_at_scale<2>(scan)
+    :wells1536 => outcomes_at_scale<4>(scan)
+  }
+}
+
+// With the scale fixed, the patterns need no division.
+fn outcomes_at_scale<scale>(scan: Scan) -> List<Outcome> {
+  require scan.tray.format.scale == scale
+
+  fits = try_controls<scale>(scan, scan.grids)
   var found = List<Outcome>()
+  found.reserve(scale * scale)
   for slot, held in scan.tray.slots {
     if held is some(original) {
-      verdict: Verdict = match reason_to_withhold(scan, grids, slot, original) {
+      pattern = Pattern { stride: scale, row: slot / scale, column: slot % scale }
+      verdict: Verdict = match reason_to_withhold(scan, scan.grids, fits, pattern, original) {
         some(reason) => :withheld(reason)
-        none => :released(grids[slot])
+        none => :released(scan.grids[slot])
       }
 
-      outcome = Outcome { source: original, pattern: scan.tray.format.pattern(slot), verdict }
-      proof slot_is_attributed(scan, grids, outcome)
+      outcome = Outcome { source: original, pattern, verdict }
+      proof slot_is_attributed(scan, scan.grids, outcome)
       found.push(outcome)
     }
   }
@@ -53,19 +66,56 @@ pub fn outcomes(scan: Scan) -> List<Outcome> {
   found
 }
 
+// What the controls of a scan show.
+data Fits {
+  // Whether each slot holds a tray whose controls pass.
+  as_planned: [Bool; 16] = [false; 16],
+  // For each spacing, and each tray of that spacing, how many more of the 96-well trays in it pass
+  // their controls as planned than would if it had been backward.
+  //
+  // All of them are counted because one can pass by chance in a backward tray, as it does if the
+  // tray that took its place has the same controls and was itself backward.
+  leads: [[i8; 16]; 3] = [[0; 16]; 3],
+}
+
+fn try_controls<scale>(scan: Scan, grids: [Grid]) -> Fits {
+  require scan.tray.format.scale == scale
+
+  var fits = Fits {}
+  for slot, held in scan.tray.slots {
+    original = held else continue
+    pattern = Pattern { stride: scale, row: slot / scale, column: slot % scale }
+    is_passing = passes(original, grids[slot])
+    fits.as_planned[slot] = is_passing
+    for level in 0..=scale / 2 {
+      opposite_grid = grids[pattern.turned(spacings[level]).slot()]
+      margin = i8(is_passing) - i8(passes_reversed(original, opposite_grid))
+      fits.leads[level][pattern.tray_number(spacings[level])] += margin
+    }
+  }
+
+  fits
+}
+
 // A backward tray makes controls fail too, so it's looked for first, from the outside in. A tie is
 // looked for from the inside out, since one 96-well layout can cause it in every larger tray.
-fn reason_to_withhold(scan: Scan, grids: [Grid], slot: Size, original: Source) -> Reason? {
+inline fn reason_to_withhold(
+  scan: Scan,
+  grids: [Grid],
+  fits: Fits,
+  pattern: Pattern,
+  original: Source,
+) -> Reason? {
   proved require is_woven(scan.tray.format.scale, grids, scan.readings)
-  proved require slot < grids.size and scan.tray.slots[slot] == original
-  spec pattern = scan.tray.format.pattern(slot)
-  claim if result is none {
+  proved require pattern.slot() < grids.size and scan.tray.slots[pattern.slot()] == original
+  proved require pattern == scan.tray.format.pattern(pattern.slot())
+  tested claim if result is none {
     is_safe_to_release(scan, original, pattern)
   } else {
     not is_beyond_doubt(scan, original, pattern)
   }
 
-  scanned = scan.tray
+  (scanned, slot) = (scan.tray, pattern.slot())
   var tied: Scale? = none
   proof passing_is_fitting(scan, grids, original, pattern, 1)
   for level, spacing in spacings {
@@ -76,7 +126,7 @@ fn reason_to_withhold(scan: Scan, grids: [Grid], slot: Size, original: Source) -
     }
 
     if spacing > scanned.format.scale { break }
-    lead = lead_over_turned(scan, grids, slot, spacing)
+    lead = fits.leads[level][pattern.tray_number(spacing)]
     if lead < 0 {
       return :backward(scanned.name_at(slot, spacing).utf8_lossy())
     }
@@ -85,45 +135,12 @@ fn reason_to_withhold(scan: Scan, grids: [Grid], slot: Size, original: Source) -
   }
 
   if original.controls.is_empty() { return :no_controls }
-  if not passes(original, grids[slot]) { return :failed(failed_controls(original, grids[slot])) }
+  if not fits.as_planned[slot] { return :failed(failed_controls(original, grids[slot])) }
   if tied is some(spacing) {
     return :either_way(scanned.name_at(slot, spacing).utf8_lossy())
   }
 
   none
-}
-
-// Takes the tray of this spacing that the slot's samples passed through. Returns how many more of
-// the 96-well trays in it pass their controls as planned than would if it had been backward.
-//
-// All of them are counted because one can pass by chance in a backward tray, as it does if the
-// tray that took its place has the same controls and was itself backward.
-fn lead_over_turned(scan: Scan, grids: [Grid], slot: Size, spacing: Scale) -> Int {
-  proved require is_woven(scan.tray.format.scale, grids, scan.readings)
-  proved require slot < grids.size and spacing <= scan.tray.format.scale
-  spec own = scan.tray.format.pattern(slot)
-  claim if could_be_backward(scan, own, spacing) { result <= 0 }
-  claim if scan.tray.slots[slot] is some(original) and is_beyond_doubt(scan, original, own) {
-    result > 0
-  }
-
-  scanned = scan.tray
-  var lead = 0
-  for other, held in scanned.slots {
-    invariant if could_be_backward(scan, own, spacing) { lead <= 0 }
-    invariant if scan.tray.slots[slot] is some(mine) and is_beyond_doubt(scan, mine, own) {
-      lead >= Int(other > slot)
-    }
-
-    pattern = scanned.format.pattern(other)
-    if held is some(original) and pattern.shares_tray(scanned.format.pattern(slot), spacing) {
-      proof passing_is_fitting(scan, grids, original, pattern, spacing)
-      lead += Int(passes(original, grids[other]))
-      lead -= Int(passes_reversed(original, grids[pattern.turned(spacing).slot()]))
-    }
-  }
-
-  lead
 }
 
 fn passes(original: Source, readings: Grid) -> Bool {
