@@ -1,13 +1,22 @@
 // Reads the plan and the batches from their files.
+//
+// A regular file is first read in pieces, on all cores. If anything goes wrong with that, or the
+// file is a pipe, it's read whole and in its turn, so the mistake that's reported is the first one.
 import cli
+import cores
 import io
 import ./batch { Batch }
 import ./lines { InvalidLine }
 import ./plan { Draft, Plan }
 import ./statements
-import ./stretch
+import ./stretch { Stretch }
 
 pub data BadInput { message: Text }
+
+pub type PieceBytes = Size where it > 0
+
+// The file has to be read whole, or with care.
+data GaveUp {}
 
 fn read_text(file: cli.File) -> Text {
   io.read_text(file.path()) catch e { fail BadInput { message: "{e.unquoted()}" } }
@@ -17,25 +26,103 @@ fn bad_line(file: cli.File, line: InvalidLine) -> BadInput {
   BadInput { message: "{file.text()}:{line.number}: {line.message}" }
 }
 
-pub fn read_plan(file: cli.File) -> Plan {
-  text = read_text(file)
-  valid_plan(text) else (statements.parse(text) catch e { fail bad_line(file, e) })
+// A pipe isn't even opened, since its writer would notice.
+fn open_regular(path: Path) -> io.File {
+  if io.stat(path)?.kind != :file { fail GaveUp {} }
+  io.open(path)
 }
 
-fn valid_plan(text: [u8]) -> Plan? {
-  var draft = Draft.new(), rest = lines.without_marks(text)
-  while not rest.is_empty() {
-    end = lines.next_start(rest, piece_bytes) else rest.size
-    if not (try stretch.parse(rest[..end])).add_to(edit draft) { return none }
-    rest = rest[end..]
+pub fn read_plan(file: cli.File, piece_bytes: PieceBytes) -> Plan {
+  plan_in_pieces(file.path(), piece_bytes) catch _ {
+    text = read_text(file)
+    plan_of_text(text, piece_bytes) catch _ {
+      statements.parse(text) catch e { fail bad_line(file, e) }
+    }
+  }
+}
+
+// A piece is read with this much of the next, to find the end of its last line.
+const overlap = 1024
+
+fn plan_in_pieces(path: Path, piece_bytes: PieceBytes) -> Plan {
+  file = open_regular(path)
+  file.fail_if_changed(() => {
+    size = file.size()
+    if size <= piece_bytes { fail GaveUp {} }
+    join_stretches(size, piece_bytes, start => {
+      from = max(start - 1, 0)
+      end = min(start + piece_bytes + overlap, size)
+      text = file.read_exact(from, end - from) else fail GaveUp {}
+      stretch_at(text, start - from, piece_bytes, end == size)
+    })
+  })
+}
+
+fn plan_of_text(text: [u8], piece_bytes: PieceBytes) -> Plan {
+  join_stretches(text.size, piece_bytes, start => stretch_at(text, start, piece_bytes, true))
+}
+
+// Reads the lines that begin in a piece of the text. `has_end` says that the file ends with it.
+fn stretch_at(text: [u8], start: Size, piece_bytes: PieceBytes, has_end: Bool) -> Stretch {
+  last_byte = start + piece_bytes - 1
+  var own = text[..0]
+  if (if start == 0 { 0 } else { lines.next_start(text.first_items(last_byte), start - 1) })
+      is some(first) {
+    end = lines.next_start(text, last_byte) else (if has_end { text.size } else { fail GaveUp {} })
+    own = text[first..end]
   }
 
-  draft.finish()
+  stretch.parse(if start == 0 { lines.without_marks(own) } else { own }) else fail GaveUp {}
 }
 
-const piece_bytes = 256 * 1024
+inline fn join_stretches(
+  size: Size,
+  piece_bytes: PieceBytes,
+  read: concurrent fn(Size) -> Stretch fails GaveUp | io.Error,
+) -> Plan {
+  starts = List.filled_by(size.ceil_div(piece_bytes), piece => piece * piece_bytes)
+  cores
+    .fold(
+      starts,
+      :in_order,
+      Draft.new(),
+      start => read(start),
+      (edit draft, take next) => {
+        if not next.add_to(edit draft) { fail GaveUp {} }
+      },
+    )
+    .finish()
+}
 
-pub fn read_batch(described: Plan, file: cli.File) -> Batch {
+pub fn read_batches(described: Plan, paths: [cli.File], piece_bytes: PieceBytes) -> List<Batch> {
+  attempts = cores.map(paths, file => {
+    some(batch_in_pieces(described, file.path(), piece_bytes)) catch _ { none }
+  })
+
+  var batches = List<Batch>()
+  for index, attempt in take attempts {
+    batches.push(take attempt else whole_batch(described, paths[index]))
+  }
+
+  batches
+}
+
+fn whole_batch(described: Plan, file: cli.File) -> Batch {
   text = read_text(file)
   batch.parse(described, text) catch e { fail bad_line(file, e) }
+}
+
+fn batch_in_pieces(described: Plan, path: Path, piece_bytes: PieceBytes) -> Batch {
+  file = open_regular(path)
+  file.fail_if_changed(() => {
+    var reader = batch.Reader.new(), at: Size = 0
+    var buffer = List.filled(min(piece_bytes, file.size() + 1), u8(0))
+    loop {
+      size = file.read_at(at, edit buffer)
+      if size == 0 { return reader.finish(described) }
+      end = (buffer[..size].find_last('\n') else fail GaveUp {}) + 1
+      reader.add(described, buffer[..end])
+      at += end
+    }
+  })
 }

@@ -1,16 +1,13 @@
-// The command line. Only this module prints.
+// The command line.
 import cli
 import io
 import printf
 import system
-import ./batch { Batch }
 import ./display
-import ./export
-import ./files { BadInput, read_batch, read_plan }
+import ./files { BadInput, PieceBytes }
 import ./names { Id }
-import ./output { Output }
 import ./plan { Plan }
-import ./review
+import ./report { Style }
 
 // Follows samples as 96-well trays are interleaved into 384-well and 1536-well ones, and
 // returns the instrument's readings to their original positions.
@@ -54,47 +51,32 @@ fn show_layouts(described: Plan, only: Text?) -> u8 {
   0
 }
 
-fn show_results(described: Plan, paths: [cli.File], as_csv: Bool) -> u8 {
+fn show_results(described: Plan, paths: [cli.File], style: Style, piece_bytes: PieceBytes) -> u8 {
   // Every batch is read first, so that a mistake in one doesn't leave half a report.
-  var batches = List<Batch>()
-  for file in paths { batches.push(read_batch(described, file)) }
-
-  if as_csv { io.write_stdout(export.heading) }
-  var total = 0, withheld = 0
-  for index, parsed in batches {
-    file_name = printf.replace_control_chars(paths[index].text())
-    csv_origin = export.Origin.new(file_name)
-    for stored in parsed.scans {
-      scan = parsed.scan(stored, described.tray(stored.tray))
-      origin = "{file_name}:{scan.line_number}"
-      var text = Output.new()
-      outcomes = review.outcomes(scan)
-      total += outcomes.size
-      withheld += outcomes.count(outcome => outcome.verdict is :withheld(_))
-      if as_csv {
-        export.rows(scan.tray, csv_origin, scan.line_number, outcomes, edit text)
-      } else {
-        display.results(scan.tray, origin, outcomes, edit text)
-      }
-
-      io.write_stdout(text.written())
-    }
-  }
-
+  batches = files.read_batches(described, paths, piece_bytes)
+  file_names = paths.map(file => printf.replace_control_chars(file.text()))
+  report.Counts { total, withheld } =
+    report.print(described, batches, file_names, style, piece_bytes)
   if withheld == 0 { return 0 }
   io.report(exit_withheld, "plates: results were withheld for {withheld} of {total} trays")
 }
 
-fn run(command: Command) -> u8 {
+fn run(command: Command, piece_bytes: PieceBytes) -> u8 {
   match command {
-    :layout(file, options) => show_layouts(read_plan(file), options.tray)
-    :report(file, batches, options) => show_results(read_plan(file), batches, options.csv)
+    :layout(file, options) => show_layouts(files.read_plan(file, piece_bytes), options.tray)
+    :report(file, batches, options) => {
+      style: Style = if options.csv { :csv } else { :grids }
+      show_results(files.read_plan(file, piece_bytes), batches, style, piece_bytes)
+    }
   }
 }
 
-fn main() -> u8 {
+// A piece of this size stays in one core's cache while it's read or made.
+fn main() -> u8 { run_in_pieces(256 * 1024) }
+
+fn run_in_pieces(piece_bytes: PieceBytes) -> u8 {
   options = cli.read<Options>("plates") catch e { return cli.report(e) }
-  run(options.command) catch e {
+  run(options.command, piece_bytes) catch e {
     match e {
       BadInput(bad) => io.report(exit_bad_input, "plates: {system.unquoted_line(bad.message)}")
       io.Error(lost) => io.report(exit_output_lost, "plates: the output is incomplete: {lost}")

@@ -204,9 +204,11 @@ fn plain_refusal(reason: plain.Refused) -> CommandResult {
   refused("{system.unquoted_line(reason.message)}")
 }
 
-fn expect_plain_answers(given: Run) {
+fn any_piece_bytes() -> PieceBytes { sim.one_of([1 << 18, 100, 700, 5000]) + Sim.below(30) }
+
+fn expect_plain_answers(given: Run, piece_bytes: PieceBytes) {
   names = List.filled_by(given.batches.size, i => "batch{",".repeat(i)}")
-  with_tool(() => {
+  scenarios.run(() => run_in_pieces(piece_bytes), autostart: false, () => {
     write_file("plan", given.plan)
     for i, name in names { write_file("./{name}", given.batches[i]) }
     expect run_command("report plan {names.join(" ")}") == plain_report(given, names, false)
@@ -217,17 +219,15 @@ fn expect_plain_answers(given: Run) {
 }
 
 test "the example gets the plain version's answers" with scenarios {
-  expect_plain_answers(Run {
-    plan: example_plan.utf8_lossy(),
-    batches: [example_batch.utf8_lossy()],
-  })
+  given = Run { plan: example_plan.utf8_lossy(), batches: [example_batch.utf8_lossy()] }
+  expect_plain_answers(given, each(1, 200, 1 << 18))
 }
 
 const example_plan: [u8] = embed "../example/plan.txt"
 const example_batch: [u8] = embed "../example/readings.csv"
 
 test "a generated run gets the plain version's answers" (_seed: u64) with scenarios {
-  expect_plain_answers(generated.any_run())
+  expect_plain_answers(generated.any_run(), any_piece_bytes())
 }
 
 test "a damaged run gets the plain version's answers" (_seed: u64) with scenarios {
@@ -235,5 +235,5 @@ test "a damaged run gets the plain version's answers" (_seed: u64) with scenario
   at = Sim.below(given.batches.size * 2)
   edit text = if at < given.batches.size { given.batches[at] } else { given.plan }
   text = generated.damaged(text)
-  expect_plain_answers(given)
+  expect_plain_answers(given, any_piece_bytes())
 }

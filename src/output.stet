@@ -2,7 +2,11 @@
 
 pub type Output { bytes: List<u8> = [], size: Size = 0 } where size <= bytes.size
 
-pub fn Output.new() -> Output { Output {} }
+pub fn Output.new(expected_bytes: Size) -> Output {
+  var out = Output {}
+  out.bytes.reserve_exact(expected_bytes)
+  out
+}
 
 pub fn Output.written(self) -> [u8] { @bytes[..@size] }
 
@@ -24,7 +28,7 @@ pub inline fn put(edit room: [u8], at: Size, text: [u8]) -> Size {
 }
 
 test "only what a writer keeps is written" {
-  var out = Output.new()
+  var out = Output.new(0)
   out.add_with(8, (edit room) => put(edit room, 0, "abcdefgh") - 6)
   out.add("x")
   expect out.written() == "abx".bytes

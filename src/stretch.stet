@@ -72,7 +72,12 @@ type Reader {
 // Takes whole lines.
 pub fn parse(text: [u8]) -> Stretch? {
   var reader = Reader {}, at: Size = 0
-  while at < text.size { at = try reader.read_line(text, at) }
+  while at < text.size {
+    next = try reader.read_line(text, at)
+    if next <= at { panic("a line has at least its ending") }
+    at = next
+  }
+
   if not reader.end_fill() { return none }
   take reader.stretch
 }

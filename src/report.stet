@@ -1,0 +1,82 @@
+// Prints the report. Its pieces are made on all cores, and written in order.
+import cores
+import io
+import ./batch { Batch }
+import ./display
+import ./export
+import ./output { Output }
+import ./plan { Plan }
+import ./review
+
+// `tray_bytes` is about how much is printed for a 96-well tray.
+pub table Style | tray_bytes: Size {
+  grids         | 2200
+  csv           | 7000
+}
+
+// How many 96-well trays were reported, and how many of those were withheld.
+pub data Counts { total: Int = 0, withheld: Int = 0 }
+
+// Some of one batch's scans.
+data Piece { batch: Size, first: Size, end: Size, expected_bytes: Size }
+
+// `file_names` has a name for each batch.
+pub fn print(
+  described: Plan,
+  batches: [Batch],
+  file_names: [Text],
+  style: Style,
+  piece_bytes: Size,
+) -> Counts {
+  if style is :csv { io.write_stdout(export.heading) }
+  cores.fold(
+    divide(described, batches, style, piece_bytes),
+    :in_order,
+    Counts {},
+    piece => make(described, batches[piece.batch], file_names[piece.batch], style, piece),
+    (edit counts, take made) => {
+      io.write_stdout(made.0.written())
+      counts.total += made.1.total
+      counts.withheld += made.1.withheld
+    },
+  )
+}
+
+fn divide(described: Plan, batches: [Batch], style: Style, piece_bytes: Size) -> List<Piece> {
+  var pieces = List<Piece>()
+  for index, parsed in batches {
+    var first: Size = 0, expected_bytes: Size = 0
+    for at, stored in parsed.scans {
+      expected_bytes += described.format(stored.tray).slots() * style.tray_bytes
+      if expected_bytes >= piece_bytes or at + 1 == parsed.scans.size {
+        pieces.push(Piece { batch: index, first, end: at + 1, expected_bytes })
+        (first, expected_bytes) = (at + 1, 0)
+      }
+    }
+  }
+
+  pieces
+}
+
+fn make(
+  described: Plan,
+  parsed: Batch,
+  file_name: Str,
+  style: Style,
+  piece: Piece,
+) -> (Output, Counts) {
+  var out = Output.new(piece.expected_bytes * 3 / 2), counts = Counts {}
+  csv_origin = export.Origin.new(file_name)
+  for stored in parsed.scans[piece.first..piece.end] {
+    scan = parsed.scan(stored, described.tray(stored.tray))
+    outcomes = review.outcomes(scan)
+    counts.total += outcomes.size
+    counts.withheld += outcomes.count(outcome => outcome.verdict is :withheld(_))
+    match style {
+      :grids => display.results(scan.tray, "{file_name}:{scan.line_number}", outcomes, edit out)
+      :csv => export.rows(scan.tray, csv_origin, scan.line_number, outcomes, edit out)
+    }
+  }
+
+  (out, counts)
+}
