@@ -70,7 +70,7 @@ pub fn Reader.add(edit self, described: Plan, piece: [u8]) {
     size = if @rows_left > 0 {
       @add_usual_rows(rest)
     } else {
-      @add_usual_heading(described, rest) else 0
+      @add_usual_grid(described, rest) else 0
     }
 
     if size > 0 {
@@ -90,14 +90,29 @@ fn Reader.add_usual_rows(edit self, text: [u8]) -> Size {
   size
 }
 
-fn Reader.add_usual_heading(edit self, described: Plan, text: [u8]) -> Size? {
-  name_end = names.size_at_start(text)
-  scanned = try described.names.find_text(text[..name_end])
-  numbers = column_numbers[Int(described.format(scanned))]
-  if not text[name_end..].starts_with(numbers) { return none }
-  size = try lines.after_ending(text, name_end + numbers.size)
+fn Reader.add_usual_grid(edit self, described: Plan, text: [u8]) -> Size? {
+  name = text[..names.size_at_start(text)]
+  (format, size) = try usual_columns(text[name.size..])
+
+  // Finding the name waits for memory, so the rows are read meanwhile.
+  described.names.prefetch_text(name)
+  (count, rows_size) = cells.read_rows(text[name.size + size..], format, 0, edit @readings)
+  scanned = try described.names.find_text(name)
+  if described.format(scanned) != format { return none }
   @start_grid(described, scanned)
-  size
+  @end_rows(count)
+  name.size + size + rows_size
+}
+
+// Reads the rest of a heading, and returns the format that has its columns, and its size.
+fn usual_columns(text: [u8]) -> (Format, Size)? {
+  for index, numbers in column_numbers {
+    if lines.after_ending(text, numbers.size) is some(size) and text.starts_with(numbers) {
+      return (Format.all[index], size)
+    }
+  }
+
+  none
 }
 
 const column_numbers: List<Text> =

@@ -3,6 +3,7 @@
 // This never refuses anything. It stops at a row that it doesn't recognize, for batch.stet to read.
 import hint
 import masks
+import ./alike
 import ./geometry { Format, Row, row_name }
 import ./lines
 import ./reading { digits_shift, missing_lane }
@@ -64,9 +65,9 @@ pub simd fn read_rows(
     var well = row * columns
     end = well + columns
     while well < end {
-      alike = read_alike(text[at..], templates[kind], end - well, edit readings[well..][..lanes])
-      if alike > 0 {
-        (at, well) = (at + alike * templates[kind].stride, well + alike)
+      count = read_alike(text[at..], templates[kind], end - well, edit readings[well..][..lanes])
+      if count > 0 {
+        (at, well) = (at + count * templates[kind].stride, well + count)
         continue
       }
 
@@ -111,19 +112,9 @@ inline fn read_alike(text: [u8], expected: Template, most: Size, edit found: [In
     digits[k] = if expected.picks[k] == no_pick { 0 } else { bytes[Int(expected.picks[k] & 63)] }
   }
 
-  // Each step joins neighbors into numbers of twice as many digits.
-  for k in 0..32 {
-    digits.store_le16(k * 2, (digits.load_le16(k * 2) *% (10 * 256 + 1)) >> 8)
-  }
-
-  for k in 0..16 {
-    digits.store_le32(k * 4, (digits.load_le32(k * 4) *% (100 * 65_536 + 1)) >> 16)
-  }
-
+  numbers = alike.join_digits<lanes, vector_bytes>(digits)
   for k in 0..lanes {
-    halves = digits.load_le64(k * 8)
-    number = (halves & 0xffff_ffff) * 10_000 + (halves >> 32)
-    found[k] = Int(number << digits_shift) | expected.places
+    found[k] = Int.wrap(numbers[k] <<% digits_shift) | expected.places
   }
 
   count

@@ -9,7 +9,12 @@ import ./source { SampleNumber, WellIndex }
 pub inline fn byte_at(text: [u8], at: Size) -> u8 { text.get(at) else '\n' }
 
 pub inline fn eight_at(text: [u8], at: Size) -> u64 {
-  text.le64(at) else text[min(at, text.size)..].load_le64_padded()
+  if at + 8 <= text.size { text.load_le64(at) } else { last_bytes(text, at) }
+}
+
+fn last_bytes(text: [u8], at: Size) -> u64 {
+  hint.no_inline()
+  text[min(at, text.size)..].load_le64_padded()
 }
 
 pub inline fn keyword(text: [u8], at: Size, word: [u8]) -> Size? {
@@ -19,7 +24,12 @@ pub inline fn keyword(text: [u8], at: Size, word: [u8]) -> Size? {
   at + word.size
 }
 
-pub inline fn blanks(text: [u8], start: Size) -> Size {
+pub inline fn blanks(text: [u8], at: Size) -> Size {
+  if byte_at(text, at) > ' ' { at } else { skip_blanks(text, at) }
+}
+
+fn skip_blanks(text: [u8], start: Size) -> Size {
+  hint.no_inline()
   var at = start
   while at < text.size and text[at] <= ' ' and text[at] is ' ' | '\t' | '\r' | '\u{c}' { at += 1 }
   at
@@ -28,7 +38,7 @@ pub inline fn blanks(text: [u8], start: Size) -> Size {
 // The space between two words.
 pub inline fn gap(text: [u8], at: Size) -> Size? {
   if at + 1 < text.size and text[at] == ' ' and text[at + 1] > ' ' { return at + 1 }
-  end = blanks(text, at)
+  end = skip_blanks(text, at)
   if end > at { end } else { none }
 }
 
@@ -38,6 +48,7 @@ pub inline fn line_end(text: [u8], at: Size) -> Size? {
 }
 
 fn comment(text: [u8], start: Size) -> Size? {
+  hint.no_inline()
   at = blanks(text, start)
   if byte_at(text, at) == '\n' { return at + 1 }
   if text[at] != '#' { return none }

@@ -55,6 +55,10 @@ fn long_hash(name: [u8]) -> u64 {
   mix(hash ^ name.load_le64(name.size - 8))
 }
 
+fn hash_of(name: [u8]) -> u64 {
+  if name.size <= 8 { short_name(name).hash } else { long_hash(name) }
+}
+
 fn mix(word: u64) -> u64 {
   (word *% 0x9e37_79b9_7f4a_7c15) ^ word.mul_high(0x9e37_79b9_7f4a_7c15)
 }
@@ -82,9 +86,9 @@ inline fn Names.key(self, id: Id) -> u64 { @keys.load_le64(Int(id) * 8) }
 
 inline fn Names.mask(self) -> u32 { u32(@slots.size - 1) }
 
-pub inline fn Names.prefetch(self, name: Name) {
-  @slots.prefetch(Int(u32.wrap(name.hash) & @mask()))
-}
+pub inline fn Names.prefetch(self, hash: u64) { @slots.prefetch(Int(u32.wrap(hash) & @mask())) }
+
+pub fn Names.prefetch_text(self, text: [u8]) { @prefetch(hash_of(text)) }
 
 // Returns the slot of the id with this hash that `is_it` accepts, or else the free slot for one.
 inline fn Names.probe(self, hash: u64, is_it: fn(Id) -> Bool) -> Size {

@@ -1,10 +1,10 @@
 // Stores lanes with only the bits that differ among them, so a reading such as 0.412 takes about
 // 12 bits and a nine-digit sample number 30.
 //
-// Packed lanes are two words of header, and then four interleaved streams of bits, which vectors
+// Packed lanes are two words of header, and then eight interleaved streams of bits, which vectors
 // write and read side by side.
 
-const streams = 4
+const streams = 8
 
 // Adding this makes the negative lanes small, so that they don't differ in all of their high bits.
 // Any other lane still comes back as it was, since the sums wrap both ways.
@@ -14,10 +14,17 @@ const bias: u64 = 2
 pub simd fn pack(lanes: [Int], edit words: List<u64>) {
   require lanes.size % streams == 0
 
+  var any_bits = [u64(0); streams], all_bits = [u64.max_value(); streams]
+  for block in 0..lanes.size / streams {
+    for k in 0..streams {
+      any_bits[k] |= u64.wrap(lanes[block * streams + k]) +% bias
+      all_bits[k] &= u64.wrap(lanes[block * streams + k]) +% bias
+    }
+  }
+
   var in_any: u64 = 0, in_all = u64.max_value()
-  for lane in lanes {
-    in_any |= u64.wrap(lane) +% bias
-    in_all &= u64.wrap(lane) +% bias
+  for k in 0..streams {
+    (in_any, in_all) = (in_any | any_bits[k], in_all & all_bits[k])
   }
 
   differing = max(in_any ^ in_all, 1)

@@ -91,13 +91,18 @@ fn Plan.sources(self, id: Id) -> [Id?; 16] {
 }
 
 // Returns a tray with all of its wells filled in.
-pub fn Plan.tray(self, id: Id) -> Tray {
+pub simd fn Plan.tray(self, id: Id) -> Tray {
   (format, sources) = (@format(id), @sources(id))
-  var slots: List<Source?> = List.filled(format.slots(), none)
-  for slot, edit held in slots {
-    source_id = sources[slot] else continue
-    held = Source.new(@names.text(source_id))
-    if edit held is some(original) and @trays[source_id] is :wells96(fill) {
+  var slots = List<Source?>()
+  slots.reserve_exact(format.slots())
+  for slot in 0..format.slots() {
+    source_id = sources[slot] else {
+      slots.push(none)
+      continue
+    }
+
+    slots.push(Source.new(@names.text(source_id)))
+    if edit slots[slot] is some(original) and @trays[source_id] is :wells96(fill) {
       @pour(fill, edit original)
     }
   }

@@ -133,10 +133,8 @@ inline fn digit_groups(content: Int, lane: Int) -> u64 {
   number = u64.wrap(content) & 0xffff_ffff
   over_four = (number * 3_518_437_209) >> 45   // number / 10^4
   over_eight = (number * 1_441_151_881) >> 57  // number / 10^8
-  over_eight
-    | ((over_four -% over_eight * 10_000) <<% 16)
-    | ((number -% over_four * 10_000) <<% 32)
-    | ((u64.wrap(lane) >> digits_shift) <<% 48)
+  last_eight = ((number -% over_four * 10_000) <<% 16) +% (over_four -% over_eight * 10_000)
+  over_eight | last_eight.rotate_left(16) | ((u64.wrap(lane) >> digits_shift) <<% 48)
 }
 
 simd fn spell_groups(edit digits: [u8; source_wells * well_bytes]) {

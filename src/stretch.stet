@@ -2,7 +2,7 @@
 // once.
 //
 // It only says whether the lines are valid. To learn what's wrong, read them with statements.stet.
-import masks
+import ./alike
 import ./fields { byte_at, eight_at, gap, keyword, line_end }
 import ./geometry { Format, Quadrant, source_wells }
 import ./lines
@@ -28,7 +28,7 @@ pub fn Stretch.add_to(take self, edit draft: Draft) -> Bool {
   var tray: Id = 0, start: u32 = 0
   for at, step in @steps {
     if @steps.get(at + 32) is some(:declare(_, ahead) | :select(ahead) | :receive(_, ahead)) {
-      draft.plan.names.prefetch(ahead)
+      draft.plan.names.prefetch(ahead.hash)
     }
 
     match step {
@@ -90,7 +90,7 @@ inline fn Reader.read_line(edit self, text: [u8], line: Size) -> Size? {
   if keyword(text, start, "tray") is some(at) { return @read_tray(text, at) }
   if keyword(text, start, "transfer") is some(at) { return @read_transfer(text, at) }
   if keyword(text, start, "sample") is some(at) {
-    return @read_samples(text, line, (try @select(text, at)) - line)
+    return @read_samples(text, line, try @select(text, at))
   }
 
   line_end(text, start)
@@ -186,36 +186,19 @@ inline fn Reader.read_control(edit self, text: [u8], after_keyword: Size) -> Siz
   if @take_wells(Rectangle { first: well, last: well }.wells()) { next } else { none }
 }
 
-const window = 128
-const max_lead = 64
-
-// Reads a sample's line, whose well is `lead` bytes in, and any after it that start the same way.
-simd fn Reader.read_samples(edit self, text: [u8], first: Size, lead: Size) -> Size? {
-  var at = try read_sample(text, first + lead, edit @listed), count = 1
-  if lead < max_lead and first + window <= text.size {
-    var expected = [u8(0); max_lead]
-    for k in 0..max_lead { expected[k] = text[first + k] }
-    while at + window <= text.size {
-      line = text[at..at + window]
-      if masks.bitmask_x64(k => line[k] != expected[k]) & ((u64(1) << lead) - 1) != 0 { break }
-      (well, well_end) = fields.short_well(line, lead) else break
-      if line[well_end] != ' ' { break }
-      (number, end) = fields.sample_number(line, well_end + 1) else break
-      at += lines.after_ending(line, end) else break
-      @listed[well] = number
-      count += 1
-    }
-  }
-
-  @listed_count += count
-  at
-}
-
-fn read_sample(text: [u8], start: Size, edit listed: Grid) -> Size? {
-  (well, well_end) = try fields.well(text, start)
+// Reads a sample's line, and any after it that are written the same way.
+fn Reader.read_samples(edit self, text: [u8], line: Size, well_at: Size) -> Size? {
+  (well, well_end) = try fields.well(text, well_at)
   (number, end) = try fields.sample_number(text, try gap(text, well_end))
-  listed[well] = number
-  line_end(text, end)
+  next = try line_end(text, end)
+  @listed[well] = number
+  @listed_count += 1
+  if next >= text.size or not repeats(text, next, line, well_at - line) { return next }
+
+  (count, size) =
+    alike.read_samples(text[next..], well_at - line, text[well_end..next], edit @listed)
+  @listed_count += count
+  next + size
 }
 
 // Returns false if the tray has already been given one of these wells.

@@ -40,13 +40,15 @@ const every_statement = """
   samples P B1:C2 123456788:123456791
   sample P A2 7
   sample P A3 123456789
+  sample P A4 987654321
+  sample P A10 100000000
   sample P A12 9223372036854775807
   tray Q 384
   transfer P into Q at B2
   """
 
 test "a plan is read the same, whichever byte is changed, added or dropped" {
-  text = "{every_statement}{"\n".repeat(each(0, window))}"
+  text = "{every_statement}{"\n".repeat(each(0, 128))}"
   other =
     each("", "0", "1", "2", "8", "A", "I", ":", "/", "#", " ", "\n", "\r", "\u{0}", "\u{b}", "é")
   for at in 0..every_statement.size {

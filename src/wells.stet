@@ -6,7 +6,18 @@ import ./source { WellIndex }
 pub data WellSet { low: u64 = 0, high: u32 = 0 }
 
 pub inline fn WellSet.of(is_in: fn(WellIndex) -> Bool) -> WellSet {
-  WellSet { low: masks.bitmask_x64(k => is_in(k)), high: masks.bitmask_x32(k => is_in(64 + k)) }
+  // Eight wells' lanes are one vector, which one comparison turns into eight bits.
+  var halves = [u64(0); 2]
+  for block in 0..source_wells / 8 {
+    var bits: u8 = 0
+    for k in 0..8 {
+      bits |= if is_in(block * 8 + k) { u8(1) << k } else { 0 }
+    }
+
+    halves[block / 8] |= u64(bits) << (block % 8 * 8)
+  }
+
+  WellSet { low: halves[0], high: u32(halves[1]) }
 }
 
 pub const all: WellSet = WellSet { low: u64.max_value(), high: u32.max_value() }
