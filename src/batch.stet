@@ -155,6 +155,7 @@ pub fn Reader.finish(take self, described: Plan) -> Batch {
     fail invalid(@lines_read, "the file ends before row {row_name(@next_row())} of {name}")
   }
 
+  @batch.words.shrink_to_fit()
   take @batch
 }
 

@@ -75,17 +75,22 @@ fn stretch_at(text: [u8], start: Size, piece_bytes: PieceBytes, has_end: Bool) -
   stretch.parse(if start == 0 { lines.without_marks(own) } else { own }) else fail GaveUp {}
 }
 
+// Few plans describe a tray in less than this.
+const bytes_per_tray = 100
+
 inline fn join_stretches(
   size: Size,
   piece_bytes: PieceBytes,
   read: concurrent fn(Size) -> Stretch fails GaveUp | io.Error,
 ) -> Plan {
+  var empty = Draft.new()
+  empty.reserve(size / bytes_per_tray)
   starts = List.filled_by(size.ceil_div(piece_bytes), piece => piece * piece_bytes)
   cores
     .fold(
       starts,
       :in_order,
-      Draft.new(),
+      empty,
       start => read(start),
       (edit draft, take next) => {
         if not next.add_to(edit draft) { fail GaveUp {} }

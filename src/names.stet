@@ -74,6 +74,8 @@ pub type Names {
 
 pub fn Names.new() -> Names { Names {} }
 
+pub fn Names.reserve(edit self, count: Size) { @keys.reserve_exact(count * 8) }
+
 pub fn Names.size(self) -> Size { @keys.size / 8 }
 
 pub inline fn Names.text(self, id: Id) -> [u8] {

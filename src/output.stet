@@ -2,10 +2,12 @@
 
 pub type Output { bytes: List<u8> = [], size: Size = 0 } where size <= bytes.size
 
-pub fn Output.new(expected_bytes: Size) -> Output {
-  var out = Output {}
-  out.bytes.reserve_exact(expected_bytes)
-  out
+pub fn Output.new() -> Output { Output {} }
+
+// The room that it has used stays, so that it needn't be zeroed again.
+pub fn Output.restart(edit self, expected_bytes: Size) {
+  @size = 0
+  if @bytes.is_empty() { @bytes.reserve_exact(expected_bytes * 5 / 4) }
 }
 
 pub fn Output.written(self) -> [u8] { @bytes[..@size] }
@@ -28,7 +30,7 @@ pub inline fn put(edit room: [u8], at: Size, text: [u8]) -> Size {
 }
 
 test "only what a writer keeps is written" {
-  var out = Output.new(0)
+  var out = Output.new()
   out.add_with(8, (edit room) => put(edit room, 0, "abcdefgh") - 6)
   out.add("x")
   expect out.written() == "abx".bytes

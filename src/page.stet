@@ -17,6 +17,11 @@ pub type Page { entries: List<Entry> = [], words: List<u64> = [] }
 
 pub fn Page.new() -> Page { Page {} }
 
+pub fn Page.shrink_to_fit(edit self) {
+  @entries.shrink_to_fit()
+  @words.shrink_to_fit()
+}
+
 // How many entries it has.
 pub fn Page.size(self) -> u32 { u32(@entries.size) }
 

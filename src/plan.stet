@@ -138,6 +138,13 @@ pub type Refusal = name_taken | transferred | wrong_format | well_taken | quadra
 
 pub fn Draft.new() -> Draft { Draft {} }
 
+// Makes room for some trays. It takes no memory until it's used.
+pub fn Draft.reserve(edit self, count: Size) {
+  @plan.names.reserve(count)
+  @plan.trays.reserve_exact(count)
+  @filled.reserve_exact(count)
+}
+
 pub fn Draft.finish(take self) -> Plan { take @plan }
 
 pub fn Draft.filled_wells(self, id: Id) -> WellSet { @filled[id] }

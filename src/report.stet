@@ -1,6 +1,7 @@
 // Prints the report. Its pieces are made on all cores, and written in order.
 import cores
 import io
+import net { ThisCore }
 import ./batch { Batch }
 import ./display
 import ./export
@@ -20,6 +21,17 @@ pub data Counts { total: Int = 0, withheld: Int = 0 }
 // Some of one batch's scans.
 data Piece { batch: Size, first: Size, end: Size, expected_bytes: Size }
 
+data Made { out: Output, core: Int, counts: Counts }
+
+// A buffer that has been printed goes back to the core that filled it, whose cache still has it.
+type Spares { by_core: List<List<Output>> }
+
+locked port Buffers = Spares { lend, give_back }
+
+fn Spares.lend(edit self, core: Int) -> Output { @by_core[core].pop() else Output.new() }
+
+fn Spares.give_back(edit self, core: Int, take out: Output) { @by_core[core].push(out) }
+
 // `file_names` has a name for each batch.
 pub fn print(
   described: Plan,
@@ -29,17 +41,26 @@ pub fn print(
   piece_bytes: Size,
 ) -> Counts {
   if style is :csv { io.write_stdout(export.heading) }
-  cores.fold(
-    divide(described, batches, style, piece_bytes),
-    :in_order,
-    Counts {},
-    piece => make(described, batches[piece.batch], file_names[piece.batch], style, piece),
-    (edit counts, take made) => {
-      io.write_stdout(made.0.written())
-      counts.total += made.1.total
-      counts.withheld += made.1.withheld
-    },
-  )
+  with Buffers = Spares { by_core: List.filled(cores.count(), []) } {
+    cores.fold(
+      divide(described, batches, style, piece_bytes),
+      :in_order,
+      Counts {},
+      piece => {
+        core = ThisCore.me()
+        var out = Buffers.lend(core)
+        counts =
+          make(described, batches[piece.batch], file_names[piece.batch], style, piece, edit out)
+        Made { out, core, counts }
+      },
+      (edit counts, take made) => {
+        io.write_stdout(made.out.written())
+        counts.total += made.counts.total
+        counts.withheld += made.counts.withheld
+        Buffers.give_back(made.core, take made.out)
+      },
+    )
+  }
 }
 
 fn divide(described: Plan, batches: [Batch], style: Style, piece_bytes: Size) -> List<Piece> {
@@ -64,8 +85,10 @@ fn make(
   file_name: Str,
   style: Style,
   piece: Piece,
-) -> (Output, Counts) {
-  var out = Output.new(piece.expected_bytes * 3 / 2), counts = Counts {}
+  edit out: Output,
+) -> Counts {
+  out.restart(piece.expected_bytes)
+  var counts = Counts {}
   csv_origin = export.Origin.new(file_name)
   for stored in parsed.scans[piece.first..piece.end] {
     scan = parsed.scan(stored, described.tray(stored.tray))
@@ -78,5 +101,5 @@ fn make(
     }
   }
 
-  (out, counts)
+  counts
 }

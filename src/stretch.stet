@@ -79,6 +79,7 @@ pub fn parse(text: [u8]) -> Stretch? {
   }
 
   if not reader.end_fill() { return none }
+  reader.stretch.page.shrink_to_fit()
   take reader.stretch
 }
 
