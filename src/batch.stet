@@ -3,7 +3,7 @@
 // Every row and column has to be there, in order and with its label, since a reading that slipped
 // by one cell would be attributed to the wrong sample.
 import ./cells
-import ./geometry { Format, Row, row_name }
+import ./geometry { Format, Row, row_name, source_wells }
 import ./lines { InvalidLine }
 import ./names { Id }
 import ./packing
@@ -29,13 +29,19 @@ pub data Stored { tray: Id, line_number: Int, start: Size }
 
 pub type Batch { pub readonly scans: List<Stored> = [], words: List<u64> = [] }
 
-pub fn Batch.scan(self, stored: Stored, take scanned: Tray) -> Scan {
-  from scanned
+pub fn Scan.new(format: Format) -> Scan {
+  readings = List.filled(format.wells(), missing_lane)
+  var grids = List.filled(format.slots(), [0; source_wells])
+  shuffle.separate(format, readings, edit grids)
+  Scan { tray: Tray.new(format), line_number: 0, readings, grids }
+}
 
-  var readings = List.filled(scanned.format.wells(), 0)
-  packing.unpack(@words[stored.start..], edit readings)
-  grids = shuffle.separate(scanned.format, readings)
-  Scan { tray: scanned, line_number: stored.line_number, readings, grids }
+// Replaces this with a stored scan of the same format.
+pub fn Scan.load(edit self, described: Plan, parsed: Batch, stored: Stored) {
+  described.load(stored.tray, edit @tray)
+  @line_number = stored.line_number
+  packing.unpack(parsed.words[stored.start..], edit @readings)
+  shuffle.separate(@tray.format, @readings, edit @grids)
 }
 
 pub fn parse(described: Plan, text: Str) -> Batch {
@@ -151,7 +157,7 @@ fn Reader.end_rows(edit self, count: Size) {
 pub fn Reader.finish(take self, described: Plan) -> Batch {
   last = @batch.scans.last() else fail invalid(1, "there are no readings")
   if @rows_left > 0 {
-    name = described.names.text(last.tray).utf8_lossy()
+    name = described.names.shown(last.tray)
     fail invalid(@lines_read, "the file ends before row {row_name(@next_row())} of {name}")
   }
 

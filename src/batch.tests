@@ -9,7 +9,11 @@ fn counting(name: Str, format: Format) -> Text {
 
 fn scans_of(described: Plan, text: Str) -> List<Scan> {
   parsed = parse(described, text)
-  parsed.scans.map(stored => parsed.scan(stored, described.tray(stored.tray)))
+  parsed.scans.map(stored => {
+    var scan = Scan.new(described.format(stored.tray))
+    scan.load(described, parsed, stored)
+    scan
+  })
 }
 
 fn refusal(text: Str) -> Text {
@@ -22,7 +26,7 @@ test "a batch has any number of grids, of any format" {
   text = "{counting("Q", :wells384)}\n{counting("R", :wells1536)}{counting("Q", :wells384)}\n"
   scans =
     scans_of(described, each(text, "\u{feff}{text.replace("\n", "\r\n").replace(",", " , ")}"))
-  expect scans.map(scan => "{scan.tray.name.utf8_lossy()} {scan.line_number}")
+  expect scans.map(scan => "{described.names.shown(scan.tray.id)} {scan.line_number}")
     == ["Q 1", "R 19", "Q 52"]
   for scan in scans {
     expect scan.readings

@@ -1,6 +1,7 @@
 // Draws trays as text, for people to read.
 import ./drawing { control_label, empty_label, min_width, row_name_width }
 import ./geometry { Format, Well, row_name }
+import ./names { Names }
 import ./output { Output }
 import ./review { FailedControl, Outcome, Reason }
 import ./source { content_of }
@@ -8,12 +9,12 @@ import ./spelling { Spelling }
 import ./tray { Tray }
 
 // Shows what each of a tray's wells holds.
-pub fn layout(shown: Tray) -> Text {
+pub fn layout(known: Names, shown: Tray) -> Text {
   (labels, columns) = (shown.layout().map(label), shown.format.columns())
   var width = min_width
   for cell in labels { width = max(width, cell.size) }
 
-  var text = "{shown.name.utf8_lossy()}, {shown.format.wells()} wells\n"
+  var text = "{known.shown(shown.id)}, {shown.format.wells()} wells\n"
   add_line(edit text, "", List.filled_by(columns, column => "{column + 1}"), width)
   for row in 0..shown.format.rows() {
     add_line(edit text, row_name(row), labels.chunk(row, columns), width)
@@ -23,21 +24,27 @@ pub fn layout(shown: Tray) -> Text {
 }
 
 // Shows each 96-well tray with its readings below its samples, or why they're withheld.
-pub fn results(scanned: Tray, origin: Str, outcomes: [Outcome], edit out: Output) {
-  var spelled = Spelling.new()
+pub fn results(
+  known: Names,
+  scanned: Tray,
+  origin: Str,
+  outcomes: [Outcome],
+  edit spelled: Spelling,
+  edit out: Output,
+) {
   for outcome in outcomes {
-    out.add(outcome.source.name)
+    out.add(known.text(outcome.source.id))
     if scanned.format is not :wells96 {
       corner = outcome.pattern.place(Well { row: 0, column: 0 })
       out.add([' ', 'a', 't', ' ', u8('A' + corner.row), u8('1' + corner.column)])
       out.add(" of ")
-      out.add(scanned.name)
+      out.add(known.text(scanned.id))
     }
 
     out.add(" (")
     out.add(origin)
     match outcome.verdict {
-      :withheld(reason) => out.add("): WITHHELD: {explain(reason)}\n")
+      :withheld(reason) => out.add("): WITHHELD: {explain(known, reason)}\n")
       :released(readings) => {
         out.add("): released\n")
         spelled.spell(outcome.source.contents, readings)
@@ -49,10 +56,12 @@ pub fn results(scanned: Tray, origin: Str, outcomes: [Outcome], edit out: Output
   }
 }
 
-pub fn explain(reason: Reason) -> Text {
+pub fn explain(known: Names, reason: Reason) -> Text {
   match reason {
-    :backward(name) => "{name} seems to have been loaded backward: the controls fit better that way"
-    :either_way(name) => "{name} may have been loaded backward: the controls fit as well that way"
+    :backward(id) =>
+      "{known.shown(id)} seems to have been loaded backward: the controls fit better that way"
+    :either_way(id) =>
+      "{known.shown(id)} may have been loaded backward: the controls fit as well that way"
     :no_controls => "it has no controls to show which way round it was loaded"
     :failed(failures) => failures.map(explain_failure).join("; ")
   }

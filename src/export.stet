@@ -2,14 +2,15 @@
 //
 // A row's head says where the well is, and its tail has the sample, reading, status and reason.
 import csv
+import ./batch { Scan }
 import ./display
 import ./geometry { Format, Pattern, source_wells }
+import ./names { Names }
 import ./output { Output, put }
 import ./reading
 import ./review { Outcome }
 import ./source { WellIndex, control_lane, empty_lane }
 import ./spelling { Shape, Spelling, max_sample_digits, padded, shape_count, well_bytes }
-import ./tray { Tray }
 
 pub const heading = "origin,read_tray,read_well,tray,well,sample,reading,status,reason\n"
 
@@ -70,23 +71,23 @@ const spare_bytes = 512
 data Head { lead: [u8], name: [u8], read_wells: [WellCell] } where read_wells.size == source_wells
 
 pub fn rows(
-  scanned: Tray,
+  known: Names,
+  scan: Scan,
   origin: Origin,
-  line_number: Int,
   outcomes: [Outcome],
+  edit spelled: Spelling,
   edit out: Output,
 ) {
-  lead = concat([origin.before, "{line_number}", origin.after, ",", scanned.name])
-  var spelled = Spelling.new()
+  lead = concat([origin.before, "{scan.line_number}", origin.after, ",", known.text(scan.tray.id)])
   for outcome in outcomes {
-    read_wells = placed_wells[Int(scanned.format)][outcome.pattern.slot()]
-    head = Head { lead, name: outcome.source.name, read_wells }
+    read_wells = placed_wells[Int(scan.tray.format)][outcome.pattern.slot()]
+    head = Head { lead, name: known.text(outcome.source.id), read_wells }
     if lead.size <= 32 and head.name.size <= 8 {
-      add_tray<32, 8>(head, outcome, edit spelled, edit out)
+      add_tray<32, 8>(known, head, outcome, edit spelled, edit out)
     } else if lead.size <= 64 and head.name.size <= 16 {
-      add_tray<64, 16>(head, outcome, edit spelled, edit out)
+      add_tray<64, 16>(known, head, outcome, edit spelled, edit out)
     } else {
-      add_tray<long_lead, 32>(head, outcome, edit spelled, edit out)
+      add_tray<long_lead, 32>(known, head, outcome, edit spelled, edit out)
     }
   }
 }
@@ -95,13 +96,19 @@ pub fn rows(
 // longer than that.
 const long_lead = 128
 
-simd fn add_tray<n, m>(head: Head, outcome: Outcome, edit spelled: Spelling, edit out: Output) {
+simd fn add_tray<n, m>(
+  known: Names,
+  head: Head,
+  outcome: Outcome,
+  edit spelled: Spelling,
+  edit out: Output,
+) {
   contents = outcome.source.contents
   (lead, name) = (padded<n>(head.lead.first_items(n)), padded<m>(head.name.first_items(m)))
   most = source_wells * (head.lead.size + head.name.size + row_bytes) + spare_bytes
   match outcome.verdict {
     :withheld(reason) => {
-      ending = ",,withheld,{quoted(display.explain(reason))}\n"
+      ending = ",,withheld,{quoted(display.explain(known, reason))}\n"
       out.add_with(most + source_wells * ending.size, (edit room) => {
         var at: Size = 0
         for well, content in contents {

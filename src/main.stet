@@ -36,7 +36,7 @@ const exit_bad_input = 2
 const exit_output_lost = 3
 
 fn show_layout(described: Plan, id: Id) {
-  io.write_stdout("{display.layout(described.tray(id))}\n")
+  io.write_stdout("{display.layout(described.names, described.tray(id))}\n")
 }
 
 fn show_layouts(described: Plan, only: Text?) -> u8 {

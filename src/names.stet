@@ -84,6 +84,8 @@ pub inline fn Names.text(self, id: Id) -> [u8] {
   @keys[Int(id) * 8..][..key.bit_width().ceil_div(8)]
 }
 
+pub fn Names.shown(self, id: Id) -> Text { @text(id).utf8_lossy() }
+
 inline fn Names.key(self, id: Id) -> u64 { @keys.load_le64(Int(id) * 8) }
 
 inline fn Names.mask(self) -> u32 { u32(@slots.size - 1) }

@@ -6,7 +6,7 @@ test "every rectangle is numbered along its rows, and has just those wells" {
   for first in 0..source_wells {
     for last in first..source_wells {
       area = Rectangle.between(first, last) else continue
-      var page = Page.new(), poured = Source.new("P")
+      var page = Page.new(), poured = Source { id: 0 }
       page.add_range(area, lowest)
       page.pour(0, 1, edit poured)
 
@@ -24,7 +24,7 @@ test "every rectangle is numbered along its rows, and has just those wells" {
 }
 
 test "listed samples leave the other wells as they were" {
-  var page = Page.new(), samples = [empty_lane; source_wells], poured = Source.new("P")
+  var page = Page.new(), samples = [empty_lane; source_wells], poured = Source { id: 0 }
   (low, high) = (helpers.number("-1"), helpers.number("2.50"))
   limits_at = page.add_limits(low, high)
   page.add_control(0, limits_at)

@@ -91,32 +91,31 @@ fn Plan.sources(self, id: Id) -> [Id?; 16] {
 }
 
 // Returns a tray with all of its wells filled in.
-pub simd fn Plan.tray(self, id: Id) -> Tray {
-  (format, sources) = (@format(id), @sources(id))
-  var slots = List<Source?>()
-  slots.reserve_exact(format.slots())
-  for slot in 0..format.slots() {
+pub fn Plan.tray(self, id: Id) -> Tray {
+  var loaded = Tray.new(@format(id))
+  @load(id, edit loaded)
+  loaded
+}
+
+// The same, in the memory of another tray of that format.
+pub simd fn Plan.load(self, id: Id, edit into: Tray) {
+  require into.format == @format(id)
+
+  into.id = id
+  for index, quadrant in Quadrant.all { into.parts[index] = @part(id, quadrant) }
+  sources = @sources(id)
+  for slot, edit held in into.slots {
     source_id = sources[slot] else {
-      slots.push(none)
+      held = none
       continue
     }
 
-    slots.push(Source.new(@names.text(source_id)))
-    if edit slots[slot] is some(original) and @trays[source_id] is :wells96(fill) {
-      @pour(fill, edit original)
-    }
+    if held is none { held = Source { id: source_id } }
+    edit original = held else panic("it was just set")
+    :wells96(fill) = @trays[source_id] else panic("only a 96-well tray is transferred into a slot")
+    original.restart(source_id)
+    @pour(fill, edit original)
   }
-
-  Tray {
-    name: @names.text(id),
-    format,
-    slots,
-    parts: [@part_name(id, :a1), @part_name(id, :a2), @part_name(id, :b1), @part_name(id, :b2)],
-  }
-}
-
-fn Plan.part_name(self, id: Id, quadrant: Quadrant) -> [u8]? {
-  @names.text(try @part(id, quadrant))
 }
 
 // Each span fills at least one well, so this goes at most 96 deep.

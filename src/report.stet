@@ -2,12 +2,14 @@
 import cores
 import io
 import net { ThisCore }
-import ./batch { Batch }
+import ./batch { Batch, Scan }
 import ./display
 import ./export
+import ./geometry { Format }
 import ./output { Output }
 import ./plan { Plan }
 import ./review
+import ./spelling { Spelling }
 
 // `tray_bytes` is about how much is printed for a 96-well tray.
 pub table Style | tray_bytes: Size {
@@ -21,16 +23,25 @@ pub data Counts { total: Int = 0, withheld: Int = 0 }
 // Some of one batch's scans.
 data Piece { batch: Size, first: Size, end: Size, expected_bytes: Size }
 
-data Made { out: Output, core: Int, counts: Counts }
+// What a piece is made with. It has a scan for each format.
+data Workspace { scans: List<Scan>, spelled: Spelling, out: Output }
 
-// A buffer that has been printed goes back to the core that filled it, whose cache still has it.
-type Spares { by_core: List<List<Output>> }
+data Made { space: Workspace, core: Int, counts: Counts }
 
-locked port Buffers = Spares { lend, give_back }
+// Once its piece is printed, a workspace goes back to the core that used it, whose cache has it.
+type Spares { by_core: List<List<Workspace>> }
 
-fn Spares.lend(edit self, core: Int) -> Output { @by_core[core].pop() else Output.new() }
+locked port Workspaces = Spares { lend, give_back }
 
-fn Spares.give_back(edit self, core: Int, take out: Output) { @by_core[core].push(out) }
+fn Spares.lend(edit self, core: Int) -> Workspace {
+  @by_core[core].pop() else Workspace {
+    scans: Format.all.map(format => Scan.new(format)),
+    spelled: Spelling.new(),
+    out: Output.new(),
+  }
+}
+
+fn Spares.give_back(edit self, core: Int, take space: Workspace) { @by_core[core].push(space) }
 
 // `file_names` has a name for each batch.
 pub fn print(
@@ -41,23 +52,23 @@ pub fn print(
   piece_bytes: Size,
 ) -> Counts {
   if style is :csv { io.write_stdout(export.heading) }
-  with Buffers = Spares { by_core: List.filled(cores.count(), []) } {
+  with Workspaces = Spares { by_core: List.filled(cores.count(), []) } {
     cores.fold(
       divide(described, batches, style, piece_bytes),
       :in_order,
       Counts {},
       piece => {
         core = ThisCore.me()
-        var out = Buffers.lend(core)
+        var space = Workspaces.lend(core)
         counts =
-          make(described, batches[piece.batch], file_names[piece.batch], style, piece, edit out)
-        Made { out, core, counts }
+          make(described, batches[piece.batch], file_names[piece.batch], style, piece, edit space)
+        Made { space, core, counts }
       },
       (edit counts, take made) => {
-        io.write_stdout(made.out.written())
+        io.write_stdout(made.space.out.written())
         counts.total += made.counts.total
         counts.withheld += made.counts.withheld
-        Buffers.give_back(made.core, take made.out)
+        Workspaces.give_back(made.core, take made.space)
       },
     )
   }
@@ -85,19 +96,24 @@ fn make(
   file_name: Str,
   style: Style,
   piece: Piece,
-  edit out: Output,
+  edit space: Workspace,
 ) -> Counts {
-  out.restart(piece.expected_bytes)
+  space.out.restart(piece.expected_bytes)
   var counts = Counts {}
   csv_origin = export.Origin.new(file_name)
   for stored in parsed.scans[piece.first..piece.end] {
-    scan = parsed.scan(stored, described.tray(stored.tray))
+    edit scan = space.scans[Int(described.format(stored.tray))]
+    scan.load(described, parsed, stored)
     outcomes = review.outcomes(scan)
     counts.total += outcomes.size
     counts.withheld += outcomes.count(outcome => outcome.verdict is :withheld(_))
+    known = described.names
     match style {
-      :grids => display.results(scan.tray, "{file_name}:{scan.line_number}", outcomes, edit out)
-      :csv => export.rows(scan.tray, csv_origin, scan.line_number, outcomes, edit out)
+      :grids => {
+        origin = "{file_name}:{scan.line_number}"
+        display.results(known, scan.tray, origin, outcomes, edit space.spelled, edit space.out)
+      }
+      :csv => export.rows(known, scan, csv_origin, outcomes, edit space.spelled, edit space.out)
     }
   }
 

@@ -3,6 +3,7 @@ part review_rules
 
 import ./batch { Scan }
 import ./geometry { Pattern, Scale, source_index, source_wells, spacings }
+import ./names { Id }
 import ./reading { Reading }
 import ./shuffle { Grid, is_woven }
 import ./source { Control, Source }
@@ -14,10 +15,10 @@ pub data Outcome { source: read Source, pattern: Pattern, verdict: Verdict }
 pub type Verdict = released(readings: read Grid) | withheld(Reason)
 
 pub type Reason =
-  | backward(tray: Text)  // The controls fit better with this tray turned.
+  | backward(tray: Id)  // The controls fit better with this tray turned.
   | no_controls
   | failed(List<FailedControl>)
-  | either_way(tray: Text)  // The controls fit just as well with this tray turned.
+  | either_way(tray: Id)  // The controls fit just as well with this tray turned.
 
 pub data FailedControl { control: Control, got: Reading? }
 
@@ -127,18 +128,14 @@ inline fn reason_to_withhold(
 
     if spacing > scanned.format.scale { break }
     lead = fits.leads[level][pattern.tray_number(spacing)]
-    if lead < 0 {
-      return :backward(scanned.name_at(slot, spacing).utf8_lossy())
-    }
+    if lead < 0 { return :backward(scanned.id_at(slot, spacing)) }
 
     if lead == 0 { tied = spacing }
   }
 
   if original.controls.is_empty() { return :no_controls }
   if not fits.as_planned[slot] { return :failed(failed_controls(original, grids[slot])) }
-  if tied is some(spacing) {
-    return :either_way(scanned.name_at(slot, spacing).utf8_lossy())
-  }
+  if tied is some(spacing) { return :either_way(scanned.id_at(slot, spacing)) }
 
   none
 }

@@ -1,4 +1,5 @@
 import ./helpers { combined, combined_plan, grid_text, source_cells, source_plan }
+import ./names { Names }
 import ./source { content_of }
 import ./statements
 
@@ -6,11 +7,15 @@ import ./statements
 fn verdicts(plan_text: Str, name: Str, columns: Size, cells: [Text]) -> List<Text> {
   described = statements.parse(plan_text)
   parsed = batch.parse(described, grid_text(name, columns, cells))
-  scan = parsed.scan(parsed.scans[0], described.tray(parsed.scans[0].tray))
-  outcomes(scan).map(outcome => "{outcome.source.name.utf8_lossy()} {summary(outcome)}").sorted()
+  var scan = Scan.new(described.format(parsed.scans[0].tray))
+  scan.load(described, parsed, parsed.scans[0])
+  known = described.names
+  outcomes(scan)
+    .map(outcome => "{known.shown(outcome.source.id)} {summary(known, outcome)}")
+    .sorted()
 }
 
-fn summary(outcome: Outcome) -> Text {
+fn summary(known: Names, outcome: Outcome) -> Text {
   match outcome.verdict {
     :released(readings) => {
       for well, lane in outcome.source.contents {
@@ -21,8 +26,8 @@ fn summary(outcome: Outcome) -> Text {
 
       "released"
     }
-    :withheld(:backward(name)) => "backward {name}"
-    :withheld(:either_way(name)) => "either way {name}"
+    :withheld(:backward(id)) => "backward {known.shown(id)}"
+    :withheld(:either_way(id)) => "either way {known.shown(id)}"
     :withheld(:no_controls) => "no controls"
     :withheld(:failed(failures)) => "failed {failures.map(failure => failure.control.well)}"
   }

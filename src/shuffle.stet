@@ -40,19 +40,16 @@ pub fn weave(format: Format, grids: [Grid]) -> List<Int> {
   woven
 }
 
-// Takes a value for each well of the tray, and returns a grid for each slot.
-pub fn separate(format: Format, woven: [Int]) -> List<Grid> {
-  require woven.size == format.wells()
-  claim is_woven(format.scale, result, woven)
+// Takes a value for each well of the tray, and fills a grid for each slot.
+pub fn separate(format: Format, woven: [Int], edit grids: [Grid]) {
+  require woven.size == format.wells(), grids.size == format.slots()
+  claim is_woven(format.scale, grids, woven)
 
-  var grids = List.filled(format.slots(), [0; source_wells])
   match format {
     :wells96 => grids[0].copy_from(woven)
     :wells384 => separate_at_scale<2>(woven, edit grids)
     :wells1536 => separate_at_scale<4>(woven, edit grids)
   }
-
-  grids
 }
 
 // Each pass loads one vector from each of the `scale` slots that share a row of the large tray,

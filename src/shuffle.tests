@@ -24,7 +24,9 @@ test "the shuffles move every well as the plain version does" {
   format = each(Format.all)
   grids = numbered_grids(format, each(1, Int.min_value(), Int.max_value() - 2000))
   expect weave(format, grids) == plain_weave(format, grids)
-  expect separate(format, plain_weave(format, grids)) == grids
+  var separated = numbered_grids(format, 7)
+  separate(format, plain_weave(format, grids), edit separated)
+  expect separated == grids
 }
 
 test "a 384-well tray's rows alternate between two trays" {

@@ -1,5 +1,6 @@
 // A 96-well tray as it was first filled, with samples and controls.
 import ./geometry { source_wells }
+import ./names { Id }
 import ./reading { Reading }
 import ./shuffle { Grid }
 
@@ -27,8 +28,15 @@ pub fn Control.accepts(self, lane: Int) -> Bool {
   reading.from_lane(lane) is some(got) and @low.value() <= got.value() <= @high.value()
 }
 
-pub data Source { name: [u8], contents: Grid, controls: List<Control> }
+pub data Source {
+  id: Id,
+  contents: Grid = [empty_lane; source_wells],
+  controls: List<Control> = [],
+}
 
-pub inline fn Source.new(name: [u8]) -> Source {
-  Source { name, contents: [empty_lane; source_wells], controls: [] }
+// Turns this into another tray, with nothing in it yet.
+pub inline fn Source.restart(edit self, id: Id) {
+  @id = id
+  for edit content in @contents { content = empty_lane }
+  @controls.clear()
 }

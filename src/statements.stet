@@ -121,7 +121,7 @@ fn Parser.transfer(edit self, from_name: Str, into_name: Str, label: Str) {
   into = @open_tray(into_name)
   @draft.transfer(from, into, quadrant) catch e {
     if e is :quadrant_taken and @draft.plan.part(into, quadrant) is some(earlier) {
-      earlier_name = @draft.plan.names.text(earlier).utf8_lossy()
+      earlier_name = @draft.plan.names.shown(earlier)
       fail mistake("quadrant {label} of {into_name} already holds {earlier_name}")
     }
 

@@ -1,16 +1,21 @@
 // A tray of any format, with the 96-well trays that the transfers put in it.
 import ./geometry { Format, Scale, slot_of, source_index, source_wells }
+import ./names { Id }
 import ./shuffle
 import ./source { Source, empty_lane }
 
 pub data Tray {
-  name: [u8],
+  id: Id,
   format: Format,
   // The 96-well tray in each slot. A 96-well tray has one slot, which holds itself.
   slots: List<Source?>,
-  // The name of the tray that was transferred into each quadrant.
-  parts: [[u8]?; 4],
+  // The tray that was transferred into each quadrant.
+  parts: [Id?; 4],
 } where slots.size == format.slots()
+
+pub fn Tray.new(format: Format) -> Tray {
+  Tray { id: 0, format, slots: List.filled(format.slots(), none), parts: [none; 4] }
+}
 
 // What one well holds, as a lane.
 pub spec fn Tray.holds(self, row: Int, column: Int) -> Int {
@@ -30,10 +35,10 @@ pub fn Tray.layout(self) -> List<Int> {
   shuffle.weave(@format, grids)
 }
 
-// Names the tray of this spacing that a filled slot's samples passed through.
-pub fn Tray.name_at(self, slot: Size, spacing: Scale) -> [u8] {
-  if spacing == 1 { return @name }
-  if spacing == @format.scale { return @slots[slot]?.name else panic("the slot is filled") }
+// Returns the tray of this spacing that a filled slot's samples passed through.
+pub fn Tray.id_at(self, slot: Size, spacing: Scale) -> Id {
+  if spacing == 1 { return @id }
+  if spacing == @format.scale { return @slots[slot]?.id else panic("the slot is filled") }
   pattern = @format.pattern(slot)
   @parts[pattern.row % 2 * 2 + pattern.column % 2] else panic("a transfer filled the slot")
 }
