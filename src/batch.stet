@@ -52,7 +52,7 @@ pub fn parse(described: Plan, text: Str) -> Batch {
     )
   }
 
-  var reader = Reader.new()
+  var reader = Reader.new(text.size)
   reader.add(described, text)
   reader.finish(described)
 }
@@ -67,7 +67,13 @@ pub type Reader {
   rows_left: Size = 0,
 }
 
-pub fn Reader.new() -> Reader { Reader {} }
+pub fn Reader.new(file_size: Size) -> Reader {
+  var reader = Reader {}
+
+  // Packed readings usually take under a third of the room of their text.
+  reader.batch.words.reserve_exact(file_size / 3 / 8)
+  reader
+}
 
 // Takes the next lines, each with its line ending.
 pub fn Reader.add(edit self, described: Plan, piece: [u8]) {

@@ -56,7 +56,18 @@ fn comment(text: [u8], start: Size) -> Size? {
 }
 
 pub inline fn well(text: [u8], at: Size) -> (WellIndex, Size)? {
-  if short_well(text, at) is some(found) and not byte_at(text, found.1).is_digit() { return found }
+  bytes = eight_at(text, at)
+  row = Int(u8.wrap(bytes) -% 'A')
+  (first, second, third) = (u8.wrap(bytes >> 8), u8.wrap(bytes >> 16), u8.wrap(bytes >> 24))
+  if row < source_rows {
+    if not second.is_digit() {
+      if first is '1'..='9' { return (row * source_columns + (first - '1'), at + 2) }
+    } else if not third.is_digit() {
+      column = (Int(first) - '0') * 10 + (second - '0')
+      if 1 <= column <= source_columns { return (row * source_columns + column - 1, at + 3) }
+    }
+  }
+
   any_well(text, at)
 }
 
@@ -66,17 +77,6 @@ fn any_well(text: [u8], start: Size) -> (WellIndex, Size)? {
   while end < text.size and text[end].is_digit() { end += 1 }
   name = try (try text.slice(start, end)).utf8()
   (Format.wells96.index(try Format.wells96.parse_well(name)), end)
-}
-
-// A well whose column has one or two digits. Which it has is hard to predict, so there's no branch.
-pub inline fn short_well(text: [u8], at: Size) -> (WellIndex, Size)? {
-  bytes = eight_at(text, at)
-  row = u8.wrap(bytes) -% 'A'
-  (first, second) = (u8.wrap(bytes >> 8) -% '0', u8.wrap(bytes >> 16) -% '0')
-  has_two = Int(second <= 9)
-  column = Int(first) + has_two * (Int(first) * 9 + Int(second))
-  if row >= source_rows or first > 9 or not 1 <= column <= source_columns { return none }
-  (Int(row) * source_columns + column - 1, at + 2 + has_two)
 }
 
 const each_byte: u64 = 0x0101_0101_0101_0101

@@ -44,11 +44,15 @@ pub fn read_plan(file: cli.File, piece_bytes: PieceBytes) -> Plan {
 // A piece is read with this much of the next, to find the end of its last line.
 const overlap = 1024
 
+// For a plan this large, huge pages save an eighth of the time, and cost about 15 MB.
+const huge_plan_bytes = 32 << 20
+
 fn plan_in_pieces(path: Path, piece_bytes: PieceBytes) -> Plan {
   file = open_regular(path)
   file.fail_if_changed(() => {
     size = file.size()
     if size <= piece_bytes { fail GaveUp {} }
+    if size >= huge_plan_bytes { cores.use_huge_pages() }
     join_stretches(size, piece_bytes, start => {
       from = max(start - 1, 0)
       end = min(start + piece_bytes + overlap, size)
@@ -120,7 +124,7 @@ fn whole_batch(described: Plan, file: cli.File) -> Batch {
 fn batch_in_pieces(described: Plan, path: Path, piece_bytes: PieceBytes) -> Batch {
   file = open_regular(path)
   file.fail_if_changed(() => {
-    var reader = batch.Reader.new(), at: Size = 0
+    var reader = batch.Reader.new(file.size()), at: Size = 0
     var buffer = List.filled(min(piece_bytes, file.size() + 1), u8(0))
     loop {
       size = file.read_at(at, edit buffer)

@@ -92,6 +92,8 @@ inline fn Names.mask(self) -> u32 { u32(@slots.size - 1) }
 
 pub inline fn Names.prefetch(self, hash: u64) { @slots.prefetch(Int(u32.wrap(hash) & @mask())) }
 
+pub fn Names.prefetch_id(self, id: Id) { @keys.prefetch(Int(id) * 8) }
+
 pub fn Names.prefetch_text(self, text: [u8]) { @prefetch(hash_of(text)) }
 
 // Returns the slot of the id with this hash that `is_it` accepts, or else the free slot for one.

@@ -74,6 +74,7 @@ pub simd fn unpack(words: [u64], edit lanes: [Int]) {
       left -= width
     } else {
       next = words[at..at + streams]
+      words.prefetch(at + 128)  // What was packed next is usually unpacked next.
       for k in 0..streams { bits[k] |= next[k] <<% left }
       for k in 0..streams { pending[k] = (next[k] >> 1) >> (width - left - 1) }
       (at, left) = (at + streams, left + 64 - width)

@@ -17,6 +17,11 @@ pub type Page { entries: List<Entry> = [], words: List<u64> = [] }
 
 pub fn Page.new() -> Page { Page {} }
 
+pub fn Page.reserve(edit self, entries: Size, words: Size) {
+  @entries.reserve_exact(entries)
+  @words.reserve_exact(words)
+}
+
 pub fn Page.shrink_to_fit(edit self) {
   @entries.shrink_to_fit()
   @words.shrink_to_fit()
@@ -49,6 +54,12 @@ pub inline fn Page.add_range(edit self, area: Rectangle, lowest: SampleNumber) {
 pub fn Page.add_listed(edit self, samples: Grid) {
   @entries.push(:listed(u32(@words.size)))
   packing.pack(samples, edit @words)
+}
+
+pub fn Page.prefetch(self, start: u32, end: u32) {
+  @entries.prefetch(start)
+  @entries.prefetch(Int(end) - 1)
+  @words.prefetch(0)
 }
 
 // Carries out some of the entries. The plan has already checked that their wells are empty.

@@ -22,6 +22,8 @@ type Parts = [u32; 4]
 
 type Stored = wells96(Fill) | wells384(Parts) | wells1536(Parts)
 
+const empty_trays: [Stored; 3] = [:wells96(Fill {}), :wells384([0; 4]), :wells1536([0; 4])]
+
 fn Stored.format(self) -> Format {
   match self {
     :wells96(_) => :wells96
@@ -118,6 +120,16 @@ pub simd fn Plan.load(self, id: Id, edit into: Tray) {
   }
 }
 
+// Starts fetching the memory that loading and naming a tray will need.
+pub fn Plan.prefetch(self, id: Id) {
+  for source_id in @sources(id)[..@format(id).slots()] {
+    if source_id is some(found) and @trays[found] is :wells96(Fill { span, .. }) and span.end > 0 {
+      @names.prefetch_id(found)
+      @pages[span.page].prefetch(span.start, span.end)
+    }
+  }
+}
+
 // Each span fills at least one well, so this goes at most 96 deep.
 fn Plan.pour(self, fill: Fill, edit into: Source) {
   if fill.earlier_end > 0 { @pour(@earlier[fill.earlier_end - 1], edit into) }
@@ -154,12 +166,7 @@ pub fn Draft.is_open(self, id: Id) -> Bool { not @is_transferred[id] }
 // `long` is the list that the name was made with.
 pub inline fn Draft.declare(edit self, name: Name, long: [u8], format: Format) -> Id {
   id = @plan.names.add(name, long) else fail Refusal.name_taken
-  @plan.trays.push(match format {
-    :wells96 => :wells96(Fill {})
-    :wells384 => :wells384([0; 4])
-    :wells1536 => :wells1536([0; 4])
-  })
-
+  @plan.trays.push(empty_trays[Int(format)])
   @filled.push(WellSet {})
   @is_transferred.push(false)
   id

@@ -62,6 +62,14 @@ pub fn Reading.value(self) -> i128 {
   if @is_negative() { -size } else { size }
 }
 
+pub inline fn Reading.is_at_most(self, other: Reading) -> Bool {
+  tested claim result == (@value() <= other.value())
+
+  is_alike =
+    (@packed ^ other.packed) & places_mask == 0 and (@packed | other.packed) & sign_bit == 0
+  if is_alike { @packed <= other.packed } else { @value() <= other.value() }
+}
+
 // There's always a digit before the point.
 pub fn Reading.shown_digits(self) -> Size { max(digit_count(@digits()), @places() + 1) }
 

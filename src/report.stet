@@ -29,12 +29,17 @@ data Workspace { scans: List<Scan>, spelled: Spelling, out: Output }
 data Made { space: Workspace, core: Int, counts: Counts }
 
 // Once its piece is printed, a workspace goes back to the core that used it, whose cache has it.
+// A core that has none takes another's, or a slow reader would leave every core with many.
 type Spares { by_core: List<List<Workspace>> }
 
 locked port Workspaces = Spares { lend, give_back }
 
 fn Spares.lend(edit self, core: Int) -> Workspace {
-  @by_core[core].pop() else Workspace {
+  for step in 0..@by_core.size {
+    if @by_core[(core + step) % @by_core.size].pop() is some(spare) { return spare }
+  }
+
+  Workspace {
     scans: Format.all.map(format => Scan.new(format)),
     spelled: Spelling.new(),
     out: Output.new(),
@@ -101,7 +106,9 @@ fn make(
   space.out.restart(piece.expected_bytes)
   var counts = Counts {}
   csv_origin = export.Origin.new(file_name)
-  for stored in parsed.scans[piece.first..piece.end] {
+  scans = parsed.scans[piece.first..piece.end]
+  for stored in scans { described.prefetch(stored.tray) }
+  for stored in scans {
     edit scan = space.scans[Int(described.format(stored.tray))]
     scan.load(described, parsed, stored)
     outcomes = review.outcomes(scan)

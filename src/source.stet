@@ -25,7 +25,7 @@ pub data Control { well: WellIndex, low: Reading, high: Reading }
 
 // A control with no reading fails.
 pub fn Control.accepts(self, lane: Int) -> Bool {
-  reading.from_lane(lane) is some(got) and @low.value() <= got.value() <= @high.value()
+  reading.from_lane(lane) is some(got) and @low.is_at_most(got) and got.is_at_most(@high)
 }
 
 pub data Source {

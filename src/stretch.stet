@@ -66,12 +66,16 @@ type Reader {
   filled: WellSet = WellSet {},
   listed: Grid = [empty_lane; source_wells],
   listed_count: Size = 0,
-  recent_limits: [Limits; 16] = [Limits {}; 16],
+  recent_limits: [Limits; 64] = [Limits {}; 64],
 }
 
 // Takes whole lines.
-pub fn parse(text: [u8]) -> Stretch? {
+pub simd fn parse(text: [u8]) -> Stretch? {
   var reader = Reader {}, at: Size = 0
+
+  // With this much room, the lists seldom have to move.
+  reader.stretch.steps.reserve_exact(text.size / 128)
+  reader.stretch.page.reserve(entries: text.size / 128, words: text.size / 48)
   while at < text.size {
     next = try reader.read_line(text, at)
     if next <= at { panic("a line has at least its ending") }
@@ -173,7 +177,7 @@ inline fn Reader.read_range(edit self, text: [u8], start: Size) -> Size? {
 inline fn Reader.read_control(edit self, text: [u8], after_keyword: Size) -> Size? {
   (well, well_end) = try fields.well(text, try @select(text, after_keyword))
   start = try gap(text, well_end)
-  edit limits = @recent_limits[Int((eight_at(text, start) *% 0x9e37_79b9_7f4a_7c15) >> 60)]
+  edit limits = @recent_limits[Int((eight_at(text, start) *% 0x9e37_79b9_7f4a_7c15) >> 58)]
   if not repeats(text, start, limits.start, limits.size) {
     (low, low_end) = try fields.limit(text, start)
     (high, high_end) = try fields.limit(text, try gap(text, low_end))
