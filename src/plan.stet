@@ -70,7 +70,7 @@ spec fn Plan.source_of(self, id: Id, row: Int, column: Int) -> Id? {
 
 // Composes the transfers into patterns, and returns the 96-well tray in each slot.
 fn Plan.sources(self, id: Id) -> [Id?; 16] {
-  tested claim every row in 0..@format(id).rows(), column in 0..@format(id).columns() {
+  claim every row in 0..@format(id).rows(), column in 0..@format(id).columns() {
     result[slot_of(@format(id).scale, row, column)] == @source_of(id, row, column)
   }
 
@@ -180,12 +180,12 @@ pub fn Draft.add_page(edit self, take added: Page) { @plan.pages.push(added) }
 // Puts samples or controls in a tray. `added` has the wells that the span fills.
 pub fn Draft.fill(edit self, id: Id, added: WellSet, span: Span) {
   // Nothing goes into a well that's filled, and nothing else is refused.
-  tested claim succeeds
+  claim succeeds
     == ((old self).is_open(id)
       and (old @plan).format(id) is :wells96
       and every well in 0..source_wells { not (added.has(well) and (old @filled)[id].has(well)) })
-  tested claim if fails { self == old self }
-  tested claim if succeeds {
+  claim if fails { self == old self }
+  claim if succeeds {
     every well in 0..source_wells {
       @filled[id].has(well) == (added.has(well) or (old @filled)[id].has(well))
     }
@@ -207,25 +207,25 @@ pub fn Draft.fill(edit self, id: Id, added: WellSet, span: Span) {
 
 // Transfers every well of a tray into a quadrant of one that's four times its size.
 pub fn Draft.transfer(edit self, from: Id, into: Id, quadrant: Quadrant) {
-  tested claim succeeds
+  claim succeeds
     == ((old self).is_open(into)
       and (old @plan).format(into).wells() == (old @plan).format(from).wells() * 4
       and (old @plan).part(into, quadrant) is none)
-  tested claim if fails { self == old self }
+  claim if fails { self == old self }
 
   // The quadrant gets the smaller tray, and the other quadrants and trays are left alone.
-  tested claim if succeeds {
+  claim if succeeds {
     every other: Quadrant {
       @plan.part(into, other)
         == if other == quadrant { some(from) } else { (old @plan).part(into, other) }
     }
   }
 
-  tested claim if succeeds {
+  claim if succeeds {
     @plan.format(into) == (old @plan).format(into) and not @is_open(from)
   }
 
-  tested claim every id, stored in (old @plan).trays { id == into or @plan.trays[id] == stored }
+  claim every id, stored in (old @plan).trays { id == into or @plan.trays[id] == stored }
 
   if not @is_open(into) { fail Refusal.transferred }
   if @plan.format(into).scale != @plan.format(from).scale * 2 { fail Refusal.wrong_format }

@@ -63,10 +63,9 @@ pub fn Reading.value(self) -> i128 {
 }
 
 pub inline fn Reading.is_at_most(self, other: Reading) -> Bool {
-  tested claim result == (@value() <= other.value())
+  claim result == (@value() <= other.value())
 
-  is_alike =
-    (@packed ^ other.packed) & places_mask == 0 and (@packed | other.packed) & sign_bit == 0
+  is_alike = @places() == other.places() and not @is_negative() and not other.is_negative()
   if is_alike { @packed <= other.packed } else { @value() <= other.value() }
 }
 

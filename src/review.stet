@@ -24,8 +24,8 @@ pub data FailedControl { control: Control, got: Reading? }
 
 // Returns an outcome for each filled slot of the tray that was read.
 pub fn outcomes(scan: Scan) -> List<Outcome> {
-  tested claim result.size == scan.tray.slots.count(held => held is not none)
-  tested claim every slot, held in scan.tray.slots {
+  claim result.size == scan.tray.slots.count(held => held is not none)
+  claim every slot, held in scan.tray.slots {
     if held is some(original) {
       any outcome in result {
         outcome.pattern == scan.tray.format.pattern(slot) and outcome.source == original
@@ -33,8 +33,8 @@ pub fn outcomes(scan: Scan) -> List<Outcome> {
     }
   }
 
-  tested claim every outcome in result { is_attributed(scan, outcome) }
-  tested claim every outcome in result { is_justified(scan, outcome) }
+  claim every outcome in result { is_attributed(scan, outcome) }
+  claim every outcome in result { is_justified(scan, outcome) }
 
   match scan.tray.format {
     :wells96 => outcomes_at_scale<1>(scan)
@@ -47,13 +47,13 @@ pub fn outcomes(scan: Scan) -> List<Outcome> {
 fn outcomes_at_scale<scale>(scan: Scan) -> List<Outcome> {
   require scan.tray.format.scale == scale
 
-  fits = try_controls<scale>(scan, scan.grids)
+  fits = try_controls<scale>(scan)
   var found = List<Outcome>()
   found.reserve(scale * scale)
   for slot, held in scan.tray.slots {
     if held is some(original) {
       pattern = Pattern { stride: scale, row: slot / scale, column: slot % scale }
-      verdict: Verdict = match reason_to_withhold(scan, scan.grids, fits, pattern, original) {
+      verdict: Verdict = match reason_to_withhold(scan, fits, pattern, original) {
         some(reason) => :withheld(reason)
         none => :released(scan.grids[slot])
       }
@@ -79,38 +79,80 @@ data Fits {
   leads: [[i8; 16]; 3] = [[0; 16]; 3],
 }
 
-fn try_controls<scale>(scan: Scan, grids: [Grid]) -> Fits {
+fn try_controls<scale>(scan: Scan) -> Fits {
   require scan.tray.format.scale == scale
+  claim is_tallied(scan, result, scan.tray.slots.size)
 
   var fits = Fits {}
   for slot, held in scan.tray.slots {
+    invariant is_tallied(scan, fits, slot)
+
     original = held else continue
     pattern = Pattern { stride: scale, row: slot / scale, column: slot % scale }
-    is_passing = passes(original, grids[slot])
+    proof passing_is_fitting(scan, scan.grids, original, pattern, 1)
+    is_passing = passes(original, scan.grids[slot])
     fits.as_planned[slot] = is_passing
-    for level in 0..=scale / 2 {
-      opposite_grid = grids[pattern.turned(spacings[level]).slot()]
-      margin = i8(is_passing) - i8(passes_reversed(original, opposite_grid))
-      fits.leads[level][pattern.tray_number(spacings[level])] += margin
+    add_to_lead(scan, original, pattern, is_passing, 1, edit fits.leads[0])
+    if scale >= 2 {
+      add_to_lead(scan, original, pattern, is_passing, 2, edit fits.leads[1])
+    }
+
+    if scale >= 4 {
+      add_to_lead(scan, original, pattern, is_passing, 4, edit fits.leads[2])
     }
   }
 
   fits
 }
 
+// Counts a 96-well tray toward the lead of the tray of this spacing that it passed through.
+inline fn add_to_lead(
+  scan: Scan,
+  original: Source,
+  pattern: Pattern,
+  is_passing: Bool,
+  spacing: Scale,
+  edit leads: [i8; 16],
+) {
+  proved require spacing <= pattern.stride and pattern.stride == scan.tray.format.scale
+  proved require scan.tray.slots[pattern.slot()] == original
+  proved require is_passing == fits_as_planned(scan, original, pattern)
+  proved require are_leads(scan, leads, spacing, pattern.slot())
+  claim are_leads(scan, leads, spacing, pattern.slot() + 1)
+
+  proof passing_is_fitting(scan, scan.grids, original, pattern, spacing)
+  prove every slot in 0..scan.tray.slots.size {
+    own = scan.tray.format.pattern(slot)
+    if own.tray_number(spacing) == pattern.tray_number(spacing)
+        and could_be_backward(scan, own, spacing) {
+      fits_backward(scan, original, pattern, spacing)
+    }
+  } by {
+    backward_trays_hold_backward_ones(
+      scan,
+      original,
+      pattern,
+      spacing,
+      scan.tray.format.pattern(slot),
+    )
+  }
+
+  would_pass = passes_reversed(original, scan.grids[pattern.turned(spacing).slot()])
+  leads[pattern.tray_number(spacing)] += i8(is_passing) - i8(would_pass)
+}
+
 // A backward tray makes controls fail too, so it's looked for first, from the outside in. A tie is
 // looked for from the inside out, since one 96-well layout can cause it in every larger tray.
 inline fn reason_to_withhold(
   scan: Scan,
-  grids: [Grid],
   fits: Fits,
   pattern: Pattern,
   original: Source,
 ) -> Reason? {
-  proved require is_woven(scan.tray.format.scale, grids, scan.readings)
-  proved require pattern.slot() < grids.size and scan.tray.slots[pattern.slot()] == original
-  proved require pattern == scan.tray.format.pattern(pattern.slot())
-  tested claim if result is none {
+  proved require is_tallied(scan, fits, scan.tray.slots.size)
+  proved require pattern.stride == scan.tray.format.scale
+  proved require scan.tray.slots[pattern.slot()] == original
+  claim if result is none {
     is_safe_to_release(scan, original, pattern)
   } else {
     not is_beyond_doubt(scan, original, pattern)
@@ -118,7 +160,7 @@ inline fn reason_to_withhold(
 
   (scanned, slot) = (scan.tray, pattern.slot())
   var tied: Scale? = none
-  proof passing_is_fitting(scan, grids, original, pattern, 1)
+  proof passing_is_fitting(scan, scan.grids, original, pattern, 1)
   for level, spacing in spacings {
     invariant if tied is none {
       every outer in 0..level { not could_be_backward(scan, pattern, spacings[outer]) }
@@ -134,7 +176,7 @@ inline fn reason_to_withhold(
   }
 
   if original.controls.is_empty() { return :no_controls }
-  if not fits.as_planned[slot] { return :failed(failed_controls(original, grids[slot])) }
+  if not fits.as_planned[slot] { return :failed(failed_controls(original, scan.grids[slot])) }
   if tied is some(spacing) { return :either_way(scanned.id_at(slot, spacing)) }
 
   none

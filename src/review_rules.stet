@@ -56,6 +56,29 @@ spec fn is_beyond_doubt(scan: Scan, original: Source, pattern: Pattern) -> Bool 
     }
 }
 
+// What the leads of this spacing show, once the first `done` slots have been counted.
+spec fn are_leads(scan: Scan, leads: [i8; 16], spacing: Scale, done: Int) -> Bool {
+  every slot, held in scan.tray.slots {
+    own = scan.tray.format.pattern(slot)
+    lead = leads[own.tray_number(spacing)]
+    (if could_be_backward(scan, own, spacing) { lead <= 0 })
+      and if held is some(original) and is_beyond_doubt(scan, original, own) {
+        lead >= Int(slot < done)
+      }
+  }
+}
+
+spec fn is_tallied(scan: Scan, fits: Fits, done: Int) -> Bool {
+  (every slot, held in scan.tray.slots {
+    if slot < done and held is some(original) {
+      fits.as_planned[slot] == fits_as_planned(scan, original, scan.tray.format.pattern(slot))
+    }
+  })
+    and every level, spacing in spacings {
+      if spacing <= scan.tray.format.scale { are_leads(scan, fits.leads[level], spacing, done) }
+    }
+}
+
 // Each sample, and the reading that's released with it, are from the same well of the scan.
 spec fn is_attributed(scan: Scan, outcome: Outcome) -> Bool {
   every well in 0..source_wells {
@@ -145,5 +168,27 @@ proof fn passing_is_fitting(
   } by {
     well_is_separated(scan, grids, pattern.turned(spacing), 95 - well)
     turning_reverses_wells(pattern, spacing, well)
+  }
+}
+
+proof fn backward_trays_hold_backward_ones(
+  scan: Scan,
+  original: Source,
+  pattern: Pattern,
+  spacing: Scale,
+  own: Pattern,
+) {
+  require spacing <= pattern.stride, pattern.stride == scan.tray.format.scale
+  require scan.tray.slots[pattern.slot()] == original
+  claim if own.tray_number(spacing) == pattern.tray_number(spacing)
+      and could_be_backward(scan, own, spacing) {
+    fits_backward(scan, original, pattern, spacing)
+  }
+
+  prove scan.tray.format.pattern(pattern.slot()) == pattern
+  prove if own.tray_number(spacing) == pattern.tray_number(spacing) {
+    (pattern.row - own.row) % spacing == 0 and (pattern.column - own.column) % spacing == 0
+  } by {
+    cases spacing
   }
 }
