@@ -72,7 +72,7 @@ pub simd fn read_samples(text: [u8], lead: Size, tail: [u8], edit listed: Grid) 
     for k in 0..tail_bytes { moved[k] = bytes[Int(picks[k] & 15)] }
     halves = join_digits<2, tail_bytes>(moved)
     listed[Int(row) * source_columns + column - 1] =
-      Int.wrap(least +% halves[0] *% 100_000_000 +% halves[1])
+      Int(least + halves[0] * 100_000_000 + halves[1])
     (at, count) = (at + well_end + tail.size, count + 1)
   }
 

@@ -113,9 +113,7 @@ inline fn read_alike(text: [u8], expected: Template, most: Size, edit found: [In
   }
 
   numbers = alike.join_digits<lanes, vector_bytes>(digits)
-  for k in 0..lanes {
-    found[k] = Int.wrap(numbers[k] <<% digits_shift) | expected.places
-  }
+  for k in 0..lanes { found[k] = Int(numbers[k] << digits_shift) | expected.places }
 
   count
 }

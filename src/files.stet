@@ -69,13 +69,14 @@ fn plan_of_text(text: [u8], piece_bytes: PieceBytes) -> Plan {
 // Reads the lines that begin in a piece of the text. `has_end` says that the file ends with it.
 fn stretch_at(text: [u8], start: Size, piece_bytes: PieceBytes, has_end: Bool) -> Stretch {
   last_byte = start + piece_bytes - 1
-  var own = text[..0]
-  if (if start == 0 { 0 } else { lines.next_start(text.first_items(last_byte), start - 1) })
-      is some(first) {
-    end = lines.next_start(text, last_byte) else (if has_end { text.size } else { fail GaveUp {} })
-    own = text[first..end]
+  var first: Size = 0
+  if start > 0 {
+    first = lines.next_start(text.first_items(last_byte), start - 1) else return Stretch.empty()
   }
 
+  end = lines.next_start(text, last_byte)
+  if end is none and not has_end { fail GaveUp {} }
+  own = text[first..(end else text.size)]
   stretch.parse(if start == 0 { lines.without_marks(own) } else { own }) else fail GaveUp {}
 }
 

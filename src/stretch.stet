@@ -23,6 +23,8 @@ type Step =
 
 pub type Stretch { steps: List<Step> = [], long_names: List<u8> = [], page: Page = Page.new() }
 
+pub fn Stretch.empty() -> Stretch { Stretch {} }
+
 // Returns false if a line doesn't fit with those before it. The draft is then of no use.
 pub fn Stretch.add_to(take self, edit draft: Draft) -> Bool {
   var tray: Id = 0, start: u32 = 0

@@ -35,7 +35,7 @@ pub fn Tray.layout(self) -> List<Int> {
   shuffle.weave(@format, grids)
 }
 
-// Returns the tray of this spacing that a filled slot's samples passed through.
+// Finds the tray of this spacing that a filled slot's samples passed through.
 pub fn Tray.id_at(self, slot: Size, spacing: Scale) -> Id {
   if spacing == 1 { return @id }
   if spacing == @format.scale { return @slots[slot]?.id else panic("the slot is filled") }
