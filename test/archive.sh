@@ -1,0 +1,33 @@
+#!/bin/sh
+# Runs the built program, $PROGRAM, on the archives that it was tuned for. The checksums are those of
+# the program before it was tuned. They mustn't depend on the number of cores, or on pipes.
+set -eu
+
+expect_sum() {
+  expected=$1
+  shift
+  found=$({ "$PROGRAM" report "$@" 2> err || echo "exit $?" >> err; } | cksum)
+  if [ "$found" != "$expected" ] || [ "$(tail -n 1 err)" != "exit 1" ]; then
+    echo "$1 on ${STET_CORES:-all} cores: expected $expected, but got $found: $(cat err)"
+    exit 1
+  fi
+}
+
+# Takes the checksums of the grids and of the CSV.
+expect_reports() {
+  for STET_CORES in 1 3 8; do
+    export STET_CORES
+    expect_sum "$1" plan.txt batch*
+    expect_sum "$2" plan.txt batch* --csv
+  done
+
+  cat plan.txt | expect_sum "$1" /dev/stdin batch*
+}
+
+generate="$(dirname "$0")/../bench/archive.py"
+
+python3 "$generate" .
+expect_reports "1845590391 470867329" "1903782164 1419966370"
+
+python3 "$generate" . --odd --scans 1100
+expect_reports "399669337 16748421" "2927402436 53524949"
