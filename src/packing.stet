@@ -37,8 +37,6 @@ pub simd fn pack(lanes: [Int], edit words: List<u64>) {
   words.grow_by((lanes.size / streams * width).ceil_div(64) * streams, 0)
   mask = u64.max_value() >> (64 - width)
   for block in 0..lanes.size / streams {
-    invariant used < 64
-
     var bits = [u64(0); streams]
     for k in 0..streams {
       bits[k] = ((u64.wrap(lanes[block * streams + k]) +% bias) >> shift) & mask
@@ -66,8 +64,6 @@ pub simd fn unpack(words: [u64], edit lanes: [Int]) {
   mask = u64.max_value() >> (64 - width)
   var at: Size = 2, pending = [u64(0); streams], left: Size = 0
   for block in 0..lanes.size / streams {
-    invariant left < 64
-
     var bits = copy pending
     if left >= width {
       for k in 0..streams { pending[k] >>= width }

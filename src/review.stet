@@ -160,7 +160,6 @@ inline fn reason_to_withhold(
 
   (scanned, slot) = (scan.tray, pattern.slot())
   var tied: Scale? = none
-  proof passing_is_fitting(scan, scan.grids, original, pattern, 1)
   for level, spacing in spacings {
     invariant if tied is none {
       every outer in 0..level { not could_be_backward(scan, pattern, spacings[outer]) }

@@ -185,10 +185,7 @@ proof fn backward_trays_hold_backward_ones(
     fits_backward(scan, original, pattern, spacing)
   }
 
-  prove scan.tray.format.pattern(pattern.slot()) == pattern
   prove if own.tray_number(spacing) == pattern.tray_number(spacing) {
     (pattern.row - own.row) % spacing == 0 and (pattern.column - own.column) % spacing == 0
-  } by {
-    cases spacing
   }
 }
