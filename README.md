@@ -50,8 +50,12 @@ larger tray and everything in it were all loaded backward.
 ## What's proved
 
 - The vector shuffles that weave and separate trays move every well to its place.
-- A transfer puts each well of the smaller tray in the right well of the larger, and changes no
-  other. No transfer, sample or control goes into a well that's already filled.
+- A transfer is accepted just when the larger tray is four times the size, hasn't been transferred
+  itself, and has that quadrant free. It changes no other quadrant or tray.
+- The patterns that the transfers compose into give each well the same 96-well tray as following it
+  back one transfer at a time.
+- A group of samples and controls is refused if an earlier group took any of its wells. Working out
+  a group's wells, and that its own lines don't clash, is only tested.
 - Every 96-well tray in a tray that was read gets one verdict, and each reading that's released is
   from the very well that holds its sample.
 - A tray is released only if it has controls and they all pass. It's never released if it, or a tray
@@ -59,9 +63,22 @@ larger tray and everything in it were all loaded backward.
 - A tray is released if every control in the grid passes, and its own wouldn't have with any one of
   those trays turned.
 
-Only tested: reading the plan and the grids, comparing a number with a control's limits, choosing
-the reason that's shown, and printing. The tests compare the program with a model that pipettes one
-well at a time, and test/large.py does that for the built program. Indexes and arithmetic that the
-compiler can't prove safe are checked at run time.
+The last three start from a tray and its readings as they were loaded from memory. Only tested:
+reading the plan and the grids, storing and loading their names, sample numbers, controls and
+readings, comparing a number with a control's limits, choosing the reason that's shown, and printing.
+The tests compare the whole program with src/plain.tests, a plain version that pipettes one well at
+a time, and the scripts in test/ check the built program. Indexes and arithmetic that the compiler
+can't prove safe are checked at run time.
 
-A report on 42,000 96-well trays takes about half a second and 200 MB, or 2 seconds as CSV.
+## Speed
+
+`bench/archive.py FOLDER` writes an archive of 224,000 96-well trays, in 330 MB of text. These are
+the times of a report on it, on four cores with AVX-512.
+
+| | Output | Discarded | Through a pipe | Memory |
+|-|-|-|-|-|
+| Grids | 470 MB | 0.05 s | 0.17 s | 105 MB |
+| CSV | 1,420 MB | 0.06 s | 0.45 s | 113 MB |
+
+A report uses every core, unless `STET_CORES` gives a number. Batches are held in memory, packed, so
+that a bad one prints no partial report. A file that's a pipe, or has a mistake, is read whole.
