@@ -77,8 +77,8 @@ the times of a report on it, on four cores with AVX-512.
 
 | | Output | Discarded | Through a pipe | Memory |
 |-|-|-|-|-|
-| Grids | 470 MB | 0.05 s | 0.17 s | 105 MB |
-| CSV | 1,420 MB | 0.06 s | 0.45 s | 113 MB |
+| Grids | 470 MB | 0.05 s | 0.2 s | 105 MB |
+| CSV | 1,420 MB | 0.07 s | 0.5 s | 113 MB |
 
 A report uses every core, unless `STET_CORES` gives a number. Batches are held in memory, packed, so
 that a bad one prints no partial report. A file that's a pipe, or has a mistake, is read whole.

@@ -1,7 +1,6 @@
 // Reads a grid's rows as an instrument writes them, with no spaces, eight cells at a time.
 //
 // This never refuses anything. It stops at a row that it doesn't recognize, for batch.stet to read.
-import hint
 import masks
 import ./alike
 import ./geometry { Format, Row, row_name }
@@ -103,7 +102,6 @@ inline fn read_alike(text: [u8], expected: Template, most: Size, edit found: [In
 
   // The last cell may fit its template and then go on, so the byte after it is checked too.
   if wrong.trailing_zeros() < size or text[size] > ',' {
-    hint.cold_path()
     count = max(min(wrong.trailing_zeros(), size) - 1, 0) / expected.stride
   }
 
@@ -120,7 +118,6 @@ inline fn read_alike(text: [u8], expected: Template, most: Size, edit found: [In
 
 // Reads a comma and any cell, and returns the cell's lane and size.
 fn read_one(text: [u8]) -> (Int, Size)? {
-  hint.no_inline()
   if text.first() != ',' { return none }
   size = try text[1..].find_where(byte => byte <= ',')
   if size == 0 { return (missing_lane, 0) }

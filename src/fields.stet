@@ -1,6 +1,5 @@
 // Reads the words of a plan's statements in place. Each function takes a position in the text, and
 // returns the position after what it read, or none if that isn't there.
-import hint
 import ./geometry { Format, source_columns, source_rows }
 import ./reading { Reading }
 import ./source { SampleNumber, WellIndex }
@@ -12,10 +11,7 @@ pub inline fn eight_at(text: [u8], at: Size) -> u64 {
   if at + 8 <= text.size { text.load_le64(at) } else { last_bytes(text, at) }
 }
 
-fn last_bytes(text: [u8], at: Size) -> u64 {
-  hint.no_inline()
-  text[min(at, text.size)..].load_le64_padded()
-}
+fn last_bytes(text: [u8], at: Size) -> u64 { text[min(at, text.size)..].load_le64_padded() }
 
 pub inline fn keyword(text: [u8], at: Size, word: [u8]) -> Size? {
   require 1 <= word.size <= 8
@@ -29,7 +25,6 @@ pub inline fn blanks(text: [u8], at: Size) -> Size {
 }
 
 fn skip_blanks(text: [u8], start: Size) -> Size {
-  hint.no_inline()
   var at = start
   while at < text.size and text[at] <= ' ' and text[at] is ' ' | '\t' | '\r' | '\u{c}' { at += 1 }
   at
@@ -48,7 +43,6 @@ pub inline fn line_end(text: [u8], at: Size) -> Size? {
 }
 
 fn comment(text: [u8], start: Size) -> Size? {
-  hint.no_inline()
   at = blanks(text, start)
   if byte_at(text, at) == '\n' { return at + 1 }
   if text[at] != '#' { return none }
@@ -72,7 +66,6 @@ pub inline fn well(text: [u8], at: Size) -> (WellIndex, Size)? {
 }
 
 fn any_well(text: [u8], start: Size) -> (WellIndex, Size)? {
-  hint.no_inline()
   var end = start + 1
   while end < text.size and text[end].is_digit() { end += 1 }
   name = try (try text.slice(start, end)).utf8()
@@ -101,7 +94,6 @@ pub inline fn sample_number(text: [u8], start: Size) -> (SampleNumber, Size)? {
 }
 
 fn any_sample_number(text: [u8], start: Size) -> (SampleNumber, Size)? {
-  hint.no_inline()
   var end = start
   while end < text.size and text[end].is_digit() { end += 1 }
   if end == start or (text[start] == '0' and end > start + 1) { return none }
