@@ -2,6 +2,7 @@
 //
 // It keeps the digits, the sign and the number of decimal places. Nothing is rounded, so 0.100 is
 // reported as 0.100, and a control that's exactly on its limit passes.
+import ./numerals { digits_in, is_digit, is_number, is_reading, lane_of, lane_value, ten_to }
 
 const max_digits = 17
 const digits_limit = 100_000_000_000_000_000
@@ -22,16 +23,33 @@ pub const missing_lane = -1
 pub fn Reading.lane(self) -> Int { @packed }
 
 pub fn from_lane(lane: Int) -> Reading? {
+  claim if result is some(got) {
+    is_reading(lane) and got.lane() == lane
+  } else {
+    not is_reading(lane)
+  }
+
   if lane < 0 or lane & places_mask > max_digits { none } else { Reading { packed: lane } }
 }
 
 // Accepts digits with an optional minus sign, and an optional point that has a digit on each side.
 // Zeros before the first other digit don't count toward the limit, unless there are over 17 places.
 pub fn parse(text: [u8]) -> Reading? {
+  claim if result is some(got) {
+    is_number(text) and got.lane() == lane_of(text)
+  } else {
+    not is_number(text)
+  }
+
   is_negative = text.first() == '-'
   unsigned = text[Int(is_negative)..]
   var digits = 0, point = unsigned.size
   for at, byte in unsigned {
+    invariant digits == digits_in(text[..Int(is_negative) + at]) and digits < digits_limit
+    invariant point == unsigned.size or (0 <= point < at and unsigned[point] == '.')
+    invariant every i in 0..at { i == point or is_digit(unsigned[i]) }
+
+    proof numerals.digits_only_grow(text, Int(is_negative) + at + 1)
     if byte.is_digit() {
       if digits >= digits_limit / 10 { return none }
       digits = digits * 10 + (byte - '0')
@@ -57,13 +75,15 @@ pub fn Reading.places(self) -> Int { @packed & places_mask }
 // The exact value, in units of the 17th decimal place.
 pub fn Reading.value(self) -> i128 {
   claim never panics
+  claim result == lane_value(@lane())
 
+  proof powers_are_listed(max_digits - @places())
   size = i128(@digits()) * powers_of_ten[max_digits - @places()]
   if @is_negative() { -size } else { size }
 }
 
 pub inline fn Reading.is_at_most(self, other: Reading) -> Bool {
-  claim result == (@value() <= other.value())
+  claim result == (lane_value(@lane()) <= lane_value(other.lane()))
 
   is_alike = @places() == other.places() and not @is_negative() and not other.is_negative()
   if is_alike { @packed <= other.packed } else { @value() <= other.value() }
@@ -108,4 +128,12 @@ pub inline fn write_digits(number: Int, edit out: [u8]) -> Int {
   }
 
   Int(rest)
+}
+
+pub proof fn powers_are_listed(power: Int) {
+  require 0 <= power <= 18
+  claim powers_of_ten[power] == ten_to(power) by {
+    cases power
+    unfold ten_to(power) 19
+  }
 }

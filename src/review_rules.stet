@@ -20,13 +20,15 @@ spec fn opposite(at: Int, count: Int, spacing: Scale) -> Int {
 
 spec fn fits_as_planned(scan: Scan, original: Source, pattern: Pattern) -> Bool {
   every control in original.controls {
-    control.accepts(read_at(scan, row_of(pattern, control.well), column_of(pattern, control.well)))
+    control.is_met_by(
+      read_at(scan, row_of(pattern, control.well), column_of(pattern, control.well))
+    )
   }
 }
 
 spec fn fits_backward(scan: Scan, original: Source, pattern: Pattern, spacing: Scale) -> Bool {
   every control in original.controls {
-    control.accepts(
+    control.is_met_by(
       read_at(
         scan,
         opposite(row_of(pattern, control.well), scan.tray.format.rows(), spacing),

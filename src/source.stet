@@ -1,6 +1,7 @@
 // A 96-well tray as it was first filled, with samples and controls.
 import ./geometry { source_wells }
 import ./names { Id }
+import ./numerals { is_reading, lane_value, written_value }
 import ./reading { Reading }
 import ./shuffle { Grid }
 
@@ -25,7 +26,29 @@ pub data Control { well: WellIndex, low: Reading, high: Reading }
 
 // A control with no reading fails.
 pub fn Control.accepts(self, lane: Int) -> Bool {
+  claim result == @is_met_by(lane)
+
   reading.from_lane(lane) is some(got) and @low.is_at_most(got) and got.is_at_most(@high)
+}
+
+pub spec fn Control.is_met_by(self, lane: Int) -> Bool {
+  opaque
+  is_reading(lane) and lane_value(@low.lane()) <= lane_value(lane) <= lane_value(@high.lane())
+}
+
+// A control passes just when the number that was read is within the limits that were written.
+pub proof fn limits_apply_as_written(control: Control, low: [u8], high: [u8], cell: [u8]) {
+  require reading.parse(low) == control.low, reading.parse(high) == control.high
+  claim if reading.parse(cell) is some(got) {
+    control.accepts(got.lane())
+      == (written_value(low) <= written_value(cell) <= written_value(high))
+  }
+
+  claim not control.accepts(reading.missing_lane)
+
+  numerals.lanes_keep_values(low)
+  numerals.lanes_keep_values(high)
+  if numerals.is_number(cell) { numerals.lanes_keep_values(cell) }
 }
 
 pub data Source {
