@@ -69,6 +69,17 @@ pub table Quadrant | label: Str | row: Size | column: Size {
   b2               | "B2"       | 1         | 1
 }
 
+// The quadrant that a well is in, for claims.
+pub spec fn quadrant_of(row: Int, column: Int) -> Quadrant {
+  if row % 2 == 0 {
+    if column % 2 == 0 { :a1 } else { :a2 }
+  } else if column % 2 == 0 {
+    :b1
+  } else {
+    :b2
+  }
+}
+
 // Where a 96-well tray lies after any number of transfers: its A1 is at `row` and `column`, and
 // its wells are `stride` apart.
 pub data Pattern { stride: Scale, row: Size, column: Size } where row < stride, column < stride

@@ -3,7 +3,7 @@
 // A transfer doesn't move wells. It only records which tray went into a quadrant, and that tray
 // can't change afterward. Wells are filled when a tray is asked for, and move when it's woven or
 // read.
-import ./geometry { Format, Quadrant, slot_of, source_wells }
+import ./geometry { Format, Quadrant, quadrant_of, slot_of, source_wells }
 import ./names { Id, Name, Names }
 import ./page { Page }
 import ./source { Source }
@@ -50,16 +50,6 @@ pub fn Plan.format(self, id: Id) -> Format { @trays[id].format() }
 
 // The tray that was transferred into a quadrant.
 pub fn Plan.part(self, id: Id, quadrant: Quadrant) -> Id? { @trays[id].part(quadrant) }
-
-spec fn quadrant_of(row: Int, column: Int) -> Quadrant {
-  if row % 2 == 0 {
-    if column % 2 == 0 { :a1 } else { :a2 }
-  } else if column % 2 == 0 {
-    :b1
-  } else {
-    :b2
-  }
-}
 
 // Follows a well back through each transfer in turn, to the 96-well tray that it came from.
 spec fn Plan.source_of(self, id: Id, row: Int, column: Int) -> Id? {

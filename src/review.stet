@@ -34,6 +34,9 @@ pub fn outcomes(scan: Scan) -> List<Outcome> {
   }
 
   claim every outcome in result { is_attributed(scan, outcome) }
+  claim every outcome in result { follows_the_rule(scan, outcome) }
+
+  // Nothing doubtful is released, and nothing sound is withheld, even beside a tray that failed.
   claim every outcome in result { is_justified(scan, outcome) }
 
   match scan.tray.format {
@@ -60,6 +63,7 @@ fn outcomes_at_scale<scale>(scan: Scan) -> List<Outcome> {
 
       outcome = Outcome { source: original, pattern, verdict }
       proof slot_is_attributed(scan, scan.grids, outcome)
+      proof the_rule_is_justified(scan, outcome)
       found.push(outcome)
     }
   }
@@ -121,20 +125,13 @@ inline fn add_to_lead(
   claim are_leads(scan, leads, spacing, pattern.slot() + 1)
 
   proof passing_is_fitting(scan, scan.grids, original, pattern, spacing)
+  prove scan.tray.format.pattern(pattern.slot()) == pattern
   prove every slot in 0..scan.tray.slots.size {
     own = scan.tray.format.pattern(slot)
-    if own.tray_number(spacing) == pattern.tray_number(spacing)
-        and could_be_backward(scan, own, spacing) {
-      fits_backward(scan, original, pattern, spacing)
-    }
+    (own.tray_number(spacing) == pattern.tray_number(spacing))
+      == are_together(own, pattern, spacing)
   } by {
-    backward_trays_hold_backward_ones(
-      scan,
-      original,
-      pattern,
-      spacing,
-      scan.tray.format.pattern(slot),
-    )
+    numbers_tell_trays_apart(scan.tray.format.pattern(slot), pattern, spacing)
   }
 
   would_pass = passes_reversed(original, scan.grids[pattern.turned(spacing).slot()])
@@ -152,30 +149,32 @@ inline fn reason_to_withhold(
   proved require is_tallied(scan, fits, scan.tray.slots.size)
   proved require pattern.stride == scan.tray.format.scale
   proved require scan.tray.slots[pattern.slot()] == original
-  claim if result is none {
-    is_safe_to_release(scan, original, pattern)
+  claim if result is some(reason) {
+    is_the_reason(scan, original, pattern, reason)
   } else {
-    not is_beyond_doubt(scan, original, pattern)
+    has_no_reason(scan, original, pattern)
   }
 
   (scanned, slot) = (scan.tray, pattern.slot())
   var tied: Scale? = none
   for level, spacing in spacings {
-    invariant if tied is none {
-      every outer in 0..level { not could_be_backward(scan, pattern, spacings[outer]) }
-    } else {
-      not is_beyond_doubt(scan, original, pattern)
-    }
+    spec tried = if level == 0 { 0 } else { spacings[level - 1] }
+
+    invariant tried <= pattern.stride and all_lead_by(scan, pattern, 0, 1, tried)
+    invariant all_lead_by(scan, pattern, 1, (tied else 0) + 1, tried)
+    invariant if tied is some(at) { at <= tried and lead_of(scan, pattern, at) == 0 }
 
     if spacing > scanned.format.scale { break }
     lead = fits.leads[level][pattern.tray_number(spacing)]
+    prove scanned.format.pattern(slot) == pattern
+    prove lead == lead_of(scan, pattern, spacing)
     if lead < 0 { return :backward(scanned.id_at(slot, spacing)) }
 
     if lead == 0 { tied = spacing }
   }
 
   if original.controls.is_empty() { return :no_controls }
-  if not fits.as_planned[slot] { return :failed(failed_controls(original, scan.grids[slot])) }
+  if not fits.as_planned[slot] { return :failed(failed_controls(scan, original, pattern)) }
   if tied is some(spacing) { return :either_way(scanned.id_at(slot, spacing)) }
 
   none
@@ -189,7 +188,15 @@ fn passes_reversed(original: Source, readings: Grid) -> Bool {
   original.controls.all(control => control.accepts(readings[source_wells - 1 - control.well]))
 }
 
-fn failed_controls(original: Source, readings: Grid) -> List<FailedControl> {
+fn failed_controls(scan: Scan, original: Source, pattern: Pattern) -> List<FailedControl> {
+  proved require pattern.stride == scan.tray.format.scale
+  claim are_the_failures(scan, original, pattern, result)
+
+  readings = scan.grids[pattern.slot()]
+  prove every well in 0..source_wells { readings[well] == read_for(scan, pattern, well) } by {
+    well_is_separated(scan, scan.grids, pattern, well)
+  }
+
   original.controls
     .filter(control => not control.accepts(readings[control.well]))
     .map(control => FailedControl { control, got: reading.from_lane(readings[control.well]) })

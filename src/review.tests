@@ -66,6 +66,20 @@ test "a failed control withholds only its own tray" {
     == ["P1 released", "P2 released", "P3 failed [95]", "P4 released"]
 }
 
+test "whichever trays fail, each names its own controls and the rest are released" {
+  (bad_first, bad_last) = (each(0..16), each(0..16))
+  var parts = [1, 2, 3, 4].map(n => source_cells(n)), expected = List<Text>()
+  for i, edit cells in parts {
+    var wells = List<Int>()
+    if (bad_first >> i) & 1 == 1 { wells.push(0) }
+    if (bad_last >> i) & 1 == 1 { wells.push(95) }
+    for well in wells { cells[well] = "0.9" }
+    expected.push(if wells.is_empty() { "P{i + 1} released" } else { "P{i + 1} failed {wells}" })
+  }
+
+  expect verdicts(four_plan(), "Q", 24, combined(12, parts)) == expected
+}
+
 test "a backward tray in a backward tray doesn't pass for the one opposite" {
   var parts = [1, 2, 3, 4].map(n => source_cells(n))
   parts[each(0..4)].reverse()

@@ -13,17 +13,17 @@ spec fn read_at(scan: Scan, row: Int, column: Int) -> Int {
   scan.readings.get(row * scan.tray.format.columns() + column) else reading.missing_lane
 }
 
+spec fn read_for(scan: Scan, pattern: Pattern, well: Int) -> Int {
+  read_at(scan, row_of(pattern, well), column_of(pattern, well))
+}
+
 // Where one of `count` rows or columns would be, had its tray of this spacing been backward.
 spec fn opposite(at: Int, count: Int, spacing: Scale) -> Int {
   (count / spacing - 1 - at / spacing) * spacing + at % spacing
 }
 
 spec fn fits_as_planned(scan: Scan, original: Source, pattern: Pattern) -> Bool {
-  every control in original.controls {
-    control.is_met_by(
-      read_at(scan, row_of(pattern, control.well), column_of(pattern, control.well))
-    )
-  }
+  every control in original.controls { control.is_met_by(read_for(scan, pattern, control.well)) }
 }
 
 spec fn fits_backward(scan: Scan, original: Source, pattern: Pattern, spacing: Scale) -> Bool {
@@ -38,35 +38,124 @@ spec fn fits_backward(scan: Scan, original: Source, pattern: Pattern, spacing: S
   }
 }
 
+// Whether two 96-well trays passed through the same tray of this spacing.
+spec fn are_together(one: Pattern, other: Pattern, spacing: Scale) -> Bool {
+  (other.row - one.row) % spacing == 0 and (other.column - one.column) % spacing == 0
+}
+
 // All of the controls in the pattern's tray of this spacing read as they would if it was backward.
 spec fn could_be_backward(scan: Scan, pattern: Pattern, spacing: Scale) -> Bool {
   every slot, held in scan.tray.slots {
     other = scan.tray.format.pattern(slot)
-    is_inside =
-      (other.row - pattern.row) % spacing == 0 and (other.column - pattern.column) % spacing == 0
-    if held is some(original) and is_inside { fits_backward(scan, original, other, spacing) }
+    if held is some(original) and are_together(pattern, other, spacing) {
+      fits_backward(scan, original, other, spacing)
+    }
   }
 }
 
-// Every control in the scan passes, and these wouldn't if any tray that they were in was backward.
+// These controls pass, and wouldn't if any tray that they were in was backward. The trays beside
+// them may fail, as long as turning a tray that they share wouldn't make one of those pass.
 spec fn is_beyond_doubt(scan: Scan, original: Source, pattern: Pattern) -> Bool {
-  (every slot, held in scan.tray.slots {
-    if held is some(other) { fits_as_planned(scan, other, scan.tray.format.pattern(slot)) }
-  })
-    and every spacing in spacings {
-      if spacing <= pattern.stride { not fits_backward(scan, original, pattern, spacing) }
+  fits_as_planned(scan, original, pattern) and every spacing in spacings {
+    if spacing <= pattern.stride {
+      not fits_backward(scan, original, pattern, spacing)
+        and none_needs_turning(scan, pattern, spacing)
     }
+  }
+}
+
+spec fn none_needs_turning(scan: Scan, pattern: Pattern, spacing: Scale) -> Bool {
+  every slot, held in scan.tray.slots {
+    other = scan.tray.format.pattern(slot)
+    if held is some(original) and are_together(pattern, other, spacing) {
+      fits_as_planned(scan, original, other) or not fits_backward(scan, original, other, spacing)
+    }
+  }
+}
+
+// How many more of the 96-well trays in the pattern's tray of this spacing pass as planned than
+// would if it was backward. Only the first `done` slots are counted.
+spec fn lead_after(scan: Scan, pattern: Pattern, spacing: Scale, done: Int) -> Int {
+  if not 0 < done <= scan.tray.slots.size { return 0 }
+  before = lead_after(scan, pattern, spacing, done - 1)
+  other = scan.tray.format.pattern(done - 1)
+  original = scan.tray.slots[done - 1] else return before
+  if not are_together(pattern, other, spacing) { return before }
+  before
+    + Int(fits_as_planned(scan, original, other))
+    - Int(fits_backward(scan, original, other, spacing))
+}
+
+spec fn lead_of(scan: Scan, pattern: Pattern, spacing: Scale) -> Int {
+  lead_after(scan, pattern, spacing, scan.tray.slots.size)
+}
+
+// Each tray that the pattern passed through, with a spacing from `outer` to `inner`, has this lead.
+spec fn all_lead_by(scan: Scan, pattern: Pattern, least: Int, outer: Int, inner: Int) -> Bool {
+  every spacing in spacings {
+    if outer <= spacing <= inner { lead_of(scan, pattern, spacing) >= least }
+  }
+}
+
+// Just the controls that fail, in order, each with the reading from its own well.
+spec fn are_the_failures(
+  scan: Scan,
+  original: Source,
+  pattern: Pattern,
+  failures: [FailedControl],
+) -> Bool {
+  failures.map(failure => failure.control) == original.controls.filter(
+    control => not control.is_met_by(read_for(scan, pattern, control.well))
+  )
+    and every failure in failures {
+      failure.got == reading.from_lane(read_for(scan, pattern, failure.control.well))
+    }
+}
+
+// The reason is the first that applies, in the order that NOTES.md gives.
+spec fn is_the_reason(scan: Scan, original: Source, pattern: Pattern, reason: Reason) -> Bool {
+  none_is_backward = all_lead_by(scan, pattern, 0, 1, pattern.stride)
+  match reason {
+    :backward(named) => any spacing in spacings {
+      spacing <= pattern.stride
+        and named == scan.tray.passed_through(pattern.row, pattern.column, spacing)
+        and lead_of(scan, pattern, spacing) < 0
+        and all_lead_by(scan, pattern, 0, 1, spacing - 1)
+    }
+    :no_controls => none_is_backward and original.controls.is_empty()
+    :failed(failures) => none_is_backward
+      and not fits_as_planned(scan, original, pattern)
+      and are_the_failures(scan, original, pattern, failures)
+    :either_way(named) => none_is_backward
+      and original.controls.size > 0
+      and fits_as_planned(scan, original, pattern)
+      and any spacing in spacings {
+        spacing <= pattern.stride
+          and named == scan.tray.passed_through(pattern.row, pattern.column, spacing)
+          and lead_of(scan, pattern, spacing) == 0
+          and all_lead_by(scan, pattern, 1, spacing + 1, pattern.stride)
+      }
+  }
+}
+
+spec fn has_no_reason(scan: Scan, original: Source, pattern: Pattern) -> Bool {
+  original.controls.size > 0
+    and fits_as_planned(scan, original, pattern)
+    and all_lead_by(scan, pattern, 1, 1, pattern.stride)
+}
+
+spec fn follows_the_rule(scan: Scan, outcome: Outcome) -> Bool {
+  match outcome.verdict {
+    :released(_) => has_no_reason(scan, outcome.source, outcome.pattern)
+    :withheld(reason) => is_the_reason(scan, outcome.source, outcome.pattern, reason)
+  }
 }
 
 // What the leads of this spacing show, once the first `done` slots have been counted.
 spec fn are_leads(scan: Scan, leads: [i8; 16], spacing: Scale, done: Int) -> Bool {
-  every slot, held in scan.tray.slots {
+  every slot in 0..scan.tray.slots.size {
     own = scan.tray.format.pattern(slot)
-    lead = leads[own.tray_number(spacing)]
-    (if could_be_backward(scan, own, spacing) { lead <= 0 })
-      and if held is some(original) and is_beyond_doubt(scan, original, own) {
-        lead >= Int(slot < done)
-      }
+    leads[own.tray_number(spacing)] == lead_after(scan, own, spacing, done)
   }
 }
 
@@ -173,21 +262,38 @@ proof fn passing_is_fitting(
   }
 }
 
-proof fn backward_trays_hold_backward_ones(
-  scan: Scan,
-  original: Source,
-  pattern: Pattern,
-  spacing: Scale,
-  own: Pattern,
-) {
-  require spacing <= pattern.stride, pattern.stride == scan.tray.format.scale
-  require scan.tray.slots[pattern.slot()] == original
-  claim if own.tray_number(spacing) == pattern.tray_number(spacing)
-      and could_be_backward(scan, own, spacing) {
-    fits_backward(scan, original, pattern, spacing)
+proof fn numbers_tell_trays_apart(one: Pattern, other: Pattern, spacing: Scale) {
+  claim (one.tray_number(spacing) == other.tray_number(spacing))
+      == are_together(one, other, spacing) by {
+    cases spacing
+  }
+}
+
+proof fn leads_follow_the_controls(scan: Scan, pattern: Pattern, spacing: Scale, done: Int) {
+  require 0 <= done <= scan.tray.slots.size, pattern.stride == scan.tray.format.scale
+  claim if could_be_backward(scan, pattern, spacing) {
+    lead_after(scan, pattern, spacing, done) <= 0
   }
 
-  prove if own.tray_number(spacing) == pattern.tray_number(spacing) {
-    (pattern.row - own.row) % spacing == 0 and (pattern.column - own.column) % spacing == 0
+  claim if scan.tray.slots[pattern.slot()] is some(original)
+      and fits_as_planned(scan, original, pattern)
+      and not fits_backward(scan, original, pattern, spacing)
+      and none_needs_turning(scan, pattern, spacing) {
+    lead_after(scan, pattern, spacing, done) >= Int(pattern.slot() < done)
   }
+
+  if done > 0 { leads_follow_the_controls(scan, pattern, spacing, done - 1) }
+  prove scan.tray.format.pattern(pattern.slot()) == pattern
+}
+
+// The rule, which counts trays, does neither of the harms.
+proof fn the_rule_is_justified(scan: Scan, outcome: Outcome) {
+  require outcome.pattern.stride == scan.tray.format.scale
+  require scan.tray.slots[outcome.pattern.slot()] == outcome.source
+  require follows_the_rule(scan, outcome)
+  claim is_justified(scan, outcome)
+
+  leads_follow_the_controls(scan, outcome.pattern, 1, scan.tray.slots.size)
+  leads_follow_the_controls(scan, outcome.pattern, 2, scan.tray.slots.size)
+  leads_follow_the_controls(scan, outcome.pattern, 4, scan.tray.slots.size)
 }

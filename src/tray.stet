@@ -1,5 +1,5 @@
 // A tray of any format, with the 96-well trays that the transfers put in it.
-import ./geometry { Format, Scale, slot_of, source_index, source_wells }
+import ./geometry { Format, Scale, quadrant_of, slot_of, source_index, source_wells }
 import ./names { Id }
 import ./shuffle
 import ./source { Source, empty_lane }
@@ -35,8 +35,18 @@ pub fn Tray.layout(self) -> List<Int> {
   shuffle.weave(@format, grids)
 }
 
+// The tray of this spacing that a well's sample passed through.
+pub spec fn Tray.passed_through(self, row: Int, column: Int, spacing: Scale) -> Id? {
+  if spacing == 1 { return @id }
+  if spacing < @format.scale { return @parts[Int(quadrant_of(row, column))] }
+  (try @slots.get(slot_of(@format.scale, row, column)))?.id
+}
+
 // Finds the tray of this spacing that a filled slot's samples passed through.
 pub fn Tray.id_at(self, slot: Size, spacing: Scale) -> Id {
+  proved require slot < @slots.size and spacing <= @format.scale
+  claim result == @passed_through(slot / @format.scale, slot % @format.scale, spacing)
+
   if spacing == 1 { return @id }
   if spacing == @format.scale { return @slots[slot]?.id else panic("the slot is filled") }
   pattern = @format.pattern(slot)
