@@ -25,9 +25,37 @@ pub type Scan {
   claim is_woven(@tray.format.scale, @grids, @readings)
 
 // A scan as it waits to be reported. Its readings are packed, from `start` in the batch's words.
-pub data Stored { tray: Id, line_number: Int, start: Size }
+pub data Stored { tray: Id, format: Format, line_number: Int, start: Size }
 
-pub type Batch { pub readonly scans: List<Stored> = [], words: List<u64> = [] }
+pub type Batch {
+  pub readonly scans: List<Stored> = [],
+  words: List<u64> = [],
+  // What each scan's readings were before they were packed.
+  pub readonly readings: ProofOnly<List<List<Int>>> = proof_only([]),
+}
+  claim @readings.size == @scans.size
+  claim every index, stored in @scans {
+    @readings[index].size == stored.format.wells()
+      and packing.is_packed(@words, stored.start, @readings[index])
+  }
+
+fn Batch.add(edit self, scanned: Id, format: Format, line_number: Int, lanes: [Int]) {
+  require lanes.size == format.wells()
+  claim @readings == old @readings + [lanes]
+  claim @scans
+    == old @scans + [Stored { tray: scanned, format, line_number, start: old @words.size }]
+
+  start = @words.size
+  packing.pack(lanes, edit @words)
+  prove every index, stored in @scans {
+    packing.is_packed(@words, stored.start, @readings[index])
+  } by {
+    packing.stays_packed(old @words, @words, stored.start, @readings[index])
+  }
+
+  @scans.push(Stored { tray: scanned, format, line_number, start })
+  @readings = proof_only(@readings + [lanes])
+}
 
 pub fn Scan.new(format: Format) -> Scan {
   readings = List.filled(format.wells(), missing_lane)
@@ -37,10 +65,14 @@ pub fn Scan.new(format: Format) -> Scan {
 }
 
 // Replaces this with a stored scan of the same format.
-pub fn Scan.load(edit self, described: Plan, parsed: Batch, stored: Stored) {
+pub fn Scan.load(edit self, described: Plan, parsed: Batch, index: Size) {
+  require index < parsed.scans.size, parsed.scans[index].format == @tray.format
+  claim @readings == parsed.readings[index] and @line_number == parsed.scans[index].line_number
+
+  stored = parsed.scans[index]
   described.load(stored.tray, edit @tray)
   @line_number = stored.line_number
-  packing.unpack(parsed.words[stored.start..], edit @readings)
+  packing.unpack(parsed.words, stored.start, proof_only(parsed.readings[index]), edit @readings)
   shuffle.separate(@tray.format, @readings, edit @grids)
 }
 
@@ -62,6 +94,7 @@ pub type Reader {
   batch: Batch = Batch {},
   lines_read: Size = 0,
   // The latest grid, and how many of its rows are still to come.
+  scanned: Id = 0,
   format: Format = :wells96,
   readings: List<Int> = List.filled(cells.max_lanes, 0),
   rows_left: Size = 0,
@@ -144,9 +177,7 @@ fn Reader.add_line(edit self, described: Plan, line: Str) {
 
 fn Reader.start_grid(edit self, described: Plan, scanned: Id) {
   @lines_read += 1
-  @batch.scans.push(Stored { tray: scanned, line_number: @lines_read, start: @batch.words.size })
-
-  @format = described.format(scanned)
+  (@scanned, @format) = (scanned, described.format(scanned))
   @rows_left = @format.rows()
 }
 
@@ -156,17 +187,17 @@ fn Reader.end_rows(edit self, count: Size) {
   @lines_read += count
   @rows_left -= count
   if @rows_left == 0 {
-    packing.pack(@readings[..@format.wells()], edit @batch.words)
+    @batch.add(@scanned, @format, @lines_read - @format.rows(), @readings[..@format.wells()])
   }
 }
 
 pub fn Reader.finish(take self, described: Plan) -> Batch {
-  last = @batch.scans.last() else fail invalid(1, "there are no readings")
   if @rows_left > 0 {
-    name = described.names.shown(last.tray)
+    name = described.names.shown(@scanned)
     fail invalid(@lines_read, "the file ends before row {row_name(@next_row())} of {name}")
   }
 
+  if @batch.scans.is_empty() { fail invalid(1, "there are no readings") }
   @batch.words.shrink_to_fit()
   take @batch
 }

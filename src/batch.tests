@@ -9,9 +9,9 @@ fn counting(name: Str, format: Format) -> Text {
 
 fn scans_of(described: Plan, text: Str) -> List<Scan> {
   parsed = parse(described, text)
-  parsed.scans.map(stored => {
-    var scan = Scan.new(described.format(stored.tray))
-    scan.load(described, parsed, stored)
+  List.filled_by(parsed.scans.size, index => {
+    var scan = Scan.new(parsed.scans[index].format)
+    scan.load(described, parsed, index)
     scan
   })
 }

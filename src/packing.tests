@@ -2,7 +2,7 @@
 fn packed_size(lanes: [Int]) -> Size {
   var words: List<u64> = [7], found = List.filled(lanes.size, 9)
   pack(lanes, edit words)
-  unpack(words[1..], edit found)
+  unpack(words, 1, proof_only(lanes), edit found)
   expect found == lanes and words[0] == 7
   words.size - 1
 }

@@ -11,9 +11,21 @@ type Entry =
   | control(well: u8, limits_at: u32)
   | range(first: u8, last: u8, lowest: u32)
   | long_range(first: u8, last: u8, lowest_at: u32)
-  | listed(at: u32)  // a packed grid, whose other wells are empty
+  | listed(at: u32, ProofOnly<Grid>)  // a packed grid, whose other wells are empty
 
 pub type Page { entries: List<Entry> = [], words: List<u64> = [] }
+  claim every entry in @entries { is_stored(entry, @words) }
+
+spec fn is_stored(entry: Entry, words: [u64]) -> Bool {
+  if entry is :listed(at, samples) { packing.is_packed(words, at, samples) }
+}
+
+proof fn stay_stored(entries: [Entry], words: [u64], longer: [u64]) {
+  require words.is_prefix_of(longer), every entry in entries { is_stored(entry, words) }
+  claim every entry in entries { is_stored(entry, longer) } by {
+    if entry is :listed(at, samples) { packing.stays_packed(words, longer, at, samples) }
+  }
+}
 
 pub fn Page.new() -> Page { Page {} }
 
@@ -34,6 +46,7 @@ pub fn Page.size(self) -> u32 { u32(@entries.size) }
 pub fn Page.add_limits(edit self, low: Reading, high: Reading) -> u32 {
   @words.push(u64(low.lane()))
   @words.push(u64(high.lane()))
+  proof stay_stored(@entries, old @words, @words)
   u32(@words.size - 2)
 }
 
@@ -48,12 +61,14 @@ pub inline fn Page.add_range(edit self, area: Rectangle, lowest: SampleNumber) {
   } else {
     @entries.push(:long_range(u8(area.first), u8(area.last), u32(@words.size)))
     @words.push(u64(lowest))
+    proof stay_stored(@entries, old @words, @words)
   }
 }
 
 pub fn Page.add_listed(edit self, samples: Grid) {
-  @entries.push(:listed(u32(@words.size)))
+  @entries.push(:listed(u32(@words.size), proof_only(samples)))
   packing.pack(samples, edit @words)
+  proof stay_stored(old @entries, old @words, @words)
 }
 
 pub fn Page.prefetch(self, start: u32, end: u32) {
@@ -74,9 +89,9 @@ pub simd fn Page.pour(self, start: u32, end: u32, edit into: Source) {
       :long_range(first, last, at) => {
         number(Rectangle { first, last }, Int(@words[at]), edit into.contents)
       }
-      :listed(at) => {
+      :listed(at, packed) => {
         var samples = [0; source_wells]
-        packing.unpack(@words[at..], edit samples)
+        packing.unpack(@words, at, proof_only(packed), edit samples)
         for well, edit content in into.contents {
           content = if samples[well] >= 0 { samples[well] } else { content }
         }

@@ -33,6 +33,15 @@ fn Draft.numbered(edit self, first: SampleNumber) -> Id {
   id
 }
 
+// A draft has proof-only parts, so it has no `==`.
+fn Draft.is_same_as(self, other: Draft) -> Bool {
+  @filled == other.filled
+    and @is_transferred == other.is_transferred
+    and @plan.names == other.plan.names
+    and @plan.earlier.size == other.plan.earlier.size
+    and every id in 0..@filled.size { @plan.tray(u32(id)) == other.plan.tray(u32(id)) }
+}
+
 // The plain version of a transfer, which pipettes one well at a time.
 fn pipette(from: [Int], columns: Int, quadrant: Quadrant, edit into: [Int]) {
   for index, lane in from {
@@ -71,7 +80,7 @@ test "a quadrant is filled only once" {
   before = draft
   if first == second {
     expect draft.transfer(other, middle, second) fails Refusal.quadrant_taken
-    expect draft == before and draft.plan.part(middle, second) == one
+    expect draft.is_same_as(before) and draft.plan.part(middle, second) == one
   } else {
     draft.transfer(other, middle, second)
     expect draft.plan.tray(middle).layout().count(lane => lane != empty_lane) == 192
@@ -97,5 +106,5 @@ test "a well is filled only once" {
   before = draft
   expect draft.add_range(id, area, 8) fails Refusal.well_taken
   expect draft.add_control(id, well) fails Refusal.well_taken
-  expect draft == before and draft.plan.tray(id).layout()[well] != empty_lane
+  expect draft.is_same_as(before) and draft.plan.tray(id).layout()[well] != empty_lane
 }

@@ -59,7 +59,7 @@ pub fn print(
   if style is :csv { io.write_stdout(export.heading) }
   with Workspaces = Spares { by_core: List.filled(cores.count(), []) } {
     cores.fold(
-      divide(described, batches, style, piece_bytes),
+      divide(batches, style, piece_bytes),
       :in_order,
       Counts {},
       piece => {
@@ -79,12 +79,12 @@ pub fn print(
   }
 }
 
-fn divide(described: Plan, batches: [Batch], style: Style, piece_bytes: Size) -> List<Piece> {
+fn divide(batches: [Batch], style: Style, piece_bytes: Size) -> List<Piece> {
   var pieces = List<Piece>()
   for index, parsed in batches {
     var first: Size = 0, expected_bytes: Size = 0
     for at, stored in parsed.scans {
-      expected_bytes += described.format(stored.tray).slots() * style.tray_bytes
+      expected_bytes += stored.format.slots() * style.tray_bytes
       if expected_bytes >= piece_bytes or at + 1 == parsed.scans.size {
         pieces.push(Piece { batch: index, first, end: at + 1, expected_bytes })
         (first, expected_bytes) = (at + 1, 0)
@@ -106,11 +106,10 @@ fn make(
   space.out.restart(piece.expected_bytes)
   var counts = Counts {}
   csv_origin = export.Origin.new(file_name)
-  scans = parsed.scans[piece.first..piece.end]
-  for stored in scans { described.prefetch(stored.tray) }
-  for stored in scans {
-    edit scan = space.scans[Int(described.format(stored.tray))]
-    scan.load(described, parsed, stored)
+  for stored in parsed.scans[piece.first..piece.end] { described.prefetch(stored.tray) }
+  for index in piece.first..piece.end {
+    edit scan = space.scans[Int(parsed.scans[index].format)]
+    scan.load(described, parsed, index)
     outcomes = review.outcomes(scan)
     counts.total += outcomes.size
     counts.withheld += outcomes.count(outcome => outcome.verdict is :withheld(_))
