@@ -1,5 +1,6 @@
 // What a stretch of the plan puts into 96-well trays, in far less room than their wells would take.
 import ./geometry { source_columns, source_wells }
+import ./holding { Holding, total }
 import ./packing
 import ./reading { Reading }
 import ./shuffle { Grid }
@@ -13,16 +14,59 @@ type Entry =
   | long_range(first: u8, last: u8, lowest_at: u32)
   | listed(at: u32, ProofOnly<Grid>)  // a packed grid, whose other wells are empty
 
-pub type Page { entries: List<Entry> = [], words: List<u64> = [] }
-  claim every entry in @entries { is_stored(entry, @words) }
+pub type Page {
+  entries: List<Entry> = [],
+  words: List<u64> = [],
+  // What each entry puts in a tray.
+  pub readonly added: ProofOnly<List<Holding>> = proof_only([]),
+}
+  claim are_stored(@entries, @words, @added)
 
-spec fn is_stored(entry: Entry, words: [u64]) -> Bool {
-  if entry is :listed(at, samples) { packing.is_packed(words, at, samples) }
+spec fn are_stored(entries: [Entry], words: [u64], added: [Holding]) -> Bool {
+  added.size == entries.size
+    and every index, entry in entries { is_stored(entry, words, added[index]) }
 }
 
-proof fn stay_stored(entries: [Entry], words: [u64], longer: [u64]) {
-  require words.is_prefix_of(longer), every entry in entries { is_stored(entry, words) }
-  claim every entry in entries { is_stored(entry, longer) } by {
+spec fn is_stored(entry: Entry, words: [u64], added: Holding) -> Bool {
+  opaque
+  match entry {
+    :control(well, at) =>
+      control_in(words, well, at) is some(control) and added == Holding.of_control(control)
+    :range(first, last, lowest) => is_range(first, last, lowest, added)
+    :long_range(first, last, at) => at < words.size and is_range(first, last, words[at], added)
+    :listed(at, samples) =>
+      packing.is_packed(words, at, samples) and added == Holding.of_listed(samples)
+  }
+}
+
+spec fn is_range(first: Int, last: Int, lowest: Int, added: Holding) -> Bool {
+  0 <= first <= last < source_wells
+    and first % source_columns <= last % source_columns
+    and added == Holding.of_range(Rectangle { first, last }, lowest)
+}
+
+spec fn limit_in(words: [u64], at: Int) -> Reading? {
+  word = try words.get(at)
+  if word <= Int.max_value() { reading.from_lane(Int(word)) } else { none }
+}
+
+spec fn control_in(words: [u64], well: Int, at: Int) -> Control? {
+  if not 0 <= well < source_wells { return none }
+  Control { well, low: try limit_in(words, at), high: try limit_in(words, at + 1) }
+}
+
+// The control that this well would be, with the limits that are at this position.
+pub spec fn Page.control(self, well: Int, limits_at: Int) -> Control? {
+  control_in(@words, well, limits_at)
+}
+
+proof fn stay_stored(entries: [Entry], words: [u64], longer: [u64], added: [Holding]) {
+  require words.is_prefix_of(longer), are_stored(entries, words, added)
+  claim are_stored(entries, longer, added)
+
+  prove every index, entry in entries { is_stored(entry, longer, added[index]) } by {
+    unfold is_stored(entry, words, added[index])
+    unfold is_stored(entry, longer, added[index])
     if entry is :listed(at, samples) { packing.stays_packed(words, longer, at, samples) }
   }
 }
@@ -44,31 +88,46 @@ pub fn Page.size(self) -> u32 { u32(@entries.size) }
 
 // Returns where the limits are, so that many controls can share them.
 pub fn Page.add_limits(edit self, low: Reading, high: Reading) -> u32 {
+  claim @added == old @added
+  claim every well in 0..source_wells { @control(well, result) == Control { well, low, high } }
+
   @words.push(u64(low.lane()))
   @words.push(u64(high.lane()))
-  proof stay_stored(@entries, old @words, @words)
+  proof stay_stored(@entries, old @words, @words, @added)
   u32(@words.size - 2)
 }
 
 pub inline fn Page.add_control(edit self, well: WellIndex, limits_at: u32) {
+  claim (old self).control(well, limits_at) is some(control)
+    and @added == old @added + [Holding.of_control(control)]
+
+  control = Control { well, low: @limit(limits_at), high: @limit(limits_at + 1) }
   @entries.push(:control(u8(well), limits_at))
+  @added = proof_only(@added + [Holding.of_control(control)])
 }
 
 // Numbers a rectangle of wells along its rows.
 pub inline fn Page.add_range(edit self, area: Rectangle, lowest: SampleNumber) {
+  claim @added == old @added + [Holding.of_range(area, lowest)]
+
   if u32.of(lowest) is some(short) {
     @entries.push(:range(u8(area.first), u8(area.last), short))
   } else {
     @entries.push(:long_range(u8(area.first), u8(area.last), u32(@words.size)))
     @words.push(u64(lowest))
-    proof stay_stored(@entries, old @words, @words)
+    proof stay_stored(old @entries, old @words, @words, @added)
   }
+
+  @added = proof_only(@added + [Holding.of_range(area, lowest)])
 }
 
 pub fn Page.add_listed(edit self, samples: Grid) {
+  claim @added == old @added + [Holding.of_listed(samples)]
+
   @entries.push(:listed(u32(@words.size), proof_only(samples)))
   packing.pack(samples, edit @words)
-  proof stay_stored(old @entries, old @words, @words)
+  proof stay_stored(old @entries, old @words, @words, @added)
+  @added = proof_only(@added + [Holding.of_listed(samples)])
 }
 
 pub fn Page.prefetch(self, start: u32, end: u32) {
@@ -79,22 +138,41 @@ pub fn Page.prefetch(self, start: u32, end: u32) {
 
 // Carries out some of the entries. The plan has already checked that their wells are empty.
 pub simd fn Page.pour(self, start: u32, end: u32, edit into: Source) {
-  for entry in @entries[start..end] {
-    match entry {
-      :control(well, at) => {
-        into.contents[well] = control_lane
-        into.controls.push(Control { well, low: @limit(at), high: @limit(at + 1) })
-      }
-      :range(first, last, lowest) => number(Rectangle { first, last }, lowest, edit into.contents)
-      :long_range(first, last, at) => {
-        number(Rectangle { first, last }, Int(@words[at]), edit into.contents)
-      }
-      :listed(at, packed) => {
-        var samples = [0; source_wells]
-        packing.unpack(@words, at, proof_only(packed), edit samples)
-        for well, edit content in into.contents {
-          content = if samples[well] >= 0 { samples[well] } else { content }
-        }
+  claim start <= end <= @added.size and into.id == old into.id
+  claim Holding.of(into) == Holding.of(old into).plus(total(@added[start..end]))
+
+  proof holding.nothing_adds_nothing(Holding.of(into))
+  for done, entry in @entries[start..end] {
+    invariant Holding.of(into) == Holding.of(old into).plus(total(@added[start..start + done]))
+
+    @pour_entry(entry, proof_only(@added[start + done]), edit into)
+    proof holding.adding_is_associative(
+      Holding.of(old into),
+      total(@added[start..start + done]),
+      @added[start + done],
+    )
+  }
+}
+
+inline fn Page.pour_entry(self, entry: Entry, added: ProofOnly<Holding>, edit into: Source) {
+  proved require is_stored(entry, @words, added)
+  claim Holding.of(into) == Holding.of(old into).plus(added) and into.id == old into.id
+
+  proof unfold is_stored(entry, @words, added)
+  match entry {
+    :control(well, at) => {
+      into.contents[well] = control_lane
+      into.controls.push(Control { well, low: @limit(at), high: @limit(at + 1) })
+    }
+    :range(first, last, lowest) => number(Rectangle { first, last }, lowest, edit into.contents)
+    :long_range(first, last, at) => {
+      number(Rectangle { first, last }, Int(@words[at]), edit into.contents)
+    }
+    :listed(at, packed) => {
+      var samples = [0; source_wells]
+      packing.unpack(@words, at, proof_only(packed), edit samples)
+      for well, edit content in into.contents {
+        content = if samples[well] >= 0 { samples[well] } else { content }
       }
     }
   }
@@ -106,6 +184,9 @@ fn Page.limit(self, at: u32) -> Reading {
 
 inline fn number(area: Rectangle, lowest: SampleNumber, edit contents: Grid) {
   require lowest <= Int.max_value() - (area.size() - 1)
+  claim every well in 0..source_wells {
+    contents[well] == if area.has(well) { lowest + area.rank(well) } else { (old contents)[well] }
+  }
 
   // Whole rows follow each other, so they're one run.
   (runs, size) = if area.width() == source_columns {
@@ -115,6 +196,12 @@ inline fn number(area: Rectangle, lowest: SampleNumber, edit contents: Grid) {
   }
 
   for run in 0..runs {
+    invariant every well in 0..source_wells {
+      is_done = area.has(well)
+        and if runs == 1 { run == 1 } else { well / 12 < area.first / 12 + run }
+      contents[well] == if is_done { lowest + area.rank(well) } else { (old contents)[well] }
+    }
+
     for i, edit content in contents[area.first + run * source_columns..][..size] {
       content = lowest + (run * size + i)
     }

@@ -6,34 +6,98 @@ import ./source { WellIndex }
 pub data WellSet { low: u64 = 0, high: u32 = 0 }
 
 pub inline fn WellSet.of(is_in: fn(WellIndex) -> Bool) -> WellSet {
+  claim every well in 0..source_wells { result.includes(well) == is_in(well) }
+
   // Eight wells' lanes are one vector, which one comparison turns into eight bits.
-  var halves = [u64(0); 2]
+  var set = WellSet {}
+  proof none_is_included()
   for block in 0..source_wells / 8 {
-    var bits: u8 = 0
-    for k in 0..8 {
-      bits |= if is_in(block * 8 + k) { u8(1) << k } else { 0 }
+    invariant every well in 0..source_wells {
+      set.includes(well) == (well < block * 8 and is_in(well))
     }
 
-    halves[block / 8] |= u64(bits) << (block % 8 * 8)
+    var bits: u8 = 0
+    for k in 0..8 {
+      invariant every well in block * 8..block * 8 + 8 {
+        is_set(bits, well % 8) == (well < block * 8 + k and is_in(well))
+      }
+
+      bits = with_bit(bits, k, is_in(block * 8 + k))
+    }
+
+    set = set.with_block(block, bits)
   }
 
-  WellSet { low: halves[0], high: u32(halves[1]) }
+  set
+}
+
+pub proof fn none_is_included() {
+  claim every well in 0..source_wells { not WellSet {}.includes(well) }
+}
+
+spec fn is_set(bits: u8, k: Int) -> Bool {
+  opaque
+  has_bit(bits, k)
+}
+
+inline fn with_bit(bits: u8, k: Size, is_added: Bool) -> u8 {
+  require k < 8
+  claim every j in 0..8 {
+    is_set(result, j) == (is_set(bits, j) or (is_added and j == k))
+  }
+
+  bits | if is_added { u8(1) << k } else { 0 }
+}
+
+inline fn WellSet.with_block(self, block: Size, bits: u8) -> WellSet {
+  require block < source_wells / 8
+  claim every well in 0..source_wells {
+    result.includes(well) == (@includes(well) or (well / 8 == block and is_set(bits, well % 8)))
+  }
+
+  if block < 8 {
+    return WellSet { low: @low | (u64(bits) << (block * 8)), high: @high }
+  }
+
+  WellSet { low: @low, high: @high | (u32(bits) << (block * 8 - 64)) }
 }
 
 pub const all: WellSet = WellSet { low: u64.max_value(), high: u32.max_value() }
 
+// The same as `has`, for claims. It keeps the bits out of their proofs.
+pub spec fn WellSet.includes(self, well: Int) -> Bool {
+  opaque
+  if well < 64 { has_bit(@low, well) } else { has_bit(@high, well - 64) }
+}
+
 pub fn WellSet.has(self, well: WellIndex) -> Bool {
+  claim result == @includes(well)
+
   if well < 64 { (@low >> well) & 1 == 1 } else { (@high >> (well - 64)) & 1 == 1 }
 }
 
 pub fn WellSet.size(self) -> Size { @low.count_ones() + @high.count_ones() }
 
 pub fn WellSet.overlaps(self, other: WellSet) -> Bool {
+  claim result == any well in 0..source_wells { @includes(well) and other.includes(well) }
+
   @low & other.low != 0 or @high & other.high != 0
 }
 
 pub fn WellSet.union(self, other: WellSet) -> WellSet {
+  claim every well in 0..source_wells {
+    result.includes(well) == (@includes(well) or other.includes(well))
+  }
+
   WellSet { low: @low | other.low, high: @high | other.high }
+}
+
+fn WellSet.intersection(self, other: WellSet) -> WellSet {
+  claim every well in 0..source_wells {
+    result.includes(well) == (@includes(well) and other.includes(well))
+  }
+
+  WellSet { low: @low & other.low, high: @high & other.high }
 }
 
 // Visits the wells in order.
@@ -62,20 +126,49 @@ pub fn Rectangle.height(self) -> Size { @last / source_columns - @first / source
 
 pub fn Rectangle.size(self) -> Size { @width() * @height() }
 
-pub fn Rectangle.wells(self) -> WellSet {
-  (from, up_to) = (from_corner[@first], up_to_corner[@last])
-  WellSet { low: from.low & up_to.low, high: from.high & up_to.high }
+pub spec fn Rectangle.has(self, well: Int) -> Bool {
+  @first / 12 <= well / 12 <= @last / 12 and @first % 12 <= well % 12 <= @last % 12
 }
 
-const from_corner: List<WellSet> = List.filled_by(
-  source_wells,
-  first => WellSet.of(well => Rectangle.between(first, well) is not none),
-)
+// How many of its wells come before this one, along its rows.
+pub spec fn Rectangle.rank(self, well: Int) -> Int {
+  (well / 12 - @first / 12) * (@last % 12 - @first % 12 + 1) + well % 12 - @first % 12
+}
 
-const up_to_corner: List<WellSet> = List.filled_by(
-  source_wells,
-  last => WellSet.of(well => Rectangle.between(well, last) is not none),
-)
+pub fn Rectangle.wells(self) -> WellSet {
+  claim every well in 0..source_wells { result.includes(well) == @has(well) }
+
+  (from, up_to) = (from_corner[@first], up_to_corner[@last])
+  prove corners_are_right
+  prove are_corners(from_corner, up_to_corner)
+  prove every well in 0..source_wells {
+    from.includes(well) == from.has(well) and up_to.includes(well) == up_to.has(well)
+  }
+
+  from.intersection(up_to)
+}
+
+// Whether a well is neither below another nor to its right.
+fn is_before(well: WellIndex, other: WellIndex) -> Bool {
+  well / source_columns <= other / source_columns
+    and well % source_columns <= other % source_columns
+}
+
+const from_corner: List<WellSet> =
+  List.filled_by(source_wells, first => WellSet.of(well => is_before(first, well)))
+
+const up_to_corner: List<WellSet> =
+  List.filled_by(source_wells, last => WellSet.of(well => is_before(well, last)))
+
+// The build works this out, and proofs rely on it.
+const corners_are_right: Bool = are_corners(from_corner, up_to_corner)
+
+fn are_corners(from: [WellSet], up_to: [WellSet]) -> Bool {
+  every corner in 0..source_wells, well in 0..source_wells {
+    from[corner].has(well) == is_before(corner, well)
+      and up_to[corner].has(well) == is_before(well, corner)
+  }
+}
 
 test "a set gives back its wells in order" (chosen: List<WellIndex>) {
   var visited = List<WellIndex>()
