@@ -2,7 +2,7 @@
 import masks
 import ./geometry { source_columns, source_rows }
 import ./reading
-import ./shuffle { Grid }
+import ./stretch { Stretch }
 
 const max_lead = 64
 const tail_bytes = 16
@@ -23,12 +23,11 @@ fn column_table() -> [u8; 1 << 14] {
 }
 
 // Reads lines that start with the same `lead` bytes as the first, and have a well and then a tail
-// like this one, which is a valid line's from the end of its well. Returns their count and size.
-pub simd fn read_samples(text: [u8], lead: Size, tail: [u8], edit listed: Grid) -> (Size, Size) {
+// like this one, which is a valid line's from the end of its well. Returns their size, or none
+// if one of their wells is already filled.
+pub simd fn read_samples(text: [u8], lead: Size, tail: [u8], edit into: Stretch) -> Size? {
   digits = tail.size - 2 - Int(tail.ends_with("\r\n"))
-  if lead >= max_lead or text.size < window or tail.size > tail_bytes or digits < 1 {
-    return (0, 0)
-  }
+  if lead >= max_lead or text.size < window or tail.size > tail_bytes or digits < 1 { return 0 }
 
   // Byte k of a tail is from `lowest[k]` to `lowest[k] + span[k]`.
   var lowest = [u8(0); tail_bytes], span = [u8(0); tail_bytes], picks = [u8(0); tail_bytes]
@@ -52,7 +51,7 @@ pub simd fn read_samples(text: [u8], lead: Size, tail: [u8], edit listed: Grid) 
     picks[k] = (at +% last).saturating_sub(tail_bytes - 1)
   }
 
-  var expected = [u8(0); max_lead], at: Size = 0, count: Size = 0
+  var expected = [u8(0); max_lead], at: Size = 0
   for k in 0..max_lead { expected[k] = text[k] }
   in_lead = (u64(1) << lead) - 1
 
@@ -71,17 +70,19 @@ pub simd fn read_samples(text: [u8], lead: Size, tail: [u8], edit listed: Grid) 
     if masks.bitmask_x16(k => bytes[k] > span[k]) != 0 { break }
     for k in 0..tail_bytes { moved[k] = bytes[Int(picks[k] & 15)] }
     halves = join_digits<2, tail_bytes>(moved)
-    listed[Int(row) * source_columns + column - 1] =
-      Int(least + halves[0] * 100_000_000 + halves[1])
-    (at, count) = (at + well_end + tail.size, count + 1)
+    number = Int(least + halves[0] * 100_000_000 + halves[1])
+    if not into.add_sample(Int(row) * source_columns + column - 1, number) { return none }
+    at += well_end + tail.size
   }
 
-  (count, at)
+  at
 }
 
 // Takes a byte for each digit, and returns the number that each eight of them make. Each step joins
 // neighbors into numbers of twice as many digits.
 pub inline fn join_digits<count, n>(digits: [u8; n]) -> [u64; count] {
+  claim every number in result { number < 1 << 30 }
+
   var joined = copy digits, numbers = [u64(0); count]
   for k in 0..n / 2 {
     joined.store_le16(k * 2, (joined.load_le16(k * 2) *% (10 * 256 + 1)) >> 8)
@@ -93,7 +94,7 @@ pub inline fn join_digits<count, n>(digits: [u8; n]) -> [u64; count] {
 
   for k in 0..count {
     fours = joined.load_le64(k * 8)
-    numbers[k] = (fours & 0xffff_ffff) * 10_000 + (fours >> 32)
+    numbers[k] = (fours & 0xffff) * 10_000 + ((fours >> 32) & 0xffff)
   }
 
   numbers

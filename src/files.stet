@@ -8,6 +8,7 @@ import io
 import ./batch { Batch }
 import ./lines { InvalidLine }
 import ./plan { Draft, Plan }
+import ./skim
 import ./statements
 import ./stretch { Stretch }
 
@@ -77,7 +78,7 @@ fn stretch_at(text: [u8], start: Size, piece_bytes: PieceBytes, has_end: Bool) -
   end = lines.next_start(text, last_byte)
   if end is none and not has_end { fail GaveUp {} }
   own = text[first..(end else text.size)]
-  stretch.parse(if start == 0 { lines.without_marks(own) } else { own }) else fail GaveUp {}
+  skim.parse(if start == 0 { lines.without_marks(own) } else { own }) else fail GaveUp {}
 }
 
 // Few plans describe a tray in less than this.

@@ -1,11 +1,11 @@
 // What a stretch of the plan puts into 96-well trays, in far less room than their wells would take.
 import ./geometry { source_columns, source_wells }
-import ./holding { Holding, total }
+import ./holding { Holding, are_apart, total }
 import ./packing
 import ./reading { Reading }
 import ./shuffle { Grid }
 import ./source { Control, SampleNumber, Source, WellIndex, control_lane }
-import ./wells { Rectangle }
+import ./wells { Rectangle, WellSet }
 
 // Each `at` is a position in the page's words.
 type Entry =
@@ -71,6 +71,26 @@ proof fn stay_stored(entries: [Entry], words: [u64], longer: [u64], added: [Hold
   }
 }
 
+// A run of a page's entries that are all for one tray, with the wells that they fill.
+pub data Group { start: u32, end: u32, wells: WellSet, held: ProofOnly<Holding> }
+
+// Whether that's so of a page that has these entries, and no two of them fill the same well.
+pub spec fn Group.is_in(self, added: [Holding]) -> Bool {
+  opaque
+  @start < @end <= added.size
+    and are_apart(added[@start..@end])
+    and @held == total(added[@start..@end])
+    and @held.fills_just(@wells)
+}
+
+pub proof fn Group.stays_in(self, added: [Holding], longer: [Holding]) {
+  require @is_in(added), added.is_prefix_of(longer)
+  claim @is_in(longer)
+
+  unfold @is_in(added)
+  prove longer[@start..@end] == added[@start..@end]
+}
+
 pub fn Page.new() -> Page { Page {} }
 
 pub fn Page.reserve(edit self, entries: Size, words: Size) {
@@ -84,7 +104,11 @@ pub fn Page.shrink_to_fit(edit self) {
 }
 
 // How many entries it has.
-pub fn Page.size(self) -> u32 { u32(@entries.size) }
+pub fn Page.size(self) -> u32 {
+  claim result == @added.size
+
+  u32(@entries.size)
+}
 
 // Returns where the limits are, so that many controls can share them.
 pub fn Page.add_limits(edit self, low: Reading, high: Reading) -> u32 {

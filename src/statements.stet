@@ -1,6 +1,6 @@
 // Reads the plan, in which staff describe their trays and transfers. README.md gives its format.
 //
-// This reads one line at a time and says what's wrong with it. stretch.stet is the fast reader.
+// This reads one line at a time and says what's wrong with it. skim.stet is the fast reader.
 import ./geometry { Format, Quadrant }
 import ./lines { InvalidLine }
 import ./names { Id, Name }

@@ -9,11 +9,11 @@ pub inline fn WellSet.of(is_in: fn(WellIndex) -> Bool) -> WellSet {
   claim every well in 0..source_wells { result.includes(well) == is_in(well) }
 
   // Eight wells' lanes are one vector, which one comparison turns into eight bits.
-  var set = WellSet {}
+  var halves = [u64(0); 2]
   proof none_is_included()
   for block in 0..source_wells / 8 {
     invariant every well in 0..source_wells {
-      set.includes(well) == (well < block * 8 and is_in(well))
+      joined(halves).includes(well) == (well < block * 8 and is_in(well))
     }
 
     var bits: u8 = 0
@@ -25,10 +25,14 @@ pub inline fn WellSet.of(is_in: fn(WellIndex) -> Bool) -> WellSet {
       bits = with_bit(bits, k, is_in(block * 8 + k))
     }
 
-    set = set.with_block(block, bits)
+    add_block(edit halves, block, bits)
   }
 
-  set
+  joined(halves)
+}
+
+inline fn joined(halves: [u64; 2]) -> WellSet {
+  WellSet { low: halves[0], high: u32.wrap(halves[1]) }
 }
 
 pub proof fn none_is_included() {
@@ -49,17 +53,14 @@ inline fn with_bit(bits: u8, k: Size, is_added: Bool) -> u8 {
   bits | if is_added { u8(1) << k } else { 0 }
 }
 
-inline fn WellSet.with_block(self, block: Size, bits: u8) -> WellSet {
+inline fn add_block(edit halves: [u64; 2], block: Size, bits: u8) {
   require block < source_wells / 8
   claim every well in 0..source_wells {
-    result.includes(well) == (@includes(well) or (well / 8 == block and is_set(bits, well % 8)))
+    joined(halves).includes(well)
+      == (joined(old halves).includes(well) or (well / 8 == block and is_set(bits, well % 8)))
   }
 
-  if block < 8 {
-    return WellSet { low: @low | (u64(bits) << (block * 8)), high: @high }
-  }
-
-  WellSet { low: @low, high: @high | (u32(bits) << (block * 8 - 64)) }
+  halves[block / 8] |= u64(bits) << (block % 8 * 8)
 }
 
 pub const all: WellSet = WellSet { low: u64.max_value(), high: u32.max_value() }
@@ -98,6 +99,63 @@ fn WellSet.intersection(self, other: WellSet) -> WellSet {
   }
 
   WellSet { low: @low & other.low, high: @high & other.high }
+}
+
+// Returns false, and adds none of them, if it already has one of these wells.
+pub inline fn WellSet.add_all(edit self, added: WellSet) -> Bool {
+  claim result
+    == every well in 0..source_wells { not ((old self).includes(well) and added.includes(well)) }
+  claim every well in 0..source_wells {
+    @includes(well) == ((old self).includes(well) or (result and added.includes(well)))
+  }
+
+  if @overlaps(added) { return false }
+  self = @union(added)
+  true
+}
+
+pub inline fn WellSet.only(well: WellIndex) -> WellSet {
+  claim every other in 0..source_wells { result.includes(other) == (other == well) }
+
+  prove singles_are_right
+  prove every other in 0..source_wells { singles[well].includes(other) == singles[well].has(other) }
+  singles[well]
+}
+
+const singles: [WellSet; source_wells] = single_wells()
+
+fn single_wells() -> [WellSet; source_wells] {
+  var sets = [WellSet {}; source_wells]
+  for well, edit set in sets { set = WellSet.of(other => other == well) }
+  sets
+}
+
+// The build works this out, and proofs rely on it.
+const singles_are_right: Bool = are_singles(singles)
+
+fn are_singles(sets: [WellSet]) -> Bool {
+  every well in 0..source_wells, other in 0..source_wells {
+    sets[well].has(other) == (other == well)
+  }
+}
+
+pub inline fn WellSet.take_first(edit self) -> WellIndex? {
+  claim if result is some(first) { (old self).includes(first) }
+  claim every well in 0..(result else source_wells) { not (old self).includes(well) }
+  claim every well in 0..source_wells {
+    @includes(well) == ((old self).includes(well) and result != well)
+  }
+
+  if @low != 0 {
+    first = masks.first_set_bit(@low)
+    @low = masks.clear_first_set_bit(@low)
+    return first
+  }
+
+  if @high == 0 { return none }
+  first = masks.first_set_bit(@high)
+  @high = u32(masks.clear_first_set_bit(@high))
+  64 + first
 }
 
 // Visits the wells in order.

@@ -1,6 +1,7 @@
 import sim
 import ./generated
-import ./plan { Plan }
+import ./lines
+import ./plan { Draft, Plan }
 import ./statements
 
 // Reads a plan in stretches of this many lines.
@@ -31,6 +32,17 @@ test "a generated plan is read the same, wherever it's cut" (_seed: u64) {
   count = sim.one_of([10_000, 1, 7, 60])
   expect readers_agree(text, count)
   _ = readers_agree(generated.damaged(text), count)
+}
+
+test "two lines of one group can't fill the same well, however far apart they are" {
+  kinds = ["sample P H12 100000001\n", "samples P H11:H12 5:6\n", "control P H12 1 2\n"]
+  others = List.filled_by(each(0, 3, 84), i => {
+    "sample P {Format.wells96.well_at(i).name()} {200_000_000 + i}\n"
+  })
+
+  (first, padding) = ("tray P 96\n{each(kinds)}{others.join("")}", "\n".repeat(128))
+  expect readers_agree("{first}{padding}", 1000)
+  expect not readers_agree("{first}{each(kinds)}{padding}", 1000)
 }
 
 const every_statement = """
