@@ -68,6 +68,13 @@ pub spec fn Holding.plus(self, added: Holding) -> Holding {
   Holding { lanes, controls: @controls + added.controls }
 }
 
+// It has each of the other's samples and controls, in the same well.
+pub spec fn Holding.includes(self, other: Holding) -> Bool {
+  (every well in 0..source_wells {
+    if other.fills(well) { @lanes[well] == other.lanes[well] }
+  }) and every control in other.controls { @controls.has(control) }
+}
+
 pub spec fn total(parts: [Holding]) -> Holding {
   last = parts.last() else return Holding.empty()
   total(parts[..parts.size - 1]).plus(last)

@@ -154,6 +154,18 @@ pub fn Page.add_listed(edit self, samples: Grid) {
   @added = proof_only(@added + [Holding.of_listed(samples)])
 }
 
+pub fn Page.last_entry(self, wells: WellSet) -> Group {
+  proved require @added.last() is some(last) and last.fills_just(wells)
+  claim result.is_in(@added) and result.held == @added.last()
+
+  spec last = @added[@added.size - 1]
+  group = Group { start: @size() - 1, end: @size(), wells, held: proof_only(last) }
+  proof holding.nothing_adds_nothing(last)
+  prove @added[group.start..group.end] == [last]
+  prove total([last]) == last and are_apart([last])
+  group
+}
+
 pub fn Page.prefetch(self, start: u32, end: u32) {
   @entries.prefetch(start)
   @entries.prefetch(Int(end) - 1)
@@ -162,13 +174,17 @@ pub fn Page.prefetch(self, start: u32, end: u32) {
 
 // Carries out some of the entries. The plan has already checked that their wells are empty.
 pub simd fn Page.pour(self, start: u32, end: u32, edit into: Source) {
-  claim start <= end <= @added.size and into.id == old into.id
+  proved require start <= end <= @added.size and are_apart(@added[start..end])
+  proved require Holding.of(into).has_room_for(total(@added[start..end]))
+  claim into.id == old into.id
   claim Holding.of(into) == Holding.of(old into).plus(total(@added[start..end]))
 
   proof holding.nothing_adds_nothing(Holding.of(into))
   for done, entry in @entries[start..end] {
     invariant Holding.of(into) == Holding.of(old into).plus(total(@added[start..start + done]))
 
+    proof holding.each_has_room(Holding.of(old into), @added[start..end], done)
+    prove @added[start..end][..done] == @added[start..start + done]
     @pour_entry(entry, proof_only(@added[start + done]), edit into)
     proof holding.adding_is_associative(
       Holding.of(old into),
@@ -180,6 +196,9 @@ pub simd fn Page.pour(self, start: u32, end: u32, edit into: Source) {
 
 inline fn Page.pour_entry(self, entry: Entry, added: ProofOnly<Holding>, edit into: Source) {
   proved require is_stored(entry, @words, added)
+
+  // This doesn't look before it writes, so its callers have to prove that the wells are empty.
+  proved require Holding.of(into).has_room_for(added)
   claim Holding.of(into) == Holding.of(old into).plus(added) and into.id == old into.id
 
   proof unfold is_stored(entry, @words, added)

@@ -3,26 +3,39 @@
 // A transfer doesn't move wells. It only records which tray went into a quadrant, and that tray
 // can't change afterward. Wells are filled when a tray is asked for, and move when it's woven or
 // read.
+part plan_rules
+
 import ./geometry { Format, Quadrant, quadrant_of, slot_of, source_wells }
+import ./holding { Holding, are_apart, total }
 import ./names { Id, Name, Names }
-import ./page { Page }
-import ./source { Source }
+import ./page { Group, Page }
+import ./source { Control, SampleNumber, Source, empty_lane }
 import ./tray { Tray }
-import ./wells { WellSet }
+import ./wells { Rectangle, WellSet }
 
-// A run of a page's entries that are all for one tray.
-pub data Span { page: u32 = 0, start: u32 = 0, end: u32 = 0 }
+// Where a group's entries are.
+data Span { page: u32 = 0, start: u32 = 0, end: u32 = 0 }
 
-// The last span that filled a 96-well tray. If there were others, the one before it is in the
-// plan's `earlier`, at `earlier_end - 1`.
-data Fill { span: Span = Span {}, earlier_end: u32 = 0 }
+// The last span that filled a 96-well tray, and what the tray held after it. If there were others,
+// the one before it is in the plan's `earlier`, at `earlier_end - 1`.
+data Fill {
+  span: Span = Span {},
+  earlier_end: u32 = 0,
+  held: ProofOnly<Holding> = proof_only(Holding.empty()),
+}
 
 // The tray in each quadrant, as its id plus one, or 0.
 type Parts = [u32; 4]
 
 type Stored = wells96(Fill) | wells384(Parts) | wells1536(Parts)
 
-const empty_trays: [Stored; 3] = [:wells96(Fill {}), :wells384([0; 4]), :wells1536([0; 4])]
+inline fn Stored.new(format: Format) -> Stored {
+  match format {
+    :wells96 => :wells96(Fill {})
+    :wells384 => :wells384([0; 4])
+    :wells1536 => :wells1536([0; 4])
+  }
+}
 
 fn Stored.format(self) -> Format {
   match self {
@@ -45,6 +58,7 @@ pub type Plan {
   pages: List<Page> = [],
   earlier: List<Fill> = [],
 }
+  claim are_sound(@trays, @earlier, @pages)
 
 pub fn Plan.format(self, id: Id) -> Format { @trays[id].format() }
 
@@ -122,6 +136,10 @@ pub fn Plan.prefetch(self, id: Id) {
 
 // Each span fills at least one well, so this goes at most 96 deep.
 fn Plan.pour(self, fill: Fill, edit into: Source) {
+  proved require fill.is_sound(@earlier, @pages) and Holding.of(into) == Holding.empty()
+  claim Holding.of(into) == fill.held and into.id == old into.id
+
+  proof unfold fill.is_sound(@earlier, @pages)
   if fill.earlier_end > 0 { @pour(@earlier[fill.earlier_end - 1], edit into) }
   if fill.span.end > 0 {
     @pages[fill.span.page].pour(fill.span.start, fill.span.end, edit into)
@@ -134,6 +152,10 @@ pub type Draft {
   filled: List<WellSet> = [],
   is_transferred: List<Bool> = [],
 }
+  claim @filled.size == @plan.trays.size and @is_transferred.size == @plan.trays.size
+  claim every id, stored in @plan.trays { stored.held().fills_just(@filled[id]) }
+  // No sample or control is ever moved or replaced, and no tray is reopened.
+  claim every pub method { @keeps(old self) }
 
 pub type Refusal = name_taken | transferred | wrong_format | well_taken | quadrant_taken
 
@@ -148,51 +170,115 @@ pub fn Draft.reserve(edit self, count: Size) {
 
 pub fn Draft.finish(take self) -> Plan { take @plan }
 
-pub fn Draft.filled_wells(self, id: Id) -> WellSet { @filled[id] }
+pub fn Draft.filled_wells(self, id: Id) -> WellSet {
+  claim @plan.held(id).fills_just(result)
+
+  @filled[id]
+}
 
 // What's added to a tray after it has been transferred wouldn't be in the larger one.
 pub fn Draft.is_open(self, id: Id) -> Bool { not @is_transferred[id] }
 
 // `long` is the list that the name was made with.
 pub inline fn Draft.declare(edit self, name: Name, long: [u8], format: Format) -> Id {
+  claim if succeeds {
+    @plan.trays.size == old @plan.trays.size + 1 and result == old @plan.trays.size
+  }
+
+  claim if succeeds {
+    @plan.trays[result].is_new(format) and not @is_transferred[result]
+  }
+
+  claim @is_same_for_others(old self, old @plan.trays.size)
+    and identical(@plan.pages, old @plan.pages)
+
   id = @plan.names.add(name, long) else fail Refusal.name_taken
-  @plan.trays.push(empty_trays[Int(format)])
+  if id != @plan.trays.size { panic("names and trays are numbered alike") }
+  proof {
+    wells.none_is_included()
+    empty_fills_are_sound(@plan.earlier, @plan.pages)
+  }
+
+  @plan.trays.push(Stored.new(format))
   @filled.push(WellSet {})
   @is_transferred.push(false)
   id
 }
 
-// The number that the next page will have. A span may name it before it has been added.
-pub fn Draft.next_page(self) -> u32 { u32(@plan.pages.size) }
+// Returns its number.
+pub fn Draft.add_page(edit self, take added: Page) -> u32 {
+  claim result < @plan.pages.size and @plan.entries(result) == added.added
+  claim @is_same_for_others(old self, -1)
 
-pub fn Draft.add_page(edit self, take added: Page) { @plan.pages.push(added) }
+  spec before = @plan.pages
+  @plan.pages.push(added)
+  proof pages_may_grow(@plan.trays, @plan.earlier, before, @plan.pages)
+  u32(@plan.pages.size - 1)
+}
 
-// Puts samples or controls in a tray. `added` has the wells that the span fills.
-pub fn Draft.fill(edit self, id: Id, added: WellSet, span: Span) {
-  // Nothing goes into a well that's filled, and nothing else is refused.
-  claim succeeds
-    == ((old self).is_open(id)
-      and (old @plan).format(id) is :wells96
-      and every well in 0..source_wells { not (added.has(well) and (old @filled)[id].has(well)) })
-  claim if fails { self == old self }
-  claim if succeeds {
-    every well in 0..source_wells {
-      @filled[id].has(well) == (added.has(well) or (old @filled)[id].has(well))
-    }
-  }
+// Puts a group of samples and controls in a tray.
+pub fn Draft.fill(edit self, id: Id, page_number: u32, group: Group) {
+  proved require group.is_in(@plan.entries(page_number))
+  claim @has_filled(old self, id, group.held, succeeds)
+  claim if fails { identical(self, old self) }
+  claim identical(@plan.pages, old @plan.pages)
 
+  proof unfold group.is_in(@plan.entries(page_number))
   if not @is_open(id) { fail Refusal.transferred }
   :wells96(before) = @plan.trays[id] else fail Refusal.wrong_format
-  if @filled[id].overlaps(added) { fail Refusal.well_taken }
+  if @filled[id].overlaps(group.wells) { fail Refusal.well_taken }
 
-  @filled[id] = @filled[id].union(added)
-  var fill = Fill { span }
+  @filled[id] = @filled[id].union(group.wells)
+  span = Span { page: page_number, start: group.start, end: group.end }
+  var fill = Fill { span, held: proof_only(before.held.plus(group.held)) }
+  proof unfold before.is_sound(@plan.earlier, @plan.pages)
   if before.span.end > 0 {
+    proof fills_may_be_added(@plan.trays, @plan.earlier, @plan.pages, before)
     @plan.earlier.push(before)
     fill.earlier_end = u32(@plan.earlier.size)
   }
 
+  proof unfold fill.is_sound(@plan.earlier, @plan.pages)
   @plan.trays[id] = :wells96(fill)
+}
+
+// These two fill a tray from one line.
+pub fn Draft.add_range(edit self, id: Id, area: Rectangle, lowest: SampleNumber) {
+  claim @has_filled(old self, id, Holding.of_range(area, lowest), succeeds)
+
+  last = @page_with_room()
+  spec before = @plan.pages
+  @plan.pages[last].add_range(area, lowest)
+  proof pages_may_grow(@plan.trays, @plan.earlier, before, @plan.pages)
+  prove every well in 0..source_wells {
+    Holding.of_range(area, lowest).fills(well) == area.has(well)
+  }
+
+  @fill(id, last, @plan.pages[last].last_entry(area.wells()))
+}
+
+pub fn Draft.add_control(edit self, id: Id, control: Control) {
+  claim @has_filled(old self, id, Holding.of_control(control), succeeds)
+
+  last = @page_with_room()
+  spec before = @plan.pages
+  limits_at = @plan.pages[last].add_limits(control.low, control.high)
+  @plan.pages[last].add_control(control.well, limits_at)
+  proof pages_may_grow(@plan.trays, @plan.earlier, before, @plan.pages)
+  @fill(id, last, @plan.pages[last].last_entry(WellSet.only(control.well)))
+}
+
+// A page's positions have 32 bits, so a long plan takes several.
+const full_page = 1 << 16
+
+fn Draft.page_with_room(edit self) -> u32 {
+  claim result < @plan.pages.size and @is_same_for_others(old self, -1) and @keeps(old self)
+
+  if @plan.pages.last() is some(last) and last.size() < full_page {
+    return u32(@plan.pages.size - 1)
+  }
+
+  @add_page(Page.new())
 }
 
 // Transfers every well of a tray into a quadrant of one that's four times its size.
@@ -201,7 +287,7 @@ pub fn Draft.transfer(edit self, from: Id, into: Id, quadrant: Quadrant) {
     == ((old self).is_open(into)
       and (old @plan).format(into).wells() == (old @plan).format(from).wells() * 4
       and (old @plan).part(into, quadrant) is none)
-  claim if fails { self == old self }
+  claim if fails { identical(self, old self) }
 
   // The quadrant gets the smaller tray, and the other quadrants and trays are left alone.
   claim if succeeds {
@@ -216,6 +302,8 @@ pub fn Draft.transfer(edit self, from: Id, into: Id, quadrant: Quadrant) {
   }
 
   claim every id, stored in (old @plan).trays { id == into or @plan.trays[id] == stored }
+  claim identical(@filled, old @filled) and identical(@plan.pages, old @plan.pages)
+  claim every id, was in old @is_transferred { id == from or @is_transferred[id] == was }
 
   if not @is_open(into) { fail Refusal.transferred }
   if @plan.format(into).scale != @plan.format(from).scale * 2 { fail Refusal.wrong_format }

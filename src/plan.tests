@@ -1,6 +1,4 @@
 import ./helpers { number }
-import ./source { SampleNumber, empty_lane }
-import ./wells { Rectangle }
 
 fn Draft.empty(edit self, format: Format) -> Id {
   var long = List<u8>()
@@ -8,23 +6,7 @@ fn Draft.empty(edit self, format: Format) -> Id {
   @declare(name, long, format)
 }
 
-fn Draft.fill_from(edit self, id: Id, area: Rectangle, take entries: Page) {
-  @fill(id, area.wells(), Span { page: @next_page(), end: entries.size() })
-  @add_page(entries)
-}
-
-fn Draft.add_range(edit self, id: Id, area: Rectangle, first: SampleNumber) {
-  var entries = Page.new()
-  entries.add_range(area, first)
-  @fill_from(id, area, entries)
-}
-
-fn Draft.add_control(edit self, id: Id, well: Int) {
-  var entries = Page.new()
-  limits_at = entries.add_limits(number("0"), number("0"))
-  entries.add_control(well, limits_at)
-  @fill_from(id, Rectangle { first: well, last: well }, entries)
-}
+fn control_in(well: Int) -> Control { Control { well, low: number("0"), high: number("0") } }
 
 // Adds a full 96-well tray, whose samples are numbered from `first`.
 fn Draft.numbered(edit self, first: SampleNumber) -> Id {
@@ -102,9 +84,14 @@ test "a well is filled only once" {
   area = Rectangle { first: well, last: well }
   var draft = Draft.new()
   id = draft.empty(:wells96)
-  if each(true, false) { draft.add_range(id, area, 0) } else { draft.add_control(id, well) }
+  if each(true, false) {
+    draft.add_range(id, area, 0)
+  } else {
+    draft.add_control(id, control_in(well))
+  }
+
   before = draft
   expect draft.add_range(id, area, 8) fails Refusal.well_taken
-  expect draft.add_control(id, well) fails Refusal.well_taken
+  expect draft.add_control(id, control_in(well)) fails Refusal.well_taken
   expect draft.is_same_as(before) and draft.plan.tray(id).layout()[well] != empty_lane
 }

@@ -4,16 +4,12 @@
 import ./geometry { Format, Quadrant }
 import ./lines { InvalidLine }
 import ./names { Id, Name }
-import ./page { Page }
-import ./plan { Draft, Plan, Span }
+import ./plan { Draft, Plan }
 import ./reading { Reading }
-import ./source { SampleNumber, WellIndex }
+import ./source { Control, SampleNumber, WellIndex }
 import ./wells { Rectangle }
 
-type Parser { draft: Draft = Draft.new(), page: Page = Page.new() }
-
-// A page's positions have 32 bits, so a long plan takes several.
-const full_page = 1 << 16
+type Parser { draft: Draft = Draft.new() }
 
 data Mistake { message: Text }
 
@@ -34,15 +30,10 @@ pub fn parse(text: Str) -> Plan {
     parser.apply(statement.words().list()) catch e {
       fail InvalidLine { number: index + 1, message: e.message }
     }
-
-    if parser.page.size() >= full_page { parser.end_page() }
   }
 
-  parser.end_page()
   (take parser.draft).finish()
 }
-
-fn Parser.end_page(edit self) { @draft.add_page(replace(edit @page, Page.new())) }
 
 fn Parser.apply(edit self, words: [Str]) {
   match words {
@@ -89,8 +80,8 @@ fn Parser.add_samples(edit self, name: Str, corners: (Str, Str), numbers: (Str, 
     )
   }
 
-  @page.add_range(area, lowest)
-  @fill(id, name, area)
+  @check_empty(id, name, area)
+  @draft.add_range(id, area, lowest) catch _ { panic("the tray is open, and the wells are empty") }
 }
 
 fn Parser.add_control(edit self, name: Str, well_name: Str, low_text: Str, high_text: Str) {
@@ -98,22 +89,19 @@ fn Parser.add_control(edit self, name: Str, well_name: Str, low_text: Str, high_
   well = parse_well(name, well_name)
   (low, high) = (parse_limit(low_text), parse_limit(high_text))
   if low.value() > high.value() { fail mistake("the low limit is above the high one") }
-  limits_at = @page.add_limits(low, high)
-  @page.add_control(well, limits_at)
-  @fill(id, name, Rectangle { first: well, last: well })
+  @check_empty(id, name, Rectangle { first: well, last: well })
+  @draft.add_control(id, Control { well, low, high }) catch _ {
+    panic("the tray is open, and the well is empty")
+  }
 }
 
-// Gives a tray the page's last entry, which fills these wells.
-fn Parser.fill(edit self, id: Id, name: Str, area: Rectangle) {
+fn Parser.check_empty(self, id: Id, name: Str, area: Rectangle) {
   filled = @draft.filled_wells(id)
   for well in area.first..=area.last {
     if filled.has(well) and area.wells().has(well) {
       fail mistake("well {Format.wells96.well_at(well).name()} of {name} is already filled")
     }
   }
-
-  span = Span { page: @draft.next_page(), start: @page.size() - 1, end: @page.size() }
-  @draft.fill(id, area.wells(), span) catch _ { panic("the tray is open, and the wells are empty") }
 }
 
 fn Parser.transfer(edit self, from_name: Str, into_name: Str, label: Str) {

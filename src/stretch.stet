@@ -5,7 +5,7 @@ import ./geometry { Format, Quadrant, source_wells }
 import ./holding { Holding, are_apart, total }
 import ./names { Id, Name }
 import ./page { Group, Page }
-import ./plan { Draft, Span }
+import ./plan { Draft, Plan }
 import ./reading { Reading }
 import ./shuffle { Grid }
 import ./source { Control, SampleNumber, WellIndex, empty_lane }
@@ -250,28 +250,66 @@ pub fn Stretch.finish(edit self) {
 
 // Returns false if a line doesn't fit with those before it. The draft is then of no use.
 pub fn Stretch.add_to(take self, edit draft: Draft) -> Bool {
+  // Nothing that the plan had is lost, and each group is now in a tray.
+  claim draft.keeps(old draft)
+  claim if result {
+    every step in @steps { is_done(step, draft.plan) }
+  }
+
+  Stretch { steps, long_names, page: entries, has_listed, start, .. } = take self
+  if has_listed or start != entries.size() { panic("the stretch was finished") }
+  page_number = draft.add_page(entries)
   var tray: Id = 0
-  for at, step in @steps {
-    if @steps.get(at + 32) is some(:declare(_, ahead) | :select(ahead) | :receive(_, ahead)) {
+  for at, step in steps {
+    invariant are_groups(steps, draft.plan.entries(page_number)) and draft.keeps(old draft)
+    invariant every done in 0..at { is_done(steps[done], draft.plan) }
+
+    if steps.get(at + 32) is some(:declare(_, ahead) | :select(ahead) | :receive(_, ahead)) {
       draft.plan.names.prefetch(ahead.hash)
     }
 
-    match step {
-      :declare(format, name) => tray = draft.declare(name, @long_names, format) catch _ {
-        return false
-      }
-      :select(name) => tray = draft.plan.names.find(name, @long_names) else return false
-      :fill(group) => {
-        span = Span { page: draft.next_page(), start: group.start, end: group.end }
-        draft.fill(tray, group.wells, span) catch _ { return false }
-      }
-      :receive(quadrant, name) => {
-        from = draft.plan.names.find(name, @long_names) else return false
-        draft.transfer(from, tray, quadrant) catch _ { return false }
-      }
+    spec before = draft
+    is_applied = step.apply(long_names, page_number, edit tray, edit draft)
+    proof plan.keeping_is_transitive(old draft, before, draft)
+    if not is_applied { return false }
+    prove every done in 0..at { is_done(steps[done], draft.plan) } by {
+      if steps[done] is :fill(group) { plan.stays_in_a_tray(before, draft, group.held) }
     }
   }
 
-  draft.add_page(take @page)
+  true
+}
+
+spec fn is_done(step: Step, described: Plan) -> Bool {
+  if step is :fill(group) { described.has_in_a_tray(group.held) }
+}
+
+inline fn Step.apply(
+  self,
+  long_names: [u8],
+  page_number: u32,
+  edit tray: Id,
+  edit draft: Draft,
+) -> Bool {
+  proved require if self is :fill(group) { group.is_in(draft.plan.entries(page_number)) }
+  claim draft.keeps(old draft) and if result { is_done(self, draft.plan) }
+  claim draft.plan.entries(page_number) == (old draft).plan.entries(page_number)
+
+  proof plan.keeps_itself(draft)
+  match self {
+    :declare(format, name) => tray = draft.declare(name, long_names, format) catch _ {
+      return false
+    }
+    :select(name) => tray = draft.plan.names.find(name, long_names) else return false
+    :fill(group) => {
+      draft.fill(tray, page_number, group) catch _ { return false }
+      prove draft.plan.held(tray).includes(group.held)
+    }
+    :receive(quadrant, name) => {
+      from = draft.plan.names.find(name, long_names) else return false
+      draft.transfer(from, tray, quadrant) catch _ { return false }
+    }
+  }
+
   true
 }

@@ -1,0 +1,146 @@
+// The terms in which plan.stet's claims are stated, and the lemmas that prove them.
+part of plan
+
+spec fn Stored.held(self) -> Holding {
+  if self is :wells96(fill) { fill.held } else { Holding.empty() }
+}
+
+// The samples and controls that were put in a 96-well tray.
+pub spec fn Plan.held(self, id: Id) -> Holding { @trays.get(id)?.held() else Holding.empty() }
+
+// What each of a page's entries puts in a tray.
+pub spec fn Plan.entries(self, page_number: Int) -> [Holding] {
+  found = @pages.get(page_number) else return []
+  found.added
+}
+
+pub spec fn Plan.has_in_a_tray(self, added: Holding) -> Bool {
+  any id: Id { @held(id).includes(added) }
+}
+
+spec fn Stored.is_new(self, format: Format) -> Bool {
+  @format() == format
+    and @held() == Holding.empty()
+    and every quadrant: Quadrant { @part(quadrant) is none }
+}
+
+// A fill holds what the one before it did, and what its span adds in wells that were empty.
+spec fn Fill.is_sound(self, earlier: [Fill], pages: [Page]) -> Bool {
+  opaque
+  if @span.end == 0 { return @earlier_end == 0 and @held == Holding.empty() }
+  if @earlier_end > earlier.size or @span.page >= pages.size { return false }
+  if not @span.start <= @span.end <= pages[@span.page].added.size { return false }
+  before = if @earlier_end == 0 { Holding.empty() } else { earlier[@earlier_end - 1].held }
+  added = pages[@span.page].added[@span.start..@span.end]
+  are_apart(added) and before.has_room_for(total(added)) and @held == before.plus(total(added))
+}
+
+spec fn are_sound(trays: [Stored], earlier: [Fill], pages: [Page]) -> Bool {
+  (every stored in trays {
+    if stored is :wells96(fill) { fill.is_sound(earlier, pages) }
+  }) and every fill in earlier { fill.is_sound(earlier, pages) }
+}
+
+// Every tray but one is just as it was, and is open just if it was.
+spec fn Draft.is_same_for_others(self, before: Draft, changed: Int) -> Bool {
+  before.plan.trays.size <= @plan.trays.size <= max(before.plan.trays.size, changed + 1)
+    and @is_transferred.size == @plan.trays.size
+    and before.is_transferred.size == before.plan.trays.size
+    and every id, stored in before.plan.trays {
+      @is_transferred[id] == before.is_transferred[id]
+        and (id == changed or @plan.trays[id] == stored)
+    }
+}
+
+// What's added is refused just if the tray is closed, is too large or has one of those wells
+// filled. Otherwise it goes into its own wells. No other well changes, in this tray or another.
+spec fn Draft.has_filled(self, before: Draft, id: Id, added: Holding, is_accepted: Bool) -> Bool {
+  held = before.plan.held(id)
+  id < before.plan.trays.size
+    and @is_same_for_others(before, if is_accepted { id } else { -1 })
+    and is_accepted
+      == (not before.is_transferred[id]
+        and before.plan.trays[id] is :wells96(_)
+        and held.has_room_for(added))
+    and if is_accepted {
+      @plan.trays[id] is :wells96(fill) and fill.held == held.plus(added)
+    }
+}
+
+// Each tray still has all that it had, and one that was transferred hasn't changed at all.
+pub spec fn Draft.keeps(self, before: Draft) -> Bool {
+  opaque
+  before.plan.trays.size <= @plan.trays.size
+    and @is_transferred.size == @plan.trays.size
+    and before.is_transferred.size == before.plan.trays.size
+    and every id, was in before.plan.trays {
+      @plan.trays[id].keeps(was)
+        and if before.is_transferred[id] { @is_transferred[id] and @plan.trays[id] == was }
+    }
+}
+
+spec fn Stored.keeps(self, was: Stored) -> Bool {
+  @format() == was.format() and @held().includes(was.held()) and every quadrant: Quadrant {
+    was.part(quadrant) is none or @part(quadrant) == was.part(quadrant)
+  }
+}
+
+pub proof fn keeps_itself(draft: Draft) { claim draft.keeps(draft) }
+
+pub proof fn keeping_is_transitive(first: Draft, second: Draft, third: Draft) {
+  require second.keeps(first), third.keeps(second)
+  claim third.keeps(first)
+}
+
+pub proof fn stays_in_a_tray(before: Draft, after: Draft, added: Holding) {
+  require after.keeps(before), before.plan.has_in_a_tray(added)
+  claim after.plan.has_in_a_tray(added)
+
+  unfold after.keeps(before)
+  prove every id: Id {
+    if before.plan.held(id).includes(added) { after.plan.held(id).includes(added) }
+  }
+}
+
+proof fn empty_fills_are_sound(earlier: [Fill], pages: [Page]) {
+  claim Fill {}.is_sound(earlier, pages)
+}
+
+spec fn has_grown(pages: [Page], later: [Page]) -> Bool {
+  pages.size <= later.size
+    and every index, was in pages { was.added.is_prefix_of(later[index].added) }
+}
+
+proof fn stays_sound(fill: Fill, earlier: [Fill], pages: [Page], longer: [Fill], later: [Page]) {
+  require fill.is_sound(earlier, pages), earlier.is_prefix_of(longer), has_grown(pages, later)
+  claim fill.is_sound(longer, later)
+
+  unfold fill.is_sound(earlier, pages)
+  unfold fill.is_sound(longer, later)
+  if fill.span.end > 0 {
+    Span { page, start, end } = fill.span
+    prove later[page].added[start..end] == pages[page].added[start..end]
+  }
+}
+
+proof fn pages_may_grow(trays: [Stored], earlier: [Fill], pages: [Page], later: [Page]) {
+  require are_sound(trays, earlier, pages), has_grown(pages, later)
+  claim are_sound(trays, earlier, later)
+
+  prove every fill: Fill {
+    if fill.is_sound(earlier, pages) { fill.is_sound(earlier, later) }
+  } by {
+    stays_sound(fill, earlier, pages, earlier, later)
+  }
+}
+
+proof fn fills_may_be_added(trays: [Stored], earlier: [Fill], pages: [Page], added: Fill) {
+  require are_sound(trays, earlier, pages), added.is_sound(earlier, pages)
+  claim are_sound(trays, earlier + [added], pages)
+
+  prove every fill: Fill {
+    if fill.is_sound(earlier, pages) { fill.is_sound(earlier + [added], pages) }
+  } by {
+    stays_sound(fill, earlier, pages, earlier + [added], pages)
+  }
+}
