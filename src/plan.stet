@@ -5,7 +5,7 @@
 // read.
 part plan_rules
 
-import ./geometry { Format, Quadrant, quadrant_of, slot_of, source_wells }
+import ./geometry { Format, Quadrant, quadrant_of, slot_of, source_index, source_wells }
 import ./holding { Holding, are_apart, total }
 import ./names { Id, Name, Names }
 import ./page { Group, Page }
@@ -59,18 +59,12 @@ pub type Plan {
   earlier: List<Fill> = [],
 }
   claim are_sound(@trays, @earlier, @pages)
+  claim are_nested(@trays)
 
 pub fn Plan.format(self, id: Id) -> Format { @trays[id].format() }
 
 // The tray that was transferred into a quadrant.
 pub fn Plan.part(self, id: Id, quadrant: Quadrant) -> Id? { @trays[id].part(quadrant) }
-
-// Follows a well back through each transfer in turn, to the 96-well tray that it came from.
-spec fn Plan.source_of(self, id: Id, row: Int, column: Int) -> Id? {
-  if @format(id) is :wells96 { return id }
-  part = try @part(id, quadrant_of(row, column))
-  if @format(id) is :wells384 { part } else { @part(part, quadrant_of(row / 2, column / 2)) }
-}
 
 // Composes the transfers into patterns, and returns the 96-well tray in each slot.
 fn Plan.sources(self, id: Id) -> [Id?; 16] {
@@ -98,6 +92,8 @@ fn Plan.sources(self, id: Id) -> [Id?; 16] {
 
 // Returns a tray with all of its wells filled in.
 pub fn Plan.tray(self, id: Id) -> Tray {
+  claim @is_loaded(id, result)
+
   var loaded = Tray.new(@format(id))
   @load(id, edit loaded)
   loaded
@@ -107,21 +103,48 @@ pub fn Plan.tray(self, id: Id) -> Tray {
 pub simd fn Plan.load(self, id: Id, edit into: Tray) {
   require into.format == @format(id)
 
+  // Nothing is left of the tray that was there before.
+  claim @is_loaded(id, into)
+  claim every row in 0..into.format.rows(), column in 0..into.format.columns() {
+    into.holds(row, column) == @holds(id, row, column)
+  }
+
   into.id = id
   for index, quadrant in Quadrant.all { into.parts[index] = @part(id, quadrant) }
   sources = @sources(id)
   for slot, edit held in into.slots {
-    source_id = sources[slot] else {
-      held = none
-      continue
-    }
+    invariant every done in 0..slot { @is_in_slot(sources[done], into.slots[done]) }
 
-    if held is none { held = Source { id: source_id } }
-    edit original = held else panic("it was just set")
-    :wells96(fill) = @trays[source_id] else panic("only a 96-well tray is transferred into a slot")
-    original.restart(source_id)
-    @pour(fill, edit original)
+    @load_slot(sources[slot], edit held)
   }
+
+  spec scale = into.format.scale
+  prove every slot in 0..into.slots.size {
+    sources[slot] == @source_of(id, slot / scale, slot % scale)
+  } by {
+    prove slot_of(scale, slot / scale, slot % scale) == slot
+  }
+
+  prove every row in 0..into.format.rows(), column in 0..into.format.columns() {
+    into.holds(row, column) == @holds(id, row, column)
+  } by {
+    wells_follow_slots(self, id, into, row, column)
+  }
+}
+
+inline fn Plan.load_slot(self, found: Id?, edit held: Source?) {
+  claim @is_in_slot(found, held)
+
+  source_id = found else {
+    held = none
+    return
+  }
+
+  if held is none { held = Source { id: source_id } }
+  edit original = held else panic("it was just set")
+  :wells96(fill) = @trays[source_id] else panic("only a 96-well tray is transferred into a slot")
+  original.restart(source_id)
+  @pour(fill, edit original)
 }
 
 // Starts fetching the memory that loading and naming a tray will need.
@@ -154,6 +177,7 @@ pub type Draft {
 }
   claim @filled.size == @plan.trays.size and @is_transferred.size == @plan.trays.size
   claim every id, stored in @plan.trays { stored.held().fills_just(@filled[id]) }
+  claim are_closed(@plan.trays, @is_transferred)
   // No sample or control is ever moved or replaced, and no tray is reopened.
   claim every pub method { @keeps(old self) }
 
@@ -220,6 +244,7 @@ pub fn Draft.add_page(edit self, take added: Page) -> u32 {
 pub fn Draft.fill(edit self, id: Id, page_number: u32, group: Group) {
   proved require group.is_in(@plan.entries(page_number))
   claim @has_filled(old self, id, group.held, succeeds)
+  claim @plan.has_same_wells_in_others(old @plan, id)
   claim if fails { identical(self, old self) }
   claim identical(@plan.pages, old @plan.pages)
 
@@ -304,6 +329,27 @@ pub fn Draft.transfer(edit self, from: Id, into: Id, quadrant: Quadrant) {
   claim every id, stored in (old @plan).trays { id == into or @plan.trays[id] == stored }
   claim identical(@filled, old @filled) and identical(@plan.pages, old @plan.pages)
   claim every id, was in old @is_transferred { id == from or @is_transferred[id] == was }
+
+  // Each well of the quadrant holds what the smaller tray had there, and the rest are as they were.
+  claim if succeeds {
+    every row in 0..@plan.format(into).rows(), column in 0..@plan.format(into).columns() {
+      @plan.holds(into, row, column)
+        == if quadrant_of(row, column) == quadrant {
+          (old @plan).holds(from, row / 2, column / 2)
+        } else {
+          (old @plan).holds(into, row, column)
+        }
+    }
+  }
+
+  claim @plan.has_same_wells_in_others(old @plan, into)
+
+  // Those wells were empty, so no well is ever given two samples.
+  claim if succeeds {
+    every row in 0..32, column in 0..48 {
+      if quadrant_of(row, column) == quadrant { (old @plan).holds(into, row, column) == empty_lane }
+    }
+  }
 
   if not @is_open(into) { fail Refusal.transferred }
   if @plan.format(into).scale != @plan.format(from).scale * 2 { fail Refusal.wrong_format }

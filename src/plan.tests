@@ -54,6 +54,24 @@ test "transfers put every sample where pipetting would" (steps: List<(Quadrant, 
   expect draft.plan.tray(large).layout() == large_wells
 }
 
+test "nothing is left of the tray that was loaded before" {
+  var draft = Draft.new()
+  (full, sparse, few) = (draft.empty(:wells384), draft.empty(:wells384), draft.empty(:wells96))
+  for quadrant in Quadrant.all {
+    small = draft.empty(:wells96)
+    draft.add_control(small, control_in(0))
+    draft.add_range(small, Rectangle { first: 12, last: 95 }, 100)
+    draft.transfer(small, full, quadrant)
+  }
+
+  draft.add_control(few, control_in(5))
+  draft.transfer(few, sparse, each(Quadrant.all))
+  var loaded = draft.plan.tray(full)
+  draft.plan.load(sparse, edit loaded)
+  expect loaded == draft.plan.tray(sparse)
+  expect loaded.layout().count(lane => lane != empty_lane) == 1
+}
+
 test "a quadrant is filled only once" {
   (first, second) = (each(Quadrant.all), each(Quadrant.all))
   var draft = Draft.new()

@@ -8,6 +8,39 @@ spec fn Stored.held(self) -> Holding {
 // The samples and controls that were put in a 96-well tray.
 pub spec fn Plan.held(self, id: Id) -> Holding { @trays.get(id)?.held() else Holding.empty() }
 
+// Follows a well back through each transfer in turn, to the 96-well tray that it came from.
+pub spec fn Plan.source_of(self, id: Id, row: Int, column: Int) -> Id? {
+  stored = try @trays.get(id)
+  if stored is :wells96(_) { return id }
+  part = try stored.part(quadrant_of(row, column))
+  if stored is :wells384(_) { return part }
+  (try @trays.get(part)).part(quadrant_of(row / 2, column / 2))
+}
+
+// What a well of any tray holds, as a lane.
+pub spec fn Plan.holds(self, id: Id, row: Int, column: Int) -> Int {
+  stored = @trays.get(id) else return empty_lane
+  found = @source_of(id, row, column) else return empty_lane
+  @held(found).lanes.get(source_index(stored.format().scale, row, column)) else empty_lane
+}
+
+// A slot has the samples and controls of the tray that went into it and no others, or is empty.
+spec fn Plan.is_in_slot(self, source_id: Id?, held: Source?) -> Bool {
+  original = held else return source_id is none
+  source_id == original.id and Holding.of(original) == @held(original.id)
+}
+
+pub spec fn Plan.is_loaded(self, id: Id, loaded: Tray) -> Bool {
+  scale = loaded.format.scale
+  loaded.id == id
+    and @trays.get(id) is some(stored)
+    and loaded.format == stored.format()
+    and (every quadrant: Quadrant { loaded.parts[Int(quadrant)] == stored.part(quadrant) })
+    and every slot, held in loaded.slots {
+      @is_in_slot(@source_of(id, slot / scale, slot % scale), held)
+    }
+}
+
 // What each of a page's entries puts in a tray.
 pub spec fn Plan.entries(self, page_number: Int) -> [Holding] {
   found = @pages.get(page_number) else return []
@@ -39,6 +72,34 @@ spec fn are_sound(trays: [Stored], earlier: [Fill], pages: [Page]) -> Bool {
   (every stored in trays {
     if stored is :wells96(fill) { fill.is_sound(earlier, pages) }
   }) and every fill in earlier { fill.is_sound(earlier, pages) }
+}
+
+// Each tray that went into another is a quarter of its size.
+spec fn are_nested(trays: [Stored]) -> Bool {
+  every stored in trays {
+    every quadrant: Quadrant {
+      if stored.part(quadrant) is some(part) {
+        part < trays.size and trays[part].format().scale * 2 == stored.format().scale
+      }
+    }
+  }
+}
+
+spec fn are_closed(trays: [Stored], is_transferred: [Bool]) -> Bool {
+  every stored in trays {
+    every quadrant: Quadrant {
+      if stored.part(quadrant) is some(part) { is_transferred.get(part) == true }
+    }
+  }
+}
+
+// No well of any other tray has changed, even one that this tray's wells could have gone into.
+spec fn Plan.has_same_wells_in_others(self, before: Plan, changed: Id) -> Bool {
+  every id: Id {
+    id == changed or every row in 0..32, column in 0..48 {
+      @holds(id, row, column) == before.holds(id, row, column)
+    }
+  }
 }
 
 // Every tray but one is just as it was, and is open just if it was.
@@ -100,6 +161,21 @@ pub proof fn stays_in_a_tray(before: Draft, after: Draft, added: Holding) {
   prove every id: Id {
     if before.plan.held(id).includes(added) { after.plan.held(id).includes(added) }
   }
+}
+
+proof fn wells_follow_slots(described: Plan, id: Id, loaded: Tray, row: Int, column: Int) {
+  require described.is_loaded(id, loaded)
+  require 0 <= row < loaded.format.rows(), 0 <= column < loaded.format.columns()
+  claim loaded.holds(row, column) == described.holds(id, row, column)
+
+  scale = loaded.format.scale
+  slot = slot_of(scale, row, column)
+  prove described.source_of(id, slot / scale, slot % scale)
+      == described.source_of(id, row, column) by {
+    cases scale
+  }
+
+  prove described.is_in_slot(described.source_of(id, row, column), loaded.slots[slot])
 }
 
 proof fn empty_fills_are_sound(earlier: [Fill], pages: [Page]) {
