@@ -1,11 +1,15 @@
 // Reads a grid's rows as an instrument writes them, with no spaces, eight cells at a time.
 //
 // This never refuses anything. It stops at a row that it doesn't recognize, for batch.stet to read.
+part cells_rules
+
 import masks
-import ./alike
-import ./geometry { Format, Row, row_name }
-import ./lines
+import ./alike { are_digits, eight_digits }
+import ./geometry { Format, Row, row_label, row_name }
+import ./lines { lines_of, starts_with_lines }
+import ./numerals { digits_in, is_number, lane_of }
 import ./reading { digits_shift, missing_lane }
+import ./rows { are_rows, is_bare, is_cell, is_row, is_row_of }
 
 const vector_bytes = 64
 const lanes = 8
@@ -20,14 +24,17 @@ data Template {
   span: [u8; vector_bytes] = [255; vector_bytes],
   picks: [u8; vector_bytes] = [no_pick; vector_bytes],
   stride: Int where 2 <= it <= max_cell_size + 1,
-  places: Size,
+  places: Int where 0 <= it < max_cell_size,
 }
 
 const no_pick = 255
 
 // These are indexed by a cell's size, and then its places.
 const templates: List<Template> = List.filled_by(max_cell_size * max_cell_size, index => {
-  template(index / max_cell_size + 1, index % max_cell_size)
+  (size, places) = (index / max_cell_size + 1, index % max_cell_size)
+
+  // A point needs a digit before it, so no cell has more places than that.
+  template(size, if places + 2 <= size { places } else { 0 })
 })
 
 fn template(size: Size, places: Size) -> Template {
@@ -55,33 +62,109 @@ pub simd fn read_rows(
   first: Row,
   edit readings: [Int],
 ) -> (Size, Size) {
-  require readings.size >= format.wells() + lanes
+  require readings.size >= format.wells() + lanes, first < format.rows()
+  claim first + result.0 <= format.rows() and result.0 <= lines_of(text).size
+  claim starts_with_lines(text, lines_of(text)[..result.0], result.1)
+  claim (result.0 == 0) == (result.1 == 0)
+
+  // Each cell is put in its own well, and the rows before these are left alone.
+  claim are_rows(lines_of(text)[..result.0], first, format.columns(), readings)
+  claim every well in 0..first * format.columns() { readings[well] == (old readings)[well] }
 
   columns = format.columns()
   var start: Size = 0, kind: Size = 0
+  spec var done: List<List<u8>> = []
   for row in first..format.rows() {
-    var at = lines.after(text, start, row_names[row]) else return (row - first, start)
-    var well = row * columns
-    end = well + columns
-    while well < end {
-      count = read_alike(text[at..], templates[kind], end - well, edit readings[well..][..lanes])
-      if count > 0 {
-        (at, well) = (at + count * templates[kind].stride, well + count)
-        continue
-      }
+    invariant done.size == row - first
+      and starts_with_lines(text, done, start)
+      and (row == first) == (start == 0)
+    invariant are_rows(done, first, columns, readings)
+    invariant every well in 0..first * columns { readings[well] == (old readings)[well] }
 
-      (lane, size) = read_one(text[at..]) else return (row - first, start)
-      readings[well] = lane
-      (at, well) = (at + 1 + size, well + 1)
-      if size <= max_cell_size and lane & reading.sign_bit == 0 {
-        kind = (size - 1) * max_cell_size + (lane & reading.places_mask)
-      }
+    spec before = readings
+    found = read_row(text, start, row, row * columns, columns, edit kind, edit readings)
+    proof rows.rows_stay(done, first, columns, before, readings)
+    (end, next) = found else {
+      prove lines_of(text)[..row - first] == done
+      return (row - first, start)
     }
 
-    start = lines.after_ending(text, at) else return (row - first, start)
+    spec done = done + [text[start..end]]
+    start = next
   }
 
+  prove lines_of(text)[..done.size] == done
   (format.rows() - first, start)
+}
+
+// Returns where the row's line ends, and where the next one starts. `kind` is the template to try.
+inline fn read_row(
+  text: [u8],
+  start: Size,
+  row: Row,
+  first_well: Size,
+  columns: Size,
+  edit kind: Size,
+  edit readings: [Int],
+) -> (Size, Size)? {
+  require first_well + columns + lanes <= readings.size
+  claim every well in 0..first_well { readings[well] == (old readings)[well] }
+  claim if result is some((end, next)) {
+    start <= end < next <= text.size
+      and lines_of(text[start..]) == [text[start..end]] + lines_of(text[next..])
+      and is_row(text[start..end], row, readings[first_well..first_well + columns])
+  }
+
+  proof {
+    row_names_are_labels(row)
+    rows.no_cells(row)
+  }
+
+  var at = try lines.after(text, start, row_names[row])
+  prove at <= text.size and text[start..at] == row_label(row)
+  var well = first_well
+  end = well + columns
+  while well < end {
+    invariant first_well <= well <= end and start <= at <= text.size
+    invariant is_row_so_far(text[start..at], row, readings[first_well..well])
+    invariant every other in 0..first_well { readings[other] == (old readings)[other] }
+
+    spec (line, so_far) = (text[start..at], readings[first_well..well])
+    proof templates_are_sound(kind)
+    count = read_alike(text[at..], templates[kind], end - well, edit readings[well..][..lanes])
+    prove readings[first_well..well] == so_far
+    if count > 0 {
+      size = count * templates[kind].stride
+      proof cells_follow(
+        line,
+        row,
+        so_far,
+        text[at..],
+        templates[kind].stride,
+        readings[well..][..lanes],
+        count,
+      )
+      prove text[start..at + size] == line + text[at..][..size]
+      prove readings[first_well..well + count] == so_far + readings[well..][..lanes][..count]
+      (at, well) = (at + size, well + count)
+      continue
+    }
+
+    (lane, size) = try read_one(text[at..])
+    readings[well] = lane
+    spec cell = text[at..][1..1 + size]
+    proof rows.one_more_cell(line, row, so_far, cell, lane)
+    prove text[start..at + 1 + size] == line + [','] + cell
+    prove readings[first_well..well + 1] == so_far + [lane]
+    (at, well) = (at + 1 + size, well + 1)
+    if size <= max_cell_size and lane & reading.sign_bit == 0 {
+      kind = (size - 1) * max_cell_size + (lane & reading.places_mask)
+    }
+  }
+
+  next = try lines.after_ending(text, at)
+  proof lines.line_is_cut(text, start, at, next)
+  (at, next)
 }
 
 // The room that `read_rows` needs for any tray, since it stores a vector whole.
@@ -92,6 +175,11 @@ const row_names: List<Text> = List.filled_by(Format.wells1536.rows(), row => row
 // Reads up to `most` cells that fit the template, and returns how many there were.
 inline fn read_alike(text: [u8], expected: Template, most: Size, edit found: [Int]) -> Size {
   require found.size == lanes
+  proved require expected.is_sound()
+  claim result <= min(most, lanes) and result * expected.stride <= text.size
+  claim every cell in 0..result {
+    has_cell(text, cell * expected.stride, expected.stride, found[cell])
+  }
 
   if text.size <= vector_bytes { return 0 }
   var bytes = [u8(0); vector_bytes]
@@ -105,21 +193,37 @@ inline fn read_alike(text: [u8], expected: Template, most: Size, edit found: [In
     count = max(min(wrong.trailing_zeros(), size) - 1, 0) / expected.stride
   }
 
+  prove count * expected.stride <= wrong.trailing_zeros() and count <= min(most, lanes) by {
+    cases expected.stride
+  }
+
+  prove every k in 0..count * expected.stride { not has_bit(wrong, k) }
+  prove every k in 0..count * expected.stride { bytes[k] <= expected.span[k] }
+
   var digits = [u8(0); vector_bytes]
   for k in 0..vector_bytes {
     digits[k] = if expected.picks[k] == no_pick { 0 } else { bytes[Int(expected.picks[k] & 63)] }
   }
 
   numbers = alike.join_digits<lanes, vector_bytes>(digits)
-  for k in 0..lanes { found[k] = Int(numbers[k] << digits_shift) | expected.places }
+  for k in 0..lanes { found[k] = Int(numbers[k] << digits_shift) + expected.places }
+  prove every cell in 0..count {
+    has_cell(text, cell * expected.stride, expected.stride, found[cell])
+  } by {
+    prove cell * expected.stride + expected.stride <= count * expected.stride
+    picks_are_the_digits(text, expected, bytes, digits, cell)
+  }
 
   count
 }
 
 // Reads a comma and any cell, and returns the cell's lane and size.
 fn read_one(text: [u8]) -> (Int, Size)? {
+  claim if result is some((lane, size)) { has_cell(text, 0, 1 + size, lane) }
+
   if text.first() != ',' { return none }
   size = try text[1..].find_where(byte => byte <= ',')
-  if size == 0 { return (missing_lane, 0) }
-  ((try reading.parse(text[1..=size])).lane(), size)
+  lane = if size == 0 { missing_lane } else { (try reading.parse(text[1..=size])).lane() }
+  proof rows.bare_cells_read(text[1..1 + size], lane)
+  (lane, size)
 }

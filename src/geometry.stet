@@ -40,8 +40,20 @@ pub fn Format.well_at(self, index: Size) -> Well {
 
 // Rows are named A to Z, and then AA to AF.
 pub fn row_name(row: Row) -> Text {
+  claim result.bytes == row_label(row)
+
   letter = Char(u8('A' + row % 26))
   if row < 26 { "{letter}" } else { "A{letter}" }
+}
+
+pub spec fn row_label(row: Int) -> [u8] {
+  if 0 <= row < 26 {
+    [u8('A' + row)]
+  } else if 26 <= row < 32 {
+    ['A', u8('A' + row - 26)]
+  } else {
+    []
+  }
 }
 
 pub fn Well.name(self) -> Text { "{row_name(@row)}{@column + 1}" }

@@ -11,8 +11,39 @@ pub fn without_marks(text: [u8]) -> [u8] {
   once.strip_prefix("\u{feff}") else once
 }
 
+// A text's lines, without their endings, for claims.
+pub spec fn lines_of(text: [u8]) -> List<List<u8>> {
+  decreases text.size
+
+  if text.size == 0 { return [] }
+  end = text.find_or_end('\n')
+  if end == text.size { return [text] }
+  line = if end > 0 and text[end - 1] == '\r' { text[..end - 1] } else { text[..end] }
+  [line] + lines_of(text[end + 1..])
+}
+
+// The text is these lines, each with its ending, and then the rest from `at` on.
+pub spec fn starts_with_lines(text: [u8], first: [[u8]], at: Int) -> Bool {
+  0 <= at <= text.size and lines_of(text) == first + lines_of(text[at..])
+}
+
+// There's a line from `start` to `end`, and the next one starts at `next`.
+pub proof fn line_is_cut(text: [u8], start: Int, end: Int, next: Int) {
+  require 0 <= start <= end < next <= text.size, is_ending(text[end..next])
+  require every at in start..end { text[at] >= ' ' }
+  claim lines_of(text[start..]) == [text[start..end]] + lines_of(text[next..])
+
+  prove text[start..].find_or_end('\n') == next - 1 - start
+
+  unfold lines_of(text[start..])
+}
+
+pub spec fn is_ending(bytes: [u8]) -> Bool { bytes == "\n" or bytes == "\r\n" }
+
 // Returns the first line, without its ending, and the lines after it.
 pub fn cut_first(text: [u8]) -> ([u8], [u8]) {
+  claim if text.size > 0 { lines_of(text) == [result.0] + lines_of(result.1) }
+
   (line, some(rest)) = text.cut('\n') else return (text, text[text.size..])
   (line.strip_suffix("\r") else line, rest)
 }
@@ -24,6 +55,10 @@ pub fn next_start(text: [u8], from: Size) -> Size? {
 
 // If `expected` is at this position, returns the position after it.
 pub inline fn after(text: [u8], at: Size, expected: [u8]) -> Size? {
+  claim if result is some(end) {
+    end == at + expected.size and every i, byte in expected { text.get(at + i) == byte }
+  }
+
   for i, byte in expected {
     if text.get(at + i) != byte { return none }
   }
@@ -32,6 +67,8 @@ pub inline fn after(text: [u8], at: Size, expected: [u8]) -> Size? {
 }
 
 pub inline fn after_ending(text: [u8], at: Size) -> Size? {
+  claim if result is some(next) { at < next <= text.size and is_ending(text[at..next]) }
+
   after(text, at, "\n") else after(text, at, "\r\n")
 }
 
