@@ -2,13 +2,16 @@
 //
 // Every row and column has to be there, in order and with its label, since a reading that slipped
 // by one cell would be attributed to the wrong sample.
+part batch_rules
+
 import ./cells
 import ./geometry { Format, Row, row_name, source_wells }
-import ./lines { InvalidLine }
+import ./lines { InvalidLine, lines_of }
 import ./names { Id }
 import ./packing
 import ./plan { Plan }
 import ./reading { missing_lane }
+import ./rows { are_rows, is_cell, is_row }
 import ./shuffle { Grid, is_woven }
 import ./tray { Tray }
 
@@ -78,6 +81,8 @@ pub fn Scan.load(edit self, described: Plan, parsed: Batch, index: Size) {
 }
 
 pub fn parse(described: Plan, text: Str) -> Batch {
+  claim if succeeds { result.says(described, lines_of(lines.without_marks(text))) }
+
   if not text.is_empty() and not text.ends_with("\n") {
     fail invalid(
       lines.split(text).size,
@@ -85,13 +90,14 @@ pub fn parse(described: Plan, text: Str) -> Batch {
     )
   }
 
-  var reader = Reader.new(text.size)
-  reader.add(described, text)
-  reader.finish(described)
+  var reader = Reader.new(described, text.size)
+  reader.add(text)
+  reader.finish()
 }
 
 // Reads a batch a piece at a time.
 pub type Reader {
+  pub readonly described: read Plan,
   batch: Batch = Batch {},
   lines_read: Size = 0,
   // The latest grid, and how many of its rows are still to come.
@@ -99,31 +105,51 @@ pub type Reader {
   format: Format = :wells96,
   readings: List<Int> = List.filled(cells.max_lanes, 0),
   rows_left: Size = 0,
+  pub readonly seen: ProofOnly<List<List<u8>>> = proof_only([]),
 }
+  claim @seen.size == @lines_read
+    and @readings.size == cells.max_lanes
+    and @rows_left <= @format.rows()
+  claim if @rows_left == 0 {
+    @batch.says(@described, @seen)
+  } else {
+    heading = @lines_read - (@format.rows() - @rows_left) - 1
+    heading >= 0
+      and @batch.says(@described, @seen[..heading])
+      and is_heading(@described, @seen[heading], @scanned, @format)
+      and are_rows(@seen[heading + 1..], 0, @format.columns(), @readings)
+  }
 
-pub fn Reader.new(file_size: Size) -> Reader {
-  var reader = Reader {}
+  claim every method { identical(@described, old @described) }
+
+pub fn Reader.new(described: Plan, file_size: Size) -> Reader {
+  claim identical(result.described, described) and result.seen.is_empty()
+
+  var parsed = Batch {}
 
   // Packed readings usually take under a third of the room of their text.
-  reader.batch.words.reserve_exact(file_size / 3 / 8)
-  reader
+  parsed.words.reserve_exact(file_size / 3 / 8)
+  Reader { described, batch: parsed }
 }
 
 // Takes the next lines, each with its line ending.
-pub fn Reader.add(edit self, described: Plan, piece: [u8]) {
-  var rest = if @lines_read == 0 { lines.without_marks(piece) } else { piece }
-  while not rest.is_empty() {
-    size = if @rows_left > 0 {
-      @add_usual_rows(rest)
-    } else {
-      @add_usual_grid(described, rest) else 0
-    }
+pub fn Reader.add(edit self, piece: [u8]) {
+  claim if succeeds {
+    @seen
+      == old @seen + lines_of(if old @seen.is_empty() { lines.without_marks(piece) } else { piece })
+  }
 
+  var rest = if @lines_read == 0 { lines.without_marks(piece) } else { piece }
+  spec all = @seen + lines_of(rest)
+  while not rest.is_empty() {
+    invariant @seen + lines_of(rest) == all and identical(@described, old @described)
+
+    size = if @rows_left > 0 { @add_usual_rows(rest) } else { @add_usual_grid(rest) }
     if size > 0 {
       rest = rest[size..]
     } else {
       (line, after) = lines.cut_first(rest)
-      @add_line(described, line.utf8() else fail invalid(@lines_read + 1, "it isn't UTF-8 text"))
+      @add_line(line.utf8() else fail invalid(@lines_read + 1, "it isn't UTF-8 text"))
       rest = after
     }
   }
@@ -131,30 +157,49 @@ pub fn Reader.add(edit self, described: Plan, piece: [u8]) {
 
 // These two read lines that are just as an instrument writes them, and return their size.
 fn Reader.add_usual_rows(edit self, text: [u8]) -> Size {
-  (count, size) = cells.read_rows(text, @format, @next_row(), edit @readings)
-  @end_rows(count)
+  require @rows_left > 0
+  claim result <= text.size and @seen + lines_of(text[result..]) == old @seen + lines_of(text)
+
+  row = @next_row()
+  (count, size) = cells.read_rows(text, @format, row, edit @readings)
+  proof rows.rows_stay(@seen[@lines_read - row..], 0, @format.columns(), old @readings, @readings)
+  @end_rows(count, proof_only(lines_of(text)[..count]))
   size
 }
 
-fn Reader.add_usual_grid(edit self, described: Plan, text: [u8]) -> Size? {
+fn Reader.add_usual_grid(edit self, text: [u8]) -> Size {
+  require @rows_left == 0
+  claim result <= text.size and @seen + lines_of(text[result..]) == old @seen + lines_of(text)
+
   name = text[..names.size_at_start(text)]
-  (format, size) = try usual_columns(text[name.size..])
+  (format, end, size) = usual_columns(text[name.size..]) else return 0
+  body = text[name.size + size..]
 
   // Finding the name waits for memory, so the rows are read meanwhile.
-  described.names.prefetch_text(name)
-  (count, rows_size) = cells.read_rows(text[name.size + size..], format, 0, edit @readings)
-  scanned = try described.names.find_text(name)
-  if described.format(scanned) != format { return none }
-  @start_grid(described, scanned)
-  @end_rows(count)
+  @described.names.prefetch_text(name)
+  (count, rows_size) = cells.read_rows(body, format, 0, edit @readings)
+  scanned = @described.names.find_text(name) else return 0
+  if @described.format(scanned) != format { return 0 }
+
+  proof usual_headings_name_their_tray(text, name.size, end, size)
+  @start_grid(scanned, proof_only(text[..name.size + end]))
+  @end_rows(count, proof_only(lines_of(body)[..count]))
+  prove text[name.size + size + rows_size..] == body[rows_size..]
   name.size + size + rows_size
 }
 
-// Reads the rest of a heading, and returns the format that has its columns, and its size.
-fn usual_columns(text: [u8]) -> (Format, Size)? {
+// Reads the rest of a heading. Returns the format that has its columns, and its size without and
+// with its line ending.
+fn usual_columns(text: [u8]) -> (Format, Size, Size)? {
+  claim if result is some((_, end, size)) {
+    end < size <= text.size and is_comma_first(text[..end]) and lines.is_ending(text[end..size])
+  }
+
+  prove column_numbers_are_right
+  prove are_comma_first(column_numbers)
   for index, numbers in column_numbers {
     if lines.after_ending(text, numbers.size) is some(size) and text.starts_with(numbers) {
-      return (Format.all[index], size)
+      return (Format.all[index], numbers.size, size)
     }
   }
 
@@ -164,49 +209,81 @@ fn usual_columns(text: [u8]) -> (Format, Size)? {
 const column_numbers: List<Text> =
   Format.all.map(format => List.filled_by(format.columns(), column => ",{column + 1}").join(""))
 
-fn Reader.add_line(edit self, described: Plan, line: Str) {
+fn Reader.add_line(edit self, line: Str) {
+  claim if succeeds { @seen == old @seen + [line.bytes] }
+
   if @rows_left > 0 {
-    (row, format) = (@next_row(), @format)
-    parse_row(row, line, @lines_read + 1, edit @readings.chunk(row, format.columns()))
-    @end_rows(1)
+    (row, columns) = (@next_row(), @format.columns())
+    var lanes = [0; 48]
+    parse_row(row, line, @lines_read + 1, edit lanes[..columns])
+    @readings[row * columns..row * columns + columns].copy_from(lanes[..columns])
+    proof rows.rows_stay(@seen[@lines_read - row..], 0, columns, old @readings, @readings)
+    prove @readings[row * columns..row * columns + columns] == lanes[..columns]
+    @end_rows(1, proof_only([line.bytes]))
   } else if line.is_blank() {
+    proof blank_lines_say_nothing(@batch, @described, @seen, line.bytes)
     @lines_read += 1
+    @seen = proof_only(@seen + [line.bytes])
   } else {
-    @start_grid(described, parse_heading(described, line, @lines_read + 1))
+    @start_grid(parse_heading(@described, line, @lines_read + 1), proof_only(line.bytes))
   }
 }
 
-fn Reader.start_grid(edit self, described: Plan, scanned: Id) {
+fn Reader.start_grid(edit self, scanned: Id, heading: ProofOnly<List<u8>>) {
+  proved require @rows_left == 0 and @described.names.name(scanned) == first_cell(heading)
+  claim @seen == old @seen + [heading] and @readings == old @readings
+  claim @format == @described.format(scanned) and @rows_left == @format.rows()
+
+  format = @described.format(scanned)
+  prove (@seen + [heading])[..@lines_read] == @seen
   @lines_read += 1
-  (@scanned, @format) = (scanned, described.format(scanned))
-  @rows_left = @format.rows()
+  @seen = proof_only(@seen + [heading])
+  (@scanned, @format, @rows_left) = (scanned, format, format.rows())
 }
 
 fn Reader.next_row(self) -> Row { @format.rows() - @rows_left }
 
-fn Reader.end_rows(edit self, count: Size) {
+// Counts the rows that have just been put in `readings`, from these lines.
+fn Reader.end_rows(edit self, count: Size, added: ProofOnly<List<List<u8>>>) {
+  proved require added.size == count and count <= @rows_left and @rows_left > 0
+  proved require are_rows(added, @format.rows() - @rows_left, @format.columns(), @readings)
+  claim @seen == old @seen + added
+
+  spec heading = @lines_read - (@format.rows() - @rows_left) - 1
+  spec grid = @seen[heading + 1..] + added
+  prove are_rows(grid, 0, @format.columns(), @readings)
+  prove (@seen + added)[heading + 1..] == grid and (@seen + added)[..heading] == @seen[..heading]
   @lines_read += count
   @rows_left -= count
+  @seen = proof_only(@seen + added)
   if @rows_left == 0 {
-    @batch.add(@scanned, @format, @lines_read - @format.rows(), @readings[..@format.wells()])
+    lanes = @readings[..@format.wells()]
+    proof rows.rows_stay(grid, 0, @format.columns(), @readings, lanes)
+    @batch.add(@scanned, @format, @lines_read - @format.rows(), lanes)
+    proof one_more_grid(old @batch, @batch, @described, @seen, heading)
   }
 }
 
-pub fn Reader.finish(take self, described: Plan) -> Batch {
+pub fn Reader.finish(take self) -> Batch {
+  claim if succeeds { result.says(@described, @seen) }
+
   if @rows_left > 0 {
-    name = described.names.shown(@scanned)
+    name = @described.names.shown(@scanned)
     fail invalid(@lines_read, "the file ends before row {row_name(@next_row())} of {name}")
   }
 
   if @batch.scans.is_empty() { fail invalid(1, "there are no readings") }
-  @batch.words.shrink_to_fit()
-  take @batch
+  var parsed = take @batch
+  parsed.words.shrink_to_fit()
+  parsed
 }
 
 fn invalid(number: Int, take message: Text) -> InvalidLine { InvalidLine { number, message } }
 
 // A grid starts with its tray's name, and then the numbers of its columns.
 fn parse_heading(described: Plan, line: Str, line_number: Int) -> Id {
+  claim if succeeds { described.names.name(result) == first_cell(line.bytes) }
+
   (corner, rest) = line.cut(',')
   name = corner.trim()
   scanned = described.names.find_text(name)
@@ -221,25 +298,35 @@ fn parse_heading(described: Plan, line: Str, line_number: Int) -> Id {
 }
 
 fn parse_row(row: Row, line: Str, line_number: Int, edit readings: [Int]) {
-  (label, rest) = line.cut(',')
+  claim if succeeds { is_row(line.bytes, row, readings) }
+
+  written = line.split(',').list()
+  label = written[0]
   name = row_name(row)
   if label.trim() != name {
     fail invalid(line_number, "expected row {name}, not '{label}'")
   }
 
-  found = line.bytes.count(byte => byte == ',')
+  found = written.size - 1
   if found != readings.size {
     fail invalid(line_number, "expected {readings.size} cells in row {name}, not {found}")
   }
 
-  for column, cell in (rest else "").split(',').list() {
-    written = cell.trim()
-    if written.is_empty() {
-      readings[column] = missing_lane
-    } else {
-      value = reading.parse(written)
-        else fail invalid(line_number, "'{written}' isn't {reading.description}")
-      readings[column] = value.lane()
-    }
+  for column in 0..found {
+    invariant every done in 0..column { is_cell(written[done + 1].bytes, readings[done]) }
+
+    readings[column] = parse_cell(written[column + 1], line_number)
   }
+
+  proof unfold is_row(line.bytes, row, readings)
+}
+
+fn parse_cell(cell: Str, line_number: Int) -> Int {
+  claim if succeeds { is_cell(cell.bytes, result) }
+
+  written = cell.trim()
+  if written.is_empty() { return missing_lane }
+  value =
+    reading.parse(written) else fail invalid(line_number, "'{written}' isn't {reading.description}")
+  value.lane()
 }

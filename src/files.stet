@@ -126,13 +126,13 @@ fn whole_batch(described: Plan, file: cli.File) -> Batch {
 fn batch_in_pieces(described: Plan, path: Path, piece_bytes: PieceBytes) -> Batch {
   file = open_regular(path)
   file.fail_if_changed(() => {
-    var reader = batch.Reader.new(file.size()), at: Size = 0
+    var reader = batch.Reader.new(described, file.size()), at: Size = 0
     var buffer = List.filled(min(piece_bytes, file.size() + 1), u8(0))
     loop {
       size = file.read_at(at, edit buffer)
-      if size == 0 { return reader.finish(described) }
+      if size == 0 { return reader.finish() }
       end = (buffer[..size].find_last('\n') else fail GaveUp {}) + 1
-      reader.add(described, buffer[..end])
+      reader.add(buffer[..end])
       at += end
     }
   })

@@ -13,9 +13,20 @@ fn allowed_bytes() -> [Bool; 256] {
   allowed
 }
 
+// The build works this out, and proofs rely on it.
+const name_bytes_are_plain: Bool = are_plain(name_bytes)
+
+fn are_plain(allowed: [Bool; 256]) -> Bool {
+  every byte in 0..256 { not allowed[byte] or ',' < byte < 128 }
+}
+
 // Returns the size of the name that text starts with, or 0. A name needs no quoting in a CSV file,
 // and a spreadsheet won't run it as a formula.
 pub inline fn size_at_start(text: [u8]) -> Size {
+  claim result <= text.size and every at in 0..result { ',' < text[at] < 128 }
+
+  prove name_bytes_are_plain
+  prove are_plain(name_bytes)
   if text.first() is some('-' | '_' | '.') { return 0 }
   var size: Size = 0
   while size < text.size and name_bytes[Int(text[size])] { size += 1 }
@@ -78,7 +89,18 @@ pub fn Names.reserve(edit self, count: Size) { @keys.reserve_exact(count * 8) }
 
 pub fn Names.size(self) -> Size { @keys.size / 8 }
 
+// A tray's name, for claims.
+pub spec fn Names.name(self, id: Id) -> [u8] {
+  opaque
+  if id * 8 + 8 > @keys.size { return [] }
+  key = @keys.load_le64(id * 8)
+  if key < long_flag { return @keys[id * 8..id * 8 + (key.bit_width() + 7) / 8] }
+  if key - long_flag > @long.size { [] } else { @long[key - long_flag..].cut(0).0 }
+}
+
 pub inline fn Names.text(self, id: Id) -> [u8] {
+  claim result == @name(id)
+
   key = @key(id)
   if key >= long_flag { return long_text(key, @long) }
   @keys[Int(id) * 8..][..key.bit_width().ceil_div(8)]
@@ -122,12 +144,24 @@ inline fn Names.id_in(self, at: Size) -> Id? { (@slots[at] & @mask()).checked_su
 pub inline fn Names.find(self, name: Name, long: [u8]) -> Id? { @id_in(@slot_of(name, long)) }
 
 pub fn Names.find_text(self, text: [u8]) -> Id? {
+  claim if result is some(id) { @name(id) == text }
+
   if not is_name(text) { return none }
-  if text.size <= 8 {
-    @find(short_name(text), [])
-  } else {
-    @id_in(@slot_of_long(text, long_hash(text)))
-  }
+  if text.size > 8 { return @id_in(@slot_of_long(text, long_hash(text))) }
+  name = short_name(text)
+  id = try @id_in(@probe(name.hash, other => @key(other) == name.key))
+  proof keys_are_names(self, id, text)
+  id
+}
+
+proof fn keys_are_names(known: Names, id: Id, text: [u8]) {
+  require 1 <= text.size <= 8, every byte in text { 0 < byte < 128 }
+  require id * 8 + 8 <= known.keys.size, known.keys.load_le64(id * 8) == text.load_le64_padded()
+  claim known.name(id) == text
+
+  key = text.load_le64_padded()
+  prove key < long_flag and (key.bit_width() + 7) / 8 == text.size by { cases text.size }
+  prove every k in 0..text.size { known.keys[id * 8 + k] == text[k] } by { cases k }
 }
 
 // Returns the new name's id, or none if it already has one.

@@ -41,6 +41,10 @@ pub spec fn Plan.is_loaded(self, id: Id, loaded: Tray) -> Bool {
     }
 }
 
+pub spec fn Plan.has_format(self, id: Id, format: Format) -> Bool {
+  @trays.get(id)?.format() == format
+}
+
 // What each of a page's entries puts in a tray.
 pub spec fn Plan.entries(self, page_number: Int) -> [Holding] {
   found = @pages.get(page_number) else return []

@@ -1,0 +1,121 @@
+// The terms in which batch.stet's claims are stated, and the lemmas that prove them.
+part of batch
+
+spec fn first_cell(line: [u8]) -> [u8] { line[..line.find_or_end(',')].trim() }
+
+spec fn is_heading(described: Plan, line: [u8], scanned: Id, format: Format) -> Bool {
+  opaque
+  described.names.name(scanned) == first_cell(line) and described.has_format(scanned, format)
+}
+
+// A scan's line names its tray, and the lines after it are its rows, with a cell for each reading.
+spec fn is_grid(described: Plan, text_lines: [[u8]], stored: Stored, readings: [Int]) -> Bool {
+  opaque
+  1 <= stored.line_number <= text_lines.size - stored.format.rows()
+    and is_heading(described, text_lines[stored.line_number - 1], stored.tray, stored.format)
+    and are_rows(
+      text_lines[stored.line_number..stored.line_number + stored.format.rows()],
+      0,
+      stored.format.columns(),
+      readings,
+    )
+}
+
+spec fn Stored.covers(self, index: Int) -> Bool {
+  @line_number - 1 <= index < @line_number + @format.rows()
+}
+
+// Each scan is a grid in these lines, and no line that has cells is left out.
+pub spec fn Batch.says(self, described: Plan, text_lines: [[u8]]) -> Bool {
+  @readings.size == @scans.size
+    and (every index, stored in @scans { is_grid(described, text_lines, stored, @readings[index]) })
+    and every index, line in text_lines {
+      not line.has(',') or any stored in @scans { stored.covers(index) }
+    }
+}
+
+proof fn grids_stay(
+  described: Plan,
+  text_lines: [[u8]],
+  longer: [[u8]],
+  stored: Stored,
+  readings: [Int],
+) {
+  require is_grid(described, text_lines, stored, readings), text_lines.is_prefix_of(longer)
+  claim is_grid(described, longer, stored, readings)
+
+  unfold is_grid(described, text_lines, stored, readings)
+  unfold is_grid(described, longer, stored, readings)
+  end = stored.line_number + stored.format.rows()
+  prove longer[stored.line_number..end] == text_lines[stored.line_number..end]
+}
+
+proof fn blank_lines_say_nothing(parsed: Batch, described: Plan, text_lines: [[u8]], line: [u8]) {
+  require parsed.says(described, text_lines), not line.has(',')
+  claim parsed.says(described, text_lines + [line])
+
+  prove every index, stored in parsed.scans {
+    is_grid(described, text_lines + [line], stored, parsed.readings[index])
+  } by {
+    grids_stay(described, text_lines, text_lines + [line], stored, parsed.readings[index])
+  }
+}
+
+proof fn one_more_grid(
+  before: Batch,
+  after: Batch,
+  described: Plan,
+  text_lines: [[u8]],
+  heading: Int,
+) {
+  spec count = before.scans.size
+
+  require 0 <= heading < text_lines.size, before.says(described, text_lines[..heading])
+  require after.scans.size == count + 1,
+    before.scans.is_prefix_of(after.scans),
+    before.readings.is_prefix_of(after.readings)
+
+  spec stored = after.scans[count]
+
+  require stored.line_number == heading + 1, text_lines.size == heading + 1 + stored.format.rows()
+  require is_heading(described, text_lines[heading], stored.tray, stored.format)
+  require are_rows(text_lines[heading + 1..], 0, stored.format.columns(), after.readings[count])
+
+  claim after.says(described, text_lines)
+
+  unfold is_grid(described, text_lines, stored, after.readings[count])
+  prove every index, earlier in before.scans {
+    is_grid(described, text_lines, earlier, before.readings[index])
+  } by {
+    grids_stay(described, text_lines[..heading], text_lines, earlier, before.readings[index])
+  }
+
+  prove every index in heading..text_lines.size { after.scans[count].covers(index) }
+}
+
+fn is_comma_first(text: [u8]) -> Bool {
+  text.size > 0 and text[0] == ',' and text.all(byte => byte >= ',')
+}
+
+fn are_comma_first(texts: [Text]) -> Bool { texts.all(text => is_comma_first(text)) }
+
+// The build works this out, and proofs rely on it.
+const column_numbers_are_right: Bool = are_comma_first(column_numbers)
+
+// `end` and `next` count from the end of the name.
+proof fn usual_headings_name_their_tray(text: [u8], name_size: Size, end: Size, next: Size) {
+  require end < next, name_size + next <= text.size, every at in 0..name_size { text[at] > ',' }
+  require is_comma_first(text[name_size..][..end]), lines.is_ending(text[name_size..][end..next])
+  claim lines_of(text) == [text[..name_size + end]] + lines_of(text[name_size + next..])
+  claim first_cell(text[..name_size + end]) == text[..name_size]
+
+  prove every at in name_size..name_size + end { text[at] >= ',' } by {
+    prove text[name_size..][..end][at - name_size] >= ','
+  }
+
+  prove text[name_size..][end..next] == text[name_size + end..name_size + next]
+
+  lines.line_is_cut(text, 0, name_size + end, name_size + next)
+  prove text[name_size..][..end][0] == ','
+  prove text[..name_size + end].find_or_end(',') == name_size
+}
