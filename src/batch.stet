@@ -81,7 +81,7 @@ pub fn Scan.load(edit self, described: Plan, parsed: Batch, index: Size) {
 }
 
 pub fn parse(described: Plan, text: Str) -> Batch {
-  claim if succeeds { result.says(described, lines_of(lines.without_marks(text))) }
+  claim if succeeds { result.says(described, lines_of(lines.unmarked(text))) }
 
   if not text.is_empty() and not text.ends_with("\n") {
     fail invalid(
@@ -135,8 +135,7 @@ pub fn Reader.new(described: Plan, file_size: Size) -> Reader {
 // Takes the next lines, each with its line ending.
 pub fn Reader.add(edit self, piece: [u8]) {
   claim if succeeds {
-    @seen
-      == old @seen + lines_of(if old @seen.is_empty() { lines.without_marks(piece) } else { piece })
+    @seen == old @seen + lines_of(if old @seen.is_empty() { lines.unmarked(piece) } else { piece })
   }
 
   var rest = if @lines_read == 0 { lines.without_marks(piece) } else { piece }

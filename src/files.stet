@@ -119,21 +119,50 @@ pub fn read_batches(described: Plan, paths: [cli.File], piece_bytes: PieceBytes)
 }
 
 fn whole_batch(described: Plan, file: cli.File) -> Batch {
+  claim if succeeds {
+    any read_text(_) returned text { is_batch_of(result, described, text) }
+  }
+
   text = read_text(file)
   batch.parse(described, text) catch e { fail bad_line(file, e) }
 }
 
+spec fn is_batch_of(parsed: Batch, described: Plan, contents: [u8]) -> Bool {
+  parsed.says(described, lines.lines_of(lines.unmarked(contents)))
+}
+
 fn batch_in_pieces(described: Plan, path: Path, piece_bytes: PieceBytes) -> Batch {
   file = open_regular(path)
-  file.fail_if_changed(() => {
-    var reader = batch.Reader.new(described, file.size()), at: Size = 0
-    var buffer = List.filled(min(piece_bytes, file.size() + 1), u8(0))
-    loop {
-      size = file.read_at(at, edit buffer)
-      if size == 0 { return reader.finish() }
-      end = (buffer[..size].find_last('\n') else fail GaveUp {}) + 1
-      reader.add(buffer[..end])
-      at += end
+  file.fail_if_changed(() => read_pieces(described, file, piece_bytes))
+}
+
+// No line is lost, repeated or cut in two between the pieces.
+fn read_pieces(described: Plan, file: io.File, piece_bytes: PieceBytes) -> Batch {
+  claim never uses files except [files.read]
+  claim every contents: List<u8> {
+    if succeeds and io.holds(file.name, contents) { is_batch_of(result, described, contents) }
+  }
+
+  var reader = batch.Reader.new(described, file.size()), at: Size = 0
+  var buffer = List.filled(min(piece_bytes, file.size() + 1), u8(0))
+  loop {
+    invariant identical(reader.described, described) and buffer.size > 0
+    invariant every contents: List<u8> {
+      if io.holds(file.name, contents) { lines.are_first_lines(reader.seen, contents, at) }
     }
-  })
+
+    size = file.read_at(at, edit buffer)
+    if size == 0 { return reader.finish() }
+    end = (buffer[..size].find_last('\n') else fail GaveUp {}) + 1
+    spec before = reader.seen
+    reader.add(buffer[..end])
+    prove every contents: List<u8> {
+      if io.holds(file.name, contents) { lines.are_first_lines(reader.seen, contents, at + end) }
+    } by {
+      prove contents[at..at + end] == buffer[..end]
+      lines.one_more_piece(before, contents, at, at + end)
+    }
+
+    at += end
+  }
 }

@@ -7,8 +7,15 @@ pub fn split(text: Str) -> List<Str> { text.trim_prefix("\u{feff}").lines() }
 
 // Drops what `split` drops from the start of a file, which is up to two marks.
 pub fn without_marks(text: [u8]) -> [u8] {
+  claim result == unmarked(text)
+
   once = text.strip_prefix("\u{feff}") else return text
   once.strip_prefix("\u{feff}") else once
+}
+
+pub spec fn unmarked(text: [u8]) -> [u8] {
+  if not text.starts_with("\u{feff}") { return text }
+  if text[3..].starts_with("\u{feff}") { text[6..] } else { text[3..] }
 }
 
 // A text's lines, without their endings, for claims.
@@ -22,9 +29,45 @@ pub spec fn lines_of(text: [u8]) -> List<List<u8>> {
   [line] + lines_of(text[end + 1..])
 }
 
-// The text is these lines, each with its ending, and then the rest from `at` on.
+// The text is these lines, and then the rest from `at` on.
 pub spec fn starts_with_lines(text: [u8], first: [[u8]], at: Int) -> Bool {
   0 <= at <= text.size and lines_of(text) == first + lines_of(text[at..])
+}
+
+// These are a file's lines up to `at`, which is its start or the end of a line.
+pub spec fn are_first_lines(first: [[u8]], contents: [u8], at: Int) -> Bool {
+  0 <= at <= contents.size
+    and first == lines_of(unmarked(contents[..at]))
+    and if at > 0 { contents[at - 1] == '\n' and first.size > 0 }
+}
+
+pub proof fn one_more_piece(first: [[u8]], contents: [u8], at: Int, end: Int) {
+  require are_first_lines(first, contents, at), at < end <= contents.size, contents[end - 1] == '\n'
+
+  spec piece = contents[at..end]
+  claim are_first_lines(
+    first + lines_of(if at == 0 { unmarked(piece) } else { piece }),
+    contents,
+    end,
+  )
+
+  if at > 0 {
+    prove unmarked(contents[..end]) == unmarked(contents[..at]) + piece
+    lines_join(unmarked(contents[..at]), piece)
+  }
+}
+
+proof fn lines_join(text: [u8], more: [u8]) {
+  require text.size == 0 or text[text.size - 1] == '\n'
+  decreases text.size
+  claim lines_of(text + more) == lines_of(text) + lines_of(more)
+
+  if text.size > 0 {
+    end = text.find_or_end('\n')
+    prove (text + more).find_or_end('\n') == end
+    prove (text + more)[end + 1..] == text[end + 1..] + more
+    lines_join(text[end + 1..], more)
+  }
 }
 
 // There's a line from `start` to `end`, and the next one starts at `next`.
