@@ -67,3 +67,115 @@ pub proof fn digits_only_grow(text: [u8], size: Int) {
 
   if size < text.size { digits_only_grow(text[..text.size - 1], size) }
 }
+
+// A number's digit as a character. Place 0 is its units.
+pub spec fn digit_at(number: Int, place: Int) -> u8 {
+  claim is_digit(result)
+
+  if place <= 0 { u8('0' + max(number, 0) % 10) } else { digit_at(number / 10, place - 1) }
+}
+
+// A number's last digits, with zeros in front if it has too few.
+pub spec fn last_digits(number: Int, count: Int) -> [u8] {
+  opaque
+
+  claim result.size == max(count, 0)
+  claim every at, byte in result { byte == digit_at(number, count - 1 - at) }
+
+  if count <= 0 { [] } else { last_digits(number / 10, count - 1) + [digit_at(number, 0)] }
+}
+
+pub spec fn count_digits(number: Int) -> Int {
+  decreases max(number, 0)
+  claim result >= 1
+
+  if number < 10 { 1 } else { count_digits(number / 10) + 1 }
+}
+
+pub spec fn whole_text(number: Int) -> [u8] { last_digits(number, count_digits(number)) }
+
+// How a lane's reading is printed.
+pub spec fn reading_text(lane: Int) -> [u8] {
+  opaque
+  places = max(lane, 0) % 32
+  count = max(count_digits(lane / 64), places + 1)
+  all = last_digits(lane / 64, count)
+  sign: [u8] = if lane / 32 % 2 == 1 { ['-'] } else { [] }
+  if places == 0 {
+    sign + all
+  } else {
+    sign + all[..count - places] + ['.'] + all[count - places..]
+  }
+}
+
+// A sample's number is printed just as the language would write it.
+pub proof fn whole_numbers_are_decimal(number: Int) {
+  require number >= 0
+  decreases number
+  claim whole_text(number) == signed_decimal(number)
+
+  unfold last_digits(number, count_digits(number))
+  if number >= 10 { whole_numbers_are_decimal(number / 10) }
+}
+
+// A reading is printed with the digits, the sign and the places that the instrument gave.
+pub proof fn printed_readings_read_back(cell: [u8]) {
+  require is_number(cell)
+
+  spec printed = reading_text(lane_of(cell))
+  claim is_number(printed) and digits_in(printed) == digits_in(cell)
+  claim places_in(printed) == places_in(cell) and has_minus(printed) == has_minus(cell)
+
+  (lane, digits, places) = (lane_of(cell), digits_in(cell), places_in(cell))
+  prove lane / 64 == digits and lane % 32 == places and (lane / 32 % 2 == 1) == has_minus(cell)
+  count = max(count_digits(digits), places + 1)
+  all = last_digits(digits, count)
+  sign: [u8] = if has_minus(cell) { ['-'] } else { [] }
+  unfold reading_text(lane)
+  last_digits_read_back(digits, count)
+  prove all[..count - places] + all[count - places..] == all
+  other_bytes_are_ignored([], sign, all)
+  if places > 0 {
+    other_bytes_are_ignored(sign + all[..count - places], ['.'], all[count - places..])
+    prove sign + all[..count - places] + all[count - places..] == sign + all
+    prove printed[sign.size + count - places] == '.'
+  }
+}
+
+proof fn last_digits_read_back(number: Int, count: Int) {
+  require number >= 0, count >= 0, number == 0 or count >= count_digits(number)
+  decreases count
+  claim digits_in(last_digits(number, count)) == number
+
+  unfold last_digits(number, count)
+  if count > 0 { last_digits_read_back(number / 10, count - 1) }
+}
+
+proof fn other_bytes_are_ignored(before: [u8], other: [u8], after: [u8]) {
+  require other.size <= 1, every byte in other { not is_digit(byte) }
+  claim digits_in(before + other + after) == digits_in(before + after)
+
+  if after.size > 0 {
+    other_bytes_are_ignored(before, other, after[..after.size - 1])
+  }
+}
+
+pub proof fn counts_follow_powers(number: Int, power: Int) {
+  require number >= 0, power >= 1
+  decreases power
+  claim (count_digits(number) <= power) == (number < ten_to(power))
+
+  if power > 1 { counts_follow_powers(number / 10, power - 1) }
+}
+
+// What's left of a number without its last digits.
+pub spec fn without_digits(number: Int, count: Int) -> Int {
+  if count <= 0 { number } else { without_digits(number, count - 1) / 10 }
+}
+
+pub proof fn digits_move_down(number: Int, count: Int, place: Int) {
+  require count >= 0, place >= 0
+  claim digit_at(without_digits(number, count), place) == digit_at(number, count + place)
+
+  if count > 0 { digits_move_down(number, count - 1, place + 1) }
+}

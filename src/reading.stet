@@ -2,7 +2,10 @@
 //
 // It keeps the digits, the sign and the number of decimal places. Nothing is rounded, so 0.100 is
 // reported as 0.100, and a control that's exactly on its limit passes.
-import ./numerals { digits_in, is_digit, is_number, is_reading, lane_of, lane_value, ten_to }
+import ./numerals {
+  count_digits, digit_at, digits_in, is_digit, last_digits, reading_text, without_digits, is_number,
+  is_reading, lane_of, lane_value, ten_to,
+}
 
 const max_digits = 17
 const digits_limit = 100_000_000_000_000_000
@@ -92,18 +95,32 @@ pub inline fn Reading.is_at_most(self, other: Reading) -> Bool {
 // There's always a digit before the point.
 pub fn Reading.shown_digits(self) -> Size { max(digit_count(@digits()), @places() + 1) }
 
-pub fn Reading.size(self) -> Size { Int(@is_negative()) + @shown_digits() + Int(@places() > 0) }
+pub fn Reading.size(self) -> Size {
+  claim result == reading_text(@lane()).size
+
+  proof unfold reading_text(@lane())
+  Int(@is_negative()) + @shown_digits() + Int(@places() > 0)
+}
 
 // Fills `out`, which has this reading's size.
 pub fn Reading.write(self, edit out: [u8]) {
+  claim if out.size == reading_text(@lane()).size { out == reading_text(@lane()) }
+
+  proof unfold reading_text(@lane())
   point = out.size - @places() - Int(@places() > 0)
   whole = write_digits(@digits(), edit out[out.size - @places()..])
   _ = write_digits(whole, edit out[..point])
+  prove every at in 0..point { out[at] == digit_at(@digits(), @places() + (point - 1 - at)) } by {
+    numerals.digits_move_down(@digits(), @places(), point - 1 - at)
+  }
+
   if @places() > 0 { out[point] = '.' }
   if @is_negative() { out[0] = '-' }
 }
 
 pub fn Reading.text(self) -> Text {
+  claim result.bytes == reading_text(@lane())
+
   var bytes = List.filled(@size(), u8(0))
   @write(edit bytes)
   bytes.into_text() else panic("a number is ASCII")
@@ -111,18 +128,50 @@ pub fn Reading.text(self) -> Text {
 
 pub fn digit_count(number: Int) -> Size {
   require number >= 0
+  claim result == count_digits(number)
 
   // 1233 / 4096 is just below the logarithm of 2, so this is the count or one less.
   about = (u64(number | 1).bit_width() * 1233) >> 12
+  proof estimates_are_close(number, about)
   about + Int(number | 1 >= powers_of_ten[about])
+}
+
+proof fn estimates_are_close(number: Int, about: Int) {
+  require 0 <= number <= Int.max_value(), about == (u64(number | 1).bit_width() * 1233) >> 12
+  claim count_digits(number) == about + Int(number | 1 >= powers_of_ten[about])
+
+  prove number | 1 == number + 1 - number % 2
+  prove 0 <= about <= 18
+  prove (about == 18 or number < powers_of_ten[about + 1])
+      and (about <= 1 or number >= powers_of_ten[about - 1]) by {
+    cases about
+  }
+
+  prove about == 0 or (number | 1 >= powers_of_ten[about]) == (number >= powers_of_ten[about]) by {
+    cases about
+  }
+
+  powers_are_listed(about)
+  numerals.counts_follow_powers(number, about + 1)
+  if about < 18 { powers_are_listed(about + 1) }
+  if about > 0 { numerals.counts_follow_powers(number, about) }
+  if about > 1 {
+    powers_are_listed(about - 1)
+    numerals.counts_follow_powers(number, about - 1)
+  }
 }
 
 // Fills `out` with a number's last digits, and returns the rest of the number.
 pub inline fn write_digits(number: Int, edit out: [u8]) -> Int {
   require number >= 0
+  claim out == last_digits(number, out.size) and result == without_digits(number, out.size)
 
   var rest = u64(number)
   for at in reverse 0..out.size {
+    invariant rest == without_digits(number, out.size - at)
+    invariant every done in at..out.size { out[done] == digit_at(number, out.size - 1 - done) }
+
+    proof numerals.digits_move_down(number, out.size - 1 - at, 0)
     out[at] = u8('0' + rest % 10)
     rest /= 10
   }
