@@ -179,3 +179,6 @@ pub proof fn digits_move_down(number: Int, count: Int, place: Int) {
 
   if count > 0 { digits_move_down(number, count - 1, place + 1) }
 }
+
+// The byte that's `left` from the end of a cell, counting from 1, if a text is at its right.
+pub spec fn right_aligned(text: [u8], left: Int) -> u8 { text.get(text.size - left) else ' ' }
