@@ -65,6 +65,17 @@ inline fn add_block(edit halves: [u64; 2], block: Size, bits: u8) {
 
 pub const all: WellSet = WellSet { low: u64.max_value(), high: u32.max_value() }
 
+pub proof fn all_are_included() {
+  claim every well in 0..source_wells { all.includes(well) }
+}
+
+pub fn WellSet.is_all(self) -> Bool {
+  claim result == every well in 0..source_wells { @includes(well) }
+
+  proof all_are_included()
+  not WellSet { low: ~@low, high: ~@high }.overlaps(all)
+}
+
 // The same as `has`, for claims. It keeps the bits out of their proofs.
 pub spec fn WellSet.includes(self, well: Int) -> Bool {
   opaque
