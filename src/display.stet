@@ -1,7 +1,10 @@
 // Draws trays as text, for people to read.
+part display_rules
+
 import ./drawing { control_label, empty_label, min_width, row_name_width }
-import ./geometry { Format, Well, row_name }
+import ./geometry { Format, Well, row_name, well_label }
 import ./names { Names }
+import ./numerals { reading_text }
 import ./output { Output }
 import ./review { FailedControl, Outcome, Reason }
 import ./source { content_of }
@@ -32,42 +35,78 @@ pub fn results(
   edit spelled: Spelling,
   edit out: Output,
 ) {
-  for outcome in outcomes {
-    out.add(known.text(outcome.source.id))
-    if scanned.format is not :wells96 {
-      corner = outcome.pattern.place(Well { row: 0, column: 0 })
-      out.add([' ', 'a', 't', ' ', u8('A' + corner.row), u8('1' + corner.column)])
-      out.add(" of ")
-      out.add(known.text(scanned.id))
-    }
+  claim out.written() == (old out).written() + results_text(known, scanned, origin, outcomes)
 
-    out.add(" (")
-    out.add(origin)
-    match outcome.verdict {
-      :withheld(reason) => out.add("): WITHHELD: {explain(known, reason)}\n")
-      :released(readings) => {
-        out.add("): released\n")
-        spelled.spell(outcome.source.contents, readings)
-        drawing.add_grid(outcome.source.contents, readings, spelled, edit out)
-      }
-    }
+  for done, outcome in outcomes {
+    invariant out.written()
+      == (old out).written() + results_text(known, scanned, origin, outcomes[..done])
 
-    out.add("\n")
+    add_title(known, scanned, origin, outcome, edit out)
+    add_verdict(known, outcome, edit spelled, edit out)
   }
 }
 
+inline fn add_title(known: Names, scanned: Tray, origin: Str, outcome: Outcome, edit out: Output) {
+  claim out.written() == (old out).written() + title_text(known, scanned, origin, outcome)
+
+  out.add(known.text(outcome.source.id))
+  if scanned.format is not :wells96 {
+    corner = outcome.pattern.place(Well { row: 0, column: 0 })
+    prove well_label(corner.row, corner.column) == [u8('A' + corner.row), u8('1' + corner.column)]
+    out.add([' ', 'a', 't', ' ', u8('A' + corner.row), u8('1' + corner.column)])
+    out.add(" of ")
+    out.add(known.text(scanned.id))
+  }
+
+  out.add(" (")
+  out.add(origin)
+}
+
+inline fn add_verdict(known: Names, outcome: Outcome, edit spelled: Spelling, edit out: Output) {
+  claim out.written() == (old out).written() + verdict_text(known, outcome)
+
+  match outcome.verdict {
+    :withheld(reason) => out.add("): WITHHELD: {explain(known, reason)}\n")
+    :released(readings) => {
+      out.add("): released\n")
+      spelled.spell(outcome.source.contents, readings)
+      drawing.add_grid(outcome.source.contents, readings, spelled, edit out)
+    }
+  }
+
+  out.add("\n")
+}
+
 pub fn explain(known: Names, reason: Reason) -> Text {
+  claim result.bytes == reason_text(known, reason)
+
   match reason {
     :backward(id) =>
       "{known.shown(id)} seems to have been loaded backward: the controls fit better that way"
     :either_way(id) =>
       "{known.shown(id)} may have been loaded backward: the controls fit as well that way"
     :no_controls => "it has no controls to show which way round it was loaded"
-    :failed(failures) => failures.map(explain_failure).join("; ")
+    :failed(failures) => explain_failures(failures)
   }
 }
 
+fn explain_failures(failures: [FailedControl]) -> Text {
+  claim result.bytes == failures_text(failures)
+
+  var text = ""
+  for done, failure in failures {
+    invariant text.bytes == failures_text(failures[..done])
+
+    if done > 0 { text.add("; ") }
+    text.add(explain_failure(failure))
+  }
+
+  text
+}
+
 fn explain_failure(failure: FailedControl) -> Text {
+  claim result.bytes == failure_text(failure)
+
   control = failure.control
   name = Format.wells96.well_at(control.well).name()
   got = failure.got else return "control {name} has no reading"

@@ -56,7 +56,15 @@ pub spec fn row_label(row: Int) -> [u8] {
   }
 }
 
-pub fn Well.name(self) -> Text { "{row_name(@row)}{@column + 1}" }
+pub fn Well.name(self) -> Text {
+  claim result.bytes == well_label(@row, @column)
+
+  "{row_name(@row)}{@column + 1}"
+}
+
+pub spec fn well_label(row: Int, column: Int) -> [u8] {
+  row_label(row) + signed_decimal(column + 1)
+}
 
 // Reads a name such as B7 or B07. Returns none unless this format has that well.
 pub fn Format.parse_well(self, name: Str) -> Well? {

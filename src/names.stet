@@ -106,7 +106,11 @@ pub inline fn Names.text(self, id: Id) -> [u8] {
   @keys[Int(id) * 8..][..key.bit_width().ceil_div(8)]
 }
 
-pub fn Names.shown(self, id: Id) -> Text { @text(id).utf8_lossy() }
+pub fn Names.shown(self, id: Id) -> Text {
+  claim result.bytes == @name(id)
+
+  @text(id).utf8() else panic("a name is ASCII")
+}
 
 inline fn Names.key(self, id: Id) -> u64 { @keys.load_le64(Int(id) * 8) }
 

@@ -20,11 +20,18 @@ pub inline fn Output.add_with(edit self, most: Size, write: fn(edit [u8]) -> Siz
 }
 
 pub inline fn Output.add(edit self, text: [u8]) {
+  claim @written() == (old self).written() + text
+
   @add_with(text.size, (edit room) => put(edit room, 0, text))
 }
 
 // Copies text to a position, and returns where it ends.
 pub inline fn put(edit room: [u8], at: Size, text: [u8]) -> Size {
+  claim result == at + text.size
+    and result <= room.size
+    and room[..result] == (old room)[..at] + text
+  claim every other in 0..room.size { at <= other < result or room[other] == (old room)[other] }
+
   room[at..at + text.size].copy_from(text)
   at + text.size
 }
