@@ -33,6 +33,7 @@ pub fn outcomes(scan: Scan) -> List<Outcome> {
     }
   }
 
+  claim every outcome in result { outcome.pattern.stride == scan.tray.format.scale }
   claim every outcome in result { is_attributed(scan, outcome) }
   claim every outcome in result { follows_the_rule(scan, outcome) }
 

@@ -8,9 +8,7 @@ fn filled_in(spelled: Spelling, well: Int, template: [u8]) -> Text {
 }
 
 fn listed(set: WellSet) -> List<Int> {
-  var found = List<Int>()
-  set.each(well => found.push(well))
-  found
+  List.filled_by(source_wells, well => well).filter(well => set.has(well))
 }
 
 // Checks every well that isn't odd, and returns how many samples and readings are.

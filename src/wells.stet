@@ -169,17 +169,6 @@ pub inline fn WellSet.take_first(edit self) -> WellIndex? {
   64 + first
 }
 
-// Visits the wells in order.
-pub inline fn WellSet.each(self, visit: fn(WellIndex)) {
-  for half in 0..2 {
-    var bits = if half == 0 { @low } else { u64(@high) }
-    while bits != 0 {
-      visit(half * 64 + bits.trailing_zeros())
-      bits = masks.clear_first_set_bit(bits)
-    }
-  }
-}
-
 // Its top left and bottom right wells.
 pub data Rectangle { first: WellIndex, last: WellIndex }
   where first <= last, first % source_columns <= last % source_columns
@@ -240,7 +229,7 @@ fn are_corners(from: [WellSet], up_to: [WellSet]) -> Bool {
 }
 
 test "a set gives back its wells in order" (chosen: List<WellIndex>) {
-  var visited = List<WellIndex>()
-  WellSet.of(well => chosen.has(well)).each(well => visited.push(well))
+  var visited = List<WellIndex>(), left = WellSet.of(well => chosen.has(well))
+  while left.take_first() is some(well) { visited.push(well) }
   expect visited == Set.of(chosen).keys().sorted()
 }
