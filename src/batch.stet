@@ -70,8 +70,7 @@ pub fn Scan.new(format: Format) -> Scan {
 // Replaces this with a stored scan of the same format.
 pub fn Scan.load(edit self, described: Plan, parsed: Batch, index: Size) {
   require index < parsed.scans.size, parsed.scans[index].format == @tray.format
-  claim described.is_loaded(parsed.scans[index].tray, @tray)
-  claim @readings == parsed.readings[index] and @line_number == parsed.scans[index].line_number
+  claim @is_loaded(described, parsed, index)
 
   stored = parsed.scans[index]
   described.load(stored.tray, edit @tray)

@@ -34,6 +34,48 @@ pub spec fn Batch.says(self, described: Plan, text_lines: [[u8]]) -> Bool {
     }
 }
 
+pub spec fn Scan.is_loaded(self, described: Plan, parsed: Batch, index: Int) -> Bool {
+  stored = parsed.scans.get(index) else return false
+  described.is_loaded(stored.tray, @tray)
+    and @tray.format == stored.format
+    and @line_number == stored.line_number
+    and parsed.readings.get(index) == @readings
+}
+
+// The text of a well's cell, in the grid whose heading is at this line.
+pub spec fn cell_in(text_lines: [[u8]], line_number: Int, row: Int, column: Int) -> [u8] {
+  line = text_lines.get(line_number + row) else return []
+  line.parts(',').get(column + 1) else []
+}
+
+// Each well of a loaded scan has what the plan put there, and the reading from its own cell.
+pub proof fn wells_are_as_given(
+  scan: Scan,
+  described: Plan,
+  parsed: Batch,
+  text_lines: [[u8]],
+  index: Int,
+  row: Int,
+  column: Int,
+) {
+  require parsed.says(described, text_lines), scan.is_loaded(described, parsed, index)
+  require 0 <= row < scan.tray.format.rows(), 0 <= column < scan.tray.format.columns()
+  claim scan.tray.holds(row, column) == described.holds(scan.tray.id, row, column)
+  claim scan.readings.get(row * scan.tray.format.columns() + column) is some(lane)
+    and is_cell(cell_in(text_lines, scan.line_number, row, column), lane)
+
+  (columns, line) = (scan.tray.format.columns(), scan.line_number + row)
+  plan.wells_follow_slots(described, scan.tray.id, scan.tray, row, column)
+  unfold is_grid(described, text_lines, parsed.scans[index], parsed.readings[index])
+  prove text_lines[scan.line_number..scan.line_number + scan.tray.format.rows()][row]
+    == text_lines[line]
+  lanes = scan.readings[row * columns..row * columns + columns]
+  prove is_row(text_lines[line], row, lanes)
+  prove is_cell(text_lines[line].parts(',')[column + 1], lanes[column]) by {
+    unfold is_row(text_lines[line], row, lanes)
+  }
+}
+
 proof fn grids_stay(
   described: Plan,
   text_lines: [[u8]],

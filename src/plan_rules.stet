@@ -167,7 +167,7 @@ pub proof fn stays_in_a_tray(before: Draft, after: Draft, added: Holding) {
   }
 }
 
-proof fn wells_follow_slots(described: Plan, id: Id, loaded: Tray, row: Int, column: Int) {
+pub proof fn wells_follow_slots(described: Plan, id: Id, loaded: Tray, row: Int, column: Int) {
   require described.is_loaded(id, loaded)
   require 0 <= row < loaded.format.rows(), 0 <= column < loaded.format.columns()
   claim loaded.holds(row, column) == described.holds(id, row, column)

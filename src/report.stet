@@ -6,6 +6,7 @@ import ./batch { Batch, Scan }
 import ./display
 import ./export
 import ./geometry { Format }
+import ./names { Names }
 import ./output { Output }
 import ./plan { Plan }
 import ./review
@@ -22,6 +23,10 @@ pub data Counts { total: Int = 0, withheld: Int = 0 }
 
 // Some of one batch's scans.
 data Piece { batch: Size, first: Size, end: Size, expected_bytes: Size }
+
+spec fn Piece.has(self, batch_index: Int, index: Int) -> Bool {
+  @batch == batch_index and @first <= index < @end
+}
 
 // What a piece is made with. It has a scan for each format.
 data Workspace { scans: List<Scan>, spelled: Spelling, out: Output }
@@ -80,10 +85,29 @@ pub fn print(
 }
 
 fn divide(batches: [Batch], style: Style, piece_bytes: Size) -> List<Piece> {
+  // Each scan is in just one piece.
+  claim every index, parsed in batches {
+    every at in 0..parsed.scans.size { result.count(piece => piece.has(index, at)) == 1 }
+  }
+
   var pieces = List<Piece>()
   for index, parsed in batches {
+    invariant every other, scanned in batches {
+      every at in 0..scanned.scans.size {
+        pieces.count(piece => piece.has(other, at)) == Int(other < index)
+      }
+    }
+
     var first: Size = 0, expected_bytes: Size = 0
     for at, stored in parsed.scans {
+      invariant first <= at and (at < parsed.scans.size or first == at)
+      invariant every other, scanned in batches {
+        every each in 0..scanned.scans.size {
+          pieces.count(piece => piece.has(other, each))
+            == Int(other < index or (other == index and each < first))
+        }
+      }
+
       expected_bytes += stored.format.slots() * style.tray_bytes
       if expected_bytes >= piece_bytes or at + 1 == parsed.scans.size {
         pieces.push(Piece { batch: index, first, end: at + 1, expected_bytes })
@@ -103,6 +127,14 @@ fn make(
   piece: Piece,
   edit space: Workspace,
 ) -> Counts {
+  // Each scan is printed once, in order, as it was loaded from this plan and this batch.
+  claim before add_scan(known, scan, _, _, _, _, _) {
+    identical(known, described.names)
+      and scan.is_loaded(described, parsed, piece.first + add_scan.calls.size)
+  }
+
+  claim add_scan.calls.size == piece.end - piece.first
+
   space.out.restart(piece.expected_bytes)
   var counts = Counts {}
   csv_origin = export.Origin.new(file_name)
@@ -110,18 +142,51 @@ fn make(
   for index in piece.first..piece.end {
     edit scan = space.scans[Int(parsed.scans[index].format)]
     scan.load(described, parsed, index)
-    outcomes = review.outcomes(scan)
-    counts.total += outcomes.size
-    counts.withheld += outcomes.count(outcome => outcome.verdict is :withheld(_))
-    known = described.names
-    match style {
-      :grids => {
-        origin = "{file_name}:{scan.line_number}"
-        display.results(known, scan.tray, origin, outcomes, edit space.spelled, edit space.out)
-      }
-      :csv => export.rows(known, scan, csv_origin, outcomes, edit space.spelled, edit space.out)
-    }
+    found = add_scan(
+      described.names,
+      scan,
+      style,
+      file_name,
+      csv_origin,
+      edit space.spelled,
+      edit space.out,
+    )
+    counts.total += found.total
+    counts.withheld += found.withheld
   }
 
   counts
+}
+
+inline fn add_scan(
+  known: Names,
+  scan: Scan,
+  style: Style,
+  file_name: Str,
+  csv_origin: export.Origin,
+  edit spelled: Spelling,
+  edit out: Output,
+) -> Counts {
+  spec found = review.outcomes(scan)
+  claim result.total == found.size
+    and result.withheld == found.count(outcome => outcome.verdict is :withheld(_))
+  claim out.written()
+    == (old out).written() + match style {
+      :grids => display.results_text(known, scan.tray, "{file_name}:{scan.line_number}", found)
+      :csv => export.rows_text(known, scan, csv_origin, found)
+    }
+
+  outcomes = review.outcomes(scan)
+  match style {
+    :grids => {
+      origin = "{file_name}:{scan.line_number}"
+      display.results(known, scan.tray, origin, outcomes, edit spelled, edit out)
+    }
+    :csv => export.rows(known, scan, csv_origin, outcomes, edit spelled, edit out)
+  }
+
+  Counts {
+    total: outcomes.size,
+    withheld: outcomes.count(outcome => outcome.verdict is :withheld(_)),
+  }
 }

@@ -1,10 +1,12 @@
 // Returns a scan's readings to their 96-well trays, and decides which of those may be released.
 part review_rules
 
-import ./batch { Scan }
+import ./batch { Batch, Scan }
 import ./geometry { Pattern, Scale, source_index, source_wells, spacings }
 import ./names { Id }
+import ./plan { Plan }
 import ./reading { Reading }
+import ./rows
 import ./shuffle { Grid, is_woven }
 import ./source { Control, Source }
 
@@ -45,6 +47,29 @@ pub fn outcomes(scan: Scan) -> List<Outcome> {
     :wells384 => outcomes_at_scale<2>(scan)
     :wells1536 => outcomes_at_scale<4>(scan)
   }
+}
+
+// From end to end: a released well has the sample that the plan's transfers put at its place in the
+// tray that was read, and the reading that the batch's text has at that same place.
+pub proof fn readings_go_to_their_own_samples(
+  described: Plan,
+  parsed: Batch,
+  text_lines: [[u8]],
+  index: Int,
+  scan: Scan,
+  outcome: Outcome,
+  well: Int,
+) {
+  require parsed.says(described, text_lines), scan.is_loaded(described, parsed, index)
+  require outcomes(scan).has(outcome), 0 <= well < source_wells
+
+  spec (row, column) = (row_of(outcome.pattern, well), column_of(outcome.pattern, well))
+  claim outcome.source.contents[well] == described.holds(scan.tray.id, row, column)
+  claim if outcome.verdict is :released(readings) {
+    rows.is_cell(batch.cell_in(text_lines, scan.line_number, row, column), readings[well])
+  }
+
+  batch.wells_are_as_given(scan, described, parsed, text_lines, index, row, column)
 }
 
 // With the scale fixed, the patterns need no division.
