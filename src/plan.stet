@@ -115,7 +115,14 @@ pub simd fn Plan.load(self, id: Id, edit into: Tray) {
   for slot, edit held in into.slots {
     invariant every done in 0..slot { @is_in_slot(sources[done], into.slots[done]) }
 
-    @load_slot(sources[slot], edit held)
+    source_id = sources[slot] else {
+      held = none
+      continue
+    }
+
+    if held is none { held = Source { id: source_id } }
+    edit original = held else panic("it was just set")
+    @load_source(source_id, edit original)
   }
 
   spec scale = into.format.scale
@@ -132,19 +139,12 @@ pub simd fn Plan.load(self, id: Id, edit into: Tray) {
   }
 }
 
-inline fn Plan.load_slot(self, found: Id?, edit held: Source?) {
-  claim @is_in_slot(found, held)
+inline fn Plan.load_source(self, id: Id, edit into: Source) {
+  claim into.id == id and Holding.of(into) == @held(id)
 
-  source_id = found else {
-    held = none
-    return
-  }
-
-  if held is none { held = Source { id: source_id } }
-  edit original = held else panic("it was just set")
-  :wells96(fill) = @trays[source_id] else panic("only a 96-well tray is transferred into a slot")
-  original.restart(source_id)
-  @pour(fill, edit original)
+  :wells96(fill) = @trays[id] else panic("only a 96-well tray is transferred into a slot")
+  into.restart(id)
+  @pour(fill, edit into)
 }
 
 // Starts fetching the memory that loading and naming a tray will need.
