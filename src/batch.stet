@@ -193,8 +193,6 @@ fn usual_columns(text: [u8]) -> (Format, Size, Size)? {
     end < size <= text.size and is_comma_first(text[..end]) and lines.is_ending(text[end..size])
   }
 
-  prove column_numbers_are_right
-  prove are_comma_first(column_numbers)
   for index, numbers in column_numbers {
     if lines.after_ending(text, numbers.size) is some(size) and text.starts_with(numbers) {
       return (Format.all[index], numbers.size, size)
@@ -204,7 +202,7 @@ fn usual_columns(text: [u8]) -> (Format, Size, Size)? {
   none
 }
 
-const column_numbers: List<Text> =
+const column_numbers: ColumnNumbers =
   Format.all.map(format => List.filled_by(format.columns(), column => ",{column + 1}").join(""))
 
 fn Reader.add_line(edit self, line: Str) {

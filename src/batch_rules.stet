@@ -139,10 +139,8 @@ fn is_comma_first(text: [u8]) -> Bool {
   text.size > 0 and text[0] == ',' and text.all(byte => byte >= ',')
 }
 
-fn are_comma_first(texts: [Text]) -> Bool { texts.all(text => is_comma_first(text)) }
-
-// The build works this out, and proofs rely on it.
-const column_numbers_are_right: Bool = are_comma_first(column_numbers)
+// The build checks the table against this type, and proofs rely on that.
+type ColumnNumbers = List<Text> where every text in it { is_comma_first(text) }
 
 // `end` and `next` count from the end of the name.
 proof fn usual_headings_name_their_tray(text: [u8], name_size: Size, end: Size, next: Size) {

@@ -30,7 +30,7 @@ data Template {
 const no_pick = 255
 
 // These are indexed by a cell's size, and then its places.
-const templates: List<Template> = List.filled_by(max_cell_size * max_cell_size, index => {
+const templates: Templates = List.filled_by(max_cell_size * max_cell_size, index => {
   (size, places) = (index / max_cell_size + 1, index % max_cell_size)
 
   // A point needs a digit before it, so no cell has more places than that.
@@ -115,10 +115,7 @@ inline fn read_row(
       and is_row(text[start..end], row, readings[first_well..first_well + columns])
   }
 
-  proof {
-    row_names_are_labels(row)
-    rows.no_cells(row)
-  }
+  proof rows.no_cells(row)
 
   var at = try lines.after(text, start, row_names[row])
   prove at <= text.size and text[start..at] == row_label(row)
@@ -130,7 +127,6 @@ inline fn read_row(
     invariant every other in 0..first_well { readings[other] == (old readings)[other] }
 
     spec (line, so_far) = (text[start..at], readings[first_well..well])
-    proof templates_are_sound(kind)
     count = read_alike(text[at..], templates[kind], end - well, edit readings[well..][..lanes])
     prove readings[first_well..well] == so_far
     if count > 0 {
@@ -170,7 +166,7 @@ inline fn read_row(
 // The room that `read_rows` needs for any tray, since it stores a vector whole.
 pub const max_lanes: Size = Format.wells1536.wells() + lanes
 
-const row_names: List<Text> = List.filled_by(Format.wells1536.rows(), row => row_name(row))
+const row_names: RowNames = List.filled_by(Format.wells1536.rows(), row => row_name(row))
 
 // Reads up to `most` cells that fit the template, and returns how many there were.
 inline fn read_alike(text: [u8], expected: Template, most: Size, edit found: [Int]) -> Size {

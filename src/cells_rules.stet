@@ -42,26 +42,9 @@ fn Template.is_sound_for(self, start: Int, lane_start: Int) -> Bool {
     }
 }
 
-// The build works these out, and proofs rely on them.
-const templates_are_right: Bool = are_sound(templates)
-
-fn are_sound(made: [Template]) -> Bool { made.all(one => one.is_sound()) }
-
-const row_names_are_right: Bool = row_names.size == 32
-  and every row in 0..32 { row_names[row] == row_name(row) }
-
-proof fn templates_are_sound(kind: Int) {
-  claim if 0 <= kind < templates.size { templates[kind].is_sound() }
-
-  prove templates_are_right
-  prove are_sound(templates)
-}
-
-proof fn row_names_are_labels(row: Row) {
-  claim row_names[row].bytes == row_label(row)
-
-  prove row_names_are_right
-}
+// The build checks each table against its type, and proofs rely on that.
+type Templates = List<Template> where every made in it { made.is_sound() }
+type RowNames = List<Text> where it.size == 32, every row in 0..32 { it[row] == row_name(row) }
 
 // A number of up to seven bytes, with this many places.
 spec fn has_shape(cell: [u8], places: Int) -> Bool {

@@ -2,7 +2,7 @@
 
 pub type Id = u32
 
-const name_bytes: [Bool; 256] = allowed_bytes()
+const name_bytes: NameBytes = allowed_bytes()
 
 fn allowed_bytes() -> [Bool; 256] {
   var allowed = [false; 256]
@@ -13,20 +13,14 @@ fn allowed_bytes() -> [Bool; 256] {
   allowed
 }
 
-// The build works this out, and proofs rely on it.
-const name_bytes_are_plain: Bool = are_plain(name_bytes)
-
-fn are_plain(allowed: [Bool; 256]) -> Bool {
-  every byte in 0..256 { not allowed[byte] or ',' < byte < 128 }
-}
+// The build checks the table against this type, and proofs rely on that.
+type NameBytes = [Bool; 256] where every byte in 0..256 { not it[byte] or ',' < byte < 128 }
 
 // Returns the size of the name that text starts with, or 0. A name needs no quoting in a CSV file,
 // and a spreadsheet won't run it as a formula.
 pub inline fn size_at_start(text: [u8]) -> Size {
   claim result <= text.size and every at in 0..result { ',' < text[at] < 128 }
 
-  prove name_bytes_are_plain
-  prove are_plain(name_bytes)
   if text.first() is some('-' | '_' | '.') { return 0 }
   var size: Size = 0
   while size < text.size and name_bytes[Int(text[size])] { size += 1 }

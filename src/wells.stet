@@ -128,12 +128,11 @@ pub inline fn WellSet.add_all(edit self, added: WellSet) -> Bool {
 pub inline fn WellSet.only(well: WellIndex) -> WellSet {
   claim every other in 0..source_wells { result.includes(other) == (other == well) }
 
-  prove singles_are_right
   prove every other in 0..source_wells { singles[well].includes(other) == singles[well].has(other) }
   singles[well]
 }
 
-const singles: [WellSet; source_wells] = single_wells()
+const singles: Singles = single_wells()
 
 fn single_wells() -> [WellSet; source_wells] {
   var sets = [WellSet {}; source_wells]
@@ -141,8 +140,8 @@ fn single_wells() -> [WellSet; source_wells] {
   sets
 }
 
-// The build works this out, and proofs rely on it.
-const singles_are_right: Bool = are_singles(singles)
+// The build checks the table against this type, and proofs rely on that.
+type Singles = [WellSet; source_wells] where are_singles(it)
 
 fn are_singles(sets: [WellSet]) -> Bool {
   every well in 0..source_wells, other in 0..source_wells {
@@ -197,8 +196,6 @@ pub fn Rectangle.wells(self) -> WellSet {
   claim every well in 0..source_wells { result.includes(well) == @has(well) }
 
   (from, up_to) = (from_corner[@first], up_to_corner[@last])
-  prove corners_are_right
-  prove are_corners(from_corner, up_to_corner)
   prove every well in 0..source_wells {
     from.includes(well) == from.has(well) and up_to.includes(well) == up_to.has(well)
   }
@@ -212,19 +209,20 @@ fn is_before(well: WellIndex, other: WellIndex) -> Bool {
     and well % source_columns <= other % source_columns
 }
 
-const from_corner: List<WellSet> =
+const from_corner: FromCorner =
   List.filled_by(source_wells, first => WellSet.of(well => is_before(first, well)))
 
-const up_to_corner: List<WellSet> =
+const up_to_corner: UpToCorner =
   List.filled_by(source_wells, last => WellSet.of(well => is_before(well, last)))
 
-// The build works this out, and proofs rely on it.
-const corners_are_right: Bool = are_corners(from_corner, up_to_corner)
+// The build checks each table against its type, and proofs rely on that.
+type FromCorner = List<WellSet> where are_corners(it, true)
+type UpToCorner = List<WellSet> where are_corners(it, false)
 
-fn are_corners(from: [WellSet], up_to: [WellSet]) -> Bool {
+fn are_corners(sets: [WellSet], is_top_left: Bool) -> Bool {
   every corner in 0..source_wells, well in 0..source_wells {
-    from[corner].has(well) == is_before(corner, well)
-      and up_to[corner].has(well) == is_before(well, corner)
+    sets[corner].has(well)
+      == if is_top_left { is_before(corner, well) } else { is_before(well, corner) }
   }
 }
 
