@@ -21,6 +21,8 @@ pub type Page {
   pub readonly added: ProofOnly<List<Holding>> = proof_only([]),
 }
   claim are_stored(@entries, @words, @added)
+  // So limits that many controls share stay as they were.
+  claim every pub method { (old @words).is_prefix_of(@words) }
 
 spec fn are_stored(entries: [Entry], words: [u64], added: [Holding]) -> Bool {
   added.size == entries.size

@@ -192,7 +192,11 @@ pub fn Draft.reserve(edit self, count: Size) {
   @filled.reserve_exact(count)
 }
 
-pub fn Draft.finish(take self) -> Plan { take @plan }
+pub fn Draft.finish(take self) -> Plan {
+  claim identical(result, @plan)
+
+  take @plan
+}
 
 pub fn Draft.filled_wells(self, id: Id) -> WellSet {
   claim @plan.held(id).fills_just(result)

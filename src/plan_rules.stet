@@ -119,7 +119,13 @@ spec fn Draft.is_same_for_others(self, before: Draft, changed: Int) -> Bool {
 
 // What's added is refused just if the tray is closed, is too large or has one of those wells
 // filled. Otherwise it goes into its own wells. No other well changes, in this tray or another.
-spec fn Draft.has_filled(self, before: Draft, id: Id, added: Holding, is_accepted: Bool) -> Bool {
+pub spec fn Draft.has_filled(
+  self,
+  before: Draft,
+  id: Id,
+  added: Holding,
+  is_accepted: Bool,
+) -> Bool {
   held = before.plan.held(id)
   id < before.plan.trays.size
     and @is_same_for_others(before, if is_accepted { id } else { -1 })

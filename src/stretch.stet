@@ -294,6 +294,8 @@ inline fn Step.apply(
   proved require if self is :fill(group) { group.is_in(draft.plan.entries(page_number)) }
   claim draft.keeps(old draft) and if result { is_done(self, draft.plan) }
   claim draft.plan.entries(page_number) == (old draft).plan.entries(page_number)
+  claim if self is :fill(group) { draft.has_filled(old draft, old tray, group.held, result) }
+  claim if self is :fill(_) | :receive(_, _) { tray == old tray }
 
   proof plan.keeps_itself(draft)
   match self {
