@@ -68,6 +68,13 @@ pub proof fn digits_only_grow(text: [u8], size: Int) {
   if size < text.size { digits_only_grow(text[..text.size - 1], size) }
 }
 
+// The text has only digits from `start` to `end`, and they make this number.
+pub spec fn has_whole_number(text: [u8], start: Int, end: Int, number: Int) -> Bool {
+  0 <= start < end <= text.size
+    and (every at in start..end { is_digit(text[at]) })
+    and value_of_digits(text[start..end], 10) == number
+}
+
 // A number's digit as a character. Place 0 is its units.
 pub spec fn digit_at(number: Int, place: Int) -> u8 {
   claim is_digit(result)
