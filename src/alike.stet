@@ -176,15 +176,12 @@ proof fn tails_are_numbers(
   prove every k in 0..tail_bytes { moved[k] == bytes[max(k + digits - 15, 0)] }
   prove every at in start + 1..start + 1 + digits {
     is_digit(line[at]) and line[at] - '0' == bytes[at - start] + Int(at == start + 1)
-  } by {
-    prove bytes[at - start] == line[start + (at - start)] -% lowest[at - start]
   }
 
   prove value_of_digits(line[start + 1..start + 1 + digits], 10)
       == reading.powers_of_ten[digits - 1]
         + eight_digits(moved, 0) * 100_000_000
         + eight_digits(moved, 8) by {
-    cases digits
     unfold value_of_digits(line[start + 1..start + 1 + digits], 10) 15
   }
 }
@@ -200,7 +197,6 @@ pub inline fn join_digits<count, n>(digits: [u8; n]) -> [u64; count] {
 
   var joined = copy digits, numbers = [u64(0); count]
   for k in 0..n / 2 {
-    invariant every i in k * 2..n { joined[i] == digits[i] }
     invariant every j in 0..k {
       if are_digits(digits, j * 2, 2) {
         joined[j * 2] == two_digits(digits, j * 2) and joined[j * 2 + 1] == 0
@@ -221,22 +217,10 @@ pub inline fn join_digits<count, n>(digits: [u8; n]) -> [u64; count] {
       }
     }
 
-    prove if are_digits(digits, k * 4, 4) {
-      are_digits(digits, k * 2 * 2, 2) and are_digits(digits, (k * 2 + 1) * 2, 2)
-    }
-
     joined.store_le32(k * 4, join_four(joined.load_le32(k * 4)))
   }
 
   for k in 0..count {
-    invariant every j in 0..k {
-      if are_digits(digits, j * 8, 8) { numbers[j] == eight_digits(digits, j * 8) }
-    }
-
-    prove if are_digits(digits, k * 8, 8) {
-      are_digits(digits, k * 2 * 4, 4) and are_digits(digits, (k * 2 + 1) * 4, 4)
-    }
-
     fours = joined.load_le64(k * 8)
     numbers[k] = (fours & 0xffff) * 10_000 + ((fours >> 32) & 0xffff)
   }

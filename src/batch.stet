@@ -50,11 +50,6 @@ fn Batch.add(edit self, scanned: Id, format: Format, line_number: Int, lanes: [I
 
   start = @words.size
   packing.pack(lanes, edit @words)
-  prove every index, stored in @scans {
-    packing.is_packed(@words, stored.start, @readings[index])
-  } by {
-    packing.stays_packed(old @words, @words, stored.start, @readings[index])
-  }
 
   @scans.push(Stored { tray: scanned, format, line_number, start })
   @readings = proof_only(@readings + [lanes])
@@ -160,7 +155,6 @@ fn Reader.add_usual_rows(edit self, text: [u8]) -> Size {
 
   row = @next_row()
   (count, size) = cells.read_rows(text, @format, row, edit @readings)
-  proof rows.rows_stay(@seen[@lines_read - row..], 0, @format.columns(), old @readings, @readings)
   @end_rows(count, proof_only(lines_of(text)[..count]))
   size
 }
@@ -182,7 +176,6 @@ fn Reader.add_usual_grid(edit self, text: [u8]) -> Size {
   proof usual_headings_name_their_tray(text, name.size, end, size)
   @start_grid(scanned, proof_only(text[..name.size + end]))
   @end_rows(count, proof_only(lines_of(body)[..count]))
-  prove text[name.size + size + rows_size..] == body[rows_size..]
   name.size + size + rows_size
 }
 
@@ -213,11 +206,8 @@ fn Reader.add_line(edit self, line: Str) {
     var lanes = [0; 48]
     parse_row(row, line, @lines_read + 1, edit lanes[..columns])
     @readings[row * columns..row * columns + columns].copy_from(lanes[..columns])
-    proof rows.rows_stay(@seen[@lines_read - row..], 0, columns, old @readings, @readings)
-    prove @readings[row * columns..row * columns + columns] == lanes[..columns]
     @end_rows(1, proof_only([line.bytes]))
   } else if line.is_blank() {
-    proof blank_lines_say_nothing(@batch, @described, @seen, line.bytes)
     @lines_read += 1
     @seen = proof_only(@seen + [line.bytes])
   } else {
@@ -231,7 +221,6 @@ fn Reader.start_grid(edit self, scanned: Id, heading: ProofOnly<List<u8>>) {
   claim @format == @described.format(scanned) and @rows_left == @format.rows()
 
   format = @described.format(scanned)
-  prove (@seen + [heading])[..@lines_read] == @seen
   @lines_read += 1
   @seen = proof_only(@seen + [heading])
   (@scanned, @format, @rows_left) = (scanned, format, format.rows())
@@ -245,18 +234,12 @@ fn Reader.end_rows(edit self, count: Size, added: ProofOnly<List<List<u8>>>) {
   proved require are_rows(added, @format.rows() - @rows_left, @format.columns(), @readings)
   claim @seen == old @seen + added
 
-  spec heading = @lines_read - (@format.rows() - @rows_left) - 1
-  spec grid = @seen[heading + 1..] + added
-  prove are_rows(grid, 0, @format.columns(), @readings)
-  prove (@seen + added)[heading + 1..] == grid and (@seen + added)[..heading] == @seen[..heading]
   @lines_read += count
   @rows_left -= count
   @seen = proof_only(@seen + added)
   if @rows_left == 0 {
     lanes = @readings[..@format.wells()]
-    proof rows.rows_stay(grid, 0, @format.columns(), @readings, lanes)
     @batch.add(@scanned, @format, @lines_read - @format.rows(), lanes)
-    proof one_more_grid(old @batch, @batch, @described, @seen, heading)
   }
 }
 
@@ -309,12 +292,8 @@ fn parse_row(row: Row, line: Str, line_number: Int, edit readings: [Int]) {
   }
 
   for column in 0..found {
-    invariant every done in 0..column { is_cell(written[done + 1].bytes, readings[done]) }
-
     readings[column] = parse_cell(written[column + 1], line_number)
   }
-
-  proof unfold is_row(line.bytes, row, readings)
 }
 
 fn parse_cell(cell: Str, line_number: Int) -> Int {

@@ -64,75 +64,7 @@ pub proof fn wells_are_as_given(
   claim scan.readings.get(row * scan.tray.format.columns() + column) is some(lane)
     and is_cell(cell_in(text_lines, scan.line_number, row, column), lane)
 
-  (columns, line) = (scan.tray.format.columns(), scan.line_number + row)
   plan.wells_follow_slots(described, scan.tray.id, scan.tray, row, column)
-  unfold is_grid(described, text_lines, parsed.scans[index], parsed.readings[index])
-  prove text_lines[scan.line_number..scan.line_number + scan.tray.format.rows()][row]
-    == text_lines[line]
-  lanes = scan.readings[row * columns..row * columns + columns]
-  prove is_row(text_lines[line], row, lanes)
-  prove is_cell(text_lines[line].parts(',')[column + 1], lanes[column]) by {
-    unfold is_row(text_lines[line], row, lanes)
-  }
-}
-
-proof fn grids_stay(
-  described: Plan,
-  text_lines: [[u8]],
-  longer: [[u8]],
-  stored: Stored,
-  readings: [Int],
-) {
-  require is_grid(described, text_lines, stored, readings), text_lines.is_prefix_of(longer)
-  claim is_grid(described, longer, stored, readings)
-
-  unfold is_grid(described, text_lines, stored, readings)
-  unfold is_grid(described, longer, stored, readings)
-  end = stored.line_number + stored.format.rows()
-  prove longer[stored.line_number..end] == text_lines[stored.line_number..end]
-}
-
-proof fn blank_lines_say_nothing(parsed: Batch, described: Plan, text_lines: [[u8]], line: [u8]) {
-  require parsed.says(described, text_lines), not line.has(',')
-  claim parsed.says(described, text_lines + [line])
-
-  prove every index, stored in parsed.scans {
-    is_grid(described, text_lines + [line], stored, parsed.readings[index])
-  } by {
-    grids_stay(described, text_lines, text_lines + [line], stored, parsed.readings[index])
-  }
-}
-
-proof fn one_more_grid(
-  before: Batch,
-  after: Batch,
-  described: Plan,
-  text_lines: [[u8]],
-  heading: Int,
-) {
-  spec count = before.scans.size
-
-  require 0 <= heading < text_lines.size, before.says(described, text_lines[..heading])
-  require after.scans.size == count + 1,
-    before.scans.is_prefix_of(after.scans),
-    before.readings.is_prefix_of(after.readings)
-
-  spec stored = after.scans[count]
-
-  require stored.line_number == heading + 1, text_lines.size == heading + 1 + stored.format.rows()
-  require is_heading(described, text_lines[heading], stored.tray, stored.format)
-  require are_rows(text_lines[heading + 1..], 0, stored.format.columns(), after.readings[count])
-
-  claim after.says(described, text_lines)
-
-  unfold is_grid(described, text_lines, stored, after.readings[count])
-  prove every index, earlier in before.scans {
-    is_grid(described, text_lines, earlier, before.readings[index])
-  } by {
-    grids_stay(described, text_lines[..heading], text_lines, earlier, before.readings[index])
-  }
-
-  prove every index in heading..text_lines.size { after.scans[count].covers(index) }
 }
 
 fn is_comma_first(text: [u8]) -> Bool {
@@ -148,14 +80,4 @@ proof fn usual_headings_name_their_tray(text: [u8], name_size: Size, end: Size, 
   require is_comma_first(text[name_size..][..end]), lines.is_ending(text[name_size..][end..next])
   claim lines_of(text) == [text[..name_size + end]] + lines_of(text[name_size + next..])
   claim first_cell(text[..name_size + end]) == text[..name_size]
-
-  prove every at in name_size..name_size + end { text[at] >= ',' } by {
-    prove text[name_size..][..end][at - name_size] >= ','
-  }
-
-  prove text[name_size..][end..next] == text[name_size + end..name_size + next]
-
-  lines.line_is_cut(text, 0, name_size + end, name_size + next)
-  prove text[name_size..][..end][0] == ','
-  prove text[..name_size + end].find_or_end(',') == name_size
 }

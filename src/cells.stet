@@ -78,22 +78,17 @@ pub simd fn read_rows(
     invariant done.size == row - first
       and starts_with_lines(text, done, start)
       and (row == first) == (start == 0)
-    invariant are_rows(done, first, columns, readings)
     invariant every well in 0..first * columns { readings[well] == (old readings)[well] }
 
     spec before = readings
     found = read_row(text, start, row, row * columns, columns, edit kind, edit readings)
     proof rows.rows_stay(done, first, columns, before, readings)
-    (end, next) = found else {
-      prove lines_of(text)[..row - first] == done
-      return (row - first, start)
-    }
+    (end, next) = found else return (row - first, start)
 
     spec done = done + [text[start..end]]
     start = next
   }
 
-  prove lines_of(text)[..done.size] == done
   (format.rows() - first, start)
 }
 
@@ -118,17 +113,13 @@ inline fn read_row(
   proof rows.no_cells(row)
 
   var at = try lines.after(text, start, row_names[row])
-  prove at <= text.size and text[start..at] == row_label(row)
   var well = first_well
   end = well + columns
   while well < end {
-    invariant first_well <= well <= end and start <= at <= text.size
     invariant is_row_so_far(text[start..at], row, readings[first_well..well])
-    invariant every other in 0..first_well { readings[other] == (old readings)[other] }
 
     spec (line, so_far) = (text[start..at], readings[first_well..well])
     count = read_alike(text[at..], templates[kind], end - well, edit readings[well..][..lanes])
-    prove readings[first_well..well] == so_far
     if count > 0 {
       size = count * templates[kind].stride
       proof cells_follow(
@@ -140,8 +131,6 @@ inline fn read_row(
         readings[well..][..lanes],
         count,
       )
-      prove text[start..at + size] == line + text[at..][..size]
-      prove readings[first_well..well + count] == so_far + readings[well..][..lanes][..count]
       (at, well) = (at + size, well + count)
       continue
     }
@@ -150,8 +139,6 @@ inline fn read_row(
     readings[well] = lane
     spec cell = text[at..][1..1 + size]
     proof rows.one_more_cell(line, row, so_far, cell, lane)
-    prove text[start..at + 1 + size] == line + [','] + cell
-    prove readings[first_well..well + 1] == so_far + [lane]
     (at, well) = (at + 1 + size, well + 1)
     if size <= max_cell_size and lane & reading.sign_bit == 0 {
       kind = (size - 1) * max_cell_size + (lane & reading.places_mask)
@@ -189,13 +176,6 @@ inline fn read_alike(text: [u8], expected: Template, most: Size, edit found: [In
     count = max(min(wrong.trailing_zeros(), size) - 1, 0) / expected.stride
   }
 
-  prove count * expected.stride <= wrong.trailing_zeros() and count <= min(most, lanes) by {
-    cases expected.stride
-  }
-
-  prove every k in 0..count * expected.stride { not has_bit(wrong, k) }
-  prove every k in 0..count * expected.stride { bytes[k] <= expected.span[k] }
-
   var digits = [u8(0); vector_bytes]
   for k in 0..vector_bytes {
     digits[k] = if expected.picks[k] == no_pick { 0 } else { bytes[Int(expected.picks[k] & 63)] }
@@ -206,7 +186,6 @@ inline fn read_alike(text: [u8], expected: Template, most: Size, edit found: [In
   prove every cell in 0..count {
     has_cell(text, cell * expected.stride, expected.stride, found[cell])
   } by {
-    prove cell * expected.stride + expected.stride <= count * expected.stride
     picks_are_the_digits(text, expected, bytes, digits, cell)
   }
 
@@ -220,6 +199,5 @@ fn read_one(text: [u8]) -> (Int, Size)? {
   if text.first() != ',' { return none }
   size = try text[1..].find_where(byte => byte <= ',')
   lane = if size == 0 { missing_lane } else { (try reading.parse(text[1..=size])).lane() }
-  proof rows.bare_cells_read(text[1..1 + size], lane)
   (lane, size)
 }

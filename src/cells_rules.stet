@@ -65,16 +65,7 @@ proof fn shapes_are_numbers(cell: [u8], places: Int, digits: [u8], at: Int) {
   claim are_digits(digits, at, 8) and is_cell(cell, eight_digits(digits, at) * 64 + places)
 
   prove every i in at..at + 8 { digits[i] <= 9 } by { prove digits[at + (i - at)] <= 9 }
-  prove digits_in(cell) == eight_digits(digits, at) by {
-    cases cell.size, places
-    unfold digits_in(cell) 8
-  }
-
-  prove numerals.places_in(cell) == places by {
-    if places > 0 { prove cell[cell.size - 1 - places] == '.' }
-  }
-
-  rows.bare_cells_read(cell, eight_digits(digits, at) * 64 + places)
+  prove digits_in(cell) == eight_digits(digits, at)
 }
 
 proof fn picks_are_the_digits(
@@ -104,26 +95,6 @@ proof fn picks_are_the_digits(
 
   written = text[start + 1..start + expected.stride]
   prove expected.is_sound_for(start, cell * 8)
-  prove text[start + 0] == ','
-  prove every i, byte in written {
-    if expected.places > 0 and i == written.size - 1 - expected.places {
-      byte == '.'
-    } else {
-      '0' <= byte <= '9'
-    }
-  } by {
-    prove bytes[start + (i + 1)] <= expected.span[start + (i + 1)]
-  }
-
-  prove every j in 0..8 {
-    digits[cell * 8 + j] == digit_of_cell(written, expected.places, 8 - j)
-  } by {
-    at = expected.digit_at(8 - j)
-    if at > 0 {
-      prove Int(expected.picks[cell * 8 + j] & 63) == start + at
-      prove expected.lowest[start + at] == '0' and bytes[start + at] <= 9
-    }
-  }
 
   shapes_are_numbers(written, expected.places, digits, cell * 8)
 }
@@ -144,14 +115,10 @@ proof fn cells_follow(
   require every cell in 0..count { has_cell(text, cell * stride, stride, found[cell]) }
   claim is_row_so_far(line + text[..count * stride], row, so_far + found[..count])
 
-  if count == 0 {
-    prove line + text[..0] == line and so_far + found[..0] == so_far
-    return
-  }
+  if count == 0 { return }
 
   at = (count - 1) * stride
   cells_follow(line, row, so_far, text, stride, found, count - 1)
-  prove has_cell(text, at, stride, found[count - 1])
   rows.one_more_cell(
     line + text[..at],
     row,
@@ -159,6 +126,4 @@ proof fn cells_follow(
     text[at + 1..at + stride],
     found[count - 1],
   )
-  prove line + text[..count * stride] == line + text[..at] + [','] + text[at + 1..at + stride]
-  prove so_far + found[..count] == so_far + found[..count - 1] + [found[count - 1]]
 }

@@ -52,7 +52,6 @@ inline fn add_title(known: Names, scanned: Tray, origin: Str, outcome: Outcome, 
   out.add(known.text(outcome.source.id))
   if scanned.format is not :wells96 {
     corner = outcome.pattern.place(Well { row: 0, column: 0 })
-    prove well_label(corner.row, corner.column) == [u8('A' + corner.row), u8('1' + corner.column)]
     out.add([' ', 'a', 't', ' ', u8('A' + corner.row), u8('1' + corner.column)])
     out.add(" of ")
     out.add(known.text(scanned.id))
@@ -95,8 +94,6 @@ fn explain_failures(failures: [FailedControl]) -> Text {
 
   var text = ""
   for done, failure in failures {
-    invariant text.bytes == failures_text(failures[..done])
-
     if done > 0 { text.add("; ") }
     text.add(explain_failure(failure))
   }

@@ -81,7 +81,6 @@ inline fn draw_grid(
 
   _ = put(edit room, 0, headings[stride])
   proof headings_are_lines(stride)
-  prove room[..line_size(stride)] == headings[stride][..line_size(stride)]
   draw_rows(contents, readings, spelled, stride, edit room[line_size(stride)..])
   proof grid_is_drawn(room, contents, readings, stride)
 }
@@ -101,10 +100,7 @@ inline fn draw_rows(
     and has_cells(rows, stride, labels, WellSet {}, WellSet {})
 
   var odd_samples = wells.all, odd_readings = wells.all
-  proof {
-    wells.all_are_included()
-    wells.none_is_included()
-  }
+  proof wells.all_are_included()
 
   if stride <= max_vector_stride {
     draw_cells(spelled, stride, edit rows)
@@ -112,9 +108,7 @@ inline fn draw_rows(
     proof usual_cells_are_drawn(rows, contents, readings, spelled, stride)
   }
 
-  prove has_cells(rows, stride, labels, odd_samples, odd_readings)
   draw_margins(stride, edit rows)
-  prove has_cells(rows, stride, labels, odd_samples, odd_readings)
   loop {
     invariant has_margins(rows, stride, source_rows)
       and has_cells(rows, stride, labels, odd_samples, odd_readings)
@@ -159,19 +153,11 @@ inline fn widest_sample(contents: Grid, readings: ProofOnly<Grid>, spelled: Spel
 
   var widest = min_width, odd = spelled.odd_samples
   if not odd.is_all() { widest = max(widest, spelled.sample_size) }
-  prove every well in 0..source_wells {
-    odd.includes(well) or sample_label(contents[well]).size == spelled.sample_size
-  } by {
-    spelled.gives_sample(contents, readings, well, well)
-  }
 
   loop {
     invariant widest >= min_width and every well in 0..source_wells {
       odd.includes(well) or sample_label(contents[well]).size <= widest
     }
-
-    invariant widest == min_width
-      or any well in 0..source_wells { sample_label(contents[well]).size == widest }
 
     next = odd.take_first() else return widest
     widest = max(widest, sample_size(contents[next]))
@@ -191,17 +177,11 @@ inline fn widest_reading(contents: Grid, readings: Grid, spelled: Spelling) -> S
   if not odd.is_all() { widest = max(widest, spelled.shape.size()) }
   prove every well in 0..source_wells {
     odd.includes(well) or reading_label(contents[well], readings[well]).size == spelled.shape.size()
-  } by {
-    spelled.gives_reading(contents, readings, well, well)
   }
 
   loop {
     invariant widest >= min_width and every well in 0..source_wells {
       odd.includes(well) or reading_label(contents[well], readings[well]).size <= widest
-    }
-
-    invariant widest == min_width or any well in 0..source_wells {
-      reading_label(contents[well], readings[well]).size == widest
     }
 
     next = odd.take_first() else return widest
@@ -230,18 +210,8 @@ inline fn draw_cells(spelled: Spelling, stride: Stride, edit rows: [u8]) {
   layers[1] = reading_templates[stride * shape_count + spelled.shape.index()]
   proof templates_are_picks(spelled, stride)
   for row in 0..source_rows {
-    invariant every cell in 0..row * 2 * source_columns { is_picked(rows, spelled, stride, cell) }
-
     for layer in 0..2 {
-      invariant every cell in 0..(row * 2 + layer) * source_columns {
-        is_picked(rows, spelled, stride, cell)
-      }
-
       for block in 0..source_columns / cells_at_once {
-        spec first = (row * 2 + layer) * source_columns + block * cells_at_once
-
-        invariant every cell in 0..first { is_picked(rows, spelled, stride, cell) }
-
         spec before = rows
         well = row * source_columns + block * cells_at_once
         at = (row * 2 + layer) * line_size(stride) + row_name_width + block * cells_at_once * stride
@@ -272,8 +242,6 @@ inline fn draw_margins(stride: Stride, edit rows: [u8]) {
 
   line = line_size(stride)
   for row in 0..source_rows {
-    invariant has_margins(rows, stride, row) and has_same_cells(old rows, rows, stride)
-
     spec before = rows
     edit lines = rows[row * 2 * line..][..2 * line]
     _ = put(edit lines, 0, [u8('A' + row), ' '])

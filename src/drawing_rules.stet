@@ -93,8 +93,6 @@ proof fn cells_are_in_order(stride: Stride) {
 
   claim every later in 0..17, line in 0..later {
     line_at(line, stride) + 12 * stride + 3 <= line_at(later, stride)
-  } by {
-    cases stride
   }
 
   claim every cell in 0..cell_count, line in 0..17 {
@@ -103,8 +101,6 @@ proof fn cells_are_in_order(stride: Stride) {
     } else {
       line_at(line, stride) + 2 <= cell_at(cell, stride)
     }
-  } by {
-    cases stride
   }
 
   claim line_at(0, stride) == 0 and line_at(16, stride) == 16 * (12 * stride + 3)
@@ -153,8 +149,6 @@ proof fn labels_are_the_wells(contents: Grid, readings: Grid, well: WellIndex) {
   claim labels_of(contents, readings)[cell_of(well, 0)] == sample_label(contents[well])
   claim labels_of(contents, readings)[cell_of(well, 1)]
     == reading_label(contents[well], readings[well])
-
-  unfold labels_of(contents, readings)
 }
 
 proof fn widths_are_of_labels(contents: Grid, readings: Grid, widest: Int) {
@@ -172,10 +166,6 @@ proof fn widths_are_of_labels(contents: Grid, readings: Grid, widest: Int) {
   claim is_width(labels_of(contents, readings), widest)
 
   labels = labels_of(contents, readings)
-  prove every cell in 0..cell_count { labels[cell].size <= widest } by {
-    labels_are_the_wells(contents, readings, cell / 24 * 12 + cell % 12)
-    prove cell_of(cell / 24 * 12 + cell % 12, cell / 12 % 2) == cell
-  }
 
   prove every well in 0..source_wells {
     if sample_label(contents[well]).size == widest
@@ -211,11 +201,6 @@ proof fn one_cell_is_drawn(
   }
 
   cells_are_in_order(stride)
-  prove every at in start..start + stride {
-    rows[at] == right_aligned(labels[drawn], start + stride - at)
-  } by {
-    prove rows[at] == rows[start..][..stride][at - start]
-  }
 }
 
 proof fn two_margins_are_drawn(before: [u8], rows: [u8], stride: Stride, row: Int) {
@@ -237,11 +222,6 @@ proof fn two_margins_are_drawn(before: [u8], rows: [u8], stride: Stride, row: In
   }
 
   claim has_margins(rows, stride, row + 1) and has_same_cells(before, rows, stride)
-
-  prove line_at(row * 2, stride) == start
-    and line_at(row * 2 + 1, stride) == start + size
-    and line_at(row * 2 + 2, stride) == start + 2 * size
-  cells_are_in_order(stride)
 }
 
 // What a template has in one of its four cells.
@@ -346,10 +326,6 @@ proof fn templates_are_picks(spelled: Spelling, stride: Stride) {
   spec samples = sample_templates[stride * max_sample_digits + spelled.sample_size - 1]
   spec values = reading_templates[stride * shape_count + spelled.shape.index()]
   claim is_template(samples, spelled, 0, stride) and is_template(values, spelled, 1, stride)
-
-  prove has_sample_picks(samples, stride, spelled.sample_size)
-  prove Shape.at(spelled.shape.index()) == spelled.shape
-  prove has_reading_picks(values, stride, spelled.shape)
 }
 
 proof fn four_cells_are_picked(
@@ -384,35 +360,6 @@ proof fn four_cells_are_picked(
   prove every cell in first..first + 4 { cell_at(cell, stride) == start + cell % 4 * stride } by {
     cases stride
   }
-
-  prove every cell in 0..first { is_picked(rows, spelled, stride, cell) } by {
-    cells_are_in_order(stride)
-    prove cell_at(cell, stride) + stride <= cell_at(first, stride)
-  }
-
-  prove every cell in first..first + 4 { is_picked(rows, spelled, stride, cell) } by {
-    prove cell / 12 % 2 == layer and cell / 24 * 12 + cell % 12 - cell % 4 == first_well
-    end = cell_at(cell, stride) + stride
-    prove end == start + (cell % 4 + 1) * stride
-        and start + stride <= end <= start + vector_bytes by {
-      cases cell % 4
-    }
-
-    if fits(spelled, layer, stride) {
-      prove every at in end - stride..end {
-        rows[at] == picked(
-          pick_of(spelled, layer, cell % 4, end - at),
-          spelled.digits,
-          first_well * well_bytes,
-        )
-      } by {
-        unfold is_template(template, spelled, layer, stride)
-        prove template[(cell % 4 + 1) * stride - (end - at)]
-          == pick_of(spelled, layer, cell % 4, end - at)
-        prove rows[at] == rows[start..][at - start]
-      }
-    }
-  }
 }
 
 proof fn usual_cells_are_drawn(
@@ -433,11 +380,8 @@ proof fn usual_cells_are_drawn(
       left.includes(cell / 24 * 12 + cell % 12) or shows(rows, cell_at(cell, stride), stride, label)
     } by {
       well = cell / 24 * 12 + cell % 12
-      prove cell_of(well, cell / 12 % 2) == cell and is_picked(rows, spelled, stride, cell)
       labels_are_the_wells(contents, readings, well)
-      if cell / 12 % 2 == 0 {
-        spelled.gives_sample(contents, readings, well - cell % 4, well)
-      } else {
+      if cell / 12 % 2 == 1 {
         spelled.gives_reading(contents, readings, well - cell % 4, well)
       }
     }
@@ -453,13 +397,7 @@ proof fn cells_join(rows: [u8], start: Int, stride: Stride, labels: [[u8]]) {
   claim start + labels.size * stride <= rows.size
     and rows[start..start + labels.size * stride] == cells_text(labels, stride)
 
-  if labels.last() is some(last) {
-    at = start + (labels.size - 1) * stride
-    cells_join(rows, start, stride, labels[..labels.size - 1])
-    prove shows(rows, at, stride, last)
-    prove rows[at..at + stride] == repeated_byte(' ', stride - last.size) + last
-    prove rows[start..at + stride] == rows[start..at] + rows[at..at + stride]
-  }
+  if labels.last() is some(last) { cells_join(rows, start, stride, labels[..labels.size - 1]) }
 }
 
 proof fn headings_are_lines(stride: Stride) {
@@ -487,26 +425,13 @@ proof fn lines_join(rows: [u8], stride: Stride, labels: [[u8]], count: Int) {
     and rows[..line_at(count, stride)]
       == range_list(0, count).flat_map(line => line_text(labels, stride, line))
 
-  if count == 0 {
-    unfold line_at(count, stride)
-    return
-  }
+  if count == 0 { return }
 
   (line, start) = (count - 1, line_at(count - 1, stride))
   own = labels[line * 12..line * 12 + 12]
   lines_join(rows, stride, labels, line)
-  prove line_at(count, stride) == start + 12 * stride + 3
-  prove every column, label in own {
-    label.size <= stride and shows(rows, start + 2 + column * stride, stride, label)
-  } by {
-    prove cell_at(line * 12 + column, stride) == start + 2 + column * stride
-      and label == labels[line * 12 + column]
-  }
 
   cells_join(rows, start + 2, stride, own)
-  prove rows[start..start + 12 * stride + 3]
-    == [margin_of(line), ' '] + rows[start + 2..start + 2 + 12 * stride] + ['\n']
-  prove rows[..line_at(count, stride)] == rows[..start] + line_text(labels, stride, line)
 }
 
 proof fn grid_is_drawn(room: [u8], contents: Grid, readings: Grid, stride: Stride) {
@@ -518,10 +443,5 @@ proof fn grid_is_drawn(room: [u8], contents: Grid, readings: Grid, stride: Strid
 
   claim room[..17 * size] == grid_text(contents, readings)
 
-  wells.none_is_included()
-  prove width_of(labels) == stride - 1
   lines_join(room[size..], stride, labels, 16)
-  prove line_at(16, stride) == 16 * size
-  prove room[..17 * size] == room[..size] + room[size..][..16 * size]
-  unfold grid_text(contents, readings)
 }

@@ -165,9 +165,6 @@ inline fn put_withheld<n, m>(
 
   var at: Size = 0
   for well, content in contents {
-    invariant at <= room.size
-      and room[..at] == withheld_rows(head.lead, head.name, head.pattern, contents, ending, well)
-
     if content == empty_lane { continue }
     at = put_sample(head, lead, name, well, content, edit room, at)
     at = put(edit room, at, ending)
@@ -193,8 +190,6 @@ inline fn put_released<n, m>(
   var at: Size = 0, next: Size = 0, odd = spelled.odd_samples.union(spelled.odd_readings)
   loop {
     invariant next <= source_wells and at <= room.size
-    invariant room[..at]
-      == released_rows(head.lead, head.name, head.pattern, contents, readings, next)
     invariant every well in 0..source_wells {
       odd.includes(well)
         == (well >= next
@@ -253,22 +248,13 @@ simd fn put_regular<n, m>(
 
   template = tail_templates[(spelled.sample_size - 1) * shape_count + spelled.shape.index()]
   tail_size = spelled.sample_size + 1 + spelled.shape.size() + released_status.size
-  proof tails_are_picks(spelled)
   var at = start
   for well in first..end {
-    invariant at <= room.size
-      and room[..at] == released_rows(head.lead, head.name, head.pattern, contents, readings, well)
-
-    spec before = room[..at]
     edit row = room[at..][..if n == long_lead { room.size - at } else { spare_bytes }]
     tail = put_head(head, lead, name, well, edit row)
     digits = spelled.digits[well * well_bytes..]
     spelling.fill_in<tail_bytes, well_bytes>(template, digits, edit row[tail..])
     proof tail_is_the_result(spelled, contents, readings, well, template, row[tail..], tail_size)
-    prove row[..tail + tail_size]
-      == head_text(head.lead, head.name, head.pattern, well) + row[tail..][..tail_size]
-    spec added = row[..tail + tail_size]
-    prove room[..at + tail + tail_size] == before + added
     at += tail + tail_size
   }
 
@@ -285,16 +271,12 @@ inline fn put_head<n, m>(
   proved require head.fits(lead, name)
   claim result <= row.size and row[..result] == head_text(head.lead, head.name, head.pattern, well)
 
-  proof own_wells_are_named()
   for k in 0..n { row[k] = lead[k] }
   if n == long_lead and head.lead.size > n { _ = put(edit row, 0, head.lead) }
   prove head.lead.size <= row.size and row[..head.lead.size] == head.lead
   name_at = put_well(edit row, head.lead.size, head.read_wells[well])
-  spec before = row[..name_at]
   _ = put(edit row, name_at, name)
   if n == long_lead and head.name.size > m { _ = put(edit row, name_at, head.name) }
-  prove name_at + head.name.size <= row.size
-    and row[..name_at + head.name.size] == before + head.name
   put_well(edit row, name_at + head.name.size, own_wells[well])
 }
 
@@ -302,7 +284,6 @@ inline fn put_well(edit row: [u8], at: Size, cell: WellCell) -> Size {
   claim result <= row.size and row[..result] == (old row)[..at] + cell_text(cell)
 
   row.store_le64(at, cell)
-  prove every k in 0..8 { row[at + k] == byte_of(cell, k) } by { cases k }
   at + Int(cell >> 61)
 }
 
@@ -324,12 +305,9 @@ inline fn put_sample<n, m>(
         + sample_text(content)
 
   at = start + put_head(head, lead, name, well, edit room[start..])
-  prove room[..at] == (old room)[..start] + head_text(head.lead, head.name, head.pattern, well)
   if content == control_lane { return put(edit room, at, "control") }
   end = at + reading.digit_count(content)
-  spec before = room[..at]
   _ = reading.write_digits(content, edit room[at..end])
-  prove room[..end] == before + whole_text(content)
   end
 }
 
@@ -338,8 +316,6 @@ inline fn put_result(edit room: [u8], at: Size, lane: Int) -> Size {
 
   got = reading.from_lane(lane) else return put(edit room, at, ",,no reading,\n")
   start = put(edit room, at, ",")
-  spec before = room[..start]
   got.write(edit room[start..start + got.size()])
-  prove room[..start + got.size()] == before + reading_text(lane)
   put(edit room, start + got.size(), released_status)
 }

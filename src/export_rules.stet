@@ -115,8 +115,6 @@ fn names_wells(cells: [WellCell; source_wells], pattern: Pattern) -> Bool {
   claim if result { are_cells_of(cells, pattern) }
 
   for well, cell in cells {
-    invariant are_cells_of(cells[..well], pattern)
-
     if not is_cell_of(cell, pattern.place(Format.wells96.well_at(well))) { return false }
   }
 
@@ -154,20 +152,6 @@ type TailTemplates = List<[u8; tail_bytes]> where are_tails(it)
 proof fn wells_are_placed(format: Format, pattern: Pattern) {
   require pattern.stride == format.scale
   claim are_cells_of(placed_wells[Int(format)][pattern.slot()], pattern)
-
-  prove format.pattern(pattern.slot()) == pattern and Format.all[Int(format)] == format
-  prove names_wells(placed_wells[Int(format)][pattern.slot()], pattern)
-}
-
-proof fn own_wells_are_named() {
-  claim are_cells_of(own_wells, Pattern { stride: 1, row: 0, column: 0 })
-}
-
-proof fn tails_are_picks(spelled: Spelling) {
-  spec template = tail_templates[(spelled.sample_size - 1) * shape_count + spelled.shape.index()]
-  claim has_tail_picks(template, spelled.sample_size, spelled.shape)
-
-  prove Shape.at(spelled.shape.index()) == spelled.shape
 }
 
 proof fn tail_is_the_result(
@@ -193,17 +177,5 @@ proof fn tail_is_the_result(
   claim contents[well] != empty_lane
     and tail[..size] == sample_text(contents[well]) + result_text(readings[well])
 
-  spelled.gives_sample(contents, readings, well, well)
   spelled.gives_reading(contents, readings, well, well)
-  (comma, end) = (spelled.sample_size, size - released_status.size)
-  prove every k in 0..comma { tail[k] == whole_text(contents[well])[k] } by {
-    prove tail[k] == picked(sample_pick(0, comma, comma - k), spelled.digits, well * well_bytes)
-  }
-
-  prove every k in comma + 1..end { tail[k] == reading_text(readings[well])[k - comma - 1] } by {
-    prove tail[k]
-      == picked(reading_pick(0, spelled.shape, end - k), spelled.digits, well * well_bytes)
-  }
-
-  prove tail[comma] == ',' and tail[end..size] == released_status
 }

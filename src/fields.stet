@@ -9,7 +9,7 @@ import ./source { SampleNumber, WellIndex }
 pub inline fn byte_at(text: [u8], at: Size) -> u8 { text.get(at) else '\n' }
 
 pub inline fn eight_at(text: [u8], at: Size) -> u64 {
-  claim every k in 0..8 { u8.wrap(result >> (8 * k)) == (text.get(at + k) else 0) } by { cases k }
+  claim every k in 0..8 { u8.wrap(result >> (8 * k)) == (text.get(at + k) else 0) }
 
   if at + 8 <= text.size { text.load_le64(at) } else { last_bytes(text, at) }
 }
@@ -63,9 +63,6 @@ pub inline fn well(text: [u8], at: Size) -> (WellIndex, Size)? {
   claim if result is some((index, end)) { has_well(text, at, end, index) }
 
   bytes = eight_at(text, at)
-  prove u8.wrap(bytes >> (8 * 0)) == (text.get(at) else 0)
-    and u8.wrap(bytes >> (8 * 1)) == (text.get(at + 1) else 0)
-    and u8.wrap(bytes >> (8 * 2)) == (text.get(at + 2) else 0)
   row = Int(u8.wrap(bytes) -% 'A')
   (first, second, third) = (u8.wrap(bytes >> 8), u8.wrap(bytes >> 16), u8.wrap(bytes >> 24))
   if row < source_rows {
@@ -104,8 +101,6 @@ pub inline fn sample_number(text: [u8], start: Size) -> (SampleNumber, Size)? {
   var number: SampleNumber = join_eight(digits)
   proof eight_digits_are_read(text, start, eight_at(text, start), number)
   for size in 8..=18 {
-    invariant has_whole_number(text, start, start + size, number)
-
     digit = byte_at(text, start + size) -% '0'
     if digit > 9 { return (number, start + size) }
     if size < 18 { number = number * 10 + Int(digit) }
@@ -142,14 +137,7 @@ proof fn eight_digits_are_read(text: [u8], start: Size, word: u64, number: Int) 
 
   claim has_whole_number(text, start, start + 8, number)
 
-  prove every k in 0..8 { byte_of(word, k) == byte_of(digits, k) + '0' } by { cases k }
-  prove every at in start..start + 8 {
-    at < text.size and text[at] == byte_of(digits, at - start) + '0'
-  } by {
-    prove byte_of(word, at - start) >= '0'
-  }
-
-  unfold value_of_digits(text[start..start + 8], 10) 9
+  prove every k in 0..8 { byte_of(word, k) == byte_of(digits, k) + '0' }
 }
 
 fn any_sample_number(text: [u8], start: Size) -> (SampleNumber, Size)? {

@@ -51,10 +51,7 @@ pub proof fn one_more_piece(first: [[u8]], contents: [u8], at: Int, end: Int) {
     end,
   )
 
-  if at > 0 {
-    prove unmarked(contents[..end]) == unmarked(contents[..at]) + piece
-    lines_join(unmarked(contents[..at]), piece)
-  }
+  if at > 0 { lines_join(unmarked(contents[..at]), piece) }
 }
 
 proof fn lines_join(text: [u8], more: [u8]) {
@@ -64,8 +61,6 @@ proof fn lines_join(text: [u8], more: [u8]) {
 
   if text.size > 0 {
     end = text.find_or_end('\n')
-    prove (text + more).find_or_end('\n') == end
-    prove (text + more)[end + 1..] == text[end + 1..] + more
     lines_join(text[end + 1..], more)
   }
 }
@@ -75,10 +70,6 @@ pub proof fn line_is_cut(text: [u8], start: Int, end: Int, next: Int) {
   require 0 <= start <= end < next <= text.size, is_ending(text[end..next])
   require every at in start..end { text[at] >= ' ' }
   claim lines_of(text[start..]) == [text[start..end]] + lines_of(text[next..])
-
-  prove text[start..].find_or_end('\n') == next - 1 - start
-
-  unfold lines_of(text[start..])
 }
 
 pub spec fn is_ending(bytes: [u8]) -> Bool { bytes == "\n" or bytes == "\r\n" }

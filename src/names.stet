@@ -158,8 +158,7 @@ proof fn keys_are_names(known: Names, id: Id, text: [u8]) {
   claim known.name(id) == text
 
   key = text.load_le64_padded()
-  prove key < long_flag and (key.bit_width() + 7) / 8 == text.size by { cases text.size }
-  prove every k in 0..text.size { known.keys[id * 8 + k] == text[k] } by { cases k }
+  prove key < long_flag and (key.bit_width() + 7) / 8 == text.size
 }
 
 // Returns the new name's id, or none if it already has one.

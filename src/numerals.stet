@@ -121,7 +121,6 @@ pub proof fn whole_numbers_are_decimal(number: Int) {
   decreases number
   claim whole_text(number) == signed_decimal(number)
 
-  unfold last_digits(number, count_digits(number))
   if number >= 10 { whole_numbers_are_decimal(number / 10) }
 }
 
@@ -154,7 +153,6 @@ proof fn last_digits_read_back(number: Int, count: Int) {
   decreases count
   claim digits_in(last_digits(number, count)) == number
 
-  unfold last_digits(number, count)
   if count > 0 { last_digits_read_back(number / 10, count - 1) }
 }
 

@@ -5,8 +5,6 @@
 // write and read side by side.
 part packing_rules
 
-import lemmas
-
 const streams = 8
 
 // Adding this makes the negative lanes small, so that they don't differ in all of their high bits.
@@ -32,9 +30,6 @@ pub simd fn pack(lanes: [Int], edit words: List<u64>) {
   var at = words.size, pending = [u64(0); streams], used: Size = 0
   words.grow_by((lanes.size / streams * width).ceil_div(64) * streams, 0)
   mask = u64.max_value() >> (64 - width)
-  prove every k in 0..streams { window.has_bits(0, lanes, k, 0, 0) } by {
-    no_bits(window, lanes, k, 0)
-  }
 
   for block in 0..lanes.size / streams {
     spec from = (at - header.size) / streams * 64
@@ -71,8 +66,6 @@ pub simd fn pack(lanes: [Int], edit words: List<u64>) {
       for k in 0..streams { pending[k] = (bits[k] >> 1) >> (63 - used) }
       prove every k in 0..streams {
         window.has_bits(pending[k], lanes, k, word_start + 64, used + width - 64)
-      } by {
-        drop_bits(window, lanes, k, block * width, bits[k], width, 64 - used)
       }
 
       (at, used) = (at + streams, used + width - 64)
@@ -85,8 +78,6 @@ pub simd fn pack(lanes: [Int], edit words: List<u64>) {
   }
 
   if used > 0 { words[at..].copy_from(pending) }
-  prove window.has_streams(words, header.size, words.size, lanes)
-  proof unfold is_packed(words, old words.size, lanes)
 }
 
 // Returns the bits that any lane has, and those that all of them have.
@@ -120,12 +111,6 @@ inline fn shared_bits(lanes: [Int]) -> (u64, u64) {
       if i % streams < k { is_between(in_all, lane, in_any) }
     }
 
-    prove every i, lane in lanes {
-      if i % streams <= k { is_between(in_all & all_bits[k], lane, in_any | any_bits[k]) }
-    } by {
-      bounds_widen(lane, in_all, in_any, all_bits[k], any_bits[k])
-    }
-
     (in_any, in_all) = (in_any | any_bits[k], in_all & all_bits[k])
   }
 
@@ -153,11 +138,7 @@ pub simd fn unpack(all_words: [u64], start: Size, packed: ProofOnly<List<Int>>, 
   words = all_words[start..]
   (in_all, width, shift) = (words[0], Int(words[1] / 64), Int(words[1] % 64))
   spec window = Window { shift, width }
-  proof unfold is_packed(all_words, start, packed)
   prove every lane in packed { window.restores(in_all, lane) }
-  prove every k in 0..streams { window.has_bits(0, packed, k, 0, 0) } by {
-    no_bits(window, packed, k, 0)
-  }
 
   mask = u64.max_value() >> (64 - width)
   var at: Size = 2, pending = [u64(0); streams], left: Size = 0
@@ -165,7 +146,6 @@ pub simd fn unpack(all_words: [u64], start: Size, packed: ProofOnly<List<Int>>, 
     invariant at >= 2 and (at - 2) % streams == 0 and left < 64
     invariant (at - 2) / streams * 64 == block * width + left
     invariant every k in 0..streams { window.has_bits(pending[k], packed, k, block * width, left) }
-    invariant every i in 0..block * streams { lanes[i] == packed[i] }
 
     spec (before, had) = (pending, left)
     var bits = copy pending
@@ -176,17 +156,11 @@ pub simd fn unpack(all_words: [u64], start: Size, packed: ProofOnly<List<Int>>, 
         window.has_bits(pending[k], packed, k, block * width + width, left)
           and bits[k] & mask == window.bits_of(packed[block * streams + k])
       } by {
-        drop_bits(window, packed, k, block * width, before[k], had, width)
         low_bits_are_the_lane(window, packed, block, k, bits[k], had)
       }
     } else {
       next = words[at..at + streams]
       prove block * width + width <= lanes.size / streams * width
-      prove every k in 0..streams {
-        window.has_bits(next[k], packed, k, block * width + had, 64)
-      } by {
-        prove next[k] == all_words[start + at + k]
-      }
 
       words.prefetch(at + 128)  // What was packed next is usually unpacked next.
       for k in 0..streams { bits[k] |= next[k] <<% left }

@@ -48,9 +48,6 @@ pub spec fn is_packed(words: [u64], start: Int, lanes: [Int]) -> Bool {
 pub proof fn stays_packed(words: [u64], longer: [u64], start: Int, lanes: [Int]) {
   require words.is_prefix_of(longer), is_packed(words, start, lanes)
   claim is_packed(longer, start, lanes)
-
-  unfold is_packed(words, start, lanes)
-  unfold is_packed(longer, start, lanes)
 }
 
 // The bits of `part` are among those of `whole`.
@@ -69,23 +66,6 @@ proof fn bounds_widen(lane: Int, in_all: u64, in_any: u64, more_all: u64, more_a
   claim is_between(u64.wrap(lane) +% bias, lane, u64.wrap(lane) +% bias)
 }
 
-proof fn shifts_move_bits(word: u64, count: Int) {
-  require 0 <= count < 64
-  claim every j in 0..64 { has_bit(word >> count, j) == has_bit(word, j + count) }
-  claim every j in 0..64 { has_bit(word <<% count, j) == has_bit(word, j - count) }
-}
-
-proof fn masks_keep_low_bits(word: u64, width: Int) {
-  require 1 <= width <= 64
-  claim every j in 0..64 {
-    has_bit(word & (u64.max_value() >> (64 - width)), j) == (j < width and has_bit(word, j))
-  }
-}
-
-proof fn unions_have_both(a: u64, b: u64) {
-  claim every j in 0..64 { has_bit(a | b, j) == (has_bit(a, j) or has_bit(b, j)) }
-}
-
 proof fn lanes_are_in_streams(window: Window, lanes: [Int], block: Int, k: Int) {
   require 0 <= k < streams, 0 <= block, block * streams + k < lanes.size
   claim window.has_bits(
@@ -95,20 +75,6 @@ proof fn lanes_are_in_streams(window: Window, lanes: [Int], block: Int, k: Int) 
     block * window.width,
     window.width,
   )
-
-  lane = lanes[block * streams + k]
-  masks_keep_low_bits((u64.wrap(lane) +% bias) >> window.shift, window.width)
-  prove every j in 0..window.width {
-    window.stream_bit(lanes, k, block * window.width + j) == has_bit(window.bits_of(lane), j)
-  } by {
-    prove (block * window.width + j) / window.width == block
-    prove (block * window.width + j) % window.width == j
-    unfold window.stream_bit(lanes, k, block * window.width + j)
-  }
-}
-
-proof fn no_bits(window: Window, lanes: [Int], k: Int, from: Int) {
-  claim window.has_bits(0, lanes, k, from, 0)
 }
 
 // Puts some bits of a stream above the ones before them.
@@ -126,9 +92,6 @@ proof fn join_bits(
   require window.has_bits(low, lanes, k, from, used)
   require window.has_bits(high, lanes, k, from + used, count)
   claim window.has_bits(low | (high <<% used), lanes, k, from, min(used + count, 64))
-
-  shifts_move_bits(high, used)
-  unions_have_both(low, high <<% used)
 }
 
 proof fn drop_bits(
@@ -145,10 +108,6 @@ proof fn drop_bits(
   claim if dropped < 64 {
     window.has_bits(word >> dropped, lanes, k, from + dropped, count - dropped)
   }
-
-  shifts_move_bits(word, 1)
-  shifts_move_bits(word >> 1, dropped - 1)
-  if dropped < 64 { shifts_move_bits(word, dropped) }
 }
 
 proof fn streams_end_in_zeros(
@@ -163,11 +122,6 @@ proof fn streams_end_in_zeros(
   require from + count == lanes.size / streams * window.width
   require window.has_bits(word, lanes, k, from, count)
   claim window.has_bits(word, lanes, k, from, 64)
-
-  prove every j in count..64 { not window.stream_bit(lanes, k, from + j) } by {
-    prove (from + j) / window.width >= lanes.size / streams
-    unfold window.stream_bit(lanes, k, from + j)
-  }
 }
 
 proof fn low_bits_are_the_lane(
@@ -184,11 +138,6 @@ proof fn low_bits_are_the_lane(
     == window.bits_of(lanes[block * streams + k])
 
   lanes_are_in_streams(window, lanes, block, k)
-  masks_keep_low_bits(word, window.width)
-  lemmas.same_bits_are_equal(
-    word & (u64.max_value() >> (64 - window.width)),
-    window.bits_of(lanes[block * streams + k]),
-  )
 }
 
 proof fn differing_bits_are_enough(window: Window, in_all: u64, in_any: u64, lane: Int) {
@@ -201,5 +150,4 @@ proof fn differing_bits_are_enough(window: Window, in_all: u64, in_any: u64, lan
   prove window.bits_of(lane) <<% window.shift == biased & kept by bits
   prove is_within(in_all, biased) and is_within(biased, in_any)
   prove (biased & kept) | in_all == biased by bits
-  unfold window.restores(in_all, lane)
 }

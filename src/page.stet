@@ -65,12 +65,6 @@ pub spec fn Page.control(self, well: Int, limits_at: Int) -> Control? {
 proof fn stay_stored(entries: [Entry], words: [u64], longer: [u64], added: [Holding]) {
   require words.is_prefix_of(longer), are_stored(entries, words, added)
   claim are_stored(entries, longer, added)
-
-  prove every index, entry in entries { is_stored(entry, longer, added[index]) } by {
-    unfold is_stored(entry, words, added[index])
-    unfold is_stored(entry, longer, added[index])
-    if entry is :listed(at, samples) { packing.stays_packed(words, longer, at, samples) }
-  }
 }
 
 // A run of a page's entries that are all for one tray, with the wells that they fill.
@@ -88,9 +82,6 @@ pub spec fn Group.is_in(self, added: [Holding]) -> Bool {
 pub proof fn Group.stays_in(self, added: [Holding], longer: [Holding]) {
   require @is_in(added), added.is_prefix_of(longer)
   claim @is_in(longer)
-
-  unfold @is_in(added)
-  prove longer[@start..@end] == added[@start..@end]
 }
 
 pub fn Page.new() -> Page { Page {} }
@@ -119,7 +110,6 @@ pub fn Page.add_limits(edit self, low: Reading, high: Reading) -> u32 {
 
   @words.push(u64(low.lane()))
   @words.push(u64(high.lane()))
-  proof stay_stored(@entries, old @words, @words, @added)
   u32(@words.size - 2)
 }
 
@@ -162,9 +152,6 @@ pub fn Page.last_entry(self, wells: WellSet) -> Group {
 
   spec last = @added[@added.size - 1]
   group = Group { start: @size() - 1, end: @size(), wells, held: proof_only(last) }
-  proof holding.nothing_adds_nothing(last)
-  prove @added[group.start..group.end] == [last]
-  prove total([last]) == last and are_apart([last])
   group
 }
 
@@ -181,18 +168,11 @@ pub simd fn Page.pour(self, start: u32, end: u32, edit into: Source) {
   claim into.id == old into.id
   claim Holding.of(into) == Holding.of(old into).plus(total(@added[start..end]))
 
-  proof holding.nothing_adds_nothing(Holding.of(into))
   for done, entry in @entries[start..end] {
     invariant Holding.of(into) == Holding.of(old into).plus(total(@added[start..start + done]))
 
     proof holding.each_has_room(Holding.of(old into), @added[start..end], done)
-    prove @added[start..end][..done] == @added[start..start + done]
     @pour_entry(entry, proof_only(@added[start + done]), edit into)
-    proof holding.adding_is_associative(
-      Holding.of(old into),
-      total(@added[start..start + done]),
-      @added[start + done],
-    )
   }
 }
 
@@ -203,7 +183,6 @@ inline fn Page.pour_entry(self, entry: Entry, added: ProofOnly<Holding>, edit in
   proved require Holding.of(into).has_room_for(added)
   claim Holding.of(into) == Holding.of(old into).plus(added) and into.id == old into.id
 
-  proof unfold is_stored(entry, @words, added)
   match entry {
     :control(well, at) => {
       into.contents[well] = control_lane

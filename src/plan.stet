@@ -125,13 +125,6 @@ pub simd fn Plan.load(self, id: Id, edit into: Tray) {
     @load_source(source_id, edit original)
   }
 
-  spec scale = into.format.scale
-  prove every slot in 0..into.slots.size {
-    sources[slot] == @source_of(id, slot / scale, slot % scale)
-  } by {
-    prove slot_of(scale, slot / scale, slot % scale) == slot
-  }
-
   prove every row in 0..into.format.rows(), column in 0..into.format.columns() {
     into.holds(row, column) == @holds(id, row, column)
   } by {
@@ -162,7 +155,6 @@ fn Plan.pour(self, fill: Fill, edit into: Source) {
   proved require fill.is_sound(@earlier, @pages) and Holding.of(into) == Holding.empty()
   claim Holding.of(into) == fill.held and into.id == old into.id
 
-  proof unfold fill.is_sound(@earlier, @pages)
   if fill.earlier_end > 0 { @pour(@earlier[fill.earlier_end - 1], edit into) }
   if fill.span.end > 0 {
     @pages[fill.span.page].pour(fill.span.start, fill.span.end, edit into)
@@ -222,10 +214,7 @@ pub inline fn Draft.declare(edit self, name: Name, long: [u8], format: Format) -
 
   id = @plan.names.add(name, long) else fail Refusal.name_taken
   if id != @plan.trays.size { panic("names and trays are numbered alike") }
-  proof {
-    wells.none_is_included()
-    empty_fills_are_sound(@plan.earlier, @plan.pages)
-  }
+  proof wells.none_is_included()
 
   @plan.trays.push(Stored.new(format))
   @filled.push(WellSet {})
@@ -238,9 +227,7 @@ pub fn Draft.add_page(edit self, take added: Page) -> u32 {
   claim result < @plan.pages.size and @plan.entries(result) == added.added
   claim @is_same_for_others(old self, -1)
 
-  spec before = @plan.pages
   @plan.pages.push(added)
-  proof pages_may_grow(@plan.trays, @plan.earlier, before, @plan.pages)
   u32(@plan.pages.size - 1)
 }
 
@@ -276,12 +263,7 @@ pub fn Draft.add_range(edit self, id: Id, area: Rectangle, lowest: SampleNumber)
   claim @has_filled(old self, id, Holding.of_range(area, lowest), succeeds)
 
   last = @page_with_room()
-  spec before = @plan.pages
   @plan.pages[last].add_range(area, lowest)
-  proof pages_may_grow(@plan.trays, @plan.earlier, before, @plan.pages)
-  prove every well in 0..source_wells {
-    Holding.of_range(area, lowest).fills(well) == area.has(well)
-  }
 
   @fill(id, last, @plan.pages[last].last_entry(area.wells()))
 }
@@ -290,10 +272,8 @@ pub fn Draft.add_control(edit self, id: Id, control: Control) {
   claim @has_filled(old self, id, Holding.of_control(control), succeeds)
 
   last = @page_with_room()
-  spec before = @plan.pages
   limits_at = @plan.pages[last].add_limits(control.low, control.high)
   @plan.pages[last].add_control(control.well, limits_at)
-  proof pages_may_grow(@plan.trays, @plan.earlier, before, @plan.pages)
   @fill(id, last, @plan.pages[last].last_entry(WellSet.only(control.well)))
 }
 

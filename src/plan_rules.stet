@@ -166,11 +166,6 @@ pub proof fn keeping_is_transitive(first: Draft, second: Draft, third: Draft) {
 pub proof fn stays_in_a_tray(before: Draft, after: Draft, added: Holding) {
   require after.keeps(before), before.plan.has_in_a_tray(added)
   claim after.plan.has_in_a_tray(added)
-
-  unfold after.keeps(before)
-  prove every id: Id {
-    if before.plan.held(id).includes(added) { after.plan.held(id).includes(added) }
-  }
 }
 
 pub proof fn wells_follow_slots(described: Plan, id: Id, loaded: Tray, row: Int, column: Int) {
@@ -180,53 +175,11 @@ pub proof fn wells_follow_slots(described: Plan, id: Id, loaded: Tray, row: Int,
 
   scale = loaded.format.scale
   slot = slot_of(scale, row, column)
-  prove described.source_of(id, slot / scale, slot % scale)
-      == described.source_of(id, row, column) by {
-    cases scale
-  }
 
   prove described.is_in_slot(described.source_of(id, row, column), loaded.slots[slot])
-}
-
-proof fn empty_fills_are_sound(earlier: [Fill], pages: [Page]) {
-  claim Fill {}.is_sound(earlier, pages)
-}
-
-spec fn has_grown(pages: [Page], later: [Page]) -> Bool {
-  pages.size <= later.size
-    and every index, was in pages { was.added.is_prefix_of(later[index].added) }
-}
-
-proof fn stays_sound(fill: Fill, earlier: [Fill], pages: [Page], longer: [Fill], later: [Page]) {
-  require fill.is_sound(earlier, pages), earlier.is_prefix_of(longer), has_grown(pages, later)
-  claim fill.is_sound(longer, later)
-
-  unfold fill.is_sound(earlier, pages)
-  unfold fill.is_sound(longer, later)
-  if fill.span.end > 0 {
-    Span { page, start, end } = fill.span
-    prove later[page].added[start..end] == pages[page].added[start..end]
-  }
-}
-
-proof fn pages_may_grow(trays: [Stored], earlier: [Fill], pages: [Page], later: [Page]) {
-  require are_sound(trays, earlier, pages), has_grown(pages, later)
-  claim are_sound(trays, earlier, later)
-
-  prove every fill: Fill {
-    if fill.is_sound(earlier, pages) { fill.is_sound(earlier, later) }
-  } by {
-    stays_sound(fill, earlier, pages, earlier, later)
-  }
 }
 
 proof fn fills_may_be_added(trays: [Stored], earlier: [Fill], pages: [Page], added: Fill) {
   require are_sound(trays, earlier, pages), added.is_sound(earlier, pages)
   claim are_sound(trays, earlier + [added], pages)
-
-  prove every fill: Fill {
-    if fill.is_sound(earlier, pages) { fill.is_sound(earlier + [added], pages) }
-  } by {
-    stays_sound(fill, earlier, pages, earlier + [added], pages)
-  }
 }

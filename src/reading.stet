@@ -80,7 +80,6 @@ pub fn Reading.value(self) -> i128 {
   claim never panics
   claim result == lane_value(@lane())
 
-  proof powers_are_listed(max_digits - @places())
   size = i128(@digits()) * powers_of_ten[max_digits - @places()]
   if @is_negative() { -size } else { size }
 }
@@ -98,7 +97,6 @@ pub fn Reading.shown_digits(self) -> Size { max(digit_count(@digits()), @places(
 pub fn Reading.size(self) -> Size {
   claim result == reading_text(@lane()).size
 
-  proof unfold reading_text(@lane())
   Int(@is_negative()) + @shown_digits() + Int(@places() > 0)
 }
 
@@ -141,24 +139,14 @@ proof fn estimates_are_close(number: Int, about: Int) {
   claim count_digits(number) == about + Int(number | 1 >= powers_of_ten[about])
 
   prove number | 1 == number + 1 - number % 2
-  prove 0 <= about <= 18
   prove (about == 18 or number < powers_of_ten[about + 1])
-      and (about <= 1 or number >= powers_of_ten[about - 1]) by {
-    cases about
-  }
+    and (about <= 1 or number >= powers_of_ten[about - 1])
 
-  prove about == 0 or (number | 1 >= powers_of_ten[about]) == (number >= powers_of_ten[about]) by {
-    cases about
-  }
+  prove about == 0 or (number | 1 >= powers_of_ten[about]) == (number >= powers_of_ten[about])
 
   powers_are_listed(about)
-  numerals.counts_follow_powers(number, about + 1)
-  if about < 18 { powers_are_listed(about + 1) }
   if about > 0 { numerals.counts_follow_powers(number, about) }
-  if about > 1 {
-    powers_are_listed(about - 1)
-    numerals.counts_follow_powers(number, about - 1)
-  }
+  if about > 1 { numerals.counts_follow_powers(number, about - 1) }
 }
 
 // Fills `out` with a number's last digits, and returns the rest of the number.
@@ -169,7 +157,6 @@ pub inline fn write_digits(number: Int, edit out: [u8]) -> Int {
   var rest = u64(number)
   for at in reverse 0..out.size {
     invariant rest == without_digits(number, out.size - at)
-    invariant every done in at..out.size { out[done] == digit_at(number, out.size - 1 - done) }
 
     proof numerals.digits_move_down(number, out.size - 1 - at, 0)
     out[at] = u8('0' + rest % 10)
@@ -181,8 +168,5 @@ pub inline fn write_digits(number: Int, edit out: [u8]) -> Int {
 
 pub proof fn powers_are_listed(power: Int) {
   require 0 <= power <= 18
-  claim powers_of_ten[power] == ten_to(power) by {
-    cases power
-    unfold ten_to(power) 19
-  }
+  claim powers_of_ten[power] == ten_to(power)
 }

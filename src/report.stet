@@ -92,12 +92,6 @@ fn divide(batches: [Batch], style: Style, piece_bytes: Size) -> List<Piece> {
 
   var pieces = List<Piece>()
   for index, parsed in batches {
-    invariant every other, scanned in batches {
-      every at in 0..scanned.scans.size {
-        pieces.count(piece => piece.has(other, at)) == Int(other < index)
-      }
-    }
-
     var first: Size = 0, expected_bytes: Size = 0
     for at, stored in parsed.scans {
       invariant first <= at and (at < parsed.scans.size or first == at)

@@ -219,9 +219,7 @@ fn failed_controls(scan: Scan, original: Source, pattern: Pattern) -> List<Faile
   claim are_the_failures(scan, original, pattern, result)
 
   readings = scan.grids[pattern.slot()]
-  prove every well in 0..source_wells { readings[well] == read_for(scan, pattern, well) } by {
-    well_is_separated(scan, scan.grids, pattern, well)
-  }
+  prove every well in 0..source_wells { readings[well] == read_for(scan, pattern, well) }
 
   original.controls
     .filter(control => not control.accepts(readings[control.well]))

@@ -264,9 +264,7 @@ proof fn passing_is_fitting(
 
 proof fn numbers_tell_trays_apart(one: Pattern, other: Pattern, spacing: Scale) {
   claim (one.tray_number(spacing) == other.tray_number(spacing))
-      == are_together(one, other, spacing) by {
-    cases spacing
-  }
+    == are_together(one, other, spacing)
 }
 
 proof fn leads_follow_the_controls(scan: Scan, pattern: Pattern, spacing: Scale, done: Int) {
@@ -283,7 +281,6 @@ proof fn leads_follow_the_controls(scan: Scan, pattern: Pattern, spacing: Scale,
   }
 
   if done > 0 { leads_follow_the_controls(scan, pattern, spacing, done - 1) }
-  prove scan.tray.format.pattern(pattern.slot()) == pattern
 }
 
 // The rule, which counts trays, does neither of the harms.

@@ -45,11 +45,6 @@ pub proof fn rows_stay(
   require (first + text_lines.size) * columns <= min(readings.size, later.size)
   require every well in 0..(first + text_lines.size) * columns { later[well] == readings[well] }
   claim are_rows(text_lines, first, columns, later)
-
-  prove every index, line in text_lines { is_row_of(line, first + index, columns, later) } by {
-    start = (first + index) * columns
-    prove later[start..start + columns] == readings[start..start + columns] by { cases columns }
-  }
 }
 
 // A cell with nothing but digits, a point and a sign, or with nothing at all.
@@ -66,21 +61,14 @@ pub proof fn bare_cells_read(cell: [u8], lane: Int) {
   }
 
   claim is_cell(cell, lane)
-
-  prove cell.trim() == cell
 }
 
 pub proof fn no_cells(row: Int) {
   require 0 <= row < 32
   claim is_row(row_label(row), row, [])
-
-  parts_one(row_label(row), ',')
-  prove row_label(row).trim() == row_label(row)
 }
 
 pub proof fn one_more_cell(line: [u8], row: Int, lanes: [Int], cell: [u8], lane: Int) {
   require is_row(line, row, lanes), is_bare(cell), is_cell(cell, lane)
   claim is_row(line + [','] + cell, row, lanes + [lane])
-
-  parts_join(line, ',', cell)
 }

@@ -45,10 +45,6 @@ pub proof fn limits_apply_as_written(control: Control, low: [u8], high: [u8], ce
   }
 
   claim not control.accepts(reading.missing_lane)
-
-  numerals.lanes_keep_values(low)
-  numerals.lanes_keep_values(high)
-  if numerals.is_number(cell) { numerals.lanes_keep_values(cell) }
 }
 
 pub data Source {

@@ -125,7 +125,6 @@ inline fn find_odd_samples(contents: Grid, size: SampleSize) -> WellSet {
   prove every well in 0..source_wells {
     odd.includes(well) or is_usual_sample(contents[well], size)
   } by {
-    prove least <= contents[well] < least + span
     sizes_follow_powers(contents[well], size)
   }
 
@@ -148,7 +147,6 @@ inline fn find_odd_readings(contents: Grid, readings: Grid, shape: Shape) -> Wel
     odd.includes(well) or (contents[well] != empty_lane and has_shape(readings[well], shape))
   } by {
     near_lanes_are_alike(readings[well], least_digits, shape.places, span)
-    sizes_follow_powers(readings[well] / 64, shape.digits)
   }
 
   odd
@@ -220,7 +218,6 @@ inline fn digit_groups(content: Int, lane: Int) -> u64 {
   over_eight = (number * 1_441_151_881) >> 57  // number / 10^8
   last_eight = ((number -% over_four * 10_000) <<% 16) +% (over_four -% over_eight * 10_000)
   prove over_four == number / 10_000 and over_eight == number / 100_000_000
-  prove last_eight == number % 10_000 * 65_536 + number / 10_000 % 10_000
   proof groups_are_joined(over_eight, last_eight, u64.wrap(lane) >> digits_shift)
   over_eight | last_eight.rotate_left(16) | ((u64.wrap(lane) >> digits_shift) <<% 48)
 }
@@ -229,16 +226,10 @@ simd fn spell_groups(edit digits: [u8; source_wells * well_bytes]) {
   claim every group in 0..source_wells * 4 { is_spelled(old digits, digits, group) }
 
   for block in 0..source_wells / lanes {
-    invariant every group in 0..block * 32 { is_spelled(old digits, digits, group) }
     invariant every i in block * 128..digits.size { digits[i] == (old digits)[i] }
 
     at = block * lanes * well_bytes
-    spec before = digits
     spell_block(at, edit digits)
-    prove every group in block * 32..block * 32 + 32 { is_spelled(old digits, digits, group) } by {
-      k = group - block * 32
-      prove spells_group(before.load_le16(at + k * 2), digits, at + k * 4)
-    }
   }
 }
 
@@ -252,13 +243,10 @@ inline fn spell_block(at: Size, edit digits: [u8; source_wells * well_bytes]) {
 
   var high = [u16(0); 32], low = [u16(0); 32]
   for k in 0..32 {
-    invariant every j in 0..k { are_halves(digits.load_le16(at + j * 2), high[j], low[j]) }
-
     (high[k], low[k]) = four_digits(digits.load_le16(at + k * 2))
   }
 
   for half in 0..2 {
-    invariant every i in 0..digits.size { at <= i < at + 128 or digits[i] == (old digits)[i] }
     invariant every j in 0..half * 32 {
       digits.load_le16(at + j * 2) == if j % 2 == 0 { high[j / 2] } else { low[j / 2] }
     }
@@ -269,20 +257,12 @@ inline fn spell_block(at: Size, edit digits: [u8; source_wells * well_bytes]) {
     }
 
     for k in 0..32 {
-      invariant every i in 0..digits.size { at <= i < at + 128 or digits[i] == (old digits)[i] }
       invariant every j in 0..half * 32 + k {
         digits.load_le16(at + j * 2) == if j % 2 == 0 { high[j / 2] } else { low[j / 2] }
       }
 
       digits.store_le16(at + half * 64 + k * 2, mixed[k])
     }
-  }
-
-  prove every k in 0..32 {
-    spells_group((old digits).load_le16(at + k * 2), digits, at + k * 4)
-  } by {
-    prove digits.load_le16(at + (k * 2) * 2) == high[k]
-      and digits.load_le16(at + (k * 2 + 1) * 2) == low[k]
   }
 }
 
@@ -291,7 +271,6 @@ inline fn four_digits(group: u16) -> (u16, u16) {
   claim are_halves(group, result.0, result.1)
 
   hundreds = u16((u32(group) * 5243) >> 16) >> 3
-  prove if group < 10_000 { hundreds == group / 100 }
   (two_digits(hundreds), two_digits(group -% hundreds *% 100))
 }
 

@@ -47,8 +47,6 @@ pub proof fn Spelling.gives_sample(self, contents: Grid, readings: Grid, first: 
     picked(sample_pick(well - first, @sample_size, left), @digits, first * well_bytes)
       == right_aligned(whole_text(contents[well]), left)
   }
-
-  unfold has_digits(@digits, well, contents[well], readings[well])
 }
 
 pub proof fn Spelling.gives_reading(self, contents: Grid, readings: Grid, first: Int, well: Int) {
@@ -62,22 +60,12 @@ pub proof fn Spelling.gives_reading(self, contents: Grid, readings: Grid, first:
     picked(reading_pick(well - first, @shape, left), @digits, first * well_bytes)
       == right_aligned(reading_text(readings[well]), left)
   }
-
-  prove readings[well] % 32 == @shape.places and readings[well] / 32 % 2 == 0
-
-  unfold has_digits(@digits, well, contents[well], readings[well])
-  unfold reading_text(readings[well])
 }
 
 proof fn sizes_follow_powers(number: Int, size: SampleSize) {
   require number >= 0
   claim (count_digits(number) <= size) == (number < powers_of_ten[size])
   claim size == 1 or (count_digits(number) >= size) == (number >= powers_of_ten[size - 1])
-
-  reading.powers_are_listed(size)
-  reading.powers_are_listed(size - 1)
-  numerals.counts_follow_powers(number, size)
-  if size > 1 { numerals.counts_follow_powers(number, size - 1) }
 }
 
 proof fn near_lanes_are_alike(lane: Int, least_digits: Int, places: Int, span: Int) {
@@ -142,10 +130,7 @@ proof fn group_gives_digits(number: Int, place: Int, rest: Int, digits: [u8], at
 
   prove every i in at..at + 4 { digits[i] == digit_at(number, place + (at + 3 - i)) } by {
     numerals.digits_move_down(number, place, at + 3 - i)
-    prove digits[i] == digit_at(rest, at + 3 - i) by {
-      cases at + 3 - i
-      unfold digit_at(rest, at + 3 - i) 4
-    }
+    prove digits[i] == digit_at(rest, at + 3 - i)
   }
 }
 
@@ -163,19 +148,11 @@ proof fn groups_give_digits(
 
   (groups, start) = (digit_groups(content, lane), well * well_bytes)
   prove every k in 0..4 { spells_group(group_of(groups, k), digits, start + k * 4) } by {
-    prove is_spelled(waiting, digits, well * 4 + k)
-    prove (well * 4 + k) / 32 * 128 + (well * 4 + k) % 32 * 2 == waiting_at(well) + k * 2
-    prove waiting.load_le16(waiting_at(well) + k * 2) == group_of(groups, k) by { cases k }
+    prove waiting.load_le16(waiting_at(well) + k * 2) == group_of(groups, k)
   }
 
   if 0 <= content < 1 << 32 {
-    prove numerals.without_digits(content, 4) == content / 10_000 by {
-      unfold numerals.without_digits(content, 4) 5
-    }
-
-    prove numerals.without_digits(content, 8) == content / 100_000_000 by {
-      unfold numerals.without_digits(content, 8) 9
-    }
+    prove numerals.without_digits(content, 4) == content / 10_000
 
     group_gives_digits(content, 8, content / 100_000_000, digits, start)
     group_gives_digits(content, 4, content / 10_000, digits, start + 4)
@@ -185,6 +162,4 @@ proof fn groups_give_digits(
   if 0 <= lane < 640_000 {
     group_gives_digits(lane / 64, 0, lane / 64, digits, start + 12)
   }
-
-  unfold has_digits(digits, well, content, lane)
 }

@@ -184,14 +184,10 @@ inline fn Stretch.end_group(edit self) {
   if @start == end { return }
 
   group = Group { start: @start, end, wells: @filled, held: @open }
-  proof unfold group.is_in(@page.added)
   @steps.push(:fill(group))
   (@start, @filled) = (end, WellSet {})
   @open = proof_only(Holding.empty())
-  proof {
-    wells.none_is_included()
-    holding.nothing_adds_nothing(Holding.empty())
-  }
+  proof holding.nothing_adds_nothing(Holding.empty())
 }
 
 // With fewer samples than this, an entry for each is smaller than a packed grid.
@@ -204,7 +200,6 @@ simd fn Stretch.enter_listed(edit self) {
   var left = WellSet.of(well => @listed[well] != empty_lane)
   if left.size() < worth_packing {
     loop {
-      invariant @open == old @open and @steps == old @steps and @has_listed == old @has_listed
       invariant every well in 0..source_wells {
         left.includes(well) == (@listed[well] != empty_lane)
       }
@@ -261,7 +256,6 @@ pub fn Stretch.add_to(take self, edit draft: Draft) -> Bool {
   page_number = draft.add_page(entries)
   var tray: Id = 0
   for at, step in steps {
-    invariant are_groups(steps, draft.plan.entries(page_number)) and draft.keeps(old draft)
     invariant every done in 0..at { is_done(steps[done], draft.plan) }
 
     if steps.get(at + 32) is some(:declare(_, ahead) | :select(ahead) | :receive(_, ahead)) {
@@ -270,7 +264,6 @@ pub fn Stretch.add_to(take self, edit draft: Draft) -> Bool {
 
     spec before = draft
     is_applied = step.apply(long_names, page_number, edit tray, edit draft)
-    proof plan.keeping_is_transitive(old draft, before, draft)
     if not is_applied { return false }
     prove every done in 0..at { is_done(steps[done], draft.plan) } by {
       if steps[done] is :fill(group) { plan.stays_in_a_tray(before, draft, group.held) }
@@ -297,7 +290,6 @@ inline fn Step.apply(
   claim if self is :fill(group) { draft.has_filled(old draft, old tray, group.held, result) }
   claim if self is :fill(_) | :receive(_, _) { tray == old tray }
 
-  proof plan.keeps_itself(draft)
   match self {
     :declare(format, name) => tray = draft.declare(name, long_names, format) catch _ {
       return false
@@ -305,7 +297,6 @@ inline fn Step.apply(
     :select(name) => tray = draft.plan.names.find(name, long_names) else return false
     :fill(group) => {
       draft.fill(tray, page_number, group) catch _ { return false }
-      prove draft.plan.held(tray).includes(group.held)
     }
     :receive(quadrant, name) => {
       from = draft.plan.names.find(name, long_names) else return false

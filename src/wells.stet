@@ -10,7 +10,6 @@ pub inline fn WellSet.of(is_in: fn(WellIndex) -> Bool) -> WellSet {
 
   // Eight wells' lanes are one vector, which one comparison turns into eight bits.
   var halves = [u64(0); 2]
-  proof none_is_included()
   for block in 0..source_wells / 8 {
     invariant every well in 0..source_wells {
       joined(halves).includes(well) == (well < block * 8 and is_in(well))
@@ -72,7 +71,6 @@ pub proof fn all_are_included() {
 pub fn WellSet.is_all(self) -> Bool {
   claim result == every well in 0..source_wells { @includes(well) }
 
-  proof all_are_included()
   not WellSet { low: ~@low, high: ~@high }.overlaps(all)
 }
 
@@ -128,7 +126,6 @@ pub inline fn WellSet.add_all(edit self, added: WellSet) -> Bool {
 pub inline fn WellSet.only(well: WellIndex) -> WellSet {
   claim every other in 0..source_wells { result.includes(other) == (other == well) }
 
-  prove every other in 0..source_wells { singles[well].includes(other) == singles[well].has(other) }
   singles[well]
 }
 
@@ -196,9 +193,6 @@ pub fn Rectangle.wells(self) -> WellSet {
   claim every well in 0..source_wells { result.includes(well) == @has(well) }
 
   (from, up_to) = (from_corner[@first], up_to_corner[@last])
-  prove every well in 0..source_wells {
-    from.includes(well) == from.has(well) and up_to.includes(well) == up_to.has(well)
-  }
 
   from.intersection(up_to)
 }
