@@ -381,7 +381,11 @@ proof fn usual_cells_are_drawn(
     } by {
       well = cell / 24 * 12 + cell % 12
       labels_are_the_wells(contents, readings, well)
-      if cell / 12 % 2 == 1 {
+
+      // Each vector draws four cells, from the digits of the first one's well on.
+      if cell / 12 % 2 == 0 {
+        spelled.gives_sample(contents, readings, well - cell % 4, well)
+      } else {
         spelled.gives_reading(contents, readings, well - cell % 4, well)
       }
     }

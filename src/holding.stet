@@ -86,10 +86,6 @@ pub spec fn are_apart(parts: [Holding]) -> Bool {
   are_apart(parts[..parts.size - 1]) and total(parts[..parts.size - 1]).has_room_for(last)
 }
 
-pub proof fn adding_is_associative(a: Holding, b: Holding, c: Holding) {
-  claim a.plus(b).plus(c) == a.plus(b.plus(c))
-}
-
 pub proof fn nothing_adds_nothing(held: Holding) {
   claim held.plus(Holding.empty()) == held and Holding.empty().plus(held) == held
 }

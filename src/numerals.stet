@@ -56,11 +56,6 @@ pub spec fn is_reading(lane: Int) -> Bool { lane >= 0 and lane % 32 <= 17 }
 
 pub spec fn lane_value(lane: Int) -> Int { amount(lane / 32 % 2 == 1, lane / 64, lane % 32) }
 
-pub proof fn lanes_keep_values(text: [u8]) {
-  require is_number(text)
-  claim is_reading(lane_of(text)) and lane_value(lane_of(text)) == written_value(text)
-}
-
 pub proof fn digits_only_grow(text: [u8], size: Int) {
   require 0 <= size <= text.size
   claim digits_in(text[..size]) <= digits_in(text)

@@ -45,11 +45,6 @@ pub spec fn is_packed(words: [u64], start: Int, lanes: [Int]) -> Bool {
     and every lane in lanes { window.restores(words[start], lane) }
 }
 
-pub proof fn stays_packed(words: [u64], longer: [u64], start: Int, lanes: [Int]) {
-  require words.is_prefix_of(longer), is_packed(words, start, lanes)
-  claim is_packed(longer, start, lanes)
-}
-
 // The bits of `part` are among those of `whole`.
 spec fn is_within(part: u64, whole: u64) -> Bool { part & whole == part }
 

@@ -156,13 +156,6 @@ spec fn Stored.keeps(self, was: Stored) -> Bool {
   }
 }
 
-pub proof fn keeps_itself(draft: Draft) { claim draft.keeps(draft) }
-
-pub proof fn keeping_is_transitive(first: Draft, second: Draft, third: Draft) {
-  require second.keeps(first), third.keeps(second)
-  claim third.keeps(first)
-}
-
 pub proof fn stays_in_a_tray(before: Draft, after: Draft, added: Holding) {
   require after.keeps(before), before.plan.has_in_a_tray(added)
   claim after.plan.has_in_a_tray(added)

@@ -52,17 +52,6 @@ pub spec fn is_bare(cell: [u8]) -> Bool {
   every byte in cell { byte > ',' }
 }
 
-pub proof fn bare_cells_read(cell: [u8], lane: Int) {
-  require is_bare(cell)
-  require if cell.size == 0 {
-    lane == missing_lane
-  } else {
-    is_number(cell) and lane == lane_of(cell)
-  }
-
-  claim is_cell(cell, lane)
-}
-
 pub proof fn no_cells(row: Int) {
   require 0 <= row < 32
   claim is_row(row_label(row), row, [])
