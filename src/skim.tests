@@ -45,6 +45,13 @@ test "two lines of one group can't fill the same well, however far apart they ar
   expect not readers_agree("{first}{each(kinds)}{padding}", 1000)
 }
 
+test "nothing is put in a tray that's too large or has been transferred, wherever the plan is cut" {
+  nested = "tray P 96\ntray Q 384\ntray R 1536\ntray S 384\ntransfer P into Q at A1\ntransfer Q into R at A1\n"
+  late = each("sample S A1 1", "control S A1 1 2", "sample P A1 1", "transfer P into Q at B2")
+  count = each(1, 1000)
+  expect readers_agree(nested, count) and not readers_agree(nested + late, count)
+}
+
 const every_statement = """
   tray P 96
   control P A1 1 2.5
