@@ -1,17 +1,17 @@
 # Notes
 
 ## Open questions about the spec
-- **Which tray is withheld when a control fails?** A 384-well tray holds the controls of four 96-well trays. A failed control withholds the 96-well tray that it belongs to, and not its neighbors. Doubt about a combined tray's orientation withholds everything in it.
+- **Which tray is withheld when a control fails?** A 384-well tray holds the controls of four 96-well trays. A failed control withholds the 96-well tray that it belongs to, and not its neighbors. But if that tray would pass with the combined tray turned, that counts against the combined tray's orientation. Doubt about a combined tray's orientation withholds everything in it.
 - **What if the controls pass both ways round?** They then say nothing about orientation, so the results are withheld. So are those of a tray with no controls.
 - **Should trays that were swapped be detected?** The spec only asks about trays loaded backward. Two trays with the same controls that change places can't be told apart. Giving each tray its controls in different wells makes a swap fail them.
 - **What does the instrument write?** The spec gives no format, so README.md defines one. A cell such as `OVRFLW` or `1E+05` refuses the batch.
 
 ## Rules that must always hold
 1. Every reading is attributed to exactly the sample that the transfers put in that well.
-2. Two samples are never assigned to one well.
-3. A tray whose controls fail, or suggest the wrong orientation, has its results withheld and the reason shown.
+2. Two samples are never assigned to one well. A sample or a control goes into just its own well, is refused if that well is filled, and leaves every other well as it was. After a transfer, each well of the quadrant holds what the smaller tray had there.
+3. A tray whose controls fail, or suggest the wrong orientation, has its results withheld and the reason shown. The reason names the right tray and controls.
 4. If one tray was loaded backward and its controls are sound, none of its results are released.
-5. When every control passes, and only the planned way round, every result is released, with the digits that the instrument gave.
+5. A tray whose controls pass, and only the planned way round, is released with the digits that the instrument gave. That holds even if the trays beside it fail, unless they would pass with a tray that they share turned.
 6. A plan or a batch that's malformed is refused whole, with the line at fault, and no results are shown.
 
 ## Other rules

@@ -49,26 +49,60 @@ larger tray and everything in it were all loaded backward.
 
 ## What's proved
 
-- The vector shuffles that weave and separate trays move every well to its place.
+These are about the code that the command runs, for every input on which it doesn't panic.
+
+**Filling and transfers** (stretch.stet, page.stet, plan.stet)
+- A sample, a rectangle of samples or a control goes into just its own wells, and every other well
+  stays as it was. It's refused just when one of those wells is filled, by a line of its own group
+  or an earlier one, or when the tray has been transferred or hasn't 96 wells.
 - A transfer is accepted just when the larger tray is four times the size, hasn't been transferred
-  itself, and has that quadrant free. It changes no other quadrant or tray.
-- The patterns that the transfers compose into give each well the same 96-well tray as following it
-  back one transfer at a time.
-- A group of samples and controls is refused if an earlier group took any of its wells. Working out
-  a group's wells, and that its own lines don't clash, is only tested.
-- Every 96-well tray in a tray that was read gets one verdict, and each reading that's released is
-  from the very well that holds its sample.
+  itself, and has that quadrant free. Each well of the quadrant was empty, and now holds what the
+  smaller tray had there. No other well of any tray changes.
+- Nothing that's in a tray is ever lost or replaced, and one that was transferred stays closed.
+- A tray that's loaded has in each slot the samples and controls of the 96-well tray that went
+  there, and nothing from the scan before. The shuffles move every well to its place.
+- The usual reader of plans takes each well's name, sample number and limit at its written value.
+
+**Readings** (files.stet, batch.stet, cells.stet, packing.stet, reading.stet)
+- If a batch is accepted, each of its scans is a grid in the file, for the tray that its heading
+  names, and no line with cells is left out. This supposes that the file doesn't change meanwhile.
+- Each cell becomes the reading of its own well, and comes back from packing as it went in.
+- A cell is a number just when it's a plain decimal one of at most 17 digits. It's printed with the
+  digits, the sign and the places that it was read with, less any zeros in front.
+
+**Withholding** (source.stet, review.stet)
+- A control passes just when it has a reading whose exact value is within its limits.
+- Every 96-well tray in a scan gets one verdict, by the rule under "What's withheld".
 - A tray is released only if it has controls and they all pass. It's never released if it, or a tray
   that it went into, has controls that all read as they would had that tray been backward.
-- A tray is released if every control in the grid passes, and its own wouldn't have with any one of
-  those trays turned.
+- A tray is released if its controls pass, and wouldn't with any one of those trays turned. The
+  trays beside it may fail, as long as such a turn wouldn't make one of them pass.
+- The reason is the first that applies, in the order that NOTES.md gives. It names the tray that's
+  in doubt, or just the controls that failed, each with its own reading and limits.
 
-The last three start from a tray and its readings as they were loaded from memory. Only tested:
-reading the plan and the grids, storing and loading their names, sample numbers, controls and
-readings, comparing a number with a control's limits, choosing the reason that's shown, and printing.
+**The report** (review.stet, display.stet, drawing.stet, export.stet, report.stet)
+- A released reading is the cell that the batch has for the very well that the plan's transfers put
+  its sample in.
+- A scan's text is exactly the one that the `_rules` files describe. A grid has each reading below
+  its own sample, a CSV row has a well's own names, sample and reading, and a withheld tray has its
+  reason and no results. Each scan is in one piece of the report, which has its scans in order.
+
+### Where the proofs stop
+
+These are only tested:
+- The rest of reading a plan: cutting it into lines and words, which word goes where in a statement,
+  reusing the limits of an earlier control, and finding the tray that a line names. So is the slow
+  reader of plans, which words the refusals, though it fills trays by the proved code.
+- That a valid plan or batch is accepted, the wording and line of a refusal, that a refusal prints
+  no results, and the column numbers in a grid's heading.
+- That each grid is stored once and in order, pairing a batch with its file's name, joining the
+  scans' text and writing it in order, the totals and the exit code.
+- Quoting a file's name or a reason in CSV, and the text that `layout` prints.
+
 The tests compare the whole program with src/plain.tests, a plain version that pipettes one well at
-a time, and the scripts in test/ check the built program. Indexes and arithmetic that the compiler
-can't prove safe are checked at run time.
+a time, and the scripts in test/ check the built program. The build checks the constant tables that
+the proofs rely on. Indexes and arithmetic that the compiler can't prove safe are checked at run
+time, and so is that a scan is loaded into a tray of its own format.
 
 ## Speed
 
