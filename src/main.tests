@@ -116,6 +116,15 @@ test "a tray is withheld if its controls can't show its orientation" with scenar
   })
 }
 
+test "a comment that ends in a lone CR doesn't hide the control after it" with scenarios {
+  with_tool(() => {
+    write_file("mixed", small_plan.replace("2.5\n", "2.5 # positive\r"))
+    write_file("batch", small_batch(["2"], "0.412"))
+    expect run_command("report mixed batch")
+      == refused("mixed:2: the comment has a line break that isn't LF or CR LF")
+  })
+}
+
 test "a mistake in any batch leaves no results" with scenarios {
   with_tool(() => {
     write_file("good", small_batch(["2"], "0.1"))
