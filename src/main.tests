@@ -246,3 +246,31 @@ test "a damaged run gets the plain version's answers" (_seed: u64) with scenario
   text = generated.damaged(text)
   expect_plain_answers(given, any_piece_bytes())
 }
+
+// Unicode says that each of these ends a line, so an editor may show it that way.
+const odd_endings: List<Text> = ["\r", "\u{b}", "\u{c}", "\u{85}", "\u{2028}", "\u{2029}"]
+
+test "however a line ends, the next takes effect or the plan is refused" (_seed: u64)
+    with scenarios {
+  plan_lines = generated.any_run().plan.trim_end().lines() + ["tray last 96"]
+  count = 1 + Sim.below(plan_lines.size - 1)
+  before = plan_lines[..count].join("\n") + sim.one_of([" # é", "#", "", " # a # b "])
+  after = plan_lines[count..].join("\n")
+  piece_bytes = any_piece_bytes()
+  scenarios.run(() => run_in_pieces(piece_bytes), autostart: false, () => {
+    expected = CommandResult { stdout: plain.layout("{before}\n{after}") }
+    write_file("plan", "{before}{sim.one_of(["\n", "\r\n", "\r\r\n"])}{after}")
+    expect run_command("layout plan") == expected
+    for ending in odd_endings {
+      write_file("plan", "{before}{ending}{after}")
+      ran = run_command("layout plan")
+      expect ran == expected or is_refused_at(ran, "plan", count)
+    }
+  })
+}
+
+fn is_refused_at(ran: CommandResult, file: Str, line_number: Int) -> Bool {
+  ran.exit_code == 2
+    and ran.stdout == ""
+    and ran.stderr.starts_with("plates: {file}:{line_number}: ")
+}
