@@ -20,6 +20,7 @@
 - A tray that isn't in any grid is left out of the report, and doesn't affect the exit code.
 - A quadrant takes one transfer, even if the tray that went into it had empty wells.
 - A tray's name starts with a letter or a digit, and goes on with those, `-`, `_` or `.`. Names and wells are case-sensitive, and B07 is B7.
+- A line ends with LF or CR LF. A comment with another kind of line break in it, such as a lone CR, refuses the plan, since it could hide a statement.
 - A control with no reading fails. A sample with none is shown as `none`, or as `no reading` in CSV, and withholds nothing.
 - A reading from a well that the plan leaves empty isn't reported.
 - Zeros in front of a reading are dropped, so 007.50 is shown as 7.50.

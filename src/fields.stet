@@ -1,6 +1,7 @@
 // Reads the words of a plan's statements in place. Each function takes a position in the text, and
 // returns the position after what it read, or none if that isn't there.
 import ./geometry { source_columns, source_rows }
+import ./lines
 import ./numerals { has_whole_number, is_digit, is_number, lane_of }
 import ./reading { Reading }
 import ./source { SampleNumber, WellIndex }
@@ -49,7 +50,8 @@ fn comment(text: [u8], start: Size) -> Size? {
   at = blanks(text, start)
   if byte_at(text, at) == '\n' { return at + 1 }
   if text[at] != '#' { return none }
-  at + (try text[at..].cut('\n').0.utf8()).size + 1
+  remark = try text[at..].cut('\n').0.utf8()
+  if lines.has_odd_break(remark) { none } else { at + remark.size + 1 }
 }
 
 // The text from `start` to `end` is a row's letter and a column's number.

@@ -5,6 +5,11 @@ pub data InvalidLine { number: Int, message: Text }
 // Splits a file at LF or CR LF, without the byte-order mark that a spreadsheet may put first.
 pub fn split(text: Str) -> List<Str> { text.trim_prefix("\u{feff}").lines() }
 
+// Whether an editor may show this as several lines, though `split` leaves it as one.
+pub fn has_odd_break(text: Str) -> Bool {
+  text.trim_end().chars.any(c => c is '\r' | '\u{b}' | '\u{c}' | '\u{85}' | '\u{2028}' | '\u{2029}')
+}
+
 // Drops what `split` drops from the start of a file, which is up to two marks.
 pub fn without_marks(text: [u8]) -> [u8] {
   claim result == unmarked(text)

@@ -44,7 +44,12 @@ type Trays = Map<Text, Tray>
 fn parse_plan(text: Str) -> Trays {
   var trays = Map<Text, Tray>()
   for index, line in text.trim_prefix("\u{feff}").lines() {
-    apply(edit trays, line.cut('#').0.words().list()) catch e {
+    (statement, comment) = line.trim_end().cut('#')
+    if "\r\u{b}\u{c}\u{85}\u{2028}\u{2029}".chars.any(c => (comment else "").contains("{c}")) {
+      fail refuse("plan:{index + 1}: the comment has a line break that isn't LF or CR LF")
+    }
+
+    apply(edit trays, statement.words().list()) catch e {
       fail refuse("plan:{index + 1}: {e.message}")
     }
   }

@@ -26,13 +26,21 @@ table Statement | form: Str {
 pub fn parse(text: Str) -> Plan {
   var parser = Parser {}
   for index, line in lines.split(text) {
-    (statement, _) = line.cut('#')
-    parser.apply(statement.words().list()) catch e {
-      fail InvalidLine { number: index + 1, message: e.message }
-    }
+    parser.read_line(line) catch e { fail InvalidLine { number: index + 1, message: e.message } }
   }
 
   (take parser.draft).finish()
+}
+
+fn Parser.read_line(edit self, line: Str) {
+  (statement, comment) = line.cut('#')
+
+  // What follows the break would look like a statement, and be skipped.
+  if lines.has_odd_break(comment else "") {
+    fail mistake("the comment has a line break that isn't LF or CR LF")
+  }
+
+  @apply(statement.words().list())
 }
 
 fn Parser.apply(edit self, words: [Str]) {
