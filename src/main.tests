@@ -133,8 +133,15 @@ test "a mistake in any batch leaves no results" with scenarios {
     expect run_command("report plan good bad")
       == refused("bad:1: expected the columns of Q, from 1 to 24")
     expect run_command("report plan good missing") == refused("missing: no such file or folder")
-    expect run_command("report plan good binary") == refused("binary: it isn't UTF-8 text")
+    expect run_command("report plan good binary") == refused("binary:1: it isn't UTF-8 text")
     expect run_command("report plan").exit_code == 2
+  })
+}
+
+test "a plan that was saved as Windows-1252 is refused with the line at fault" with scenarios {
+  with_tool(() => {
+    write_file("latin", concat(["{small_plan}  # 5 ", [0xb5], "l each\n"]))
+    expect run_command("layout latin") == refused("latin:6: it isn't UTF-8 text")
   })
 }
 
