@@ -276,6 +276,25 @@ test "however a line ends, the next takes effect or the plan is refused" (_seed:
   })
 }
 
+test "a stray byte in any file is refused with the line that it's in" (_seed: u64) with scenarios {
+  given = generated.any_run()
+  (name, text) = if Sim.below(2) == 0 { ("plan", given.plan) } else { ("batch", given.batches[0]) }
+  at = Sim.below(text.size)
+  lines_before = text.bytes[..at].split('\n').list()
+
+  // A comment may have any ASCII, but one more byte above that is never UTF-8.
+  is_in_comment = lines_before[lines_before.size - 1].has('#')
+  high = u8(128 + Sim.below(128))
+  stray = if is_in_comment { high } else { sim.one_of([high, high, '!', 0]) }
+  piece_bytes = any_piece_bytes()
+  scenarios.run(() => run_in_pieces(piece_bytes), autostart: false, () => {
+    write_file("plan", given.plan)
+    write_file("batch", given.batches[0])
+    write_file("./{name}", concat([text.bytes[..at], [stray], text.bytes[at..]]))
+    expect is_refused_at(run_command("report plan batch"), name, lines_before.size)
+  })
+}
+
 fn is_refused_at(ran: CommandResult, file: Str, line_number: Int) -> Bool {
   ran.exit_code == 2
     and ran.stdout == ""
