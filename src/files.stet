@@ -19,8 +19,8 @@ pub type PieceBytes = Size where it > 0
 // The file has to be read whole, or with care.
 data GaveUp {}
 
-fn read_text(file: cli.File) -> Text {
-  io.read_text(file.path()) catch e { fail BadInput { message: "{e.unquoted()}" } }
+fn read_whole(file: cli.File) -> List<u8> {
+  io.read(file.path()) catch e { fail BadInput { message: "{e.unquoted()}" } }
 }
 
 fn bad_line(file: cli.File, line: InvalidLine) -> BadInput {
@@ -35,9 +35,9 @@ fn open_regular(path: Path) -> io.File {
 
 pub fn read_plan(file: cli.File, piece_bytes: PieceBytes) -> Plan {
   plan_in_pieces(file.path(), piece_bytes) catch _ {
-    text = read_text(file)
-    plan_of_text(text, piece_bytes) catch _ {
-      statements.parse(text) catch e { fail bad_line(file, e) }
+    contents = read_whole(file)
+    plan_of_text(contents, piece_bytes) catch _ {
+      statements.parse(lines.as_text(contents)) catch e { fail bad_line(file, e) }
     }
   }
 }
@@ -120,11 +120,11 @@ pub fn read_batches(described: Plan, paths: [cli.File], piece_bytes: PieceBytes)
 
 fn whole_batch(described: Plan, file: cli.File) -> Batch {
   claim if succeeds {
-    any read_text(_) returned text { is_batch_of(result, described, text) }
+    any read_whole(_) returned bytes { is_batch_of(result, described, bytes) }
   }
 
-  text = read_text(file)
-  batch.parse(described, text) catch e { fail bad_line(file, e) }
+  contents = read_whole(file)
+  batch.parse(described, lines.as_text(contents)) catch e { fail bad_line(file, e) }
 }
 
 spec fn is_batch_of(parsed: Batch, described: Plan, contents: [u8]) -> Bool {

@@ -2,6 +2,18 @@
 
 pub data InvalidLine { number: Int, message: Text }
 
+// Fails with the first line that isn't UTF-8.
+pub fn as_text(contents: [u8]) -> Str {
+  if contents.utf8() is some(text) { return text }
+  var number = 1
+  for line in contents.split('\n') {
+    if line.utf8() is none { break }
+    number += 1
+  }
+
+  fail InvalidLine { number, message: "it isn't UTF-8 text" }
+}
+
 // Splits a file at LF or CR LF, without the byte-order mark that a spreadsheet may put first.
 pub fn split(text: Str) -> List<Str> { text.trim_prefix("\u{feff}").lines() }
 
