@@ -62,6 +62,7 @@ These are about the code that the command runs, for every input on which it does
 - A tray that's loaded has in each slot the samples and controls of the 96-well tray that went
   there, and nothing from the scan before. The shuffles move every well to its place.
 - The usual reader of plans takes each well's name, sample number and limit at its written value.
+  It accepts a plan only if each transfer that it found was made, in order, into a free quadrant.
 
 **Readings** (files.stet, batch.stet, cells.stet, packing.stet, reading.stet)
 - If a batch is accepted, each of its scans is a grid in the file, for the tray that its heading
@@ -91,8 +92,9 @@ These are about the code that the command runs, for every input on which it does
 
 These are only tested:
 - The rest of reading a plan: cutting it into lines and words, which word goes where in a statement,
-  reusing the limits of an earlier control, and finding the tray that a line names. So is the slow
-  reader of plans, which words the refusals, though it fills trays by the proved code.
+  which quadrant or size a word means, reusing the limits of an earlier control, and storing and
+  finding a tray's name. So is the slow reader of plans, which words the refusals, though it fills
+  trays by the proved code.
 - That a valid plan or batch is accepted, the wording and line of a refusal, that a refusal prints
   no results, and the column numbers in a grid's heading.
 - That each grid is stored once and in order, pairing a batch with its file's name, joining the

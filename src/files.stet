@@ -89,6 +89,8 @@ inline fn join_stretches(
   piece_bytes: PieceBytes,
   read: concurrent fn(Size) -> Stretch fails GaveUp | io.Error,
 ) -> Plan {
+  claim if succeeds { Stretch.add_to never returned false }
+
   var empty = Draft.new()
   empty.reserve(size / bytes_per_tray)
   starts = List.filled_by(size.ceil_div(piece_bytes), piece => piece * piece_bytes)

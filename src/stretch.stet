@@ -251,6 +251,11 @@ pub fn Stretch.add_to(take self, edit draft: Draft) -> Bool {
     every step in @steps { is_done(step, draft.plan) }
   }
 
+  // It's accepted just if no step is refused, and then none has been skipped.
+  claim result == (Step.apply never returned false)
+  claim if result { Step.apply.calls.size == @steps.size }
+  claim before Step.apply(next, _, _, _, _) { @steps.get(Step.apply.calls.size) == next }
+
   Stretch { steps, long_names, page: entries, has_listed, start, .. } = take self
   if has_listed or start != entries.size() { panic("the stretch was finished") }
   page_number = draft.add_page(entries)
@@ -289,6 +294,14 @@ inline fn Step.apply(
   claim draft.plan.entries(page_number) == (old draft).plan.entries(page_number)
   claim if self is :fill(group) { draft.has_filled(old draft, old tray, group.held, result) }
   claim if self is :fill(_) | :receive(_, _) { tray == old tray }
+  claim if result and self is :declare(format, _) { draft.plan.has_format(tray, format) }
+
+  // A transfer that's accepted was made, into its own quadrant, and that quadrant was free.
+  claim if result and self is :receive(quadrant, name) {
+    (old draft).plan.part(tray, quadrant) is none
+      and draft.plan.part(tray, quadrant) is some(from)
+      and (old draft).plan.names.find(name, long_names) == from
+  }
 
   match self {
     :declare(format, name) => tray = draft.declare(name, long_names, format) catch _ {
