@@ -1,7 +1,10 @@
 # Notes
 
 ## Open questions about the spec
-- **Which tray is withheld when a control fails?** A 384-well tray holds the controls of four 96-well trays. A failed control withholds the 96-well tray that it belongs to, and not its neighbors. But if that tray would pass with the combined tray turned, that counts against the combined tray's orientation. Doubt about a combined tray's orientation withholds everything in it.
+- **Which tray is withheld when a control fails?** A 384-well tray holds the controls of four 96-well trays. A failed control withholds the 96-well tray that it belongs to, and not its neighbors. But if that tray would pass with the combined tray turned, that counts against the combined tray's orientation. Doubt about a combined tray's orientation withholds everything in it. So if it holds just two trays with the same controls, in opposite quadrants, and one is backward, the sound one is withheld too.
+- **Should one tray's sign that the combined tray was backward withhold all of it?** Today it can be outvoted. If Q, and P1 and P4 in it, were all backward, and P2's controls fit only with Q turned, P1 and P4 are released with each other's readings. A stricter rule would stop that, but would also withhold the two sound trays in example/.
+- **Should a plan's last line need its line ending, as a batch's does?** Today it doesn't, since many editors leave it off. So a plan that's cut short in `sample P A2 100123` can release that reading as sample 1001.
+- **Should readings that the plan doesn't account for be flagged?** Today they're left out, since instruments read empty wells too. So a tray whose `transfer` line was forgotten is just missing from the report. A grid for a tray with no transfers at all prints nothing, and exits with 0. Such a grid, or a filled tray that's never transferred or read, could be refused or named.
 - **What if the controls pass both ways round?** They then say nothing about orientation, so the results are withheld. So are those of a tray with no controls.
 - **Should trays that were swapped be detected?** The spec only asks about trays loaded backward. Two trays with the same controls that change places can't be told apart. Giving each tray its controls in different wells makes a swap fail them.
 - **What does the instrument write?** The spec gives no format, so README.md defines one. A cell such as `OVRFLW` or `1E+05` refuses the batch.

@@ -44,8 +44,9 @@ that it went into, is tried half a turn round. If as many of the 96-well trays i
 their controls that way as do now, everything inside is withheld.
 
 Put unlike controls in opposite wells, such as A1 and H12, so that a sample can't be mistaken for
-one. Controls can't show that two trays with the same controls changed places, as they also do if a
-larger tray and everything in it were all loaded backward.
+one. Controls can't show that two trays with the same controls changed places, so each is released with
+the other's readings. That can also happen if a larger tray and most of the trays in it were all
+loaded backward. To guard against both, give each tray its controls in different wells.
 
 ## What's proved
 
@@ -86,7 +87,8 @@ These are about the code that the command runs, for every input on which it does
   its sample in.
 - A scan's text is exactly the one that the `_rules` files describe. A grid has each reading below
   its own sample, a CSV row has a well's own names, sample and reading, and a withheld tray has its
-  reason and no results. Each scan is in one piece of the report, which has its scans in order.
+  reason and no results.
+- The report is made in pieces. Each scan is in just one, and each piece has its scans in order.
 
 ### Where the proofs stop
 
@@ -96,7 +98,7 @@ These are only tested:
   finding a tray's name. So is the slow reader of plans, which words the refusals, though it fills
   trays by the proved code.
 - That a valid plan or batch is accepted, the wording and line of a refusal, that a refusal prints
-  no results, and the column numbers in a grid's heading.
+  no results, the column numbers in a grid's heading, and the CSV's heading.
 - That each grid is stored once and in order, pairing a batch with its file's name, joining the
   scans' text and writing it in order, the totals and the exit code.
 - Quoting a file's name or a reason in CSV, and the text that `layout` prints.
