@@ -125,6 +125,53 @@ test "a comment that ends in a lone CR doesn't hide the control after it" with s
   })
 }
 
+fn cut_short(file: Str, line_number: Int) -> CommandResult {
+  refused("{file}:{line_number}: the last line has no line ending, so it may have been cut short")
+}
+
+// Describes a tray with two controls, and this sample in A2.
+fn one_sample_plan(name: Str, sample: Int) -> Text {
+  "{controls_plan(name)}sample {name} A2 {sample}\n"
+}
+
+fn controls_plan(name: Str) -> Text {
+  "tray {name} 96\ncontrol {name} A1 1.5 2.5\ncontrol {name} H12 0 0.2\n"
+}
+
+// What such a tray reads in A1, A2 and H12.
+fn one_sample_cells(positive: Str, sample: Str, negative: Str) -> List<Text> {
+  var cells: List<Text> = List.filled(96, "")
+  (cells[0], cells[1], cells[95]) = (positive, sample, negative)
+  cells
+}
+
+test "a plan that stops inside a sample's number releases nothing" with scenarios {
+  with_tool(() => {
+    write_file("plan", one_sample_plan("P", 100123).trim_suffix("23\n"))
+    write_file("a.csv", grid_text("P", 12, one_sample_cells("2.0", "0.7", "0.1")))
+    expect run_command("report plan a.csv --csv") == cut_short("plan", 4)
+  })
+}
+
+test "a plan's last line needs its ending, whatever it holds" with scenarios {
+  with_tool(() => {
+    for last in ["# second lo", " ", "\r", "tray Q 384\r", "sample P A2 8", "\u{feff}"] {
+      write_file("plan", "tray P 96\r\nsample P A2 7\r\n{last}")
+      expect run_command("layout plan") == cut_short("plan", 3)
+    }
+
+    write_file("plan", "tray P 96\nmix P\n# é".bytes[..19])
+    expect run_command("layout plan") == cut_short("plan", 3)
+  })
+}
+
+test "a plan with no lines is accepted" with scenarios {
+  with_tool(() => {
+    write_file("plan", each("", "\u{feff}"))
+    expect run_command("layout plan") == CommandResult {}
+  })
+}
+
 test "a mistake in any batch leaves no results" with scenarios {
   with_tool(() => {
     write_file("good", small_batch(["2"], "0.1"))
