@@ -33,7 +33,15 @@ fn open_regular(path: Path) -> io.File {
   io.open(path)
 }
 
+// However it's read, a plan that stops in the middle of a line is refused.
 pub fn read_plan(file: cli.File, piece_bytes: PieceBytes) -> Plan {
+  claim never uses files except [files.read]
+  claim every contents: List<u8> {
+    if succeeds and io.holds(file.path().display(), contents) {
+      lines.are_whole(contents) or any read_whole(_) returned bytes { lines.are_whole(bytes) }
+    }
+  }
+
   plan_in_pieces(file.path(), piece_bytes) catch _ {
     contents = read_whole(file)
     plan_of_text(contents, piece_bytes) catch _ {

@@ -46,6 +46,11 @@ pub spec fn lines_of(text: [u8]) -> List<List<u8>> {
   [line] + lines_of(text[end + 1..])
 }
 
+// A file has no lines, or its last one has its ending.
+pub spec fn are_whole(contents: [u8]) -> Bool {
+  lines_of(unmarked(contents)).is_empty() or contents.last() == '\n'
+}
+
 // The text is these lines, and then the rest from `at` on.
 pub spec fn starts_with_lines(text: [u8], first: [[u8]], at: Int) -> Bool {
   0 <= at <= text.size and lines_of(text) == first + lines_of(text[at..])

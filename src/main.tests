@@ -323,6 +323,29 @@ test "however a line ends, the next takes effect or the plan is refused" (_seed:
   })
 }
 
+test "a file that stops anywhere in a line is refused at that line" (_seed: u64) with scenarios {
+  given = generated.any_run()
+  (name, text) = if Sim.below(4) == 3 { ("batch", given.batches[0]) } else { ("plan", given.plan) }
+
+  // A byte-order mark isn't part of a line, and a batch that ends inside a character isn't UTF-8.
+  cuts = List.filled_by(text.size, at => at + 1).filter(size => {
+    kept = text.bytes[..size]
+    kept.last() != '\n' and kept != "\u{feff}".bytes and (name == "plan" or kept.utf8() is not none)
+  })
+
+  piece_bytes = any_piece_bytes()
+  scenarios.run(() => run_in_pieces(piece_bytes), autostart: false, () => {
+    write_file("plan", given.plan)
+    write_file("batch", given.batches[0])
+    for size in [sim.one_of(cuts), sim.one_of(cuts), sim.one_of(cuts.last_items(20))] {
+      write_file("./{name}", text.bytes[..size])
+      expected = cut_short(name, text.bytes[..size].split('\n').count())
+      expect run_command("report plan batch") == expected
+      if name == "plan" { expect run_command("layout plan") == expected }
+    }
+  })
+}
+
 test "a stray byte in any file is refused with the line that it's in" (_seed: u64) with scenarios {
   given = generated.any_run()
   (name, text) = if Sim.below(2) == 0 { ("plan", given.plan) } else { ("batch", given.batches[0]) }
