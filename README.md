@@ -30,6 +30,9 @@ the output was lost.
 Samples and controls start in 96-well trays. A transfer fills every second row and column of a tray
 that's four times as large. Lines take effect in order, so fill a tray before you transfer it.
 
+The last line needs its line ending, whatever it holds, or the plan is refused as one that may have
+been cut short. A plan that's cut just after a line ending can't be told from a whole one.
+
 ## The readings
 
 `report` takes one or more files, each with any number of comma-separated grids, like the one in
@@ -64,6 +67,8 @@ These are about the code that the command runs, for every input on which it does
   there, and nothing from the scan before. The shuffles move every well to its place.
 - The usual reader of plans takes each well's name, sample number and limit at its written value.
   It accepts a plan only if each transfer that it found was made, in order, into a free quadrant.
+- A plan is accepted only if it has no lines or its last line has its ending, whichever way it's
+  read (files.stet). This supposes that the file doesn't change meanwhile.
 
 **Readings** (files.stet, batch.stet, cells.stet, packing.stet, reading.stet)
 - If a batch is accepted, each of its scans is a grid in the file, for the tray that its heading

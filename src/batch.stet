@@ -78,10 +78,7 @@ pub fn parse(described: Plan, text: Str) -> Batch {
   claim if succeeds { result.says(described, lines_of(lines.unmarked(text))) }
 
   if not text.is_empty() and not text.ends_with("\n") {
-    fail invalid(
-      lines.split(text).size,
-      "the last line has no line ending, so it may have been cut short",
-    )
+    fail invalid(lines.split(text).size, lines.cut_short)
   }
 
   var reader = Reader.new(described, text.size)

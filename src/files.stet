@@ -44,6 +44,7 @@ pub fn read_plan(file: cli.File, piece_bytes: PieceBytes) -> Plan {
 
   plan_in_pieces(file.path(), piece_bytes) catch _ {
     contents = read_whole(file)
+    lines.check_ending(contents) catch e { fail bad_line(file, e) }
     plan_of_text(contents, piece_bytes) catch _ {
       statements.parse(lines.as_text(contents)) catch e { fail bad_line(file, e) }
     }
@@ -61,6 +62,8 @@ fn plan_in_pieces(path: Path, piece_bytes: PieceBytes) -> Plan {
   file.fail_if_changed(() => {
     size = file.size()
     if size <= piece_bytes { fail GaveUp {} }
+    last_byte = file.read_exact(size - 1, 1) else fail GaveUp {}
+    if last_byte[0] != '\n' { fail GaveUp {} }
     if size >= huge_plan_bytes { cores.use_huge_pages() }
     join_stretches(size, piece_bytes, start => {
       from = max(start - 1, 0)

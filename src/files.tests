@@ -4,13 +4,19 @@ import ./helpers { combined_plan, grid_text, source_cells, source_plan }
 with Fs, Disk, FileInfo, FileControl = FakeDisk.new()
 
 test "each line of a plan is read once, whatever the size of its pieces" {
-  text = "\u{feff}{source_plan(1)}\r\n{combined_plan("Q", 384, ["P1"]).trim_end()}"
+  text = "\u{feff}{source_plan(1)}\r\n{combined_plan("Q", 384, ["P1"])}"
   io.save("plan", text)
   expected = statements.parse(text)
   for piece_bytes in 1..text.size {
     expect plan_in_pieces("plan", piece_bytes).tray(1) == expected.tray(1)
     expect plan_of_text(text, piece_bytes).tray(1) == expected.tray(1)
   }
+}
+
+test "a plan that stops in a line isn't read in pieces, whatever their size" {
+  text = source_plan(1).trim_end()
+  io.save("plan", text)
+  for piece_bytes in 1..text.size { expect plan_in_pieces("plan", piece_bytes) fails GaveUp {} }
 }
 
 test "a line that runs far past its piece isn't cut short" {

@@ -136,7 +136,7 @@ pub fn any_run() -> Run {
   }
 
   Run {
-    plan: restyled(lines.join("\n") + sim.one_of(["\n", ""])),
+    plan: restyled(lines.join("\n") + "\n"),
     batches: batches.map(text => restyled(if one_in(8) { text.replace(",", " , ") } else { text })),
   }
 }

@@ -14,6 +14,16 @@ pub fn as_text(contents: [u8]) -> Str {
   fail InvalidLine { number, message: "it isn't UTF-8 text" }
 }
 
+pub const cut_short = "the last line has no line ending, so it may have been cut short"
+
+// This takes bytes, since a file may be cut in the middle of a character.
+pub fn check_ending(contents: [u8]) {
+  claim succeeds == are_whole(contents)
+
+  if without_marks(contents).is_empty() or contents.last() == '\n' { return }
+  fail InvalidLine { number: contents.split('\n').count(), message: cut_short }
+}
+
 // Splits a file at LF or CR LF, without the byte-order mark that a spreadsheet may put first.
 pub fn split(text: Str) -> List<Str> { text.trim_prefix("\u{feff}").lines() }
 

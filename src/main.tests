@@ -12,6 +12,7 @@ const small_plan = """
   samples P A2:A3 1001:1002
   tray Q 384
   transfer P into Q at B1
+
   """
 
 fn with_tool(scene: fn()) {
@@ -51,7 +52,7 @@ test "layout shows every tray" with scenarios {
 
 test "a plan that can't be used is refused" with scenarios {
   with_tool(() => {
-    write_file("twice", "{small_plan}\ntransfer P into Q at B1\n")
+    write_file("twice", "{small_plan}transfer P into Q at B1\n")
     expect run_command("layout twice") == refused("twice:7: quadrant B1 of Q already holds P")
     expect run_command("layout missing") == refused("missing: no such file or folder")
     expect run_command("layout plan --tray X") == refused("the plan has no tray 'X'")
@@ -107,7 +108,7 @@ test "a withheld tray shows its reason and none of its results" with scenarios {
 
 test "a tray is withheld if its controls can't show its orientation" with scenarios {
   with_tool(() => {
-    write_file("weak", "tray P 96\ntray S 96\ncontrol S D4 1 1")
+    write_file("weak", "tray P 96\ntray S 96\ncontrol S D4 1 1\n")
     ones: List<Text> = List.filled(96, "1")
     write_file("batch", grid_text("P", 12, ones) + grid_text("S", 12, ones))
     expect run_command("report weak batch").stdout
@@ -187,7 +188,7 @@ test "a mistake in any batch leaves no results" with scenarios {
 
 test "a plan that was saved as Windows-1252 is refused with the line at fault" with scenarios {
   with_tool(() => {
-    write_file("latin", concat(["{small_plan}  # 5 ", [0xb5], "l each\n"]))
+    write_file("latin", concat(["{small_plan.trim_end()}  # 5 ", [0xb5], "l each\n"]))
     expect run_command("layout latin") == refused("latin:6: it isn't UTF-8 text")
   })
 }
@@ -309,7 +310,7 @@ test "however a line ends, the next takes effect or the plan is refused" (_seed:
   plan_lines = generated.any_run().plan.trim_end().lines() + ["tray last 96"]
   count = 1 + Sim.below(plan_lines.size - 1)
   before = plan_lines[..count].join("\n") + sim.one_of([" # é", "#", "", " # a # b "])
-  after = plan_lines[count..].join("\n")
+  after = plan_lines[count..].join("\n") + "\n"
   piece_bytes = any_piece_bytes()
   scenarios.run(() => run_in_pieces(piece_bytes), autostart: false, () => {
     expected = CommandResult { stdout: plain.layout("{before}\n{after}") }

@@ -42,8 +42,15 @@ data Tray {
 type Trays = Map<Text, Tray>
 
 fn parse_plan(text: Str) -> Trays {
+  lines = text.trim_prefix("\u{feff}").lines()
+  if not lines.is_empty() and not text.ends_with("\n") {
+    fail refuse(
+      "plan:{lines.size}: the last line has no line ending, so it may have been cut short"
+    )
+  }
+
   var trays = Map<Text, Tray>()
-  for index, line in text.trim_prefix("\u{feff}").lines() {
+  for index, line in lines {
     (statement, comment) = line.trim_end().cut('#')
     if "\r\u{b}\u{c}\u{85}\u{2028}\u{2029}".chars.any(c => (comment else "").contains("{c}")) {
       fail refuse("plan:{index + 1}: the comment has a line break that isn't LF or CR LF")

@@ -22,6 +22,9 @@ printf 'tray P 96\nsample P A2 1001\ntray Q 384\ntransfer P into Q at A2\n' > pl
 expect_exit 0 "$PROGRAM" layout plan --tray Q
 expect_text out 'A     .    .    . 1001    .'
 
+printf 'tray P 96\nsample P A2 10' | expect_exit 2 "$PROGRAM" layout /dev/stdin
+expect_text err '/dev/stdin:2: the last line has no line ending'
+
 expect_exit 2 "$PROGRAM" layout missing
 expect_text err 'no such file or folder'
 
