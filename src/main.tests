@@ -149,7 +149,7 @@ fn one_sample_cells(positive: Str, sample: Str, negative: Str) -> List<Text> {
 test "a plan that stops inside a sample's number releases nothing" with scenarios {
   with_tool(() => {
     write_file("plan", one_sample_plan("P", 100123).trim_suffix("23\n"))
-    write_file("a.csv", grid_text("P", 12, one_sample_cells("2.0", "0.7", "0.1")))
+    write_file("a.csv", p_grid())
     expect run_command("report plan a.csv --csv") == cut_short("plan", 4)
   })
 }
@@ -170,6 +170,128 @@ test "a plan with no lines is accepted" with scenarios {
   with_tool(() => {
     write_file("plan", each("", "\u{feff}"))
     expect run_command("layout plan") == CommandResult {}
+  })
+}
+
+const csv_heading = "origin,read_tray,read_well,tray,well,sample,reading,status,reason\n"
+
+// The readings of tray P by itself, and its rows when its sample is 100123.
+fn p_grid() -> Text { grid_text("P", 12, one_sample_cells("2.0", "0.7", "0.1")) }
+
+const p_rows = """
+  a.csv:1,P,A1,P,A1,control,2.0,released,
+  a.csv:1,P,A2,P,A2,100123,0.7,released,
+  a.csv:1,P,H12,P,H12,control,0.1,released,
+
+  """
+
+// Tray Q, with P1 at A1 and P2 at A2, and the rows of P1.
+fn q_grid() -> Text {
+  parts = [one_sample_cells("2.0", "0.7", "0.1"), one_sample_cells("2.1", "0.9", "0.05")]
+  grid_text("Q", 24, combined(12, parts))
+}
+
+const p1_rows = """
+  a.csv:1,Q,A1,P1,A1,control,2.0,released,
+  a.csv:1,Q,A3,P1,A2,11,0.7,released,
+  a.csv:1,Q,O23,P1,H12,control,0.1,released,
+
+  """
+
+// Tray R, with Q at B1, and P2 at A2 of that.
+fn r_grid() -> Text {
+  middle = combined(12, [[], one_sample_cells("2.1", "0.9", "0.05")])
+  grid_text("R", 48, combined(24, [[], [], middle]))
+}
+
+test "a tray whose transfer was left out is named as not read" with scenarios {
+  with_tool(() => {
+    sources = one_sample_plan("P1", 11) + one_sample_plan("P2", 22)
+    write_file("plan", sources + combined_plan("Q", 384, ["P1"]))
+    write_file("a.csv", q_grid())
+    expect run_command("report plan a.csv --csv") == CommandResult {
+      exit_code: 4,
+      stdout: "{csv_heading}{p1_rows}",
+      stderr: "plates: P2 was not read\n",
+    }
+  })
+}
+
+test "trays that weren't read come in the plan's order, before the withheld count" with scenarios {
+  with_tool(() => {
+    sources = [one_sample_plan("Z", 5), one_sample_plan("P", 100123), one_sample_plan("B", 6)]
+    write_file("plan", sources.join(""))
+    write_file("a.csv", grid_text("P", 12, one_sample_cells("2.0", "0.7", "0.4")))
+    expect run_command("report plan a.csv") == CommandResult {
+      exit_code: 1,
+      stdout: "P (a.csv:1): WITHHELD: control H12 read 0.4 but should be 0 to 0.2\n\n",
+      stderr: "plates: Z was not read\nplates: B was not read\n"
+        + "plates: results were withheld for 1 of 1 trays\n",
+    }
+  })
+}
+
+test "a grid is named if its tray holds only an empty 384-well one" with scenarios {
+  with_tool(() => {
+    empty = "tray Q 384\n" + combined_plan("R", 1536, ["", "", "", "Q"])
+    write_file("plan", one_sample_plan("P", 100123) + empty)
+    write_file("a.csv", p_grid() + r_grid())
+    expect run_command("report plan a.csv --csv") == CommandResult {
+      exit_code: 4,
+      stdout: "{csv_heading}{p_rows}",
+      stderr: "plates: a.csv:10: the plan puts nothing in R\n",
+    }
+  })
+}
+
+test "a grid that has nothing in it comes before the trays that weren't read" with scenarios {
+  with_tool(() => {
+    middle = one_sample_plan("P2", 22) + combined_plan("Q", 384, ["", "P2"])
+    write_file("plan", "{middle}tray R 1536\n")
+    write_file("a.csv", r_grid())
+    expect run_command("report plan a.csv") == CommandResult {
+      exit_code: 4,
+      stderr: "plates: a.csv:1: the plan puts nothing in R\nplates: P2 was not read\n",
+    }
+  })
+}
+
+test "a second copy, or a tray with no sample, needn't be read" with scenarios {
+  with_tool(() => {
+    sources = one_sample_plan("P1", 11) + controls_plan("C") + "tray E 96\n"
+    middles = combined_plan("Q", 384, ["P1"]) + combined_plan("Q2", 384, ["C", "", "", "P1"])
+    write_file("plan", sources + middles)
+    write_file("a.csv", q_grid())
+    expect run_command("report plan a.csv --csv")
+      == CommandResult { stdout: "{csv_heading}{p1_rows}" }
+  })
+}
+
+test "a tray may be read in any file, and through two transfers" with scenarios {
+  p2_rows = """
+    b.csv:1,R,B3,P2,A1,control,2.1,released,
+    b.csv:1,R,B7,P2,A2,22,0.9,released,
+    b.csv:1,R,AD47,P2,H12,control,0.05,released,
+    """
+  with_tool(() => {
+    sources = one_sample_plan("P", 100123) + one_sample_plan("P2", 22)
+    larger = combined_plan("Q", 384, ["", "P2"]) + combined_plan("R", 1536, ["", "", "Q"])
+    write_file("plan", sources + larger)
+    write_file("a.csv", p_grid())
+    write_file("b.csv", r_grid())
+    expect run_command("report plan a.csv b.csv --csv")
+      == CommandResult { stdout: "{csv_heading}{p_rows}{p2_rows}\n" }
+  })
+}
+
+test "a report that's refused or lost names nothing as missing" with scenarios {
+  with_tool(() => {
+    write_file("plan", one_sample_plan("P", 1) + one_sample_plan("Z", 2) + "tray Q 384\n")
+    write_file("a.csv", q_grid() + p_grid())
+    expect run_command("report plan a.csv missing") == refused("missing: no such file or folder")
+    process = start_command("report plan a.csv")
+    process.close_output()
+    expect process.wait_for_exit(1m) == 3
   })
 }
 

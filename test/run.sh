@@ -25,6 +25,12 @@ expect_text out 'A     .    .    . 1001    .'
 printf 'tray P 96\nsample P A2 10' | expect_exit 2 "$PROGRAM" layout /dev/stdin
 expect_text err '/dev/stdin:2: the last line has no line ending'
 
+example="$(dirname "$0")/../example"
+grep -v 'transfer P[23]' "$example/plan.txt" > plan
+expect_exit 4 "$PROGRAM" report plan "$example/readings.csv"
+expect_text err 'plates: P2 was not read'
+expect_text err 'plates: P3 was not read'
+
 expect_exit 2 "$PROGRAM" layout missing
 expect_text err 'no such file or folder'
 
