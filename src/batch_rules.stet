@@ -34,6 +34,13 @@ pub spec fn Batch.says(self, described: Plan, text_lines: [[u8]]) -> Bool {
     }
 }
 
+// Some grid has this 96-well tray, by itself or through transfers.
+pub spec fn is_read(described: Plan, batches: [Batch], id: Id) -> Bool {
+  any parsed in batches {
+    any stored in parsed.scans { described.contains(stored.tray, id) }
+  }
+}
+
 pub spec fn Scan.is_loaded(self, described: Plan, parsed: Batch, index: Int) -> Bool {
   stored = parsed.scans.get(index) else return false
   described.is_loaded(stored.tray, @tray)

@@ -1,6 +1,6 @@
 // Generates plans and batches, in every style that the formats allow.
 import sim
-import ./helpers { combined, grid_text }
+import ./helpers { combined, combined_plan, grid_text }
 
 pub data Run { plan: Text, batches: List<Text> }
 
@@ -139,6 +139,51 @@ pub fn any_run() -> Run {
     plan: restyled(lines.join("\n") + "\n"),
     batches: batches.map(text => restyled(if one_in(8) { text.replace(",", " , ") } else { text })),
   }
+}
+
+// A tray that may be transferred or read, and what it would read.
+data Ready { name: Text, cells: List<Text> }
+
+// A run whose controls mostly pass, but in which any sample, transfer or grid may be left out.
+pub fn any_partial_run() -> Run {
+  var plan = "", ready = List<Ready>()
+  for n in 0..1 + Sim.below(4) {
+    name = "{sim.one_of(["P", "B", "Lot-7_b.".repeat(9)])}{n}"
+    plan.add("tray {name} 96\n")
+    if not one_in(12) {
+      plan.add("control {name} A1 1.5 2.5\ncontrol {name} H12 0 0.2\n")
+    }
+
+    if not one_in(4) {
+      plan.add("sample {name} {well_name(1 + Sim.below(94))} {first_sample()}\n")
+    }
+
+    var cells: List<Text> = List.filled(96, "0.9")
+    (cells[0], cells[95]) = ("2.0", if one_in(12) { "0.4" } else { "0.1" })
+    ready.push(Ready { name, cells })
+  }
+
+  for scale in [2, 4] {
+    smaller = ready.filter(tray => tray.cells.size == 24 * scale * scale)
+    for n in 0..1 + Sim.below(2) {
+      name = "Q{scale}-{n}"
+      parts = List.filled_by(4, _ => {
+        if one_in(3) { sim.one_of(smaller) } else { Ready { name: "", cells: [] } }
+      })
+
+      plan.add(combined_plan(name, 96 * scale * scale, parts.map(part => part.name)))
+      ready.push(Ready { name, cells: combined(scale * 6, parts.map(part => part.cells)) })
+    }
+  }
+
+  batches = List.filled_by(1 + Sim.below(2), _ => {
+    scanned = List.filled_by(1 + Sim.below(3), _ => sim.one_of(ready))
+    scanned
+      .map(tray => grid_text(tray.name, (tray.cells.size * 3 / 2).isqrt(), tray.cells))
+      .join("")
+  })
+
+  Run { plan, batches }
 }
 
 // Changes a byte, or drops, repeats or moves a line. The result may still be valid.

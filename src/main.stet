@@ -3,6 +3,7 @@ import cli
 import io
 import printf
 import system
+import ./batch
 import ./display
 import ./files { BadInput, PieceBytes }
 import ./names { Id }
@@ -52,6 +53,16 @@ fn show_layouts(described: Plan, only: Text?) -> u8 {
 }
 
 fn show_results(described: Plan, paths: [cli.File], style: Style, piece_bytes: PieceBytes) -> u8 {
+  // The exit code is 0 only if each tray that holds a sample was read, and nothing was withheld.
+  claim if succeeds and result == 0 {
+    (any report.print(_, _, _, _, _) returned counts { counts.withheld == 0 })
+      and any files.read_batches(_, _, _) returned batches {
+        every id: Id {
+          if described.has_a_sample(id) { batch.is_read(described, batches, id) }
+        }
+      }
+  }
+
   // Every batch is read first, so that a mistake in one doesn't leave half a report.
   batches = files.read_batches(described, paths, piece_bytes)
   file_names = paths.map(file => printf.replace_control_chars(file.text()))

@@ -424,6 +424,30 @@ test "a damaged run gets the plain version's answers" (_seed: u64) with scenario
   expect_plain_answers(given, any_piece_bytes())
 }
 
+// This goes by the plan's words and what's printed, and not by the plain version.
+test "each sample is reported or named as not read, and 0 means all were released" (_seed: u64)
+    with scenarios {
+  given = if Sim.below(4) == 3 { generated.any_run() } else { generated.any_partial_run() }
+  statements = given.plan.lines().map(line => line.words().list())
+  with_samples = Set.of(statements.filter_map(words => {
+    if words is ["sample" | "samples", name, ..] { some("{name}") } else { none }
+  }))
+
+  with_tool(() => {
+    write_file("plan", given.plan)
+    names = List.filled_by(given.batches.size, i => "batch{i}")
+    for i, name in names { write_file("./{name}", given.batches[i]) }
+    ran = run_command("report plan {names.join(" ")} --csv")
+    rows = ran.stdout.lines()[1..].map(row => row.split(',').list())
+    for name in with_samples {
+      own = rows.filter(row => row[3] == name)
+      expect ran.stderr.lines().count(line => line == "plates: {name} was not read")
+        == Int(own.is_empty())
+      if ran.exit_code == 0 { expect own.any(row => row[7] != "withheld") }
+    }
+  })
+}
+
 // Unicode says that each of these ends a line, so an editor may show it that way.
 const odd_endings: List<Text> = ["\r", "\u{b}", "\u{c}", "\u{85}", "\u{2028}", "\u{2029}"]
 

@@ -17,6 +17,15 @@ pub spec fn Plan.source_of(self, id: Id, row: Int, column: Int) -> Id? {
   (try @trays.get(part)).part(quadrant_of(row / 2, column / 2))
 }
 
+// A 96-well tray is this tray, or is in it through one transfer or two.
+pub spec fn Plan.contains(self, id: Id, source_id: Id) -> Bool {
+  any row in 0..4, column in 0..4 { @source_of(id, row, column) == source_id }
+}
+
+pub spec fn Plan.has_a_sample(self, id: Id) -> Bool {
+  any lane in @held(id).lanes { lane >= 0 }
+}
+
 // What a well of any tray holds, as a lane.
 pub spec fn Plan.holds(self, id: Id, row: Int, column: Int) -> Int {
   stored = @trays.get(id) else return empty_lane
