@@ -3,7 +3,6 @@
 ## Open questions about the spec
 - **Which tray is withheld when a control fails?** A 384-well tray holds the controls of four 96-well trays. A failed control withholds the 96-well tray that it belongs to, and not its neighbors. But if that tray would pass with the combined tray turned, that counts against the combined tray's orientation. Doubt about a combined tray's orientation withholds everything in it. So if it holds just two trays with the same controls, in opposite quadrants, and one is backward, the sound one is withheld too.
 - **Should one tray's sign that the combined tray was backward withhold all of it?** Today it can be outvoted. If Q, and P1 and P4 in it, were all backward, and P2's controls fit only with Q turned, P1 and P4 are released with each other's readings. A stricter rule would stop that, but would also withhold the two sound trays in example/.
-- **Should readings that the plan doesn't account for be flagged?** Today they're left out, since instruments read empty wells too. So a tray whose `transfer` line was forgotten is just missing from the report. A grid for a tray with no transfers at all prints nothing, and exits with 0. Such a grid, or a filled tray that's never transferred or read, could be refused or named.
 - **What if the controls pass both ways round?** They then say nothing about orientation, so the results are withheld. So are those of a tray with no controls.
 - **Should trays that were swapped be detected?** The spec only asks about trays loaded backward. Two trays with the same controls that change places can't be told apart. Giving each tray its controls in different wells makes a swap fail them.
 - **What does the instrument write?** The spec gives no format, so README.md defines one. A cell such as `OVRFLW` or `1E+05` refuses the batch.
@@ -16,11 +15,13 @@
 5. A tray whose controls pass, and only the planned way round, is released with the digits that the instrument gave. That holds even if the trays beside it fail, unless they would pass with a tray that they share turned.
 6. A plan or a batch that's malformed is refused whole, with the line at fault, and no results are shown.
 7. A plan that stops in the middle of a line never releases a reading.
+8. When a report is complete, each 96-well tray that holds a sample is either in it or named as not read, and never both.
+9. `report` exits with 0 only if every sample in the plan is in a released tray.
 
 ## Other rules
 - A sample number is a whole number below 2^63, with no leading zeros. It may be in several wells, as a replicate.
 - A tray may be transferred more than once, and read more than once. Each copy and each grid is judged and reported by itself.
-- A tray that isn't in any grid is left out of the report, and doesn't affect the exit code.
+- A 96-well tray with nothing in it still counts as inside the tray that it was transferred into. It's withheld for having no controls, and the grid isn't named as one with nothing in it.
 - A quadrant takes one transfer, even if the tray that went into it had empty wells.
 - A tray's name starts with a letter or a digit, and goes on with those, `-`, `_` or `.`. Names and wells are case-sensitive, and B07 is B7.
 - A line ends with LF or CR LF. A comment with another kind of line break in it, such as a lone CR, refuses the plan, since it could hide a statement.

@@ -14,8 +14,8 @@ In the example, P1 and P4 are shown with each reading below its sample number. F
     P2 at A2 of Q1 (example/readings.csv:1): WITHHELD: P2 seems to have been loaded backward: the controls fit better that way
     P3 at B1 of Q1 (example/readings.csv:1): WITHHELD: control H12 read 0.412 but should be 0.000 to 0.200
 
-The exit code is 0 if nothing was withheld, 1 if something was, 2 if the input was refused, and 3 if
-the output was lost.
+The exit code is 2 if the input was refused, and 3 if the output was lost. Otherwise it's 1 if
+something was withheld, 4 if nothing was but something is unaccounted for, and 0 if neither.
 
 ## The plan
 
@@ -50,6 +50,19 @@ Put unlike controls in opposite wells, such as A1 and H12, so that a sample can'
 one. Controls can't show that two trays with the same controls changed places, so each is released with
 the other's readings. That can also happen if a larger tray and most of the trays in it were all
 loaded backward. To guard against both, give each tray its controls in different wells.
+
+## What's unaccounted for
+
+After a complete report, with or without `--csv`, standard error has these, in this order:
+
+    plates: readings.csv:1: the plan puts nothing in Q1
+    plates: P2 was not read
+    plates: results were withheld for 1 of 3 trays
+
+The first is for each grid of a 384- or 1536-well tray with no 96-well tray inside, in the order of
+the grids. The second is for each 96-well tray that holds a sample and is in no grid, in the order of
+the plan's `tray` lines. A tray was read if any grid of any file has it, by itself or through
+transfers, even if it's withheld or another copy of it wasn't read.
 
 ## What's proved
 

@@ -3,9 +3,10 @@ import cli
 import io
 import printf
 import system
-import ./batch
+import ./batch { Batch }
 import ./display
 import ./files { BadInput, PieceBytes }
+import ./gaps
 import ./names { Id }
 import ./plan { Plan }
 import ./report { Style }
@@ -35,6 +36,7 @@ Report is cli.Cli
 const exit_withheld = 1
 const exit_bad_input = 2
 const exit_output_lost = 3
+const exit_gaps = 4
 
 fn show_layout(described: Plan, id: Id) {
   io.write_stdout("{display.layout(described.names, described.tray(id))}\n")
@@ -68,9 +70,31 @@ fn show_results(described: Plan, paths: [cli.File], style: Style, piece_bytes: P
   file_names = paths.map(file => printf.replace_control_chars(file.text()))
   report.Counts { total, withheld } =
     report.print(described, batches, file_names, style, piece_bytes)
-  if withheld == 0 { return 0 }
+  has_gaps = show_gaps(described, batches, file_names)
+  if withheld == 0 {
+    return if has_gaps { exit_gaps } else { 0 }
+  }
+
   io.report(exit_withheld, "plates: results were withheld for {withheld} of {total} trays")
 }
+
+// Names what the report couldn't account for, and returns whether there was anything.
+fn show_gaps(described: Plan, batches: [Batch], file_names: [Text]) -> Bool {
+  var has_gaps = false
+  for index, parsed in batches {
+    for grid in gaps.empty_grids(described, parsed) {
+      name = described.names.shown(grid.tray)
+      warn("{file_names[index]}:{grid.line_number}: the plan puts nothing in {name}")
+      has_gaps = true
+    }
+  }
+
+  unread = gaps.unread_trays(described, batches)
+  for id in unread { warn("{described.names.shown(id)} was not read") }
+  has_gaps or not unread.is_empty()
+}
+
+fn warn(message: Str) { Log.line("plates: {system.unquoted_line(message)}") }
 
 fn run(command: Command, piece_bytes: PieceBytes) -> u8 {
   match command {

@@ -292,6 +292,7 @@ test "a report that's refused or lost names nothing as missing" with scenarios {
     process = start_command("report plan a.csv")
     process.close_output()
     expect process.wait_for_exit(1m) == 3
+    expect process.stderr().lines().size == 1
   })
 }
 
@@ -378,11 +379,19 @@ fn position(well: Str, columns: Int) -> Int {
 fn plain_report(given: Run, names: [Text], as_csv: Bool) -> CommandResult {
   batches = List.filled_by(names.size, i => (names[i], given.batches[i]))
   made = plain.report(given.plan, batches, as_csv) catch e { return plain_refusal(e) }
-  if made.withheld == 0 { return CommandResult { stdout: made.text } }
+  named = made.gaps.map(gap => "plates: {gap}\n").join("")
+  if made.withheld == 0 {
+    return CommandResult {
+      exit_code: if named == "" { 0 } else { 4 },
+      stdout: made.text,
+      stderr: named,
+    }
+  }
+
   CommandResult {
     exit_code: 1,
     stdout: made.text,
-    stderr: "plates: results were withheld for {made.withheld} of {made.total} trays\n",
+    stderr: "{named}plates: results were withheld for {made.withheld} of {made.total} trays\n",
   }
 }
 
@@ -414,6 +423,10 @@ const example_batch: [u8] = embed "../example/readings.csv"
 
 test "a generated run gets the plain version's answers" (_seed: u64) with scenarios {
   expect_plain_answers(generated.any_run(), any_piece_bytes())
+}
+
+test "a partial run gets the plain version's answers" (_seed: u64) with scenarios {
+  expect_plain_answers(generated.any_partial_run(), any_piece_bytes())
 }
 
 test "a damaged run gets the plain version's answers" (_seed: u64) with scenarios {

@@ -362,7 +362,7 @@ fn as_rows(scan: Scan, placed: Placed, labels: List<Text>, why: Str) -> Text {
   writer.take_text()
 }
 
-pub data Report { text: Text, total: Int = 0, withheld: Int = 0 }
+pub data Report { text: Text, total: Int = 0, withheld: Int = 0, gaps: List<Text> = [] }
 
 // Each batch is a file's name and its text.
 pub fn report(plan_text: Str, batches: [(Text, Text)], as_csv: Bool) -> Report {
@@ -372,14 +372,26 @@ pub fn report(plan_text: Str, batches: [(Text, Text)], as_csv: Bool) -> Report {
     made.text = "origin,read_tray,read_well,tray,well,sample,reading,status,reason\n"
   }
 
+  var reported = Set<Text>()
   for scan in batches.flat_map(((file, text)) => parse_batch(trays, file, text)) {
+    if known(trays, scan.name).placed.is_empty() {
+      made.gaps.push("{scan.origin}: the plan puts nothing in {scan.name}")
+    }
+
     for placed in known(trays, scan.name).placed {
+      reported.add(placed.name())
       (labels, why) = (known(trays, placed.name()).labels, reason(trays, scan, placed))
       made.total += 1
       made.withheld += Int(why != "")
       made.text.add(
         if as_csv { as_rows(scan, placed, labels, why) } else { as_grid(scan, placed, labels, why) }
       )
+    }
+  }
+
+  for name, tray in trays {
+    if not reported.has(name) and tray.labels.any(label => label != "." and label != "ctrl") {
+      made.gaps.push("{name} was not read")
     }
   }
 

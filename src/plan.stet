@@ -61,13 +61,16 @@ pub type Plan {
   claim are_sound(@trays, @earlier, @pages)
   claim are_nested(@trays)
 
+// How many trays it has.
+pub fn Plan.size(self) -> Size { @trays.size }
+
 pub fn Plan.format(self, id: Id) -> Format { @trays[id].format() }
 
 // The tray that was transferred into a quadrant.
 pub fn Plan.part(self, id: Id, quadrant: Quadrant) -> Id? { @trays[id].part(quadrant) }
 
 // Composes the transfers into patterns, and returns the 96-well tray in each slot.
-fn Plan.sources(self, id: Id) -> [Id?; 16] {
+pub fn Plan.sources(self, id: Id) -> [Id?; 16] {
   claim every row in 0..@format(id).rows(), column in 0..@format(id).columns() {
     result[slot_of(@format(id).scale, row, column)] == @source_of(id, row, column)
   }
@@ -138,6 +141,14 @@ inline fn Plan.load_source(self, id: Id, edit into: Source) {
   :wells96(fill) = @trays[id] else panic("only a 96-well tray is transferred into a slot")
   into.restart(id)
   @pour(fill, edit into)
+}
+
+// Whether this is a 96-well tray with a sample in it, and not just controls.
+pub fn Plan.holds_samples(self, id: Id) -> Bool {
+  if @format(id) is not :wells96 { return false }
+  var original = Source { id }
+  @load_source(id, edit original)
+  original.contents.any(lane => source.content_of(lane) is :sample(_))
 }
 
 // Starts fetching the memory that loading and naming a tray will need.

@@ -29,5 +29,9 @@ generate="$(dirname "$0")/../bench/archive.py"
 python3 "$generate" .
 expect_reports "1845590391 470867329" "1903782164 1419966370"
 
+# The first batch has trays P1 to P2240, so all the rest are named.
+"$PROGRAM" report plan.txt batch000.csv 2>&1 > /dev/null | grep -v withheld > named
+seq -f 'plates: P%.0f was not read' 2241 224000 | cmp - named
+
 python3 "$generate" . --odd --scans 1100
 expect_reports "399669337 16748421" "2927402436 53524949"
