@@ -108,6 +108,14 @@ These are about the code that the command runs, for every input on which it does
   reason and no results.
 - The report is made in pieces. Each scan is in just one, and each piece has its scans in order.
 
+**What's unaccounted for** (gaps.stet, review.stet, main.stet)
+- The trays that are found as not read are just those that hold a sample and are in no grid, each
+  once and in the plan's order. A scan has verdicts for just the trays that count as read in it, so
+  no tray is in both.
+- The grids that are found to have nothing in them are just those with no 96-well tray inside.
+- `report` exits with 0 only if each tray that holds a sample is in a grid, and the total of
+  withheld trays is 0. Adding up that total is only tested.
+
 ### Where the proofs stop
 
 These are only tested:
@@ -118,7 +126,8 @@ These are only tested:
 - That a valid plan or batch is accepted, the wording and line of a refusal, that a refusal prints
   no results, the column numbers in a grid's heading, and the CSV's heading.
 - That each grid is stored once and in order, pairing a batch with its file's name, joining the
-  scans' text and writing it in order, the totals and the exit code.
+  scans' text and writing it in order, the totals, and the rest of the exit code.
+- Printing the lines that name what's unaccounted for.
 - Quoting a file's name or a reason in CSV, and the text that `layout` prints.
 
 The tests compare the whole program with src/plain.tests, a plain version that pipettes one well at

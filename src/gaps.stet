@@ -5,18 +5,27 @@ import ./plan { Plan }
 
 // The batch's grids that have no 96-well tray in them, in order.
 pub fn empty_grids(described: Plan, parsed: Batch) -> List<Stored> {
-  parsed.scans.filter(stored => described.sources(stored.tray).all(held => held is none))
+  claim result == parsed.scans.filter(stored => described.contains_nothing(stored.tray))
+
+  parsed.scans.filter(stored => described.is_vacant(stored.tray))
 }
 
 // The 96-well trays that hold a sample and are in no grid, in the order that they were declared.
 pub fn unread_trays(described: Plan, batches: [Batch]) -> List<Id> {
+  claim every id: Id {
+    result.has(id) == (described.has_a_sample(id) and not batch.is_read(described, batches, id))
+  }
+
+  claim every at in 1..result.size { result[at - 1] < result[at] }
+
   var is_read = List.filled(described.size(), false)
-  for parsed in batches {
-    for stored in parsed.scans {
-      for held in described.sources(stored.tray) {
-        if held is some(id) { is_read[id] = true }
-      }
+  for done, parsed in batches {
+    invariant is_read.size == described.size()
+    invariant every id: Id {
+      if id < is_read.size { is_read[id] == batch.is_read(described, batches[..done], id) }
     }
+
+    mark_read(described, parsed.scans, edit is_read)
   }
 
   var unread = List<Id>()
@@ -25,4 +34,19 @@ pub fn unread_trays(described: Plan, batches: [Batch]) -> List<Id> {
   }
 
   unread
+}
+
+fn mark_read(described: Plan, scans: [Stored], edit is_read: [Bool]) {
+  claim every id: Id {
+    if id < is_read.size {
+      is_read[id]
+        == ((old is_read)[id] or any stored in scans { described.contains(stored.tray, id) })
+    }
+  }
+
+  for stored in scans {
+    for held in described.sources(stored.tray) {
+      if held is some(id) { is_read[id] = true }
+    }
+  }
 }

@@ -80,6 +80,10 @@ fn show_results(described: Plan, paths: [cli.File], style: Style, piece_bytes: P
 
 // Names what the report couldn't account for, and returns whether there was anything.
 fn show_gaps(described: Plan, batches: [Batch], file_names: [Text]) -> Bool {
+  claim result
+    == ((any parsed in batches { not gaps.empty_grids(described, parsed).is_empty() })
+      or not gaps.unread_trays(described, batches).is_empty())
+
   var has_gaps = false
   for index, parsed in batches {
     for grid in gaps.empty_grids(described, parsed) {

@@ -75,6 +75,8 @@ pub fn Plan.sources(self, id: Id) -> [Id?; 16] {
     result[slot_of(@format(id).scale, row, column)] == @source_of(id, row, column)
   }
 
+  claim every source_id: Id { result.has(source_id) == @contains(id, source_id) }
+
   var found: [Id?; 16] = [none; 16]
   own = Format.wells96.pattern(0)
   match @format(id) {
@@ -143,8 +145,22 @@ inline fn Plan.load_source(self, id: Id, edit into: Source) {
   @pour(fill, edit into)
 }
 
+// Whether it has no 96-well tray in it, at any depth.
+pub fn Plan.is_vacant(self, id: Id) -> Bool {
+  claim result == @contains_nothing(id)
+
+  found = @sources(id)
+  prove every held in found {
+    if held is some(source_id) { @contains(id, source_id) }
+  }
+
+  found.all(held => held is none)
+}
+
 // Whether this is a 96-well tray with a sample in it, and not just controls.
 pub fn Plan.holds_samples(self, id: Id) -> Bool {
+  claim result == @has_a_sample(id)
+
   if @format(id) is not :wells96 { return false }
   var original = Source { id }
   @load_source(id, edit original)

@@ -22,6 +22,10 @@ pub spec fn Plan.contains(self, id: Id, source_id: Id) -> Bool {
   any row in 0..4, column in 0..4 { @source_of(id, row, column) == source_id }
 }
 
+pub spec fn Plan.contains_nothing(self, id: Id) -> Bool {
+  every source_id: Id { not @contains(id, source_id) }
+}
+
 pub spec fn Plan.has_a_sample(self, id: Id) -> Bool {
   any lane in @held(id).lanes { lane >= 0 }
 }
@@ -179,6 +183,27 @@ pub proof fn wells_follow_slots(described: Plan, id: Id, loaded: Tray, row: Int,
   slot = slot_of(scale, row, column)
 
   prove described.is_in_slot(described.source_of(id, row, column), loaded.slots[slot])
+}
+
+pub proof fn slots_have_what_is_inside(described: Plan, id: Id, loaded: Tray, source_id: Id) {
+  require described.is_loaded(id, loaded)
+  claim described.contains(id, source_id) == any held in loaded.slots { held?.id == source_id }
+
+  scale = loaded.format.scale
+  prove every row in 0..4, column in 0..4 {
+    loaded.slots[slot_of(scale, row, column)]?.id == described.source_of(id, row, column)
+  } by {
+    prove described.is_in_slot(
+      described.source_of(id, row, column),
+      loaded.slots[slot_of(scale, row, column)],
+    )
+  }
+
+  prove every slot, held in loaded.slots {
+    if held?.id == source_id { described.contains(id, source_id) }
+  } by {
+    prove held?.id == described.source_of(id, slot / scale, slot % scale)
+  }
 }
 
 proof fn fills_may_be_added(trays: [Stored], earlier: [Fill], pages: [Page], added: Fill) {

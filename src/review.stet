@@ -35,6 +35,7 @@ pub fn outcomes(scan: Scan) -> List<Outcome> {
     }
   }
 
+  claim every outcome in result { scan.tray.slots.has(outcome.source) }
   claim every outcome in result { outcome.pattern.stride == scan.tray.format.scale }
   claim every outcome in result { is_attributed(scan, outcome) }
   claim every outcome in result { follows_the_rule(scan, outcome) }
@@ -70,6 +71,16 @@ pub proof fn readings_go_to_their_own_samples(
   }
 
   batch.wells_are_as_given(scan, described, parsed, text_lines, index, row, column)
+}
+
+// A scan has an outcome for just the 96-well trays that count as read in it.
+pub proof fn just_the_trays_inside_are_reported(described: Plan, scanned: Id, scan: Scan, id: Id) {
+  require described.is_loaded(scanned, scan.tray)
+  claim if outcomes(scan) returns found {
+    (any outcome in found { outcome.source.id == id }) == described.contains(scanned, id)
+  }
+
+  plan.slots_have_what_is_inside(described, scanned, scan.tray, id)
 }
 
 // With the scale fixed, the patterns need no division.
