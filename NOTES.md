@@ -1,11 +1,7 @@
 # Notes
 
 ## Open questions about the spec
-- **Which tray is withheld when a control fails?** A 384-well tray holds the controls of four 96-well trays. A failed control withholds the 96-well tray that it belongs to, and not its neighbors. But if that tray would pass with the combined tray turned, that counts against the combined tray's orientation. Doubt about a combined tray's orientation withholds everything in it. So if it holds just two trays with the same controls, in opposite quadrants, and one is backward, the sound one is withheld too.
-- **Should one tray's sign that the combined tray was backward withhold all of it?** Today it can be outvoted. If Q, and P1 and P4 in it, were all backward, and P2's controls fit only with Q turned, P1 and P4 are released with each other's readings. A stricter rule would stop that, but would also withhold the two sound trays in example/.
-- **What if the controls pass both ways round?** They then say nothing about orientation, so the results are withheld. So are those of a tray with no controls.
-- **Should trays that were swapped be detected?** The spec only asks about trays loaded backward. Two trays with the same controls that change places can't be told apart. Giving each tray its controls in different wells makes a swap fail them.
-- **What does the instrument write?** The spec gives no format, so README.md defines one. A cell such as `OVRFLW` or `1E+05` refuses the batch.
+- **Should a plan say where it ends?** One that's cut just after a line ending is still accepted. The trays that it lost aren't named, and a tray that lost some of its samples or controls is judged without them. Only a closing line or a count could show that.
 
 ## Rules that must always hold
 1. Every reading is attributed to exactly the sample that the transfers put in that well.
@@ -27,7 +23,14 @@
 - A line ends with LF or CR LF. A comment with another kind of line break in it, such as a lone CR, refuses the plan, since it could hide a statement.
 - A plan's missing last line ending is reported ahead of any other mistake in it, even a byte that isn't UTF-8. A plan that's empty, or only a byte-order mark, has no lines and is accepted.
 - A control with no reading fails. A sample with none is shown as `none`, or as `no reading` in CSV, and withholds nothing.
-- A reading from a well that the plan leaves empty isn't reported.
 - Zeros in front of a reading are dropped, so 007.50 is shown as 7.50.
 - A withheld tray gets one reason, the first of these that applies: a backward tray (the outermost), no controls, failed controls, or controls that fit either way (the innermost such tray).
 - If most of the trays inside a larger one were backward, the larger one may be named, since the controls read the same.
+
+The owner has decided that these stay, and README.md gives their limits:
+- A failed control withholds only its own 96-well tray. Doubt about a larger tray withholds all in it, even a sound one.
+- One tray's sign that the larger tray was backward can be outvoted.
+- A tray is withheld if it has no controls, or they pass both ways round.
+- `report` can't tell that two trays with the same controls changed places.
+- A cell such as `OVRFLW` refuses the batch.
+- Readings from wells that the plan leaves empty aren't reported.

@@ -40,11 +40,19 @@ example/readings.csv. A grid's first line has the tray's name and the column num
 line has a row's name (A to Z, then AA to AF) and its readings. A reading is a plain decimal number
 of at most 17 digits. Leave a cell empty if the well has none. The last line needs its line ending.
 
+A cell such as `OVRFLW` or `1E+05` refuses the batch. Readings from wells that the plan leaves empty
+aren't reported, so a `sample` line that was forgotten isn't noticed.
+
 ## What's withheld
 
 A 96-well tray is released only if it has controls and they all pass. Then it, and each larger tray
 that it went into, is tried half a turn round. If as many of the 96-well trays inside would pass
 their controls that way as do now, everything inside is withheld.
+
+So a tray whose controls pass both ways round is withheld. A failed control withholds only its own
+96-well tray, but doubt about a larger tray withholds all in it, even a sound one. That happens if it
+holds just two trays with the same controls, in opposite quadrants, and one is backward. And one
+tray's sign that the larger tray was backward can be outvoted by the others.
 
 Put unlike controls in opposite wells, such as A1 and H12, so that a sample can't be mistaken for
 one. Controls can't show that two trays with the same controls changed places, so each is released with
