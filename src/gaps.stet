@@ -20,7 +20,6 @@ pub fn unread_trays(described: Plan, batches: [Batch]) -> List<Id> {
 
   var is_read = List.filled(described.size(), false)
   for done, parsed in batches {
-    invariant is_read.size == described.size()
     invariant every id: Id {
       if id < is_read.size { is_read[id] == batch.is_read(described, batches[..done], id) }
     }

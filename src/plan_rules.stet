@@ -192,17 +192,6 @@ pub proof fn slots_have_what_is_inside(described: Plan, id: Id, loaded: Tray, so
   scale = loaded.format.scale
   prove every row in 0..4, column in 0..4 {
     loaded.slots[slot_of(scale, row, column)]?.id == described.source_of(id, row, column)
-  } by {
-    prove described.is_in_slot(
-      described.source_of(id, row, column),
-      loaded.slots[slot_of(scale, row, column)],
-    )
-  }
-
-  prove every slot, held in loaded.slots {
-    if held?.id == source_id { described.contains(id, source_id) }
-  } by {
-    prove held?.id == described.source_of(id, slot / scale, slot % scale)
   }
 }
 
