@@ -1,7 +1,7 @@
 # Notes
 
 ## Open questions about the spec
-- **Should a plan say where it ends?** One that's cut just after a line ending is still accepted. The trays that it lost aren't named, and a tray that lost some of its samples or controls is judged without them. Only a closing line or a count could show that.
+None.
 
 ## Rules that must always hold
 1. Every reading is attributed to exactly the sample that the transfers put in that well.
@@ -13,6 +13,9 @@
 7. A plan that stops in the middle of a line never releases a reading.
 8. When a report is complete, each 96-well tray that holds a sample is either in it or named as not read, and never both.
 9. `report` exits with 0 only if every sample in the plan is in a released tray.
+10. In `results`, each sample in the plan has exactly one row, resting only on its own wells' released readings, each against the cutoff of its own copy and grid.
+11. A sample is never `nonreactive` while one of its wells lacks a released reading, or two are reactive.
+12. Reordering the files or grids, or giving one twice, never changes which of the four results a sample gets.
 
 ## Other rules
 - A sample number is a whole number below 2^63, with no leading zeros. It may be in several wells, as a replicate.
@@ -26,6 +29,8 @@
 - Zeros in front of a reading are dropped, so 007.50 is shown as 7.50.
 - A withheld tray gets one reason, the first of these that applies: a backward tray (the outermost), no controls, failed controls, or controls that fit either way (the innermost such tray).
 - If most of the trays inside a larger one were backward, the larger one may be named, since the controls read the same.
+- A tray with no sample needs no cutoff, but may have one. Samples and controls may be added to a tray after its cutoff.
+- `results` names a mistake in any of the plan's lines ahead of a missing cutoff.
 
 The owner has decided that these stay, and README.md gives their limits:
 - A failed control withholds only its own 96-well tray. Doubt about a larger tray withholds all in it, even a sound one.
@@ -34,3 +39,4 @@ The owner has decided that these stay, and README.md gives their limits:
 - `report` can't tell that two trays with the same controls changed places.
 - A cell such as `OVRFLW` refuses the batch.
 - Readings from wells that the plan leaves empty aren't reported.
+- A plan needs no closing line.

@@ -31,7 +31,9 @@ Samples and controls start in 96-well trays. A transfer fills every second row a
 that's four times as large. Lines take effect in order, so fill a tray before you transfer it.
 
 The last line needs its line ending, whatever it holds, or the plan is refused as one that may have
-been cut short. A plan that's cut just after a line ending can't be told from a whole one.
+been cut short. A plan has no closing line, so one that's cut just after a line ending can't be told
+from a whole one. The trays that it lost aren't named, and a tray that lost some of its samples or
+controls is judged without them.
 
 ## The readings
 
