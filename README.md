@@ -24,11 +24,16 @@ something was withheld, 4 if nothing was but something is unaccounted for, and 0
     control P1 H12 0.000 0.200
     samples P1 A2:H11 1001:1080    # a rectangle of wells, numbered along its rows
     sample P1 B1 77
+    cutoff P1 0.100 above H12      # or a fixed one, as in: cutoff P1 1.000
     tray Q1 384
     transfer P1 into Q1 at A2      # A1, A2, B1 or B2: the well that receives P1's A1
 
 Samples and controls start in 96-well trays. A transfer fills every second row and column of a tray
 that's four times as large. Lines take effect in order, so fill a tray before you transfer it.
+
+A 96-well tray takes one cutoff, before it's transferred. Its number is written like a control's
+limit. With `above`, it's added to the mean reading of one or more wells, each of which is already a
+control of that tray and is named once. `layout` and `report` check the line, and otherwise ignore it.
 
 The last line needs its line ending, whatever it holds, or the plan is refused as one that may have
 been cut short. A plan has no closing line, so one that's cut just after a line ending can't be told

@@ -4,6 +4,7 @@
 By default it has 224,000 96-well trays, in 40,000 384-well trays and 4,000 1536-well ones. About
 one in fifty is withheld. With --odd, the same trays are written in ways that the usual archive
 isn't: long names and numbers, tabs, comments, CR LF, lines out of order and uneven readings.
+With --cutoffs, each 96-well tray has a cutoff too.
 """
 import argparse
 import os
@@ -13,6 +14,7 @@ parser = argparse.ArgumentParser(description=__doc__)
 parser.add_argument("folder")
 parser.add_argument("--scans", type=int, default=44_000, help="how many trays are read")
 parser.add_argument("--odd", action="store_true")
+parser.add_argument("--cutoffs", action="store_true")
 options = parser.parse_args()
 
 FILES = 100
@@ -29,6 +31,8 @@ plan, counts = [], {1: 0, 2: 0, 4: 0}
 def fill(name):
     """Describes what's in a 96-well tray, and returns its rows of readings."""
     plan.extend([f"control {name} A1 1.500 2.500", f"control {name} H12 0.000 0.200"])
+    if options.cutoffs:
+        plan.append(f"cutoff {name} {'3.800 above H12' if counts[1] % 3 else '3.900'}")
     if counts[1] % 4 == 0:
         for well in WELLS[1:95]:
             plan.append(f"sample {name} {well} {rng.randrange(LOWEST, LOWEST * 10)}")
@@ -75,6 +79,6 @@ for number in range(FILES):
 
 if options.odd:
     rng.shuffle(plan)
-    plan.sort(key=lambda line: {"tray": 0, "tran": 2 + (".R" in line)}.get(line[:4], 1))
+    plan.sort(key=lambda line: {"tray": 0, "cuto": 2, "tran": 3 + (".R" in line)}.get(line[:4], 1))
     plan = [line.replace(" ", "\t") + rng.choice(["", "  # vérifié"]) for line in plan]
 write("plan.txt", plan)

@@ -66,8 +66,24 @@ fn Bench.fill(edit self, name: Str) -> List<Text> {
   }
 
   if one_in(3) { shuffle(edit added) }
+  if not one_in(100) {
+    at = Sim.below(added.size + 1)
+    added.insert(at, cutoff_line(name, added[..at]))
+  }
+
   @lines.append(added)
   cells
+}
+
+// A cutoff that may be above any of the controls in these lines.
+fn cutoff_line(name: Str, earlier: [Text]) -> Text {
+  var above = ""
+  for line in earlier {
+    if line.words().list() is ["control", _, well, ..] and not one_in(3) { above.add(" {well}") }
+  }
+
+  number = if one_in(3) { any_reading() } else { decimal(1, Sim.below(4)) }
+  "cutoff {name} {number}{if above == "" { "" } else { " above" }}{above}"
 }
 
 fn shuffle(edit lines: [Text]) {
@@ -121,10 +137,11 @@ pub fn any_run() -> Run {
   // Some plans declare every tray first, and then fill them a line at a time in no order.
   var lines = take bench.lines
   if one_in(5) {
-    var fills = lines.filter(line => not line.starts_with("tra"))
+    var fills = lines.filter(line => not line.starts_with("tra") and not line.contains(" above "))
     shuffle(edit fills)
     lines = lines.filter(line => line.starts_with("tray"))
       + fills
+      + lines.filter(line => line.contains(" above "))
       + lines.filter(line => line.starts_with("transfer"))
   }
 

@@ -59,6 +59,13 @@ test "a plan that can't be used is refused" with scenarios {
   })
 }
 
+test "layout refuses a cutoff that's above a sample" with scenarios {
+  with_tool(() => {
+    write_file("plan", "{controls_plan("P")}sample P G12 1\ncutoff P 0.100 above H12 G12\n")
+    expect run_command("layout plan") == refused("plan:5: well G12 of P isn't a control")
+  })
+}
+
 test "output that's lost is reported" with scenarios {
   with_tool(() => {
     process = start_command("layout plan")

@@ -161,6 +161,16 @@ pub fn Page.prefetch(self, start: u32, end: u32) {
   @words.prefetch(0)
 }
 
+// The wells that some of the entries put controls in.
+pub fn Page.control_wells(self, start: u32, end: u32) -> WellSet {
+  var found = WellSet {}
+  for entry in @entries[start..end] {
+    if entry is :control(well, _) { found = found.union(WellSet.only(well)) }
+  }
+
+  found
+}
+
 // Carries out some of the entries. The plan has already checked that their wells are empty.
 pub simd fn Page.pour(self, start: u32, end: u32, edit into: Source) {
   proved require start <= end <= @added.size and are_apart(@added[start..end])

@@ -26,6 +26,8 @@ fn number(text: Str) -> Number {
 
 data Control { well: Int, low: Number, high: Number }
 
+data Cutoff { number: Number, above: List<Int> }
+
 // A 96-well tray in another. `through` names each tray that it has been in, from the largest down
 // to itself, and `wells` says where each of its own wells is now.
 data Placed { through: List<Text>, wells: List<Well> }
@@ -34,6 +36,7 @@ data Tray {
   format: Format,
   labels: List<Text>,
   controls: List<Control> = [],
+  cutoff: Cutoff? = none,
   placed: List<Placed> = [],
   parts: Map<Text, Text> = Map(),
   is_transferred: Bool = false,
@@ -78,13 +81,17 @@ fn apply(edit trays: Trays, words: [Str]) {
       edit tray = trays.get(name) else panic("it was just filled")
       tray.controls.push(Control { well, low, high })
     }
+    ["cutoff", name, amount] => set_cutoff(edit trays, name, amount, [])
+    ["cutoff", name, amount, "above", _, ..] => set_cutoff(edit trays, name, amount, words[4..])
     ["transfer", from, "into", into, "at", quadrant] => transfer(edit trays, from, into, quadrant)
     ["tray", ..] => fail refuse("expected 'tray NAME WELLS'")
     ["sample", ..] => fail refuse("expected 'sample TRAY WELL NUMBER'")
     ["samples", ..] => fail refuse("expected 'samples TRAY WELL:WELL NUMBER:NUMBER'")
     ["control", ..] => fail refuse("expected 'control TRAY WELL LOW HIGH'")
+    ["cutoff", ..] => fail refuse("expected 'cutoff TRAY NUMBER [above WELL...]'")
     ["transfer", ..] => fail refuse("expected 'transfer TRAY into TRAY at QUADRANT'")
-    [first, ..] => fail refuse("expected tray, sample, samples, control or transfer, not '{first}'")
+    [first, ..] =>
+      fail refuse("expected tray, sample, samples, control, cutoff or transfer, not '{first}'")
   }
 }
 
@@ -160,6 +167,26 @@ fn fill(edit trays: Trays, name: Str, well: Int, label: Str) {
   }
 
   tray.labels[well] = label
+}
+
+fn set_cutoff(edit trays: Trays, name: Str, amount: Str, wells: [Str]) {
+  check_open(trays, name)
+  edit tray = trays.get(name) else panic("it's open")
+  if tray.format is not :wells96 {
+    fail refuse("a cutoff is for a 96-well tray, and {name} isn't one")
+  }
+
+  if tray.cutoff is not none { fail refuse("{name} already has a cutoff") }
+  var cutoff = Cutoff { number: number(amount), above: [] }
+  for well in wells {
+    found = Format.wells96.parse_well(well) else fail refuse("{name} has no well '{well}'")
+    index = Format.wells96.index(found)
+    if tray.labels[index] != "ctrl" { fail refuse("well {well} of {name} isn't a control") }
+    if cutoff.above.has(index) { fail refuse("well {well} is named twice") }
+    cutoff.above.push(index)
+  }
+
+  tray.cutoff = cutoff
 }
 
 fn transfer(edit trays: Trays, from_name: Str, into_name: Str, label: Str) {

@@ -5,6 +5,7 @@
 // read.
 part plan_rules
 
+import ./cutoff { CutoffRule }
 import ./geometry { Format, Quadrant, quadrant_of, slot_of, source_index, source_wells }
 import ./holding { Holding, are_apart, total }
 import ./names { Id, Name, Names }
@@ -57,6 +58,8 @@ pub type Plan {
   trays: List<Stored> = [],
   pages: List<Page> = [],
   earlier: List<Fill> = [],
+  // This ends at the last tray that has a cutoff.
+  cutoffs: List<CutoffRule?> = [],
 }
   claim are_sound(@trays, @earlier, @pages)
   claim are_nested(@trays)
@@ -68,6 +71,8 @@ pub fn Plan.format(self, id: Id) -> Format { @trays[id].format() }
 
 // The tray that was transferred into a quadrant.
 pub fn Plan.part(self, id: Id, quadrant: Quadrant) -> Id? { @trays[id].part(quadrant) }
+
+pub fn Plan.cutoff(self, id: Id) -> CutoffRule? { try @cutoffs.get(id) }
 
 // Composes the transfers into patterns, and returns the 96-well tray in each slot.
 pub fn Plan.sources(self, id: Id) -> [Id?; 16] {
@@ -188,6 +193,14 @@ fn Plan.pour(self, fill: Fill, edit into: Source) {
   }
 }
 
+// The wells that have controls. This is much less work than pouring the samples too.
+fn Plan.control_wells(self, fill: Fill) -> WellSet {
+  if fill.span.end == 0 { return WellSet {} }
+  latest = @pages[fill.span.page].control_wells(fill.span.start, fill.span.end)
+  if fill.earlier_end == 0 { return latest }
+  latest.union(@control_wells(@earlier[fill.earlier_end - 1]))
+}
+
 // A plan that's being read, and what's only needed to check its lines.
 pub type Draft {
   pub readonly plan: Plan = Plan {},
@@ -200,7 +213,14 @@ pub type Draft {
   // No sample or control is ever moved or replaced, and no tray is reopened.
   claim every pub method { @keeps(old self) }
 
-pub type Refusal = name_taken | transferred | wrong_format | well_taken | quadrant_taken
+pub type Refusal =
+  | name_taken
+  | transferred
+  | wrong_format
+  | well_taken
+  | quadrant_taken
+  | cutoff_taken
+  | not_a_control
 
 pub fn Draft.new() -> Draft { Draft {} }
 
@@ -208,6 +228,7 @@ pub fn Draft.new() -> Draft { Draft {} }
 pub fn Draft.reserve(edit self, count: Size) {
   @plan.names.reserve(count)
   @plan.trays.reserve_exact(count)
+  @plan.cutoffs.reserve_exact(count)
   @filled.reserve_exact(count)
 }
 
@@ -221,6 +242,11 @@ pub fn Draft.filled_wells(self, id: Id) -> WellSet {
   claim @plan.held(id).fills_just(result)
 
   @filled[id]
+}
+
+pub fn Draft.control_wells(self, id: Id) -> WellSet {
+  :wells96(fill) = @plan.trays[id] else return WellSet {}
+  @plan.control_wells(fill)
 }
 
 // What's added to a tray after it has been transferred wouldn't be in the larger one.
@@ -315,6 +341,16 @@ fn Draft.page_with_room(edit self) -> u32 {
   }
 
   @add_page(Page.new())
+}
+
+pub fn Draft.set_cutoff(edit self, id: Id, rule: CutoffRule) {
+  if not @is_open(id) { fail Refusal.transferred }
+  if @plan.format(id) is not :wells96 { fail Refusal.wrong_format }
+  if @plan.cutoff(id) is not none { fail Refusal.cutoff_taken }
+  if not @control_wells(id).has_all(rule.above) { fail Refusal.not_a_control }
+
+  @plan.cutoffs.grow_to(Int(id) + 1, none)
+  @plan.cutoffs[id] = rule
 }
 
 // Transfers every well of a tray into a quadrant of one that's four times its size.

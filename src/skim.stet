@@ -3,11 +3,12 @@
 //
 // It only says whether the lines are valid. To learn what's wrong, read them with statements.stet.
 import ./alike
+import ./cutoff { CutoffRule }
 import ./fields { byte_at, eight_at, gap, keyword, line_end }
 import ./geometry { Format, Quadrant }
 import ./names { Name }
 import ./stretch { Stretch }
-import ./wells { Rectangle }
+import ./wells { Rectangle, WellSet }
 
 // A control's limits as they were written, up to the end of the line, and where the page has them.
 data Limits { start: Size = 0, size: Size = 0, at: u32 = 0 }
@@ -52,6 +53,7 @@ inline fn Reader.read_line(edit self, text: [u8], line: Size) -> Size? {
     return @read_samples(text, line, try @select(text, at))
   }
 
+  if keyword(text, start, "cutoff") is some(at) { return @read_cutoff(text, at) }
   line_end(text, start)
 }
 
@@ -139,6 +141,22 @@ inline fn Reader.read_control(edit self, text: [u8], after_keyword: Size) -> Siz
 
   next = start + limits.size
   if @stretch.add_control(well, limits.at) { next } else { none }
+}
+
+fn Reader.read_cutoff(edit self, text: [u8], after_keyword: Size) -> Size? {
+  (number, number_end) = try fields.limit(text, try @select(text, after_keyword))
+  var above = WellSet {}, next = line_end(text, number_end)
+  if next is none {
+    var at = try keyword(text, try gap(text, number_end), "above")
+    while next is none {
+      (well, end) = try fields.well(text, try gap(text, at))
+      if not above.add_all(WellSet.only(well)) { return none }
+      (at, next) = (end, line_end(text, end))
+    }
+  }
+
+  @stretch.set_cutoff(CutoffRule { number, above })
+  next
 }
 
 // Reads a sample's line, and any after it that are written the same way.

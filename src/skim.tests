@@ -23,7 +23,11 @@ fn readers_agree(text: Str, count: Int) -> Bool {
 
   quick = quickly(text, count) else panic("a valid plan was refused")
   expect quick.names.size() == careful.names.size()
-  for id in 0..quick.names.size() { expect quick.tray(u32(id)) == careful.tray(u32(id)) }
+  for id in 0..quick.names.size() {
+    expect quick.tray(u32(id)) == careful.tray(u32(id))
+    expect quick.cutoff(u32(id)) == careful.cutoff(u32(id))
+  }
+
   true
 }
 
@@ -52,10 +56,28 @@ test "nothing is put in a tray that's too large or has been transferred, whereve
   expect readers_agree(nested, count) and not readers_agree(nested + late, count)
 }
 
+test "a cutoff has to fit the lines before it, wherever the plan is cut" {
+  start = "tray P 96\ncontrol P A1 1 2\ntray Q 384\nsample P A2 1\ncontrol P A3 1 2\n"
+  count = each(1, 2, 3, 1000)
+  expect readers_agree("{start}cutoff P 1 above A3 A1\ncontrol P A4 1 2\n", count)
+  late = each(
+    "cutoff P 1 above A4\ncontrol P A4 1 2",
+    "cutoff P 1 above A2",
+    "cutoff P 1 above A1 A3 A01",
+    "cutoff P 1 above # A1",
+    "cutoff P 1\ncutoff P 1",
+    "cutoff Q 1",
+    "transfer P into Q at A1\ncutoff P 1",
+    "tray S 96\ncutoff S 1 above A1",
+  )
+  expect not readers_agree("{start}{late}\n", count)
+}
+
 const every_statement = """
   tray P 96
   control P A1 1 2.5
   control P H12 1 2.5
+  cutoff P 0.1 above H12 A1
   samples P B1:C2 123456788:123456791
   sample P A2 7
   sample P A3 123456789
@@ -64,6 +86,8 @@ const every_statement = """
   sample P A12 9223372036854775807
   tray Q 384
   transfer P into Q at B2
+  tray S 96
+  cutoff S -2
   """
 
 test "a plan is read the same, whichever byte is changed, added or dropped" {

@@ -1,13 +1,14 @@
 // Reads the plan, in which staff describe their trays and transfers. README.md gives its format.
 //
 // This reads one line at a time and says what's wrong with it. skim.stet is the fast reader.
+import ./cutoff { CutoffRule }
 import ./geometry { Format, Quadrant }
 import ./lines { InvalidLine }
 import ./names { Id, Name }
 import ./plan { Draft, Plan }
 import ./reading { Reading }
 import ./source { Control, SampleNumber, WellIndex }
-import ./wells { Rectangle }
+import ./wells { Rectangle, WellSet }
 
 type Parser { draft: Draft = Draft.new() }
 
@@ -20,6 +21,7 @@ table Statement | form: Str {
   sample        | "sample TRAY WELL NUMBER"
   samples       | "samples TRAY WELL:WELL NUMBER:NUMBER"
   control       | "control TRAY WELL LOW HIGH"
+  cutoff        | "cutoff TRAY NUMBER [above WELL...]"
   transfer      | "transfer TRAY into TRAY at QUADRANT"
 }
 
@@ -50,10 +52,13 @@ fn Parser.apply(edit self, words: [Str]) {
     ["sample", name, well, number] => @add_samples(name, (well, well), (number, number))
     ["samples", name, wells, numbers] => @add_samples(name, range_ends(wells), range_ends(numbers))
     ["control", name, well, low, high] => @add_control(name, well, low, high)
+    ["cutoff", name, number] => @set_cutoff(name, number, [])
+    ["cutoff", name, number, "above", _, ..] => @set_cutoff(name, number, words[4..])
     ["transfer", from, "into", into, "at", quadrant] => @transfer(from, into, quadrant)
     [first, ..] => {
-      statement = Statement.from_name(first)
-        else fail mistake("expected tray, sample, samples, control or transfer, not '{first}'")
+      statement = Statement.from_name(first) else fail mistake(
+        "expected tray, sample, samples, control, cutoff or transfer, not '{first}'"
+      )
       fail mistake("expected '{statement.form}'")
     }
   }
@@ -109,6 +114,27 @@ fn Parser.check_empty(self, id: Id, name: Str, area: Rectangle) {
     if filled.has(well) and area.wells().has(well) {
       fail mistake("well {Format.wells96.well_at(well).name()} of {name} is already filled")
     }
+  }
+}
+
+fn Parser.set_cutoff(edit self, name: Str, number_text: Str, well_names: [Str]) {
+  id = @open_tray(name)
+  if @draft.plan.format(id) is not :wells96 {
+    fail mistake("a cutoff is for a 96-well tray, and {name} isn't one")
+  }
+
+  if @draft.plan.cutoff(id) is not none { fail mistake("{name} already has a cutoff") }
+  number = parse_limit(number_text)
+  controls = @draft.control_wells(id)
+  var above = WellSet {}
+  for well_name in well_names {
+    well = parse_well(name, well_name)
+    if not controls.has(well) { fail mistake("well {well_name} of {name} isn't a control") }
+    if not above.add_all(WellSet.only(well)) { fail mistake("well {well_name} is named twice") }
+  }
+
+  @draft.set_cutoff(id, CutoffRule { number, above }) catch _ {
+    panic("the tray is open and has no cutoff, and the wells are its controls")
   }
 }
 

@@ -62,14 +62,14 @@ test "nothing goes into a well that's filled" {
 }
 
 test "a tray is complete before it's transferred" {
-  expect refusal(each("sample Sent A1 1", "control Sent A1 0 1"))
+  expect refusal(each("sample Sent A1 1", "control Sent A1 0 1", "cutoff Sent 1"))
     == "Sent has already been transferred, so nothing more can be added to it"
   expect refusal("transfer Q into R at A1\ntransfer P into Q at A2")
     == "Q has already been transferred, so nothing more can be added to it"
 }
 
 expect refusal("transfer Sent into Q at B2") == "accepted"
-expect refusal("mix P") == "expected tray, sample, samples, control or transfer, not 'mix'"
+expect refusal("mix P") == "expected tray, sample, samples, control, cutoff or transfer, not 'mix'"
 expect refusal("transfer P Q A1") == "expected 'transfer TRAY into TRAY at QUADRANT'"
 expect refusal("tray P 384") == "there is already a tray P"
 expect refusal("tray S 100") == "a tray has 96, 384 or 1536 wells, not '100'"
@@ -93,6 +93,39 @@ expect refusal("transfer P into Q at C1") == "a quadrant is A1, A2, B1 or B2, no
 
 expect refusal("transfer {each("P into R", "Q into Q", "Q into P")} at B1")
   == "a transfer goes from 96 wells into 384, or from 384 into 1536"
+
+test "a cutoff is fixed, or above some of its tray's controls" {
+  plan = parse("""
+    tray F 96
+    tray N 96
+    tray M 96
+    tray L 96
+    control M H12 0 1
+    sample F A1 1
+    control M A1 0 1
+    control M A2 0 1
+    cutoff M -0.10 above H12 A01  # the blanks
+    cutoff F 1.000
+    sample M B1 2
+    """)
+  blanks = WellSet.of(well => well == 0 or well == 95)
+  expect plan.cutoff(0) == CutoffRule { number: parse_limit("1.000"), above: WellSet {} }
+  expect plan.cutoff(2) == CutoffRule { number: parse_limit("-0.10"), above: blanks }
+  expect plan.cutoff(1) is none and plan.cutoff(3) is none
+}
+
+test "a cutoff is refused unless it fits its tray" {
+  expect refusal("cutoff S 1") == "no tray 'S' has been declared"
+  expect refusal("cutoff Q 1") == "a cutoff is for a 96-well tray, and Q isn't one"
+  expect refusal("cutoff P 1\ncutoff P 1") == "P already has a cutoff"
+  expect refusal("cutoff P 1e3") == "'1e3' isn't {reading.description}"
+  expect refusal("cutoff P 1 above B13") == "P has no well 'B13'"
+  expect refusal("cutoff P 1 above B1 A2") == "well A2 of P isn't a control"
+  expect refusal("cutoff P 1 above A1") == "well A1 of P isn't a control"
+  expect refusal("cutoff P 1 above B1 B01") == "well B01 is named twice"
+  expect refusal("cutoff P{each("", " 1 above", " 1 B1", " 1 below B1")}")
+    == "expected 'cutoff TRAY NUMBER [above WELL...]'"
+}
 
 test "a damaged plan never loses or doubles up a well" (changes: List<(u16, u8)>) {
   var damaged = copy "{start}\nsamples P C2:D4 11:16\ntransfer P into Q at B2\n".bytes

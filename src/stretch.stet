@@ -1,6 +1,7 @@
 // What a stretch of the plan's lines does, as far as that's known without the lines before it.
 //
 // The lines that fill one tray are gathered into a group, which is given to the tray all at once.
+import ./cutoff { CutoffRule }
 import ./geometry { Format, Quadrant, source_wells }
 import ./holding { Holding, are_apart, total }
 import ./names { Id, Name }
@@ -11,9 +12,14 @@ import ./shuffle { Grid }
 import ./source { Control, SampleNumber, WellIndex, empty_lane }
 import ./wells { Rectangle, WellSet }
 
-// What's left to do once the earlier lines have been read. The last two are for the tray that was
-// last declared or selected.
-type Step = declare(Format, Name) | select(Name) | fill(Group) | receive(Quadrant, from: Name)
+// What's left to do once the earlier lines have been read. The last three are for the tray that
+// was last declared or selected.
+type Step =
+  | declare(Format, Name)
+  | select(Name)
+  | fill(Group)
+  | receive(Quadrant, from: Name)
+  | set_cutoff(CutoffRule)
 
 pub type Stretch {
   steps: List<Step> = [],
@@ -78,6 +84,14 @@ pub inline fn Stretch.receive(edit self, quadrant: Quadrant, from: Name) {
 
   @end_group()
   @steps.push(:receive(quadrant, from))
+}
+
+// The group ends here, so that a control on a later line can't count for this cutoff.
+pub inline fn Stretch.set_cutoff(edit self, rule: CutoffRule) {
+  claim @steps.last() == Step.set_cutoff(rule) and @has_ended(old self, 1)
+
+  @end_group()
+  @steps.push(:set_cutoff(rule))
 }
 
 // A line is refused just if one of its wells is filled. Otherwise it fills those and no others.
@@ -314,6 +328,9 @@ inline fn Step.apply(
     :receive(quadrant, name) => {
       from = draft.plan.names.find(name, long_names) else return false
       draft.transfer(from, tray, quadrant) catch _ { return false }
+    }
+    :set_cutoff(rule) => {
+      draft.set_cutoff(tray, rule) catch _ { return false }
     }
   }
 

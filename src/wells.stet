@@ -94,6 +94,10 @@ pub fn WellSet.overlaps(self, other: WellSet) -> Bool {
   @low & other.low != 0 or @high & other.high != 0
 }
 
+pub fn WellSet.has_all(self, other: WellSet) -> Bool {
+  not other.overlaps(WellSet { low: ~@low, high: ~@high })
+}
+
 pub fn WellSet.union(self, other: WellSet) -> WellSet {
   claim every well in 0..source_wells {
     result.includes(well) == (@includes(well) or other.includes(well))
