@@ -7,7 +7,7 @@ import ./numerals {
   is_reading, lane_of, lane_value, ten_to,
 }
 
-const max_digits = 17
+pub const max_digits = 17
 const digits_limit = 100_000_000_000_000_000
 pub const powers_of_ten: List<Int> = List.filled_by(19, power => Int(10).pow(power))
 
