@@ -46,6 +46,20 @@ pub fn results(
   }
 }
 
+// The report's line for a withheld tray, without its ending.
+pub fn withheld_line(
+  known: Names,
+  scanned: Tray,
+  origin: Str,
+  outcome: Outcome,
+  reason: Reason,
+) -> Text {
+  var out = Output.new()
+  add_title(known, scanned, origin, outcome, edit out)
+  out.add("): WITHHELD: {explain(known, reason)}")
+  out.written().utf8() else panic("it's made of text")
+}
+
 inline fn add_title(known: Names, scanned: Tray, origin: Str, outcome: Outcome, edit out: Output) {
   claim out.written() == (old out).written() + title_text(known, scanned, origin, outcome)
 

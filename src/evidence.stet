@@ -1,0 +1,50 @@
+// Gathers what a report would release and withhold, by 96-well tray.
+import ./batch { Batch, Scan }
+import ./display
+import ./geometry { Format }
+import ./history { History, Release }
+import ./plan { Plan }
+import ./review { Outcome }
+
+// `histories` has one for each tray's id, and the lines are as the report has them.
+pub data Evidence { histories: List<History>, withheld_lines: List<Text> = [] }
+
+// `file_names` has a name for each batch.
+pub fn gather(described: Plan, batches: [Batch], file_names: [Text]) -> Evidence {
+  var found = Evidence { histories: List.filled(described.size(), History {}) }
+  for index, parsed in batches { found.add_batch(described, parsed, file_names[index]) }
+  found
+}
+
+fn Evidence.add_batch(edit self, described: Plan, parsed: Batch, file_name: Str) {
+  var scans = Format.all.map(format => Scan.new(format))
+  for index, stored in parsed.scans {
+    edit scan = scans[Int(stored.format)]
+    scan.load(described, parsed, index)
+    @add_scan(described, scan, file_name)
+  }
+}
+
+fn Evidence.add_scan(edit self, described: Plan, scan: Scan, file_name: Str) {
+  for outcome in review.outcomes(scan) {
+    record(described, outcome, edit @histories[outcome.source.id])
+    if outcome.verdict is :withheld(reason) {
+      origin = "{file_name}:{scan.line_number}"
+      @withheld_lines.push(
+        display.withheld_line(described.names, scan.tray, origin, outcome, reason)
+      )
+    }
+  }
+}
+
+// A tray with no cutoff has no samples, so its readings aren't needed.
+fn record(described: Plan, outcome: Outcome, edit into: History) {
+  match outcome.verdict {
+    :withheld(_) => into.was_withheld = true
+    :released(readings) => if described.cutoff(outcome.source.id) is some(rule) {
+      // Most trays are released once, and room for more would take most of the memory.
+      if into.releases.is_empty() { into.releases.reserve_exact(1) }
+      into.releases.push(Release { readings, cutoff: rule.applied_to(readings) })
+    }
+  }
+}
