@@ -150,6 +150,14 @@ inline fn Plan.load_source(self, id: Id, edit into: Source) {
   @pour(fill, edit into)
 }
 
+// Returns none unless it's a 96-well tray.
+pub inline fn Plan.source(self, id: Id) -> Source? {
+  if @format(id) is not :wells96 { return none }
+  var original = Source { id }
+  @load_source(id, edit original)
+  original
+}
+
 // Whether it has no 96-well tray in it, at any depth.
 pub fn Plan.is_vacant(self, id: Id) -> Bool {
   claim result == @contains_nothing(id)
@@ -166,9 +174,7 @@ pub fn Plan.is_vacant(self, id: Id) -> Bool {
 pub fn Plan.holds_samples(self, id: Id) -> Bool {
   claim result == @has_a_sample(id)
 
-  if @format(id) is not :wells96 { return false }
-  var original = Source { id }
-  @load_source(id, edit original)
+  original = @source(id) else return false
   original.contents.any(lane => source.content_of(lane) is :sample(_))
 }
 
