@@ -2,20 +2,23 @@
 
 Follows samples as 96-well trays are interleaved into 384-well ones, and those into 1536-well ones.
 It then returns the instrument's readings to their original trays, and withholds any tray whose
-controls fail or suggest that something was loaded backward.
+controls fail or suggest that something was loaded backward. From the rest, it gives each sample one
+final result.
 
     stet build -o tmp/plates
     tmp/plates layout example/plan.txt --tray Q1                    # what each well holds
-    tmp/plates report example/plan.txt example/readings.csv         # results, as 96-well grids
+    tmp/plates report example/plan.txt example/readings.csv         # readings, as 96-well grids
     tmp/plates report example/plan.txt example/readings.csv --csv   # a row for each filled well
+    tmp/plates results example/plan.txt example/readings.csv        # a result for each sample
 
-In the example, P1 and P4 are shown with each reading below its sample number. For the others:
+In the example's report, P1 and P4 are shown with each reading below its sample number. For the others:
 
     P2 at A2 of Q1 (example/readings.csv:1): WITHHELD: P2 seems to have been loaded backward: the controls fit better that way
     P3 at B1 of Q1 (example/readings.csv:1): WITHHELD: control H12 read 0.412 but should be 0.000 to 0.200
 
 The exit code is 2 if the input was refused, and 3 if the output was lost. Otherwise it's 1 if
-something was withheld, 4 if nothing was but something is unaccounted for, and 0 if neither.
+`report` withheld something or `results` left a sample with no final result, else 4 if something is
+unaccounted for, and else 0.
 
 ## The plan
 
@@ -42,7 +45,7 @@ controls is judged without them.
 
 ## The readings
 
-`report` takes one or more files, each with any number of comma-separated grids, like the one in
+`report` and `results` take one or more files, each with any number of comma-separated grids, as in
 example/readings.csv. A grid's first line has the tray's name and the column numbers, and each later
 line has a row's name (A to Z, then AA to AF) and its readings. A reading is a plain decimal number
 of at most 17 digits. Leave a cell empty if the well has none. The last line needs its line ending.
@@ -78,6 +81,38 @@ The first is for each grid of a 384- or 1536-well tray with no 96-well tray insi
 the grids. The second is for each 96-well tray that holds a sample and is in no grid, in the order of
 the plan's `tray` lines. A tray was read if any grid of any file has it, by itself or through
 transfers, even if it's withheld or another copy of it wasn't read.
+
+## Final results
+
+`results` reads, refuses and withholds as `report` does. Before it reads a batch, it also refuses a
+plan in which a tray has a sample but no cutoff. It prints a row for each sample, in rising order:
+
+    sample,result,wells
+    77,retest,P1:B1 1.204>=1.000
+    1001,incomplete,P2:A2 0.120<0.151; P3:A2 withheld
+
+Only released readings count. A reading is reactive if it's at or above its cutoff, compared exactly.
+A mean of controls is taken afresh for each copy of the tray in each grid. One well of a 96-well tray
+is one test, however often it's transferred or read. It's reactive if any of its readings is, and
+nonreactive if it has readings and none is. A sample's result is the first of these that applies:
+
+1. `reactive`: two or more of its wells are reactive.
+2. `incomplete`: a well has no released reading.
+3. `retest`: one well is reactive, and fewer than two are nonreactive.
+4. `nonreactive`.
+
+The wells are in the order of the plan's `tray` lines, and then along the rows. Each shows its first
+reactive reading in the report's order, or else its first reading. That reading's cutoff follows,
+rounded toward the greater number, to three places or to the reading's if it has more. A well with no
+released reading shows `no reading` if a copy of its tray was released, else `withheld` if one was
+read, and else `not read`.
+
+Standard error then has every WITHHELD line of the report, the lines on empty grids and unread trays,
+and a count of any samples that are `incomplete` or `retest`:
+
+    plates: 2 of 80 samples have no final result
+
+So a withheld tray that was repeated and released is still named, but doesn't change the exit code.
 
 ## What's proved
 

@@ -5,11 +5,14 @@ import printf
 import system
 import ./batch { Batch }
 import ./display
+import ./evidence
 import ./files { BadInput, PieceBytes }
 import ./gaps
 import ./names { Id }
 import ./plan { Plan }
 import ./report { Style }
+import ./results
+import ./samples
 
 // Follows samples as 96-well trays are interleaved into 384-well and 1536-well ones, and
 // returns the instrument's readings to their original positions.
@@ -17,7 +20,8 @@ data Options { command: Command }
 
 type Command =
   | layout(plan: cli.File, Layout)  // show the sample in each well of the plan's trays
-  | report(plan: cli.File, readings: Batches, Report)  // check the controls, and show the results
+  | report(plan: cli.File, readings: Batches, Report)  // check the controls, and show the readings
+  | results(plan: cli.File, readings: Batches)  // give each sample one final result, as CSV
 
 type Batches = List<cli.File> where it.size > 0
 
@@ -34,6 +38,7 @@ Layout is cli.Cli { tray as "--tray NAME" }
 Report is cli.Cli
 
 const exit_withheld = 1
+const exit_unsettled = 1
 const exit_bad_input = 2
 const exit_output_lost = 3
 const exit_gaps = 4
@@ -54,7 +59,7 @@ fn show_layouts(described: Plan, only: Text?) -> u8 {
   0
 }
 
-fn show_results(described: Plan, paths: [cli.File], style: Style, piece_bytes: PieceBytes) -> u8 {
+fn show_report(described: Plan, paths: [cli.File], style: Style, piece_bytes: PieceBytes) -> u8 {
   // The exit code is 0 only if each tray that holds a sample was read, and nothing was withheld.
   claim if succeeds and result == 0 {
     (any report.print(_, _, _, _, _) returned counts { counts.withheld == 0 })
@@ -67,7 +72,7 @@ fn show_results(described: Plan, paths: [cli.File], style: Style, piece_bytes: P
 
   // Every batch is read first, so that a mistake in one doesn't leave half a report.
   batches = files.read_batches(described, paths, piece_bytes)
-  file_names = paths.map(file => printf.replace_control_chars(file.text()))
+  file_names = shown_names(paths)
   report.Counts { total, withheld } =
     report.print(described, batches, file_names, style, piece_bytes)
   has_gaps = show_gaps(described, batches, file_names)
@@ -76,6 +81,30 @@ fn show_results(described: Plan, paths: [cli.File], style: Style, piece_bytes: P
   }
 
   io.report(exit_withheld, "plates: results were withheld for {withheld} of {total} trays")
+}
+
+fn show_results(described: Plan, paths: [cli.File], piece_bytes: PieceBytes) -> u8 {
+  if samples.tray_without_cutoff(described) is some(id) {
+    fail BadInput { message: "{described.names.shown(id)} has no cutoff" }
+  }
+
+  batches = files.read_batches(described, paths, piece_bytes)
+  file_names = shown_names(paths)
+  places = samples.places(described)
+  found = evidence.gather(described, batches, file_names)
+  results.Counts { total, unsettled } =
+    results.print(described.names, found.histories, places, piece_bytes)
+  for line in found.withheld_lines { warn(line) }
+  has_gaps = show_gaps(described, batches, file_names)
+  if unsettled == 0 {
+    return if has_gaps { exit_gaps } else { 0 }
+  }
+
+  io.report(exit_unsettled, "plates: {unsettled} of {total} samples have no final result")
+}
+
+fn shown_names(paths: [cli.File]) -> List<Text> {
+  paths.map(file => printf.replace_control_chars(file.text()))
 }
 
 // Names what the report couldn't account for, and returns whether there was anything.
@@ -105,8 +134,10 @@ fn run(command: Command, piece_bytes: PieceBytes) -> u8 {
     :layout(file, options) => show_layouts(files.read_plan(file, piece_bytes), options.tray)
     :report(file, batches, options) => {
       style: Style = if options.csv { :csv } else { :grids }
-      show_results(files.read_plan(file, piece_bytes), batches, style, piece_bytes)
+      show_report(files.read_plan(file, piece_bytes), batches, style, piece_bytes)
     }
+    :results(file, batches) =>
+      show_results(files.read_plan(file, piece_bytes), batches, piece_bytes)
   }
 }
 

@@ -383,6 +383,177 @@ fn position(well: Str, columns: Int) -> Int {
   row * columns + (digits.to_int() else panic("a well ends in a number")) - 1
 }
 
+// A 96-well tray's cells, from pairs such as A2=0.5. Its two controls pass, unless they're given.
+fn cells_of(pairs: Str) -> List<Text> {
+  var cells = one_sample_cells("2.000", "", "0.050")
+  for pair in pairs.words() {
+    (well, some(cell)) = pair.cut('=') else panic("the test gives pairs")
+    cells[position(well, 12)] = cell
+  }
+
+  cells
+}
+
+fn grid_of(name: Str, pairs: Str) -> Text { grid_text(name, 12, cells_of(pairs)) }
+
+fn results_of(exit_code: u8, rows: [Text], messages: [Text]) -> CommandResult {
+  CommandResult {
+    exit_code,
+    stdout: "sample,result,wells\n{rows.map(row => "{row}\n").join("")}",
+    stderr: messages.map(message => "plates: {message}\n").join(""),
+  }
+}
+
+test "results gathers a sample's replicates from every tray" with scenarios {
+  screen = "{controls_plan("S")}cutoff S 1\nsamples S A2:A5 8:11\n"
+  repeats = "sample D B2 9\nsample D B1 9\nsample D C1 10\nsample D B3 10\ncutoff D 0.9\n"
+  rows: List<Text> = [
+    "8,nonreactive,S:A2 0.999<1.000",
+    "9,reactive,S:A3 1.204>=1.000; D:B1 0.950>=0.900; D:B2 0.40<0.900",
+    "10,nonreactive,S:A4 1.100>=1.000; D:B3 0.300<0.900; D:C1 0.8999<0.9000",
+    "11,retest,S:A5 1.000>=1.000",
+  ]
+  with_tool(() => {
+    write_file("plan", screen + controls_plan("D") + repeats)
+    write_file("a.csv", grid_of("S", "A2=0.999 A3=1.204 A4=1.100 A5=1.000"))
+    write_file("b.csv", grid_of("D", "B1=0.950 B2=0.40 B3=0.300 C1=0.8999"))
+    expect run_command("results plan a.csv b.csv")
+      == results_of(1, rows, ["1 of 4 samples have no final result"])
+  })
+}
+
+test "results compares with the exact cutoff, and shows it rounded" with scenarios {
+  blanks = "control P F12 0 0.2\ncontrol P G12 0 0.2\ncutoff P 0.100 above F12 G12 H12\n"
+  negative = "{controls_plan("N")}cutoff N -0.0004\nsamples N A2:A3 5:6\n"
+  mean_grid = grid_of("P", "A2=0.150 A3=0.15033 A4=0.15034 A5=002 F12=0.05 G12=0.051")
+  rows: List<Text> = [
+    "1,nonreactive,P:A2 0.150<0.151",
+    "2,nonreactive,P:A3 0.15033<0.15034",
+    "3,retest,P:A4 0.15034>=0.15034",
+    "4,retest,P:A5 2>=0.151",
+    "5,nonreactive,N:A2 -0.001<0.000",
+    "6,retest,N:A3 -0.0004>=-0.0004",
+  ]
+  with_tool(() => {
+    write_file("plan", "{controls_plan("P")}{blanks}samples P A2:A5 1:4\n{negative}")
+    write_file("a.csv", mean_grid + grid_of("N", "A2=-0.001 A3=-0.0004"))
+    expect run_command("results plan a.csv")
+      == results_of(1, rows, ["3 of 6 samples have no final result"])
+  })
+}
+
+test "a withheld tray that was repeated is named, and doesn't hold up the run" with scenarios {
+  why = "P seems to have been loaded backward: the controls fit better that way"
+  with_tool(() => {
+    larger = combined_plan("Q", 384, ["", "P"])
+    write_file("plan", "{controls_plan("P")}cutoff P 1.000\nsample P A2 1001\n{larger}")
+    write_file("a.csv", grid_text("Q", 24, combined(12, [
+      [],
+      cells_of("A2=0.310 H11=3.000").reversed(),
+    ])))
+    write_file("b.csv", grid_of("P", "A2=0.300"))
+    expect run_command("results plan a.csv b.csv") == results_of(
+      0,
+      ["1001,nonreactive,P:A2 0.300<1.000"],
+      ["P at A2 of Q (a.csv:1): WITHHELD: {why}"],
+    )
+  })
+}
+
+test "a well is one test, however often it's transferred or read" with scenarios {
+  larger = "tray Q 384\ntransfer P into Q at A2\ntransfer P into Q at A1\n"
+  copies = [
+    cells_of("A2=0.100 A3=0.140 A4=0.900"),
+    cells_of("A2=0.200 A3=0.280 A4=1.200 A5=0.270 H12=0.180"),
+  ]
+  rows: List<Text> = [
+    "1,nonreactive,P:A2 0.100<0.150",
+    "2,retest,P:A3 0.280>=0.280",
+    "3,retest,P:A4 0.900>=0.150",
+    "4,nonreactive,P:A5 0.270<0.280",
+  ]
+  with_tool(() => {
+    write_file(
+      "plan",
+      "{controls_plan("P")}cutoff P 0.100 above H12\nsamples P A2:A5 1:4\n{larger}",
+    )
+    write_file("a.csv", grid_text("Q", 24, combined(12, copies)))
+    expect run_command("results plan a.csv a.csv")
+      == results_of(1, rows, ["2 of 4 samples have no final result"])
+  })
+}
+
+test "a well with no released reading says why" with scenarios {
+  trays = [
+    "{controls_plan("P1")}cutoff P1 1.000\nsamples P1 A2:A5 1:4\nsample P1 B1 4\n",
+    "{controls_plan("P2")}cutoff P2 1.000\nsample P2 A2 2\nsample P2 A3 4\n",
+    "{controls_plan("P3")}cutoff P3 1.000\nsample P3 A2 3\n",
+  ]
+  rows: List<Text> = [
+    "1,incomplete,P1:A2 no reading",
+    "2,incomplete,P1:A3 0.200<1.000; P2:A2 withheld",
+    "3,incomplete,P1:A4 1.300>=1.000; P3:A2 not read",
+    "4,reactive,P1:A5 1.400>=1.000; P1:B1 1.500>=1.000; P2:A3 withheld",
+  ]
+  messages: List<Text> = [
+    "P2 (a.csv:10): WITHHELD: control H12 read 0.412 but should be 0 to 0.2",
+    "P3 was not read",
+    "3 of 4 samples have no final result",
+  ]
+  with_tool(() => {
+    write_file("plan", trays.join(""))
+    failed = grid_of("P2", "A2=0.100 A3=0.100 H12=0.412")
+    write_file("a.csv", grid_of("P1", "A3=0.200 A4=1.300 A5=1.400 B1=1.500") + failed)
+    expect run_command("results plan a.csv") == results_of(1, rows, messages)
+  })
+}
+
+test "the first tray with a sample and no cutoff is refused, ahead of any batch" with scenarios {
+  with_tool(() => {
+    sound = "{controls_plan("C")}{controls_plan("P1")}cutoff P1 1.000\nsample P1 A2 1\n"
+    write_file("plan", sound + one_sample_plan("Z", 2) + one_sample_plan("B", 3))
+    write_file("a.csv", "not a grid\n")
+    expect run_command("results plan a.csv") == refused("Z has no cutoff")
+  })
+}
+
+test "results exits with 4 if they're all final, but a grid has nothing in it" with scenarios {
+  with_tool(() => {
+    write_file(
+      "plan",
+      "{controls_plan("P")}cutoff P 1.000\nsample P A2 7\nsample P A3 7\ntray Q 384\n",
+    )
+    write_file("a.csv", grid_of("P", "A2=1.800 A3=1.750") + grid_text("Q", 24, combined(12, [])))
+    row = "7,reactive,P:A2 1.800>=1.000; P:A3 1.750>=1.000"
+    expect run_command("results plan a.csv")
+      == results_of(4, [row], ["a.csv:10: the plan puts nothing in Q"])
+  })
+}
+
+test "with no samples, results still has its heading and the whole of a long reason"
+    with scenarios {
+  wells = List.filled_by(96, i => "{Char(u8('A' + i / 12))}{i % 12 + 1}")
+  why = wells.map(well => "control {well} read 3 but should be 1 to 2").join("; ")
+  with_tool(() => {
+    write_file("plan", "tray P 96\n{wells.map(well => "control P {well} 1 2\n").join("")}")
+    write_file("é.csv", grid_text("P", 12, List.filled(96, "3")))
+    expect run_command("results plan é.csv") == results_of(0, [], ["P (é.csv:1): WITHHELD: {why}"])
+  })
+}
+
+test "results that are refused or lost come with no other message" with scenarios {
+  with_tool(() => {
+    write_file("plan", "{one_sample_plan("P", 1)}cutoff P 1\ntray Q 384\n")
+    write_file("a.csv", q_grid() + grid_of("P", "H12=0.412"))
+    expect run_command("results plan a.csv missing") == refused("missing: no such file or folder")
+    expect run_command("results plan").exit_code == 2
+    process = start_command("results plan a.csv")
+    process.close_output()
+    expect process.wait_for_exit(1m) == 3
+    expect process.stderr().lines().size == 1
+  })
+}
+
 fn plain_report(given: Run, names: [Text], as_csv: Bool) -> CommandResult {
   batches = List.filled_by(names.size, i => (names[i], given.batches[i]))
   made = plain.report(given.plan, batches, as_csv) catch e { return plain_refusal(e) }

@@ -8,6 +8,16 @@ import ./source { SampleNumber }
 // A well of a 96-well tray, and the sample that's in it.
 pub data Place { sample: SampleNumber, tray: Id, well: u8 }
 
+// The first tray that has a sample but no cutoff.
+pub fn tray_without_cutoff(described: Plan) -> Id? {
+  for index in 0..described.size() {
+    id = u32(index)
+    if described.cutoff(id) is none and described.holds_samples(id) { return id }
+  }
+
+  none
+}
+
 // Every well that has a sample, in the order of the samples, then of the trays, then of the wells.
 pub fn places(described: Plan) -> List<Place> {
   var found = List<Place>()
