@@ -168,6 +168,10 @@ pub fn any_partial_run() -> Run {
     name = "{sim.one_of(["P", "B", "Lot-7_b.".repeat(9)])}{n}"
     plan.add("tray {name} 96\n")
     if not one_in(12) {
+      plan.add("cutoff {name} {if one_in(8) { "0.9" } else { "1" }}\n")
+    }
+
+    if not one_in(12) {
       plan.add("control {name} A1 1.5 2.5\ncontrol {name} H12 0 0.2\n")
     }
 
@@ -202,6 +206,52 @@ pub fn any_partial_run() -> Run {
 
   Run { plan, batches }
 }
+
+// A run in which a few samples are replicated, and their trays are read again and again, with other
+// readings each time. Each batch has one grid.
+pub fn any_repeated_run() -> Run {
+  var plan = ""
+  sources: List<Text> = ["Z", "P", "B"]
+  for name in sources {
+    controls =
+      ["A1 1.5 2.5", "F12 -1 1", "G12 -1 1", "H12 -1 1"].map(rest => "control {name} {rest}")
+    above = sim.one_of(["", " above H12", " above H12 F12", " above F12 G12 H12"])
+    plan.add("tray {name} 96\n{controls.join("\n")}\ncutoff {name} {near_zero()}{above}\n")
+    for well in 1..Sim.below(6) {
+      plan.add("sample {name} {well_name(well)} {8 + Sim.below(4)}\n")
+    }
+  }
+
+  parts = List.filled_by(4, _ => sim.one_of(sources))
+  plan.add(combined_plan("Q", 384, parts) + combined_plan("R", 1536, ["", "Q", "Q"]))
+  batches = List.filled_by(1 + Sim.below(4), _ => match Sim.below(6) {
+    4 => grid_text("Q", 24, four_repeats())
+    5 => grid_text("R", 48, combined(24, [[], four_repeats(), four_repeats()]))
+    else => grid_text(sim.one_of(sources), 12, repeat_cells())
+  })
+
+  Run { plan, batches }
+}
+
+// There are few of these, so a reading is often just at its cutoff.
+fn near_zero() -> Text {
+  sim.one_of(["0", "-0.0", "0.1", "-0.10", "0.200", "-0.0004", "0.03333", "0.1001"])
+}
+
+fn repeat_cells() -> List<Text> {
+  var cells: List<Text> = List.filled(96, "")
+  cells[0] = if one_in(6) { "3" } else { "2" }
+  for well in [71, 83, 95] { cells[well] = near_zero() }
+  for well in 1..5 {
+    if not one_in(8) {
+      cells[well] = if one_in(4) { "-1" } else { near_zero() }
+    }
+  }
+
+  cells
+}
+
+fn four_repeats() -> List<Text> { combined(12, List.filled_by(4, _ => repeat_cells())) }
 
 // Changes a byte, or drops, repeats or moves a line. The result may still be valid.
 pub fn damaged(text: Str) -> Text {

@@ -573,6 +573,12 @@ fn plain_report(given: Run, names: [Text], as_csv: Bool) -> CommandResult {
   }
 }
 
+fn plain_results(given: Run, names: [Text]) -> CommandResult {
+  batches = List.filled_by(names.size, i => (names[i], given.batches[i]))
+  made = plain.results(given.plan, batches) catch e { return plain_refusal(e) }
+  results_of(made.exit_code, made.rows, made.messages)
+}
+
 fn plain_refusal(reason: plain.Refused) -> CommandResult {
   refused("{system.unquoted_line(reason.message)}")
 }
@@ -586,6 +592,7 @@ fn expect_plain_answers(given: Run, piece_bytes: PieceBytes) {
     for i, name in names { write_file("./{name}", given.batches[i]) }
     expect run_command("report plan {names.join(" ")}") == plain_report(given, names, false)
     expect run_command("report plan {names.join(" ")} --csv") == plain_report(given, names, true)
+    expect run_command("results plan {names.join(" ")}") == plain_results(given, names)
     layout = (CommandResult { stdout: plain.layout(given.plan) }) catch e { plain_refusal(e) }
     expect run_command("layout plan") == layout
   })
@@ -605,6 +612,33 @@ test "a generated run gets the plain version's answers" (_seed: u64) with scenar
 
 test "a partial run gets the plain version's answers" (_seed: u64) with scenarios {
   expect_plain_answers(generated.any_partial_run(), any_piece_bytes())
+}
+
+test "a repeated run gets the plain version's answers" (_seed: u64) with scenarios {
+  expect_plain_answers(generated.any_repeated_run(), any_piece_bytes())
+}
+
+// Each row's sample and result, without its wells.
+fn decided_from(files: Str) -> List<Text> {
+  ran = run_command("results plan {files}")
+  expect ran.exit_code != 2
+  ran.stdout.lines().map(row => "{row.cut_last(',').0}")
+}
+
+test "no result changes if files or grids are reordered or given twice" (_seed: u64)
+    with scenarios {
+  given = generated.any_repeated_run()
+  in_order = List.filled_by(given.batches.size, i => i)
+  var mixed = in_order + List.filled_by(Sim.below(3), _ => sim.one_of(in_order))
+  for i in 1..mixed.size { mixed.swap(i, Sim.below(i + 1)) }
+  with_tool(() => {
+    write_file("plan", given.plan)
+    for i, text in given.batches { write_file("batch{i}", text) }
+    write_file("joined", mixed.map(i => given.batches[i]).join(""))
+    expected = decided_from(in_order.map(i => "batch{i}").join(" "))
+    expect decided_from(mixed.map(i => "batch{i}").join(" ")) == expected
+    expect decided_from("joined") == expected
+  })
 }
 
 test "a damaged run gets the plain version's answers" (_seed: u64) with scenarios {

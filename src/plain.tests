@@ -425,6 +425,103 @@ pub fn report(plan_text: Str, batches: [(Text, Text)], as_csv: Bool) -> Report {
   made
 }
 
+// A released reading, and how it's shown with its cutoff.
+data Judged { is_reactive: Bool, text: Text }
+
+fn judge(cutoff: Cutoff, scan: Scan, placed: Placed, got: Number) -> Judged {
+  count = max(cutoff.above.size, 1)
+  var controls: i128 = 0
+  for well in cutoff.above {
+    controls += scan.readings[scan.format.index(placed.wells[well])]?.value else panic("it passed")
+  }
+
+  // The cutoff that's shown is found by counting up from just below it.
+  places = max(got.text.cut('.').1?.size else 0, 3)
+  step = Int(10).pow(17 - places)
+  var steps = (cutoff.number.value + controls / count) / step - 2
+  while (steps * step - cutoff.number.value) * count < controls { steps += 1 }
+  var shown = "{steps.abs()}".pad_start(places + 1, '0')
+  shown.insert(shown.size - places, ".")
+  if steps < 0 { shown.insert(0, "-") }
+  is_reactive = (got.value - cutoff.number.value) * count >= controls
+  Judged { is_reactive, text: "{got.text}{if is_reactive { ">=" } else { "<" }}{shown}" }
+}
+
+// One copy of a 96-well tray in a scan.
+data Seen { scan: read Scan, placed: read Placed, is_released: Bool }
+
+// Returns whether a well is reactive, or none if it has no released reading, and how it's shown.
+fn test_well(tray: Tray, copies: [Seen], well: Int) -> (Bool?, Text) {
+  if copies.is_empty() { return (none, "not read") }
+  if not copies.any(seen => seen.is_released) { return (none, "withheld") }
+  var judged = List<Judged>()
+  for seen in copies {
+    got = seen.scan.readings[seen.scan.format.index(seen.placed.wells[well])] else continue
+    cutoff = tray.cutoff else panic("the plan was checked")
+    if seen.is_released { judged.push(judge(cutoff, seen.scan, seen.placed, got)) }
+  }
+
+  if judged.is_empty() { return (none, "no reading") }
+  shown = judged[judged.find_where(one => one.is_reactive) else 0]
+  (shown.is_reactive, shown.text)
+}
+
+fn decide(wells: [Bool?]) -> Str {
+  (reactive, nonreactive) = (wells.count(well => well == true), wells.count(well => well == false))
+  if reactive >= 2 { return "reactive" }
+  if wells.has(none) { return "incomplete" }
+  if reactive == 1 and nonreactive < 2 { "retest" } else { "nonreactive" }
+}
+
+pub data Results { rows: List<Text>, messages: List<Text>, exit_code: u8 }
+
+pub fn results(plan_text: Str, batches: [(Text, Text)]) -> Results {
+  trays = parse_plan(plan_text)
+  for name, tray in trays {
+    if tray.cutoff is none and tray.labels.any(label => label.to_int() is not none) {
+      fail refuse("{name} has no cutoff")
+    }
+  }
+
+  scans = batches.flat_map(((file, text)) => parse_batch(trays, file, text))
+  var by_sample = Map<Int, List<(Bool?, Text)>>()
+  for name, tray in trays {
+    var copies = List<Seen>()
+    for scan in scans {
+      for placed in known(trays, scan.name).placed {
+        if placed.name() != name { continue }
+        copies.push(Seen { scan, placed, is_released: reason(trays, scan, placed) == "" })
+      }
+    }
+
+    for well, label in tray.labels {
+      sample = label.to_int() else continue
+      (is_reactive, text) = test_well(tray, copies, well)
+      shown = "{name}:{Format.wells96.well_at(well).name()} {text}"
+      by_sample.get_or_insert(sample, []).push((is_reactive, shown))
+    }
+  }
+
+  var rows = List<Text>(), unsettled = 0
+  for sample in by_sample.keys().sorted() {
+    wells = by_sample.get(sample) else panic("it's a key")
+    decided = decide(wells.map(well => well.0))
+    rows.push("{sample},{decided},{wells.map(well => well.1).join("; ")}")
+    unsettled += Int(decided is "incomplete" | "retest")
+  }
+
+  reported = report(plan_text, batches, false)
+  var messages =
+    reported.text.lines().filter(line => line.contains(": WITHHELD: ")).map(line => "{line}")
+  messages.extend(reported.gaps)
+  if unsettled > 0 {
+    messages.push("{unsettled} of {rows.size} samples have no final result")
+  }
+
+  exit_code: u8 = if unsettled > 0 { 1 } else if reported.gaps.is_empty() { 0 } else { 4 }
+  Results { rows, messages, exit_code }
+}
+
 pub fn layout(plan_text: Str) -> Text {
   trays = parse_plan(plan_text)
   var text = ""
