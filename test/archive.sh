@@ -35,3 +35,17 @@ seq -f 'plates: P%.0f was not read' 2241 224000 | cmp - named
 
 python3 "$generate" . --odd --scans 1100
 expect_reports "399669337 16748421" "2927402436 53524949"
+
+# Cutoffs don't change a report.
+python3 "$generate" . --odd --scans 1100 --cutoffs
+expect_reports "399669337 16748421" "2927402436 53524949"
+python3 "$generate" . --cutoffs
+expect_sum "1845590391 470867329" plan.txt batch*
+
+# This is the checksum of rows that were worked out from the report's CSV, with awk and sort.
+found=$("$PROGRAM" results plan.txt batch* 2> err | cksum)
+[ "$found" = "3299205526 933326058" ] || { echo "results: got $found: $(tail -n 1 err)"; exit 1; }
+{
+  "$PROGRAM" report plan.txt batch* 2> /dev/null | grep WITHHELD
+  echo "960177 of 20814979 samples have no final result"
+} | sed 's/^/plates: /' | cmp - err

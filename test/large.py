@@ -10,6 +10,7 @@ import random
 import subprocess
 import sys
 import time
+from collections import defaultdict
 
 LARGE_TRAYS = int(sys.argv[1]) if len(sys.argv) > 1 else 100
 ROWS = [chr(65 + i) for i in range(26)] + ["A" + chr(65 + i) for i in range(6)]
@@ -87,3 +88,35 @@ for at, line in enumerate(shown):
     for (r, c), (_, _, sample, _) in (wells or {}).items():
         assert shown[at + 2 + r].split()[c + 1] == sample.replace("control", "ctrl")
 assert not layouts
+
+# Now each sample is in many trays, so that a sort on several cores has to keep its wells in order.
+sources = [line.split()[1] for line in plan if line.startswith("samples")]
+firsts = {name: rng.randrange(len(sources) * 20) for name in sources}
+with open("replicates", "w") as file:
+    for line in plan:
+        word, name = line.split()[:2]
+        if word == "samples":
+            line = f"samples {name} A2:H11 {firsts[name]}:{firsts[name] + 79}"
+            line += f"\ncutoff {name} 2.95 above H12"
+        file.write(line + "\n")
+
+values = {(tray, well): value for tray, well, _, value, _ in expected.values()}
+by_sample = defaultdict(list)
+for name in sources:
+    for i in range(80):
+        well = name_of(i // 10, i % 10 + 1)
+        value = values[name, well]
+        found = f"{value}{'>=' if float(value) >= 3 else '<'}3.000" if value else "withheld"
+        by_sample[firsts[name] + i].append(f"{name}:{well} {found}")
+
+
+def row_of(sample):
+    wells = "; ".join(by_sample[sample])
+    if wells.count(">=") >= 2:
+        return f"{sample},reactive,{wells}"
+    if "withheld" in wells:
+        return f"{sample},incomplete,{wells}"
+    return f"{sample},{'retest' if '>=' in wells and wells.count('<') < 2 else 'nonreactive'},{wells}"
+
+
+assert run(1, "results", "replicates", "batch")[1:] == [row_of(n) for n in sorted(by_sample)]
