@@ -38,7 +38,8 @@ expect_reports "399669337 16748421" "2927402436 53524949"
 
 # Cutoffs don't change a report.
 python3 "$generate" . --odd --scans 1100 --cutoffs
-expect_reports "399669337 16748421" "2927402436 53524949"
+grep -v '^cutoff' plan.txt > bare.txt
+expect_sum "$("$PROGRAM" report bare.txt batch* 2> /dev/null | cksum)" plan.txt batch*
 python3 "$generate" . --cutoffs
 expect_sum "1845590391 470867329" plan.txt batch*
 
