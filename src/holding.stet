@@ -47,6 +47,10 @@ pub spec fn Holding.fills_just(self, set: WellSet) -> Bool {
   every well in 0..source_wells { @fills(well) == set.includes(well) }
 }
 
+pub spec fn Holding.has_control(self, well: Int) -> Bool {
+  any control in @controls { control.well == well }
+}
+
 // No well is filled in both.
 pub spec fn Holding.has_room_for(self, added: Holding) -> Bool {
   every well in 0..source_wells { not (@fills(well) and added.fills(well)) }

@@ -163,8 +163,18 @@ pub fn Page.prefetch(self, start: u32, end: u32) {
 
 // The wells that some of the entries put controls in.
 pub fn Page.control_wells(self, start: u32, end: u32) -> WellSet {
+  proved require start <= end <= @added.size
+  claim every well in 0..source_wells {
+    result.includes(well) == total(@added[start..end]).has_control(well)
+  }
+
   var found = WellSet {}
-  for entry in @entries[start..end] {
+  for done, entry in @entries[start..end] {
+    invariant every well in 0..source_wells {
+      found.includes(well) == total(@added[start..start + done]).has_control(well)
+    }
+
+    proof unfold is_stored(entry, @words, @added[start + done])
     if entry is :control(well, _) { found = found.union(WellSet.only(well)) }
   }
 

@@ -201,6 +201,9 @@ fn Plan.pour(self, fill: Fill, edit into: Source) {
 
 // The wells that have controls. This is much less work than pouring the samples too.
 fn Plan.control_wells(self, fill: Fill) -> WellSet {
+  proved require fill.is_sound(@earlier, @pages)
+  claim every well in 0..source_wells { result.includes(well) == fill.held.has_control(well) }
+
   if fill.span.end == 0 { return WellSet {} }
   latest = @pages[fill.span.page].control_wells(fill.span.start, fill.span.end)
   if fill.earlier_end == 0 { return latest }
@@ -251,6 +254,8 @@ pub fn Draft.filled_wells(self, id: Id) -> WellSet {
 }
 
 pub fn Draft.control_wells(self, id: Id) -> WellSet {
+  claim every well in 0..source_wells { result.includes(well) == @plan.held(id).has_control(well) }
+
   :wells96(fill) = @plan.trays[id] else return WellSet {}
   @plan.control_wells(fill)
 }
@@ -350,6 +355,14 @@ fn Draft.page_with_room(edit self) -> u32 {
 }
 
 pub fn Draft.set_cutoff(edit self, id: Id, rule: CutoffRule) {
+  claim succeeds == (old self).may_have_cutoff(id, rule)
+  claim every other: Id {
+    @plan.cutoff(other)
+      == if succeeds and other == id { some(rule) } else { (old @plan).cutoff(other) }
+  }
+
+  claim @is_same_for_others(old self, -1) and identical(@plan.pages, old @plan.pages)
+
   if not @is_open(id) { fail Refusal.transferred }
   if @plan.format(id) is not :wells96 { fail Refusal.wrong_format }
   if @plan.cutoff(id) is not none { fail Refusal.cutoff_taken }

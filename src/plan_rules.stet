@@ -151,6 +151,15 @@ pub spec fn Draft.has_filled(
     }
 }
 
+spec fn Draft.may_have_cutoff(self, id: Id, rule: CutoffRule) -> Bool {
+  @plan.has_format(id, :wells96)
+    and @is_transferred.get(id) == false
+    and @plan.cutoff(id) is none
+    and every well in 0..source_wells {
+      if rule.above.includes(well) { @plan.held(id).has_control(well) }
+    }
+}
+
 // Each tray still has all that it had, and one that was transferred hasn't changed at all.
 pub spec fn Draft.keeps(self, before: Draft) -> Bool {
   opaque

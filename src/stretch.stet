@@ -307,8 +307,9 @@ inline fn Step.apply(
   claim draft.keeps(old draft) and if result { is_done(self, draft.plan) }
   claim draft.plan.entries(page_number) == (old draft).plan.entries(page_number)
   claim if self is :fill(group) { draft.has_filled(old draft, old tray, group.held, result) }
-  claim if self is :fill(_) | :receive(_, _) { tray == old tray }
+  claim if self is :fill(_) | :receive(_, _) | :set_cutoff(_) { tray == old tray }
   claim if result and self is :declare(format, _) { draft.plan.has_format(tray, format) }
+  claim if result and self is :set_cutoff(rule) { draft.plan.cutoff(tray) == rule }
 
   // A transfer that's accepted was made, into its own quadrant, and that quadrant was free.
   claim if result and self is :receive(quadrant, name) {

@@ -95,6 +95,10 @@ pub fn WellSet.overlaps(self, other: WellSet) -> Bool {
 }
 
 pub fn WellSet.has_all(self, other: WellSet) -> Bool {
+  claim result == every well in 0..source_wells {
+    if other.includes(well) { @includes(well) }
+  }
+
   not other.overlaps(WellSet { low: ~@low, high: ~@high })
 }
 
