@@ -1,4 +1,6 @@
 // The reading at which a well becomes reactive.
+import ./geometry { source_wells }
+import ./numerals { lane_value, ten_to }
 import ./reading { Reading, max_digits, powers_of_ten }
 import ./shuffle { Grid }
 import ./wells { WellSet }
@@ -10,19 +12,47 @@ pub data CutoffRule { number: Reading, above: WellSet }
 // fraction `total / count`, in the units of `Reading.value`.
 pub data Cutoff { total: i128, count: Int } where count >= 1
 
+// The wells before `end` that the rule names.
+spec fn CutoffRule.named(self, end: Int) -> [Int] {
+  range_list(0, end).filter(well => @above.includes(well))
+}
+
+spec fn sum_of(readings: [Int], named: [Int]) -> Int {
+  named.sum(well => lane_value(readings.get(well) else 0))
+}
+
+// It's the rule's number, plus the mean of these readings in any wells that the rule names.
+pub spec fn Cutoff.follows(self, rule: CutoffRule, readings: [Int]) -> Bool {
+  named = rule.named(source_wells)
+  @count == max(named.size, 1)
+    and @total == lane_value(rule.number.lane()) * @count + sum_of(readings, named)
+}
+
 // Takes the readings of a released tray.
 pub fn CutoffRule.applied_to(self, readings: Grid) -> Cutoff {
-  var total: i128 = 0, count = 0, left = @above
-  while left.take_first() is some(well) {
+  claim result.follows(self, readings)
+
+  var sum: i128 = 0, count = 0
+  for well in 0..source_wells {
+    invariant count == @named(well).size and sum == sum_of(readings, @named(well))
+
+    if not @above.has(well) { continue }
     got = reading.from_lane(readings[well]) else panic("a released tray's controls have readings")
-    total += @number.value() + got.value()
+    sum += got.value()
     count += 1
   }
 
-  if count == 0 { Cutoff { total: @number.value(), count: 1 } } else { Cutoff { total, count } }
+  count = max(count, 1)
+  Cutoff { total: @number.value() * count + sum, count }
 }
 
-pub fn Cutoff.is_reached_by(self, got: Reading) -> Bool { got.value() * @count >= @total }
+pub fn Cutoff.is_reached_by(self, got: Reading) -> Bool {
+  claim result == @is_at_most(got.lane())
+
+  got.value() * @count >= @total
+}
+
+pub spec fn Cutoff.is_at_most(self, lane: Int) -> Bool { @total <= lane_value(lane) * @count }
 
 const min_places = 3
 
@@ -36,6 +66,23 @@ pub fn Cutoff.text_for(self, got: Reading) -> Text {
 
 // Returns the digits of the least number with this many places that isn't below it.
 fn Cutoff.rounded_up(self, places: Int) -> i128 {
+  require 0 <= places <= max_digits
+  claim (result - 1) * ten_to(17 - places) * @count
+    < @total
+    <= result * ten_to(17 - places) * @count
+
+  proof reading.powers_are_listed(max_digits - places)
   unit = i128(@count) * powers_of_ten[max_digits - places]
   @total.div_round(unit, :ceiling) else panic("the unit is positive")
+}
+
+// Rounding never makes a row look wrong, as 0.150<0.150 would.
+pub proof fn rounding_keeps_the_comparison(exact: Cutoff, got: Reading, places: Int) {
+  require got.places() <= places <= max_digits
+  claim exact.is_reached_by(got) == (got.value() >= exact.rounded_up(places) * ten_to(17 - places))
+
+  numerals.powers_multiply(places - got.places(), 17 - places)
+  size = got.lane() / 64 * ten_to(places - got.places())
+  digits = if got.lane() / 32 % 2 == 1 { -size } else { size }
+  prove lane_value(got.lane()) == digits * ten_to(17 - places)
 }

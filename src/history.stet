@@ -1,5 +1,6 @@
 // All the times that a 96-well tray was read, and what they show of each of its wells.
 import ./cutoff { Cutoff }
+import ./numerals { is_reading }
 import ./reading { Reading }
 import ./shuffle { Grid }
 import ./source { WellIndex }
@@ -17,9 +18,40 @@ pub type Finding =
   | withheld
   | not_read
 
+spec fn Release.is_reactive(self, well: WellIndex) -> Bool {
+  is_reading(@readings[well]) and @cutoff.is_at_most(@readings[well])
+}
+
+pub spec fn History.has_reading(self, well: WellIndex) -> Bool {
+  any release in @releases { is_reading(release.readings[well]) }
+}
+
+pub spec fn History.is_reactive(self, well: WellIndex) -> Bool {
+  any release in @releases { release.is_reactive(well) }
+}
+
+spec fn is_from(release: Release?, well: WellIndex, got: Reading, cutoff: Cutoff) -> Bool {
+  release is some(found) and found.readings[well] == got.lane() and found.cutoff == cutoff
+}
+
 // A well is one test, however often it was read. This has its first reactive reading, or else its
 // first one.
 pub fn History.finding(self, well: WellIndex) -> Finding {
+  claim match result {
+    :reactive(got, cutoff) =>
+      is_from(@releases.first_where(release => release.is_reactive(well)), well, got, cutoff)
+    :nonreactive(got, cutoff) => not @is_reactive(well)
+      and is_from(
+        @releases.first_where(release => is_reading(release.readings[well])),
+        well,
+        got,
+        cutoff,
+      )
+    :no_reading => @releases.size > 0 and not @has_reading(well)
+    :withheld => @releases.size == 0 and @was_withheld
+    :not_read => @releases.size == 0 and not @was_withheld
+  }
+
   if @releases.is_empty() {
     return if @was_withheld { :withheld } else { :not_read }
   }

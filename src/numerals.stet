@@ -37,6 +37,13 @@ pub spec fn ten_to(power: Int) -> Int {
   if power <= 0 { 1 } else { 10 * ten_to(power - 1) }
 }
 
+pub proof fn powers_multiply(one: Int, other: Int) {
+  require one >= 0, other >= 0
+  claim ten_to(one + other) == ten_to(one) * ten_to(other)
+
+  if one > 0 { powers_multiply(one - 1, other) }
+}
+
 // A number's exact value, in units of the 17th decimal place.
 pub spec fn amount(is_negative: Bool, digits: Int, places: Int) -> Int {
   size = digits * ten_to(17 - places)
