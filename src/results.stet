@@ -16,8 +16,9 @@ pub data Counts { total: Int = 0, unsettled: Int = 0 }
 
 data Piece { text: Text = "", counts: Counts = Counts {} }
 
-// `places` is as `samples.places` gives it.
 pub fn print(known: Names, histories: [History], places: [Place], piece_bytes: Size) -> Counts {
+  proved require samples.are_sorted(places)
+
   io.write_stdout(heading)
   size = piece_bytes.ceil_div(place_bytes)
   cores.fold(
@@ -35,6 +36,8 @@ pub fn print(known: Names, histories: [History], places: [Place], piece_bytes: S
 
 // Makes the rows of the samples whose first place is from `first` up to `end`.
 fn make(known: Names, histories: [History], places: [Place], first: Size, end: Size) -> Piece {
+  proved require samples.are_sorted(places)
+
   var piece = Piece {}
   for at in first..end {
     if samples.starting_at(places, at) is some(own) { piece.add_row(known, histories, own) }
@@ -45,8 +48,7 @@ fn make(known: Names, histories: [History], places: [Place], first: Size, end: S
 
 // No cell needs quoting, since a tray's name has no comma or quote.
 fn Piece.add_row(edit self, known: Names, histories: [History], own: [Place]) {
-  findings = own.map(place => histories[place.tray].finding(place.well))
-  decided = samples.result_of(findings)
+  samples.Judgment { decided, findings } = samples.judge(histories, own)
   @text.add("{own[0].sample},{decided.name},")
   for at, place in own {
     if at > 0 { @text.add("; ") }

@@ -1,6 +1,9 @@
 // Finds the wells that each sample is in, and gives it one result.
+part samples_rules
+
 import parallel
-import ./history { Finding }
+import ./geometry { source_wells }
+import ./history { Finding, History, Release }
 import ./names { Id }
 import ./plan { Plan }
 import ./source { SampleNumber }
@@ -10,6 +13,13 @@ pub data Place { sample: SampleNumber, tray: Id, well: u8 }
 
 // The first tray that has a sample but no cutoff.
 pub fn tray_without_cutoff(described: Plan) -> Id? {
+  claim if result is some(id) { described.has_a_sample(id) and described.cutoff(id) is none }
+  claim every id: Id {
+    if described.has_a_sample(id) and described.cutoff(id) is none {
+      result is some(first) and first <= id
+    }
+  }
+
   for index in 0..described.size() {
     id = u32(index)
     if described.cutoff(id) is none and described.holds_samples(id) { return id }
@@ -20,15 +30,36 @@ pub fn tray_without_cutoff(described: Plan) -> Id? {
 
 // Every well that has a sample, in the order of the samples, then of the trays, then of the wells.
 pub fn places(described: Plan) -> List<Place> {
+  claim every place: Place { result.count_of(place) == Int(place.is_in(described)) }
+  claim are_sorted(result)
+
   var found = List<Place>()
-  for id in 0..described.size() { add_places(described, u32(id), edit found) }
+  for id in 0..described.size() {
+    invariant every place: Place {
+      found.count_of(place) == Int(place.tray < id and place.is_in(described))
+    }
+
+    add_places(described, u32(id), edit found)
+  }
+
   parallel.sort_by_int(edit found, place => place.sample)
   found
 }
 
 fn add_places(described: Plan, tray: Id, edit found: List<Place>) {
+  claim every place: Place {
+    found.count_of(place)
+      == (old found).count_of(place) + Int(place.tray == tray and place.is_in(described))
+  }
+
   original = described.source(tray) else return
   for well, lane in original.contents {
+    invariant every place: Place {
+      found.count_of(place)
+        == (old found).count_of(place)
+          + Int(place.tray == tray and place.well < well and place.is_in(described))
+    }
+
     if source.content_of(lane) is :sample(sample) {
       found.push(Place { sample, tray, well: u8(well) })
     }
@@ -37,6 +68,13 @@ fn add_places(described: Plan, tray: Id, edit found: List<Place>) {
 
 // If the place at `first` is its sample's first, returns all of that sample's.
 pub fn starting_at(sorted: [Place], first: Size) -> [Place]? {
+  require first < sorted.size
+  proved require are_sorted(sorted)
+  claim (result is none) == any place in sorted[..first] { place.sample == sorted[first].sample }
+  claim if result is some(own) {
+    own == sorted.filter(place => place.sample == sorted[first].sample)
+  }
+
   sample = sorted[first].sample
   if first > 0 and sorted[first - 1].sample == sample { return none }
   var end = first + 1
@@ -51,8 +89,28 @@ pub table SampleResult | is_final: Bool {
   nonreactive          | true
 }
 
-// Takes a finding for each of the sample's wells.
-pub fn result_of(findings: [Finding]) -> SampleResult {
+pub data Judgment { decided: SampleResult, findings: List<Finding> }
+
+// Takes all of one sample's places, and has a finding for each.
+pub fn judge(histories: [History], own: [Place]) -> Judgment {
+  claim result.decided == result_by_rule(histories, own)
+
+  var findings = List<Finding>()
+  for done, place in own {
+    invariant findings.size == done
+    invariant findings.count(finding => finding is :reactive(_, _))
+      == own[..done].count(other => other.is_reactive(histories))
+    invariant findings.count(finding => finding is :nonreactive(_, _))
+      == own[..done].count(other => other.is_nonreactive(histories))
+
+    findings.push(histories[place.tray].finding(place.well))
+  }
+
+  proof read_wells_are_counted(histories, own)
+  Judgment { decided: result_of(findings), findings }
+}
+
+fn result_of(findings: [Finding]) -> SampleResult {
   reactive = findings.count(finding => finding is :reactive(_, _))
   nonreactive = findings.count(finding => finding is :nonreactive(_, _))
   if reactive >= 2 { return :reactive }
