@@ -17,6 +17,13 @@ pub fn gather(described: Plan, batches: [Batch], file_names: [Text]) -> Evidence
 }
 
 fn Evidence.add_batch(edit self, described: Plan, parsed: Batch, file_name: Str) {
+  // Each scan is added once, in order, as it was loaded from this plan and this batch.
+  claim before Evidence.add_scan(_, given, scan, _) {
+    identical(given, described) and scan.is_loaded(described, parsed, Evidence.add_scan.calls.size)
+  }
+
+  claim Evidence.add_scan.calls.size == parsed.scans.size
+
   var scans = Format.all.map(format => Scan.new(format))
   for index, stored in parsed.scans {
     edit scan = scans[Int(stored.format)]
@@ -26,7 +33,12 @@ fn Evidence.add_batch(edit self, described: Plan, parsed: Batch, file_name: Str)
 }
 
 fn Evidence.add_scan(edit self, described: Plan, scan: Scan, file_name: Str) {
-  for outcome in review.outcomes(scan) {
+  claim have_gained(@histories, old @histories, described, review.outcomes(scan))
+
+  outcomes = review.outcomes(scan)
+  for done, outcome in outcomes {
+    invariant have_gained(@histories, old @histories, described, outcomes[..done])
+
     record(described, outcome, edit @histories[outcome.source.id])
     if outcome.verdict is :withheld(reason) {
       origin = "{file_name}:{scan.line_number}"
@@ -37,8 +49,39 @@ fn Evidence.add_scan(edit self, described: Plan, scan: Scan, file_name: Str) {
   }
 }
 
+// Each tray has the releases that it had, and those of its own outcomes, and no others.
+spec fn have_gained(
+  histories: [History],
+  before: [History],
+  described: Plan,
+  outcomes: [Outcome],
+) -> Bool {
+  histories.size == before.size and every id, own in histories {
+    every release: Release {
+      own.releases.has(release)
+        == (before[id].releases.has(release) or any outcome in outcomes {
+          outcome.source.id == id and is_release_of(release, described, outcome)
+        })
+    }
+  }
+}
+
+// The outcome released these readings, and the cutoff is its own tray's, applied to them.
+spec fn is_release_of(release: Release, described: Plan, outcome: Outcome) -> Bool {
+  outcome.verdict is :released(readings)
+    and release.readings == readings
+    and described.cutoff(outcome.source.id) is some(rule)
+    and release.cutoff.follows(rule, readings)
+}
+
 // A tray with no cutoff has no samples, so its readings aren't needed.
 fn record(described: Plan, outcome: Outcome, edit into: History) {
+  claim (old into).releases.is_prefix_of(into.releases)
+  claim every release: Release {
+    into.releases.has(release)
+      == ((old into).releases.has(release) or is_release_of(release, described, outcome))
+  }
+
   match outcome.verdict {
     :withheld(_) => into.was_withheld = true
     :released(readings) => if described.cutoff(outcome.source.id) is some(rule) {

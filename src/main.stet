@@ -84,6 +84,12 @@ fn show_report(described: Plan, paths: [cli.File], style: Style, piece_bytes: Pi
 }
 
 fn show_results(described: Plan, paths: [cli.File], piece_bytes: PieceBytes) -> u8 {
+  claim before files.read_batches(_, _, _) {
+    every id: Id {
+      if described.has_a_sample(id) { described.cutoff(id) is not none }
+    }
+  }
+
   if samples.tray_without_cutoff(described) is some(id) {
     fail BadInput { message: "{described.names.shown(id)} has no cutoff" }
   }

@@ -38,6 +38,13 @@ pub fn print(known: Names, histories: [History], places: [Place], piece_bytes: S
 fn make(known: Names, histories: [History], places: [Place], first: Size, end: Size) -> Piece {
   proved require samples.are_sorted(places)
 
+  // A row is made from all of one sample's places, and no others.
+  claim before Piece.add_row(_, _, given, own) {
+    identical(given, histories) and any at in first..end {
+      own == places.filter(place => place.sample == places.get(at)?.sample)
+    }
+  }
+
   var piece = Piece {}
   for at in first..end {
     if samples.starting_at(places, at) is some(own) { piece.add_row(known, histories, own) }
@@ -48,6 +55,13 @@ fn make(known: Names, histories: [History], places: [Place], first: Size, end: S
 
 // No cell needs quoting, since a tray's name has no comma or quote.
 fn Piece.add_row(edit self, known: Names, histories: [History], own: [Place]) {
+  claim own.first() is some(first)
+    and (old @text + "{first.sample},{samples.result_by_rule(histories, own).name},").is_prefix_of(
+      @text
+    )
+  claim @counts.unsettled
+    == old @counts.unsettled + Int(samples.result_by_rule(histories, own) is :incomplete | :retest)
+
   samples.Judgment { decided, findings } = samples.judge(histories, own)
   @text.add("{own[0].sample},{decided.name},")
   for at, place in own {
