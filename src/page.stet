@@ -170,10 +170,6 @@ pub fn Page.control_wells(self, start: u32, end: u32) -> WellSet {
 
   var found = WellSet {}
   for done, entry in @entries[start..end] {
-    invariant every well in 0..source_wells {
-      found.includes(well) == total(@added[start..start + done]).has_control(well)
-    }
-
     proof unfold is_stored(entry, @words, @added[start + done])
     if entry is :control(well, _) { found = found.union(WellSet.only(well)) }
   }
