@@ -166,6 +166,23 @@ These are about the code that the command runs, for every input on which it does
 - `report` exits with 0 only if each tray that holds a sample is in a grid, and the total of
   withheld trays is 0. Adding up that total is only tested.
 
+**Final results** (plan.stet, cutoff.stet, evidence.stet, history.stet, samples.stet, results.stet)
+- A tray takes a cutoff just when it has 96 wells, hasn't been transferred, has none yet and has a
+  control in each well that's named. That changes no well, and no other tray's cutoff.
+- No batch is read for `results` unless each tray with a sample has a cutoff.
+- Each scan of a batch is gathered once. A tray with a cutoff gains just the readings that were
+  released for it, each copy's with the cutoff that its own controls give.
+- A reading is compared with its cutoff exactly. The cutoff's rounded value is the least that isn't
+  below it, and would give the same answer.
+- A well has the first reactive reading that was gathered for it, or else the first, with that
+  reading's cutoff.
+- Each well that has a sample is listed once, and the samples are in rising order. A row is made from
+  all of one sample's wells in that list and no others, and starts with its number and its result by
+  the four rules.
+- A sample is never `nonreactive` while one of its wells has no gathered reading, or two are reactive.
+- No result depends on the order of a tray's released copies, or on how often one comes. That
+  reordered or repeated files give the same copies is only tested.
+
 ### Where the proofs stop
 
 These are only tested:
@@ -178,6 +195,10 @@ These are only tested:
 - That each grid is stored once and in order, pairing a batch with its file's name, joining the
   scans' text and writing it in order, the totals, and the rest of the exit code.
 - Printing the lines that name what's unaccounted for.
+- That a cutoff names each well once, and that later lines leave it as it was.
+- In `results`: that every batch is gathered, in the report's order, that each sample's row is written
+  once and in order, and the order and text of the wells in it. So are the choice between `withheld`
+  and `not read`, standard error and the exit code.
 - Quoting a file's name or a reason in CSV, and the text that `layout` prints.
 
 The tests compare the whole program with src/plain.tests, a plain version that pipettes one well at
@@ -194,6 +215,9 @@ the times of a report on it, on four cores with AVX-512.
 |-|-|-|-|-|
 | Grids | 470 MB | 0.05 s | 0.2 s | 105 MB |
 | CSV | 1,420 MB | 0.07 s | 0.5 s | 113 MB |
+
+With `--cutoffs` the plan has a cutoff for each tray, and checking those adds about 5 ms. `results`
+then takes 2 s and 760 MB, and prints 21 million rows in 930 MB.
 
 A report uses every core, unless `STET_CORES` gives a number. Batches are held in memory, packed, so
 that a bad one prints no partial report. A file that's a pipe, or has a mistake, is read whole.
