@@ -1,7 +1,10 @@
 # Notes
 
 ## Open questions about the spec
-None.
+A reading that's off the scale says only which side of its number the value is on. The ticket doesn't say what to do when that isn't enough, so the program never guesses:
+- **Should a negative control that reads `<0.010` pass limits of 0.000 to 0.200?** For now any control that's off the scale fails, since its value may be outside its limits (readings can be negative), and it has no value for a cutoff's mean. If negative controls often read so, many trays will be withheld.
+- **Does a reading that's off the scale rule out that a tray was backward?** Only if it can't be within the limits of the control that would be there. Otherwise rule 4 could be broken, so in rule 5 controls that might pass the other way round count as passing that way.
+- **What is `>4.000` against a cutoff of 5.000, or `<0.010` against 0.005?** For now it's undecided, and shown as `>4.000?5.000`. Its sample is `incomplete`, unless it would get the same result either way.
 
 ## Rules that must always hold
 1. Every reading is attributed to exactly the sample that the transfers put in that well.
@@ -16,6 +19,7 @@ None.
 10. In `results`, each sample in the plan has exactly one row, resting only on its own wells' released readings, each against the cutoff of its own copy and grid.
 11. A sample is never `nonreactive` while one of its wells lacks a released reading, or two are reactive.
 12. Reordering the files or grids, or giving one twice, never changes which of the four results a sample gets.
+13. A reading that's off the scale is never shown without its mark, and no other reading gains one.
 
 ## Other rules
 - A sample number is a whole number below 2^63, with no leading zeros. It may be in several wells, as a replicate.
@@ -27,6 +31,8 @@ None.
 - A plan's missing last line ending is reported ahead of any other mistake in it, even a byte that isn't UTF-8. A plan that's empty, or only a byte-order mark, has no lines and is accepted.
 - A control with no reading fails. A sample with none is shown as `none`, or as `no reading` in CSV, and withholds nothing.
 - Zeros in front of a reading are dropped, so 007.50 is shown as 7.50.
+- Zeros in front don't count toward a number's 17 digits, or the 12 after a mark, but it can't have more places than that.
+- A mark leaves out its own number, so `<1.000` is nonreactive against a cutoff of 1.000, and `>2.500` can't be within limits of 1.500 to 2.500.
 - A withheld tray gets one reason, the first of these that applies: a backward tray (the outermost), no controls, failed controls, or controls that fit either way (the innermost such tray).
 - If most of the trays inside a larger one were backward, the larger one may be named, since the controls read the same.
 - A tray with no sample needs no cutoff, but may have one. Samples and controls may be added to a tray after its cutoff.
