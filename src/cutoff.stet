@@ -1,15 +1,15 @@
 // The reading at which a well becomes reactive.
 import ./geometry { source_wells }
 import ./numerals { lane_value, ten_to }
-import ./reading { Reading, max_digits, powers_of_ten }
+import ./reading { Number, Reading, max_digits, powers_of_ten }
 import ./shuffle { Grid }
 import ./wells { WellSet }
 
 // What a plan says of a tray's cutoff: a number, plus the mean reading of any controls in `above`.
-pub data CutoffRule { number: Reading, above: WellSet }
+pub data CutoffRule { number: Number, above: WellSet }
 
 // The cutoff of one copy of a tray in one grid. A mean may have no last digit, so it's kept as the
-// fraction `total / count`, in the units of `Reading.value`.
+// fraction `total / count`, in the units of `Number.value`.
 pub data Cutoff { total: i128, count: Int } where count >= 1
 
 // The wells before `end` that the rule names.
@@ -37,7 +37,7 @@ pub fn CutoffRule.applied_to(self, readings: Grid) -> Cutoff {
     invariant count == @named(well).size and sum == sum_of(readings, @named(well))
 
     if not @above.has(well) { continue }
-    got = reading.from_lane(readings[well]) else panic("a released tray's controls have readings")
+    got = reading.number_in(readings[well]) else panic("a released tray's controls have readings")
     sum += got.value()
     count += 1
   }
@@ -49,7 +49,7 @@ pub fn CutoffRule.applied_to(self, readings: Grid) -> Cutoff {
 pub fn Cutoff.is_reached_by(self, got: Reading) -> Bool {
   claim result == @is_at_most(got.lane())
 
-  got.value() * @count >= @total
+  got.number.value() * @count >= @total
 }
 
 pub spec fn Cutoff.is_at_most(self, lane: Int) -> Bool { @total <= lane_value(lane) * @count }
@@ -58,7 +58,7 @@ const min_places = 3
 
 // How it's shown beside a reading.
 pub fn Cutoff.text_for(self, got: Reading) -> Text {
-  places = max(got.places(), min_places)
+  places = max(got.number.places(), min_places)
   digits = @rounded_up(places)
   (size, one) = (digits.abs(), powers_of_ten[places])
   "{if digits < 0 { "-" } else { "" }}{size / one}.{Int(size % one).zero_pad(places)}"
@@ -78,11 +78,12 @@ fn Cutoff.rounded_up(self, places: Int) -> i128 {
 
 // Rounding never makes a row look wrong, as 0.150<0.150 would.
 pub proof fn rounding_keeps_the_comparison(exact: Cutoff, got: Reading, places: Int) {
-  require got.places() <= places <= max_digits
-  claim exact.is_reached_by(got) == (got.value() >= exact.rounded_up(places) * ten_to(17 - places))
+  require got.number.places() <= places <= max_digits
+  claim exact.is_reached_by(got)
+    == (got.number.value() >= exact.rounded_up(places) * ten_to(17 - places))
 
-  numerals.powers_multiply(places - got.places(), 17 - places)
-  size = got.lane() / 64 * ten_to(places - got.places())
+  numerals.powers_multiply(places - got.number.places(), 17 - places)
+  size = got.lane() / 64 * ten_to(places - got.number.places())
   digits = if got.lane() / 32 % 2 == 1 { -size } else { size }
   prove lane_value(got.lane()) == digits * ten_to(17 - places)
 }

@@ -1,4 +1,4 @@
-import ./helpers { number }
+import ./helpers { number, reading_of }
 
 // The cutoff of a tray whose first wells are controls with these readings.
 fn above(amount: Str, controls: [Str]) -> Cutoff {
@@ -10,34 +10,34 @@ fn above(amount: Str, controls: [Str]) -> Cutoff {
 
 test "a reading that's just at a fixed cutoff reaches it" {
   fixed = above("1.000", [])
-  expect fixed.is_reached_by(number(each("1", "1.0000000000000000", "1.0000000000000001")))
-  expect not fixed.is_reached_by(number(each("0.99999999999999999", "-1")))
-  expect above("0", []).is_reached_by(number("-0.0"))
+  expect fixed.is_reached_by(reading_of(each("1", "1.0000000000000000", "1.0000000000000001")))
+  expect not fixed.is_reached_by(reading_of(each("0.99999999999999999", "-1")))
+  expect above("0", []).is_reached_by(reading_of("-0.0"))
 }
 
 test "a mean is compared without rounding" {
   third = above("0.100", ["0.05", "0.051", "0.050"])
-  expect third.is_reached_by(number("0.15033333333333334"))
-  expect not third.is_reached_by(number("0.15033333333333333"))
+  expect third.is_reached_by(reading_of("0.15033333333333334"))
+  expect not third.is_reached_by(reading_of("0.15033333333333333"))
 }
 
 test "a cutoff is rounded toward the greater number, to three places or the reading's" {
   third = above("0.100", ["0.05", "0.051", "0.050"])
-  expect third.text_for(number(each("2", "0.150"))) == "0.151"
-  expect third.text_for(number("0.15033")) == "0.15034"
-  expect above("-1.2349", []).text_for(number("1")) == "-1.234"
-  expect above("0.9991", []).text_for(number("1")) == "1.000"
-  expect above("-0.0004", []).text_for(number("-0.0004")) == "-0.0004"
+  expect third.text_for(reading_of(each("2", "0.150"))) == "0.151"
+  expect third.text_for(reading_of("0.15033")) == "0.15034"
+  expect above("-1.2349", []).text_for(reading_of("1")) == "-1.234"
+  expect above("0.9991", []).text_for(reading_of("1")) == "1.000"
+  expect above("-0.0004", []).text_for(reading_of("-0.0004")) == "-0.0004"
 }
 
 test "a cutoff that's shown as zero has no sign" {
-  expect above(each("-0.0004", "-0"), []).text_for(number("-0.001")) == "0.000"
+  expect above(each("-0.0004", "-0"), []).text_for(reading_of("-0.001")) == "0.000"
 }
 
 test "the largest numbers fit, with a control in every well" {
   sign = each("", "-")
-  (largest, finest) = ("{sign}99999999999999999", number("0.00000000000000001"))
+  (largest, finest) = ("{sign}99999999999999999", reading_of("0.00000000000000001"))
   extreme = above(largest, List.filled(96, largest[..]))
   expect extreme.text_for(finest) == "{sign}199999999999999998.00000000000000000"
-  expect extreme.is_reached_by(number(largest)) == (sign == "-")
+  expect extreme.is_reached_by(reading_of(largest)) == (sign == "-")
 }

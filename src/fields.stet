@@ -3,7 +3,7 @@
 import ./geometry { source_columns, source_rows }
 import ./lines
 import ./numerals { has_whole_number, is_digit, is_number, lane_of }
-import ./reading { Reading }
+import ./reading { Number }
 import ./source { SampleNumber, WellIndex }
 
 // The end of the text is the end of a line.
@@ -151,7 +151,7 @@ fn any_sample_number(text: [u8], start: Size) -> (SampleNumber, Size)? {
   (try text[start..end].parse_digits(10), end)
 }
 
-pub fn limit(text: [u8], start: Size) -> (Reading, Size)? {
+pub fn limit(text: [u8], start: Size) -> (Number, Size)? {
   claim if result is some((got, end)) {
     start <= end <= text.size
       and is_number(text[start..end])
@@ -160,5 +160,5 @@ pub fn limit(text: [u8], start: Size) -> (Reading, Size)? {
 
   var end = start
   while end < text.size and text[end] >= '-' { end += 1 }
-  (try reading.parse(text[start..end]), end)
+  (try reading.parse_number(text[start..end]), end)
 }

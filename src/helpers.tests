@@ -1,7 +1,13 @@
 // Helpers that the tests of several modules share.
-import ./reading { Reading }
+import ./reading { Number, Reading }
 
-pub fn number(text: Str) -> Reading { reading.parse(text) else panic("the test gives a number") }
+pub fn number(text: Str) -> Number {
+  reading.parse_number(text) else panic("the test gives a number")
+}
+
+pub fn reading_of(cell: Str) -> Reading {
+  reading.parse(cell) else panic("the test gives a reading")
+}
 
 // Writes a tray's cells as the instrument would.
 pub fn grid_text(name: Str, columns: Size, cells: [Text]) -> Text {

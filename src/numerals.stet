@@ -59,7 +59,7 @@ pub spec fn lane_of(text: [u8]) -> Int {
   digits_in(text) * 64 + Int(has_minus(text)) * 32 + places_in(text)
 }
 
-pub spec fn is_reading(lane: Int) -> Bool { lane >= 0 and lane % 32 <= 17 }
+pub spec fn is_exact(lane: Int) -> Bool { lane >= 0 and lane % 32 <= 17 }
 
 pub spec fn lane_value(lane: Int) -> Int { amount(lane / 32 % 2 == 1, lane / 64, lane % 32) }
 
@@ -103,8 +103,8 @@ pub spec fn count_digits(number: Int) -> Int {
 
 pub spec fn whole_text(number: Int) -> [u8] { last_digits(number, count_digits(number)) }
 
-// How a lane's reading is printed.
-pub spec fn reading_text(lane: Int) -> [u8] {
+// How a lane's number is printed.
+pub spec fn number_text(lane: Int) -> [u8] {
   opaque
   places = max(lane, 0) % 32
   count = max(count_digits(lane / 64), places + 1)
@@ -116,6 +116,10 @@ pub spec fn reading_text(lane: Int) -> [u8] {
     sign + all[..count - places] + ['.'] + all[count - places..]
   }
 }
+
+pub spec fn is_reading(lane: Int) -> Bool { is_exact(lane) }
+
+pub spec fn reading_text(lane: Int) -> [u8] { number_text(lane) }
 
 // A sample's number is printed just as the language would write it.
 pub proof fn whole_numbers_are_decimal(number: Int) {
@@ -130,7 +134,7 @@ pub proof fn whole_numbers_are_decimal(number: Int) {
 pub proof fn printed_readings_read_back(cell: [u8]) {
   require is_number(cell)
 
-  spec printed = reading_text(lane_of(cell))
+  spec printed = number_text(lane_of(cell))
   claim is_number(printed) and digits_in(printed) == digits_in(cell)
   claim places_in(printed) == places_in(cell) and has_minus(printed) == has_minus(cell)
 
@@ -139,7 +143,7 @@ pub proof fn printed_readings_read_back(cell: [u8]) {
   count = max(count_digits(digits), places + 1)
   all = last_digits(digits, count)
   sign: [u8] = if has_minus(cell) { ['-'] } else { [] }
-  unfold reading_text(lane)
+  unfold number_text(lane)
   last_digits_read_back(digits, count)
   prove all[..count - places] + all[count - places..] == all
   other_bytes_are_ignored([], sign, all)

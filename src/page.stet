@@ -2,7 +2,7 @@
 import ./geometry { source_columns, source_wells }
 import ./holding { Holding, are_apart, total }
 import ./packing
-import ./reading { Reading }
+import ./reading { Number }
 import ./shuffle { Grid }
 import ./source { Control, SampleNumber, Source, WellIndex, control_lane }
 import ./wells { Rectangle, WellSet }
@@ -47,9 +47,9 @@ spec fn is_range(first: Int, last: Int, lowest: Int, added: Holding) -> Bool {
     and added == Holding.of_range(Rectangle { first, last }, lowest)
 }
 
-spec fn limit_in(words: [u64], at: Int) -> Reading? {
+spec fn limit_in(words: [u64], at: Int) -> Number? {
   word = try words.get(at)
-  if word <= Int.max_value() { reading.from_lane(Int(word)) } else { none }
+  if word <= Int.max_value() { reading.number_in(Int(word)) } else { none }
 }
 
 spec fn control_in(words: [u64], well: Int, at: Int) -> Control? {
@@ -104,7 +104,7 @@ pub fn Page.size(self) -> u32 {
 }
 
 // Returns where the limits are, so that many controls can share them.
-pub fn Page.add_limits(edit self, low: Reading, high: Reading) -> u32 {
+pub fn Page.add_limits(edit self, low: Number, high: Number) -> u32 {
   claim @added == old @added
   claim every well in 0..source_wells { @control(well, result) == Control { well, low, high } }
 
@@ -218,8 +218,8 @@ inline fn Page.pour_entry(self, entry: Entry, added: ProofOnly<Holding>, edit in
   }
 }
 
-fn Page.limit(self, at: u32) -> Reading {
-  reading.from_lane(Int(@words[at])) else panic("a limit is a reading")
+fn Page.limit(self, at: u32) -> Number {
+  reading.number_in(Int(@words[at])) else panic("a limit is a reading")
 }
 
 inline fn number(area: Rectangle, lowest: SampleNumber, edit contents: Grid) {

@@ -3,8 +3,8 @@
 // It keeps the digits, the sign and the number of decimal places. Nothing is rounded, so 0.100 is
 // reported as 0.100, and a control that's exactly on its limit passes.
 import ./numerals {
-  count_digits, digit_at, digits_in, is_digit, last_digits, reading_text, without_digits, is_number,
-  is_reading, lane_of, lane_value, ten_to,
+  count_digits, digit_at, digits_in, is_digit, last_digits, number_text, without_digits, is_number,
+  is_exact, lane_of, lane_value, ten_to, is_reading, reading_text,
 }
 
 pub const max_digits = 17
@@ -18,26 +18,23 @@ pub const digits_shift = 6
 
 pub const description = "a decimal number of at most 17 digits, such as 0.125"
 
-pub type Reading { packed: Int } where packed >= 0, packed & places_mask <= max_digits
+// A limit, a cutoff or the number in a reading.
+pub type Number { packed: Int } where packed >= 0, packed & places_mask <= max_digits
 
 // The lane of a well that has no reading.
 pub const missing_lane = -1
 
-pub fn Reading.lane(self) -> Int { @packed }
+pub fn Number.lane(self) -> Int { @packed }
 
-pub fn from_lane(lane: Int) -> Reading? {
-  claim if result is some(got) {
-    is_reading(lane) and got.lane() == lane
-  } else {
-    not is_reading(lane)
-  }
+pub fn number_in(lane: Int) -> Number? {
+  claim if result is some(got) { is_exact(lane) and got.lane() == lane } else { not is_exact(lane) }
 
-  if lane < 0 or lane & places_mask > max_digits { none } else { Reading { packed: lane } }
+  if lane < 0 or lane & places_mask > max_digits { none } else { Number { packed: lane } }
 }
 
 // Accepts digits with an optional minus sign, and an optional point that has a digit on each side.
 // Zeros before the first other digit don't count toward the limit, unless there are over 17 places.
-pub fn parse(text: [u8]) -> Reading? {
+pub fn parse_number(text: [u8]) -> Number? {
   claim if result is some(got) {
     is_number(text) and got.lane() == lane_of(text)
   } else {
@@ -66,17 +63,17 @@ pub fn parse(text: [u8]) -> Reading? {
   if point == 0 or point == unsigned.size - 1 { return none }
   places = max(unsigned.size - point - 1, 0)
   if places > max_digits { return none }
-  Reading { packed: (digits << digits_shift) + Int(is_negative) * sign_bit + places }
+  Number { packed: (digits << digits_shift) + Int(is_negative) * sign_bit + places }
 }
 
-fn Reading.digits(self) -> Int { @packed >> digits_shift }
+fn Number.digits(self) -> Int { @packed >> digits_shift }
 
-fn Reading.is_negative(self) -> Bool { @packed & sign_bit != 0 }
+fn Number.is_negative(self) -> Bool { @packed & sign_bit != 0 }
 
-pub fn Reading.places(self) -> Int { @packed & places_mask }
+pub fn Number.places(self) -> Int { @packed & places_mask }
 
 // The exact value, in units of the 17th decimal place.
-pub fn Reading.value(self) -> i128 {
+pub fn Number.value(self) -> i128 {
   claim never panics
   claim result == lane_value(@lane())
 
@@ -84,7 +81,7 @@ pub fn Reading.value(self) -> i128 {
   if @is_negative() { -size } else { size }
 }
 
-pub inline fn Reading.is_at_most(self, other: Reading) -> Bool {
+pub inline fn Number.is_at_most(self, other: Number) -> Bool {
   claim result == (lane_value(@lane()) <= lane_value(other.lane()))
 
   is_alike = @places() == other.places() and not @is_negative() and not other.is_negative()
@@ -92,19 +89,19 @@ pub inline fn Reading.is_at_most(self, other: Reading) -> Bool {
 }
 
 // There's always a digit before the point.
-pub fn Reading.shown_digits(self) -> Size { max(digit_count(@digits()), @places() + 1) }
+pub fn Number.shown_digits(self) -> Size { max(digit_count(@digits()), @places() + 1) }
 
-pub fn Reading.size(self) -> Size {
-  claim result == reading_text(@lane()).size
+pub fn Number.size(self) -> Size {
+  claim result == number_text(@lane()).size
 
   Int(@is_negative()) + @shown_digits() + Int(@places() > 0)
 }
 
-// Fills `out`, which has this reading's size.
-pub fn Reading.write(self, edit out: [u8]) {
-  claim if out.size == reading_text(@lane()).size { out == reading_text(@lane()) }
+// Fills `out`, which has this number's size.
+pub fn Number.write(self, edit out: [u8]) {
+  claim if out.size == number_text(@lane()).size { out == number_text(@lane()) }
 
-  proof unfold reading_text(@lane())
+  proof unfold number_text(@lane())
   point = out.size - @places() - Int(@places() > 0)
   whole = write_digits(@digits(), edit out[out.size - @places()..])
   _ = write_digits(whole, edit out[..point])
@@ -116,12 +113,56 @@ pub fn Reading.write(self, edit out: [u8]) {
   if @is_negative() { out[0] = '-' }
 }
 
-pub fn Reading.text(self) -> Text {
-  claim result.bytes == reading_text(@lane())
+pub fn Number.text(self) -> Text {
+  claim result.bytes == number_text(@lane())
 
   var bytes = List.filled(@size(), u8(0))
   @write(edit bytes)
   bytes.into_text() else panic("a number is ASCII")
+}
+
+// What the instrument gave for a well.
+pub data Reading { number: Number }
+
+pub fn Reading.lane(self) -> Int { @number.lane() }
+
+pub fn from_lane(lane: Int) -> Reading? {
+  claim if result is some(got) {
+    is_reading(lane) and got.lane() == lane
+  } else {
+    not is_reading(lane)
+  }
+
+  Reading { number: try number_in(lane) }
+}
+
+pub fn parse(text: [u8]) -> Reading? {
+  claim if result is some(got) {
+    is_number(text) and got.lane() == lane_of(text)
+  } else {
+    not is_number(text)
+  }
+
+  Reading { number: try parse_number(text) }
+}
+
+pub fn Reading.size(self) -> Size {
+  claim result == reading_text(@lane()).size
+
+  @number.size()
+}
+
+// Fills `out`, which has this reading's size.
+pub fn Reading.write(self, edit out: [u8]) {
+  claim if out.size == reading_text(@lane()).size { out == reading_text(@lane()) }
+
+  @number.write(edit out)
+}
+
+pub fn Reading.text(self) -> Text {
+  claim result.bytes == reading_text(@lane())
+
+  @number.text()
 }
 
 pub fn digit_count(number: Int) -> Size {

@@ -1,5 +1,5 @@
 import ./cutoff { Cutoff }
-import ./helpers { number }
+import ./helpers { reading_of }
 import ./statements
 
 test "a sample's wells come together, by the tray lines and then along the rows" {
@@ -25,8 +25,8 @@ fn result_for(wells: Str) -> SampleResult {
   zero = Cutoff { total: 0, count: 1 }
   lacking: Finding = each(:no_reading, :withheld, :not_read)
   result_of(wells.bytes.map(well => match well {
-    '+' => Finding.reactive(number("1"), zero)
-    '-' => Finding.nonreactive(number("-1"), zero)
+    '+' => Finding.reactive(reading_of("1"), zero)
+    '-' => Finding.nonreactive(reading_of("-1"), zero)
     else => lacking
   }))
 }

@@ -1,8 +1,8 @@
 // A 96-well tray as it was first filled, with samples and controls.
 import ./geometry { source_wells }
 import ./names { Id }
-import ./numerals { is_reading, lane_value, written_value }
-import ./reading { Reading }
+import ./numerals { is_exact, lane_value, written_value }
+import ./reading { Number }
 import ./shuffle { Grid }
 
 pub type WellIndex = Int where 0 <= it < source_wells
@@ -22,24 +22,24 @@ pub fn content_of(lane: Int) -> Content {
 }
 
 // A well with known contents, and the readings that it may give, including both limits.
-pub data Control { well: WellIndex, low: Reading, high: Reading }
+pub data Control { well: WellIndex, low: Number, high: Number }
 
 // A control with no reading fails.
 pub fn Control.accepts(self, lane: Int) -> Bool {
   claim result == @is_met_by(lane)
 
-  reading.from_lane(lane) is some(got) and @low.is_at_most(got) and got.is_at_most(@high)
+  reading.number_in(lane) is some(got) and @low.is_at_most(got) and got.is_at_most(@high)
 }
 
 pub spec fn Control.is_met_by(self, lane: Int) -> Bool {
   opaque
-  is_reading(lane) and lane_value(@low.lane()) <= lane_value(lane) <= lane_value(@high.lane())
+  is_exact(lane) and lane_value(@low.lane()) <= lane_value(lane) <= lane_value(@high.lane())
 }
 
 // A control passes just when the number that was read is within the limits that were written.
 pub proof fn limits_apply_as_written(control: Control, low: [u8], high: [u8], cell: [u8]) {
-  require reading.parse(low) == control.low, reading.parse(high) == control.high
-  claim if reading.parse(cell) is some(got) {
+  require reading.parse_number(low) == control.low, reading.parse_number(high) == control.high
+  claim if reading.parse_number(cell) is some(got) {
     control.accepts(got.lane())
       == (written_value(low) <= written_value(cell) <= written_value(high))
   }

@@ -198,7 +198,8 @@ inline fn Spelling.choose_sizes(edit self, contents: Grid, readings: Grid) {
   var well = 0
   while well < source_wells - 1 and (contents[well] | readings[well]) < 0 { well += 1 }
   @sample_size = min(reading.digit_count(max(contents[well], 0)), max_sample_digits)
-  if reading.from_lane(readings[well]) is some(got) and got.shown_digits() <= max_reading_digits {
+  if reading.from_lane(readings[well])?.number is some(got)
+      and got.shown_digits() <= max_reading_digits {
     @shape = Shape { digits: got.shown_digits(), places: got.places() }
   }
 }

@@ -6,7 +6,7 @@ import ./geometry { Format, Quadrant }
 import ./lines { InvalidLine }
 import ./names { Id, Name }
 import ./plan { Draft, Plan }
-import ./reading { Reading }
+import ./reading { Number }
 import ./source { Control, SampleNumber, WellIndex }
 import ./wells { Rectangle, WellSet }
 
@@ -192,6 +192,6 @@ fn parse_sample_number(text: Str) -> SampleNumber {
   fail mistake("'{text}' isn't a sample number: a whole number below 2^63, with no leading zeros")
 }
 
-fn parse_limit(text: Str) -> Reading {
-  reading.parse(text) else fail mistake("'{text}' isn't {reading.description}")
+fn parse_limit(text: Str) -> Number {
+  reading.parse_number(text) else fail mistake("'{text}' isn't {reading.description}")
 }

@@ -7,7 +7,7 @@ import ./holding { Holding, are_apart, total }
 import ./names { Id, Name }
 import ./page { Group, Page }
 import ./plan { Draft, Plan }
-import ./reading { Reading }
+import ./reading { Number }
 import ./shuffle { Grid }
 import ./source { Control, SampleNumber, WellIndex, empty_lane }
 import ./wells { Rectangle, WellSet }
@@ -133,7 +133,7 @@ pub inline fn Stretch.add_range(edit self, area: Rectangle, lowest: SampleNumber
 }
 
 // Returns where the limits are, so that many controls can share them.
-pub fn Stretch.add_limits(edit self, low: Reading, high: Reading) -> u32 {
+pub fn Stretch.add_limits(edit self, low: Number, high: Number) -> u32 {
   claim @open == old @open and @steps == old @steps
   claim every well in 0..source_wells { @page.control(well, result) == Control { well, low, high } }
 
