@@ -298,7 +298,7 @@ fn parse_cell(cell: Str, line_number: Int) -> Int {
 
   written = cell.trim()
   if written.is_empty() { return missing_lane }
-  value =
-    reading.parse(written) else fail invalid(line_number, "'{written}' isn't {reading.description}")
+  value = reading.parse(written)
+    else fail invalid(line_number, "'{written}' isn't {reading.description_for(written)}")
   value.lane()
 }

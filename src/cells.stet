@@ -140,8 +140,11 @@ inline fn read_row(
     spec cell = text[at..][1..1 + size]
     proof rows.one_more_cell(line, row, so_far, cell, lane)
     (at, well) = (at + 1 + size, well + 1)
-    if size <= max_cell_size and lane & reading.sign_bit == 0 {
-      kind = (size - 1) * max_cell_size + (lane & reading.places_mask)
+
+    // No template has a sign or a mark, and either makes this too large.
+    places = lane & (reading.sign_bit | reading.places_mask)
+    if size <= max_cell_size and places < max_cell_size {
+      kind = (size - 1) * max_cell_size + places
     }
   }
 

@@ -1,5 +1,5 @@
 import ./generated
-import ./helpers { grid_text, number }
+import ./helpers { grid_text, reading_of }
 
 // Returns the rows of a 96-well tray with these cells, and some blank lines.
 fn rows_of(cells: [Text]) -> Text {
@@ -11,7 +11,7 @@ fn expect_read(cells: [Text]) {
   var readings = List.filled(max_lanes, 0)
   expect read_rows(text, :wells96, 0, edit readings) == (8, text.size - vector_bytes)
   expect readings[..96]
-    == cells.map(cell => if cell == "" { missing_lane } else { number(cell).lane() })
+    == cells.map(cell => if cell == "" { missing_lane } else { reading_of(cell).lane() })
 }
 
 test "a cell that's unlike the rest is read, wherever it is in its row" {
@@ -21,6 +21,10 @@ test "a cell that's unlike the rest is read, wherever it is in its row" {
     "{usual}1",
     "1{usual}",
     "-{usual}",
+    ">{usual}",
+    "<-{usual}",
+    ">4.00",
+    "<0.0100",
     "{usual[..1]}",
     "41.25",
     "7.5",

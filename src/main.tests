@@ -554,6 +554,90 @@ test "results that are refused or lost come with no other message" with scenario
   })
 }
 
+const scale_plan = """
+  tray P1 96
+  control P1 A1 1.500 2.500
+  control P1 H12 0.000 0.200
+  cutoff P1 1.000
+  sample P1 B1 77
+  sample P1 B2 78
+  sample P1 B3 79
+
+  """
+
+test "a grid shows marks, and they count toward its width" with scenarios {
+  expected = """
+    P1 (r.csv:1): released
+            1      2      3      4      5      6      7      8      9     10     11     12
+    A    ctrl      .      .      .      .      .      .      .      .      .      .      .
+        2.000      .      .      .      .      .      .      .      .      .      .      .
+    B      77     78     79      .      .      .      .      .      .      .      .      .
+       >4.000 <0.010  4.000      .      .      .      .      .      .      .      .      .
+    """
+  with_tool(() => {
+    write_file("plan", scale_plan)
+    write_file("r.csv", grid_of("P1", "B1=>4.000 B2=<0.010 B3=4.000"))
+    ran = run_command("report plan r.csv")
+    expect ran.exit_code == 0 and ran.stderr == ""
+    expect ran.stdout.starts_with(expected) and ran.stdout.ends_with("      .  0.050\n\n")
+  })
+}
+
+test "--csv shows marks that came through two transfers" with scenarios {
+  expected = """
+    r.csv:1,R1,B3,P1,A1,control,2.000,released,
+    r.csv:1,R1,F3,P1,B1,77,>4.00,released,
+    r.csv:1,R1,F7,P1,B2,78,<-0.100,released,
+    r.csv:1,R1,F11,P1,B3,79,>999999999999,released,
+    r.csv:1,R1,AD47,P1,H12,control,0.050,released,
+    """
+  middle = combined(12, [[], cells_of("B1=>04.00 B2=<-0.100 B3=>999999999999")])
+  var cells = combined(24, [[], [], middle])
+  cells[position("K20", 48)] = ">4.000"
+  with_tool(() => {
+    larger = combined_plan("Q1", 384, ["", "P1"]) + combined_plan("R1", 1536, ["", "", "Q1"])
+    write_file("plan", scale_plan + larger)
+    write_file("r.csv", grid_text("R1", 48, cells))
+    expect run_command("report plan r.csv --csv")
+      == CommandResult { stdout: "{csv_heading}{expected}\n" }
+  })
+}
+
+test "a failed control is shown with its mark" with scenarios {
+  with_tool(() => {
+    write_file("plan", scale_plan)
+    write_file("r.csv", grid_of("P1", "A1=>4.000 B1=0.300 B2=0.400 B3=0.500"))
+    expect run_command("report plan r.csv") == CommandResult {
+      exit_code: 1,
+      stdout: "P1 (r.csv:1): WITHHELD: control A1 read >4.000 but should be 1.500 to 2.500\n\n",
+      stderr: "plates: results were withheld for 1 of 1 trays\n",
+    }
+  })
+}
+
+test "any other cell with a mark refuses the batch" with scenarios {
+  cell = each(">=4.000", ">", "> 4.000", "<1234567890123")
+  wanted = "> or < followed directly by a decimal number of at most 12 digits, such as >4.000"
+  var cells = cells_of("B1=>4.000")
+  cells[position("D5", 12)] = cell
+  with_tool(() => {
+    write_file("plan", scale_plan)
+    write_file("r.csv", grid_text("P1", 12, cells))
+    expect run_command("report plan r.csv") == refused("r.csv:5: '{cell}' isn't {wanted}")
+  })
+}
+
+test "a limit or a cutoff takes no mark" with scenarios {
+  (line_number, marked) = each((2, ">1.500"), (3, "<0.200"), (4, ">1.000"))
+  wanted = "a decimal number of at most 17 digits, such as 0.125"
+  with_tool(() => {
+    write_file("plan", scale_plan.replace(marked[1..], marked))
+    write_file("r.csv", grid_of("P1", "B1=>4.000"))
+    expect run_command("results plan r.csv")
+      == refused("plan:{line_number}: '{marked}' isn't {wanted}")
+  })
+}
+
 fn plain_report(given: Run, names: [Text], as_csv: Bool) -> CommandResult {
   batches = List.filled_by(names.size, i => (names[i], given.batches[i]))
   made = plain.report(given.plan, batches, as_csv) catch e { return plain_refusal(e) }

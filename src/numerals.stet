@@ -59,6 +59,7 @@ pub spec fn lane_of(text: [u8]) -> Int {
   digits_in(text) * 64 + Int(has_minus(text)) * 32 + places_in(text)
 }
 
+// The lane has a number, with no mark.
 pub spec fn is_exact(lane: Int) -> Bool { lane >= 0 and lane % 32 <= 17 }
 
 pub spec fn lane_value(lane: Int) -> Int { amount(lane / 32 % 2 == 1, lane / 64, lane % 32) }
@@ -117,9 +118,32 @@ pub spec fn number_text(lane: Int) -> [u8] {
   }
 }
 
-pub spec fn is_reading(lane: Int) -> Bool { is_exact(lane) }
+pub spec fn has_mark(text: [u8]) -> Bool { text.size > 0 and (text[0] == '>' or text[0] == '<') }
 
-pub spec fn reading_text(lane: Int) -> [u8] { number_text(lane) }
+// A number, or a mark and then a number of at most 12 digits.
+pub spec fn is_written_reading(text: [u8]) -> Bool {
+  if not has_mark(text) { return is_number(text) }
+  is_number(text[1..]) and places_in(text[1..]) <= 12 and digits_in(text[1..]) < 1_000_000_000_000
+}
+
+pub spec fn reading_lane_of(text: [u8]) -> Int {
+  if not has_mark(text) { return lane_of(text) }
+  lane_of(text[1..]) * 32 + if text[0] == '>' { 18 } else { 19 }
+}
+
+// These two are off the scale, beyond the number whose lane is `lane / 32`.
+pub spec fn is_above(lane: Int) -> Bool { lane % 32 == 18 and is_exact(lane / 32) }
+
+pub spec fn is_below(lane: Int) -> Bool { lane % 32 == 19 and is_exact(lane / 32) }
+
+pub spec fn is_reading(lane: Int) -> Bool { is_exact(lane) or is_above(lane) or is_below(lane) }
+
+// How a lane's reading is printed.
+pub spec fn reading_text(lane: Int) -> [u8] {
+  opaque
+  if is_above(lane) { return ['>'] + number_text(lane / 32) }
+  if is_below(lane) { ['<'] + number_text(lane / 32) } else { number_text(lane) }
+}
 
 // A sample's number is printed just as the language would write it.
 pub proof fn whole_numbers_are_decimal(number: Int) {
@@ -130,7 +154,7 @@ pub proof fn whole_numbers_are_decimal(number: Int) {
   if number >= 10 { whole_numbers_are_decimal(number / 10) }
 }
 
-// A reading is printed with the digits, the sign and the places that the instrument gave.
+// A number is printed with the digits, the sign and the places that the instrument gave.
 pub proof fn printed_readings_read_back(cell: [u8]) {
   require is_number(cell)
 
@@ -152,6 +176,18 @@ pub proof fn printed_readings_read_back(cell: [u8]) {
     prove sign + all[..count - places] + all[count - places..] == sign + all
     prove printed[sign.size + count - places] == '.'
   }
+}
+
+// A reading is printed with the mark that its cell has, or with none, and then the cell's number.
+pub proof fn marks_are_printed_as_given(cell: [u8]) {
+  require is_written_reading(cell)
+
+  spec printed = reading_text(reading_lane_of(cell))
+  spec start = Int(has_mark(cell))
+  claim printed == cell[..start] + number_text(lane_of(cell[start..]))
+  claim has_mark(printed) == has_mark(cell)
+
+  printed_readings_read_back(cell[start..])
 }
 
 proof fn last_digits_read_back(number: Int, count: Int) {

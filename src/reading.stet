@@ -4,7 +4,8 @@
 // reported as 0.100, and a control that's exactly on its limit passes.
 import ./numerals {
   count_digits, digit_at, digits_in, is_digit, last_digits, number_text, without_digits, is_number,
-  is_exact, lane_of, lane_value, ten_to, is_reading, reading_text,
+  is_exact, lane_of, lane_value, ten_to, is_reading, reading_text, is_written_reading,
+  reading_lane_of,
 }
 
 pub const max_digits = 17
@@ -121,48 +122,97 @@ pub fn Number.text(self) -> Text {
   bytes.into_text() else panic("a number is ASCII")
 }
 
+// Which side of its number a reading's value is on, if it's off the scale.
+pub type Mark = above | below
+
+fn Mark.symbol(self) -> u8 {
+  if self is :above { '>' } else { '<' }
+}
+
+const max_marked_digits = 12
+const marked_digits_limit = 1_000_000_000_000
+
+// A reading with no mark has its number's lane. One with a mark has a count of places that no
+// number has, and its number's lane above that. A mark in the high bits would make its scan pack
+// badly.
+const above_places = 18
+const below_places = 19
+const mark_shift = 5
+
 // What the instrument gave for a well.
-pub data Reading { number: Number }
+pub data Reading { mark: Mark?, number: Number }
+  where mark is none or number.lane() <= Int.max_value() >> mark_shift
 
-pub fn Reading.lane(self) -> Int { @number.lane() }
+pub fn Reading.lane(self) -> Int {
+  mark = @mark else return @number.lane()
+  (@number.lane() << mark_shift) + if mark is :above { above_places } else { below_places }
+}
 
-pub fn from_lane(lane: Int) -> Reading? {
+pub inline fn from_lane(lane: Int) -> Reading? {
   claim if result is some(got) {
     is_reading(lane) and got.lane() == lane
   } else {
     not is_reading(lane)
   }
 
-  Reading { number: try number_in(lane) }
-}
-
-pub fn parse(text: [u8]) -> Reading? {
-  claim if result is some(got) {
-    is_number(text) and got.lane() == lane_of(text)
-  } else {
-    not is_number(text)
+  if number_in(lane) is some(number) { return Reading { mark: none, number } }
+  mark: Mark = match lane & places_mask {
+    reading.above_places => :above
+    reading.below_places => :below
+    else => return none
   }
 
-  Reading { number: try parse_number(text) }
+  Reading { mark, number: try number_in(lane >> mark_shift) }
 }
 
-pub fn Reading.size(self) -> Size {
+// Accepts a number, or a mark that's followed directly by a number of at most 12 digits.
+pub inline fn parse(text: [u8]) -> Reading? {
+  claim if result is some(got) {
+    is_written_reading(text) and got.lane() == reading_lane_of(text)
+  } else {
+    not is_written_reading(text)
+  }
+
+  mark = mark_of(text) else return Reading { mark: none, number: try parse_number(text) }
+  number = try parse_number(text[1..])
+  if number.digits() >= marked_digits_limit or number.places() > max_marked_digits { return none }
+  Reading { mark, number }
+}
+
+fn mark_of(text: [u8]) -> Mark? {
+  match try text.first() {
+    '>' => :above
+    '<' => :below
+    else => none
+  }
+}
+
+// What a cell that isn't a reading should have been.
+pub fn description_for(cell: [u8]) -> Str {
+  if mark_of(cell) is none { return description }
+  "> or < followed directly by a decimal number of at most 12 digits, such as >4.000"
+}
+
+pub inline fn Reading.size(self) -> Size {
   claim result == reading_text(@lane()).size
 
-  @number.size()
+  Int(@mark is not none) + @number.size()
 }
 
 // Fills `out`, which has this reading's size.
-pub fn Reading.write(self, edit out: [u8]) {
+pub inline fn Reading.write(self, edit out: [u8]) {
   claim if out.size == reading_text(@lane()).size { out == reading_text(@lane()) }
 
-  @number.write(edit out)
+  if @mark is some(mark) { out[0] = mark.symbol() }
+  @number.write(edit out[Int(@mark is not none)..])
 }
 
 pub fn Reading.text(self) -> Text {
   claim result.bytes == reading_text(@lane())
 
-  @number.text()
+  var bytes = List.filled(@size(), u8(0))
+  @write(edit bytes)
+  bytes.into_text() else panic("a reading is ASCII")
 }
 
 pub fn digit_count(number: Int) -> Size {

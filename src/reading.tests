@@ -1,4 +1,4 @@
-import ./helpers { number }
+import ./helpers { number, reading_of }
 
 test "a reading keeps its digits" {
   text = each(
@@ -49,6 +49,34 @@ test "what isn't a plain decimal number is refused" {
     "0.000000000000000001",
   )
   expect parse(text) is none
+}
+
+test "a reading that's off the scale keeps its mark and its digits" {
+  text = each(">", "<")
+    + each("4.000", "0", "-0.100", "999999999999", "-9.99999999999", "0.000000000001")
+  expect from_lane(reading_of(text).lane())?.text() == text
+  expect parse_number(text) is none and number_in(reading_of(text).lane()) is none
+}
+
+expect reading_of(each(">04.00", ">0000000000004.00")).text() == ">4.00"
+
+test "a mark needs a number of at most 12 digits just after it" {
+  mark = each(">", "<")
+  rest = each(
+    "",
+    " 4",
+    "=4",
+    ">4",
+    "<4",
+    "+4",
+    ".5",
+    "4.",
+    "1000000000000",
+    "1.000000000000",
+    "0.0000000000001",
+  )
+  expect parse("{mark}{rest}") is none
+  expect parse("-{mark}4") is none and parse("4{mark}") is none
 }
 
 test "readings compare by value, whatever their places" {

@@ -44,6 +44,8 @@ expect alone_with(each("1.5", "2.50"), each("-0", "0.200")) == "P1 released"
 expect alone_with(each("1.4999999999999999", "2.5000000000000001", "-2", ""), "0.1")
   == "P1 failed [0]"
 
+expect alone_with(each(">4.000", ">2.5", ">2", ">1.5", "<2", "<1.5"), "0.1") == "P1 failed [0]"
+expect alone_with("2", "<0.010") == "P1 failed [95]"
 expect alone_with("1", "1") == "P1 failed [0, 95]"
 expect alone_with("0.1", "2") == "P1 backward P1"
 expect verdicts("tray P 96\nsample P A2 101", "P", 12, source_cells(1)) == ["P no controls"]

@@ -1,6 +1,6 @@
 // What a row of a grid says. These terms are for claims, and share nothing with the readers.
 import ./geometry { row_label }
-import ./numerals { is_number, lane_of }
+import ./numerals { is_written_reading, reading_lane_of }
 import ./reading { missing_lane }
 
 pub spec fn is_cell(cell: [u8], lane: Int) -> Bool {
@@ -9,7 +9,7 @@ pub spec fn is_cell(cell: [u8], lane: Int) -> Bool {
   if written.size == 0 {
     lane == missing_lane
   } else {
-    is_number(written) and lane == lane_of(written)
+    is_written_reading(written) and lane == reading_lane_of(written)
   }
 }
 
@@ -47,7 +47,7 @@ pub proof fn rows_stay(
   claim are_rows(text_lines, first, columns, later)
 }
 
-// A cell with nothing but digits, a point and a sign, or with nothing at all.
+// A cell with nothing but digits, a point, a sign and a mark, or with nothing at all.
 pub spec fn is_bare(cell: [u8]) -> Bool {
   every byte in cell { byte > ',' }
 }

@@ -24,7 +24,7 @@ pub fn content_of(lane: Int) -> Content {
 // A well with known contents, and the readings that it may give, including both limits.
 pub data Control { well: WellIndex, low: Number, high: Number }
 
-// A control with no reading fails.
+// A control with no reading fails. So does one that's off the scale, which may be beyond any limit.
 pub fn Control.accepts(self, lane: Int) -> Bool {
   claim result == @is_met_by(lane)
 
