@@ -34,6 +34,7 @@ A reading that's off the scale says only which side of its number the value is o
 - Zeros in front don't count toward a number's 17 digits, or the 12 after a mark, but it can't have more places than that.
 - A mark leaves out its own number, so `<1.000` is nonreactive against a cutoff of 1.000, and `>2.500` can't be within limits of 1.500 to 2.500.
 - A withheld tray gets one reason, the first of these that applies: a backward tray (the outermost), no controls, failed controls, or controls that fit either way (the innermost such tray).
+- A tray is named as backward only if more of the trays in it might pass that way than might as planned.
 - If most of the trays inside a larger one were backward, the larger one may be named, since the controls read the same.
 - A tray with no sample needs no cutoff, but may have one. Samples and controls may be added to a tray after its cutoff.
 - `results` names a mistake in any of the plan's lines ahead of a missing cutoff.

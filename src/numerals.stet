@@ -138,6 +138,13 @@ pub spec fn is_below(lane: Int) -> Bool { lane % 32 == 19 and is_exact(lane / 32
 
 pub spec fn is_reading(lane: Int) -> Bool { is_exact(lane) or is_above(lane) or is_below(lane) }
 
+// A well whose true value is this could have given the lane's reading.
+pub spec fn may_stand_for(lane: Int, value: Int) -> Bool {
+  if is_above(lane) { return value > lane_value(lane / 32) }
+  if is_below(lane) { return value < lane_value(lane / 32) }
+  is_exact(lane) and value == lane_value(lane)
+}
+
 // How a lane's reading is printed.
 pub spec fn reading_text(lane: Int) -> [u8] {
   opaque

@@ -113,7 +113,7 @@ data Fits {
   // Whether each slot holds a tray whose controls pass.
   as_planned: [Bool; 16] = [false; 16],
   // For each spacing, and each tray of that spacing, how many more of the 96-well trays in it pass
-  // their controls as planned than would if it had been backward.
+  // their controls as planned than might if it had been backward.
   //
   // All of them are counted because one can pass by chance in a backward tray, as it does if the
   // tray that took its place has the same controls and was itself backward.
@@ -171,8 +171,8 @@ inline fn add_to_lead(
     numbers_tell_trays_apart(scan.tray.format.pattern(slot), pattern, spacing)
   }
 
-  would_pass = passes_reversed(original, scan.grids[pattern.turned(spacing).slot()])
-  leads[pattern.tray_number(spacing)] += i8(is_passing) - i8(would_pass)
+  might_pass = might_pass_reversed(original, scan.grids[pattern.turned(spacing).slot()])
+  leads[pattern.tray_number(spacing)] += i8(is_passing) - i8(might_pass)
 }
 
 // A backward tray makes controls fail too, so it's looked for first, from the outside in. A tie is
@@ -197,17 +197,19 @@ inline fn reason_to_withhold(
   for level, spacing in spacings {
     spec tried = if level == 0 { 0 } else { spacings[level - 1] }
 
-    invariant tried <= pattern.stride and all_lead_by(scan, pattern, 0, 1, tried)
-    invariant all_lead_by(scan, pattern, 1, (tied else 0) + 1, tried)
-    invariant if tied is some(at) { at <= tried and lead_of(scan, pattern, at) == 0 }
+    invariant tried <= pattern.stride and none_seems_backward(scan, pattern, tried)
+    invariant all_lead(scan, pattern, (tied else 0) + 1, tried)
+    invariant if tied is some(at) { at <= tried and lead_of(scan, pattern, at) <= 0 }
 
     if spacing > scanned.format.scale { break }
     lead = fits.leads[level][pattern.tray_number(spacing)]
     prove scanned.format.pattern(slot) == pattern
     prove lead == lead_of(scan, pattern, spacing)
-    if lead < 0 { return :backward(scanned.id_at(slot, spacing)) }
+    if lead < 0 and lead + count_unsure(scan, pattern, spacing) < 0 {
+      return :backward(scanned.id_at(slot, spacing))
+    }
 
-    if lead == 0 { tied = spacing }
+    if lead <= 0 { tied = spacing }
   }
 
   if original.controls.is_empty() { return :no_controls }
@@ -217,12 +219,38 @@ inline fn reason_to_withhold(
   none
 }
 
+// How many 96-well trays in the pattern's tray of this spacing fail only by readings off the scale
+// that might be within their limits. They're no sign of which way round it was.
+fn count_unsure(scan: Scan, pattern: Pattern, spacing: Scale) -> Int {
+  claim result == unsure_after(scan, pattern, spacing, scan.tray.slots.size)
+
+  var count = 0
+  for slot, held in scan.tray.slots {
+    invariant count == unsure_after(scan, pattern, spacing, slot)
+
+    original = held else continue
+    other = scan.tray.format.pattern(slot)
+    proof numbers_tell_trays_apart(pattern, other, spacing)
+    proof passing_is_fitting(scan, scan.grids, original, other, 1)
+    if other.tray_number(spacing) == pattern.tray_number(spacing) {
+      count += Int(is_unsure(original, scan.grids[slot]))
+    }
+  }
+
+  count
+}
+
+fn is_unsure(original: Source, readings: Grid) -> Bool {
+  not passes(original, readings)
+    and original.controls.all(control => control.might_accept(readings[control.well]))
+}
+
 fn passes(original: Source, readings: Grid) -> Bool {
   original.controls.all(control => control.accepts(readings[control.well]))
 }
 
-fn passes_reversed(original: Source, readings: Grid) -> Bool {
-  original.controls.all(control => control.accepts(readings[source_wells - 1 - control.well]))
+fn might_pass_reversed(original: Source, readings: Grid) -> Bool {
+  original.controls.all(control => control.might_accept(readings[source_wells - 1 - control.well]))
 }
 
 fn failed_controls(scan: Scan, original: Source, pattern: Pattern) -> List<FailedControl> {

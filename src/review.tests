@@ -57,6 +57,28 @@ test "a sample that looks like the control opposite it leaves the orientation in
   expect verdicts(one_control, "P", 12, cells) == ["P either way P"]
 }
 
+test "a backward tray isn't released because its sound control is off the scale" {
+  (limits, sample, control) = each(("3 5", "3.5", ">4.000"), ("0 0.2", "0.1", "<0.010"))
+  var cells = source_cells(1)
+  (cells[0], cells[95]) = (control, sample)
+  expect verdicts("tray P 96\ncontrol P A1 {limits}\nsample P H12 1", "P", 12, cells.reversed())
+    == ["P either way P"]
+}
+
+test "a reading that's off the scale and beyond the limits rules out a backward tray" {
+  var cells = source_cells(1)
+  cells[95] = each(">4.000", ">2.5", "<1.5", "<0.010")
+  expect verdicts("tray P 96\ncontrol P A1 1.5 2.5", "P", 12, cells) == ["P released"]
+}
+
+expect alone_with("<0.010", "2") == "P1 backward P1"
+
+test "a control that's off the scale both ways round fails, and doesn't suggest a turn" {
+  var cells = source_cells(1)
+  (cells[0], cells[95]) = (each("<0.010", "0.1"), "<0.010")
+  expect verdicts("tray P 96\ncontrol P H12 0 0.2", "P", 12, cells) == ["P failed [95]"]
+}
+
 fn four_plan() -> Text {
   [1, 2, 3, 4].map(n => source_plan(n)).join("") + combined_plan("Q", 384, ["P1", "P2", "P3", "P4"])
 }
@@ -66,6 +88,22 @@ test "a failed control withholds only its own tray" {
   parts[2][95] = "0.9"
   expect verdicts(four_plan(), "Q", 24, combined(12, parts))
     == ["P1 released", "P2 released", "P3 failed [95]", "P4 released"]
+}
+
+test "trays that only might pass don't outvote one that passes both ways round" {
+  var parts = [1, 2, 3, 4].map(n => source_cells(n))
+  (parts[1][95], parts[2][95]) = ("<0.010", "<0.010")
+  parts[3].reverse()
+  expect verdicts(four_plan(), "Q", 24, combined(12, parts))
+    == ["P1 either way Q", "P2 failed [95]", "P3 failed [95]", "P4 backward P4"]
+}
+
+test "a backward larger tray is found even if some of its controls are off the scale" {
+  var parts = [1, 2, 3, 4].map(n => source_cells(n))
+  for edit cells in parts[1..] { cells[95] = "<0.010" }
+  parts[0].reverse()
+  expect verdicts(four_plan(), "Q", 24, combined(12, parts).reversed())
+    == [1, 2, 3, 4].map(n => "P{n} backward Q")
 }
 
 test "whichever trays fail, each names its own controls and the rest are released" {

@@ -26,9 +26,16 @@ spec fn fits_as_planned(scan: Scan, original: Source, pattern: Pattern) -> Bool 
   every control in original.controls { control.is_met_by(read_for(scan, pattern, control.well)) }
 }
 
+spec fn might_fit_as_planned(scan: Scan, original: Source, pattern: Pattern) -> Bool {
+  every control in original.controls {
+    control.might_be_met_by(read_for(scan, pattern, control.well))
+  }
+}
+
+// No reading rules out that the tray of this spacing was backward, with these controls sound.
 spec fn fits_backward(scan: Scan, original: Source, pattern: Pattern, spacing: Scale) -> Bool {
   every control in original.controls {
-    control.is_met_by(
+    control.might_be_met_by(
       read_at(
         scan,
         opposite(row_of(pattern, control.well), scan.tray.format.rows(), spacing),
@@ -74,7 +81,7 @@ spec fn none_needs_turning(scan: Scan, pattern: Pattern, spacing: Scale) -> Bool
 }
 
 // How many more of the 96-well trays in the pattern's tray of this spacing pass as planned than
-// would if it was backward. Only the first `done` slots are counted.
+// might if it was backward. Only the first `done` slots are counted.
 spec fn lead_after(scan: Scan, pattern: Pattern, spacing: Scale, done: Int) -> Int {
   if not 0 < done <= scan.tray.slots.size { return 0 }
   before = lead_after(scan, pattern, spacing, done - 1)
@@ -90,10 +97,35 @@ spec fn lead_of(scan: Scan, pattern: Pattern, spacing: Scale) -> Int {
   lead_after(scan, pattern, spacing, scan.tray.slots.size)
 }
 
-// Each tray that the pattern passed through, with a spacing from `outer` to `inner`, has this lead.
-spec fn all_lead_by(scan: Scan, pattern: Pattern, least: Int, outer: Int, inner: Int) -> Bool {
+// Each tray that the pattern passed through, with a spacing from `outer` to `inner`, has a lead.
+spec fn all_lead(scan: Scan, pattern: Pattern, outer: Int, inner: Int) -> Bool {
   every spacing in spacings {
-    if outer <= spacing <= inner { lead_of(scan, pattern, spacing) >= least }
+    if outer <= spacing <= inner { lead_of(scan, pattern, spacing) > 0 }
+  }
+}
+
+// How many of the same 96-well trays don't pass as planned, but might with their true values.
+spec fn unsure_after(scan: Scan, pattern: Pattern, spacing: Scale, done: Int) -> Int {
+  claim result >= 0
+
+  if not 0 < done <= scan.tray.slots.size { return 0 }
+  before = unsure_after(scan, pattern, spacing, done - 1)
+  other = scan.tray.format.pattern(done - 1)
+  original = scan.tray.slots[done - 1] else return before
+  if not are_together(pattern, other, spacing) { return before }
+  before + Int(
+    might_fit_as_planned(scan, original, other) and not fits_as_planned(scan, original, other)
+  )
+}
+
+spec fn seems_backward(scan: Scan, pattern: Pattern, spacing: Scale) -> Bool {
+  lead_of(scan, pattern, spacing) + unsure_after(scan, pattern, spacing, scan.tray.slots.size) < 0
+}
+
+// This is of the trays that the pattern passed through, with a spacing up to `inner`.
+spec fn none_seems_backward(scan: Scan, pattern: Pattern, inner: Int) -> Bool {
+  every spacing in spacings {
+    if spacing <= inner { not seems_backward(scan, pattern, spacing) }
   }
 }
 
@@ -114,13 +146,13 @@ spec fn are_the_failures(
 
 // The reason is the first that applies, in the order that NOTES.md gives.
 spec fn is_the_reason(scan: Scan, original: Source, pattern: Pattern, reason: Reason) -> Bool {
-  none_is_backward = all_lead_by(scan, pattern, 0, 1, pattern.stride)
+  none_is_backward = none_seems_backward(scan, pattern, pattern.stride)
   match reason {
     :backward(named) => any spacing in spacings {
       spacing <= pattern.stride
         and named == scan.tray.passed_through(pattern.row, pattern.column, spacing)
-        and lead_of(scan, pattern, spacing) < 0
-        and all_lead_by(scan, pattern, 0, 1, spacing - 1)
+        and seems_backward(scan, pattern, spacing)
+        and none_seems_backward(scan, pattern, spacing - 1)
     }
     :no_controls => none_is_backward and original.controls.is_empty()
     :failed(failures) => none_is_backward
@@ -132,8 +164,8 @@ spec fn is_the_reason(scan: Scan, original: Source, pattern: Pattern, reason: Re
       and any spacing in spacings {
         spacing <= pattern.stride
           and named == scan.tray.passed_through(pattern.row, pattern.column, spacing)
-          and lead_of(scan, pattern, spacing) == 0
-          and all_lead_by(scan, pattern, 1, spacing + 1, pattern.stride)
+          and lead_of(scan, pattern, spacing) <= 0
+          and all_lead(scan, pattern, spacing + 1, pattern.stride)
       }
   }
 }
@@ -141,7 +173,7 @@ spec fn is_the_reason(scan: Scan, original: Source, pattern: Pattern, reason: Re
 spec fn has_no_reason(scan: Scan, original: Source, pattern: Pattern) -> Bool {
   original.controls.size > 0
     and fits_as_planned(scan, original, pattern)
-    and all_lead_by(scan, pattern, 1, 1, pattern.stride)
+    and all_lead(scan, pattern, 1, pattern.stride)
 }
 
 spec fn follows_the_rule(scan: Scan, outcome: Outcome) -> Bool {
@@ -241,7 +273,10 @@ proof fn passing_is_fitting(
   require is_woven(scan.tray.format.scale, grids, scan.readings)
   require spacing <= pattern.stride, pattern.stride == scan.tray.format.scale
   claim passes(original, grids[pattern.slot()]) == fits_as_planned(scan, original, pattern)
-  claim passes_reversed(original, grids[pattern.turned(spacing).slot()])
+  claim is_unsure(original, grids[pattern.slot()])
+    == (might_fit_as_planned(scan, original, pattern)
+      and not fits_as_planned(scan, original, pattern))
+  claim might_pass_reversed(original, grids[pattern.turned(spacing).slot()])
     == fits_backward(scan, original, pattern, spacing)
 
   prove every well in 0..source_wells {

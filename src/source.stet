@@ -1,7 +1,7 @@
 // A 96-well tray as it was first filled, with samples and controls.
 import ./geometry { source_wells }
 import ./names { Id }
-import ./numerals { is_exact, lane_value, written_value }
+import ./numerals { is_above, is_below, is_exact, lane_value, may_stand_for, written_value }
 import ./reading { Number }
 import ./shuffle { Grid }
 
@@ -45,6 +45,39 @@ pub proof fn limits_apply_as_written(control: Control, low: [u8], high: [u8], ce
   }
 
   claim not control.accepts(reading.missing_lane)
+}
+
+// It passes, or its reading is off the scale and doesn't rule out a value within its limits.
+pub inline fn Control.might_accept(self, lane: Int) -> Bool {
+  claim result == @might_be_met_by(lane)
+
+  got = reading.from_lane(lane) else return false
+  match got.mark {
+    none => @accepts(lane)
+    some(:above) => not @high.is_at_most(got.number)
+    some(:below) => not got.number.is_at_most(@low)
+  }
+}
+
+pub spec fn Control.might_be_met_by(self, lane: Int) -> Bool {
+  opaque
+
+  claim result or not @is_met_by(lane)
+
+  @is_met_by(lane)
+    or (is_above(lane) and lane_value(lane / 32) < lane_value(@high.lane()))
+    or (is_below(lane) and lane_value(lane / 32) > lane_value(@low.lane()))
+}
+
+// Whatever the well's true value is, a bad control never passes, and a sound one is never ruled
+// out.
+pub proof fn no_value_is_guessed(control: Control, lane: Int, value: i128) {
+  require Int.min_value() <= lane <= Int.max_value(), may_stand_for(lane, value)
+  claim if control.low.value() <= value <= control.high.value() {
+    control.might_accept(lane)
+  } else {
+    not control.accepts(lane)
+  }
 }
 
 pub data Source {
