@@ -1,6 +1,6 @@
 // The reading at which a well becomes reactive.
 import ./geometry { source_wells }
-import ./numerals { lane_value, ten_to }
+import ./numerals { is_above, is_below, is_exact, lane_value, may_stand_for, ten_to }
 import ./reading { Number, Reading, max_digits, powers_of_ten }
 import ./shuffle { Grid }
 import ./wells { WellSet }
@@ -37,7 +37,8 @@ pub fn CutoffRule.applied_to(self, readings: Grid) -> Cutoff {
     invariant count == @named(well).size and sum == sum_of(readings, @named(well))
 
     if not @above.has(well) { continue }
-    got = reading.number_in(readings[well]) else panic("a released tray's controls have readings")
+    got = reading.number_in(readings[well])
+      else panic("a released tray's controls are on the scale")
     sum += got.value()
     count += 1
   }
@@ -46,13 +47,46 @@ pub fn CutoffRule.applied_to(self, readings: Grid) -> Cutoff {
   Cutoff { total: @number.value() * count + sum, count }
 }
 
+// A reading that's off the scale reaches or misses it only if every value that it may stand for
+// does, so it may do neither.
 pub fn Cutoff.is_reached_by(self, got: Reading) -> Bool {
   claim result == @is_at_most(got.lane())
 
-  got.number.value() * @count >= @total
+  got.mark is not some(:below) and got.number.value() * @count >= @total
 }
 
-pub spec fn Cutoff.is_at_most(self, lane: Int) -> Bool { @total <= lane_value(lane) * @count }
+pub fn Cutoff.is_missed_by(self, got: Reading) -> Bool {
+  claim result == @exceeds(got.lane())
+
+  match got.mark {
+    none => got.number.value() * @count < @total
+    some(:below) => got.number.value() * @count <= @total
+    some(:above) => false
+  }
+}
+
+pub spec fn Cutoff.is_at_most(self, lane: Int) -> Bool {
+  (is_exact(lane) and @total <= lane_value(lane) * @count)
+    or (is_above(lane) and @total <= lane_value(lane / 32) * @count)
+}
+
+pub spec fn Cutoff.exceeds(self, lane: Int) -> Bool {
+  (is_exact(lane) and @total > lane_value(lane) * @count)
+    or (is_below(lane) and @total >= lane_value(lane / 32) * @count)
+}
+
+// Whatever the well's true value is, it's never put on the wrong side of the cutoff. A reading with
+// no mark is always put on one.
+pub proof fn no_side_is_guessed(exact: Cutoff, got: Reading, value: i128) {
+  require may_stand_for(got.lane(), value)
+  claim if value * exact.count >= exact.total {
+    not exact.is_missed_by(got)
+  } else {
+    not exact.is_reached_by(got)
+  }
+
+  claim if got.mark is none { exact.is_reached_by(got) or exact.is_missed_by(got) }
+}
 
 const min_places = 3
 
@@ -79,11 +113,14 @@ fn Cutoff.rounded_up(self, places: Int) -> i128 {
 // Rounding never makes a row look wrong, as 0.150<0.150 would.
 pub proof fn rounding_keeps_the_comparison(exact: Cutoff, got: Reading, places: Int) {
   require got.number.places() <= places <= max_digits
-  claim exact.is_reached_by(got)
-    == (got.number.value() >= exact.rounded_up(places) * ten_to(17 - places))
 
-  numerals.powers_multiply(places - got.number.places(), 17 - places)
-  size = got.lane() / 64 * ten_to(places - got.number.places())
-  digits = if got.lane() / 32 % 2 == 1 { -size } else { size }
-  prove lane_value(got.lane()) == digits * ten_to(17 - places)
+  spec shown = exact.rounded_up(places) * ten_to(17 - places)
+  claim exact.is_reached_by(got) == (got.mark is not some(:below) and got.number.value() >= shown)
+  claim if exact.is_missed_by(got) { got.number.value() <= shown }
+
+  number = got.number
+  numerals.powers_multiply(places - number.places(), 17 - places)
+  size = number.lane() / 64 * ten_to(places - number.places())
+  digits = if number.lane() / 32 % 2 == 1 { -size } else { size }
+  prove lane_value(number.lane()) == digits * ten_to(17 - places)
 }

@@ -15,6 +15,16 @@ test "a reading that's just at a fixed cutoff reaches it" {
   expect above("0", []).is_reached_by(reading_of("-0.0"))
 }
 
+// Whether a cell reaches a cutoff of 1.000, and whether it misses it.
+fn against_one(cell: Str) -> (Bool, Bool) {
+  fixed = above("1.000", [])
+  (fixed.is_reached_by(reading_of(cell)), fixed.is_missed_by(reading_of(cell)))
+}
+
+expect against_one(each(">4.000", ">1", "1")) == (true, false)
+expect against_one(each("<0.010", "<1", "0.999")) == (false, true)
+expect against_one(each(">0.99999999999", ">-2", "<1.00000000001", "<4")) == (false, false)
+
 test "a mean is compared without rounding" {
   third = above("0.100", ["0.05", "0.051", "0.050"])
   expect third.is_reached_by(reading_of("0.15033333333333334"))

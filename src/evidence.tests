@@ -26,6 +26,7 @@ fn gathered(texts: [Text]) -> Evidence {
 fn finding(texts: [Text]) -> Text {
   match gathered(texts).histories[0].finding(1) {
     :reactive(got, cutoff) => "{got.text()} reaches {cutoff.text_for(got)}"
+    :undecided(got, cutoff) => "{got.text()} may reach {cutoff.text_for(got)}"
     :nonreactive(got, cutoff) => "{got.text()} is below {cutoff.text_for(got)}"
     :no_reading => "no reading"
     :withheld => "withheld"
@@ -37,6 +38,17 @@ test "a well has its first reactive reading, or else its first one" {
   low = [p_grid("", "0"), p_grid("0.12", "0.1"), p_grid("0.25", "0.2")]
   expect finding(low) == "0.12 is below 0.200"
   expect finding(low + [p_grid("0.11", "0") + p_grid("3", "0.1")]) == "0.11 reaches 0.100"
+}
+
+test "an undecided reading comes ahead of a nonreactive one, and after a reactive one" {
+  low = p_grid("0.01", "0")
+  mixed = [low, p_grid(">0.15", "0.1"), p_grid("<9", "0"), low]
+  expect finding(mixed) == ">0.15 may reach 0.200"
+  expect finding(mixed + [p_grid(">0.15", "0")]) == ">0.15 reaches 0.100"
+}
+
+test "a control that's off the scale never goes into a mean" {
+  expect finding([p_grid("0.105", "<0.010")]) == "withheld"
 }
 
 test "each copy in a grid has its own cutoff" {

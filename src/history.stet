@@ -13,6 +13,7 @@ pub data History { releases: List<Release> = [], was_withheld: Bool = false }
 
 pub type Finding =
   | reactive(Reading, Cutoff)
+  | undecided(Reading, Cutoff)  // It's off the scale, and may be on either side of the cutoff.
   | nonreactive(Reading, Cutoff)
   | no_reading
   | withheld
@@ -20,6 +21,10 @@ pub type Finding =
 
 spec fn Release.is_reactive(self, well: WellIndex) -> Bool {
   is_reading(@readings[well]) and @cutoff.is_at_most(@readings[well])
+}
+
+spec fn Release.may_be_reactive(self, well: WellIndex) -> Bool {
+  is_reading(@readings[well]) and not @cutoff.exceeds(@readings[well])
 }
 
 pub spec fn History.has_reading(self, well: WellIndex) -> Bool {
@@ -30,17 +35,29 @@ pub spec fn History.is_reactive(self, well: WellIndex) -> Bool {
   any release in @releases { release.is_reactive(well) }
 }
 
+pub spec fn History.may_be_reactive(self, well: WellIndex) -> Bool {
+  any release in @releases { release.may_be_reactive(well) }
+}
+
 spec fn is_from(release: Release?, well: WellIndex, got: Reading, cutoff: Cutoff) -> Bool {
   release is some(found) and found.readings[well] == got.lane() and found.cutoff == cutoff
 }
 
 // A well is one test, however often it was read. This has its first reactive reading, or else its
-// first one.
+// first undecided one, or else its first.
 pub fn History.finding(self, well: WellIndex) -> Finding {
   claim match result {
     :reactive(got, cutoff) =>
       is_from(@releases.first_where(release => release.is_reactive(well)), well, got, cutoff)
+    :undecided(got, cutoff) => not @is_reactive(well)
+      and is_from(
+        @releases.first_where(release => release.may_be_reactive(well)),
+        well,
+        got,
+        cutoff,
+      )
     :nonreactive(got, cutoff) => not @is_reactive(well)
+      and not @may_be_reactive(well)
       and is_from(
         @releases.first_where(release => is_reading(release.readings[well])),
         well,
@@ -60,7 +77,11 @@ pub fn History.finding(self, well: WellIndex) -> Finding {
   for release in @releases {
     got = reading.from_lane(release.readings[well]) else continue
     if release.cutoff.is_reached_by(got) { return :reactive(got, release.cutoff) }
-    if first is :no_reading { first = :nonreactive(got, release.cutoff) }
+    if release.cutoff.is_missed_by(got) {
+      if first is :no_reading { first = :nonreactive(got, release.cutoff) }
+    } else if first is not :undecided(_, _) {
+      first = :undecided(got, release.cutoff)
+    }
   }
 
   first

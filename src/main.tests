@@ -638,6 +638,49 @@ test "a limit or a cutoff takes no mark" with scenarios {
   })
 }
 
+test "results shows marks in rows of the usual form" with scenarios {
+  rows: List<Text> = [
+    "77,retest,P1:B1 >4.000>=1.000",
+    "78,nonreactive,P1:B2 <0.010<1.000",
+    "79,retest,P1:B3 4.000>=1.000",
+  ]
+  with_tool(() => {
+    write_file("plan", scale_plan)
+    write_file("r.csv", grid_of("P1", "B1=>4.000 B2=<0.010 B3=4.000"))
+    expect run_command("results plan r.csv")
+      == results_of(1, rows, ["2 of 3 samples have no final result"])
+  })
+}
+
+test "a reading that's off the scale is judged against its own grid's cutoff" with scenarios {
+  filled = "cutoff P1 0.100 above H12\nsample P1 B1 5\nsample P1 B2 5\nsample P1 C1 6\n"
+  rows: List<Text> = [
+    "5,reactive,P1:B1 >4.000>=0.170; P1:B2 >3.5>=0.150",
+    "6,nonreactive,P1:C1 <0.0005<0.1500",
+  ]
+  with_tool(() => {
+    write_file("plan", controls_plan("P1") + filled)
+    write_file("a.csv", grid_of("P1", "B1=0.120 B2=>3.5 C1=<0.0005"))
+    write_file("b.csv", grid_of("P1", "B1=>4.000 B2=3.100 C1=0.020 H12=0.070"))
+    expect run_command("results plan a.csv b.csv") == results_of(0, rows, [])
+  })
+}
+
+test "a sample has no final result if its reading may be on either side of the cutoff"
+    with scenarios {
+  rows: List<Text> = [
+    "77,incomplete,P1:B1 >4.000?5.000",
+    "78,incomplete,P1:B2 <6?5.000",
+    "79,nonreactive,P1:B3 <5.000<5.000",
+  ]
+  with_tool(() => {
+    write_file("plan", scale_plan.replace("P1 1.000", "P1 5.000"))
+    write_file("r.csv", grid_of("P1", "B1=>4.000 B2=<6 B3=<5.000"))
+    expect run_command("results plan r.csv")
+      == results_of(1, rows, ["2 of 3 samples have no final result"])
+  })
+}
+
 fn plain_report(given: Run, names: [Text], as_csv: Bool) -> CommandResult {
   batches = List.filled_by(names.size, i => (names[i], given.batches[i]))
   made = plain.report(given.plan, batches, as_csv) catch e { return plain_refusal(e) }

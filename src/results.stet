@@ -78,6 +78,7 @@ fn Piece.add_row(edit self, known: Names, histories: [History], own: [Place]) {
 fn describe(finding: Finding) -> Text {
   match finding {
     :reactive(got, cutoff) => "{got.text()}>={cutoff.text_for(got)}"
+    :undecided(got, cutoff) => "{got.text()}?{cutoff.text_for(got)}"
     :nonreactive(got, cutoff) => "{got.text()}<{cutoff.text_for(got)}"
     :no_reading => "no reading"
     :withheld => "withheld"

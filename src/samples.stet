@@ -102,6 +102,8 @@ pub fn judge(histories: [History], own: [Place]) -> Judgment {
       == own[..done].count(other => other.is_reactive(histories))
     invariant findings.count(finding => finding is :nonreactive(_, _))
       == own[..done].count(other => other.is_nonreactive(histories))
+    invariant findings.count(finding => finding is :undecided(_, _))
+      == own[..done].count(other => other.is_undecided(histories))
 
     findings.push(histories[place.tray].finding(place.well))
   }
@@ -113,7 +115,14 @@ pub fn judge(histories: [History], own: [Place]) -> Judgment {
 fn result_of(findings: [Finding]) -> SampleResult {
   reactive = findings.count(finding => finding is :reactive(_, _))
   nonreactive = findings.count(finding => finding is :nonreactive(_, _))
+  undecided = findings.count(finding => finding is :undecided(_, _))
+  at_best = result_of_counts(reactive, nonreactive + undecided, findings.size)
+  at_worst = result_of_counts(reactive + undecided, nonreactive, findings.size)
+  if at_best == at_worst { at_best } else { :incomplete }
+}
+
+fn result_of_counts(reactive: Int, nonreactive: Int, wells: Size) -> SampleResult {
   if reactive >= 2 { return :reactive }
-  if reactive + nonreactive < findings.size { return :incomplete }
+  if reactive + nonreactive < wells { return :incomplete }
   if reactive == 1 and nonreactive < 2 { :retest } else { :nonreactive }
 }

@@ -20,13 +20,14 @@ test "a sample's wells come together, by the tray lines and then along the rows"
   expect List.filled_by(5, at => starting_at(sorted, at)?.size else 0) == [1, 1, 3, 0, 0]
 }
 
-// Each character is a well, which is reactive, nonreactive or has no released reading.
+// Each character is a well, which is reactive, nonreactive, undecided or has no released reading.
 fn result_for(wells: Str) -> SampleResult {
   zero = Cutoff { total: 0, count: 1 }
   lacking: Finding = each(:no_reading, :withheld, :not_read)
   result_of(wells.bytes.map(well => match well {
     '+' => Finding.reactive(reading_of("1"), zero)
     '-' => Finding.nonreactive(reading_of("-1"), zero)
+    '~' => Finding.undecided(reading_of("<1"), zero)
     else => lacking
   }))
 }
@@ -35,3 +36,8 @@ expect result_for(each("++", "+?+", "-+-+-")) == :reactive
 expect result_for(each("?", "+?", "-?", "+--?")) == :incomplete
 expect result_for(each("+", "-+")) == :retest
 expect result_for(each("-", "--", "+--", "--+-")) == :nonreactive
+
+// An undecided well leaves a sample incomplete, unless it makes no difference.
+expect result_for(each("~", "~-", "~+", "~~", "~+--", "~~--", "~--?")) == :incomplete
+expect result_for("+~+") == :reactive
+expect result_for("-~-") == :nonreactive
