@@ -39,7 +39,7 @@ test "a cell that's unlike the rest is read, wherever it is in its row" {
 }
 
 test "cells of any size are read" (_seed: u64) {
-  expect_read(List.filled_by(96, _ => generated.any_reading()))
+  expect_read(List.filled_by(96, _ => generated.any_cell()))
 }
 
 test "it stops before a row that has a wrong byte anywhere" {

@@ -30,13 +30,20 @@ pub fn any_reading() -> Text {
   "{sim.one_of(["", "-", "", "0"])}{decimal(size - places, places)}"
 }
 
+pub fn any_cell() -> Text {
+  if not one_in(4) { return any_reading() }
+  size = 1 + Sim.below(sim.one_of([4, 12]))
+  places = Sim.below(size)
+  "{sim.one_of([">", "<"])}{sim.one_of(["", "-", "", "0"])}{decimal(size - places, places)}"
+}
+
 // What a run has been given so far. Most of its readings have the same numbers of digits, and one
 // in `odd_every` doesn't.
 data Bench { whole: Int, places: Int, odd_every: Int, trays: Int = 0, lines: List<Text> = [] }
 
 fn Bench.reading(self) -> Text {
   if not one_in(@odd_every) { return decimal(@whole, @places) }
-  if one_in(4) { "" } else { any_reading() }
+  if one_in(4) { "" } else { any_cell() }
 }
 
 // Fills a 96-well tray, and returns what it reads.
@@ -251,13 +258,40 @@ fn repeat_cells() -> List<Text> {
   cells
 }
 
+// These put some of a repeated run's readings off the scale, with marks that are true of them.
+pub fn Run.with_marked_samples(self) -> Run { @with_marks([1, 2, 3, 4], 2) }
+
+pub fn Run.with_marked_controls(self) -> Run { @with_marks([0, 11], sim.one_of([20, 4])) }
+
+// Marks about one in `n` of the cells that are in these columns of their 96-well trays.
+fn Run.with_marks(self, columns: [Int], n: Int) -> Run {
+  batches = @batches.map(grid => {
+    lines = grid.lines()
+    scale = lines.size / 8
+    var cells = lines[1..].flat_map(line => line.split(',').list()[1..].map(cell => "{cell}"))
+    for at, edit cell in cells {
+      if columns.has(at / scale % 12) and one_in(n) { cell = marked(cell) }
+    }
+
+    grid_text(grid.cut(',').0, 12 * scale, cells)
+  })
+
+  Run { plan: @plan, batches }
+}
+
+fn marked(cell: Str) -> Text {
+  bound = near_zero()
+  (some(value), some(edge)) = (cell.to_float(), bound.to_float()) else return cell
+  if value > edge { ">{bound}" } else if value < edge { "<{bound}" } else { cell }
+}
+
 fn four_repeats() -> List<Text> { combined(12, List.filled_by(4, _ => repeat_cells())) }
 
 // Changes a byte, or drops, repeats or moves a line. The result may still be valid.
 pub fn damaged(text: Str) -> Text {
   var lines = text.bytes.split_inclusive('\n').map(line => line.list())
   at = Sim.below(lines.size)
-  byte = sim.one_of("0123456789ABHIx:#.,-+/ \t\r\n\u{0}\u{b}\u{c}".bytes)
+  byte = sim.one_of("0123456789ABHIx:#.,-+/<> \t\r\n\u{0}\u{b}\u{c}".bytes)
   match Sim.below(8) {
     0 => lines.remove(at)
     1 => lines.insert(Sim.below(lines.size), lines[at])

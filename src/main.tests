@@ -745,6 +745,11 @@ test "a repeated run gets the plain version's answers" (_seed: u64) with scenari
   expect_plain_answers(generated.any_repeated_run(), any_piece_bytes())
 }
 
+test "a repeated run with marks gets the plain version's answers" (_seed: u64) with scenarios {
+  given = generated.any_repeated_run().with_marked_controls().with_marked_samples()
+  expect_plain_answers(given, any_piece_bytes())
+}
+
 // Each row's sample and result, without its wells.
 fn decided_from(files: Str) -> List<Text> {
   ran = run_command("results plan {files}")
@@ -754,7 +759,8 @@ fn decided_from(files: Str) -> List<Text> {
 
 test "no result changes if files or grids are reordered or given twice" (_seed: u64)
     with scenarios {
-  given = generated.any_repeated_run()
+  exact = generated.any_repeated_run()
+  given = sim.one_of([exact, exact.with_marked_samples()])
   in_order = List.filled_by(given.batches.size, i => i)
   var mixed = in_order + List.filled_by(Sim.below(3), _ => sim.one_of(in_order))
   for i in 1..mixed.size { mixed.swap(i, Sim.below(i + 1)) }
@@ -765,6 +771,21 @@ test "no result changes if files or grids are reordered or given twice" (_seed: 
     expected = decided_from(in_order.map(i => "batch{i}").join(" "))
     expect decided_from(mixed.map(i => "batch{i}").join(" ")) == expected
     expect decided_from("joined") == expected
+  })
+}
+
+// Both runs have the same controls, since a mark on one withholds its copy, which then doesn't
+// count.
+test "a final result is the one that the true values would give" (_seed: u64) with scenarios {
+  exact = generated.any_repeated_run().with_marked_controls()
+  with_tool(() => {
+    write_file("plan", exact.plan)
+    write_file("exact", exact.batches.join(""))
+    write_file("marked", exact.with_marked_samples().batches.join(""))
+    expected = decided_from("exact")
+    for at, row in decided_from("marked") {
+      expect row == expected[at] or row.ends_with(",incomplete")
+    }
   })
 }
 

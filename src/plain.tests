@@ -7,7 +7,8 @@ pub data Refused { message: Text }
 
 fn refuse(take message: Text) -> Refused { Refused { message } }
 
-data Number { text: Text, value: i128 }
+// Only a reading has a mark, and then its text starts with it.
+data Number { text: Text, value: i128, mark: Text = "" }
 
 fn number(text: Str) -> Number {
   (whole, after) = text.trim_prefix("-").cut('.')
@@ -22,6 +23,27 @@ fn number(text: Str) -> Number {
   size = i128(digits) * Int(10).pow(17 - fraction.size)
   if text.starts_with("-") { return Number { text: "-{shown}", value: -size } }
   Number { text: shown, value: size }
+}
+
+fn cell_reading(text: Str) -> Number {
+  if text[0] is not '>' | '<' { return number(text) }
+  wanted = "> or < followed directly by a decimal number of at most 12 digits, such as >4.000"
+  bound = number(text[1..]) catch _ { fail refuse("'{text}' isn't {wanted}") }
+  if bound.text.trim_prefix("-").trim_prefix("0").replace(".", "").size > 12 {
+    fail refuse("'{text}' isn't {wanted}")
+  }
+
+  Number { text: "{text[..1]}{bound.text}", value: bound.value, mark: text[..1] }
+}
+
+// The least and the greatest value that it may stand for, in thousandths of `value`'s unit.
+fn Number.range(self) -> (i128, i128) {
+  (own, far) = (@value * 1000, i128(Int(10).pow(18)) * Int(10).pow(18) * 100)
+  match @mark {
+    ">" => (own + 1, far)
+    "<" => (-far, own - 1)
+    else => (own, own)
+  }
 }
 
 data Control { well: Int, low: Number, high: Number }
@@ -270,7 +292,7 @@ fn parse_row(cells: [Str], name: Str, edit scan: Scan) {
   }
 
   for cell in cells[1..] {
-    scan.readings.push(if cell.trim() == "" { none } else { number(cell.trim()) })
+    scan.readings.push(if cell.trim() == "" { none } else { cell_reading(cell.trim()) })
   }
 }
 
@@ -279,11 +301,21 @@ fn known(trays: Trays, name: Str) -> read Tray { trays.get(name) else panic("it 
 fn Placed.name(self) -> Str { @through[@through.size - 1] }
 
 fn Control.accepts(self, got: Number?) -> Bool {
-  got is some(reading) and @low.value <= reading.value <= @high.value
+  got?.range() is some((least, most)) and @low.value * 1000 <= least and most <= @high.value * 1000
 }
 
-// Whether a tray's controls pass, as planned or with the tray at this depth turned.
-fn passes(trays: Trays, scan: Scan, placed: Placed, turned: Int?) -> Bool {
+fn Control.might_accept(self, got: Number?) -> Bool {
+  got?.range() is some((least, most)) and @low.value * 1000 <= most and least <= @high.value * 1000
+}
+
+fn passes(trays: Trays, scan: Scan, placed: Placed) -> Bool {
+  known(trays, placed.name()).controls.all(control => {
+    control.accepts(scan.readings[scan.format.index(placed.wells[control.well])])
+  })
+}
+
+// Whether a tray's controls might pass, as planned or with the tray at this depth turned.
+fn might_pass(trays: Trays, scan: Scan, placed: Placed, turned: Int?) -> Bool {
   known(trays, placed.name()).controls.all(control => {
     var well = placed.wells[control.well]
     if turned is some(depth) {
@@ -294,7 +326,7 @@ fn passes(trays: Trays, scan: Scan, placed: Placed, turned: Int?) -> Bool {
       }
     }
 
-    control.accepts(scan.readings[scan.format.index(well)])
+    control.might_accept(scan.readings[scan.format.index(well)])
   })
 }
 
@@ -308,13 +340,13 @@ fn reason(trays: Trays, scan: Scan, placed: Placed) -> Text {
         and (other.wells[0].column - own.column) % step == 0
     })
 
-    as_planned = inside.count(other => passes(trays, scan, other, none))
-    backward = inside.count(other => passes(trays, scan, other, depth))
+    as_planned = inside.count(other => might_pass(trays, scan, other, none))
+    backward = inside.count(other => might_pass(trays, scan, other, depth))
     if backward > as_planned {
       return "{name} seems to have been loaded backward: the controls fit better that way"
     }
 
-    if backward == as_planned {
+    if backward >= inside.count(other => passes(trays, scan, other)) {
       tied = "{name} may have been loaded backward: the controls fit as well that way"
     }
   }
@@ -425,8 +457,10 @@ pub fn report(plan_text: Str, batches: [(Text, Text)], as_csv: Bool) -> Report {
   made
 }
 
+type Side = reactive | undecided | nonreactive
+
 // A released reading, and how it's shown with its cutoff.
-data Judged { is_reactive: Bool, text: Text }
+data Judged { side: Side, text: Text }
 
 fn judge(cutoff: Cutoff, scan: Scan, placed: Placed, got: Number) -> Judged {
   count = max(cutoff.above.size, 1)
@@ -443,15 +477,26 @@ fn judge(cutoff: Cutoff, scan: Scan, placed: Placed, got: Number) -> Judged {
   var shown = "{steps.abs()}".pad_start(places + 1, '0')
   shown.insert(shown.size - places, ".")
   if steps < 0 { shown.insert(0, "-") }
-  is_reactive = (got.value - cutoff.number.value) * count >= controls
-  Judged { is_reactive, text: "{got.text}{if is_reactive { ">=" } else { "<" }}{shown}" }
+
+  // Thousandths are fine enough, since a mean is of at most 96 readings.
+  fine = (cutoff.number.value + controls / count) * 1000 + controls % count * 1000 / count
+  (least, most) = got.range()
+  if least >= fine {
+    return Judged { side: :reactive, text: "{got.text}>={shown}" }
+  }
+
+  if most < fine {
+    return Judged { side: :nonreactive, text: "{got.text}<{shown}" }
+  }
+
+  Judged { side: :undecided, text: "{got.text}?{shown}" }
 }
 
 // One copy of a 96-well tray in a scan.
 data Seen { scan: read Scan, placed: read Placed, is_released: Bool }
 
-// Returns whether a well is reactive, or none if it has no released reading, and how it's shown.
-fn test_well(tray: Tray, copies: [Seen], well: Int) -> (Bool?, Text) {
+// Returns a well's side of its cutoff, or none if it has no released reading, and how it's shown.
+fn test_well(tray: Tray, copies: [Seen], well: Int) -> (Side?, Text) {
   if copies.is_empty() { return (none, "not read") }
   if not copies.any(seen => seen.is_released) { return (none, "withheld") }
   var judged = List<Judged>()
@@ -462,12 +507,22 @@ fn test_well(tray: Tray, copies: [Seen], well: Int) -> (Bool?, Text) {
   }
 
   if judged.is_empty() { return (none, "no reading") }
-  shown = judged[judged.find_where(one => one.is_reactive) else 0]
-  (shown.is_reactive, shown.text)
+  judged.sort_by(one => (one.side is not :reactive, one.side is not :undecided))
+  shown = judged[0]
+  (shown.side, shown.text)
 }
 
-fn decide(wells: [Bool?]) -> Str {
-  (reactive, nonreactive) = (wells.count(well => well == true), wells.count(well => well == false))
+fn decide(wells: [Side?]) -> Text {
+  // Each undecided well is tried both ways.
+  if wells.find(some(:undecided)) is some(at) {
+    var high = copy wells, low = copy wells
+    (high[at], low[at]) = (:reactive, :nonreactive)
+    decided = decide(high)
+    return if decided == decide(low) { decided } else { "incomplete" }
+  }
+
+  reactive = wells.count(well => well == :reactive)
+  nonreactive = wells.count(well => well == :nonreactive)
   if reactive >= 2 { return "reactive" }
   if wells.has(none) { return "incomplete" }
   if reactive == 1 and nonreactive < 2 { "retest" } else { "nonreactive" }
@@ -484,7 +539,7 @@ pub fn results(plan_text: Str, batches: [(Text, Text)]) -> Results {
   }
 
   scans = batches.flat_map(((file, text)) => parse_batch(trays, file, text))
-  var by_sample = Map<Int, List<(Bool?, Text)>>()
+  var by_sample = Map<Int, List<(Side?, Text)>>()
   for name, tray in trays {
     var copies = List<Seen>()
     for scan in scans {

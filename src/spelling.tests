@@ -1,5 +1,5 @@
 import ./generated
-import ./helpers { number }
+import ./helpers { number, reading_of }
 
 fn filled_in(spelled: Spelling, well: Int, template: [u8]) -> Text {
   var text = [u8(0); 16]
@@ -52,7 +52,7 @@ test "any well is spelled rightly or is odd" (bits: u64) {
   var contents = [0; source_wells], readings = [0; source_wells]
   for well in 0..source_wells {
     contents[well] = Int(bits >> (1 + (Int(bits % 63) + well) % 63)) - 2
-    readings[well] = number(generated.any_reading()).lane()
+    readings[well] = reading_of(generated.any_cell()).lane()
   }
 
   readings[Int(bits % 96)] = reading.missing_lane
