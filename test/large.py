@@ -23,6 +23,11 @@ def name_of(row, column):
     return f"{ROWS[row]}{column + 1}"
 
 
+def any_reading():
+    value = rng.uniform(-0.1, 4)
+    return ">3.900" if value > 3.9 else "<-0.050" if value < -0.05 else f"{value:.3f}"
+
+
 def fill(name):
     """Returns a 96-well tray, as (tray, well, sample, reading) for each row and column."""
     first = len(plan) * 100
@@ -30,7 +35,7 @@ def fill(name):
     plan.append(f"samples {name} A2:H11 {first}:{first + 79}")
     wells = {(0, 0): ("control", "2.000"), (7, 11): ("control", "0.050")}
     for i in range(80):
-        wells[i // 10, i % 10 + 1] = (str(first + i), f"{rng.uniform(-0.1, 4):.3f}")
+        wells[i // 10, i % 10 + 1] = (str(first + i), any_reading())
     return {at: (name, name_of(*at), *held) for at, held in wells.items()}
 
 
@@ -106,7 +111,8 @@ for name in sources:
     for i in range(80):
         well = name_of(i // 10, i % 10 + 1)
         value = values[name, well]
-        found = f"{value}{'>=' if float(value) >= 3 else '<'}3.000" if value else "withheld"
+        is_reactive = value and float(value.lstrip("<>")) >= 3
+        found = f"{value}{'>=' if is_reactive else '<'}3.000" if value else "withheld"
         by_sample[firsts[name] + i].append(f"{name}:{well} {found}")
 
 
@@ -116,7 +122,7 @@ def row_of(sample):
         return f"{sample},reactive,{wells}"
     if "withheld" in wells:
         return f"{sample},incomplete,{wells}"
-    return f"{sample},{'retest' if '>=' in wells and wells.count('<') < 2 else 'nonreactive'},{wells}"
+    return f"{sample},{'retest' if '>=' in wells and wells.count('<3') < 2 else 'nonreactive'},{wells}"
 
 
 assert run(1, "results", "replicates", "batch")[1:] == [row_of(n) for n in sorted(by_sample)]
