@@ -74,7 +74,24 @@ pub fn History.finding(self, well: WellIndex) -> Finding {
   }
 
   var first: Finding = :no_reading
-  for release in @releases {
+  for done, release in @releases {
+    spec so_far = @releases[..done]
+
+    invariant every earlier in so_far { not earlier.is_reactive(well) }
+    invariant match first {
+      :undecided(got, cutoff) =>
+        is_from(so_far.first_where(earlier => earlier.may_be_reactive(well)), well, got, cutoff)
+      :nonreactive(got, cutoff) => (every earlier in so_far { not earlier.may_be_reactive(well) })
+        and is_from(
+          so_far.first_where(earlier => is_reading(earlier.readings[well])),
+          well,
+          got,
+          cutoff,
+        )
+      :no_reading => every earlier in so_far { not is_reading(earlier.readings[well]) }
+      else => false
+    }
+
     got = reading.from_lane(release.readings[well]) else continue
     if release.cutoff.is_reached_by(got) { return :reactive(got, release.cutoff) }
     if release.cutoff.is_missed_by(got) {
