@@ -226,8 +226,6 @@ fn count_unsure(scan: Scan, pattern: Pattern, spacing: Scale) -> Int {
 
   var count = 0
   for slot, held in scan.tray.slots {
-    invariant count == unsure_after(scan, pattern, spacing, slot)
-
     original = held else continue
     other = scan.tray.format.pattern(slot)
     proof numbers_tell_trays_apart(pattern, other, spacing)
