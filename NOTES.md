@@ -17,7 +17,7 @@ A reading that's off the scale says only which side of its number the value is o
 8. When a report is complete, each 96-well tray that holds a sample is either in it or named as not read, and never both.
 9. `report` exits with 0 only if every sample in the plan is in a released tray.
 10. In `results`, each sample in the plan has exactly one row, resting only on its own wells' released readings, each against the cutoff of its own copy and grid.
-11. A sample is never `nonreactive` while one of its wells lacks a released reading, or two are reactive.
+11. A sample is never `nonreactive` while one of its wells lacks a released reading, or two are or may be reactive.
 12. Reordering the files or grids, or giving one twice, never changes which of the four results a sample gets.
 13. A reading that's off the scale is never shown without its mark, and no other reading gains one.
 

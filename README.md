@@ -50,14 +50,21 @@ example/readings.csv. A grid's first line has the tray's name and the column num
 line has a row's name (A to Z, then AA to AF) and its readings. A reading is a plain decimal number
 of at most 17 digits. Leave a cell empty if the well has none. The last line needs its line ending.
 
-A cell such as `OVRFLW` or `1E+05` refuses the batch. Readings from wells that the plan leaves empty
-aren't reported, so a `sample` line that was forgotten isn't noticed.
+A reading that's off the scale is `>` or `<` followed directly by a number of at most 12 digits, as
+in `>4.000` or `<0.010`. It's always shown with its mark, and its value may be anywhere on that side
+of the number. A limit or a cutoff in the plan takes no mark.
+
+A cell such as `OVRFLW`, `>=4.000` or `1E+05` refuses the batch. Readings from wells that the plan
+leaves empty aren't reported, so a `sample` line that was forgotten isn't noticed.
 
 ## What's withheld
 
 A 96-well tray is released only if it has controls and they all pass. Then it, and each larger tray
 that it went into, is tried half a turn round. If as many of the 96-well trays inside would pass
 their controls that way as do now, everything inside is withheld.
+
+A control that reads off the scale fails, even `<0.010` with limits of 0.000 to 0.200. But when a
+tray is tried half a turn round, such a reading counts as passing if it might be within the limits.
 
 So a tray whose controls pass both ways round is withheld. A failed control withholds only its own
 96-well tray, but doubt about a larger tray withholds all in it, even a sound one. That happens if it
@@ -94,18 +101,25 @@ plan in which a tray has a sample but no cutoff. It prints a row for each sample
 Only released readings count. A reading is reactive if it's at or above its cutoff, compared exactly.
 A mean of controls is taken afresh for each copy of the tray in each grid. One well of a 96-well tray
 is one test, however often it's transferred or read. It's reactive if any of its readings is, and
-nonreactive if it has readings and none is. A sample's result is the first of these that applies:
+nonreactive if it has readings and all are. A sample's result is the first of these that applies:
 
 1. `reactive`: two or more of its wells are reactive.
 2. `incomplete`: a well has no released reading.
 3. `retest`: one well is reactive, and fewer than two are nonreactive.
 4. `nonreactive`.
 
+`>4.000` is reactive if the cutoff is at most 4.000, and `<0.010` is nonreactive if it's at least
+0.010. Otherwise such a reading is undecided, and so is its well unless another reading is reactive.
+The sample is then `incomplete`, unless its result is the same whichever way those wells go:
+
+    77,retest,P1:B1 >4.000>=1.000
+    78,incomplete,P2:B1 >4.000?5.000
+
 The wells are in the order of the plan's `tray` lines, and then along the rows. Each shows its first
-reactive reading in the report's order, or else its first reading. That reading's cutoff follows,
-rounded toward the greater number, to three places or to the reading's if it has more. A well with no
-released reading shows `no reading` if a copy of its tray was released, else `withheld` if one was
-read, and else `not read`.
+reactive reading in the report's order, or else its first undecided one, or else its first. That
+reading's cutoff follows, rounded toward the greater number, to three places or to the reading's if
+it has more. A well with no released reading shows `no reading` if a copy of its tray was released,
+else `withheld` if one was read, and else `not read`.
 
 Standard error then has every WITHHELD line of the report, the lines on empty grids and unread trays,
 and a count of any samples that are `incomplete` or `retest`:
@@ -137,16 +151,18 @@ These are about the code that the command runs, for every input on which it does
 - If a batch is accepted, each of its scans is a grid in the file, for the tray that its heading
   names, and no line with cells is left out. This supposes that the file doesn't change meanwhile.
 - Each cell becomes the reading of its own well, and comes back from packing as it went in.
-- A cell is a number just when it's a plain decimal one of at most 17 digits. It's printed with the
-  digits, the sign and the places that it was read with, less any zeros in front.
+- A cell is a reading just when it's a plain decimal number of at most 17 digits, or a mark and one
+  of at most 12. It's printed with the digits, the sign and the places that it was read with, less
+  any zeros in front. It keeps its mark, and gains none.
 
 **Withholding** (source.stet, review.stet)
-- A control passes just when it has a reading whose exact value is within its limits.
+- A control passes just when it has a reading with no mark, whose exact value is within its limits.
 - Every 96-well tray in a scan gets one verdict, by the rule under "What's withheld".
 - A tray is released only if it has controls and they all pass. It's never released if it, or a tray
   that it went into, has controls that all read as they would had that tray been backward.
-- A tray is released if its controls pass, and wouldn't with any one of those trays turned. The
-  trays beside it may fail, as long as such a turn wouldn't make one of them pass.
+  That holds even if a sound control reads off the scale.
+- A tray is released if its controls pass, and couldn't with any one of those trays turned. The
+  trays beside it may fail, as long as such a turn couldn't make one of them pass.
 - The reason is the first that applies, in the order that NOTES.md gives. It names the tray that's
   in doubt, or just the controls that failed, each with its own reading and limits.
 
@@ -173,13 +189,16 @@ These are about the code that the command runs, for every input on which it does
 - Each scan of a batch is gathered once. A tray with a cutoff gains just the readings that were
   released for it, each copy's with the cutoff that its own controls give.
 - A reading is compared with its cutoff exactly. The cutoff's rounded value is the least that isn't
-  below it, and would give the same answer.
-- A well has the first reactive reading that was gathered for it, or else the first, with that
-  reading's cutoff.
+  below it, and would make the same readings reactive.
+- A reading that's off the scale is reactive or nonreactive only if every value that it may stand
+  for is.
+- A well has the first reactive reading that was gathered for it, or else the first undecided one,
+  or else the first, with that reading's cutoff.
 - Each well that has a sample is listed once, and the samples are in rising order. A row is made from
   all of one sample's wells in that list and no others, and starts with its number and its result by
-  the four rules.
-- A sample is never `nonreactive` while one of its wells has no gathered reading, or two are reactive.
+  the rules under "Final results".
+- A sample is never `nonreactive` while one of its wells has no gathered reading, or two are reactive
+  or undecided.
 - No result depends on the order of a tray's released copies, or on how often one comes. That
   reordered or repeated files give the same copies is only tested.
 
