@@ -130,30 +130,33 @@ So a withheld tray that was repeated and released is still named, but doesn't ch
 
 ## What's proved
 
-These are about the code that the command runs, for every input on which it doesn't panic.
+These are about the code that the command runs, for every input on which it doesn't panic. They
+suppose that no file changes while it's read. Most are about one step of the work, and "Where the
+proofs stop" lists the steps between them. A scan is one grid of readings in a batch.
 
 **Filling and transfers** (stretch.stet, page.stet, plan.stet)
 - A sample, a rectangle of samples or a control goes into just its own wells, and every other well
-  stays as it was. It's refused just when one of those wells is filled, by a line of its own group
-  or an earlier one, or when the tray has been transferred or hasn't 96 wells.
+  stays as it was. A tray refuses it just when one of those wells is already filled, or when the
+  tray has been transferred or isn't a 96-well one.
 - A transfer is accepted just when the larger tray is four times the size, hasn't been transferred
   itself, and has that quadrant free. Each well of the quadrant was empty, and now holds what the
   smaller tray had there. No other well of any tray changes.
 - Nothing that's in a tray is ever lost or replaced, and one that was transferred stays closed.
-- A tray that's loaded has in each slot the samples and controls of the 96-well tray that went
-  there, and nothing from the scan before. The shuffles move every well to its place.
-- The usual reader of plans takes each well's name, sample number and limit at its written value.
-  It accepts a plan only if each transfer that it found was made, in order, into a free quadrant.
-- A plan is accepted only if it has no lines or its last line has its ending, whichever way it's
-  read (files.stet). This supposes that the file doesn't change meanwhile.
+- A scan is matched with just the samples and controls that the plan put in its tray. Weaving trays
+  together and separating them move every well to its place.
+- A plan has two readers: a fast one, and a slow one that takes over to explain a mistake. The fast
+  one takes each well's name, sample number and limit at its written value. It accepts a plan only if
+  each transfer that it found was made, in order, into a free quadrant.
+- A plan is accepted only if it has no lines or its last line has its ending (files.stet).
 
 **Readings** (files.stet, batch.stet, cells.stet, packing.stet, reading.stet)
 - If a batch is accepted, each of its scans is a grid in the file, for the tray that its heading
-  names, and no line with cells is left out. This supposes that the file doesn't change meanwhile.
-- Each cell becomes the reading of its own well, and comes back from packing as it went in.
+  names, and no line with cells is left out.
+- Each cell becomes the reading of its own well, and doesn't change while it's held in memory.
 - A cell is a reading just when it's a plain decimal number of at most 17 digits, or a mark and one
-  of at most 12. It's printed with the digits, the sign and the places that it was read with, less
-  any zeros in front. It keeps its mark, and gains none.
+  of at most 12.
+- `report` prints a released reading with the digits, the sign and the places that it was read with,
+  less any zeros in front. It keeps its mark, and gains none.
 
 **Withholding** (source.stet, review.stet)
 - A control passes just when it has a reading with no mark, whose exact value is within its limits.
@@ -169,10 +172,11 @@ These are about the code that the command runs, for every input on which it does
 **The report** (review.stet, display.stet, drawing.stet, export.stet, report.stet)
 - A released reading is the cell that the batch has for the very well that the plan's transfers put
   its sample in.
-- A scan's text is exactly the one that the `_rules` files describe. A grid has each reading below
-  its own sample, a CSV row has a well's own names, sample and reading, and a withheld tray has its
-  reason and no results.
-- The report is made in pieces. Each scan is in just one, and each piece has its scans in order.
+- A grid has each reading below its own sample, and a CSV row has a well's own names, sample and
+  reading.
+- A withheld tray is shown as withheld, with no results. Without `--csv`, it has its own reason, in
+  which a failed control's reading keeps its digits and any mark.
+- When the work is divided among the cores, no scan is left out or given out twice.
 
 **What's unaccounted for** (gaps.stet, review.stet, main.stet)
 - The trays that are found as not read are just those that hold a sample and are in no grid, each
@@ -186,17 +190,16 @@ These are about the code that the command runs, for every input on which it does
 - A tray takes a cutoff just when it has 96 wells, hasn't been transferred, has none yet and has a
   control in each well that's named. That changes no well, and no other tray's cutoff.
 - No batch is read for `results` unless each tray with a sample has a cutoff.
-- Each scan of a batch is gathered once. A tray with a cutoff gains just the readings that were
-  released for it, each copy's with the cutoff that its own controls give.
-- A reading is compared with its cutoff exactly. The cutoff's rounded value is the least that isn't
-  below it, and would make the same readings reactive.
+- Each scan of a batch is used once. The readings that are gathered from it for a tray with a cutoff
+  are just those that were released for that tray, each copy's with its own cutoff.
+- A reading is compared with its cutoff exactly. Rounding the cutoff up, to at least that reading's
+  places, wouldn't change whether the reading is reactive.
 - A reading that's off the scale is reactive or nonreactive only if every value that it may stand
   for is.
-- A well has the first reactive reading that was gathered for it, or else the first undecided one,
-  or else the first, with that reading's cutoff.
-- Each well that has a sample is listed once, and the samples are in rising order. A row is made from
-  all of one sample's wells in that list and no others, and starts with its number and its result by
-  the rules under "Final results".
+- A well is judged by the first reactive reading that was gathered for it, or else the first
+  undecided one, or else the first, with that reading's cutoff.
+- Each well that has a sample is counted once. A row starts with a sample's number, and the result
+  that the rules under "Final results" give from all of that sample's wells and no others.
 - A sample is never `nonreactive` while one of its wells has no gathered reading, or two are reactive
   or undecided.
 - No result depends on the order of a tray's released copies, or on how often one comes. That
@@ -207,18 +210,18 @@ These are about the code that the command runs, for every input on which it does
 These are only tested:
 - The rest of reading a plan: cutting it into lines and words, which word goes where in a statement,
   which quadrant or size a word means, reusing the limits of an earlier control, and storing and
-  finding a tray's name. So is the slow reader of plans, which words the refusals, though it fills
-  trays by the proved code.
+  finding a tray's name. Also the slow reader, though it fills trays by the proved code.
 - That a valid plan or batch is accepted, the wording and line of a refusal, that a refusal prints
   no results, the column numbers in a grid's heading, and the CSV's heading.
-- That each grid is stored once and in order, pairing a batch with its file's name, joining the
-  scans' text and writing it in order, the totals, and the rest of the exit code.
+- That every file that's given is read and keeps its own name, and that each grid is stored once and
+  in order. Also writing the scans' text in order, the totals, and the rest of the exit code.
 - Printing the lines that name what's unaccounted for.
 - That a cutoff names each well once, and that later lines leave it as it was.
-- In `results`: that every batch is gathered, in the report's order, that each sample's row is written
-  once and in order, and the order and text of the wells in it. So are the choice between `withheld`
-  and `not read`, standard error and the exit code.
-- Quoting a file's name or a reason in CSV, and the text that `layout` prints.
+- In `results`: that every batch is gathered, in the report's order, and that each sample has just one
+  row, in rising order. Also standard error and the exit code.
+- The whole `wells` column of `results`: its order, each reading's digits and mark, the cutoff that's
+  shown, and the choice between `withheld` and `not read`.
+- The `reason` column and the file's name in `report --csv`, and the text that `layout` prints.
 
 The tests compare the whole program with src/plain.tests, a plain version that pipettes one well at
 a time, and the scripts in test/ check the built program. The build checks the constant tables that
