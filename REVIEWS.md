@@ -46,3 +46,42 @@ plan, and A1 reads 2.000 and the other cells 0.100, except as stated.
    reads 0.100, and staff who look only for `retest` and `reactive` won't see it. Such a row can also
    look wrong, since the cutoff is rounded: against 0.0095 it's `77,incomplete,P:B1 <0.010?0.010`,
    and against 0.010 it's `77,nonreactive,P:B1 <0.010<0.010`.
+
+## 2027-01-08, at 201ae1f
+
+**No bug was found.** This review looked where the one above didn't:
+
+- 4,000 runs against a model that pipettes each well, comparing `layout` and whose reading was
+  released. A reading went to the wrong sample only with three or more trays backward and the same
+  controls in each, which README.md warns of. On 1,000 of the runs, a build without AVX-512 and a
+  development build gave the same answers.
+- Plans and batches moved a byte at a time across the 256 KB boundary between pieces, in 7,315 runs.
+- The order and speed of `results` on 1.4 million wells, numbered in ten ways, such as all alike or
+  falling. Also 300,000 trays, named in 15 ways. No run took a second.
+- Names of up to 300,000 characters, trays named like rows, 95 failed controls on standard error,
+  extreme cutoffs, and what spreadsheets write: quotes, semicolons, spare commas and UTF-16.
+- Pipes that stall for five minutes, a terminal, a socket, closed or merged outputs, signals during a
+  run, few file descriptors, and 1 to 256 cores. A report that was cut short never exited as if whole.
+
+### For the owner to decide
+
+These follow README.md and NOTES.md too. They use the plan and cells above, and the worst is first.
+
+1. **Should one control be enough to release a tray?** Drop the line for A1. With A1 0.100, B1
+   `>4.000` and H12 0.412, a tray that's the right way round, but whose control failed, is withheld as
+   `P seems to have been loaded backward`. If staff believe that and turn it, it reads A1 0.412 and
+   G12 `>4.000`. It's then released backward, as `77,nonreactive,P:B1 0.100<1.000`, with exit code 0.
+2. **Should a replicate have to be declared?** Copy P's lines for trays N and M, and forget to change
+   the sample's number. With P's B1 `>4.000`, the two other samples outvote it, with exit code 0:
+   `77,nonreactive,P:B1 >4.000>=1.000; N:B1 0.100<1.000; M:B1 0.100<1.000`.
+3. **Should a cutoff above every control's limits be accepted?** With the point lost, as in
+   `cutoff P 1000`, and B1 3.900, the row is `77,nonreactive,P:B1 3.900<1000.000`, with exit code 0.
+   No sample in the tray can be reactive on the scale, and nor could the positive control.
+4. **Should README.md say that controls in different wells may still miss a swap?** Add
+   `sample P A2 79`, and a tray N like P, with its controls in A2 and H11 and sample 78 in B1. P's A2
+   reads 2.000, and N has A1 0.100, A2 2.000 and B1 `>4.000`. Swap the grids' names. P is withheld,
+   but sample 79 passes for N's control, so the positive sample is `78,nonreactive,N:B1 0.100<1.000`.
+5. **Should two trays with the very same readings be noticed?** Add a tray N like P, with sample 78,
+   and give P's grid a second time under N's name. Both samples are cleared, with exit code 0.
+6. **Should `report` exit with 0 when a sample has no reading?** With B1 empty, only that well's
+   `none` or `no reading` shows it, and standard error is empty. `results` does call it `incomplete`.
