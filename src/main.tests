@@ -681,6 +681,90 @@ test "a sample has no final result if its reading may be on either side of the c
   })
 }
 
+// Describes a tray with a positive control in A1, a negative one in H12 and a sample in B1.
+fn screened(name: Str, sample: Int) -> Text {
+  """
+    tray {name} 96
+    control {name} A1 1.500 2.500
+    control {name} H12 0.000 0.200
+    sample {name} B1 {sample}
+
+    """
+}
+
+fn no_positive_control(name: Str) -> CommandResult {
+  refused("{name} has no control that's sure to reach its cutoff")
+}
+
+test "only results refuses a cutoff that no control is sure to reach" with scenarios {
+  written = each("1000", "0.100 above A1", "1.5000000000000001", "1.301 above H12")
+  with_tool(() => {
+    write_file("plan", "{screened("P", 77)}cutoff P {written}\n")
+    write_file("r.csv", grid_of("P", "B1=3.900"))
+    expect run_command("results plan r.csv") == no_positive_control("P")
+    expect run_command("report plan r.csv").exit_code == 0
+    expect run_command("layout plan").exit_code == 0
+  })
+}
+
+test "a lone negative control clears no sample, even once its tray is turned" with scenarios {
+  cells = cells_of("A1=0.100 B1=>4.000 G12=0.100 H12=0.412")
+  with_tool(() => {
+    write_file("plan", "tray P 96\ncontrol P H12 0.000 0.200\nsample P B1 77\ncutoff P 1.000\n")
+    write_file("r.csv", grid_text("P", 12, cells) + grid_text("P", 12, cells.reversed()))
+    expect run_command("results plan r.csv") == no_positive_control("P")
+  })
+}
+
+// The mean of these controls' highest limits is 0.2333 and so on.
+fn above_three_blanks(name: Str, amount: Str) -> Text {
+  blanks = "control {name} F12 0.000 0.300\ncontrol {name} G12 0.000 0.200\n"
+  "{screened(name, 77)}{blanks}cutoff {name} {amount} above F12 G12 H12\n"
+}
+
+test "only the first tray that lacks a cutoff or a positive control is named" with scenarios {
+  (sound, too_high) = (above_three_blanks("P", "1.2666"), above_three_blanks("Z", "1.2667"))
+  (bare, misnamed) = (screened("M", 79), "{screened("B", 80)}cutoff B 0.100 above A1\n")
+  with_tool(() => {
+    write_file("r.csv", grid_of("P", "B1=OVRFLW"))
+    write_file("plan", "{sound}{too_high}{bare}{misnamed}")
+    expect run_command("results plan r.csv") == no_positive_control("Z")
+    write_file("plan", "{sound}{bare}{too_high}")
+    expect run_command("results plan r.csv") == refused("M has no cutoff")
+    write_file("plan", "{too_high}tray Z 96\n")
+    expect run_command("results plan r.csv") == refused("plan:8: there is already a tray Z")
+  })
+}
+
+test "a positive control may be just at the cutoff, and some trays need none" with scenarios {
+  trays = [
+    "{screened("P", 77)}cutoff P 1.5\n",
+    "{screened("N", 78)}cutoff N 1.300 above H12\n",
+    "tray C 96\ncontrol C H12 0.000 0.200\ncutoff C 1000\n",
+    "tray U 96\nsample U B1 79\ncutoff U 1.000\n",
+  ]
+  grids = [
+    grid_of("P", "B1=1.500"),
+    grid_of("N", ""),
+    grid_of("N", "B1=1.399 H12=0.100"),
+    grid_of("U", "B1=0.100"),
+  ]
+  rows: List<Text> = [
+    "77,retest,P:B1 1.500>=1.500",
+    "78,nonreactive,N:B1 1.399<1.400",
+    "79,incomplete,U:B1 withheld",
+  ]
+  messages: List<Text> = [
+    "U (r.csv:28): WITHHELD: it has no controls to show which way round it was loaded",
+    "2 of 3 samples have no final result",
+  ]
+  with_tool(() => {
+    write_file("plan", trays.join(""))
+    write_file("r.csv", grids.join(""))
+    expect run_command("results plan r.csv") == results_of(1, rows, messages)
+  })
+}
+
 fn plain_report(given: Run, names: [Text], as_csv: Bool) -> CommandResult {
   batches = List.filled_by(names.size, i => (names[i], given.batches[i]))
   made = plain.report(given.plan, batches, as_csv) catch e { return plain_refusal(e) }
