@@ -5,9 +5,23 @@ import ./geometry { Format }
 import ./history { History, Release }
 import ./plan { Plan }
 import ./review { Outcome }
+import ./names { Id }
 
 // `histories` has one for each tray's id, and the lines are as the report has them.
 pub data Evidence { histories: List<History>, withheld_lines: List<Text> = [] }
+
+// In each release of a tray that has a sample, one of its controls read at or above the cutoff.
+pub spec fn controls_reach_cutoffs(described: Plan, histories: [History]) -> Bool {
+  every id: Id {
+    if described.has_a_sample(id) and histories.get(id) is some(own) {
+      every release in own.releases {
+        any control in described.held(id).controls {
+          release.cutoff.is_at_most(release.readings[control.well])
+        }
+      }
+    }
+  }
+}
 
 // `file_names` has a name for each batch.
 pub fn gather(described: Plan, batches: [Batch], file_names: [Text]) -> Evidence {

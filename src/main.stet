@@ -90,6 +90,11 @@ fn show_results(described: Plan, paths: [cli.File], piece_bytes: PieceBytes) -> 
     }
   }
 
+  // No sample is judged against a cutoff unless a control in that same copy and grid reached it.
+  claim before results.print(_, histories, _, _) {
+    evidence.controls_reach_cutoffs(described, histories)
+  }
+
   if samples.tray_without_cutoff(described) is some(id) {
     fail BadInput { message: "{described.names.shown(id)} has no cutoff" }
   }
