@@ -4,7 +4,7 @@
 By default it has 224,000 96-well trays, in 40,000 384-well trays and 4,000 1536-well ones. About
 one in fifty is withheld. With --odd, the same trays are written in ways that the usual archive
 isn't: long names and numbers, tabs, comments, CR LF, lines out of order and uneven readings.
-With --cutoffs, each 96-well tray has a cutoff too.
+With --cutoffs, each 96-well tray has a cutoff too, and a stronger positive control that reaches it.
 """
 import argparse
 import os
@@ -24,13 +24,15 @@ READINGS = [f"{n / 1000:.3f}" for n in range(4000)]
 if options.odd:
     READINGS = [f"{n / 1000:g}" for n in range(-500, 20_000)] + ["", "0.04320000112056732"] * 10
 LOWEST = 10**12 if options.odd else 10**8
+POSITIVE = 4.0 if options.cutoffs else 1.5
 rng = random.Random(1)
 plan, counts = [], {1: 0, 2: 0, 4: 0}
 
 
 def fill(name):
     """Describes what's in a 96-well tray, and returns its rows of readings."""
-    plan.extend([f"control {name} A1 1.500 2.500", f"control {name} H12 0.000 0.200"])
+    plan.append(f"control {name} A1 {POSITIVE:.3f} {POSITIVE + 1:.3f}")
+    plan.append(f"control {name} H12 0.000 0.200")
     if options.cutoffs:
         plan.append(f"cutoff {name} {'3.800 above H12' if counts[1] % 3 else '3.900'}")
     if counts[1] % 4 == 0:
@@ -41,7 +43,7 @@ def fill(name):
         for first, last in ((1, 11), (12, 83), (84, 94)):
             plan.append(f"samples {name} {WELLS[first]}:{WELLS[last]} {base + first}:{base + last}")
     negative = "0.412" if rng.random() < 0.01 else f"0.{rng.randrange(200):03}"
-    cells = [f"{rng.uniform(1.5, 2.5):.3f}", *rng.choices(READINGS, k=94), negative]
+    cells = [f"{rng.uniform(POSITIVE, POSITIVE + 1):.3f}", *rng.choices(READINGS, k=94), negative]
     return [cells[at:at + 12] for at in range(0, 96, 12)]
 
 

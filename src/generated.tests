@@ -39,7 +39,14 @@ pub fn any_cell() -> Text {
 
 // What a run has been given so far. Most of its readings have the same numbers of digits, and one
 // in `odd_every` doesn't.
-data Bench { whole: Int, places: Int, odd_every: Int, trays: Int = 0, lines: List<Text> = [] }
+data Bench {
+  whole: Int,
+  places: Int,
+  odd_every: Int,
+  has_strong_controls: Bool,
+  trays: Int = 0,
+  lines: List<Text> = [],
+}
 
 fn Bench.reading(self) -> Text {
   if not one_in(@odd_every) { return decimal(@whole, @places) }
@@ -50,7 +57,7 @@ fn Bench.reading(self) -> Text {
 fn Bench.fill(edit self, name: Str) -> List<Text> {
   var cells = List.filled_by(96, _ => @reading()), added = List<Text>()
   for (well, limits, whole) in [(0, "1.500 2.5", 2), (95, "-0.01 0.200", 0), (11, "3 3", 3)] {
-    if one_in(if well == 11 { 2 } else { 8 }) { continue }
+    if one_in(if well == 11 { 2 } else { 8 }) or (well == 11 and @has_strong_controls) { continue }
     added.push("control {name} {well_name(well)} {limits}")
     fraction = if @places == 0 { "" } else { ".{"0".repeat(@places)}" }
     if not one_in(12) { cells[well] = "{whole}{fraction}" }
@@ -76,6 +83,11 @@ fn Bench.fill(edit self, name: Str) -> List<Text> {
   if not one_in(100) {
     at = Sim.below(added.size + 1)
     added.insert(at, cutoff_line(name, added[..at]))
+  }
+
+  if @has_strong_controls and added.any(line => line.starts_with("control")) {
+    cells[11] = "9".repeat(17)
+    added.push("control {name} A12 {cells[11]} {cells[11]}")
   }
 
   @lines.append(added)
@@ -126,9 +138,10 @@ fn restyled(take text: Text) -> Text {
   if one_in(8) { "\u{feff}{ended}" } else { ended }
 }
 
-pub fn any_run() -> Run {
+// Its cutoffs may be of any size, so without strong controls some are usually out of reach.
+pub fn any_run(has_strong_controls: Bool = false) -> Run {
   (whole, places) = sim.one_of([(1, 3), (1, 3), (1, 1), (1, 0), (2, 2), (1, 5), (5, 0), (1, 6)])
-  var bench = Bench { whole, places, odd_every: sim.one_of([100_000, 200, 2]) }
+  var bench = Bench { whole, places, odd_every: sim.one_of([100_000, 200, 2]), has_strong_controls }
   var batches: List<Text> = [""]
   for scan in 0..1 + Sim.below(3) {
     scale = sim.one_of([1, 2, 1, 2, 4])

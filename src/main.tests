@@ -674,8 +674,8 @@ test "a sample has no final result if its reading may be on either side of the c
     "79,nonreactive,P1:B3 <5.000<5.000",
   ]
   with_tool(() => {
-    write_file("plan", scale_plan.replace("P1 1.000", "P1 5.000"))
-    write_file("r.csv", grid_of("P1", "B1=>4.000 B2=<6 B3=<5.000"))
+    write_file("plan", scale_plan.replace("P1 1.000", "P1 5.000").replace("1.500 2.500", "5 7"))
+    write_file("r.csv", grid_of("P1", "A1=6 B1=>4.000 B2=<6 B3=<5.000"))
     expect run_command("results plan r.csv")
       == results_of(1, rows, ["2 of 3 samples have no final result"])
   })
@@ -821,6 +821,10 @@ test "a generated run gets the plain version's answers" (_seed: u64) with scenar
   expect_plain_answers(generated.any_run(), any_piece_bytes())
 }
 
+test "a run with strong controls gets the plain version's answers" (_seed: u64) with scenarios {
+  expect_plain_answers(generated.any_run(has_strong_controls: true), any_piece_bytes())
+}
+
 test "a partial run gets the plain version's answers" (_seed: u64) with scenarios {
   expect_plain_answers(generated.any_partial_run(), any_piece_bytes())
 }
@@ -874,7 +878,7 @@ test "a final result is the one that the true values would give" (_seed: u64) wi
 }
 
 test "a damaged run gets the plain version's answers" (_seed: u64) with scenarios {
-  var given = generated.any_run()
+  var given = generated.any_run(has_strong_controls: Sim.below(2) == 1)
   at = Sim.below(given.batches.size * 2)
   edit text = if at < given.batches.size { given.batches[at] } else { given.plan }
   text = generated.damaged(text)

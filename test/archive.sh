@@ -41,7 +41,7 @@ python3 "$generate" . --odd --scans 1100 --cutoffs
 grep -v '^cutoff' plan.txt > bare.txt
 expect_sum "$("$PROGRAM" report bare.txt batch* 2> /dev/null | cksum)" plan.txt batch*
 python3 "$generate" . --cutoffs
-expect_sum "1845590391 470867329" plan.txt batch*
+expect_sum "1766181424 470867329" plan.txt batch*
 
 # This is the checksum of rows that were worked out from the report's CSV, with awk and sort.
 found=$("$PROGRAM" results plan.txt batch* 2> err | cksum)

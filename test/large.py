@@ -31,9 +31,9 @@ def any_reading():
 def fill(name):
     """Returns a 96-well tray, as (tray, well, sample, reading) for each row and column."""
     first = len(plan) * 100
-    plan.extend([f"tray {name} 96", f"control {name} A1 1.5 2.5", f"control {name} H12 0 0.2"])
+    plan.extend([f"tray {name} 96", f"control {name} A1 3.5 4.5", f"control {name} H12 0 0.2"])
     plan.append(f"samples {name} A2:H11 {first}:{first + 79}")
-    wells = {(0, 0): ("control", "2.000"), (7, 11): ("control", "0.050")}
+    wells = {(0, 0): ("control", "3.800"), (7, 11): ("control", "0.050")}
     for i in range(80):
         wells[i // 10, i % 10 + 1] = (str(first + i), any_reading())
     return {at: (name, name_of(*at), *held) for at, held in wells.items()}
