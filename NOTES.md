@@ -20,6 +20,7 @@ A reading that's off the scale says only which side of its number the value is o
 11. A sample is never `nonreactive` while one of its wells lacks a released reading, or two are or may be reactive.
 12. Reordering the files or grids, or giving one twice, never changes which of the four results a sample gets.
 13. A reading that's off the scale is never shown without its mark, and no other reading gains one.
+14. No sample is judged against a cutoff unless a control in that same copy and grid read at or above it.
 
 ## Other rules
 - A sample number is a whole number below 2^63, with no leading zeros. It may be in several wells, as a replicate.
@@ -37,7 +38,8 @@ A reading that's off the scale says only which side of its number the value is o
 - A tray is named as backward only if more of the trays in it might pass that way than might as planned.
 - If most of the trays inside a larger one were backward, the larger one may be named, since the controls read the same.
 - A tray with no sample needs no cutoff, but may have one. Samples and controls may be added to a tray after its cutoff.
-- `results` names a mistake in any of the plan's lines ahead of a missing cutoff.
+- A control that a cutoff names may also be its positive control, if its lowest limit is high enough.
+- `results` names a mistake in any of the plan's lines ahead of a missing cutoff or positive control.
 
 The owner has decided that these stay, and README.md gives their limits:
 - A failed control withholds only its own 96-well tray. Doubt about a larger tray withholds all in it, even a sound one.

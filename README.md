@@ -92,7 +92,13 @@ transfers, even if it's withheld or another copy of it wasn't read.
 ## Final results
 
 `results` reads, refuses and withholds as `report` does. Before it reads a batch, it also refuses a
-plan in which a tray has a sample but no cutoff. It prints a row for each sample, in rising order:
+plan in which a tray with a sample has no cutoff, or has controls but no positive one. A positive
+control's lowest limit is at or above the highest that the cutoff can be: its number, plus the mean of
+any named controls' highest limits, compared exactly. Only the plan's first such tray is named:
+
+    plates: P has no control that's sure to reach its cutoff
+
+A tray with no controls is just withheld. There's a row for each sample, in rising order:
 
     sample,result,wells
     77,retest,P1:B1 1.204>=1.000
@@ -189,7 +195,10 @@ proofs stop" lists the steps between them. A scan is one grid of readings in a b
 **Final results** (plan.stet, cutoff.stet, evidence.stet, history.stet, samples.stet, results.stet)
 - A tray takes a cutoff just when it has 96 wells, hasn't been transferred, has none yet and has a
   control in each well that's named. That changes no well, and no other tray's cutoff.
-- No batch is read for `results` unless each tray with a sample has a cutoff.
+- No batch is read for `results` unless each tray with a sample has a cutoff, and either a positive
+  control or no controls. The tray that's found at fault is the first that lacks one of those.
+- Wherever a sample's reading is gathered with a cutoff, one of its tray's controls read at or above
+  that cutoff, in the same copy and grid.
 - Each scan of a batch is used once. The readings that are gathered from it for a tray with a cutoff
   are just those that were released for that tray, each copy's with its own cutoff.
 - A reading is compared with its cutoff exactly. Rounding the cutoff up, to at least that reading's
@@ -226,7 +235,8 @@ These are only tested:
 The tests compare the whole program with src/plain.tests, a plain version that pipettes one well at
 a time, and the scripts in test/ check the built program. The build checks the constant tables that
 the proofs rely on. Indexes and arithmetic that the compiler can't prove safe are checked at run
-time, and so is that a scan is loaded into a tray of its own format.
+time. So is that a scan is loaded into a tray of its own format, and that each well in a cutoff's mean
+has a number.
 
 ## Speed
 

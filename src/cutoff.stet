@@ -1,8 +1,9 @@
 // The reading at which a well becomes reactive.
 import ./geometry { source_wells }
 import ./numerals { is_above, is_below, is_exact, lane_value, may_stand_for, ten_to }
-import ./reading { Number, Reading, max_digits, powers_of_ten }
+import ./reading { Number, Reading, max_digits, missing_lane, powers_of_ten }
 import ./shuffle { Grid }
+import ./source { Control }
 import ./wells { WellSet }
 
 // What a plan says of a tray's cutoff: a number, plus the mean reading of any controls in `above`.
@@ -17,6 +18,13 @@ spec fn CutoffRule.named(self, end: Int) -> [Int] {
   range_list(0, end).filter(well => @above.includes(well))
 }
 
+proof fn none_is_named(rule: CutoffRule, start: Int, end: Int) {
+  require 0 <= start <= end, every well in start..end { not rule.above.includes(well) }
+  claim rule.named(end) == rule.named(start)
+
+  if start < end { none_is_named(rule, start, end - 1) }
+}
+
 spec fn sum_of(readings: [Int], named: [Int]) -> Int {
   named.sum(well => lane_value(readings.get(well) else 0))
 }
@@ -28,23 +36,80 @@ pub spec fn Cutoff.follows(self, rule: CutoffRule, readings: [Int]) -> Bool {
     and @total == lane_value(rule.number.lane()) * @count + sum_of(readings, named)
 }
 
-// Takes the readings of a released tray.
+// Takes a grid with a number in each control's well, such as the readings of a released tray.
 pub fn CutoffRule.applied_to(self, readings: Grid) -> Cutoff {
   claim result.follows(self, readings)
+  claim every well in @named(source_wells) { is_exact(readings[well]) }
 
-  var sum: i128 = 0, count = 0
-  for well in 0..source_wells {
-    invariant count == @named(well).size and sum == sum_of(readings, @named(well))
+  var sum: i128 = 0, count = 0, left = @above
+  spec var next = 0
+  loop {
+    invariant 0 <= next <= source_wells
+    invariant count == @named(next).size and sum == sum_of(readings, @named(next))
+    invariant every well in @named(next) { is_exact(readings[well]) }
+    invariant every well in 0..source_wells {
+      left.includes(well) == (well >= next and @above.includes(well))
+    }
 
-    if not @above.has(well) { continue }
-    got = reading.number_in(readings[well])
-      else panic("a released tray's controls are on the scale")
+    first = left.take_first()
+    proof none_is_named(self, next, first else source_wells)
+    well = first else break
+    spec next = well + 1
+    got = reading.number_in(readings[well]) else panic("a rule names only controls")
     sum += got.value()
     count += 1
   }
 
   count = max(count, 1)
   Cutoff { total: @number.value() * count + sum, count }
+}
+
+// Takes a tray's controls. A positive one has a lowest limit that's at or above the highest that
+// the cutoff can be.
+pub fn CutoffRule.has_positive_control(self, controls: [Control]) -> Bool {
+  claim result == @is_sure_to_be_reached(controls)
+
+  var limits = [missing_lane; source_wells]
+  for done, control in controls {
+    invariant every well in 0..source_wells { limits[well] == high_limit(controls[..done], well) }
+
+    limits[control.well] = control.high.lane()
+  }
+
+  highest = @applied_to(limits)
+  controls.any(control => highest.is_reached_by(Reading { mark: none, number: control.low }))
+}
+
+spec fn high_limit(controls: [Control], well: Int) -> Int {
+  controls.last_where(control => control.well == well)?.high.lane() else missing_lane
+}
+
+pub spec fn CutoffRule.is_sure_to_be_reached(self, controls: [Control]) -> Bool {
+  named = @named(source_wells)
+  count = max(named.size, 1)
+  highs = named.sum(well => lane_value(high_limit(controls, well)))
+  (every well in named { is_exact(high_limit(controls, well)) }) and any control in controls {
+    lane_value(control.low.lane()) * count >= lane_value(@number.lane()) * count + highs
+  }
+}
+
+// Whatever the controls read, if they all pass then one of them has reached the cutoff.
+pub proof fn a_control_reaches(
+  exact: Cutoff,
+  rule: CutoffRule,
+  controls: [Control],
+  readings: Grid,
+) {
+  require rule.is_sure_to_be_reached(controls), exact.follows(rule, readings)
+  require every control in controls { control.is_met_by(readings[control.well]) }
+  claim any control in controls { exact.is_at_most(readings[control.well]) }
+
+  named = rule.named(source_wells)
+  prove every well in named {
+    lane_value(readings.get(well) else 0) <= lane_value(high_limit(controls, well))
+  }
+
+  prove sum_of(readings, named) <= named.sum(well => lane_value(high_limit(controls, well)))
 }
 
 // A reading that's off the scale reaches or misses it only if every value that it may stand for

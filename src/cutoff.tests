@@ -44,6 +44,27 @@ test "a cutoff that's shown as zero has no sign" {
   expect above(each("-0.0004", "-0"), []).text_for(reading_of("-0.001")) == "0.000"
 }
 
+// Each control is its two limits, and the cutoff is above the first `named` of them.
+fn has_positive(amount: Str, named: Int, limits: [(Str, Str)]) -> Bool {
+  rule = CutoffRule { number: number(amount), above: WellSet.of(well => well < named) }
+  rule.has_positive_control(List.filled_by(limits.size, well => {
+    Control { well, low: number(limits[well].0), high: number(limits[well].1) }
+  }))
+}
+
+test "a control that's in the mean may be the positive one" {
+  expect has_positive("0.15", 2, [("0", "0.2"), ("1.5", "2.5")])
+  expect not has_positive("0.15000000000000001", 2, [("0", "0.2"), ("1.5", "2.5")])
+  expect has_positive("-1", 1, [("-2.5", "-1.5")])
+    and not has_positive("-0.9", 1, [("-2.5", "-1.5")])
+}
+
+test "the largest limits are compared exactly, with a control in every well" {
+  largest = "{each("", "-")}99999999999999999"
+  limits = List.filled(96, (largest[..], largest[..]))
+  expect has_positive("0", 96, limits) and not has_positive("0.00000000000000001", 96, limits)
+}
+
 test "the largest numbers fit, with a control in every well" {
   sign = each("", "-")
   (largest, finest) = ("{sign}99999999999999999", reading_of("0.00000000000000001"))

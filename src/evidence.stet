@@ -1,5 +1,6 @@
 // Gathers what a report would release and withhold, by 96-well tray.
 import ./batch { Batch, Scan }
+import ./cutoff
 import ./display
 import ./geometry { Format }
 import ./history { History, Release }
@@ -14,23 +15,32 @@ pub data Evidence { histories: List<History>, withheld_lines: List<Text> = [] }
 pub spec fn controls_reach_cutoffs(described: Plan, histories: [History]) -> Bool {
   every id: Id {
     if described.has_a_sample(id) and histories.get(id) is some(own) {
-      every release in own.releases {
-        any control in described.held(id).controls {
-          release.cutoff.is_at_most(release.readings[control.well])
-        }
-      }
+      every release in own.releases { is_reached_by_a_control(described, id, release) }
     }
+  }
+}
+
+spec fn is_reached_by_a_control(described: Plan, id: Id, release: Release) -> Bool {
+  any control in described.held(id).controls {
+    release.cutoff.is_at_most(release.readings[control.well])
   }
 }
 
 // `file_names` has a name for each batch.
 pub fn gather(described: Plan, batches: [Batch], file_names: [Text]) -> Evidence {
+  proved require every id: Id { described.is_ready(id) }
+  claim controls_reach_cutoffs(described, result.histories)
+
   var found = Evidence { histories: List.filled(described.size(), History {}) }
   for index, parsed in batches { found.add_batch(described, parsed, file_names[index]) }
   found
 }
 
 fn Evidence.add_batch(edit self, described: Plan, parsed: Batch, file_name: Str) {
+  proved require every id: Id { described.is_ready(id) }
+  proved require controls_reach_cutoffs(described, @histories)
+  claim controls_reach_cutoffs(described, @histories)
+
   // Each scan is added once, in order, as it was loaded from this plan and this batch.
   claim before Evidence.add_scan(_, given, scan, _) {
     identical(given, described) and scan.is_loaded(described, parsed, Evidence.add_scan.calls.size)
@@ -47,11 +57,24 @@ fn Evidence.add_batch(edit self, described: Plan, parsed: Batch, file_name: Str)
 }
 
 fn Evidence.add_scan(edit self, described: Plan, scan: Scan, file_name: Str) {
+  proved require described.is_loaded(scan.tray.id, scan.tray)
+  proved require every id: Id { described.is_ready(id) }
+  proved require controls_reach_cutoffs(described, @histories)
+  claim controls_reach_cutoffs(described, @histories)
   claim have_gained(@histories, old @histories, described, review.outcomes(scan))
 
   outcomes = review.outcomes(scan)
   for done, outcome in outcomes {
     invariant have_gained(@histories, old @histories, described, outcomes[..done])
+    invariant controls_reach_cutoffs(described, @histories)
+
+    prove every release: Release {
+      if described.has_a_sample(outcome.source.id) and is_release_of(release, described, outcome) {
+        is_reached_by_a_control(described, outcome.source.id, release)
+      }
+    } by {
+      releases_are_reached(described, scan, outcome, release)
+    }
 
     record(described, outcome, edit @histories[outcome.source.id])
     if outcome.verdict is :withheld(reason) {
@@ -86,6 +109,23 @@ spec fn is_release_of(release: Release, described: Plan, outcome: Outcome) -> Bo
     and release.readings == readings
     and described.cutoff(outcome.source.id) is some(rule)
     and release.cutoff.follows(rule, readings)
+}
+
+proof fn releases_are_reached(described: Plan, scan: Scan, outcome: Outcome, release: Release) {
+  require described.is_loaded(scan.tray.id, scan.tray), review.outcomes(scan).has(outcome)
+  require described.is_ready(outcome.source.id), described.has_a_sample(outcome.source.id)
+  require is_release_of(release, described, outcome)
+  claim is_reached_by_a_control(described, outcome.source.id, release)
+
+  review.planned_controls_have_passed(described, scan, outcome)
+  if described.cutoff(outcome.source.id) is some(rule) {
+    cutoff.a_control_reaches(
+      release.cutoff,
+      rule,
+      described.held(outcome.source.id).controls,
+      release.readings,
+    )
+  }
 }
 
 // A tray with no cutoff has no samples, so its readings aren't needed.

@@ -85,9 +85,7 @@ fn show_report(described: Plan, paths: [cli.File], style: Style, piece_bytes: Pi
 
 fn show_results(described: Plan, paths: [cli.File], piece_bytes: PieceBytes) -> u8 {
   claim before files.read_batches(_, _, _) {
-    every id: Id {
-      if described.has_a_sample(id) { described.cutoff(id) is not none }
-    }
+    every id: Id { described.is_ready(id) }
   }
 
   // No sample is judged against a cutoff unless a control in that same copy and grid reached it.
@@ -95,8 +93,10 @@ fn show_results(described: Plan, paths: [cli.File], piece_bytes: PieceBytes) -> 
     evidence.controls_reach_cutoffs(described, histories)
   }
 
-  if samples.tray_without_cutoff(described) is some(id) {
-    fail BadInput { message: "{described.names.shown(id)} has no cutoff" }
+  if samples.first_unready_tray(described) is some(id) {
+    name = described.names.shown(id)
+    if described.cutoff(id) is none { fail BadInput { message: "{name} has no cutoff" } }
+    fail BadInput { message: "{name} has no control that's sure to reach its cutoff" }
   }
 
   batches = files.read_batches(described, paths, piece_bytes)

@@ -528,13 +528,27 @@ fn decide(wells: [Side?]) -> Text {
   if reactive == 1 and nonreactive < 2 { "retest" } else { "nonreactive" }
 }
 
+fn has_positive_control(controls: [Control], cutoff: Cutoff) -> Bool {
+  named = controls.filter(control => cutoff.above.has(control.well))
+  controls.any(control => {
+    margin = control.low.value - cutoff.number.value
+    if named.is_empty() {
+      margin >= 0
+    } else {
+      named.map(other => margin - other.high.value).sum() >= 0
+    }
+  })
+}
+
 pub data Results { rows: List<Text>, messages: List<Text>, exit_code: u8 }
 
 pub fn results(plan_text: Str, batches: [(Text, Text)]) -> Results {
   trays = parse_plan(plan_text)
   for name, tray in trays {
-    if tray.cutoff is none and tray.labels.any(label => label.to_int() is not none) {
-      fail refuse("{name} has no cutoff")
+    if tray.labels.all(label => label.to_int() is none) { continue }
+    cutoff = tray.cutoff else fail refuse("{name} has no cutoff")
+    if not tray.controls.is_empty() and not has_positive_control(tray.controls, cutoff) {
+      fail refuse("{name} has no control that's sure to reach its cutoff")
     }
   }
 

@@ -73,6 +73,17 @@ pub proof fn readings_go_to_their_own_samples(
   batch.wells_are_as_given(scan, described, parsed, text_lines, index, row, column)
 }
 
+// The plan gave a released tray controls, and each of them passes in the readings that are
+// released.
+pub proof fn planned_controls_have_passed(described: Plan, scan: Scan, outcome: Outcome) {
+  require described.is_loaded(scan.tray.id, scan.tray), outcomes(scan).has(outcome)
+
+  spec controls = described.held(outcome.source.id).controls
+  claim if outcome.verdict is :released(readings) {
+    controls.size > 0 and every control in controls { control.is_met_by(readings[control.well]) }
+  }
+}
+
 // A scan has an outcome for just the 96-well trays that count as read in it.
 pub proof fn just_the_trays_inside_are_reported(described: Plan, scanned: Id, scan: Scan, id: Id) {
   require described.is_loaded(scanned, scan.tray)

@@ -11,18 +11,16 @@ import ./source { SampleNumber }
 // A well of a 96-well tray, and the sample that's in it.
 pub data Place { sample: SampleNumber, tray: Id, well: u8 }
 
-// The first tray that has a sample but no cutoff.
-pub fn tray_without_cutoff(described: Plan) -> Id? {
-  claim if result is some(id) { described.has_a_sample(id) and described.cutoff(id) is none }
+// The first tray that has a sample, and either no cutoff or controls but no positive one.
+pub fn first_unready_tray(described: Plan) -> Id? {
+  claim if result is some(id) { not described.is_ready(id) }
   claim every id: Id {
-    if described.has_a_sample(id) and described.cutoff(id) is none {
-      result is some(first) and first <= id
-    }
+    if not described.is_ready(id) { result is some(first) and first <= id }
   }
 
   for index in 0..described.size() {
     id = u32(index)
-    if described.cutoff(id) is none and described.holds_samples(id) { return id }
+    if not described.can_judge(id) { return id }
   }
 
   none
