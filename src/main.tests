@@ -92,7 +92,7 @@ test "report shows each reading below its sample" with scenarios {
   with_tool(() => {
     write_file("batch", small_batch(["2.0", "-0.50", "", "7"], "0.1"))
     ran = run_command("report plan batch")
-    expect ran.exit_code == 0 and ran.stderr == ""
+    expect ran.exit_code == 4 and ran.stderr == "plates: sample wells with no reading: 1\n"
     expect ran.stdout.starts_with(expected) and ran.stdout.lines().size == 19
     expect ran.stdout.ends_with("    .     .   0.1\n\n")
   })
@@ -762,6 +762,38 @@ test "a positive control may be just at the cutoff, and some trays need none" wi
     write_file("plan", trays.join(""))
     write_file("r.csv", grids.join(""))
     expect run_command("results plan r.csv") == results_of(1, rows, messages)
+  })
+}
+
+test "report doesn't look finished while a sample has no reading" with scenarios {
+  rows = """
+    r.csv:1,P,A1,P,A1,control,2.000,released,
+    r.csv:1,P,B1,P,B1,77,,no reading,
+    r.csv:1,P,H12,P,H12,control,0.050,released,
+    """
+  with_tool(() => {
+    write_file("plan", "{screened("P", 77)}cutoff P 1000\n")
+    write_file("r.csv", grid_of("P", ""))
+    expect run_command("report plan r.csv --csv") == CommandResult {
+      exit_code: 4,
+      stdout: "{csv_heading}{rows}\n",
+      stderr: "plates: sample wells with no reading: 1\n",
+    }
+  })
+}
+
+test "a well with no reading counts in each released grid, and in no withheld one" with scenarios {
+  messages = """
+    plates: N was not read
+    plates: sample wells with no reading: 2
+    plates: results were withheld for 1 of 4 trays
+    """
+  style = each("", " --csv")
+  with_tool(() => {
+    write_file("plan", screened("P", 77) + screened("N", 78))
+    write_file("r.csv", ["", "", "H12=<0.010", "B1=0.1"].map(pairs => grid_of("P", pairs)).join(""))
+    ran = run_command("report plan r.csv{style}")
+    expect ran.exit_code == 1 and ran.stderr == "{messages}\n"
   })
 }
 
