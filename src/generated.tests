@@ -199,7 +199,7 @@ pub fn any_partial_run() -> Run {
       plan.add("sample {name} {well_name(1 + Sim.below(94))} {first_sample()}\n")
     }
 
-    var cells: List<Text> = List.filled(96, "0.9")
+    var cells: List<Text> = List.filled(96, if one_in(5) { "" } else { "0.9" })
     (cells[0], cells[95]) = ("2.0", if one_in(12) { "0.4" } else { "0.1" })
     ready.push(Ready { name, cells })
   }

@@ -941,6 +941,46 @@ test "each sample is reported or named as not read, and 0 means all were release
   })
 }
 
+// Each tray and well that a plan's lines put a sample in.
+fn sample_wells(plan_text: Str) -> List<(Text, Int)> {
+  var found = List<(Text, Int)>()
+  for line in plan_text.lines() {
+    ["sample" | "samples", name, area, ..] = line.words().list() else continue
+    (from, to) = area.cut(':')
+    (first, last) = (position(from, 12), position(to else from, 12))
+    for well in first..=last {
+      if first % 12 <= well % 12 <= last % 12 { found.push(("{name}", well)) }
+    }
+  }
+
+  found
+}
+
+test "wells with no reading are counted, and 0 means that each sample's has one" (_seed: u64)
+    with scenarios {
+  given = if Sim.below(4) == 3 { generated.any_run() } else { generated.any_partial_run() }
+  piece_bytes = any_piece_bytes()
+  scenarios.run(() => run_in_pieces(piece_bytes), autostart: false, () => {
+    write_file("plan", given.plan)
+    names = List.filled_by(given.batches.size, i => "batch{i}")
+    for i, name in names { write_file("./{name}", given.batches[i]) }
+    ran = run_command("report plan {names.join(" ")} --csv")
+    rows = ran.stdout.lines()[1..].map(row => row.split(',').list())
+    if ran.exit_code == 0 {
+      released = rows.filter(row => row[6] != "" and row[7] == "released")
+      shown = Set.of(released.map(row => ("{row[3]}", position(row[4], 12))))
+      for well in sample_wells(given.plan) { expect shown.has(well) }
+    }
+
+    missing = rows.count(row => row[7] == "no reading")
+    counts = ran.stderr.lines()
+      .filter_map(line => line.strip_prefix("plates: sample wells with no reading: "))
+    expect counts.join(" ") == if missing == 0 { "" } else { "{missing}" }
+    as_grids = run_command("report plan {names.join(" ")}")
+    expect as_grids.exit_code == ran.exit_code and as_grids.stderr == ran.stderr
+  })
+}
+
 // Unicode says that each of these ends a line, so an editor may show it that way.
 const odd_endings: List<Text> = ["\r", "\u{b}", "\u{c}", "\u{85}", "\u{2028}", "\u{2029}"]
 
