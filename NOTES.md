@@ -15,7 +15,7 @@ A reading that's off the scale says only which side of its number the value is o
 6. A plan or a batch that's malformed is refused whole, with the line at fault, and no results are shown.
 7. A plan that stops in the middle of a line never releases a reading.
 8. When a report is complete, each 96-well tray that holds a sample is either in it or named as not read, and never both.
-9. `report` exits with 0 only if every sample in the plan is in a released tray.
+9. `report` exits with 0 only if it shows a released reading for every sample's well in the plan.
 10. In `results`, each sample in the plan has exactly one row, resting only on its own wells' released readings, each against the cutoff of its own copy and grid.
 11. A sample is never `nonreactive` while one of its wells lacks a released reading, or two are or may be reactive.
 12. Reordering the files or grids, or giving one twice, never changes which of the four results a sample gets.

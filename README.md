@@ -82,12 +82,15 @@ After a complete report, with or without `--csv`, standard error has these, in t
 
     plates: readings.csv:1: the plan puts nothing in Q1
     plates: P2 was not read
+    plates: sample wells with no reading: 2
     plates: results were withheld for 1 of 3 trays
 
 The first is for each grid of a 384- or 1536-well tray with no 96-well tray inside, in the order of
 the grids. The second is for each 96-well tray that holds a sample and is in no grid, in the order of
 the plan's `tray` lines. A tray was read if any grid of any file has it, by itself or through
-transfers, even if it's withheld or another copy of it wasn't read.
+transfers, even if it's withheld or another copy of it wasn't read. The third counts any wells that
+are shown as `none` or `no reading`, in every released copy and grid, even if another has a reading
+for the same well. Each of those three makes the exit code 4, unless something was withheld.
 
 ## Final results
 
@@ -189,8 +192,10 @@ proofs stop" lists the steps between them. A scan is one grid of readings in a b
   once and in the plan's order. A scan has verdicts for just the trays that count as read in it, so
   no tray is in both.
 - The grids that are found to have nothing in them are just those with no 96-well tray inside.
-- `report` exits with 0 only if each tray that holds a sample is in a grid, and the total of
-  withheld trays is 0. Adding up that total is only tested.
+- A scan's count of wells with no reading is that of the sample wells, in its released trays, whose
+  cells were empty.
+- `report` exits with 0 only if each tray that holds a sample is in a grid, and the totals of withheld
+  trays and of wells with no reading are 0. Adding up those totals is only tested.
 
 **Final results** (plan.stet, cutoff.stet, evidence.stet, history.stet, samples.stet, results.stet)
 - A tray takes a cutoff just when it has 96 wells, hasn't been transferred, has none yet and has a

@@ -60,9 +60,12 @@ fn show_layouts(described: Plan, only: Text?) -> u8 {
 }
 
 fn show_report(described: Plan, paths: [cli.File], style: Style, piece_bytes: PieceBytes) -> u8 {
-  // The exit code is 0 only if each tray that holds a sample was read, and nothing was withheld.
+  // The exit code is 0 only if each tray that holds a sample was read, nothing was withheld and no
+  // sample's well lacks a reading.
   claim if succeeds and result == 0 {
-    (any report.print(_, _, _, _, _) returned counts { counts.withheld == 0 })
+    (any report.print(_, _, _, _, _) returned counts {
+      counts.withheld == 0 and counts.missing == 0
+    })
       and any files.read_batches(_, _, _) returned batches {
         every id: Id {
           if described.has_a_sample(id) { batch.is_read(described, batches, id) }
@@ -73,11 +76,12 @@ fn show_report(described: Plan, paths: [cli.File], style: Style, piece_bytes: Pi
   // Every batch is read first, so that a mistake in one doesn't leave half a report.
   batches = files.read_batches(described, paths, piece_bytes)
   file_names = shown_names(paths)
-  report.Counts { total, withheld } =
+  report.Counts { total, withheld, missing } =
     report.print(described, batches, file_names, style, piece_bytes)
   has_gaps = show_gaps(described, batches, file_names)
+  if missing != 0 { warn("sample wells with no reading: {missing}") }
   if withheld == 0 {
-    return if has_gaps { exit_gaps } else { 0 }
+    return if has_gaps or missing != 0 { exit_gaps } else { 0 }
   }
 
   io.report(exit_withheld, "plates: results were withheld for {withheld} of {total} trays")

@@ -800,7 +800,11 @@ test "a well with no reading counts in each released grid, and in no withheld on
 fn plain_report(given: Run, names: [Text], as_csv: Bool) -> CommandResult {
   batches = List.filled_by(names.size, i => (names[i], given.batches[i]))
   made = plain.report(given.plan, batches, as_csv) catch e { return plain_refusal(e) }
-  named = made.gaps.map(gap => "plates: {gap}\n").join("")
+  var named = made.gaps.map(gap => "plates: {gap}\n").join("")
+  if made.missing > 0 {
+    named.add("plates: sample wells with no reading: {made.missing}\n")
+  }
+
   if made.withheld == 0 {
     return CommandResult {
       exit_code: if named == "" { 0 } else { 4 },

@@ -421,7 +421,13 @@ fn as_rows(scan: Scan, placed: Placed, labels: List<Text>, why: Str) -> Text {
   writer.take_text()
 }
 
-pub data Report { text: Text, total: Int = 0, withheld: Int = 0, gaps: List<Text> = [] }
+pub data Report {
+  text: Text,
+  total: Int = 0,
+  withheld: Int = 0,
+  missing: Int = 0,
+  gaps: List<Text> = [],
+}
 
 // Each batch is a file's name and its text.
 pub fn report(plan_text: Str, batches: [(Text, Text)], as_csv: Bool) -> Report {
@@ -442,6 +448,7 @@ pub fn report(plan_text: Str, batches: [(Text, Text)], as_csv: Bool) -> Report {
       (labels, why) = (known(trays, placed.name()).labels, reason(trays, scan, placed))
       made.total += 1
       made.withheld += Int(why != "")
+      made.missing += as_rows(scan, placed, labels, why).count(",no reading,\n")
       made.text.add(
         if as_csv { as_rows(scan, placed, labels, why) } else { as_grid(scan, placed, labels, why) }
       )

@@ -5,11 +5,12 @@ import net { ThisCore }
 import ./batch { Batch, Scan }
 import ./display
 import ./export
-import ./geometry { Format }
+import ./geometry { Format, source_wells }
 import ./names { Names }
 import ./output { Output }
 import ./plan { Plan }
-import ./review
+import ./reading { missing_lane }
+import ./review { Outcome }
 import ./spelling { Spelling }
 
 // `tray_bytes` is about how much is printed for a 96-well tray.
@@ -18,8 +19,15 @@ pub table Style | tray_bytes: Size {
   csv           | 7000
 }
 
-// How many 96-well trays were reported, and how many of those were withheld.
-pub data Counts { total: Int = 0, withheld: Int = 0 }
+// How many 96-well trays were reported, how many of those were withheld, and how many sample wells
+// in the rest have no reading.
+pub data Counts { total: Int = 0, withheld: Int = 0, missing: Int = 0 }
+
+fn Counts.add(edit self, more: Counts) {
+  @total += more.total
+  @withheld += more.withheld
+  @missing += more.missing
+}
 
 // Some of one batch's scans.
 data Piece { batch: Size, first: Size, end: Size, expected_bytes: Size }
@@ -76,8 +84,7 @@ pub fn print(
       },
       (edit counts, take made) => {
         io.write_stdout(made.space.out.written())
-        counts.total += made.counts.total
-        counts.withheld += made.counts.withheld
+        counts.add(made.counts)
         Workspaces.give_back(made.core, take made.space)
       },
     )
@@ -145,8 +152,7 @@ fn make(
       edit space.spelled,
       edit space.out,
     )
-    counts.total += found.total
-    counts.withheld += found.withheld
+    counts.add(found)
   }
 
   counts
@@ -164,6 +170,7 @@ inline fn add_scan(
   spec found = review.outcomes(scan)
   claim result.total == found.size
     and result.withheld == found.count(outcome => outcome.verdict is :withheld(_))
+  claim result.missing == found.sum(outcome => wells_with_no_reading(outcome))
   claim out.written()
     == (old out).written() + match style {
       :grids => display.results_text(known, scan.tray, "{file_name}:{scan.line_number}", found)
@@ -182,5 +189,24 @@ inline fn add_scan(
   Counts {
     total: outcomes.size,
     withheld: outcomes.count(outcome => outcome.verdict is :withheld(_)),
+    missing: outcomes.sum(outcome => count_missing(outcome)),
   }
+}
+
+spec fn wells_with_no_reading(outcome: Outcome) -> Int {
+  :released(readings) = outcome.verdict else return 0
+  range_list(0, source_wells)
+    .count(well => outcome.source.contents[well] >= 0 and readings[well] == missing_lane)
+}
+
+simd fn count_missing(outcome: Outcome) -> Int {
+  claim result == wells_with_no_reading(outcome)
+
+  :released(readings) = outcome.verdict else return 0
+  var count = 0
+  for well, content in outcome.source.contents {
+    count += Int((content >= 0) & (readings[well] == missing_lane))
+  }
+
+  count
 }

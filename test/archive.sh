@@ -36,6 +36,10 @@ seq -f 'plates: P%.0f was not read' 2241 224000 | cmp - named
 python3 "$generate" . --odd --scans 1100
 expect_reports "399669337 16748421" "2927402436 53524949"
 
+# This one has empty cells.
+missing=$("$PROGRAM" report plan.txt batch* --csv 2> err | grep -c ',no reading,$')
+grep -qx "plates: sample wells with no reading: $missing" err || { cat err; exit 1; }
+
 # Cutoffs don't change a report.
 python3 "$generate" . --odd --scans 1100 --cutoffs
 grep -v '^cutoff' plan.txt > bare.txt
