@@ -609,9 +609,27 @@ test "a failed control is shown with its mark" with scenarios {
     write_file("r.csv", grid_of("P1", "A1=>4.000 B1=0.300 B2=0.400 B3=0.500"))
     expect run_command("report plan r.csv") == CommandResult {
       exit_code: 1,
-      stdout: "P1 (r.csv:1): WITHHELD: control A1 read >4.000 but should be 1.500 to 2.500\n\n",
+      stdout: "P1 (r.csv:1): WITHHELD: "
+        + "control A1 read >4.000 but should be on the scale and within 1.500 to 2.500\n\n",
       stderr: "plates: results were withheld for 1 of 1 trays\n",
     }
+  })
+}
+
+test "wherever a reason is shown, it says which controls were off the scale" with scenarios {
+  why = "control A1 read 2.600 but should be 1.500 to 2.500; "
+    + "control H12 read <0.010 but should be on the scale and within 0.000 to 0.200"
+  line = "P (r.csv:1): WITHHELD: {why}"
+  with_tool(() => {
+    write_file("plan", "{screened("P", 77)}cutoff P 1.000\n")
+    write_file("r.csv", grid_of("P", "A1=2.600 H12=<0.010"))
+    expect run_command("report plan r.csv").stdout == "{line}\n\n"
+    expect run_command("report plan r.csv --csv").stdout.contains(",77,,withheld,{why}\n")
+    expect run_command("results plan r.csv") == results_of(
+      1,
+      ["77,incomplete,P:B1 withheld"],
+      [line, "1 of 1 samples have no final result"],
+    )
   })
 }
 
