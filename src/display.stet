@@ -4,7 +4,7 @@ part display_rules
 import ./drawing { control_label, empty_label, min_width, row_name_width }
 import ./geometry { Format, Well, row_name, well_label }
 import ./names { Names }
-import ./numerals { reading_text }
+import ./numerals { is_exact, reading_text }
 import ./output { Output }
 import ./review { FailedControl, Outcome, Reason }
 import ./source { content_of }

@@ -45,5 +45,6 @@ spec fn failure_text(failure: FailedControl) -> [u8] {
   subject = "control ".bytes + well_label(control.well / 12, control.well % 12)
   got = failure.got else return subject + " has no reading"
   limits = reading_text(control.low.lane()) + " to " + reading_text(control.high.lane())
-  subject + " read " + reading_text(got.lane()) + " but should be " + limits
+  wanted = if is_exact(got.lane()) { limits } else { "on the scale and within ".bytes + limits }
+  subject + " read " + reading_text(got.lane()) + " but should be " + wanted
 }
