@@ -63,8 +63,12 @@ A 96-well tray is released only if it has controls and they all pass. Then it, a
 that it went into, is tried half a turn round. If as many of the 96-well trays inside would pass
 their controls that way as do now, everything inside is withheld.
 
-A control that reads off the scale fails, even `<0.010` with limits of 0.000 to 0.200. But when a
-tray is tried half a turn round, such a reading counts as passing if it might be within the limits.
+A control that reads off the scale fails, whatever its limits:
+
+    control H12 read <0.010 but should be on the scale and within 0.000 to 0.200
+
+But when a tray is tried half a turn round, such a reading counts as passing if it might be within the
+limits.
 
 So a tray whose controls pass both ways round is withheld. A failed control withholds only its own
 96-well tray, but doubt about a larger tray withholds all in it, even a sound one. That happens if it

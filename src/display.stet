@@ -121,7 +121,9 @@ fn explain_failure(failure: FailedControl) -> Text {
   control = failure.control
   name = Format.wells96.well_at(control.well).name()
   got = failure.got else return "control {name} has no reading"
-  "control {name} read {got.text()} but should be {control.low.text()} to {control.high.text()}"
+  limits = "{control.low.text()} to {control.high.text()}"
+  wanted = if got.mark is none { limits } else { "on the scale and within {limits}" }
+  "control {name} read {got.text()} but should be {wanted}"
 }
 
 fn label(lane: Int) -> Text {

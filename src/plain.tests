@@ -362,6 +362,8 @@ fn reason(trays: Trays, scan: Scan, placed: Placed) -> Text {
     if control.accepts(got) { continue }
     failures.push(
       "control {Format.wells96.well_at(control.well).name()} " + match got {
+        some(reading) if reading.mark != "" => "read {reading.text} but should be on the scale "
+          + "and within {control.low.text} to {control.high.text}"
         some(reading) =>
           "read {reading.text} but should be {control.low.text} to {control.high.text}"
         none => "has no reading"
