@@ -180,6 +180,13 @@ test "a plan with no lines is accepted" with scenarios {
   })
 }
 
+test "a batch that's only a byte-order mark is refused as an empty one is" with scenarios {
+  with_tool(() => {
+    write_file("r.csv", each("", "\u{feff}"))
+    expect run_command("report plan r.csv") == refused("r.csv:1: there are no readings")
+  })
+}
+
 const csv_heading = "origin,read_tray,read_well,tray,well,sample,reading,status,reason\n"
 
 // The readings of tray P by itself, and its rows when its sample is 100123.
