@@ -60,6 +60,14 @@ test "a grid that's cut short anywhere is refused" {
   for size in 0..good.size { expect refusal(good[..size]) != "accepted" }
 }
 
+test "byte-order marks don't change the answer, wherever a batch stops" {
+  marks = "\u{feff}".repeat(each(1, 2))
+  text = "{each("", " \r\n")}{counting("P", :wells96)}"
+  for size in 0..=text.size {
+    expect refusal("{marks}{text[..size]}") == refusal(text[..size])
+  }
+}
+
 test "damage to one byte is refused, or changes at most one reading" (position: u16, byte: u8) {
   described = statements.parse(trays)
   good = counting("P", :wells96)
