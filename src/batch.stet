@@ -77,10 +77,7 @@ pub fn Scan.load(edit self, described: Plan, parsed: Batch, index: Size) {
 pub fn parse(described: Plan, text: Str) -> Batch {
   claim if succeeds { result.says(described, lines_of(lines.unmarked(text))) }
 
-  if not text.is_empty() and not text.ends_with("\n") {
-    fail invalid(lines.split(text).size, lines.cut_short)
-  }
-
+  lines.check_ending(text)
   var reader = Reader.new(described, text.size)
   reader.add(text)
   reader.finish()

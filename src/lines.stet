@@ -14,7 +14,7 @@ pub fn as_text(contents: [u8]) -> Str {
   fail InvalidLine { number, message: "it isn't UTF-8 text" }
 }
 
-pub const cut_short = "the last line has no line ending, so it may have been cut short"
+const cut_short = "the last line has no line ending, so it may have been cut short"
 
 // This takes bytes, since a file may be cut in the middle of a character.
 pub fn check_ending(contents: [u8]) {

@@ -243,7 +243,7 @@ data Scan { origin: Text, name: Text, format: Format, readings: List<Number?> }
 
 fn parse_batch(trays: Trays, file: Str, text: Str) -> List<Scan> {
   lines = text.trim_prefix("\u{feff}").lines()
-  if text != "" and not text.ends_with("\n") {
+  if not lines.is_empty() and not text.ends_with("\n") {
     fail refuse(
       "{file}:{lines.size}: the last line has no line ending, so it may have been cut short"
     )
