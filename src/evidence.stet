@@ -64,8 +64,7 @@ fn Evidence.add_scan(edit self, described: Plan, scan: Scan, file_name: Str) {
   claim have_gained(@histories, old @histories, described, review.outcomes(scan))
 
   outcomes = review.outcomes(scan)
-  for done, outcome in outcomes {
-    invariant have_gained(@histories, old @histories, described, outcomes[..done])
+  for outcome in outcomes {
     invariant controls_reach_cutoffs(described, @histories)
 
     prove every release: Release {
