@@ -1,17 +1,14 @@
 # Notes
 
 ## Open questions about the spec
-A reading that's off the scale says only which side of its number the value is on. The ticket doesn't say what to do when that isn't enough, so the program never guesses:
-- **Should a negative control that reads `<0.010` pass limits of 0.000 to 0.200?** For now any control that's off the scale fails, since its value may be outside its limits (readings can be negative), and it has no value for a cutoff's mean. If negative controls often read so, many trays will be withheld.
-- **Does a reading that's off the scale rule out that a tray was backward?** Only if it can't be within the limits of the control that would be there. Otherwise rule 4 could be broken, so in rule 5 controls that might pass the other way round count as passing that way.
-- **What is `>4.000` against a cutoff of 5.000, or `<0.010` against 0.005?** For now it's undecided, and shown as `>4.000?5.000`. Its sample is `incomplete`, unless it would get the same result either way.
+- **Should `results` also refuse a tray whose only control is a positive one?** For now it's accepted, but it can clear a positive sample much as a lone negative one would. Say that A1 (1.5 to 2.5) fails at 1.2, a sample in H12 reads 2.0, and sample 77 in B1 reads `>4.000`. The tray seems backward. Turned round and read again, it's released with H12's sample taken for the control, and 77 is `nonreactive` on G12's reading.
 
 ## Rules that must always hold
 1. Every reading is attributed to exactly the sample that the transfers put in that well.
 2. Two samples are never assigned to one well. A sample or a control goes into just its own well, is refused if that well is filled, and leaves every other well as it was. After a transfer, each well of the quadrant holds what the smaller tray had there.
 3. A tray whose controls fail, or suggest the wrong orientation, has its results withheld and the reason shown. The reason names the right tray and controls.
 4. If one tray was loaded backward and its controls are sound, none of its results are released.
-5. A tray whose controls pass, and only the planned way round, is released with the digits that the instrument gave. That holds even if the trays beside it fail, unless they would pass with a tray that they share turned.
+5. A tray whose controls pass, and only the planned way round, is released with the digits that the instrument gave. That holds even if the trays beside it fail, unless they would pass with a tray that they share turned. Here a reading that's off the scale counts as passing the other way round, unless it can't be within the limits.
 6. A plan or a batch that's malformed is refused whole, with the line at fault, and no results are shown.
 7. A plan that stops in the middle of a line never releases a reading.
 8. When a report is complete, each 96-well tray that holds a sample is either in it or named as not read, and never both.
@@ -48,4 +45,10 @@ The owner has decided that these stay, and README.md gives their limits:
 - `report` can't tell that two trays with the same controls changed places.
 - A cell such as `OVRFLW` refuses the batch.
 - Readings from wells that the plan leaves empty aren't reported.
-- A plan needs no closing line.
+- A plan needs no closing line. One that's cut between lines, or a batch that's cut between grids, is taken as whole.
+- A control that's off the scale fails, and a sample's reading that doesn't settle its cutoff is undecided.
+- A failed control can look like a backward tray.
+- A withheld copy's readings never count.
+- A sample number that's reused by mistake counts as a replicate.
+- One grid that's given under two trays' names isn't noticed.
+- Controls in different wells can still miss a swap.

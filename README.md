@@ -41,7 +41,7 @@ control of that tray and is named once. `layout` and `report` check the line, an
 The last line needs its line ending, whatever it holds, or the plan is refused as one that may have
 been cut short. A plan has no closing line, so one that's cut just after a line ending can't be told
 from a whole one. The trays that it lost aren't named, and a tray that lost some of its samples or
-controls is judged without them.
+controls is judged without them. That can change a sample's result unnoticed.
 
 ## The readings
 
@@ -55,7 +55,9 @@ in `>4.000` or `<0.010`. It's always shown with its mark, and its value may be a
 of the number. A limit or a cutoff in the plan takes no mark.
 
 A cell such as `OVRFLW`, `>=4.000` or `1E+05` refuses the batch. Readings from wells that the plan
-leaves empty aren't reported, so a `sample` line that was forgotten isn't noticed.
+leaves empty aren't reported, so a `sample` line that was forgotten isn't noticed. Nor is one grid
+that's given under two trays' names. A batch that's cut between two grids looks whole, so if it lost
+a repeat of a tray, a sample's result can change unnoticed.
 
 ## What's withheld
 
@@ -78,7 +80,13 @@ tray's sign that the larger tray was backward can be outvoted by the others.
 Put unlike controls in opposite wells, such as A1 and H12, so that a sample can't be mistaken for
 one. Controls can't show that two trays with the same controls changed places, so each is released with
 the other's readings. That can also happen if a larger tray and most of the trays in it were all
-loaded backward. To guard against both, give each tray its controls in different wells.
+loaded backward. To guard against both, give each tray its controls in different wells. Even that can
+miss a swap, if the wells that take the controls' places happen to read within their limits.
+
+**A failed control can look like a backward tray,** if the opposite well reads within its limits. That's
+likeliest with a lone control. If the tray is then turned round and read again, `report` may release
+it, with each sample given another well's reading. So may `results`, if the tray has a positive
+control. Check which way round a tray really was before you turn it.
 
 ## What's unaccounted for
 
@@ -120,6 +128,10 @@ nonreactive if it has readings and all are. A sample's result is the first of th
 2. `incomplete`: a well has no released reading.
 3. `retest`: one well is reactive, and fewer than two are nonreactive.
 4. `nonreactive`.
+
+A withheld copy's readings never count, however strong, so another copy can clear that sample. A
+sample number that's reused by mistake counts as a replicate, so two other samples' wells can outvote
+a reactive one.
 
 `>4.000` is reactive if the cutoff is at most 4.000, and `<0.010` is nonreactive if it's at least
 0.010. Otherwise such a reading is undecided, and so is its well unless another reading is reactive.

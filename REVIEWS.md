@@ -1,5 +1,8 @@
 # Reviews
 
+Each review describes the program as it was then. The owner has since decided all of the cases below,
+and README.md and NOTES.md say what holds now.
+
 ## 2027-01-08, at 8dea455
 
 **No bug was found.** These were tried on the built program:
