@@ -4,9 +4,9 @@ import ./cutoff
 import ./display
 import ./geometry { Format }
 import ./history { History, Release }
+import ./names { Id }
 import ./plan { Plan }
 import ./review { Outcome }
-import ./names { Id }
 
 // `histories` has one for each tray's id, and the lines are as the report has them.
 pub data Evidence { histories: List<History>, withheld_lines: List<Text> = [] }
