@@ -1,23 +1,17 @@
 # Notes
 
-## Open questions about the spec
-- **Should `results` also refuse a tray whose only control is a positive one?** For now it's accepted, but it can clear a positive sample much as a lone negative one would. Say that A1 (1.5 to 2.5) fails at 1.2, a sample in H12 reads 2.0, and sample 77 in B1 reads `>4.000`. The tray seems backward. Turned round and read again, it's released with H12's sample taken for the control, and 77 is `nonreactive` on G12's reading.
-
 ## Rules that must always hold
 1. Every reading is attributed to exactly the sample that the transfers put in that well.
-2. Two samples are never assigned to one well. A sample or a control goes into just its own well, is refused if that well is filled, and leaves every other well as it was. After a transfer, each well of the quadrant holds what the smaller tray had there.
-3. A tray whose controls fail, or suggest the wrong orientation, has its results withheld and the reason shown. The reason names the right tray and controls.
-4. If one tray was loaded backward and its controls are sound, none of its results are released.
-5. A tray whose controls pass, and only the planned way round, is released with the digits that the instrument gave. That holds even if the trays beside it fail, unless they would pass with a tray that they share turned. Here a reading that's off the scale counts as passing the other way round, unless it can't be within the limits.
-6. A plan or a batch that's malformed is refused whole, with the line at fault, and no results are shown.
-7. A plan that stops in the middle of a line never releases a reading.
-8. When a report is complete, each 96-well tray that holds a sample is either in it or named as not read, and never both.
-9. `report` exits with 0 only if it shows a released reading for every sample's well in the plan.
-10. In `results`, each sample in the plan has exactly one row, resting only on its own wells' released readings, each against the cutoff of its own copy and grid.
-11. A sample is never `nonreactive` while one of its wells lacks a released reading, or two are or may be reactive.
-12. Reordering the files or grids, or giving one twice, never changes which of the four results a sample gets.
-13. A reading that's off the scale is never shown without its mark, and no other reading gains one.
-14. No sample is judged against a cutoff unless a control in that same copy and grid read at or above it.
+2. Two samples are never assigned to one well. A sample or a control goes into just its own well, and is refused if that well is filled. After a transfer, each well of the quadrant holds what the smaller tray had there.
+3. A tray whose controls fail, or suggest the wrong orientation, has its readings withheld, with a reason that names the right tray and controls. That's always so if one tray was loaded backward and its controls are sound.
+4. A tray whose controls pass, and only the planned way round, is released with the digits that the instrument gave. That holds even if the trays beside it fail, unless they would pass with a tray that they share turned. Here a reading that's off the scale counts as passing the other way round, unless it can't be within the limits.
+5. A reading that's off the scale is never shown without its mark, and no other reading gains one.
+6. A plan or a batch that's malformed, or stops in the middle of a line, is refused whole, with the line at fault. No reading or result is shown.
+7. When a report is complete, each 96-well tray that holds a sample is either in it or named as not read, and never both.
+8. `report` exits with 0 only if it shows a released reading for every sample's well in the plan.
+9. In `results`, each sample in the plan has exactly one row, resting only on its own wells' released readings. Each of those is judged against the cutoff of its own copy and grid, and only if a control there read at or above that cutoff.
+10. A sample is never `nonreactive` while one of its wells lacks a released reading, or two are or may be reactive.
+11. Reordering the files or grids, or giving one twice, never changes which of the four results a sample gets.
 
 ## Other rules
 - A sample number is a whole number below 2^63, with no leading zeros. It may be in several wells, as a replicate.
@@ -37,18 +31,3 @@
 - A tray with no sample needs no cutoff, but may have one. Samples and controls may be added to a tray after its cutoff.
 - A control that a cutoff names may also be its positive control, if its lowest limit is high enough.
 - `results` names a mistake in any of the plan's lines ahead of a missing cutoff or positive control.
-
-The owner has decided that these stay, and README.md gives their limits:
-- A failed control withholds only its own 96-well tray. Doubt about a larger tray withholds all in it, even a sound one.
-- One tray's sign that the larger tray was backward can be outvoted.
-- A tray is withheld if it has no controls, or they pass both ways round.
-- `report` can't tell that two trays with the same controls changed places.
-- A cell such as `OVRFLW` refuses the batch.
-- Readings from wells that the plan leaves empty aren't reported.
-- A plan needs no closing line. One that's cut between lines, or a batch that's cut between grids, is taken as whole.
-- A control that's off the scale fails, and a sample's reading that doesn't settle its cutoff is undecided.
-- A failed control can look like a backward tray.
-- A withheld copy's readings never count.
-- A sample number that's reused by mistake counts as a replicate.
-- One grid that's given under two trays' names isn't noticed.
-- Controls in different wells can still miss a swap.

@@ -85,8 +85,8 @@ miss a swap, if the wells that take the controls' places happen to read within t
 
 **A failed control can look like a backward tray,** if the opposite well reads within its limits. That's
 likeliest with a lone control. If the tray is then turned round and read again, `report` may release
-it, with each sample given another well's reading. So may `results`, if the tray has a positive
-control. Check which way round a tray really was before you turn it.
+it, with each sample given another well's reading. So may `results`, which accepts a tray whose only
+control is a positive one. Check which way round a tray really was before you turn it.
 
 ## What's unaccounted for
 
