@@ -23,6 +23,17 @@ pub fn grid_text(name: Str, columns: Size, cells: [Text]) -> Text {
 // A model of the bench, which shares no code with the program. A tray is a list of its wells, row
 // by row, so reversing the list turns it backward.
 
+// Where a well such as B7 is in that list.
+pub fn position(well: Str, columns: Int) -> Int {
+  (row, digits) = if well[1].is_letter() {
+    (26 + Int(well[1] - 'A'), well[2..])
+  } else {
+    (Int(well[0] - 'A'), well[1..])
+  }
+
+  row * columns + (digits.to_int() else panic("a well ends in a number")) - 1
+}
+
 // Pipettes four trays into the quadrants A1, A2, B1 and B2. An empty list leaves one unused.
 pub fn combined(columns: Size, parts: [List<Text>]) -> List<Text> {
   var wells: List<Text> = List.filled(columns * columns * 8 / 3, "")
@@ -36,6 +47,31 @@ pub fn combined(columns: Size, parts: [List<Text>]) -> List<Text> {
 
   wells
 }
+
+// Describes the usual tray, which has a positive control in A1 and a negative one in H12. Its
+// samples are pairs such as B1=77 or A2:A3=8:9.
+pub fn plan_of(name: Str, pairs: Str = "", cutoff: Str = "") -> Text {
+  var text = "tray {name} 96\ncontrol {name} A1 1.500 2.500\ncontrol {name} H12 0.000 0.200\n"
+  if cutoff != "" { text.add("cutoff {name} {cutoff}\n") }
+  for pair in pairs.words() {
+    text.add("{if pair.has(':') { "samples" } else { "sample" }} {name} {pair.replace("=", " ")}\n")
+  }
+
+  text
+}
+
+// What the usual tray reads, from pairs such as A2=0.5. Its controls pass, unless they're given.
+pub fn cells_of(pairs: Str, others: Str = "") -> List<Text> {
+  var cells: List<Text> = List.filled(96, others)
+  for pair in "A1=2.000 H12=0.050 {pairs}".words() {
+    (well, some(cell)) = pair.cut('=') else panic("the test gives pairs")
+    cells[position(well, 12)] = cell
+  }
+
+  cells
+}
+
+pub fn grid_of(name: Str, pairs: Str) -> Text { grid_text(name, 12, cells_of(pairs)) }
 
 // Describes tray Pn, with a positive control in A1, a negative one in H12, and samples between.
 pub fn source_plan(n: Int) -> Text {

@@ -3,20 +3,23 @@ import sim
 import server/scenarios { CommandResult, run_command, start_command, write_file }
 import ./generated { Run }
 import ./plain
-import ./helpers { combined, combined_plan, grid_text, source_cells, source_plan }
+import ./helpers {
+  cells_of, combined, combined_plan, grid_of, grid_text, plan_of, position, source_cells,
+  source_plan,
+}
 
-const small_plan = """
-  tray P 96
-  control P A1 1.5 2.5
-  control P H12 0 0.2
-  samples P A2:A3 1001:1002
-  tray Q 384
-  transfer P into Q at B1
+// Tray Q, with P at B1, and samples in P's A2 and A3.
+fn nested_plan() -> Text {
+  plan_of("P", "A2:A3=1001:1002") + combined_plan("Q", 384, ["", "", "P"])
+}
 
-  """
+// Its grid, in which every other well of P has a reading too.
+fn nested_grid(pairs: Str) -> Text {
+  grid_text("Q", 24, combined(12, [[], [], cells_of(pairs, others: "0.9")]))
+}
 
 fn with_tool(scene: fn()) {
-  scenarios.run(main, autostart: false, files: [("plan", small_plan)], scene)
+  scenarios.run(main, autostart: false, files: [("plan", nested_plan())], scene)
 }
 
 fn refused(message: Str) -> CommandResult {
@@ -52,7 +55,7 @@ test "layout shows every tray" with scenarios {
 
 test "a plan that can't be used is refused" with scenarios {
   with_tool(() => {
-    write_file("twice", "{small_plan}transfer P into Q at B1\n")
+    write_file("twice", "{nested_plan()}transfer P into Q at B1\n")
     expect run_command("layout twice") == refused("twice:7: quadrant B1 of Q already holds P")
     expect run_command("layout missing") == refused("missing: no such file or folder")
     expect run_command("layout plan --tray X") == refused("the plan has no tray 'X'")
@@ -61,7 +64,7 @@ test "a plan that can't be used is refused" with scenarios {
 
 test "layout refuses a cutoff that's above a sample" with scenarios {
   with_tool(() => {
-    write_file("plan", "{controls_plan("P")}sample P G12 1\ncutoff P 0.100 above H12 G12\n")
+    write_file("plan", "{plan_of("P", "G12=1")}cutoff P 0.100 above H12 G12\n")
     expect run_command("layout plan") == refused("plan:5: well G12 of P isn't a control")
   })
 }
@@ -74,14 +77,6 @@ test "output that's lost is reported" with scenarios {
   })
 }
 
-// Tray Q of the small plan, after P read these in A1 to A4 and in H12.
-fn small_batch(first: [Text], last: Str) -> Text {
-  var cells: List<Text> = List.filled(96, "0.9")
-  for well, cell in first { cells[well] = cell }
-  cells[95] = last
-  grid_text("Q", 24, combined(12, [[], [], cells, []]))
-}
-
 test "report shows each reading below its sample" with scenarios {
   expected = """
     P at B1 of Q (batch:1): released
@@ -90,7 +85,7 @@ test "report shows each reading below its sample" with scenarios {
          2.0 -0.50  none     .     .     .     .     .     .     .     .     .
     """
   with_tool(() => {
-    write_file("batch", small_batch(["2.0", "-0.50", "", "7"], "0.1"))
+    write_file("batch", nested_grid("A1=2.0 A2=-0.50 A3= A4=7 H12=0.1"))
     ran = run_command("report plan batch")
     expect ran.exit_code == 4 and ran.stderr == "plates: sample wells with no reading: 1\n"
     expect ran.stdout.starts_with(expected) and ran.stdout.lines().size == 19
@@ -100,12 +95,12 @@ test "report shows each reading below its sample" with scenarios {
 
 test "a withheld tray shows its reason and none of its results" with scenarios {
   with_tool(() => {
-    write_file("failed", small_batch(["2.6"], ""))
-    write_file("turned", "\n" + small_batch(["0.1"], "2"))
+    write_file("failed", nested_grid("A1=2.6 H12="))
+    write_file("turned", "\n" + nested_grid("A1=0.1 H12=2"))
     expect run_command("report plan failed turned") == CommandResult {
       exit_code: 1,
       stdout: "P at B1 of Q (failed:1): WITHHELD: "
-        + "control A1 read 2.6 but should be 1.5 to 2.5; control H12 has no reading\n\n"
+        + "control A1 read 2.6 but should be 1.500 to 2.500; control H12 has no reading\n\n"
         + "P at B1 of Q (turned:2): WITHHELD: "
         + "P seems to have been loaded backward: the controls fit better that way\n\n",
       stderr: "plates: results were withheld for 2 of 2 trays\n",
@@ -126,8 +121,8 @@ test "a tray is withheld if its controls can't show its orientation" with scenar
 
 test "a comment that ends in a lone CR doesn't hide the control after it" with scenarios {
   with_tool(() => {
-    write_file("mixed", small_plan.replace("2.5\n", "2.5 # positive\r"))
-    write_file("batch", small_batch(["2"], "0.412"))
+    write_file("mixed", nested_plan().replace("2.500\n", "2.500 # positive\r"))
+    write_file("batch", nested_grid("A1=2 H12=0.412"))
     expect run_command("report mixed batch")
       == refused("mixed:2: the comment has a line break that isn't LF or CR LF")
   })
@@ -137,26 +132,10 @@ fn cut_short(file: Str, line_number: Int) -> CommandResult {
   refused("{file}:{line_number}: the last line has no line ending, so it may have been cut short")
 }
 
-// Describes a tray with two controls, and this sample in A2.
-fn one_sample_plan(name: Str, sample: Int) -> Text {
-  "{controls_plan(name)}sample {name} A2 {sample}\n"
-}
-
-fn controls_plan(name: Str) -> Text {
-  "tray {name} 96\ncontrol {name} A1 1.5 2.5\ncontrol {name} H12 0 0.2\n"
-}
-
-// What such a tray reads in A1, A2 and H12.
-fn one_sample_cells(positive: Str, sample: Str, negative: Str) -> List<Text> {
-  var cells: List<Text> = List.filled(96, "")
-  (cells[0], cells[1], cells[95]) = (positive, sample, negative)
-  cells
-}
-
 test "a plan that stops inside a sample's number releases nothing" with scenarios {
   with_tool(() => {
-    write_file("plan", one_sample_plan("P", 100123).trim_suffix("23\n"))
-    write_file("a.csv", p_grid())
+    write_file("plan", plan_of("P", "A2=100123").trim_suffix("23\n"))
+    write_file("a.csv", grid_of("P", "A2=0.7"))
     expect run_command("report plan a.csv --csv") == cut_short("plan", 4)
   })
 }
@@ -189,38 +168,36 @@ test "a batch that's only a byte-order mark is refused as an empty one is" with 
 
 const csv_heading = "origin,read_tray,read_well,tray,well,sample,reading,status,reason\n"
 
-// The readings of tray P by itself, and its rows when its sample is 100123.
-fn p_grid() -> Text { grid_text("P", 12, one_sample_cells("2.0", "0.7", "0.1")) }
-
+// The rows of tray P by itself, when its sample 100123 reads 0.7.
 const p_rows = """
-  a.csv:1,P,A1,P,A1,control,2.0,released,
+  a.csv:1,P,A1,P,A1,control,2.000,released,
   a.csv:1,P,A2,P,A2,100123,0.7,released,
-  a.csv:1,P,H12,P,H12,control,0.1,released,
+  a.csv:1,P,H12,P,H12,control,0.050,released,
 
   """
 
 // Tray Q, with P1 at A1 and P2 at A2, and the rows of P1.
 fn q_grid() -> Text {
-  parts = [one_sample_cells("2.0", "0.7", "0.1"), one_sample_cells("2.1", "0.9", "0.05")]
+  parts = [cells_of("A2=0.7"), cells_of("A1=2.1 A2=0.9 H12=0.05")]
   grid_text("Q", 24, combined(12, parts))
 }
 
 const p1_rows = """
-  a.csv:1,Q,A1,P1,A1,control,2.0,released,
+  a.csv:1,Q,A1,P1,A1,control,2.000,released,
   a.csv:1,Q,A3,P1,A2,11,0.7,released,
-  a.csv:1,Q,O23,P1,H12,control,0.1,released,
+  a.csv:1,Q,O23,P1,H12,control,0.050,released,
 
   """
 
 // Tray R, with Q at B1, and P2 at A2 of that.
 fn r_grid() -> Text {
-  middle = combined(12, [[], one_sample_cells("2.1", "0.9", "0.05")])
+  middle = combined(12, [[], cells_of("A1=2.1 A2=0.9 H12=0.05")])
   grid_text("R", 48, combined(24, [[], [], middle]))
 }
 
 test "a tray whose transfer was left out is named as not read" with scenarios {
   with_tool(() => {
-    sources = one_sample_plan("P1", 11) + one_sample_plan("P2", 22)
+    sources = plan_of("P1", "A2=11") + plan_of("P2", "A2=22")
     write_file("plan", sources + combined_plan("Q", 384, ["P1"]))
     write_file("a.csv", q_grid())
     expect run_command("report plan a.csv --csv") == CommandResult {
@@ -233,12 +210,12 @@ test "a tray whose transfer was left out is named as not read" with scenarios {
 
 test "trays that weren't read come in the plan's order, before the withheld count" with scenarios {
   with_tool(() => {
-    sources = [one_sample_plan("Z", 5), one_sample_plan("P", 100123), one_sample_plan("B", 6)]
+    sources = [plan_of("Z", "A2=5"), plan_of("P", "A2=100123"), plan_of("B", "A2=6")]
     write_file("plan", sources.join(""))
-    write_file("a.csv", grid_text("P", 12, one_sample_cells("2.0", "0.7", "0.4")))
+    write_file("a.csv", grid_of("P", "A2=0.7 H12=0.4"))
     expect run_command("report plan a.csv") == CommandResult {
       exit_code: 1,
-      stdout: "P (a.csv:1): WITHHELD: control H12 read 0.4 but should be 0 to 0.2\n\n",
+      stdout: "P (a.csv:1): WITHHELD: control H12 read 0.4 but should be 0.000 to 0.200\n\n",
       stderr: "plates: Z was not read\nplates: B was not read\n"
         + "plates: results were withheld for 1 of 1 trays\n",
     }
@@ -248,8 +225,8 @@ test "trays that weren't read come in the plan's order, before the withheld coun
 test "a grid is named if its tray holds only an empty 384-well one" with scenarios {
   with_tool(() => {
     empty = "tray Q 384\n" + combined_plan("R", 1536, ["", "", "", "Q"])
-    write_file("plan", one_sample_plan("P", 100123) + empty)
-    write_file("a.csv", p_grid() + r_grid())
+    write_file("plan", plan_of("P", "A2=100123") + empty)
+    write_file("a.csv", grid_of("P", "A2=0.7") + r_grid())
     expect run_command("report plan a.csv --csv") == CommandResult {
       exit_code: 4,
       stdout: "{csv_heading}{p_rows}",
@@ -260,7 +237,7 @@ test "a grid is named if its tray holds only an empty 384-well one" with scenari
 
 test "a grid that has nothing in it comes before the trays that weren't read" with scenarios {
   with_tool(() => {
-    middle = one_sample_plan("P2", 22) + combined_plan("Q", 384, ["", "P2"])
+    middle = plan_of("P2", "A2=22") + combined_plan("Q", 384, ["", "P2"])
     write_file("plan", "{middle}tray R 1536\n")
     write_file("a.csv", r_grid())
     expect run_command("report plan a.csv") == CommandResult {
@@ -272,7 +249,7 @@ test "a grid that has nothing in it comes before the trays that weren't read" wi
 
 test "a second copy, or a tray with no sample, needn't be read" with scenarios {
   with_tool(() => {
-    sources = one_sample_plan("P1", 11) + controls_plan("C") + "tray E 96\n"
+    sources = plan_of("P1", "A2=11") + plan_of("C") + "tray E 96\n"
     middles = combined_plan("Q", 384, ["P1"]) + combined_plan("Q2", 384, ["C", "", "", "P1"])
     write_file("plan", sources + middles)
     write_file("a.csv", q_grid())
@@ -288,10 +265,10 @@ test "a tray may be read in any file, and through two transfers" with scenarios 
     b.csv:1,R,AD47,P2,H12,control,0.05,released,
     """
   with_tool(() => {
-    sources = one_sample_plan("P", 100123) + one_sample_plan("P2", 22)
+    sources = plan_of("P", "A2=100123") + plan_of("P2", "A2=22")
     larger = combined_plan("Q", 384, ["", "P2"]) + combined_plan("R", 1536, ["", "", "Q"])
     write_file("plan", sources + larger)
-    write_file("a.csv", p_grid())
+    write_file("a.csv", grid_of("P", "A2=0.7"))
     write_file("b.csv", r_grid())
     expect run_command("report plan a.csv b.csv --csv")
       == CommandResult { stdout: "{csv_heading}{p_rows}{p2_rows}\n" }
@@ -300,8 +277,8 @@ test "a tray may be read in any file, and through two transfers" with scenarios 
 
 test "a report that's refused or lost names nothing as missing" with scenarios {
   with_tool(() => {
-    write_file("plan", one_sample_plan("P", 1) + one_sample_plan("Z", 2) + "tray Q 384\n")
-    write_file("a.csv", q_grid() + p_grid())
+    write_file("plan", plan_of("P", "A2=1") + plan_of("Z", "A2=2") + "tray Q 384\n")
+    write_file("a.csv", q_grid() + grid_of("P", "A2=0.7"))
     expect run_command("report plan a.csv missing") == refused("missing: no such file or folder")
     process = start_command("report plan a.csv")
     process.close_output()
@@ -312,7 +289,7 @@ test "a report that's refused or lost names nothing as missing" with scenarios {
 
 test "a mistake in any batch leaves no results" with scenarios {
   with_tool(() => {
-    write_file("good", small_batch(["2"], "0.1"))
+    write_file("good", nested_grid("A1=2 H12=0.1"))
     write_file("bad", "Q,1,2\n")
     write_file("binary", [0xff, '\n'])
     expect run_command("report plan good bad")
@@ -325,13 +302,13 @@ test "a mistake in any batch leaves no results" with scenarios {
 
 test "a plan that was saved as Windows-1252 is refused with the line at fault" with scenarios {
   with_tool(() => {
-    write_file("latin", concat(["{small_plan.trim_end()}  # 5 ", [0xb5], "l each\n"]))
+    write_file("latin", concat(["{nested_plan().trim_end()}  # 5 ", [0xb5], "l each\n"]))
     expect run_command("layout latin") == refused("latin:6: it isn't UTF-8 text")
   })
 }
 
 test "--csv lists each filled well, with no reading if it's withheld" with scenarios {
-  reason = "control A1 read 3 but should be 1.5 to 2.5"
+  reason = "control A1 read 3 but should be 1.500 to 2.500"
   expected = """
     origin,read_tray,read_well,tray,well,sample,reading,status,reason
     good:1,Q,B1,P,A1,control,2.0,released,
@@ -344,8 +321,8 @@ test "--csv lists each filled well, with no reading if it's withheld" with scena
     "a,b:1",Q,P23,P,H12,control,,withheld,{reason}
     """
   with_tool(() => {
-    write_file("good", small_batch(["2.0", "-0.50", "", "7"], "0.1"))
-    write_file("a,b", small_batch(["3", "1", "1"], "0.1"))
+    write_file("good", nested_grid("A1=2.0 A2=-0.50 A3= A4=7 H12=0.1"))
+    write_file("a,b", nested_grid("A1=3 A2=1 A3=1 H12=0.1"))
     ran = run_command("report plan good a,b --csv")
     expect ran.exit_code == 1 and ran.stdout == "{expected}\n"
   })
@@ -380,29 +357,6 @@ test "every sample of a 1536-well tray gets the reading from its own well" with 
   })
 }
 
-fn position(well: Str, columns: Int) -> Int {
-  (row, digits) = if well[1].is_letter() {
-    (26 + Int(well[1] - 'A'), well[2..])
-  } else {
-    (Int(well[0] - 'A'), well[1..])
-  }
-
-  row * columns + (digits.to_int() else panic("a well ends in a number")) - 1
-}
-
-// A 96-well tray's cells, from pairs such as A2=0.5. Its two controls pass, unless they're given.
-fn cells_of(pairs: Str) -> List<Text> {
-  var cells = one_sample_cells("2.000", "", "0.050")
-  for pair in pairs.words() {
-    (well, some(cell)) = pair.cut('=') else panic("the test gives pairs")
-    cells[position(well, 12)] = cell
-  }
-
-  cells
-}
-
-fn grid_of(name: Str, pairs: Str) -> Text { grid_text(name, 12, cells_of(pairs)) }
-
 fn results_of(exit_code: u8, rows: [Text], messages: [Text]) -> CommandResult {
   CommandResult {
     exit_code,
@@ -412,8 +366,8 @@ fn results_of(exit_code: u8, rows: [Text], messages: [Text]) -> CommandResult {
 }
 
 test "results gathers a sample's replicates from every tray" with scenarios {
-  screen = "{controls_plan("S")}cutoff S 1\nsamples S A2:A5 8:11\n"
-  repeats = "sample D B2 9\nsample D B1 9\nsample D C1 10\nsample D B3 10\ncutoff D 0.9\n"
+  screen = plan_of("S", "A2:A5=8:11", cutoff: "1")
+  repeats = "{plan_of("D", "B2=9 B1=9 C1=10 B3=10")}cutoff D 0.9\n"
   rows: List<Text> = [
     "8,nonreactive,S:A2 0.999<1.000",
     "9,reactive,S:A3 1.204>=1.000; D:B1 0.950>=0.900; D:B2 0.40<0.900",
@@ -421,7 +375,7 @@ test "results gathers a sample's replicates from every tray" with scenarios {
     "11,retest,S:A5 1.000>=1.000",
   ]
   with_tool(() => {
-    write_file("plan", screen + controls_plan("D") + repeats)
+    write_file("plan", screen + repeats)
     write_file("a.csv", grid_of("S", "A2=0.999 A3=1.204 A4=1.100 A5=1.000"))
     write_file("b.csv", grid_of("D", "B1=0.950 B2=0.40 B3=0.300 C1=0.8999"))
     expect run_command("results plan a.csv b.csv")
@@ -431,7 +385,7 @@ test "results gathers a sample's replicates from every tray" with scenarios {
 
 test "results compares with the exact cutoff, and shows it rounded" with scenarios {
   blanks = "control P F12 0 0.2\ncontrol P G12 0 0.2\ncutoff P 0.100 above F12 G12 H12\n"
-  negative = "{controls_plan("N")}cutoff N -0.0004\nsamples N A2:A3 5:6\n"
+  negative = plan_of("N", "A2:A3=5:6", cutoff: "-0.0004")
   mean_grid = grid_of("P", "A2=0.150 A3=0.15033 A4=0.15034 A5=002 F12=0.05 G12=0.051")
   rows: List<Text> = [
     "1,nonreactive,P:A2 0.150<0.151",
@@ -442,7 +396,7 @@ test "results compares with the exact cutoff, and shows it rounded" with scenari
     "6,retest,N:A3 -0.0004>=-0.0004",
   ]
   with_tool(() => {
-    write_file("plan", "{controls_plan("P")}{blanks}samples P A2:A5 1:4\n{negative}")
+    write_file("plan", "{plan_of("P")}{blanks}samples P A2:A5 1:4\n{negative}")
     write_file("a.csv", mean_grid + grid_of("N", "A2=-0.001 A3=-0.0004"))
     expect run_command("results plan a.csv")
       == results_of(1, rows, ["3 of 6 samples have no final result"])
@@ -453,7 +407,7 @@ test "a withheld tray that was repeated is named, and doesn't hold up the run" w
   why = "P seems to have been loaded backward: the controls fit better that way"
   with_tool(() => {
     larger = combined_plan("Q", 384, ["", "P"])
-    write_file("plan", "{controls_plan("P")}cutoff P 1.000\nsample P A2 1001\n{larger}")
+    write_file("plan", plan_of("P", "A2=1001", cutoff: "1.000") + larger)
     write_file("a.csv", grid_text("Q", 24, combined(12, [
       [],
       cells_of("A2=0.310 H11=3.000").reversed(),
@@ -480,10 +434,7 @@ test "a well is one test, however often it's transferred or read" with scenarios
     "4,nonreactive,P:A5 0.270<0.280",
   ]
   with_tool(() => {
-    write_file(
-      "plan",
-      "{controls_plan("P")}cutoff P 0.100 above H12\nsamples P A2:A5 1:4\n{larger}",
-    )
+    write_file("plan", plan_of("P", "A2:A5=1:4", cutoff: "0.100 above H12") + larger)
     write_file("a.csv", grid_text("Q", 24, combined(12, copies)))
     expect run_command("results plan a.csv a.csv")
       == results_of(1, rows, ["2 of 4 samples have no final result"])
@@ -492,9 +443,9 @@ test "a well is one test, however often it's transferred or read" with scenarios
 
 test "a well with no released reading says why" with scenarios {
   trays = [
-    "{controls_plan("P1")}cutoff P1 1.000\nsamples P1 A2:A5 1:4\nsample P1 B1 4\n",
-    "{controls_plan("P2")}cutoff P2 1.000\nsample P2 A2 2\nsample P2 A3 4\n",
-    "{controls_plan("P3")}cutoff P3 1.000\nsample P3 A2 3\n",
+    plan_of("P1", "A2:A5=1:4 B1=4", cutoff: "1.000"),
+    plan_of("P2", "A2=2 A3=4", cutoff: "1.000"),
+    plan_of("P3", "A2=3", cutoff: "1.000"),
   ]
   rows: List<Text> = [
     "1,incomplete,P1:A2 no reading",
@@ -503,7 +454,7 @@ test "a well with no released reading says why" with scenarios {
     "4,reactive,P1:A5 1.400>=1.000; P1:B1 1.500>=1.000; P2:A3 withheld",
   ]
   messages: List<Text> = [
-    "P2 (a.csv:10): WITHHELD: control H12 read 0.412 but should be 0 to 0.2",
+    "P2 (a.csv:10): WITHHELD: control H12 read 0.412 but should be 0.000 to 0.200",
     "P3 was not read",
     "3 of 4 samples have no final result",
   ]
@@ -517,8 +468,8 @@ test "a well with no released reading says why" with scenarios {
 
 test "the first tray with a sample and no cutoff is refused, ahead of any batch" with scenarios {
   with_tool(() => {
-    sound = "{controls_plan("C")}{controls_plan("P1")}cutoff P1 1.000\nsample P1 A2 1\n"
-    write_file("plan", sound + one_sample_plan("Z", 2) + one_sample_plan("B", 3))
+    sound = plan_of("C") + plan_of("P1", "A2=1", cutoff: "1.000")
+    write_file("plan", sound + plan_of("Z", "A2=2") + plan_of("B", "A2=3"))
     write_file("a.csv", "not a grid\n")
     expect run_command("results plan a.csv") == refused("Z has no cutoff")
   })
@@ -526,10 +477,7 @@ test "the first tray with a sample and no cutoff is refused, ahead of any batch"
 
 test "results exits with 4 if they're all final, but a grid has nothing in it" with scenarios {
   with_tool(() => {
-    write_file(
-      "plan",
-      "{controls_plan("P")}cutoff P 1.000\nsample P A2 7\nsample P A3 7\ntray Q 384\n",
-    )
+    write_file("plan", plan_of("P", "A2=7 A3=7", cutoff: "1.000") + "tray Q 384\n")
     write_file("a.csv", grid_of("P", "A2=1.800 A3=1.750") + grid_text("Q", 24, combined(12, [])))
     row = "7,reactive,P:A2 1.800>=1.000; P:A3 1.750>=1.000"
     expect run_command("results plan a.csv")
@@ -550,7 +498,7 @@ test "with no samples, results still has its heading and the whole of a long rea
 
 test "results that are refused or lost come with no other message" with scenarios {
   with_tool(() => {
-    write_file("plan", "{one_sample_plan("P", 1)}cutoff P 1\ntray Q 384\n")
+    write_file("plan", plan_of("P", "A2=1", cutoff: "1") + "tray Q 384\n")
     write_file("a.csv", q_grid() + grid_of("P", "H12=0.412"))
     expect run_command("results plan a.csv missing") == refused("missing: no such file or folder")
     expect run_command("results plan").exit_code == 2
@@ -560,17 +508,6 @@ test "results that are refused or lost come with no other message" with scenario
     expect process.stderr().lines().size == 1
   })
 }
-
-const scale_plan = """
-  tray P1 96
-  control P1 A1 1.500 2.500
-  control P1 H12 0.000 0.200
-  cutoff P1 1.000
-  sample P1 B1 77
-  sample P1 B2 78
-  sample P1 B3 79
-
-  """
 
 test "a grid shows marks, and they count toward its width" with scenarios {
   expected = """
@@ -582,7 +519,7 @@ test "a grid shows marks, and they count toward its width" with scenarios {
        >4.000 <0.010  4.000      .      .      .      .      .      .      .      .      .
     """
   with_tool(() => {
-    write_file("plan", scale_plan)
+    write_file("plan", plan_of("P1", "B1=77 B2=78 B3=79", cutoff: "1.000"))
     write_file("r.csv", grid_of("P1", "B1=>4.000 B2=<0.010 B3=4.000"))
     ran = run_command("report plan r.csv")
     expect ran.exit_code == 0 and ran.stderr == ""
@@ -603,7 +540,7 @@ test "--csv shows marks that came through two transfers" with scenarios {
   cells[position("K20", 48)] = ">4.000"
   with_tool(() => {
     larger = combined_plan("Q1", 384, ["", "P1"]) + combined_plan("R1", 1536, ["", "", "Q1"])
-    write_file("plan", scale_plan + larger)
+    write_file("plan", plan_of("P1", "B1=77 B2=78 B3=79", cutoff: "1.000") + larger)
     write_file("r.csv", grid_text("R1", 48, cells))
     expect run_command("report plan r.csv --csv")
       == CommandResult { stdout: "{csv_heading}{expected}\n" }
@@ -612,7 +549,7 @@ test "--csv shows marks that came through two transfers" with scenarios {
 
 test "a failed control is shown with its mark" with scenarios {
   with_tool(() => {
-    write_file("plan", scale_plan)
+    write_file("plan", plan_of("P1", "B1=77 B2=78 B3=79", cutoff: "1.000"))
     write_file("r.csv", grid_of("P1", "A1=>4.000 B1=0.300 B2=0.400 B3=0.500"))
     expect run_command("report plan r.csv") == CommandResult {
       exit_code: 1,
@@ -628,7 +565,7 @@ test "wherever a reason is shown, it says which controls were off the scale" wit
     + "control H12 read <0.010 but should be on the scale and within 0.000 to 0.200"
   line = "P (r.csv:1): WITHHELD: {why}"
   with_tool(() => {
-    write_file("plan", "{screened("P", 77)}cutoff P 1.000\n")
+    write_file("plan", plan_of("P", "B1=77", cutoff: "1.000"))
     write_file("r.csv", grid_of("P", "A1=2.600 H12=<0.010"))
     expect run_command("report plan r.csv").stdout == "{line}\n\n"
     expect run_command("report plan r.csv --csv").stdout.contains(",77,,withheld,{why}\n")
@@ -646,7 +583,7 @@ test "any other cell with a mark refuses the batch" with scenarios {
   var cells = cells_of("B1=>4.000")
   cells[position("D5", 12)] = cell
   with_tool(() => {
-    write_file("plan", scale_plan)
+    write_file("plan", plan_of("P1", "B1=77 B2=78 B3=79", cutoff: "1.000"))
     write_file("r.csv", grid_text("P1", 12, cells))
     expect run_command("report plan r.csv") == refused("r.csv:5: '{cell}' isn't {wanted}")
   })
@@ -656,7 +593,8 @@ test "a limit or a cutoff takes no mark" with scenarios {
   (line_number, marked) = each((2, ">1.500"), (3, "<0.200"), (4, ">1.000"))
   wanted = "a decimal number of at most 17 digits, such as 0.125"
   with_tool(() => {
-    write_file("plan", scale_plan.replace(marked[1..], marked))
+    plan_text = plan_of("P1", "B1=77 B2=78 B3=79", cutoff: "1.000")
+    write_file("plan", plan_text.replace(marked[1..], marked))
     write_file("r.csv", grid_of("P1", "B1=>4.000"))
     expect run_command("results plan r.csv")
       == refused("plan:{line_number}: '{marked}' isn't {wanted}")
@@ -670,7 +608,7 @@ test "results shows marks in rows of the usual form" with scenarios {
     "79,retest,P1:B3 4.000>=1.000",
   ]
   with_tool(() => {
-    write_file("plan", scale_plan)
+    write_file("plan", plan_of("P1", "B1=77 B2=78 B3=79", cutoff: "1.000"))
     write_file("r.csv", grid_of("P1", "B1=>4.000 B2=<0.010 B3=4.000"))
     expect run_command("results plan r.csv")
       == results_of(1, rows, ["2 of 3 samples have no final result"])
@@ -678,13 +616,12 @@ test "results shows marks in rows of the usual form" with scenarios {
 }
 
 test "a reading that's off the scale is judged against its own grid's cutoff" with scenarios {
-  filled = "cutoff P1 0.100 above H12\nsample P1 B1 5\nsample P1 B2 5\nsample P1 C1 6\n"
   rows: List<Text> = [
     "5,reactive,P1:B1 >4.000>=0.170; P1:B2 >3.5>=0.150",
     "6,nonreactive,P1:C1 <0.0005<0.1500",
   ]
   with_tool(() => {
-    write_file("plan", controls_plan("P1") + filled)
+    write_file("plan", plan_of("P1", "B1=5 B2=5 C1=6", cutoff: "0.100 above H12"))
     write_file("a.csv", grid_of("P1", "B1=0.120 B2=>3.5 C1=<0.0005"))
     write_file("b.csv", grid_of("P1", "B1=>4.000 B2=3.100 C1=0.020 H12=0.070"))
     expect run_command("results plan a.csv b.csv") == results_of(0, rows, [])
@@ -699,22 +636,12 @@ test "a sample has no final result if its reading may be on either side of the c
     "79,nonreactive,P1:B3 <5.000<5.000",
   ]
   with_tool(() => {
-    write_file("plan", scale_plan.replace("P1 1.000", "P1 5.000").replace("1.500 2.500", "5 7"))
+    plan_text = plan_of("P1", "B1=77 B2=78 B3=79", cutoff: "5.000")
+    write_file("plan", plan_text.replace("1.500 2.500", "5 7"))
     write_file("r.csv", grid_of("P1", "A1=6 B1=>4.000 B2=<6 B3=<5.000"))
     expect run_command("results plan r.csv")
       == results_of(1, rows, ["2 of 3 samples have no final result"])
   })
-}
-
-// Describes a tray with a positive control in A1, a negative one in H12 and a sample in B1.
-fn screened(name: Str, sample: Int) -> Text {
-  """
-    tray {name} 96
-    control {name} A1 1.500 2.500
-    control {name} H12 0.000 0.200
-    sample {name} B1 {sample}
-
-    """
 }
 
 fn no_positive_control(name: Str) -> CommandResult {
@@ -724,7 +651,7 @@ fn no_positive_control(name: Str) -> CommandResult {
 test "only results refuses a cutoff that no control is sure to reach" with scenarios {
   written = each("1000", "0.100 above A1", "1.5000000000000001", "1.301 above H12")
   with_tool(() => {
-    write_file("plan", "{screened("P", 77)}cutoff P {written}\n")
+    write_file("plan", plan_of("P", "B1=77", cutoff: written))
     write_file("r.csv", grid_of("P", "B1=3.900"))
     expect run_command("results plan r.csv") == no_positive_control("P")
     expect run_command("report plan r.csv").exit_code == 0
@@ -744,12 +671,12 @@ test "a lone negative control clears no sample, even once its tray is turned" wi
 // The mean of these controls' highest limits is 0.2333 and so on.
 fn above_three_blanks(name: Str, amount: Str) -> Text {
   blanks = "control {name} F12 0.000 0.300\ncontrol {name} G12 0.000 0.200\n"
-  "{screened(name, 77)}{blanks}cutoff {name} {amount} above F12 G12 H12\n"
+  "{plan_of(name, "B1=77")}{blanks}cutoff {name} {amount} above F12 G12 H12\n"
 }
 
 test "only the first tray that lacks a cutoff or a positive control is named" with scenarios {
   (sound, too_high) = (above_three_blanks("P", "1.2666"), above_three_blanks("Z", "1.2667"))
-  (bare, misnamed) = (screened("M", 79), "{screened("B", 80)}cutoff B 0.100 above A1\n")
+  (bare, misnamed) = (plan_of("M", "B1=79"), plan_of("B", "B1=80", cutoff: "0.100 above A1"))
   with_tool(() => {
     write_file("r.csv", grid_of("P", "B1=OVRFLW"))
     write_file("plan", "{sound}{too_high}{bare}{misnamed}")
@@ -763,8 +690,8 @@ test "only the first tray that lacks a cutoff or a positive control is named" wi
 
 test "a positive control may be just at the cutoff, and some trays need none" with scenarios {
   trays = [
-    "{screened("P", 77)}cutoff P 1.5\n",
-    "{screened("N", 78)}cutoff N 1.300 above H12\n",
+    plan_of("P", "B1=77", cutoff: "1.5"),
+    plan_of("N", "B1=78", cutoff: "1.300 above H12"),
     "tray C 96\ncontrol C H12 0.000 0.200\ncutoff C 1000\n",
     "tray U 96\nsample U B1 79\ncutoff U 1.000\n",
   ]
@@ -797,7 +724,7 @@ test "report doesn't look finished while a sample has no reading" with scenarios
     r.csv:1,P,H12,P,H12,control,0.050,released,
     """
   with_tool(() => {
-    write_file("plan", "{screened("P", 77)}cutoff P 1000\n")
+    write_file("plan", plan_of("P", "B1=77", cutoff: "1000"))
     write_file("r.csv", grid_of("P", ""))
     expect run_command("report plan r.csv --csv") == CommandResult {
       exit_code: 4,
@@ -815,7 +742,7 @@ test "a well with no reading counts in each released grid, and in no withheld on
     """
   style = each("", " --csv")
   with_tool(() => {
-    write_file("plan", screened("P", 77) + screened("N", 78))
+    write_file("plan", plan_of("P", "B1=77") + plan_of("N", "B1=78"))
     write_file("r.csv", ["", "", "H12=<0.010", "B1=0.1"].map(pairs => grid_of("P", pairs)).join(""))
     ran = run_command("report plan r.csv{style}")
     expect ran.exit_code == 1 and ran.stderr == "{messages}\n"
