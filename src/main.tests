@@ -749,9 +749,8 @@ test "a well with no reading counts in each released grid, and in no withheld on
   })
 }
 
-fn plain_report(given: Run, names: [Text], as_csv: Bool) -> CommandResult {
-  batches = List.filled_by(names.size, i => (names[i], given.batches[i]))
-  made = plain.report(given.plan, batches, as_csv) catch e { return plain_refusal(e) }
+fn plain_report(given: Run, as_csv: Bool) -> CommandResult {
+  made = plain.report(given.plan, batch_files(given), as_csv) catch e { return plain_refusal(e) }
   var named = made.gaps.map(gap => "plates: {gap}\n").join("")
   if made.missing > 0 {
     named.add("plates: sample wells with no reading: {made.missing}\n")
@@ -772,9 +771,8 @@ fn plain_report(given: Run, names: [Text], as_csv: Bool) -> CommandResult {
   }
 }
 
-fn plain_results(given: Run, names: [Text]) -> CommandResult {
-  batches = List.filled_by(names.size, i => (names[i], given.batches[i]))
-  made = plain.results(given.plan, batches) catch e { return plain_refusal(e) }
+fn plain_results(given: Run) -> CommandResult {
+  made = plain.results(given.plan, batch_files(given)) catch e { return plain_refusal(e) }
   results_of(made.exit_code, made.rows, made.messages)
 }
 
@@ -784,14 +782,26 @@ fn plain_refusal(reason: plain.Refused) -> CommandResult {
 
 fn any_piece_bytes() -> PieceBytes { sim.one_of([1 << 18, 100, 700, 5000]) + Sim.below(30) }
 
-fn expect_plain_answers(given: Run, piece_bytes: PieceBytes) {
-  names = List.filled_by(given.batches.size, i => "batch{",".repeat(i)}")
+// A run's batches, each with its file's name. All but the first of those need quoting in CSV.
+fn batch_files(given: Run) -> List<(Text, Text)> {
+  List.filled_by(given.batches.size, i => ("batch{",".repeat(i)}", given.batches[i]))
+}
+
+// The scene gets the names of the run's batches, as they go on a command line.
+fn with_run(given: Run, piece_bytes: PieceBytes, scene: fn(Str)) {
+  batches = batch_files(given)
   scenarios.run(() => run_in_pieces(piece_bytes), autostart: false, () => {
     write_file("plan", given.plan)
-    for i, name in names { write_file("./{name}", given.batches[i]) }
-    expect run_command("report plan {names.join(" ")}") == plain_report(given, names, false)
-    expect run_command("report plan {names.join(" ")} --csv") == plain_report(given, names, true)
-    expect run_command("results plan {names.join(" ")}") == plain_results(given, names)
+    for (name, text) in batches { write_file("./{name}", text) }
+    scene(batches.map(file => file.0).join(" "))
+  })
+}
+
+fn expect_plain_answers(given: Run, piece_bytes: PieceBytes) {
+  with_run(given, piece_bytes, batches => {
+    expect run_command("report plan {batches}") == plain_report(given, false)
+    expect run_command("report plan {batches} --csv") == plain_report(given, true)
+    expect run_command("results plan {batches}") == plain_results(given)
     layout = (CommandResult { stdout: plain.layout(given.plan) }) catch e { plain_refusal(e) }
     expect run_command("layout plan") == layout
   })
@@ -837,15 +847,13 @@ test "no result changes if files or grids are reordered or given twice" (_seed: 
     with scenarios {
   exact = generated.any_repeated_run()
   given = sim.one_of([exact, exact.with_marked_samples()])
-  in_order = List.filled_by(given.batches.size, i => i)
+  in_order = batch_files(given)
   var mixed = in_order + List.filled_by(Sim.below(3), _ => sim.one_of(in_order))
   for i in 1..mixed.size { mixed.swap(i, Sim.below(i + 1)) }
-  with_tool(() => {
-    write_file("plan", given.plan)
-    for i, text in given.batches { write_file("batch{i}", text) }
-    write_file("joined", mixed.map(i => given.batches[i]).join(""))
-    expected = decided_from(in_order.map(i => "batch{i}").join(" "))
-    expect decided_from(mixed.map(i => "batch{i}").join(" ")) == expected
+  with_run(given, any_piece_bytes(), batches => {
+    write_file("joined", mixed.map(file => file.1).join(""))
+    expected = decided_from(batches)
+    expect decided_from(mixed.map(file => file.0).join(" ")) == expected
     expect decided_from("joined") == expected
   })
 }
@@ -854,11 +862,9 @@ test "no result changes if files or grids are reordered or given twice" (_seed: 
 // count.
 test "a final result is the one that the true values would give" (_seed: u64) with scenarios {
   exact = generated.any_repeated_run().with_marked_controls()
-  with_tool(() => {
-    write_file("plan", exact.plan)
-    write_file("exact", exact.batches.join(""))
+  with_run(exact, any_piece_bytes(), batches => {
     write_file("marked", exact.with_marked_samples().batches.join(""))
-    expected = decided_from("exact")
+    expected = decided_from(batches)
     for at, row in decided_from("marked") {
       expect row == expected[at] or row.ends_with(",incomplete")
     }
@@ -873,6 +879,11 @@ test "a damaged run gets the plain version's answers" (_seed: u64) with scenario
   expect_plain_answers(given, any_piece_bytes())
 }
 
+// The cells of each row. The first is left without its file's name, which may have commas.
+fn csv_rows(text: Str) -> List<List<Str>> {
+  text.lines()[1..].map(row => (row.cut(':').1 else panic("a row has an origin")).split(',').list())
+}
+
 // This goes by the plan's words and what's printed, and not by the plain version.
 test "each sample is reported or named as not read, and 0 means all were released" (_seed: u64)
     with scenarios {
@@ -882,12 +893,9 @@ test "each sample is reported or named as not read, and 0 means all were release
     if words is ["sample" | "samples", name, ..] { some("{name}") } else { none }
   }))
 
-  with_tool(() => {
-    write_file("plan", given.plan)
-    names = List.filled_by(given.batches.size, i => "batch{i}")
-    for i, name in names { write_file("./{name}", given.batches[i]) }
-    ran = run_command("report plan {names.join(" ")} --csv")
-    rows = ran.stdout.lines()[1..].map(row => row.split(',').list())
+  with_run(given, any_piece_bytes(), batches => {
+    ran = run_command("report plan {batches} --csv")
+    rows = csv_rows(ran.stdout)
     for name in with_samples {
       own = rows.filter(row => row[3] == name)
       expect ran.stderr.lines().count(line => line == "plates: {name} was not read")
@@ -915,13 +923,9 @@ fn sample_wells(plan_text: Str) -> List<(Text, Int)> {
 test "wells with no reading are counted, and 0 means that each sample's has one" (_seed: u64)
     with scenarios {
   given = if Sim.below(4) == 3 { generated.any_run() } else { generated.any_partial_run() }
-  piece_bytes = any_piece_bytes()
-  scenarios.run(() => run_in_pieces(piece_bytes), autostart: false, () => {
-    write_file("plan", given.plan)
-    names = List.filled_by(given.batches.size, i => "batch{i}")
-    for i, name in names { write_file("./{name}", given.batches[i]) }
-    ran = run_command("report plan {names.join(" ")} --csv")
-    rows = ran.stdout.lines()[1..].map(row => row.split(',').list())
+  with_run(given, any_piece_bytes(), batches => {
+    ran = run_command("report plan {batches} --csv")
+    rows = csv_rows(ran.stdout)
     if ran.exit_code == 0 {
       released = rows.filter(row => row[6] != "" and row[7] == "released")
       shown = Set.of(released.map(row => ("{row[3]}", position(row[4], 12))))
@@ -932,7 +936,7 @@ test "wells with no reading are counted, and 0 means that each sample's has one"
     counts = ran.stderr.lines()
       .filter_map(line => line.strip_prefix("plates: sample wells with no reading: "))
     expect counts.join(" ") == if missing == 0 { "" } else { "{missing}" }
-    as_grids = run_command("report plan {names.join(" ")}")
+    as_grids = run_command("report plan {batches}")
     expect as_grids.exit_code == ran.exit_code and as_grids.stderr == ran.stderr
   })
 }
@@ -946,10 +950,9 @@ test "however a line ends, the next takes effect or the plan is refused" (_seed:
   count = 1 + Sim.below(plan_lines.size - 1)
   before = plan_lines[..count].join("\n") + sim.one_of([" # é", "#", "", " # a # b "])
   after = plan_lines[count..].join("\n") + "\n"
-  piece_bytes = any_piece_bytes()
-  scenarios.run(() => run_in_pieces(piece_bytes), autostart: false, () => {
+  usual = "{before}{sim.one_of(["\n", "\r\n", "\r\r\n"])}{after}"
+  with_run(Run { plan: usual, batches: [] }, any_piece_bytes(), _ => {
     expected = CommandResult { stdout: plain.layout("{before}\n{after}") }
-    write_file("plan", "{before}{sim.one_of(["\n", "\r\n", "\r\r\n"])}{after}")
     expect run_command("layout plan") == expected
     for ending in odd_endings {
       write_file("plan", "{before}{ending}{after}")
@@ -969,10 +972,7 @@ test "a file that stops anywhere in a line is refused at that line" (_seed: u64)
     kept.last() != '\n' and kept != "\u{feff}".bytes and (name == "plan" or kept.utf8() is not none)
   })
 
-  piece_bytes = any_piece_bytes()
-  scenarios.run(() => run_in_pieces(piece_bytes), autostart: false, () => {
-    write_file("plan", given.plan)
-    write_file("batch", given.batches[0])
+  with_run(given, any_piece_bytes(), _ => {
     for size in [sim.one_of(cuts), sim.one_of(cuts), sim.one_of(cuts.last_items(20))] {
       write_file("./{name}", text.bytes[..size])
       expected = cut_short(name, text.bytes[..size].split('\n').count())
@@ -992,10 +992,7 @@ test "a stray byte in any file is refused with the line that it's in" (_seed: u6
   is_in_comment = lines_before[lines_before.size - 1].has('#')
   high = u8(128 + Sim.below(128))
   stray = if is_in_comment { high } else { sim.one_of([high, high, '!', 0]) }
-  piece_bytes = any_piece_bytes()
-  scenarios.run(() => run_in_pieces(piece_bytes), autostart: false, () => {
-    write_file("plan", given.plan)
-    write_file("batch", given.batches[0])
+  with_run(given, any_piece_bytes(), _ => {
     write_file("./{name}", concat([text.bytes[..at], [stray], text.bytes[at..]]))
     expect is_refused_at(run_command("report plan batch"), name, lines_before.size)
   })
