@@ -102,3 +102,13 @@ pub fn combined_plan(name: Str, wells: Int, parts: [Text]) -> Text {
 
   text
 }
+
+// Tray Q, with P at B1, and samples in P's A2 and A3.
+pub fn nested_plan() -> Text {
+  plan_of("P", "A2:A3=1001:1002") + combined_plan("Q", 384, ["", "", "P"])
+}
+
+// Its grid, in which every other well of P has a reading too.
+pub fn nested_grid(pairs: Str) -> Text {
+  grid_text("Q", 24, combined(12, [[], [], cells_of(pairs, others: "0.9")]))
+}

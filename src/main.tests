@@ -2,79 +2,16 @@
 import sim
 import server/scenarios { CommandResult, run_command, start_command, write_file }
 import ./generated { Run }
-import ./plain
 import ./helpers {
-  cells_of, combined, combined_plan, grid_of, grid_text, plan_of, position, source_cells,
-  source_plan,
+  cells_of, combined, combined_plan, grid_of, grid_text, nested_grid, nested_plan, plan_of,
+  position, source_cells, source_plan,
 }
+import ./plain
 
-// Tray Q, with P at B1, and samples in P's A2 and A3.
-fn nested_plan() -> Text {
-  plan_of("P", "A2:A3=1001:1002") + combined_plan("Q", 384, ["", "", "P"])
-}
+pub fn with_tool(scene: fn()) { scenarios.run(main, autostart: false, scene) }
 
-// Its grid, in which every other well of P has a reading too.
-fn nested_grid(pairs: Str) -> Text {
-  grid_text("Q", 24, combined(12, [[], [], cells_of(pairs, others: "0.9")]))
-}
-
-fn with_tool(scene: fn()) {
-  scenarios.run(main, autostart: false, files: [("plan", nested_plan())], scene)
-}
-
-fn refused(message: Str) -> CommandResult {
+pub fn refused(message: Str) -> CommandResult {
   CommandResult { exit_code: 2, stderr: "plates: {message}\n" }
-}
-
-test "layout shows one tray" with scenarios {
-  expected = """
-    P, 96 wells
-          1    2    3    4    5    6    7    8    9   10   11   12
-    A  ctrl 1001 1002    .    .    .    .    .    .    .    .    .
-    B     .    .    .    .    .    .    .    .    .    .    .    .
-    C     .    .    .    .    .    .    .    .    .    .    .    .
-    D     .    .    .    .    .    .    .    .    .    .    .    .
-    E     .    .    .    .    .    .    .    .    .    .    .    .
-    F     .    .    .    .    .    .    .    .    .    .    .    .
-    G     .    .    .    .    .    .    .    .    .    .    .    .
-    H     .    .    .    .    .    .    .    .    .    .    . ctrl
-    """
-  with_tool(() => {
-    expect run_command("layout plan --tray P") == CommandResult { stdout: "{expected}\n\n" }
-  })
-}
-
-test "layout shows every tray" with scenarios {
-  with_tool(() => {
-    output = run_command("layout plan").stdout
-    shown = output.lines()
-    expect shown.size == 11 + 19 and shown[11] == "Q, 384 wells"
-    expect shown[14].starts_with("B  ctrl    . 1001    . 1002    .    .")
-  })
-}
-
-test "a plan that can't be used is refused" with scenarios {
-  with_tool(() => {
-    write_file("twice", "{nested_plan()}transfer P into Q at B1\n")
-    expect run_command("layout twice") == refused("twice:7: quadrant B1 of Q already holds P")
-    expect run_command("layout missing") == refused("missing: no such file or folder")
-    expect run_command("layout plan --tray X") == refused("the plan has no tray 'X'")
-  })
-}
-
-test "layout refuses a cutoff that's above a sample" with scenarios {
-  with_tool(() => {
-    write_file("plan", "{plan_of("P", "G12=1")}cutoff P 0.100 above H12 G12\n")
-    expect run_command("layout plan") == refused("plan:5: well G12 of P isn't a control")
-  })
-}
-
-test "output that's lost is reported" with scenarios {
-  with_tool(() => {
-    process = start_command("layout plan")
-    process.close_output()
-    expect process.wait_for_exit(1m) == 3
-  })
 }
 
 test "report shows each reading below its sample" with scenarios {
@@ -85,6 +22,7 @@ test "report shows each reading below its sample" with scenarios {
          2.0 -0.50  none     .     .     .     .     .     .     .     .     .
     """
   with_tool(() => {
+    write_file("plan", nested_plan())
     write_file("batch", nested_grid("A1=2.0 A2=-0.50 A3= A4=7 H12=0.1"))
     ran = run_command("report plan batch")
     expect ran.exit_code == 4 and ran.stderr == "plates: sample wells with no reading: 1\n"
@@ -95,6 +33,7 @@ test "report shows each reading below its sample" with scenarios {
 
 test "a withheld tray shows its reason and none of its results" with scenarios {
   with_tool(() => {
+    write_file("plan", nested_plan())
     write_file("failed", nested_grid("A1=2.6 H12="))
     write_file("turned", "\n" + nested_grid("A1=0.1 H12=2"))
     expect run_command("report plan failed turned") == CommandResult {
@@ -161,6 +100,7 @@ test "a plan with no lines is accepted" with scenarios {
 
 test "a batch that's only a byte-order mark is refused as an empty one is" with scenarios {
   with_tool(() => {
+    write_file("plan", nested_plan())
     write_file("r.csv", each("", "\u{feff}"))
     expect run_command("report plan r.csv") == refused("r.csv:1: there are no readings")
   })
@@ -289,6 +229,7 @@ test "a report that's refused or lost names nothing as missing" with scenarios {
 
 test "a mistake in any batch leaves no results" with scenarios {
   with_tool(() => {
+    write_file("plan", nested_plan())
     write_file("good", nested_grid("A1=2 H12=0.1"))
     write_file("bad", "Q,1,2\n")
     write_file("binary", [0xff, '\n'])
@@ -321,6 +262,7 @@ test "--csv lists each filled well, with no reading if it's withheld" with scena
     "a,b:1",Q,P23,P,H12,control,,withheld,{reason}
     """
   with_tool(() => {
+    write_file("plan", nested_plan())
     write_file("good", nested_grid("A1=2.0 A2=-0.50 A3= A4=7 H12=0.1"))
     write_file("a,b", nested_grid("A1=3 A2=1 A3=1 H12=0.1"))
     ran = run_command("report plan good a,b --csv")
@@ -813,6 +755,7 @@ test "the example gets the plain version's answers" with scenarios {
 }
 
 const example_plan: [u8] = embed "../example/plan.txt"
+
 const example_batch: [u8] = embed "../example/readings.csv"
 
 test "a generated run gets the plain version's answers" (_seed: u64) with scenarios {
