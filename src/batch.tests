@@ -7,8 +7,7 @@ fn counting(name: Str, format: Format) -> Text {
   grid_text(name, format.columns(), List.filled_by(format.wells(), index => "{index}.5"))
 }
 
-fn scans_of(described: Plan, text: Str) -> List<Scan> {
-  parsed = parse(described, text)
+pub fn scans_of(described: Plan, parsed: Batch) -> List<Scan> {
   List.filled_by(parsed.scans.size, index => {
     var scan = Scan.new(parsed.scans[index].format)
     scan.load(described, parsed, index)
@@ -24,8 +23,8 @@ fn refusal(text: Str) -> Text {
 test "a batch has any number of grids, of any format" {
   described = statements.parse(trays)
   text = "{counting("Q", :wells384)}\n{counting("R", :wells1536)}{counting("Q", :wells384)}\n"
-  scans =
-    scans_of(described, each(text, "\u{feff}{text.replace("\n", "\r\n").replace(",", " , ")}"))
+  styled = each(text, "\u{feff}{text.replace("\n", "\r\n").replace(",", " , ")}")
+  scans = scans_of(described, parse(described, styled))
   expect scans.map(scan => "{described.names.shown(scan.tray.id)} {scan.line_number}")
     == ["Q 1", "R 19", "Q 52"]
   for scan in scans {
@@ -36,7 +35,8 @@ test "a batch has any number of grids, of any format" {
 
 test "an empty cell is a well with no reading" {
   described = statements.parse(trays)
-  scans = scans_of(described, counting("P", :wells96).replace(",13.5,", ",,").replace(",95.5", ","))
+  text = counting("P", :wells96).replace(",13.5,", ",,").replace(",95.5", ",")
+  scans = scans_of(described, parse(described, text))
   expect scans[0].readings.count(lane => lane == missing_lane) == 2
   expect scans[0].readings[13] == missing_lane and scans[0].readings[95] == missing_lane
 }
@@ -74,8 +74,8 @@ test "damage to one byte is refused, or changes at most one reading" (position: 
   var damaged = copy good.bytes
   damaged[Int(position) % good.size] = byte & 0x7f
   text = damaged.utf8() else panic("it's still ASCII")
-  scans = scans_of(described, text) catch _ { return }
-  before = scans_of(described, good)[0].readings
+  scans = scans_of(described, parse(described, text)) catch _ { return }
+  before = scans_of(described, parse(described, good))[0].readings
   expect scans.size == 1
   expect List.filled_by(96, i => scans[0].readings[i] != before[i]).count(differs => differs) <= 1
 }

@@ -27,21 +27,15 @@ test "a line that runs far past its piece isn't cut short" {
 
 expect plan_of_text("tray P 96\n\u{feff}tray Q 96\n", 10) fails GaveUp {}
 
-fn loaded(described: Plan, parsed: Batch) -> List<(batch.Stored, List<Int>)> {
-  List.filled_by(parsed.scans.size, index => {
-    var scan = batch.Scan.new(parsed.scans[index].format)
-    scan.load(described, parsed, index)
-    (parsed.scans[index], scan.readings)
-  })
-}
-
 test "a batch is the same, whatever the size of its pieces" {
   described = statements.parse(source_plan(1))
   text = "\u{feff}{grid_text("P1", 12, source_cells(1)).repeat(2)}".replace("\n", "\r\n")
   io.save("batch", text)
-  expected = loaded(described, batch.parse(described, text))
+  expected = batch.parse(described, text)
   for piece_bytes in 80..200 {
-    expect loaded(described, batch_in_pieces(described, "batch", piece_bytes)) == expected
+    parsed = batch_in_pieces(described, "batch", piece_bytes)
+    expect parsed.scans == expected.scans
+    expect batch.scans_of(described, parsed) == batch.scans_of(described, expected)
   }
 
   io.save("batch", "{text}P1")

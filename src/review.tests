@@ -7,8 +7,7 @@ import ./statements
 fn verdicts(plan_text: Str, name: Str, columns: Size, cells: [Text]) -> List<Text> {
   described = statements.parse(plan_text)
   parsed = batch.parse(described, grid_text(name, columns, cells))
-  var scan = Scan.new(described.format(parsed.scans[0].tray))
-  scan.load(described, parsed, 0)
+  scan = batch.scans_of(described, parsed)[0]
   known = described.names
   outcomes(scan)
     .map(outcome => "{known.shown(outcome.source.id)} {summary(known, outcome)}")

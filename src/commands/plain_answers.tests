@@ -8,7 +8,6 @@ import ../main { any_piece_bytes, batch_files, refused, results_of, with_run }
 import ../plain
 
 const example_plan: [u8] = embed "../../example/plan.txt"
-
 const example_batch: [u8] = embed "../../example/readings.csv"
 
 fn expect_plain_answers(given: Run, piece_bytes: PieceBytes) {
