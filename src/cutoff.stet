@@ -69,15 +69,17 @@ pub fn CutoffRule.applied_to(self, readings: Grid) -> Cutoff {
 pub fn CutoffRule.has_positive_control(self, controls: [Control]) -> Bool {
   claim result == @is_sure_to_be_reached(controls)
 
-  var limits = [missing_lane; source_wells]
+  // The limits stand in for readings, since they're the worst that passing controls could give. The
+  // cutoff is highest if each one reads its high limit, and a control is weakest at its low one.
+  var highs = [missing_lane; source_wells]
   for done, control in controls {
-    invariant every well in 0..source_wells { limits[well] == high_limit(controls[..done], well) }
+    invariant every well in 0..source_wells { highs[well] == high_limit(controls[..done], well) }
 
-    limits[control.well] = control.high.lane()
+    highs[control.well] = control.high.lane()
   }
 
-  highest = @applied_to(limits)
-  controls.any(control => highest.is_reached_by(Reading { mark: none, number: control.low }))
+  highest_cutoff = @applied_to(highs)
+  controls.any(control => highest_cutoff.is_reached_by(Reading { mark: none, number: control.low }))
 }
 
 spec fn high_limit(controls: [Control], well: Int) -> Int {

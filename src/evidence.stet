@@ -6,6 +6,7 @@ import ./geometry { Format }
 import ./history { History, Release }
 import ./names { Id }
 import ./plan { Plan }
+import ./readiness { is_ready }
 import ./review { Outcome }
 
 // `histories` has one for each tray's id, and the lines are as the report has them.
@@ -28,7 +29,7 @@ spec fn is_reached_by_a_control(described: Plan, id: Id, release: Release) -> Bo
 
 // `file_names` has a name for each batch.
 pub fn gather(described: Plan, batches: [Batch], file_names: [Text]) -> Evidence {
-  proved require every id: Id { described.is_ready(id) }
+  proved require every id: Id { is_ready(described, id) }
   claim controls_reach_cutoffs(described, result.histories)
 
   var found = Evidence { histories: List.filled(described.size(), History {}) }
@@ -37,7 +38,7 @@ pub fn gather(described: Plan, batches: [Batch], file_names: [Text]) -> Evidence
 }
 
 fn Evidence.add_batch(edit self, described: Plan, parsed: Batch, file_name: Str) {
-  proved require every id: Id { described.is_ready(id) }
+  proved require every id: Id { is_ready(described, id) }
   proved require controls_reach_cutoffs(described, @histories)
   claim controls_reach_cutoffs(described, @histories)
 
@@ -58,7 +59,7 @@ fn Evidence.add_batch(edit self, described: Plan, parsed: Batch, file_name: Str)
 
 fn Evidence.add_scan(edit self, described: Plan, scan: Scan, file_name: Str) {
   proved require described.is_loaded(scan.tray.id, scan.tray)
-  proved require every id: Id { described.is_ready(id) }
+  proved require every id: Id { is_ready(described, id) }
   proved require controls_reach_cutoffs(described, @histories)
   claim controls_reach_cutoffs(described, @histories)
   claim have_gained(@histories, old @histories, described, review.outcomes(scan))
@@ -112,7 +113,7 @@ spec fn is_release_of(release: Release, described: Plan, outcome: Outcome) -> Bo
 
 proof fn releases_are_reached(described: Plan, scan: Scan, outcome: Outcome, release: Release) {
   require described.is_loaded(scan.tray.id, scan.tray), review.outcomes(scan).has(outcome)
-  require described.is_ready(outcome.source.id), described.has_a_sample(outcome.source.id)
+  require is_ready(described, outcome.source.id), described.has_a_sample(outcome.source.id)
   require is_release_of(release, described, outcome)
   claim is_reached_by_a_control(described, outcome.source.id, release)
 

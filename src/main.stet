@@ -10,6 +10,7 @@ import ./files { BadInput, PieceBytes }
 import ./gaps
 import ./names { Id }
 import ./plan { Plan }
+import ./readiness
 import ./report { Style }
 import ./results
 import ./samples
@@ -89,7 +90,7 @@ fn show_report(described: Plan, paths: [cli.File], style: Style, piece_bytes: Pi
 
 fn show_results(described: Plan, paths: [cli.File], piece_bytes: PieceBytes) -> u8 {
   claim before files.read_batches(_, _, _) {
-    every id: Id { described.is_ready(id) }
+    every id: Id { readiness.is_ready(described, id) }
   }
 
   // No sample is judged against a cutoff unless a control in that same copy and grid reached it.
@@ -97,10 +98,8 @@ fn show_results(described: Plan, paths: [cli.File], piece_bytes: PieceBytes) -> 
     evidence.controls_reach_cutoffs(described, histories)
   }
 
-  if samples.first_unready_tray(described) is some(id) {
-    name = described.names.shown(id)
-    if described.cutoff(id) is none { fail BadInput { message: "{name} has no cutoff" } }
-    fail BadInput { message: "{name} has no control that's sure to reach its cutoff" }
+  if readiness.first_unready_tray(described) is some(unready) {
+    fail BadInput { message: "{described.names.shown(unready.tray)} {unready.reason.message}" }
   }
 
   batches = files.read_batches(described, paths, piece_bytes)

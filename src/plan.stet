@@ -178,17 +178,6 @@ pub fn Plan.holds_samples(self, id: Id) -> Bool {
   original.contents.any(lane => source.content_of(lane) is :sample(_))
 }
 
-// Whether a tray has what it takes to judge its samples. One with no controls is always withheld,
-// so it needs no positive one.
-pub fn Plan.can_judge(self, id: Id) -> Bool {
-  claim result == @is_ready(id)
-
-  original = @source(id) else return true
-  is_equipped = @cutoff(id) is some(rule)
-    and (original.controls.is_empty() or rule.has_positive_control(original.controls))
-  is_equipped or not @holds_samples(id)
-}
-
 // Starts fetching the memory that loading and naming a tray will need.
 pub fn Plan.prefetch(self, id: Id) {
   for source_id in @sources(id)[..@format(id).slots()] {

@@ -30,14 +30,6 @@ pub spec fn Plan.has_a_sample(self, id: Id) -> Bool {
   any lane in @held(id).lanes { lane >= 0 }
 }
 
-// If a tray has a sample, it has a cutoff, and either a positive control or no controls at all.
-pub spec fn Plan.is_ready(self, id: Id) -> Bool {
-  controls = @held(id).controls
-  if @has_a_sample(id) {
-    @cutoff(id) is some(rule) and (controls.is_empty() or rule.is_sure_to_be_reached(controls))
-  }
-}
-
 // What a well of any tray holds, as a lane.
 pub spec fn Plan.holds(self, id: Id, row: Int, column: Int) -> Int {
   stored = @trays.get(id) else return empty_lane

@@ -11,21 +11,6 @@ import ./source { SampleNumber }
 // A well of a 96-well tray, and the sample that's in it.
 pub data Place { sample: SampleNumber, tray: Id, well: u8 }
 
-// The first tray that has a sample, and either no cutoff or controls but no positive one.
-pub fn first_unready_tray(described: Plan) -> Id? {
-  claim if result is some(id) { not described.is_ready(id) }
-  claim every id: Id {
-    if not described.is_ready(id) { result is some(first) and first <= id }
-  }
-
-  for index in 0..described.size() {
-    id = u32(index)
-    if not described.can_judge(id) { return id }
-  }
-
-  none
-}
-
 // Every well that has a sample, in the order of the samples, then of the trays, then of the wells.
 pub fn places(described: Plan) -> List<Place> {
   claim every place: Place { result.count_of(place) == Int(place.is_in(described)) }
