@@ -55,7 +55,7 @@ fn Batch.add(edit self, scanned: Id, format: Format, line_number: Int, lanes: [I
   @readings = proof_only(@readings + [lanes])
 }
 
-pub fn Scan.new(format: Format) -> Scan {
+fn Scan.new(format: Format) -> Scan {
   readings = List.filled(format.wells(), missing_lane)
   var grids = List.filled(format.slots(), [0; source_wells])
   shuffle.separate(format, readings, edit grids)
@@ -63,7 +63,7 @@ pub fn Scan.new(format: Format) -> Scan {
 }
 
 // Replaces this with a stored scan of the same format.
-pub fn Scan.load(edit self, described: Plan, parsed: Batch, index: Size) {
+fn Scan.load(edit self, described: Plan, parsed: Batch, index: Size) {
   require index < parsed.scans.size, parsed.scans[index].format == @tray.format
   claim @is_loaded(described, parsed, index)
 
@@ -72,6 +72,19 @@ pub fn Scan.load(edit self, described: Plan, parsed: Batch, index: Size) {
   @line_number = stored.line_number
   packing.unpack(parsed.words, stored.start, proof_only(parsed.readings[index]), edit @readings)
   shuffle.separate(@tray.format, @readings, edit @grids)
+}
+
+// Unpacks scans one at a time. It keeps one of each format, so as to use its memory again.
+pub type Loader { by_format: List<Scan> }
+
+pub fn Loader.new() -> Loader {
+  Loader { by_format: Format.all.map(format => Scan.new(format)) }
+}
+
+pub fn Loader.load(edit self, described: Plan, parsed: Batch, index: Size) -> edit Scan {
+  edit scan = @by_format[Int(parsed.scans[index].format)]
+  scan.load(described, parsed, index)
+  scan
 }
 
 pub fn parse(described: Plan, text: Str) -> Batch {

@@ -8,11 +8,8 @@ fn counting(name: Str, format: Format) -> Text {
 }
 
 pub fn scans_of(described: Plan, parsed: Batch) -> List<Scan> {
-  List.filled_by(parsed.scans.size, index => {
-    var scan = Scan.new(parsed.scans[index].format)
-    scan.load(described, parsed, index)
-    scan
-  })
+  var loader = Loader.new()
+  List.filled_by(parsed.scans.size, index => copy loader.load(described, parsed, index))
 }
 
 fn refusal(text: Str) -> Text {

@@ -1,8 +1,7 @@
 // Gathers what a report would release and withhold, by 96-well tray.
-import ./batch { Batch, Scan }
+import ./batch { Batch, Loader, Scan }
 import ./cutoff
 import ./display
-import ./geometry { Format }
 import ./history { History, Release }
 import ./names { Id }
 import ./plan { Plan }
@@ -49,11 +48,9 @@ fn Evidence.add_batch(edit self, described: Plan, parsed: Batch, file_name: Str)
 
   claim Evidence.add_scan.calls.size == parsed.scans.size
 
-  var scans = Format.all.map(format => Scan.new(format))
-  for index, stored in parsed.scans {
-    edit scan = scans[Int(stored.format)]
-    scan.load(described, parsed, index)
-    @add_scan(described, scan, file_name)
+  var loader = Loader.new()
+  for index in 0..parsed.scans.size {
+    @add_scan(described, loader.load(described, parsed, index), file_name)
   }
 }
 

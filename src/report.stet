@@ -2,10 +2,10 @@
 import cores
 import io
 import net { ThisCore }
-import ./batch { Batch, Scan }
+import ./batch { Batch, Loader, Scan }
 import ./display
 import ./export
-import ./geometry { Format, source_wells }
+import ./geometry { source_wells }
 import ./names { Names }
 import ./output { Output }
 import ./plan { Plan }
@@ -36,8 +36,8 @@ spec fn Piece.has(self, batch_index: Int, index: Int) -> Bool {
   @batch == batch_index and @first <= index < @end
 }
 
-// What a piece is made with. It has a scan for each format.
-data Workspace { scans: List<Scan>, spelled: Spelling, out: Output }
+// What a piece is made with.
+data Workspace { loader: Loader, spelled: Spelling, out: Output }
 
 data Made { space: Workspace, core: Int, counts: Counts }
 
@@ -52,11 +52,7 @@ fn Spares.lend(edit self, core: Int) -> Workspace {
     if @by_core[(core + step) % @by_core.size].pop() is some(spare) { return spare }
   }
 
-  Workspace {
-    scans: Format.all.map(format => Scan.new(format)),
-    spelled: Spelling.new(),
-    out: Output.new(),
-  }
+  Workspace { loader: Loader.new(), spelled: Spelling.new(), out: Output.new() }
 }
 
 fn Spares.give_back(edit self, core: Int, take space: Workspace) { @by_core[core].push(space) }
@@ -141,8 +137,7 @@ fn make(
   csv_origin = export.Origin.new(file_name)
   for stored in parsed.scans[piece.first..piece.end] { described.prefetch(stored.tray) }
   for index in piece.first..piece.end {
-    edit scan = space.scans[Int(parsed.scans[index].format)]
-    scan.load(described, parsed, index)
+    scan = space.loader.load(described, parsed, index)
     found = add_scan(
       described.names,
       scan,
