@@ -31,6 +31,7 @@ pub type Scan {
 pub data Stored { tray: Id, format: Format, line_number: Int, start: Size }
 
 pub type Batch {
+  pub readonly file_name: Text,
   pub readonly scans: List<Stored> = [],
   words: List<u64> = [],
   // What each scan's readings were before they were packed.
@@ -41,6 +42,9 @@ pub type Batch {
     @readings[index].size == stored.format.wells()
       and packing.is_packed(@words, stored.start, @readings[index])
   }
+
+// Says where a grid is, from the line that it starts at.
+pub fn Batch.origin(self, line_number: Int) -> Text { "{@file_name}:{line_number}" }
 
 fn Batch.add(edit self, scanned: Id, format: Format, line_number: Int, lanes: [Int]) {
   require lanes.size == format.wells()
@@ -87,11 +91,11 @@ pub fn Loader.load(edit self, described: Plan, parsed: Batch, index: Size) -> ed
   scan
 }
 
-pub fn parse(described: Plan, text: Str) -> Batch {
+pub fn parse(described: Plan, file_name: Str, text: Str) -> Batch {
   claim if succeeds { result.says(described, lines_of(lines.unmarked(text))) }
 
   lines.check_ending(text)
-  var reader = Reader.new(described, text.size)
+  var reader = Reader.new(described, file_name, text.size)
   reader.add(text)
   reader.finish()
 }
@@ -99,7 +103,7 @@ pub fn parse(described: Plan, text: Str) -> Batch {
 // Reads a batch a piece at a time.
 pub type Reader {
   pub readonly described: read Plan,
-  batch: Batch = Batch {},
+  batch: Batch,
   lines_read: Size = 0,
   // The latest grid, and how many of its rows are still to come.
   scanned: Id = 0,
@@ -123,10 +127,10 @@ pub type Reader {
 
   claim every method { identical(@described, old @described) }
 
-pub fn Reader.new(described: Plan, file_size: Size) -> Reader {
+pub fn Reader.new(described: Plan, file_name: Str, file_size: Size) -> Reader {
   claim identical(result.described, described) and result.seen.is_empty()
 
-  var parsed = Batch {}
+  var parsed = Batch { file_name }
 
   // Packed readings usually take under a third of the room of their text.
   parsed.words.reserve_exact(file_size / 3 / 8)

@@ -13,7 +13,10 @@ pub fn scans_of(described: Plan, parsed: Batch) -> List<Scan> {
 }
 
 fn refusal(text: Str) -> Text {
-  _ = parse(statements.parse(trays), text) catch InvalidLine(e) { return "{e.number}: {e.message}" }
+  _ = parse(statements.parse(trays), "batch", text) catch InvalidLine(e) {
+    return "{e.number}: {e.message}"
+  }
+
   "accepted"
 }
 
@@ -21,7 +24,7 @@ test "a batch has any number of grids, of any format" {
   described = statements.parse(trays)
   text = "{counting("Q", :wells384)}\n{counting("R", :wells1536)}{counting("Q", :wells384)}\n"
   styled = each(text, "\u{feff}{text.replace("\n", "\r\n").replace(",", " , ")}")
-  scans = scans_of(described, parse(described, styled))
+  scans = scans_of(described, parse(described, "batch", styled))
   expect scans.map(scan => "{described.names.shown(scan.tray.id)} {scan.line_number}")
     == ["Q 1", "R 19", "Q 52"]
   for scan in scans {
@@ -33,7 +36,7 @@ test "a batch has any number of grids, of any format" {
 test "an empty cell is a well with no reading" {
   described = statements.parse(trays)
   text = counting("P", :wells96).replace(",13.5,", ",,").replace(",95.5", ",")
-  scans = scans_of(described, parse(described, text))
+  scans = scans_of(described, parse(described, "batch", text))
   expect scans[0].readings.count(lane => lane == missing_lane) == 2
   expect scans[0].readings[13] == missing_lane and scans[0].readings[95] == missing_lane
 }
@@ -71,8 +74,8 @@ test "damage to one byte is refused, or changes at most one reading" (position: 
   var damaged = copy good.bytes
   damaged[Int(position) % good.size] = byte & 0x7f
   text = damaged.utf8() else panic("it's still ASCII")
-  scans = scans_of(described, parse(described, text)) catch _ { return }
-  before = scans_of(described, parse(described, good))[0].readings
+  scans = scans_of(described, parse(described, "batch", text)) catch _ { return }
+  before = scans_of(described, parse(described, "batch", good))[0].readings
   expect scans.size == 1
   expect List.filled_by(96, i => scans[0].readings[i] != before[i]).count(differs => differs) <= 1
 }

@@ -26,23 +26,22 @@ spec fn is_reached_by_a_control(described: Plan, id: Id, release: Release) -> Bo
   }
 }
 
-// `file_names` has a name for each batch.
-pub fn gather(described: Plan, batches: [Batch], file_names: [Text]) -> Evidence {
+pub fn gather(described: Plan, batches: [Batch]) -> Evidence {
   proved require every id: Id { is_ready(described, id) }
   claim controls_reach_cutoffs(described, result.histories)
 
   var found = Evidence { histories: List.filled(described.size(), History {}) }
-  for index, parsed in batches { found.add_batch(described, parsed, file_names[index]) }
+  for parsed in batches { found.add_batch(described, parsed) }
   found
 }
 
-fn Evidence.add_batch(edit self, described: Plan, parsed: Batch, file_name: Str) {
+fn Evidence.add_batch(edit self, described: Plan, parsed: Batch) {
   proved require every id: Id { is_ready(described, id) }
   proved require controls_reach_cutoffs(described, @histories)
   claim controls_reach_cutoffs(described, @histories)
 
   // Each scan is added once, in order, as it was loaded from this plan and this batch.
-  claim before Evidence.add_scan(_, given, scan, _) {
+  claim before Evidence.add_scan(_, given, _, scan) {
     identical(given, described) and scan.is_loaded(described, parsed, Evidence.add_scan.calls.size)
   }
 
@@ -50,11 +49,11 @@ fn Evidence.add_batch(edit self, described: Plan, parsed: Batch, file_name: Str)
 
   var loader = Loader.new()
   for index in 0..parsed.scans.size {
-    @add_scan(described, loader.load(described, parsed, index), file_name)
+    @add_scan(described, parsed, loader.load(described, parsed, index))
   }
 }
 
-fn Evidence.add_scan(edit self, described: Plan, scan: Scan, file_name: Str) {
+fn Evidence.add_scan(edit self, described: Plan, parsed: Batch, scan: Scan) {
   proved require described.is_loaded(scan.tray.id, scan.tray)
   proved require every id: Id { is_ready(described, id) }
   proved require controls_reach_cutoffs(described, @histories)
@@ -75,7 +74,7 @@ fn Evidence.add_scan(edit self, described: Plan, scan: Scan, file_name: Str) {
 
     record(described, outcome, edit @histories[outcome.source.id])
     if outcome.verdict is :withheld(reason) {
-      origin = "{file_name}:{scan.line_number}"
+      origin = parsed.origin(scan.line_number)
       @withheld_lines.push(
         display.withheld_line(described.names, scan.tray, origin, outcome, reason)
       )

@@ -5,8 +5,8 @@ fn gathered(texts: [Text]) -> Evidence {
   described = statements.parse(
     plan_of("P", "A2=7", cutoff: "0.1 above H12") + combined_plan("Q", 384, ["P", "P"])
   )
-  batches = texts.map(text => batch.parse(described, text))
-  gather(described, batches, List.filled_by(texts.size, i => "batch{i}"))
+  batches = List.filled_by(texts.size, i => batch.parse(described, "batch{i}", texts[i]))
+  gather(described, batches)
 }
 
 fn finding(texts: [Text]) -> Text {

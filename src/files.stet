@@ -5,6 +5,7 @@
 import cli
 import cores
 import io
+import printf
 import ./batch { Batch }
 import ./lines { InvalidLine }
 import ./plan { Draft, Plan }
@@ -120,7 +121,7 @@ inline fn join_stretches(
 
 pub fn read_batches(described: Plan, paths: [cli.File], piece_bytes: PieceBytes) -> List<Batch> {
   attempts = cores.map(paths, file => {
-    some(batch_in_pieces(described, file.path(), piece_bytes)) catch _ { none }
+    some(batch_in_pieces(described, file.path(), shown_name(file), piece_bytes)) catch _ { none }
   })
 
   var batches = List<Batch>()
@@ -131,32 +132,36 @@ pub fn read_batches(described: Plan, paths: [cli.File], piece_bytes: PieceBytes)
   batches
 }
 
+fn shown_name(file: cli.File) -> Text { printf.replace_control_chars(file.text()) }
+
 fn whole_batch(described: Plan, file: cli.File) -> Batch {
   claim if succeeds {
     any read_whole(_) returned bytes { is_batch_of(result, described, bytes) }
   }
 
   contents = read_whole(file)
-  batch.parse(described, lines.as_text(contents)) catch e { fail bad_line(file, e) }
+  batch.parse(described, shown_name(file), lines.as_text(contents)) catch e {
+    fail bad_line(file, e)
+  }
 }
 
 spec fn is_batch_of(parsed: Batch, described: Plan, contents: [u8]) -> Bool {
   parsed.says(described, lines.lines_of(lines.unmarked(contents)))
 }
 
-fn batch_in_pieces(described: Plan, path: Path, piece_bytes: PieceBytes) -> Batch {
+fn batch_in_pieces(described: Plan, path: Path, name: Str, piece_bytes: PieceBytes) -> Batch {
   file = open_regular(path)
-  file.fail_if_changed(() => read_pieces(described, file, piece_bytes))
+  file.fail_if_changed(() => read_pieces(described, file, name, piece_bytes))
 }
 
 // No line is lost, repeated or cut in two between the pieces.
-fn read_pieces(described: Plan, file: io.File, piece_bytes: PieceBytes) -> Batch {
+fn read_pieces(described: Plan, file: io.File, name: Str, piece_bytes: PieceBytes) -> Batch {
   claim never uses files except [files.read]
   claim every contents: List<u8> {
     if succeeds and io.holds(file.name, contents) { is_batch_of(result, described, contents) }
   }
 
-  var reader = batch.Reader.new(described, file.size()), at: Size = 0
+  var reader = batch.Reader.new(described, name, file.size()), at: Size = 0
   var buffer = List.filled(min(piece_bytes, file.size() + 1), u8(0))
   loop {
     invariant identical(reader.described, described) and buffer.size > 0

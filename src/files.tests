@@ -31,13 +31,13 @@ test "a batch is the same, whatever the size of its pieces" {
   described = statements.parse(source_plan(1))
   text = "\u{feff}{grid_text("P1", 12, source_cells(1)).repeat(2)}".replace("\n", "\r\n")
   io.save("batch", text)
-  expected = batch.parse(described, text)
+  expected = batch.parse(described, "batch", text)
   for piece_bytes in 80..200 {
-    parsed = batch_in_pieces(described, "batch", piece_bytes)
+    parsed = batch_in_pieces(described, "batch", "batch", piece_bytes)
     expect parsed.scans == expected.scans
     expect batch.scans_of(described, parsed) == batch.scans_of(described, expected)
   }
 
   io.save("batch", "{text}P1")
-  expect batch_in_pieces(described, "batch", 100) fails GaveUp {}
+  expect batch_in_pieces(described, "batch", "batch", 100) fails GaveUp {}
 }

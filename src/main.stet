@@ -1,7 +1,6 @@
 // The command line.
 import cli
 import io
-import printf
 import system
 import ./batch { Batch }
 import ./display
@@ -64,9 +63,7 @@ fn show_report(described: Plan, paths: [cli.File], style: Style, piece_bytes: Pi
   // The exit code is 0 only if each tray that holds a sample was read, nothing was withheld and no
   // sample's well lacks a reading.
   claim if succeeds and result == 0 {
-    (any report.print(_, _, _, _, _) returned counts {
-      counts.withheld == 0 and counts.missing == 0
-    })
+    (any report.print(_, _, _, _) returned counts { counts.withheld == 0 and counts.missing == 0 })
       and any files.read_batches(_, _, _) returned batches {
         every id: Id {
           if described.has_a_sample(id) { batch.is_read(described, batches, id) }
@@ -76,10 +73,8 @@ fn show_report(described: Plan, paths: [cli.File], style: Style, piece_bytes: Pi
 
   // Every batch is read first, so that a mistake in one doesn't leave half a report.
   batches = files.read_batches(described, paths, piece_bytes)
-  file_names = shown_names(paths)
-  report.Counts { total, withheld, missing } =
-    report.print(described, batches, file_names, style, piece_bytes)
-  has_gaps = show_gaps(described, batches, file_names)
+  report.Counts { total, withheld, missing } = report.print(described, batches, style, piece_bytes)
+  has_gaps = show_gaps(described, batches)
   if missing != 0 { warn("sample wells with no reading: {missing}") }
   if withheld == 0 {
     return if has_gaps or missing != 0 { exit_gaps } else { 0 }
@@ -103,13 +98,12 @@ fn show_results(described: Plan, paths: [cli.File], piece_bytes: PieceBytes) -> 
   }
 
   batches = files.read_batches(described, paths, piece_bytes)
-  file_names = shown_names(paths)
   places = samples.places(described)
-  found = evidence.gather(described, batches, file_names)
+  found = evidence.gather(described, batches)
   results.Counts { total, unsettled } =
     results.print(described.names, found.histories, places, piece_bytes)
   for line in found.withheld_lines { warn(line) }
-  has_gaps = show_gaps(described, batches, file_names)
+  has_gaps = show_gaps(described, batches)
   if unsettled == 0 {
     return if has_gaps { exit_gaps } else { 0 }
   }
@@ -117,21 +111,17 @@ fn show_results(described: Plan, paths: [cli.File], piece_bytes: PieceBytes) -> 
   io.report(exit_unsettled, "plates: {unsettled} of {total} samples have no final result")
 }
 
-fn shown_names(paths: [cli.File]) -> List<Text> {
-  paths.map(file => printf.replace_control_chars(file.text()))
-}
-
 // Names what the report couldn't account for, and returns whether there was anything.
-fn show_gaps(described: Plan, batches: [Batch], file_names: [Text]) -> Bool {
+fn show_gaps(described: Plan, batches: [Batch]) -> Bool {
   claim result
     == ((any parsed in batches { not gaps.empty_grids(described, parsed).is_empty() })
       or not gaps.unread_trays(described, batches).is_empty())
 
   var has_gaps = false
-  for index, parsed in batches {
+  for parsed in batches {
     for grid in gaps.empty_grids(described, parsed) {
       name = described.names.shown(grid.tray)
-      warn("{file_names[index]}:{grid.line_number}: the plan puts nothing in {name}")
+      warn("{parsed.origin(grid.line_number)}: the plan puts nothing in {name}")
       has_gaps = true
     }
   }

@@ -57,14 +57,7 @@ fn Spares.lend(edit self, core: Int) -> Workspace {
 
 fn Spares.give_back(edit self, core: Int, take space: Workspace) { @by_core[core].push(space) }
 
-// `file_names` has a name for each batch.
-pub fn print(
-  described: Plan,
-  batches: [Batch],
-  file_names: [Text],
-  style: Style,
-  piece_bytes: Size,
-) -> Counts {
+pub fn print(described: Plan, batches: [Batch], style: Style, piece_bytes: Size) -> Counts {
   if style is :csv { io.write_stdout(export.heading) }
   with Workspaces = Spares { by_core: List.filled(cores.count(), []) } {
     cores.fold(
@@ -74,8 +67,7 @@ pub fn print(
       piece => {
         core = ThisCore.me()
         var space = Workspaces.lend(core)
-        counts =
-          make(described, batches[piece.batch], file_names[piece.batch], style, piece, edit space)
+        counts = make(described, batches[piece.batch], style, piece, edit space)
         Made { space, core, counts }
       },
       (edit counts, take made) => {
@@ -119,13 +111,12 @@ fn divide(batches: [Batch], style: Style, piece_bytes: Size) -> List<Piece> {
 fn make(
   described: Plan,
   parsed: Batch,
-  file_name: Str,
   style: Style,
   piece: Piece,
   edit space: Workspace,
 ) -> Counts {
   // Each scan is printed once, in order, as it was loaded from this plan and this batch.
-  claim before add_scan(known, scan, _, _, _, _, _) {
+  claim before add_scan(known, _, scan, _, _, _, _) {
     identical(known, described.names)
       and scan.is_loaded(described, parsed, piece.first + add_scan.calls.size)
   }
@@ -134,19 +125,12 @@ fn make(
 
   space.out.restart(piece.expected_bytes)
   var counts = Counts {}
-  csv_origin = export.Origin.new(file_name)
+  csv_origin = export.Origin.new(parsed.file_name)
   for stored in parsed.scans[piece.first..piece.end] { described.prefetch(stored.tray) }
   for index in piece.first..piece.end {
     scan = space.loader.load(described, parsed, index)
-    found = add_scan(
-      described.names,
-      scan,
-      style,
-      file_name,
-      csv_origin,
-      edit space.spelled,
-      edit space.out,
-    )
+    found =
+      add_scan(described.names, parsed, scan, style, csv_origin, edit space.spelled, edit space.out)
     counts.add(found)
   }
 
@@ -155,9 +139,9 @@ fn make(
 
 inline fn add_scan(
   known: Names,
+  parsed: Batch,
   scan: Scan,
   style: Style,
-  file_name: Str,
   csv_origin: export.Origin,
   edit spelled: Spelling,
   edit out: Output,
@@ -168,14 +152,15 @@ inline fn add_scan(
   claim result.missing == found.sum(outcome => wells_with_no_reading(outcome))
   claim out.written()
     == (old out).written() + match style {
-      :grids => display.results_text(known, scan.tray, "{file_name}:{scan.line_number}", found)
+      :grids =>
+        display.results_text(known, scan.tray, "{parsed.file_name}:{scan.line_number}", found)
       :csv => export.rows_text(known, scan, csv_origin, found)
     }
 
   outcomes = review.outcomes(scan)
   match style {
     :grids => {
-      origin = "{file_name}:{scan.line_number}"
+      origin = parsed.origin(scan.line_number)
       display.results(known, scan.tray, origin, outcomes, edit spelled, edit out)
     }
     :csv => export.rows(known, scan, csv_origin, outcomes, edit spelled, edit out)

@@ -6,7 +6,7 @@ import ./statements
 // Says what became of each 96-well tray, and checks that a released sample has its own reading.
 fn verdicts(plan_text: Str, name: Str, columns: Size, cells: [Text]) -> List<Text> {
   described = statements.parse(plan_text)
-  parsed = batch.parse(described, grid_text(name, columns, cells))
+  parsed = batch.parse(described, "batch", grid_text(name, columns, cells))
   scan = batch.scans_of(described, parsed)[0]
   known = described.names
   outcomes(scan)
