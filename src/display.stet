@@ -41,23 +41,34 @@ pub fn results(
     invariant out.written()
       == (old out).written() + results_text(known, scanned, origin, outcomes[..done])
 
-    add_title(known, scanned, origin, outcome, edit out)
-    add_verdict(known, outcome, edit spelled, edit out)
+    add_heading(known, scanned, origin, outcome, edit out)
+    add_body(outcome, edit spelled, edit out)
   }
 }
 
-// The report's line for a withheld tray, without its ending.
-pub fn withheld_line(
+// A tray's first line in the report, without its ending.
+pub fn heading(known: Names, scanned: Tray, origin: Str, outcome: Outcome) -> Text {
+  claim result.bytes == heading_text(known, scanned, origin, outcome)
+
+  var out = Output.new()
+  add_heading(known, scanned, origin, outcome, edit out)
+  out.written().utf8() else panic("it's made of text")
+}
+
+inline fn add_heading(
   known: Names,
   scanned: Tray,
   origin: Str,
   outcome: Outcome,
-  reason: Reason,
-) -> Text {
-  var out = Output.new()
+  edit out: Output,
+) {
+  claim out.written() == (old out).written() + heading_text(known, scanned, origin, outcome)
+
   add_title(known, scanned, origin, outcome, edit out)
-  out.add("): WITHHELD: {explain(known, reason)}")
-  out.written().utf8() else panic("it's made of text")
+  match outcome.verdict {
+    :withheld(reason) => out.add(": WITHHELD: {explain(known, reason)}")
+    :released(_) => out.add(": released")
+  }
 }
 
 inline fn add_title(known: Names, scanned: Tray, origin: Str, outcome: Outcome, edit out: Output) {
@@ -73,18 +84,17 @@ inline fn add_title(known: Names, scanned: Tray, origin: Str, outcome: Outcome, 
 
   out.add(" (")
   out.add(origin)
+  out.add(")")
 }
 
-inline fn add_verdict(known: Names, outcome: Outcome, edit spelled: Spelling, edit out: Output) {
-  claim out.written() == (old out).written() + verdict_text(known, outcome)
+// Ends the heading's line, and adds any grid and then a blank line.
+inline fn add_body(outcome: Outcome, edit spelled: Spelling, edit out: Output) {
+  claim out.written() == (old out).written() + body_text(outcome)
 
-  match outcome.verdict {
-    :withheld(reason) => out.add("): WITHHELD: {explain(known, reason)}\n")
-    :released(readings) => {
-      out.add("): released\n")
-      spelled.spell(outcome.source.contents, readings)
-      drawing.add_grid(outcome.source.contents, readings, spelled, edit out)
-    }
+  out.add("\n")
+  if outcome.verdict is :released(readings) {
+    spelled.spell(outcome.source.contents, readings)
+    drawing.add_grid(outcome.source.contents, readings, spelled, edit out)
   }
 
   out.add("\n")

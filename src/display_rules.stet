@@ -2,24 +2,27 @@
 part of display
 
 pub spec fn results_text(known: Names, scanned: Tray, origin: [u8], outcomes: [Outcome]) -> [u8] {
-  outcomes.flat_map(
-    outcome => title_text(known, scanned, origin, outcome) + verdict_text(known, outcome)
-  )
+  outcomes.flat_map(outcome => heading_text(known, scanned, origin, outcome) + body_text(outcome))
+}
+
+spec fn heading_text(known: Names, scanned: Tray, origin: [u8], outcome: Outcome) -> [u8] {
+  title = title_text(known, scanned, origin, outcome)
+  match outcome.verdict {
+    :withheld(reason) => title + ": WITHHELD: " + reason_text(known, reason)
+    :released(_) => title + ": released"
+  }
 }
 
 spec fn title_text(known: Names, scanned: Tray, origin: [u8], outcome: Outcome) -> [u8] {
   name = known.name(outcome.source.id)
-  if scanned.format is :wells96 { return name + " (" + origin }
+  if scanned.format is :wells96 { return name + " (" + origin + ")" }
   corner = well_label(outcome.pattern.row, outcome.pattern.column)
-  name + " at " + corner + " of " + known.name(scanned.id) + " (" + origin
+  name + " at " + corner + " of " + known.name(scanned.id) + " (" + origin + ")"
 }
 
-spec fn verdict_text(known: Names, outcome: Outcome) -> [u8] {
-  match outcome.verdict {
-    :withheld(reason) => "): WITHHELD: ".bytes + reason_text(known, reason) + "\n\n"
-    :released(readings) =>
-      "): released\n".bytes + drawing.grid_text(outcome.source.contents, readings) + "\n"
-  }
+spec fn body_text(outcome: Outcome) -> [u8] {
+  :released(readings) = outcome.verdict else return "\n\n"
+  "\n".bytes + drawing.grid_text(outcome.source.contents, readings) + "\n"
 }
 
 pub spec fn reason_text(known: Names, reason: Reason) -> [u8] {

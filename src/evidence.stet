@@ -73,11 +73,9 @@ fn Evidence.add_scan(edit self, described: Plan, parsed: Batch, scan: Scan) {
     }
 
     record(described, outcome, edit @histories[outcome.source.id])
-    if outcome.verdict is :withheld(reason) {
+    if outcome.verdict is :withheld(_) {
       origin = parsed.origin(scan.line_number)
-      @withheld_lines.push(
-        display.withheld_line(described.names, scan.tray, origin, outcome, reason)
-      )
+      @withheld_lines.push(display.heading(described.names, scan.tray, origin, outcome))
     }
   }
 }
