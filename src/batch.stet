@@ -28,11 +28,11 @@ pub type Scan {
   claim is_woven(@tray.format.scale, @grids, @readings)
 
 // A scan as it waits to be reported. Its readings are packed, from `start` in the batch's words.
-pub data Stored { tray: Id, format: Format, line_number: Int, start: Size }
+pub data StoredScan { tray: Id, format: Format, line_number: Int, start: Size }
 
 pub type Batch {
   pub readonly file_name: Text,
-  pub readonly scans: List<Stored> = [],
+  pub readonly scans: List<StoredScan> = [],
   words: List<u64> = [],
   // What each scan's readings were before they were packed.
   pub readonly readings: ProofOnly<List<List<Int>>> = proof_only([]),
@@ -50,12 +50,12 @@ fn Batch.add(edit self, scanned: Id, format: Format, line_number: Int, lanes: [I
   require lanes.size == format.wells()
   claim @readings == old @readings + [lanes]
   claim @scans
-    == old @scans + [Stored { tray: scanned, format, line_number, start: old @words.size }]
+    == old @scans + [StoredScan { tray: scanned, format, line_number, start: old @words.size }]
 
   start = @words.size
   packing.pack(lanes, edit @words)
 
-  @scans.push(Stored { tray: scanned, format, line_number, start })
+  @scans.push(StoredScan { tray: scanned, format, line_number, start })
   @readings = proof_only(@readings + [lanes])
 }
 

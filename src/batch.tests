@@ -49,7 +49,7 @@ test "a grid that's out of shape is refused" {
   expect refusal(good.replace("B,", "C,")) == "3: expected row B, not 'C'"
   expect refusal(good.replace(",13.5", "")) == "3: expected 12 cells in row B, not 11"
   expect refusal(good.replace(",13.5", ",13,5")) == "3: expected 12 cells in row B, not 13"
-  expect refusal(good.replace(",13.5", ",OVER")) == "3: 'OVER' isn't {reading.description}"
+  expect refusal(good.replace(",13.5", ",OVER")) == "3: 'OVER' isn't {reading.number_description}"
   expect refusal("{good}I,1\n") == "10: expected the name of a tray in the plan, not 'I'"
   expect refusal(good.lines()[..8].join("\n") + "\n") == "8: the file ends before row H of P"
   expect refusal(each("", "\n")) == "1: there are no readings"

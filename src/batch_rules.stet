@@ -9,7 +9,7 @@ spec fn is_heading(described: Plan, line: [u8], scanned: Id, format: Format) -> 
 }
 
 // A scan's line names its tray, and the lines after it are its rows, with a cell for each reading.
-spec fn is_grid(described: Plan, text_lines: [[u8]], stored: Stored, readings: [Int]) -> Bool {
+spec fn is_grid(described: Plan, text_lines: [[u8]], stored: StoredScan, readings: [Int]) -> Bool {
   opaque
   1 <= stored.line_number <= text_lines.size - stored.format.rows()
     and is_heading(described, text_lines[stored.line_number - 1], stored.tray, stored.format)
@@ -21,7 +21,7 @@ spec fn is_grid(described: Plan, text_lines: [[u8]], stored: Stored, readings: [
     )
 }
 
-spec fn Stored.covers(self, index: Int) -> Bool {
+spec fn StoredScan.covers(self, index: Int) -> Bool {
   @line_number - 1 <= index < @line_number + @format.rows()
 }
 

@@ -27,7 +27,7 @@ pub fn layout(known: Names, shown: Tray) -> Text {
 }
 
 // Shows each 96-well tray with its readings below its samples, or why they're withheld.
-pub fn results(
+pub fn grids(
   known: Names,
   scanned: Tray,
   origin: Str,
@@ -35,11 +35,11 @@ pub fn results(
   edit spelled: Spelling,
   edit out: Output,
 ) {
-  claim out.written() == (old out).written() + results_text(known, scanned, origin, outcomes)
+  claim out.written() == (old out).written() + grids_text(known, scanned, origin, outcomes)
 
   for done, outcome in outcomes {
     invariant out.written()
-      == (old out).written() + results_text(known, scanned, origin, outcomes[..done])
+      == (old out).written() + grids_text(known, scanned, origin, outcomes[..done])
 
     add_heading(known, scanned, origin, outcome, edit out)
     add_body(outcome, edit spelled, edit out)

@@ -1,7 +1,7 @@
 // The text that display.stet is claimed to print for a scan.
 part of display
 
-pub spec fn results_text(known: Names, scanned: Tray, origin: [u8], outcomes: [Outcome]) -> [u8] {
+pub spec fn grids_text(known: Names, scanned: Tray, origin: [u8], outcomes: [Outcome]) -> [u8] {
   outcomes.flat_map(outcome => heading_text(known, scanned, origin, outcome) + body_text(outcome))
 }
 

@@ -280,7 +280,7 @@ inline fn draw_sample(content: Int, edit cell: [u8]) {
   }
 }
 
-// What the instrument reads in an empty well is nobody's result.
+// What the instrument reads in an empty well belongs to no sample.
 fn draw_reading(content: Int, lane: Int, edit cell: [u8]) {
   proved require reading_label(content, lane).size <= cell.size
   claim shows(cell, 0, cell.size, reading_label(content, lane))

@@ -1,4 +1,4 @@
-// Lists results as CSV, with a row for each filled well, for another program to import.
+// Lists the report as CSV, with a row for each filled well, for another program to import.
 //
 // A row's head says where the well is, and its tail has the sample, reading, status and reason.
 part export_rules
@@ -217,7 +217,7 @@ inline fn put_released<n, m>(
     next = well + 1
     if contents[well] == empty_lane { continue }
     at = put_sample(head, lead, name, well, contents[well], edit room, at)
-    at = put_result(edit room, at, readings[well])
+    at = put_reading_and_status(edit room, at, readings[well])
   }
 }
 
@@ -254,7 +254,7 @@ simd fn put_regular<n, m>(
     tail = put_head(head, lead, name, well, edit row)
     digits = spelled.digits[well * well_bytes..]
     spelling.fill_in<tail_bytes, well_bytes>(template, digits, edit row[tail..])
-    proof tail_is_the_result(spelled, contents, readings, well, template, row[tail..], tail_size)
+    proof tail_is_as_spelled(spelled, contents, readings, well, template, row[tail..], tail_size)
     at += tail + tail_size
   }
 
@@ -311,8 +311,8 @@ inline fn put_sample<n, m>(
   end
 }
 
-inline fn put_result(edit room: [u8], at: Size, lane: Int) -> Size {
-  claim result <= room.size and room[..result] == (old room)[..at] + result_text(lane)
+inline fn put_reading_and_status(edit room: [u8], at: Size, lane: Int) -> Size {
+  claim result <= room.size and room[..result] == (old room)[..at] + reading_and_status_text(lane)
 
   got = reading.from_lane(lane) else return put(edit room, at, ",,no reading,\n")
   start = put(edit room, at, ",")

@@ -36,7 +36,7 @@ spec fn released_rows(
   before
     + head_text(lead, name, pattern, well)
     + sample_text(contents[well])
-    + result_text(readings[well])
+    + reading_and_status_text(readings[well])
 }
 
 spec fn withheld_rows(
@@ -75,7 +75,7 @@ spec fn sample_text(content: Int) -> [u8] {
   if content == control_lane { "control" } else { whole_text(content) }
 }
 
-spec fn result_text(lane: Int) -> [u8] {
+spec fn reading_and_status_text(lane: Int) -> [u8] {
   if is_reading(lane) { [','] + reading_text(lane) + ",released,\n" } else { ",,no reading,\n" }
 }
 
@@ -154,7 +154,7 @@ proof fn wells_are_placed(format: Format, pattern: Pattern) {
   claim are_cells_of(placed_wells[Int(format)][pattern.slot()], pattern)
 }
 
-proof fn tail_is_the_result(
+proof fn tail_is_as_spelled(
   spelled: Spelling,
   contents: Grid,
   readings: Grid,
@@ -175,7 +175,7 @@ proof fn tail_is_the_result(
   }
 
   claim contents[well] != empty_lane
-    and tail[..size] == sample_text(contents[well]) + result_text(readings[well])
+    and tail[..size] == sample_text(contents[well]) + reading_and_status_text(readings[well])
 
   spelled.gives_reading(contents, readings, well, well)
 }

@@ -1,10 +1,10 @@
 // Finds what a report can't account for: grids with no tray in them, and trays that are in no grid.
-import ./batch { Batch, Stored }
+import ./batch { Batch, StoredScan }
 import ./names { Id }
 import ./plan { Plan }
 
 // The batch's grids that have no 96-well tray in them, in order.
-pub fn empty_grids(described: Plan, parsed: Batch) -> List<Stored> {
+pub fn empty_grids(described: Plan, parsed: Batch) -> List<StoredScan> {
   claim result == parsed.scans.filter(stored => described.contains_nothing(stored.tray))
 
   parsed.scans.filter(stored => described.is_vacant(stored.tray))
@@ -35,7 +35,7 @@ pub fn unread_trays(described: Plan, batches: [Batch]) -> List<Id> {
   unread
 }
 
-fn mark_read(described: Plan, scans: [Stored], edit is_read: [Bool]) {
+fn mark_read(described: Plan, scans: [StoredScan], edit is_read: [Bool]) {
   claim every id: Id {
     if id < is_read.size {
       is_read[id]

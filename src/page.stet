@@ -219,7 +219,7 @@ inline fn Page.pour_entry(self, entry: Entry, added: ProofOnly<Holding>, edit in
 }
 
 fn Page.limit(self, at: u32) -> Number {
-  reading.number_in(Int(@words[at])) else panic("a limit is a reading")
+  reading.number_in(Int(@words[at])) else panic("a limit is stored as a number")
 }
 
 inline fn number(area: Rectangle, lowest: SampleNumber, edit contents: Grid) {

@@ -574,9 +574,9 @@ pub fn results(plan_text: Str, batches: [(Text, Text)]) -> Results {
 
     for well, label in tray.labels {
       sample = label.to_int() else continue
-      (is_reactive, text) = test_well(tray, copies, well)
+      (side, text) = test_well(tray, copies, well)
       shown = "{name}:{Format.wells96.well_at(well).name()} {text}"
-      by_sample.get_or_insert(sample, []).push((is_reactive, shown))
+      by_sample.get_or_insert(sample, []).push((side, shown))
     }
   }
 

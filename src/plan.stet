@@ -28,9 +28,9 @@ data Fill {
 // The tray in each quadrant, as its id plus one, or 0.
 type Parts = [u32; 4]
 
-type Stored = wells96(Fill) | wells384(Parts) | wells1536(Parts)
+type StoredTray = wells96(Fill) | wells384(Parts) | wells1536(Parts)
 
-inline fn Stored.new(format: Format) -> Stored {
+inline fn StoredTray.new(format: Format) -> StoredTray {
   match format {
     :wells96 => :wells96(Fill {})
     :wells384 => :wells384([0; 4])
@@ -38,7 +38,7 @@ inline fn Stored.new(format: Format) -> Stored {
   }
 }
 
-fn Stored.format(self) -> Format {
+fn StoredTray.format(self) -> Format {
   match self {
     :wells96(_) => :wells96
     :wells384(_) => :wells384
@@ -46,7 +46,7 @@ fn Stored.format(self) -> Format {
   }
 }
 
-fn Stored.part(self, quadrant: Quadrant) -> Id? {
+fn StoredTray.part(self, quadrant: Quadrant) -> Id? {
   match self {
     :wells96(_) => none
     :wells384(parts) | :wells1536(parts) => parts[Int(quadrant)].checked_sub(1)
@@ -55,7 +55,7 @@ fn Stored.part(self, quadrant: Quadrant) -> Id? {
 
 pub type Plan {
   pub readonly names: Names = Names.new(),
-  trays: List<Stored> = [],
+  trays: List<StoredTray> = [],
   pages: List<Page> = [],
   earlier: List<Fill> = [],
   // This ends at the last tray that has a cutoff.
@@ -280,7 +280,7 @@ pub inline fn Draft.declare(edit self, name: Name, long: [u8], format: Format) -
   if id != @plan.trays.size { panic("names and trays are numbered alike") }
   proof wells.none_is_included()
 
-  @plan.trays.push(Stored.new(format))
+  @plan.trays.push(StoredTray.new(format))
   @filled.push(WellSet {})
   @is_transferred.push(false)
   id

@@ -1,7 +1,7 @@
 // The terms in which plan.stet's claims are stated, and the lemmas that prove them.
 part of plan
 
-spec fn Stored.held(self) -> Holding {
+spec fn StoredTray.held(self) -> Holding {
   if self is :wells96(fill) { fill.held } else { Holding.empty() }
 }
 
@@ -68,7 +68,7 @@ pub spec fn Plan.has_in_a_tray(self, added: Holding) -> Bool {
   any id: Id { @held(id).includes(added) }
 }
 
-spec fn Stored.is_new(self, format: Format) -> Bool {
+spec fn StoredTray.is_new(self, format: Format) -> Bool {
   @format() == format
     and @held() == Holding.empty()
     and every quadrant: Quadrant { @part(quadrant) is none }
@@ -85,14 +85,14 @@ spec fn Fill.is_sound(self, earlier: [Fill], pages: [Page]) -> Bool {
   are_apart(added) and before.has_room_for(total(added)) and @held == before.plus(total(added))
 }
 
-spec fn are_sound(trays: [Stored], earlier: [Fill], pages: [Page]) -> Bool {
+spec fn are_sound(trays: [StoredTray], earlier: [Fill], pages: [Page]) -> Bool {
   (every stored in trays {
     if stored is :wells96(fill) { fill.is_sound(earlier, pages) }
   }) and every fill in earlier { fill.is_sound(earlier, pages) }
 }
 
 // Each tray that went into another is a quarter of its size.
-spec fn are_nested(trays: [Stored]) -> Bool {
+spec fn are_nested(trays: [StoredTray]) -> Bool {
   every stored in trays {
     every quadrant: Quadrant {
       if stored.part(quadrant) is some(part) {
@@ -102,7 +102,7 @@ spec fn are_nested(trays: [Stored]) -> Bool {
   }
 }
 
-spec fn are_closed(trays: [Stored], is_transferred: [Bool]) -> Bool {
+spec fn are_closed(trays: [StoredTray], is_transferred: [Bool]) -> Bool {
   every stored in trays {
     every quadrant: Quadrant {
       if stored.part(quadrant) is some(part) { is_transferred.get(part) == true }
@@ -172,7 +172,7 @@ pub spec fn Draft.keeps(self, before: Draft) -> Bool {
     }
 }
 
-spec fn Stored.keeps(self, was: Stored) -> Bool {
+spec fn StoredTray.keeps(self, was: StoredTray) -> Bool {
   @format() == was.format() and @held().includes(was.held()) and every quadrant: Quadrant {
     was.part(quadrant) is none or @part(quadrant) == was.part(quadrant)
   }
@@ -204,7 +204,7 @@ pub proof fn slots_have_what_is_inside(described: Plan, id: Id, loaded: Tray, so
   }
 }
 
-proof fn fills_may_be_added(trays: [Stored], earlier: [Fill], pages: [Page], added: Fill) {
+proof fn fills_may_be_added(trays: [StoredTray], earlier: [Fill], pages: [Page], added: Fill) {
   require are_sound(trays, earlier, pages), added.is_sound(earlier, pages)
   claim are_sound(trays, earlier + [added], pages)
 }

@@ -1,7 +1,8 @@
-// A number as the instrument wrote it, packed into one lane so that it can be shuffled.
+// Readings, and the numbers that they, limits and cutoffs are written with. A reading is a number,
+// with a mark if it's off the scale. Either is packed into one lane, so that it can be shuffled.
 //
-// It keeps the digits, the sign and the number of decimal places. Nothing is rounded, so 0.100 is
-// reported as 0.100, and a control that's exactly on its limit passes.
+// A number keeps its digits, its sign and its count of decimal places. Nothing is rounded, so 0.100
+// is reported as 0.100, and a control that's exactly on its limit passes.
 import ./numerals {
   count_digits, digit_at, digits_in, is_digit, last_digits, number_text, without_digits, is_number,
   is_exact, lane_of, lane_value, ten_to, is_reading, reading_text, is_written_reading,
@@ -17,7 +18,7 @@ pub const places_mask = 31
 pub const sign_bit = 32
 pub const digits_shift = 6
 
-pub const description = "a decimal number of at most 17 digits, such as 0.125"
+pub const number_description = "a decimal number of at most 17 digits, such as 0.125"
 
 // A limit, a cutoff or the number in a reading.
 pub type Number { packed: Int } where packed >= 0, packed & places_mask <= max_digits
@@ -189,7 +190,7 @@ fn mark_of(text: [u8]) -> Mark? {
 
 // What a cell that isn't a reading should have been.
 pub fn description_for(cell: [u8]) -> Str {
-  if mark_of(cell) is none { return description }
+  if mark_of(cell) is none { return number_description }
   "> or < followed directly by a decimal number of at most 12 digits, such as >4.000"
 }
 

@@ -152,8 +152,7 @@ inline fn add_scan(
   claim result.missing == found.sum(outcome => wells_with_no_reading(outcome))
   claim out.written()
     == (old out).written() + match style {
-      :grids =>
-        display.results_text(known, scan.tray, "{parsed.file_name}:{scan.line_number}", found)
+      :grids => display.grids_text(known, scan.tray, "{parsed.file_name}:{scan.line_number}", found)
       :csv => export.rows_text(known, scan, csv_origin, found)
     }
 
@@ -161,7 +160,7 @@ inline fn add_scan(
   match style {
     :grids => {
       origin = parsed.origin(scan.line_number)
-      display.results(known, scan.tray, origin, outcomes, edit spelled, edit out)
+      display.grids(known, scan.tray, origin, outcomes, edit spelled, edit out)
     }
     :csv => export.rows(known, scan, csv_origin, outcomes, edit spelled, edit out)
   }

@@ -33,7 +33,7 @@ spec fn might_fit_as_planned(scan: Scan, original: Source, pattern: Pattern) -> 
 }
 
 // No reading rules out that the tray of this spacing was backward, with these controls sound.
-spec fn fits_backward(scan: Scan, original: Source, pattern: Pattern, spacing: Scale) -> Bool {
+spec fn might_fit_backward(scan: Scan, original: Source, pattern: Pattern, spacing: Scale) -> Bool {
   every control in original.controls {
     control.might_be_met_by(
       read_at(
@@ -55,7 +55,7 @@ spec fn could_be_backward(scan: Scan, pattern: Pattern, spacing: Scale) -> Bool 
   every slot, held in scan.tray.slots {
     other = scan.tray.format.pattern(slot)
     if held is some(original) and are_together(pattern, other, spacing) {
-      fits_backward(scan, original, other, spacing)
+      might_fit_backward(scan, original, other, spacing)
     }
   }
 }
@@ -65,7 +65,7 @@ spec fn could_be_backward(scan: Scan, pattern: Pattern, spacing: Scale) -> Bool 
 spec fn is_beyond_doubt(scan: Scan, original: Source, pattern: Pattern) -> Bool {
   fits_as_planned(scan, original, pattern) and every spacing in spacings {
     if spacing <= pattern.stride {
-      not fits_backward(scan, original, pattern, spacing)
+      not might_fit_backward(scan, original, pattern, spacing)
         and none_needs_turning(scan, pattern, spacing)
     }
   }
@@ -75,7 +75,8 @@ spec fn none_needs_turning(scan: Scan, pattern: Pattern, spacing: Scale) -> Bool
   every slot, held in scan.tray.slots {
     other = scan.tray.format.pattern(slot)
     if held is some(original) and are_together(pattern, other, spacing) {
-      fits_as_planned(scan, original, other) or not fits_backward(scan, original, other, spacing)
+      fits_as_planned(scan, original, other)
+        or not might_fit_backward(scan, original, other, spacing)
     }
   }
 }
@@ -90,7 +91,7 @@ spec fn lead_after(scan: Scan, pattern: Pattern, spacing: Scale, done: Int) -> I
   if not are_together(pattern, other, spacing) { return before }
   before
     + Int(fits_as_planned(scan, original, other))
-    - Int(fits_backward(scan, original, other, spacing))
+    - Int(might_fit_backward(scan, original, other, spacing))
 }
 
 spec fn lead_of(scan: Scan, pattern: Pattern, spacing: Scale) -> Int {
@@ -277,7 +278,7 @@ proof fn passing_is_fitting(
     == (might_fit_as_planned(scan, original, pattern)
       and not fits_as_planned(scan, original, pattern))
   claim might_pass_reversed(original, grids[pattern.turned(spacing).slot()])
-    == fits_backward(scan, original, pattern, spacing)
+    == might_fit_backward(scan, original, pattern, spacing)
 
   prove every well in 0..source_wells {
     grids[pattern.slot()][well] == read_at(scan, row_of(pattern, well), column_of(pattern, well))
@@ -310,7 +311,7 @@ proof fn leads_follow_the_controls(scan: Scan, pattern: Pattern, spacing: Scale,
 
   claim if scan.tray.slots[pattern.slot()] is some(original)
       and fits_as_planned(scan, original, pattern)
-      and not fits_backward(scan, original, pattern, spacing)
+      and not might_fit_backward(scan, original, pattern, spacing)
       and none_needs_turning(scan, pattern, spacing) {
     lead_after(scan, pattern, spacing, done) >= Int(pattern.slot() < done)
   }

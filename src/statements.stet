@@ -193,5 +193,5 @@ fn parse_sample_number(text: Str) -> SampleNumber {
 }
 
 fn parse_limit(text: Str) -> Number {
-  reading.parse_number(text) else fail mistake("'{text}' isn't {reading.description}")
+  reading.parse_number(text) else fail mistake("'{text}' isn't {reading.number_description}")
 }

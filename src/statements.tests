@@ -88,7 +88,7 @@ expect refusal("samples P C2:D1 1:4") == "give the top left well first, and then
 expect refusal("samples P C1:D2 1:5") == "1:5 doesn't give one number to each of 4 wells"
 expect refusal("samples P C1:D2 4:1") == "4:1 doesn't give one number to each of 4 wells"
 expect refusal("control P C1 2 1.5") == "the low limit is above the high one"
-expect refusal("control P C1 0 high") == "'high' isn't {reading.description}"
+expect refusal("control P C1 0 high") == "'high' isn't {reading.number_description}"
 expect refusal("transfer P into Q at C1") == "a quadrant is A1, A2, B1 or B2, not 'C1'"
 
 expect refusal("transfer {each("P into R", "Q into Q", "Q into P")} at B1")
@@ -118,7 +118,7 @@ test "a cutoff is refused unless it fits its tray" {
   expect refusal("cutoff S 1") == "no tray 'S' has been declared"
   expect refusal("cutoff Q 1") == "a cutoff is for a 96-well tray, and Q isn't one"
   expect refusal("cutoff P 1\ncutoff P 1") == "P already has a cutoff"
-  expect refusal("cutoff P 1e3") == "'1e3' isn't {reading.description}"
+  expect refusal("cutoff P 1e3") == "'1e3' isn't {reading.number_description}"
   expect refusal("cutoff P 1 above B13") == "P has no well 'B13'"
   expect refusal("cutoff P 1 above B1 A2") == "well A2 of P isn't a control"
   expect refusal("cutoff P 1 above A1") == "well A1 of P isn't a control"

@@ -1,6 +1,6 @@
 #!/bin/sh
-# Runs the built program, $PROGRAM, on the archives that it was tuned for. The checksums are those of
-# the program before it was tuned. They mustn't depend on the number of cores, or on pipes.
+# Runs the built program, $PROGRAM, on the archives that it was tuned for. What it prints mustn't
+# depend on the number of cores, or on pipes.
 set -eu
 
 expect_sum() {
@@ -13,7 +13,7 @@ expect_sum() {
   fi
 }
 
-# Takes the checksums of the grids and of the CSV.
+# Takes the checksums of the grids and of the CSV, as the program printed them before it was tuned.
 expect_reports() {
   for STET_CORES in 1 3 8; do
     export STET_CORES
@@ -44,6 +44,8 @@ grep -qx "plates: sample wells with no reading: $missing" err || { cat err; exit
 python3 "$generate" . --odd --scans 1100 --cutoffs
 grep -v '^cutoff' plan.txt > bare.txt
 expect_sum "$("$PROGRAM" report bare.txt batch* 2> /dev/null | cksum)" plan.txt batch*
+
+# This checksum is the tuned program's, on the same plan without its cutoffs.
 python3 "$generate" . --cutoffs
 expect_sum "1766181424 470867329" plan.txt batch*
 

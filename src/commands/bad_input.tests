@@ -104,7 +104,7 @@ test "a batch that's only a byte-order mark is refused as an empty one is" with 
   })
 }
 
-test "a mistake in any batch leaves no results" with scenarios {
+test "a mistake in any batch leaves no report" with scenarios {
   with_tool(() => {
     write_file("plan", nested_plan())
     write_file("good", nested_grid("A1=2 H12=0.1"))

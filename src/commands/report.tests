@@ -167,7 +167,7 @@ test "every sample of a 1536-well tray gets the reading from its own well" with 
 
 // Withheld trays.
 
-test "a withheld tray shows its reason and none of its results" with scenarios {
+test "a withheld tray shows its reason and none of its readings" with scenarios {
   with_tool(() => {
     write_file("plan", nested_plan())
     write_file("failed", nested_grid("A1=2.6 H12="))
