@@ -4,8 +4,8 @@
 part cells_rules
 
 import masks
-import ./alike { are_digits, eight_digits }
 import ./geometry { Format, Row, row_label, row_name }
+import ./joining { are_digits, eight_digits }
 import ./lines { lines_of, starts_with_lines }
 import ./numerals { digits_in, is_number, lane_of }
 import ./reading { digits_shift, missing_lane }
@@ -184,7 +184,7 @@ inline fn read_alike(text: [u8], expected: Template, most: Size, edit found: [In
     digits[k] = if expected.picks[k] == no_pick { 0 } else { bytes[Int(expected.picks[k] & 63)] }
   }
 
-  numbers = alike.join_digits<lanes, vector_bytes>(digits)
+  numbers = joining.join_digits<lanes, vector_bytes>(digits)
   for k in 0..lanes { found[k] = Int(numbers[k] << digits_shift) + expected.places }
   prove every cell in 0..count {
     has_cell(text, cell * expected.stride, expected.stride, found[cell])
