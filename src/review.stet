@@ -216,7 +216,7 @@ inline fn reason_to_withhold(
     lead = fits.leads[level][pattern.tray_number(spacing)]
     prove scanned.format.pattern(slot) == pattern
     prove lead == lead_of(scan, pattern, spacing)
-    if lead < 0 and lead + count_unsure(scan, pattern, spacing) < 0 {
+    if fits_better_turned(scan, pattern, spacing, lead) {
       return :backward(scanned.id_at(slot, spacing))
     }
 
@@ -228,6 +228,17 @@ inline fn reason_to_withhold(
   if tied is some(spacing) { return :either_way(scanned.id_at(slot, spacing)) }
 
   none
+}
+
+// Whether more of the 96-well trays in the pattern's tray of this spacing might pass with it turned
+// than might as planned. Its lead leaves out the unsure ones, since they can't help to release it.
+inline fn fits_better_turned(scan: Scan, pattern: Pattern, spacing: Scale, lead: Int) -> Bool {
+  proved require lead == lead_of(scan, pattern, spacing)
+  claim result == seems_backward(scan, pattern, spacing)
+
+  // This is only for speed. Counting goes over the controls again, and can only add to the lead.
+  if lead >= 0 { return false }
+  lead + count_unsure(scan, pattern, spacing) < 0
 }
 
 // How many 96-well trays in the pattern's tray of this spacing fail only by readings off the scale
