@@ -53,14 +53,39 @@ fn Bench.reading(self) -> Text {
   if one_in(4) { "" } else { any_cell() }
 }
 
+// `cell` is what it reads, or none if it reads as a sample would.
+data Control { well: Int, limits: Text, cell: Text? }
+
+// No number is larger, so this is a positive control for just about any cutoff that isn't above it.
+const largest = "99999999999999999"
+const strong_control = Control { well: 11, limits: "{largest} {largest}", cell: largest }
+
+// Most of these read this whole number.
+fn Bench.control(self, well: Int, limits: Str, whole: Int) -> Control {
+  fraction = if @places == 0 { "" } else { ".{"0".repeat(@places)}" }
+  Control { well, limits, cell: if one_in(12) { none } else { "{whole}{fraction}" } }
+}
+
+fn Bench.controls(self) -> List<Control> {
+  var chosen = List<Control>()
+  if not one_in(8) { chosen.push(@control(0, "1.500 2.5", 2)) }
+  if not one_in(8) { chosen.push(@control(95, "-0.01 0.200", 0)) }
+  if @has_strong_controls {
+    // A tray with no controls needs no positive one, so it's left with none.
+    if not chosen.is_empty() { chosen.push(strong_control) }
+  } else if not one_in(2) {
+    chosen.push(@control(11, "3 3", 3))
+  }
+
+  chosen
+}
+
 // Fills a 96-well tray, and returns what it reads.
 fn Bench.fill(edit self, name: Str) -> List<Text> {
   var cells = List.filled_by(96, _ => @reading()), added = List<Text>()
-  for (well, limits, whole) in [(0, "1.500 2.5", 2), (95, "-0.01 0.200", 0), (11, "3 3", 3)] {
-    if one_in(if well == 11 { 2 } else { 8 }) or (well == 11 and @has_strong_controls) { continue }
-    added.push("control {name} {well_name(well)} {limits}")
-    fraction = if @places == 0 { "" } else { ".{"0".repeat(@places)}" }
-    if not one_in(12) { cells[well] = "{whole}{fraction}" }
+  for control in @controls() {
+    added.push("control {name} {well_name(control.well)} {control.limits}")
+    if control.cell is some(cell) { cells[control.well] = cell }
   }
 
   first = first_sample()
@@ -85,20 +110,17 @@ fn Bench.fill(edit self, name: Str) -> List<Text> {
     added.insert(at, cutoff_line(name, added[..at]))
   }
 
-  if @has_strong_controls and added.any(line => line.starts_with("control")) {
-    cells[11] = "9".repeat(17)
-    added.push("control {name} A12 {cells[11]} {cells[11]}")
-  }
-
   @lines.append(added)
   cells
 }
 
-// A cutoff that may be above any of the controls in these lines.
+// A cutoff that may be above any of the controls in these lines, apart from a strong one.
 fn cutoff_line(name: Str, earlier: [Text]) -> Text {
   var above = ""
   for line in earlier {
-    if line.words().list() is ["control", _, well, ..] and not one_in(3) { above.add(" {well}") }
+    if line.words().list() is ["control", _, well, low, ..] and low != largest and not one_in(3) {
+      above.add(" {well}")
+    }
   }
 
   number = if one_in(3) { any_reading() } else { decimal(1, Sim.below(4)) }
