@@ -56,8 +56,7 @@ pub fn History.finding(self, well: WellIndex) -> Finding {
         got,
         cutoff,
       )
-    :nonreactive(got, cutoff) => not @is_reactive(well)
-      and not @may_be_reactive(well)
+    :nonreactive(got, cutoff) => not @may_be_reactive(well)
       and is_from(
         @releases.first_where(release => is_reading(release.readings[well])),
         well,

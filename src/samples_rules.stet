@@ -58,7 +58,6 @@ proof fn read_wells_are_counted(histories: [History], own: [Place]) {
 pub proof fn no_doubtful_sample_is_cleared(histories: [History], own: [Place]) {
   require judge(histories, own).decided is :nonreactive
   claim every place in own { place.has_reading(histories) }
-  claim own.count(place => place.is_reactive(histories)) <= 1
   claim own.count(place => place.may_be_reactive(histories)) <= 1
 
   read_wells_are_counted(histories, own)

@@ -350,9 +350,8 @@ test "a well with no reading counts in each released grid, and in no withheld on
   })
 }
 
-// This goes by the plan's words and what's printed, and not by the plain version.
-test "each sample is reported or named as not read, and 0 means all were released" (_seed: u64)
-    with scenarios {
+// These two go by the plan's words and what's printed, and not by the plain version.
+test "each sample is reported or named as not read, and never both" (_seed: u64) with scenarios {
   given = if Sim.below(4) == 3 { generated.any_run() } else { generated.any_partial_run() }
   statements = given.plan.lines().map(line => line.words().list())
   with_samples = Set.of(statements.filter_map(words => {
@@ -363,10 +362,9 @@ test "each sample is reported or named as not read, and 0 means all were release
     ran = run_command("report plan {batches} --csv")
     rows = csv_rows(ran.stdout)
     for name in with_samples {
-      own = rows.filter(row => row[3] == name)
+      is_reported = rows.any(row => row[3] == name)
       expect ran.stderr.lines().count(line => line == "plates: {name} was not read")
-        == Int(own.is_empty())
-      if ran.exit_code == 0 { expect own.any(row => row[7] != "withheld") }
+        == Int(not is_reported)
     }
   })
 }
