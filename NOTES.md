@@ -14,20 +14,32 @@
 11. Reordering the files or grids, or giving one twice, never changes which of the four results a sample gets.
 
 ## Other rules
-- A sample number is a whole number below 2^63, with no leading zeros. It may be in several wells, as a replicate.
-- A tray may be transferred more than once, and read more than once. Each copy and each grid is judged and reported by itself.
-- A 96-well tray with nothing in it still counts as inside the tray that it was transferred into. It's withheld for having no controls, and the grid isn't named as one with nothing in it.
-- A quadrant takes one transfer, even if the tray that went into it had empty wells.
+
+### The plan and the readings
+- A sample number is a whole number below 2^63, with no leading zeros.
 - A tray's name starts with a letter or a digit, and goes on with those, `-`, `_` or `.`. Names and wells are case-sensitive, and B07 is B7.
+- A quadrant takes one transfer, even if the tray that went into it had empty wells.
+- Each well that a cutoff names is already a control of that tray, and is named once. Samples and controls may be added after the cutoff, and a tray with no sample may have one. `layout` and `report` check the line, and otherwise ignore it.
 - A line ends with LF or CR LF. A comment with another kind of line break in it, such as a lone CR, refuses the plan, since it could hide a statement.
 - A plan's missing last line ending is reported ahead of any other mistake in it, even a byte that isn't UTF-8. A plan that's empty, or only a byte-order mark, has no lines and is accepted.
-- A control with no reading fails. A sample with none is shown as `none`, or as `no reading` in CSV, and withholds nothing.
-- Zeros in front of a reading are dropped, so 007.50 is shown as 7.50.
-- Zeros in front don't count toward a number's 17 digits, or the 12 after a mark, but it can't have more places than that.
-- A mark leaves out its own number, so `<1.000` is nonreactive against a cutoff of 1.000, and `>2.500` can't be within limits of 1.500 to 2.500.
-- A withheld tray gets one reason, the first of these that applies: a backward tray (the outermost), no controls, failed controls, or controls that fit either way (the innermost such tray).
-- A tray is named as backward only if more of the trays in it might pass that way than might as planned.
-- If most of the trays inside a larger one were backward, the larger one may be named, since the controls read the same.
-- A tray with no sample needs no cutoff, but may have one. Samples and controls may be added to a tray after its cutoff.
+- Zeros in front of a number are dropped, so 007.50 is shown as 7.50. They don't count toward its 17 digits, or the 12 after a mark, but it can't have more places than that.
+- A mark comes directly before its number, and leaves that number out. So `<1.000` is nonreactive against a cutoff of 1.000, and `>2.500` can't be within limits of 1.500 to 2.500.
+
+### Withholding
+- A control with no reading fails. In a report, a sample with none is shown as `none`, or as `no reading` in CSV, and withholds nothing.
+- A withheld tray gets one reason, the first of these that applies: a backward tray (the outermost), no controls, failed controls, or controls that fit either way (the innermost such tray). If a control read off the scale, the reason says that it should be on the scale.
+- A tray is named as backward only if more of the trays in it might pass that way than might as planned. If most of the trays inside a larger one were backward, the larger one may be named, since the controls read the same.
+
+### What's unaccounted for
+- After a complete report, standard error names each grid with no 96-well tray inside, in the order of the grids, and then each unread tray, in the order of the plan's `tray` lines. It then counts any sample wells with no reading, and last any withheld trays.
+- A tray was read if any grid has it, by itself or through transfers, even if it's withheld or another copy of it wasn't read.
+- A 96-well tray with nothing in it still counts as inside the tray that it was transferred into, so that grid isn't named.
+- A well with no reading is counted in every released copy and grid, even if another has a reading for it.
+
+### Final results
+- `results` checks for cutoffs and positive controls after the plan's lines, and before it reads a batch. It refuses the plan for the first tray that lacks one, except that a tray with a cutoff and no controls at all is just withheld.
 - A control that a cutoff names may also be its positive control, if its lowest limit is high enough.
-- `results` names a mistake in any of the plan's lines ahead of a missing cutoff or positive control.
+- The rows are in rising order of sample. A row's wells are in the order of the plan's `tray` lines, and then along the tray's rows.
+- A well shows its first reactive reading in the report's order, or else its first undecided one, or else its first. That reading's cutoff follows, rounded toward the greater number, to three places or to the reading's if it has more.
+- A well with no released reading shows `no reading` if a copy of its tray was released, else `withheld` if one was read, and else `not read`.
+- Standard error has every WITHHELD line of the report, then its lines on empty grids and unread trays, and then a count of any samples with no final result. So a withheld tray that was repeated and released is still named, but doesn't change the exit code.
