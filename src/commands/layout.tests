@@ -1,6 +1,6 @@
 // Tests of `plates layout`.
 import server/scenarios { CommandResult, run_command, start_command, write_file }
-import ../helpers { nested_plan, plan_of }
+import ../helpers { combined_plan, nested_plan, plan_of }
 import ../main { refused, with_tool }
 
 test "layout shows one tray" with scenarios {
@@ -29,6 +29,31 @@ test "layout shows every tray" with scenarios {
     shown = output.lines()
     expect shown.size == 11 + 19 and shown[11] == "Q, 384 wells"
     expect shown[14].starts_with("B  ctrl    . 1001    . 1002    .    .")
+  })
+}
+
+test "layout weaves each tray into its own quadrant" with scenarios {
+  sources = plan_of("P", "B2:C3=98:101") + "tray N 96\nsample N A12 7\n"
+  with_tool(() => {
+    write_file("plan", sources + combined_plan("Q", 384, ["N", "", "", "P"]))
+    var filled = List<Text>()
+    for line in run_command("layout plan --tray Q").stdout.lines()[2..18] {
+      words = line.words().list()
+      for column in 1..=24 {
+        if words[column] != "." { filled.push("{words[0]}{column}={words[column]}") }
+      }
+    }
+
+    expect filled.join(" ") == "A23=7 B2=ctrl D4=98 D6=99 F4=100 F6=101 P24=ctrl"
+  })
+}
+
+test "neither a well nor a quadrant is filled twice" with scenarios {
+  with_tool(() => {
+    write_file("plan", plan_of("P", "C03=5 B2:C3=98:101"))
+    expect run_command("layout plan") == refused("plan:5: well C3 of P is already filled")
+    write_file("plan", "{nested_plan()}tray N 96\nsample N H11 2\ntransfer N into Q at B1\n")
+    expect run_command("layout plan") == refused("plan:9: quadrant B1 of Q already holds P")
   })
 }
 

@@ -116,6 +116,18 @@ test "--csv lists each filled well, with no reading if it's withheld" with scena
   })
 }
 
+test "--csv gives each reading its own file and line, and no zeros in front" with scenarios {
+  with_tool(() => {
+    write_file("plan", plan_of("P", "B1=77"))
+    write_file("a.csv", grid_of("P", "B1=007.50"))
+    write_file("b,2.csv", "\n" + grid_of("P", "B1=-0.004"))
+    ran = run_command("report plan a.csv b,2.csv --csv")
+    expect ran.exit_code == 0
+    expect ran.stdout.lines().filter(row => row.contains(",77,"))
+      == ["a.csv:1,P,B1,P,B1,77,7.50,released,", `"b,2.csv:2",P,B1,P,B1,77,-0.004,released,`]
+  })
+}
+
 test "--csv shows marks that came through two transfers" with scenarios {
   expected = """
     r.csv:1,R1,B3,P1,A1,control,2.000,released,
@@ -191,6 +203,41 @@ test "a tray is withheld if its controls can't show its orientation" with scenar
     expect run_command("report weak batch").stdout
       == "P (batch:1): WITHHELD: it has no controls to show which way round it was loaded\n\n"
         + "S (batch:10): WITHHELD: S may have been loaded backward: the controls fit as well that way\n\n"
+  })
+}
+
+test "a larger tray that's backward is named for each tray in it" with scenarios {
+  why = "WITHHELD: Q seems to have been loaded backward: the controls fit better that way"
+  cells = combined(12, [cells_of("B1=0.300"), cells_of("B1=3.000")])
+  with_tool(() => {
+    sources = plan_of("P", "B1=77") + plan_of("N", "B1=78")
+    write_file("plan", sources + combined_plan("Q", 384, ["P", "N"]))
+    write_file("r.csv", grid_text("Q", 24, cells.reversed()))
+    expect run_command("report plan r.csv") == CommandResult {
+      exit_code: 1,
+      stdout: "P at A1 of Q (r.csv:1): {why}\n\nN at A2 of Q (r.csv:1): {why}\n\n",
+      stderr: "plates: results were withheld for 2 of 2 trays\n",
+    }
+  })
+}
+
+test "a lone control's reason depends on the opposite well" with scenarios {
+  (pairs, why) = each(
+    ("A1=<0.010 H12=0.100", "P may have been loaded backward: the controls fit as well that way"),
+    (
+      "A1=0.100 H12=<0.010",
+      "control H12 read <0.010 but should be on the scale and within 0 to 0.2",
+    ),
+    (
+      "A1=0.100 H12=0.412",
+      "P seems to have been loaded backward: the controls fit better that way",
+    ),
+    ("A1=0.900 H12=", "control H12 has no reading"),
+  )
+  with_tool(() => {
+    write_file("plan", "tray P 96\ncontrol P H12 0 0.2\nsample P A1 77\n")
+    write_file("r.csv", grid_of("P", pairs))
+    expect run_command("report plan r.csv").stdout == "P (r.csv:1): WITHHELD: {why}\n\n"
   })
 }
 

@@ -167,6 +167,22 @@ test "a sample has no final result if its reading may be on either side of the c
   })
 }
 
+test "an undecided well holds up a sample only if it could change the result" with scenarios {
+  pairs = "B1=>0.500 C1=<1.200 C2=0.200 C3=0.300 D1=1.100 D2=>0.999 D3=>1.000 E1=<1.000"
+  rows: List<Text> = [
+    "1,incomplete,P:B1 >0.500?1.000",
+    "2,nonreactive,P:C1 <1.200?1.000; P:C2 0.200<1.000; P:C3 0.300<1.000",
+    "3,reactive,P:D1 1.100>=1.000; P:D2 >0.999?1.000; P:D3 >1.000>=1.000",
+    "4,nonreactive,P:E1 <1.000<1.000",
+  ]
+  with_tool(() => {
+    write_file("plan", plan_of("P", "B1=1 C1=2 C2=2 C3=2 D1=3 D2=3 D3=3 E1=4", cutoff: "1.000"))
+    write_file("r.csv", grid_of("P", pairs))
+    expect run_command("results plan r.csv")
+      == results_of(1, rows, ["1 of 4 samples have no final result"])
+  })
+}
+
 // Both runs have the same controls, since a mark on one withholds its copy, which then doesn't
 // count.
 test "a final result is the one that the true values would give" (_seed: u64) with scenarios {
@@ -235,7 +251,7 @@ test "results that are refused or lost come with no other message" with scenario
   })
 }
 
-// Plans with a tray that isn't ready.
+// The cutoffs and positive controls that a plan needs.
 
 test "the first tray with a sample and no cutoff is refused, ahead of any batch" with scenarios {
   with_tool(() => {
@@ -306,5 +322,21 @@ test "a positive control may be just at the cutoff, and some trays need none" wi
     write_file("plan", trays.join(""))
     write_file("r.csv", grids.join(""))
     expect run_command("results plan r.csv") == results_of(1, rows, messages)
+  })
+}
+
+test "a tray's only control may be a positive one" with scenarios {
+  messages: List<Text> = [
+    "P (c.csv:3): WITHHELD: control A1 read 1.200 but should be 1.500 to 2.500",
+    "b.csv:2: the plan puts nothing in Q",
+  ]
+  with_tool(() => {
+    lone = "tray P 96\ncontrol P A1 1.500 2.500\ncutoff P 1.000\nsample P B1 77\n"
+    write_file("plan", "{lone}tray Q 384\n")
+    write_file("a.csv", grid_of("P", "B1=0.300"))
+    write_file("b.csv", "\n" + grid_text("Q", 24, combined(12, [])))
+    write_file("c.csv", "\n\n" + grid_of("P", "A1=1.200 B1=0.200"))
+    expect run_command("results plan a.csv b.csv c.csv")
+      == results_of(4, ["77,nonreactive,P:B1 0.300<1.000"], messages)
   })
 }
