@@ -56,7 +56,7 @@ fn Bench.reading(self) -> Text {
 // `cell` is what it reads, or none if it reads as a sample would.
 data Control { well: Int, limits: Text, cell: Text? }
 
-// No number is larger, so this is a positive control for just about any cutoff that isn't above it.
+// No number is larger, so this control reaches just about any cutoff that doesn't name it.
 const largest = "99999999999999999"
 const strong_control = Control { well: 11, limits: "{largest} {largest}", cell: largest }
 
